@@ -2,3 +2,9 @@
 // neighbor updates can run as straight vector loops.
 
 pub module
+
+import ./grid
+
+pub type Shape = grid.Shape
+pub type Cell = grid.Cell
+pub type Offset = grid.Offset

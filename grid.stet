@@ -1,0 +1,65 @@
+// A grid's shape, and where an offset leads from each of its cells.
+
+// The most cells that a list can hold.
+pub const max_cells = 1 << 48
+
+// A grid's values are listed row by row and then layer by layer, so x varies fastest. Along an axis
+// that wraps, the last cell is followed by the first.
+pub data Shape {
+  width: Int,
+  height: Int = 1,
+  depth: Int = 1,
+  wraps_x: Bool = false,
+  wraps_y: Bool = false,
+  wraps_z: Bool = false,
+}
+
+pub data Cell { x: Int, y: Int = 0, z: Int = 0 }
+
+// Where a neighbor is, relative to the cell that reads it.
+pub data Offset { x: Int = 0, y: Int = 0, z: Int = 0 }
+
+// Returns none if a side is less than 1, or if no list could hold the grid.
+pub fn Shape.cell_count(self) -> Size? {
+  claim if result is some(count) {
+    @width >= 1 and @height >= 1 and @depth >= 1 and count == @width * @height * @depth
+  }
+
+  if @width < 1 or @height < 1 or @depth < 1 { return none }
+  area = try @width.checked_mul(@height)
+  count = try area.checked_mul(@depth)
+  if count <= max_cells { count } else { none }
+}
+
+pub fn Shape.has(self, cell: Cell) -> Bool {
+  0 <= cell.x < @width and 0 <= cell.y < @height and 0 <= cell.z < @depth
+}
+
+internal data Axis { size: Int, wraps: Bool } where size >= 1
+
+internal fn Shape.x_axis(self) -> Axis { Axis { size: @width, wraps: @wraps_x } }
+internal fn Shape.y_axis(self) -> Axis { Axis { size: @height, wraps: @wraps_y } }
+internal fn Shape.z_axis(self) -> Axis { Axis { size: @depth, wraps: @wraps_z } }
+
+// Returns every distance that a step can cover inside the grid. Where the axis wraps there are two:
+// one for the cells that stay short of the edge, and one for those that cross it.
+internal fn Axis.jumps(self, step: Int) -> List<Int> {
+  if not @wraps {
+    return if -@size < step < @size { [step] } else { [] }
+  }
+
+  forward = step.floor_mod(@size)
+  if forward == 0 { [0] } else { [forward, forward - @size] }
+}
+
+// Returns every difference between the coordinates of a cell and of its neighbor at this offset.
+internal fn Shape.jumps(self, offset: Offset) -> List<Offset> {
+  var jumps = List<Offset>()
+  for x in @x_axis().jumps(offset.x) {
+    for y in @y_axis().jumps(offset.y) {
+      for z in @z_axis().jumps(offset.z) { jumps.push(Offset { x, y, z }) }
+    }
+  }
+
+  jumps
+}

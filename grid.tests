@@ -1,0 +1,25 @@
+import ./plain { Request }
+
+expect Shape { width: 3, height: 5, depth: 7 }.cell_count() == 105
+expect Shape { width: 0 }.cell_count() is none
+expect Shape { width: -2, height: -2 }.cell_count() is none
+expect Shape { width: 1 << 24, height: 1 << 24 }.cell_count() == max_cells
+expect Shape { width: 1 << 24, height: 1 << 24, depth: 2 }.cell_count() is none
+expect Shape { width: 1 << 40, height: 1 << 40 }.cell_count() is none
+
+test "the jumps are just the distances between cells and their neighbors" (request: Request) {
+  shape = request.shape()
+  for offset in request.offsets() {
+    distances = plain.cells(shape).filter_map(cell => {
+      to = try plain.neighbor(shape, cell, offset)
+      Offset { x: to.x - cell.x, y: to.y - cell.y, z: to.z - cell.z }
+    })
+
+    expect Set.of(shape.jumps(offset)) == Set.of(distances)
+  }
+}
+
+test "an offset can be any Int" {
+  expect Axis { size: 5, wraps: true }.jumps(Int.min_value()) == [2, -3]
+  expect Axis { size: 5, wraps: false }.jumps(each(Int.min_value(), Int.max_value())) == []
+}

@@ -1,0 +1,48 @@
+// Slow and obvious versions of what the package does, written from the spec's words, and small
+// requests to compare them on. Nothing here calls the package's code.
+import ./grid { Cell, Offset, Shape }
+
+pub type Side = Int where 1 <= it <= 7
+pub type Depth = Int where 1 <= it <= 3
+pub type Step = Int where -4 <= it <= 4
+
+pub data Request {
+  sides: (Side, Side, Depth),
+  wraps: (Bool, Bool, Bool),
+  steps: List<(Step, Step, Step)>,
+}
+
+pub fn Request.shape(self) -> Shape {
+  (width, height, depth) = @sides
+  (wraps_x, wraps_y, wraps_z) = @wraps
+  Shape { width, height, depth, wraps_x, wraps_y, wraps_z }
+}
+
+pub fn Request.offsets(self) -> List<Offset> {
+  @steps.first_items(6).map(((x, y, z)) => Offset { x, y, z })
+}
+
+// Lists the cells in the order of a grid's values.
+pub fn cells(shape: Shape) -> List<Cell> {
+  var all = List<Cell>()
+  for z in 0..shape.depth {
+    for y in 0..shape.height {
+      for x in 0..shape.width { all.push(Cell { x, y, z }) }
+    }
+  }
+
+  all
+}
+
+fn moved(from: Int, step: Int, size: Int, wraps: Bool) -> Int? {
+  to = from + step
+  if wraps { to.floor_mod(size) } else if 0 <= to < size { to } else { none }
+}
+
+pub fn neighbor(shape: Shape, cell: Cell, offset: Offset) -> Cell? {
+  Cell {
+    x: try moved(cell.x, offset.x, shape.width, shape.wraps_x),
+    y: try moved(cell.y, offset.y, shape.height, shape.wraps_y),
+    z: try moved(cell.z, offset.z, shape.depth, shape.wraps_z),
+  }
+}
