@@ -3,8 +3,12 @@
 
 pub module
 
+import ./coloring
 import ./grid
+
+pub type Period = coloring.Period
 
 pub type Shape = grid.Shape
 pub type Cell = grid.Cell
 pub type Offset = grid.Offset
+pub type Coloring = coloring.Coloring

@@ -46,3 +46,20 @@ pub fn neighbor(shape: Shape, cell: Cell, offset: Offset) -> Cell? {
     z: try moved(cell.z, offset.z, shape.depth, shape.wraps_z),
   }
 }
+
+// The nearest neighbors along each of the first few axes, as in the 5-point stencil.
+pub fn cross(dimensions: Int) -> List<Offset> {
+  box(dimensions).filter(offset => offset.x.abs() + offset.y.abs() + offset.z.abs() == 1)
+}
+
+// All the cells that touch, as in the 9-point stencil.
+pub fn box(dimensions: Int) -> List<Offset> {
+  cells(Shape { width: 3, height: 3, depth: 3 })
+    .map(cell => Offset { x: cell.x - 1, y: cell.y - 1, z: cell.z - 1 })
+    .filter(offset => offset != Offset {})
+    .filter(offset => (dimensions >= 2 or offset.y == 0) and (dimensions >= 3 or offset.z == 0))
+}
+
+pub fn torus(width: Int, height: Int = 1, depth: Int = 1) -> Shape {
+  Shape { width, height, depth, wraps_x: true, wraps_y: true, wraps_z: true }
+}

@@ -1,0 +1,93 @@
+// Repeating colorings of a grid, and the search for one in which no cell reads its own color.
+import ./grid { Cell, Offset, Shape }
+
+pub type Period = Int where it >= 1
+
+// A box with a different color in each cell, which is repeated like the bricks of a wall. Each
+// course of boxes is slid along x, and each storey of courses along x and y. A checkerboard is a
+// box of 2 by 1 whose courses slide by 1.
+//
+// This is the Hermite normal form of a lattice. So it can express, in exactly one way, every
+// coloring in which each color is a shifted copy of one lattice.
+pub data Coloring {
+  period_x: Period,
+  period_y: Period = 1,
+  period_z: Period = 1,
+  course_slide_x: Size = 0,
+  storey_slide_x: Size = 0,
+  storey_slide_y: Size = 0,
+}
+
+pub fn Coloring.color_count(self) -> Int { @period_x * @period_y * @period_z }
+
+// Colors are numbered from 0. The pattern goes on beyond the grid in every direction.
+pub fn Coloring.color_of(self, cell: Cell) -> Int {
+  storey = cell.z.floor_div(@period_z)
+  y = cell.y - storey * @storey_slide_y
+  course = y.floor_div(@period_y)
+  x = cell.x - storey * @storey_slide_x - course * @course_slide_x
+  row_in_box = cell.z.floor_mod(@period_z) * @period_y + y.floor_mod(@period_y)
+  row_in_box * @period_x + x.floor_mod(@period_x)
+}
+
+// Whether any two cells that are this far apart have different colors. The pattern looks the same
+// from every cell, so it's enough to ask at the origin, whose color is 0.
+fn Coloring.separates(self, jump: Offset) -> Bool {
+  @color_of(Cell { x: jump.x, y: jump.y, z: jump.z }) != 0
+}
+
+// Returns a coloring with as few colors as possible in which no cell reads another of its own
+// color, or none if that takes more than max_colors.
+//
+// The pattern needn't line up with itself across a wrapped edge. The jump across the edge is only
+// one more distance to separate, so a wrapped side of odd length costs few extra colors.
+internal fn find(shape: Shape, offsets: [Offset], max_colors: Int) -> Coloring? {
+  require shape.width >= 1, shape.height >= 1, shape.depth >= 1
+
+  jumps = offsets.flat_map(offset => shape.jumps(offset)).filter(jump => jump != Offset {})
+  for count in 1..=max_colors {
+    found = with_colors(count, shape).first_where(each => jumps.all(jump => each.separates(jump)))
+    if found is some(coloring) { return coloring }
+  }
+
+  none
+}
+
+// Lists the colorings that have this many colors. Those with the shortest period along x come
+// first, since they cut a row into the fewest and longest pieces.
+fn with_colors(count: Period, shape: Shape) -> List<Coloring> {
+  var colorings = List<Coloring>()
+  for period_x in divisors(count) {
+    for period_y in divisors(count / period_x) {
+      period_z = count / period_x / period_y
+
+      // An axis with one cell has nothing to separate, so its period and slides are left alone.
+      if (shape.height == 1 and period_y > 1) or (shape.depth == 1 and period_z > 1) { continue }
+      course_slides = if shape.height == 1 { 1 } else { period_x }
+      storey_slides = if shape.depth == 1 { 1 } else { period_x * period_y }
+      for course_slide_x in 0..course_slides {
+        for slide in 0..storey_slides {
+          colorings.push(Coloring {
+            period_x,
+            period_y,
+            period_z,
+            course_slide_x,
+            storey_slide_x: slide % period_x,
+            storey_slide_y: slide / period_x,
+          })
+        }
+      }
+    }
+  }
+
+  colorings
+}
+
+fn divisors(n: Int) -> List<Period> {
+  var found = List<Period>()
+  for divisor in 1..=n {
+    if n % divisor == 0 { found.push(divisor) }
+  }
+
+  found
+}

@@ -1,0 +1,75 @@
+import ./plain { Request, box, cross, torus }
+
+fn has_clash(coloring: Coloring, shape: Shape, offsets: [Offset]) -> Bool {
+  plain.cells(shape).any(cell => offsets.any(offset => {
+    other = plain.neighbor(shape, cell, offset) else return false
+    other != cell and coloring.color_of(other) == coloring.color_of(cell)
+  }))
+}
+
+fn colors_for(shape: Shape, offsets: [Offset]) -> Int? { find(shape, offsets, 64)?.color_count() }
+
+test "the 5-point stencil gets a checkerboard" {
+  shape = Shape { width: 3, height: 3 }
+  coloring = find(shape, cross(2), 2) else panic("refused")
+  expect plain.cells(shape).map(cell => coloring.color_of(cell)) == [0, 1, 0, 1, 0, 1, 0, 1, 0]
+}
+
+test "the usual stencils get the usual numbers of colors" {
+  shape = each(Shape { width: 9, height: 7, depth: 5 }, torus(10, 6, 14))
+  expect colors_for(shape, []) == 1
+  expect colors_for(shape, cross(each(1..=3))) == 2
+  expect colors_for(shape, box(2)) == 4
+  expect colors_for(shape, box(3)) == 8
+}
+
+test "a wrapped side of odd length takes more colors, or is refused" {
+  shape = torus(each(5, 101, 1001), each(8, 101))
+  expect colors_for(shape, cross(2)) == 3
+  expect find(shape, cross(2), 2) is none
+}
+
+test "a cell may read itself" {
+  expect colors_for(Shape { width: 5 }, [Offset {}]) == 1
+  expect colors_for(torus(5), [Offset { x: 10, y: 1 }]) == 1
+}
+
+test "rows stay whole if no offset stays in its row" {
+  offsets = [Offset { x: 1, y: 1 }, Offset { x: -1, y: 1 }]
+  expect find(Shape { width: 9, height: 9 }, offsets, 9) == Coloring { period_x: 1, period_y: 2 }
+}
+
+test "no cell reads its own color, on any small torus" {
+  shape = torus(each(1..=13), each(1..=13))
+  offsets = each(cross(2), box(2))
+  coloring = find(shape, offsets, 64) else panic("refused")
+  expect not has_clash(coloring, shape, offsets)
+}
+
+test "no cell reads its own color" (request: Request) {
+  (shape, offsets) = (request.shape(), request.offsets())
+
+  // A color for each cell always works, so this can't be refused.
+  coloring = find(shape, offsets, plain.cells(shape).size) else panic("refused")
+  expect not has_clash(coloring, shape, offsets)
+}
+
+// This tries periods and slides that the search leaves out, too.
+test "no coloring with fewer colors would do" (request: Request, a: Small, b: Small, c: Small) {
+  (shape, offsets) = (request.shape(), request.offsets())
+  rival = Coloring {
+    period_x: a.0 + 1,
+    period_y: b.0 + 1,
+    period_z: c.0 + 1,
+    course_slide_x: a.1,
+    storey_slide_x: b.1,
+    storey_slide_y: c.1,
+  }
+
+  if not has_clash(rival, shape, offsets) {
+    expect find(shape, offsets, rival.color_count()) is not none
+  }
+}
+
+type Few = Int where 0 <= it <= 4
+type Small = (Few, Few)
