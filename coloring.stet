@@ -22,6 +22,9 @@ pub fn Coloring.color_count(self) -> Int { @period_x * @period_y * @period_z }
 
 // Colors are numbered from 0. The pattern goes on beyond the grid in every direction.
 pub fn Coloring.color_of(self, cell: Cell) -> Int {
+  claim result == @color_at(cell.x, cell.y, cell.z)
+  claim 0 <= result < @period_x * @period_y * @period_z
+
   storey = cell.z.floor_div(@period_z)
   y = cell.y - storey * @storey_slide_y
   course = y.floor_div(@period_y)
@@ -33,6 +36,9 @@ pub fn Coloring.color_of(self, cell: Cell) -> Int {
 // Whether any two cells that are this far apart have different colors. The pattern looks the same
 // from every cell, so it's enough to ask at the origin, whose color is 0.
 fn Coloring.separates(self, jump: Offset) -> Bool {
+  claim if result { @tells_apart(jump) }
+
+  proof @origin_speaks_for_all(jump)
   @color_of(Cell { x: jump.x, y: jump.y, z: jump.z }) != 0
 }
 
@@ -43,6 +49,8 @@ fn Coloring.separates(self, jump: Offset) -> Bool {
 // one more distance to separate, so a wrapped side of odd length costs few extra colors.
 internal fn find(shape: Shape, offsets: [Offset], max_colors: Int) -> Coloring? {
   require shape.width >= 1, shape.height >= 1, shape.depth >= 1
+  claim if result is some(coloring) { coloring.is_independent(shape, offsets) }
+  claim if result is some(coloring) { coloring.color_count() <= max_colors }
 
   jumps = offsets.flat_map(offset => shape.jumps(offset)).filter(jump => jump != Offset {})
   for count in 1..=max_colors {
@@ -56,6 +64,10 @@ internal fn find(shape: Shape, offsets: [Offset], max_colors: Int) -> Coloring? 
 // Lists the colorings that have this many colors. Those with the shortest period along x come
 // first, since they cut a row into the fewest and longest pieces.
 fn with_colors(count: Period, shape: Shape) -> List<Coloring> {
+  claim every coloring in result {
+    coloring.period_x * coloring.period_y * coloring.period_z <= count
+  }
+
   var colorings = List<Coloring>()
   for period_x in divisors(count) {
     for period_y in divisors(count / period_x) {
@@ -90,4 +102,81 @@ fn divisors(n: Int) -> List<Period> {
   }
 
   found
+}
+
+// No cell reads another cell of its own color.
+pub spec fn Coloring.is_independent(self, shape: Shape, offsets: [Offset]) -> Bool {
+  every offset in offsets {
+    every cell: Cell {
+      every other: Cell {
+        if shape.reads(cell, offset, other) and other != cell {
+          @color_at(cell.x, cell.y, cell.z) != @color_at(other.x, other.y, other.z)
+        }
+      }
+    }
+  }
+}
+
+// This is color_of, for coordinates of any size.
+pub spec fn Coloring.color_at(self, x: Int, y: Int, z: Int) -> Int {
+  (z.floor_mod(@period_z) * @period_y + @unslid_y(y, z).floor_mod(@period_y)) * @period_x
+    + @unslid_x(x, y, z).floor_mod(@period_x)
+}
+
+spec fn Coloring.unslid_y(self, y: Int, z: Int) -> Int {
+  y - z.floor_div(@period_z) * @storey_slide_y
+}
+
+spec fn Coloring.unslid_x(self, x: Int, y: Int, z: Int) -> Int {
+  x
+    - z.floor_div(@period_z) * @storey_slide_x
+    - @unslid_y(y, z).floor_div(@period_y) * @course_slide_x
+}
+
+spec fn Coloring.tells_apart(self, jump: Offset) -> Bool {
+  every a: Cell {
+    every b: Cell {
+      if grid.is_jump(a, jump, b) { @color_at(a.x, a.y, a.z) != @color_at(b.x, b.y, b.z) }
+    }
+  }
+}
+
+proof fn Coloring.origin_speaks_for_all(self, jump: Offset) {
+  claim if @color_at(jump.x, jump.y, jump.z) != 0 { @tells_apart(jump) }
+
+  prove every a: Cell {
+    every b: Cell {
+      if @color_at(a.x, a.y, a.z) == @color_at(b.x, b.y, b.z) {
+        @color_at(b.x - a.x, b.y - a.y, b.z - a.z) == 0
+      }
+    }
+  } by {
+    @repeats(a, b)
+  }
+}
+
+// If two cells have the same color, then so have the origin and their difference.
+proof fn Coloring.repeats(self, a: Cell, b: Cell) {
+  require @color_at(a.x, a.y, a.z) == @color_at(b.x, b.y, b.z)
+  claim @color_at(b.x - a.x, b.y - a.y, b.z - a.z) == 0
+
+  (ay, by) = (@unslid_y(a.y, a.z), @unslid_y(b.y, b.z))
+  (ax, bx) = (@unslid_x(a.x, a.y, a.z), @unslid_x(b.x, b.y, b.z))
+  (a_layer, b_layer) = (a.z.floor_mod(@period_z), b.z.floor_mod(@period_z))
+  (a_row, b_row) = (ay.floor_mod(@period_y), by.floor_mod(@period_y))
+  index_splits(a_layer, a_row, @period_y)
+  index_splits(b_layer, b_row, @period_y)
+  index_splits(a_layer * @period_y + a_row, ax.floor_mod(@period_x), @period_x)
+  index_splits(b_layer * @period_y + b_row, bx.floor_mod(@period_x), @period_x)
+  same_remainder(a.z, b.z, @period_z)
+  same_remainder(ay, by, @period_y)
+  same_remainder(ax, bx, @period_x)
+  prove @unslid_y(b.y - a.y, b.z - a.z) == by - ay
+  prove @unslid_x(b.x - a.x, b.y - a.y, b.z - a.z) == bx - ax
+}
+
+proof fn same_remainder(a: Int, b: Int, period: Int) {
+  require period >= 1, a.floor_mod(period) == b.floor_mod(period)
+  claim (b - a).floor_mod(period) == 0
+  claim (b - a).floor_div(period) == b.floor_div(period) - a.floor_div(period)
 }

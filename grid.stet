@@ -44,6 +44,12 @@ internal fn Shape.z_axis(self) -> Axis { Axis { size: @depth, wraps: @wraps_z } 
 // Returns every distance that a step can cover inside the grid. Where the axis wraps there are two:
 // one for the cells that stay short of the edge, and one for those that cross it.
 internal fn Axis.jumps(self, step: Int) -> List<Int> {
+  claim every from in 0..@size {
+    every to in 0..@size {
+      if leads_to(from, step, to, @size, @wraps) { result.has(to - from) }
+    }
+  }
+
   if not @wraps {
     return if -@size < step < @size { [step] } else { [] }
   }
@@ -54,6 +60,14 @@ internal fn Axis.jumps(self, step: Int) -> List<Int> {
 
 // Returns every difference between the coordinates of a cell and of its neighbor at this offset.
 internal fn Shape.jumps(self, offset: Offset) -> List<Offset> {
+  claim every cell: Cell {
+    every other: Cell {
+      if @reads(cell, offset, other) {
+        any jump in result { is_jump(cell, jump, other) }
+      }
+    }
+  }
+
   var jumps = List<Offset>()
   for x in @x_axis().jumps(offset.x) {
     for y in @y_axis().jumps(offset.y) {
@@ -62,4 +76,21 @@ internal fn Shape.jumps(self, offset: Offset) -> List<Offset> {
   }
 
   jumps
+}
+
+// Whether both cells are in the grid, and the offset leads from the first to the second.
+pub spec fn Shape.reads(self, cell: Cell, offset: Offset, other: Cell) -> Bool {
+  leads_to(cell.x, offset.x, other.x, @width, @wraps_x)
+    and leads_to(cell.y, offset.y, other.y, @height, @wraps_y)
+    and leads_to(cell.z, offset.z, other.z, @depth, @wraps_z)
+}
+
+spec fn leads_to(from: Int, step: Int, to: Int, size: Int, wraps: Bool) -> Bool {
+  0 <= from < size
+    and 0 <= to < size
+    and to == if wraps { (from + step).floor_mod(size) } else { from + step }
+}
+
+internal spec fn is_jump(cell: Cell, jump: Offset, other: Cell) -> Bool {
+  jump.x == other.x - cell.x and jump.y == other.y - cell.y and jump.z == other.z - cell.z
 }
