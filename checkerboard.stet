@@ -5,6 +5,8 @@ pub module
 
 import ./coloring
 import ./grid
+import ./layout
+import ./refusal
 
 pub type Period = coloring.Period
 
@@ -12,3 +14,5 @@ pub type Shape = grid.Shape
 pub type Cell = grid.Cell
 pub type Offset = grid.Offset
 pub type Coloring = coloring.Coloring
+pub type Layout = layout.Layout
+pub type Refusal = refusal.Refusal

@@ -33,6 +33,30 @@ pub fn Coloring.color_of(self, cell: Cell) -> Int {
   row_in_box * @period_x + x.floor_mod(@period_x)
 }
 
+// Calls visit(y, z, x) for each row that has this color, in the grid's order, where x is the first
+// place in the row that has it. In a narrow grid, that may be past the row's end.
+internal inline fn Coloring.each_strip(
+  self,
+  shape: Shape,
+  color: Size,
+  visit: fn(Size, Size, Size),
+) {
+  require color < @color_count(), @course_slide_x < @period_x
+
+  row_in_box = color / @period_x
+  for z in row_in_box / @period_y..shape.depth by @period_z {
+    storey = z / @period_z
+    slid_y = row_in_box % @period_y + storey * @storey_slide_y
+    slide = storey * @storey_slide_x - slid_y / @period_y * @course_slide_x
+    var x = (color + slide).floor_mod(@period_x)
+    for y in slid_y % @period_y..shape.height by @period_y {
+      visit(y, z, x)
+      x += @course_slide_x
+      if x >= @period_x { x -= @period_x }
+    }
+  }
+}
+
 // Whether any two cells that are this far apart have different colors. The pattern looks the same
 // from every cell, so it's enough to ask at the origin, whose color is 0.
 fn Coloring.separates(self, jump: Offset) -> Bool {
