@@ -16,3 +16,58 @@ pub type Offset = grid.Offset
 pub type Coloring = coloring.Coloring
 pub type Layout = layout.Layout
 pub type Refusal = refusal.Refusal
+pub type Mismatch = refusal.Mismatch
+
+// A grid's values, stored as one plane for each color.
+pub type Planes<T: Plain> { pub readonly layout: Layout, values: List<T> }
+
+// Splits a grid, whose values are listed row by row.
+pub fn split<T: Plain>(plan: Layout, values: [T]) -> Planes<T> fails Refusal {
+  check_size(plan, values.size)
+  var planes = List.filled(values.size, values[0])
+  plan.deinterleave(values, edit planes)
+  Planes { layout: plan, values: planes }
+}
+
+// Splits another grid of the same shape into these planes, without allocating.
+pub fn Planes.load(edit self, values: [T]) fails Refusal {
+  claim if fails { identical(self, old self) }
+
+  check_size(@layout, values.size)
+  @layout.deinterleave(values, edit @values)
+}
+
+// Weaves the planes back into a grid.
+pub fn Planes.join(self) -> List<T> {
+  var values = List.filled(@values.size, @values[0])
+  @layout.interleave(@values, edit values)
+  values
+}
+
+// Weaves the planes into a grid that you already have, without allocating.
+pub fn Planes.join_into(self, edit values: [T]) fails Refusal {
+  claim if fails { identical(values, old values) }
+
+  check_size(@layout, values.size)
+  @layout.interleave(@values, edit values)
+}
+
+// Returns the cells of one color in the grid's order, to read or to change in place.
+pub fn Planes.plane(self, color: Int) -> edit [T] {
+  require 0 <= color < @layout.color_count()
+
+  (start, end) = @layout.plane_bounds(color)
+  @values[start..end]
+}
+
+// Returns one cell's value, to read or to change in place.
+pub fn Planes.at(self, cell: Cell) -> edit T {
+  require @layout.shape.has(cell)
+
+  @values[@layout.position_of(cell)]
+}
+
+fn check_size(plan: Layout, given: Size) fails Refusal {
+  expected = plan.cell_count()
+  if given != expected { fail :wrong_grid_size(Mismatch { expected, given }) }
+}

@@ -35,6 +35,14 @@ pub fn Shape.has(self, cell: Cell) -> Bool {
   0 <= cell.x < @width and 0 <= cell.y < @height and 0 <= cell.z < @depth
 }
 
+// Returns the cell that has this index among the grid's values.
+pub fn Shape.cell_at(self, index: Size) -> Cell {
+  require @cell_count() is some(count) and index < count
+
+  row = index / @width
+  Cell { x: index % @width, y: row % @height, z: row / @height }
+}
+
 internal data Axis { size: Int, wraps: Bool } where size >= 1
 
 internal fn Shape.x_axis(self) -> Axis { Axis { size: @width, wraps: @wraps_x } }

@@ -6,6 +6,7 @@
 import ./coloring { Coloring }
 import ./grid { Cell, Offset, Shape }
 import ./refusal { Refusal }
+import ./shuffle
 
 pub type Layout {
   pub readonly shape: Shape,
@@ -60,4 +61,22 @@ pub fn Layout.position_of(self, cell: Cell) -> Size {
 
   lanes = @coloring.period_x
   @strip_starts[(cell.z * @shape.height + cell.y) * lanes + cell.x % lanes] + cell.x / lanes
+}
+
+internal fn Layout.deinterleave<T: Plain>(self, values: [T], edit planes: [T]) {
+  require values.size == @cell_count(), planes.size == values.size
+  tested claim every at, value in values {
+    identical(planes[@position_of(@shape.cell_at(at))], value)
+  }
+
+  shuffle.deinterleave(values, @shape.width, @coloring.period_x, @strip_starts, edit planes)
+}
+
+internal fn Layout.interleave<T: Plain>(self, planes: [T], edit values: [T]) {
+  require values.size == @cell_count(), planes.size == values.size
+  tested claim every at, value in values {
+    identical(planes[@position_of(@shape.cell_at(at))], value)
+  }
+
+  shuffle.interleave(planes, @shape.width, @coloring.period_x, @strip_starts, edit values)
 }

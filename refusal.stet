@@ -1,12 +1,16 @@
 // Why a request was refused.
 
-pub type Refusal = bad_shape | too_many_colors(Int)
+pub type Refusal = bad_shape | too_many_colors(Int) | wrong_grid_size(Mismatch)
+
+pub data Mismatch { expected: Size, given: Size }
 
 Refusal is Shown {
   fn text(self) -> Text {
     match self {
       :bad_shape => "a grid needs sides of at least 1, and at most 2^48 cells"
       :too_many_colors(limit) => "no repeating coloring keeps every cell from reading its own color within max_colors, which is {limit}"
+      :wrong_grid_size(size) =>
+        "the layout has {size.expected} cells, but the grid has {size.given}"
     }
   }
 }

@@ -1,0 +1,66 @@
+import ./plain { Request, cross }
+
+fn numbered(shape: Shape) -> List<i32> { List.filled_by(plain.cells(shape).size, at => i32(at)) }
+
+fn expect_round_trip<T: Plain + Equal>(plan: Layout, values: [T]) {
+  planes = split(plan, values)
+  var classes = List.filled(plan.color_count(), List<T>())
+  for at, cell in plain.cells(plan.shape) { classes[plan.coloring.color_of(cell)].push(values[at]) }
+  for color, class in classes { expect planes.plane(color) == class }
+  expect planes.join() == values
+}
+
+// Offsets that can only be met by a color for each of this many cells along a row.
+fn reaching(lanes: Int) -> List<Offset> { List.filled_by(lanes, x => Offset { x }) }
+
+test "a checkerboard splits into its red and black cells" {
+  planes = split(Layout(Shape { width: 3, height: 3 }, cross(2)), [1, 2, 3, 4, 5, 6, 7, 8, 9])
+  expect planes.plane(0) == [1, 3, 5, 7, 9] and planes.plane(1) == [2, 4, 6, 8]
+  expect planes.at(Cell { x: 2, y: 1 }) == 6
+}
+
+test "splitting and joining keeps every value" (request: Request) {
+  shape = request.shape()
+  expect_round_trip(Layout(shape, request.offsets(), 200), numbered(shape))
+}
+
+test "every shuffle keeps every value, at widths around its blocks" {
+  lanes = each(1..=10)
+  shape = Shape { width: lanes * each(15, 16, 17, 32, 37) + each(-1, 0, 1), height: 3 }
+  plan = Layout(shape, reaching(lanes) + [Offset { y: 1 }])
+  expect plan.coloring.period_x == lanes
+  expect_round_trip(plan, numbered(shape))
+}
+
+test "values can be of any plain type" {
+  shape = Shape { width: 67, height: 3 }
+  plan = Layout(shape, reaching(each(2, 3)))
+  expect_round_trip(plan, numbered(shape).map(n => u8(n)))
+  expect_round_trip(plan, numbered(shape).map(n => F64(n) / 3.0))
+  expect_round_trip(plan, plain.cells(shape))
+}
+
+test "odd floats keep their bits" {
+  odd: [F32; 5] = [-0.0, 0.0 / 0.0, F32.infinity(), 1e-44, 0.0]
+  values = List.filled_by(41, at => odd[at % 5])
+  joined = split(Layout(Shape { width: 41 }, cross(1)), values).join()
+  expect joined.map(value => value.bits()) == values.map(value => value.bits())
+}
+
+test "planes and grids can be reused, and changed in place" {
+  var planes = split(Layout(Shape { width: 5 }, cross(1)), [0, 0, 0, 0, 0]), joined = [0; 5]
+  planes.load([1, 2, 3, 4, 5])
+  planes.plane(1).fill(7)
+  planes.at(Cell { x: 4 }) = 9
+  planes.join_into(edit joined)
+  expect joined == [1, 7, 3, 7, 9]
+}
+
+test "a grid of the wrong size is refused" {
+  plan = Layout(Shape { width: 3 }, cross(1))
+  var planes = split(plan, [1, 2, 3]), wrong = List.filled(each(0, 2, 4), 0)
+  expect split(plan, wrong) fails :wrong_grid_size(Mismatch { expected: 3, .. })
+  expect planes.load(wrong) fails :wrong_grid_size(_)
+  expect planes.join_into(edit wrong) fails :wrong_grid_size(_)
+  expect planes.join() == [1, 2, 3]
+}
