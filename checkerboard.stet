@@ -15,6 +15,7 @@ pub type Cell = grid.Cell
 pub type Offset = grid.Offset
 pub type Coloring = coloring.Coloring
 pub type Layout = layout.Layout
+pub type Run = layout.Run
 pub type Refusal = refusal.Refusal
 pub type Mismatch = refusal.Mismatch
 
@@ -65,6 +66,50 @@ pub fn Planes.at(self, cell: Cell) -> edit T {
   require @layout.shape.has(cell)
 
   @values[@layout.position_of(cell)]
+}
+
+// Calls the kernel on each run of a color, with the run's cells to change and their neighbors to
+// read. The kernel's loop over those has no dependencies, so it can be a vector loop.
+pub inline fn Planes.update(edit self, color: Int, kernel: fn(edit [T], Neighbors<T>)) {
+  require 0 <= color < @layout.color_count()
+
+  var own = List<T>()
+  @layout.each_run(color, run => {
+    if run.sources.has(run.start) {
+      own.clear()
+      own.extend(@values[run.start..][..run.size])
+    }
+
+    @values.edit_split(run.start, (edit before, edit rest) => {
+      rest.edit_split(run.size, (edit cells, edit after) => {
+        kernel(edit cells, Neighbors { run, before, own, after })
+      })
+    })
+  })
+}
+
+// What a run's cells read. A slice can't be read and edited at once, so if they read themselves,
+// `own` has a copy of them.
+pub type Neighbors<T: Plain> { pub readonly run: Run, before: [T], own: [T], after: [T] }
+
+// Returns each cell's neighbor at the offset that has this index in the layout's list.
+pub inline fn Neighbors.at(self, offset_index: Int) -> [T] {
+  require 0 <= offset_index < @run.sources.size
+  claim result.size == @run.size
+
+  source = @run.sources[offset_index]
+  if source < @run.start { return @before[source..][..@run.size] }
+  if source == @run.start { return @own[..@run.size] }
+  @after[source - @run.start - @run.size..][..@run.size]
+}
+
+// Returns the values that another grid has at a run's cells, such as their heat sources or their
+// own coefficients. It has to have been split by the layout that the run came from.
+pub inline fn Planes.along(self, run: Run) -> [T] {
+  require @layout.shape.has(run.first) and @layout.position_of(run.first) == run.start
+  claim result.size == run.size
+
+  @values[run.start..][..run.size]
 }
 
 fn check_size(plan: Layout, given: Size) fails Refusal {

@@ -64,3 +64,40 @@ test "a grid of the wrong size is refused" {
   expect planes.join_into(edit wrong) fails :wrong_grid_size(_)
   expect planes.join() == [1, 2, 3]
 }
+
+fn colors(plan: Layout) -> List<Int> {
+  plain.cells(plan.shape).map(cell => plan.coloring.color_of(cell))
+}
+
+// Any wrong neighbor, or any two in the wrong order, changes this.
+fn mix(hash: i32, value: i32) -> i32 { hash *% 31 +% value }
+
+fn expect_plain_update(plan: Layout) {
+  var expected = numbered(plan.shape), planes = split(plan, expected)
+  seeds = split(plan, numbered(plan.shape))
+  for color in 0..plan.color_count() {
+    planes.update(color, (edit cells, neighbors) => {
+      cells.copy_from(seeds.along(neighbors.run))
+      for k in 0..plan.offsets.size {
+        for i, value in neighbors.at(k) { cells[i] = mix(cells[i], value) }
+      }
+    })
+  }
+
+  plain.sweep(edit expected, plan.shape, plan.offsets, colors(plan), (at, values) => {
+    var hash = i32(at)
+    for value in values { hash = mix(hash, value) }
+    hash
+  })
+
+  expect planes.join() == expected
+}
+
+test "a caller's kernel gives what a plain sweep gives" (request: Request) {
+  expect_plain_update(Layout(request.shape(), request.offsets(), 200))
+}
+
+test "a kernel that reads its own cells sees their old values" {
+  itself = each(Offset {}, Offset { x: -9, y: 5 })
+  expect_plain_update(Layout(plain.torus(9, 5), cross(2) + [itself]))
+}

@@ -66,6 +66,27 @@ internal fn Axis.jumps(self, step: Int) -> List<Int> {
   if forward == 0 { [0] } else { [forward, forward - @size] }
 }
 
+// Returns the coordinates from which all of these steps stay in the grid, as a start and an end.
+internal fn Axis.interior(self, steps: [Int]) -> (Size, Size) {
+  if @wraps { return (0, @size) }
+  var start = 0, end = @size
+  for step in steps {
+    if step <= -@size or step >= @size { return (0, 0) }
+    start = max(start, -step)
+    end = min(end, @size - step)
+  }
+
+  if start < end { (start, end) } else { (0, 0) }
+}
+
+// Returns the step in 0..size that leads to the same place, from wherever it stays in the grid.
+// That lets `advance` treat both kinds of axis alike, and do without a division.
+internal fn Axis.forward(self, step: Int) -> Size { step.floor_mod(@size) }
+
+internal inline fn advance(from: Size, forward: Size, size: Size) -> Size {
+  if from + forward < size { from + forward } else { from + forward - size }
+}
+
 // Returns every difference between the coordinates of a cell and of its neighbor at this offset.
 internal fn Shape.jumps(self, offset: Offset) -> List<Offset> {
   claim every cell: Cell {

@@ -4,7 +4,7 @@
 // whose x leaves the same remainder by period_x all have one color. They're called a *strip*, and
 // the remainder is its *lane*. A plane is the strips of its color, in the grid's order.
 import ./coloring { Coloring }
-import ./grid { Cell, Offset, Shape }
+import ./grid { Axis, Cell, Offset, Shape }
 import ./refusal { Refusal }
 import ./shuffle
 
@@ -16,8 +16,21 @@ pub type Layout {
   plane_starts: List<Size>,
   // Each strip's first position, by row and then by lane.
   strip_starts: List<Size>,
+  // The offsets, translated for each lane.
+  spans: List<List<Span>>,
 }
   claim @coloring.is_independent(@shape, @offsets)
+
+// A piece of a strip over which no offset meets an edge of the row. It's the same in every row.
+type Span { first: Size, size: Size, sources: List<Place> }
+
+// A cell of a row, by its strip and its index in that.
+type Place { lane: Size, index: Size }
+
+// Cells of one color that are stored side by side, as are their neighbors at each offset. For every
+// i below size, the cell at position `start + i` has its neighbor at offset number k at position
+// `sources[k] + i`. In the grid, the cells are period_x apart along a row, beginning with `first`.
+pub data Run { first: Cell, start: Size, size: Size, sources: [Size] }
 
 // Plans how to split grids of this shape, for an update that reads these offsets.
 pub fn Layout.new(shape: Shape, offsets: [Offset], max_colors: Int = 64) -> Layout fails Refusal {
@@ -39,7 +52,34 @@ pub fn Layout.new(shape: Shape, offsets: [Offset], max_colors: Int = 64) -> Layo
     plane_starts.push(next)
   }
 
-  Layout { shape, offsets, coloring: found, plane_starts, strip_starts }
+  spans = translate(shape.x_axis(), offsets.map(offset => offset.x), lanes)
+  Layout { shape, offsets, coloring: found, plane_starts, strip_starts, spans }
+}
+
+// Cuts each lane into spans. A new one starts wherever a step begins to wrap.
+fn translate(axis: Axis, steps: [Int], lanes: Size) -> List<List<Span>> {
+  (start, end) = axis.interior(steps)
+  forwards = steps.map(step => axis.forward(step))
+  var cuts = forwards.map(forward => axis.size - forward).filter(cut => start < cut < end)
+  cuts.extend([start, end])
+  cuts.sort()
+
+  var spans = List.filled(lanes, List<Span>())
+  for lane, edit pieces in spans {
+    for at in 1..cuts.size {
+      first = count_below(cuts[at - 1], lane, lanes)
+      size = count_below(cuts[at], lane, lanes) - first
+      if size == 0 { continue }
+      sources = forwards.map(forward => {
+        x = grid.advance(first * lanes + lane, forward, axis.size)
+        Place { lane: x % lanes, index: x / lanes }
+      })
+
+      pieces.push(Span { first, size, sources })
+    }
+  }
+
+  spans
 }
 
 // Counts a lane's cells that come before x.
@@ -60,7 +100,36 @@ pub fn Layout.position_of(self, cell: Cell) -> Size {
   require @shape.has(cell)
 
   lanes = @coloring.period_x
-  @strip_starts[(cell.z * @shape.height + cell.y) * lanes + cell.x % lanes] + cell.x / lanes
+  @strip_start(cell.y, cell.z, cell.x % lanes) + cell.x / lanes
+}
+
+// Visits the cells of a color that an update changes, as runs in the grid's order. Those are all
+// but the ones that would read past an edge that doesn't wrap.
+pub inline fn Layout.each_run(self, color: Int, visit: fn(Run)) {
+  require 0 <= color < @color_count()
+
+  (y_axis, z_axis, lanes) = (@shape.y_axis(), @shape.z_axis(), @coloring.period_x)
+  (y_start, y_end) = y_axis.interior(@offsets.map(offset => offset.y))
+  (z_start, z_end) = z_axis.interior(@offsets.map(offset => offset.z))
+  forwards = @offsets.map(offset => (y_axis.forward(offset.y), z_axis.forward(offset.z)))
+  var sources = List<Size>.filled(@offsets.size, 0)
+  @coloring.each_strip(@shape, color, (y, z, lane) => {
+    if not (y_start <= y < y_end and z_start <= z < z_end) { return }
+    for span in @spans[lane] {
+      for k, place in span.sources {
+        source_y = grid.advance(y, forwards[k].0, y_axis.size)
+        source_z = grid.advance(z, forwards[k].1, z_axis.size)
+        sources[k] = @strip_start(source_y, source_z, place.lane) + place.index
+      }
+
+      first = Cell { x: span.first * lanes + lane, y, z }
+      visit(Run { first, start: @strip_start(y, z, lane) + span.first, size: span.size, sources })
+    }
+  })
+}
+
+inline fn Layout.strip_start(self, y: Size, z: Size, lane: Size) -> Size {
+  @strip_starts[(z * @shape.height + y) * @coloring.period_x + lane]
 }
 
 internal fn Layout.deinterleave<T: Plain>(self, values: [T], edit planes: [T]) {

@@ -35,3 +35,52 @@ test "a request that can't be met is refused" {
   expect Layout(torus(5, 4), cross(2), 2) fails :too_many_colors(2)
   expect Layout(torus(5, 4), [], 0) fails :too_many_colors(0)
 }
+
+fn expect_true_runs(layout: Layout) {
+  (shape, offsets) = (layout.shape, layout.offsets)
+  for color in 0..layout.color_count() {
+    var visited = List<Cell>()
+    layout.each_run(color, run => {
+      expect run.size > 0 and run.sources.size == offsets.size
+      for i in 0..run.size {
+        cell = Cell { ..run.first, x: run.first.x + i * layout.coloring.period_x }
+        visited.push(cell)
+        expect layout.position_of(cell) == run.start + i
+        for k, offset in offsets {
+          other = plain.neighbor(shape, cell, offset) else panic("a run reads outside the grid")
+          expect layout.position_of(other) == run.sources[k] + i
+        }
+      }
+    })
+
+    expect visited == plain.cells(shape).filter(cell => {
+      layout.coloring.color_of(cell) == color
+        and offsets.all(offset => plain.neighbor(shape, cell, offset) is not none)
+    })
+  }
+}
+
+test "runs visit each inner cell once, and lead to its neighbors" (request: Request) {
+  expect_true_runs(Layout(request.shape(), request.offsets(), 200))
+}
+
+test "runs are right for each mix of wrapped and fixed edges" {
+  (wraps_x, wraps_y, wraps_z) = (each(false, true), each(false, true), each(false, true))
+  shape = Shape { width: each(12, 13), height: 7, depth: 5, wraps_x, wraps_y, wraps_z }
+  lopsided: List<Offset> = [Offset { x: 3, y: -1 }, Offset { x: -2, z: 1 }, Offset { x: 1 }]
+  expect_true_runs(Layout(shape, each(cross(3), lopsided)))
+}
+
+test "the largest offsets wrap, or leave no cell to update" {
+  offsets = [Offset { x: Int.min_value(), y: Int.max_value() }]
+  var wrapped = 0, fixed = 0
+  for layout in [Layout(torus(5, 3), offsets), Layout(Shape { width: 5, height: 3 }, offsets)] {
+    for color in 0..layout.color_count() {
+      layout.each_run(color, run => {
+        if layout.shape.wraps_x { wrapped += run.size } else { fixed += run.size }
+      })
+    }
+  }
+
+  expect wrapped == 15 and fixed == 0
+}

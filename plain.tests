@@ -63,3 +63,25 @@ pub fn box(dimensions: Int) -> List<Offset> {
 pub fn torus(width: Int, height: Int = 1, depth: Int = 1) -> Shape {
   Shape { width, height, depth, wraps_x: true, wraps_y: true, wraps_z: true }
 }
+
+pub fn index_of(shape: Shape, cell: Cell) -> Int {
+  (cell.z * shape.height + cell.y) * shape.width + cell.x
+}
+
+// Updates a grid in place, one cell at a time, going through the colors in order. `colors` has each
+// cell's color, and `rule` gets a cell's index and the values of its neighbors.
+pub fn sweep<T: Plain>(
+  edit values: [T],
+  shape: Shape,
+  offsets: [Offset],
+  colors: [Int],
+  rule: fn(Int, [T]) -> T,
+) {
+  all = cells(shape)
+  for at in List.filled_by(all.size, at => at).sorted_by(at => colors[at]) {
+    neighbors = offsets.filter_map(offset => neighbor(shape, all[at], offset))
+    if neighbors.size == offsets.size {
+      values[at] = rule(at, neighbors.map(cell => values[index_of(shape, cell)]))
+    }
+  }
+}
