@@ -7,6 +7,7 @@ import ./coloring
 import ./grid
 import ./layout
 import ./refusal
+import ./sweeps
 
 pub type Period = coloring.Period
 
@@ -110,6 +111,23 @@ pub inline fn Planes.along(self, run: Run) -> [T] {
   claim result.size == run.size
 
   @values[run.start..][..run.size]
+}
+
+// One sweep over integers, a color at a time from color 0. Each cell becomes the weighted mean of
+// its neighbors, to the nearest integer, with halves rounded up. There's a weight for each offset,
+// and they have to add up to between 1 and 65,536.
+pub fn average(edit planes: Planes<i32>, weights: [u32]) fails Refusal {
+  claim if fails { identical(planes, old planes) }
+
+  check_weights(planes.layout, weights.size)
+  total = weights.sum(weight => Int(weight))
+  if not (1 <= total <= sweeps.max_total_weight) { fail :bad_total_weight(total) }
+  sweeps.average(planes.layout, edit planes.values, weights.map(weight => F64(weight)), total)
+}
+
+fn check_weights(plan: Layout, given: Size) fails Refusal {
+  expected = plan.offsets.size
+  if given != expected { fail :wrong_weight_count(Mismatch { expected, given }) }
 }
 
 fn check_size(plan: Layout, given: Size) fails Refusal {

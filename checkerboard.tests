@@ -1,3 +1,4 @@
+import random
 import ./plain { Request, cross }
 
 fn numbered(shape: Shape) -> List<i32> { List.filled_by(plain.cells(shape).size, at => i32(at)) }
@@ -100,4 +101,69 @@ test "a caller's kernel gives what a plain sweep gives" (request: Request) {
 test "a kernel that reads its own cells sees their old values" {
   itself = each(Offset {}, Offset { x: -9, y: 5 })
   expect_plain_update(Layout(plain.torus(9, 5), cross(2) + [itself]))
+}
+
+fn noise(shape: Shape, seed: u64) -> List<i32> {
+  var rng = random.new(seed)
+  numbered(shape).map(_ => i32(rng.below(1 << 32) - (1 << 31)))
+}
+
+fn expect_plain_average(plan: Layout, values: [i32], weights: [u32]) {
+  var expected = copy values, planes = split(plan, values)
+  for _ in 0..2 {
+    average(edit planes, weights)
+    plain.sweep(edit expected, plan.shape, plan.offsets, colors(plan), (_, neighbors) => {
+      plain.rounded_mean(neighbors, weights)
+    })
+
+    expect planes.join() == expected
+  }
+}
+
+test "an integer sweep updates the red cells, and then the black ones from those" {
+  var planes = split<i32>(Layout(Shape { width: 5 }, cross(1)), [100, 0, 0, 0, -7])
+  planes.at(Cell { x: 1 }) = 41
+  average(edit planes, [1, 1])
+  expect planes.join() == [100, 61, 21, 7, -7]
+}
+
+test "an integer sweep equals a plain sweep" (request: Request, stretch: u8, seed: u64) {
+  // Wide rows reach the vector loops.
+  shape = Shape { ..request.shape(), width: request.sides.0 + stretch % 4 * 31 }
+  offsets = request.offsets() + [Offset { x: 1 }]
+  var rng = random.new(seed)
+  weights = offsets.map(_ => u32(1 + rng.below(9000)))
+  expect_plain_average(Layout(shape, offsets, 3000), noise(shape, seed), weights)
+}
+
+test "an integer sweep equals a plain sweep, at widths around its blocks" {
+  wraps = each(false, true)
+  width = 2 * each(8, 32, 64) + each(-1..=4)
+  shape = Shape { width, height: 3, wraps_x: wraps, wraps_y: wraps }
+  expect_plain_average(Layout(shape, cross(2) + [Offset {}]), noise(shape, 1), [1, 2, 3, 4, 5])
+}
+
+// The sums are made to fall on each side of every point where the rounding changes.
+test "an integer sweep is exact at the ends of its ranges" {
+  total = each(2, 3, 6, 49, 65_521, 65_535, 65_536)
+  base = each(-(1 << 31), -70_000, -1, (1 << 31) - 140_000)
+  var values = List<i32>()
+  for multiple in [0, total / 2, total, total + total / 2] {
+    for near in -1..=1 {
+      values.extend([i32(base), i32(base + max(multiple + near, 0))])
+    }
+  }
+
+  values.extend([i32.max_value(), i32.max_value(), i32.min_value(), i32.min_value()])
+  plan = Layout(Shape { width: values.size }, [Offset {}, Offset { x: 1 }])
+  expect_plain_average(plan, values, [u32(total - 1), 1])
+}
+
+test "an integer sweep refuses weights that it can't use" {
+  var planes = split<i32>(Layout(Shape { width: 3 }, cross(1)), [1, 9, 3])
+  expect average(edit planes, [1]) fails :wrong_weight_count(Mismatch { expected: 2, given: 1 })
+  expect average(edit planes, [0, 0]) fails :bad_total_weight(0)
+  expect average(edit planes, [65_536, 1]) fails :bad_total_weight(65_537)
+  expect average(edit planes, [u32.max_value(), 2]) fails :bad_total_weight(_)
+  expect planes.join() == [1, 9, 3]
 }

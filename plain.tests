@@ -85,3 +85,14 @@ pub fn sweep<T: Plain>(
     }
   }
 }
+
+// To the nearest integer, with halves rounded up.
+pub fn rounded_mean(values: [i32], weights: [u32]) -> i32 {
+  var sum = 0, total = 0
+  for k, weight in weights {
+    sum += Int(weight) * Int(values[k])
+    total += weight
+  }
+
+  i32((2 * sum + total).floor_div(2 * total))
+}

@@ -1,6 +1,11 @@
 // Why a request was refused.
 
-pub type Refusal = bad_shape | too_many_colors(Int) | wrong_grid_size(Mismatch)
+pub type Refusal =
+  | bad_shape
+  | too_many_colors(Int)
+  | wrong_grid_size(Mismatch)
+  | wrong_weight_count(Mismatch)
+  | bad_total_weight(Int)
 
 pub data Mismatch { expected: Size, given: Size }
 
@@ -11,6 +16,9 @@ Refusal is Shown {
       :too_many_colors(limit) => "no repeating coloring keeps every cell from reading its own color within max_colors, which is {limit}"
       :wrong_grid_size(size) =>
         "the layout has {size.expected} cells, but the grid has {size.given}"
+      :wrong_weight_count(count) =>
+        "the layout has {count.expected} offsets, but there are {count.given} weights"
+      :bad_total_weight(total) => "the weights add up to {total}, which isn't from 1 to 65,536"
     }
   }
 }
