@@ -125,6 +125,29 @@ pub fn average(edit planes: Planes<i32>, weights: [u32]) fails Refusal {
   sweeps.average(planes.layout, edit planes.values, weights.map(weight => F64(weight)), total)
 }
 
+// One Gauss-Seidel sweep over floats, a color at a time from color 0. Each cell becomes the sum of
+// its neighbors times their weights. To over-relax, include a zero offset and give it a weight.
+pub fn relax<F: Float>(edit planes: Planes<F>, weights: [F]) fails Refusal {
+  claim if fails { identical(planes, old planes) }
+
+  check_weights(planes.layout, weights.size)
+  sweeps.relax(planes.layout, edit planes.values, weights, none)
+}
+
+// Like relax, but each sum starts from the cell's value in `source`, as Poisson's equation needs.
+pub fn relax_with_source<F: Float>(edit planes: Planes<F>, weights: [F], source: Planes<F>)
+    fails Refusal {
+  claim if fails { identical(planes, old planes) }
+
+  check_weights(planes.layout, weights.size)
+  if source.layout.shape != planes.layout.shape
+      or source.layout.coloring != planes.layout.coloring {
+    fail :different_layouts
+  }
+
+  sweeps.relax(planes.layout, edit planes.values, weights, source.values[..])
+}
+
 fn check_weights(plan: Layout, given: Size) fails Refusal {
   expected = plan.offsets.size
   if given != expected { fail :wrong_weight_count(Mismatch { expected, given }) }

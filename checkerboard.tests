@@ -167,3 +167,65 @@ test "an integer sweep refuses weights that it can't use" {
   expect average(edit planes, [u32.max_value(), 2]) fails :bad_total_weight(_)
   expect planes.join() == [1, 9, 3]
 }
+
+// The sums are added in the same order, so even floats have to agree exactly.
+fn expect_plain_relaxation<F: Float>(plan: Layout, convert: fn(F64) -> F) {
+  start = noise(plan.shape, 1).map(n => convert(F64(n) / 7e8))
+  heat = noise(plan.shape, 2).map(n => convert(F64(n) / 3e9))
+  weights = List.filled_by(plan.offsets.size, k => convert(0.3 - F64(k) / 11.0))
+  var expected = copy start, planes = split(plan, start)
+  for has_source in [true, false] {
+    if has_source {
+      relax_with_source(edit planes, weights, split(plan, heat))
+    } else {
+      relax(edit planes, weights)
+    }
+
+    plain.sweep(edit expected, plan.shape, plan.offsets, colors(plan), (at, neighbors) => {
+      var sum: F = if has_source { heat[at] } else { 0.0 }
+      for k, weight in weights { sum += weight * neighbors[k] }
+      sum
+    })
+
+    expect planes.join() == expected
+  }
+}
+
+test "a float sweep equals a plain sweep" (request: Request, stretch: u8) {
+  shape = Shape { ..request.shape(), width: request.sides.0 + stretch % 4 * 31 }
+  expect_plain_relaxation<F32>(Layout(shape, request.offsets(), 3000), x => F32(x))
+}
+
+test "a float sweep equals a plain sweep, at widths around its blocks" {
+  wraps = each(false, true)
+  shape = Shape { width: 2 * each(8, 32, 64) + each(-1..=4), height: 3, wraps_x: wraps }
+  plan = Layout(shape, cross(2) + [Offset {}])
+  expect_plain_relaxation<F32>(plan, x => F32(x))
+  expect_plain_relaxation<F64>(plan, x => x)
+}
+
+test "relaxation solves Poisson's equation" {
+  // x² + y² has a Laplacian of 4, on a grid too.
+  shape = Shape { width: 9, height: 7 }
+  plan = Layout(shape, cross(2))
+  exact = plain.cells(shape).map(cell => F64(cell.x * cell.x + cell.y * cell.y))
+  var planes = split(plan, exact)
+  for cell in plain.cells(shape) {
+    if 0 < cell.x < 8 and 0 < cell.y < 6 { planes.at(cell) = 0.0 }
+  }
+
+  source = split(plan, exact.map(_ => -1.0))
+  for _ in 0..150 { relax_with_source(edit planes, [0.25; 4], source) }
+  for at, value in planes.join() { expect (value - exact[at]).abs() < 1e-9 }
+}
+
+test "a float sweep refuses weights or a source that don't fit" {
+  values = [1.0, 9.0, 3.0, 4.0]
+  var planes = split(Layout(Shape { width: 4 }, cross(1)), values)
+  expect relax(edit planes, [1.0]) fails :wrong_weight_count(_)
+  expect relax_with_source(edit planes, [], copy planes) fails :wrong_weight_count(_)
+
+  other = each(Layout(Shape { width: 2, height: 2 }, cross(1)), Layout(Shape { width: 4 }, []))
+  expect relax_with_source(edit planes, [0.5, 0.5], split(other, values)) fails :different_layouts
+  expect planes.join() == values
+}

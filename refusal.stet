@@ -6,6 +6,7 @@ pub type Refusal =
   | wrong_grid_size(Mismatch)
   | wrong_weight_count(Mismatch)
   | bad_total_weight(Int)
+  | different_layouts
 
 pub data Mismatch { expected: Size, given: Size }
 
@@ -19,6 +20,7 @@ Refusal is Shown {
       :wrong_weight_count(count) =>
         "the layout has {count.expected} offsets, but there are {count.given} weights"
       :bad_total_weight(total) => "the weights add up to {total}, which isn't from 1 to 65,536"
+      :different_layouts => "the grid and its source weren't split in the same way"
     }
   }
 }

@@ -17,7 +17,7 @@ pub simd fn average(plan: Layout, edit values: [i32], weights: [F64], total: Int
   sweep(
     plan,
     edit values,
-    Terms { bias, weights },
+    Terms<i32, F64> { source_terms: none, bias, weights },
     value => F64(value),
     sum => {
       // A mean of i32s is an i32, so nothing is clamped. This is the conversion that vectors have.
@@ -26,14 +26,23 @@ pub simd fn average(plan: Layout, edit values: [i32], weights: [F64], total: Int
   )
 }
 
-// A cell's sum starts from the bias, and adds each neighbor times its weight, in order.
-type Terms<F: Float> { bias: F, weights: [F] }
+// Sets each cell to the weighted sum of its neighbors, plus its source term if there are any.
+pub simd fn relax<F: Float>(plan: Layout, edit values: [F], weights: [F], source_terms: [F]?) {
+  require weights.size == plan.offsets.size
+
+  terms = Terms<F, F> { bias: 0.0, weights, source_terms }
+  sweep(plan, edit values, terms, value => value, sum => sum)
+}
+
+// A cell's sum starts from its source term, or else from the bias. Then it adds each neighbor times
+// its weight, in the order of the offsets.
+type Terms<T: Plain, F: Float> { source_terms: [T]?, bias: F, weights: [F] }
 
 // Sums are of type F. `widen` makes one from a value, and `finish` makes a value from one.
 inline fn sweep<T: Plain, F: Float>(
   plan: Layout,
   edit values: [T],
-  terms: Terms<F>,
+  terms: Terms<T, F>,
   widen: fn(T) -> F,
   finish: fn(F) -> T,
 ) {
@@ -54,7 +63,7 @@ inline fn sweep<T: Plain, F: Float>(
 inline fn sweep_run<T: Plain, F: Float, n>(
   edit values: [T],
   run: Run,
-  terms: Terms<F>,
+  terms: Terms<T, F>,
   widen: fn(T) -> F,
   finish: fn(F) -> T,
 ) {
@@ -76,10 +85,15 @@ inline fn block_sums<T: Plain, F: Float, n>(
   values: [T],
   run: Run,
   at: Size,
-  terms: Terms<F>,
+  terms: Terms<T, F>,
   widen: fn(T) -> F,
 ) -> [F; n] {
   var sums = [terms.bias; n]
+  if terms.source_terms is some(all) {
+    own = all[run.start + at..][..n]
+    for i in 0..n { sums[i] = widen(own[i]) }
+  }
+
   for k, source in run.sources {
     weight = terms.weights[k]
     neighbors = values[source + at..][..n]
