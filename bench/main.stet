@@ -1,0 +1,120 @@
+// Times the package beside plain sweeps over the unsplit grid, and checks that the built vector
+// code gives the same answers as those. With an argument, it makes only that many calls of each.
+import checkerboard { Layout, Offset, Shape }
+
+const cross = [
+  Offset { x: -1 },
+  Offset { x: 1 },
+  Offset { y: -1 },
+  Offset { y: 1 },
+  Offset { z: -1 },
+  Offset { z: 1 },
+]
+
+data Disagreement { what: Text }
+
+// Prints the best time of several calls.
+fn time<E>(name: Str, shape: Shape, calls: Int, work: fn() fails E) fails E {
+  var best = 1h
+  for _ in 0..calls {
+    start = Clock.monotonic()
+    work()
+    best = min(best, Clock.monotonic() - start)
+  }
+
+  each_cell = best.float_seconds() * 1e9 / F64(shape.width * shape.height * shape.depth)
+  Console.print("  {name.pad_end(24)}{each_cell.to_fixed(2)} ns a cell")
+}
+
+// The red-black loop that a solver would otherwise have, for a grid with fixed edges.
+inline fn plain_sweep<T: Plain>(edit values: [T], shape: Shape, rule: fn([T], Int) -> T) {
+  margin = if shape.depth > 1 { 1 } else { 0 }
+  for color in 0..2 {
+    for z in margin..shape.depth - margin {
+      for y in 1..shape.height - 1 {
+        row = (z * shape.height + y) * shape.width
+        for x in 1 + (1 + y + z + color) % 2..shape.width - 1 by 2 {
+          values[row + x] = rule(values, row + x)
+        }
+      }
+    }
+  }
+}
+
+fn compare_sweeps<n>(shape: Shape, calls: Int) {
+  layout = Layout(shape, cross[..n])
+  steps =
+    List.filled_by(n, k => (cross[k].z * shape.height + cross[k].y) * shape.width + cross[k].x)
+  var integers = List.filled_by(layout.cell_count(), at => i32.wrap(at *% at *% 2_654_435_761))
+  var floats = integers.map(value => F32(value))
+  var integer_planes = checkerboard.split(layout, integers)
+  var planes = checkerboard.split(layout, floats)
+  var kernel_planes = checkerboard.split(layout, floats)
+  weight = 1.0 / F32(n)
+
+  time("plain F32 sweep", shape, calls, () => plain_sweep(edit floats, shape, (values, at) => {
+    var sum: F32 = 0.0
+    for k in 0..n { sum += weight * values[at + steps[k]] }
+    sum
+  }))
+
+  time("relax", shape, calls, () => checkerboard.relax(edit planes, [weight; n]))
+  if planes.join() != floats { fail Disagreement { what: "relax" } }
+
+  if n == 4 {
+    time("update, with own kernel", shape, calls, () => {
+      for color in 0..2 { kernel_planes.update(color, five_point) }
+    })
+
+    if kernel_planes.join() != floats { fail Disagreement { what: "update" } }
+  }
+
+  time("plain i32 sweep", shape, calls, () => plain_sweep(edit integers, shape, (values, at) => {
+    var sum = n / 2
+    for k in 0..n { sum += values[at + steps[k]] }
+    i32(sum.floor_div(n))
+  }))
+
+  time("average", shape, calls, () => checkerboard.average(edit integer_planes, [1; n]))
+  if integer_planes.join() != integers { fail Disagreement { what: "average" } }
+}
+
+simd fn five_point(edit cells: [F32], neighbors: checkerboard.Neighbors<F32>) {
+  (a, b, c, d) = (neighbors.at(0), neighbors.at(1), neighbors.at(2), neighbors.at(3))
+  for i in 0..cells.size {
+    cells[i] = 0.25 * a[i] + 0.25 * b[i] + 0.25 * c[i] + 0.25 * d[i]
+  }
+}
+
+fn time_shuffles(shape: Shape, offsets: [Offset], calls: Int) {
+  layout = Layout(shape, offsets)
+  values = List.filled_by(layout.cell_count(), at => F32(at))
+  var planes = checkerboard.split(layout, values), joined = List.filled(values.size, F32(0))
+  lanes = layout.coloring.period_x
+  time("load, {lanes} lanes", shape, calls, () => planes.load(values))
+  time("join_into, {lanes} lanes", shape, calls, () => planes.join_into(edit joined))
+  if joined != values { fail Disagreement { what: "join_into" } }
+}
+
+fn main() {
+  calls = Env.args().first()?.to_int() else 20
+  for shape in [
+    Shape { width: 257, height: 257 },
+    Shape { width: 4097, height: 4097 },
+    Shape { width: 64, height: 64, depth: 64 },
+    Shape { width: 257, height: 257, depth: 257 },
+  ] {
+    Console.print("{shape.width} x {shape.height} x {shape.depth}")
+    if shape.depth == 1 { compare_sweeps<4>(shape, calls) } else { compare_sweeps<6>(shape, calls) }
+    time_shuffles(shape, cross, calls)
+  }
+
+  Console.print("513 x 257 x 1, with longer stencils")
+  for lanes in 3..=9 {
+    time_shuffles(
+      Shape { width: 513, height: 257 },
+      List.filled_by(lanes, x => Offset { x }),
+      calls,
+    )
+  }
+}
