@@ -26,39 +26,55 @@ fn time<E>(name: Str, shape: Shape, calls: Int, work: fn() fails E) fails E {
   Console.print("  {name.pad_end(24)}{each_cell.to_fixed(2)} ns a cell")
 }
 
-// The red-black loop that a solver would otherwise have, for a grid with fixed edges.
-inline fn plain_sweep<T: Plain>(edit values: [T], shape: Shape, rule: fn([T], Int) -> T) {
-  margin = if shape.depth > 1 { 1 } else { 0 }
+// The red-black loop that a solver would otherwise have, for a grid with fixed edges. The rule gets
+// the neighbors in the order of `cross`, and ignores the last two if the grid is flat.
+inline fn plain_sweep<T: Plain>(edit values: [T], shape: Shape, rule: fn([T; 6]) -> T) {
+  (width, margin) = (shape.width, if shape.depth > 1 { 1 } else { 0 })
+  layer = if shape.depth > 1 { width * shape.height } else { width }
   for color in 0..2 {
     for z in margin..shape.depth - margin {
       for y in 1..shape.height - 1 {
-        row = (z * shape.height + y) * shape.width
-        for x in 1 + (1 + y + z + color) % 2..shape.width - 1 by 2 {
-          values[row + x] = rule(values, row + x)
-        }
+        start = (z * shape.height + y) * width
+        values.edit_split(start, (edit before, edit rest) => {
+          rest.edit_split(width, (edit row, edit after) => {
+            (up, down) = (before[start - width..][..width], after[..width])
+            (back, front) = (before[start - layer..][..width], after[layer - width..][..width])
+            for x in 1 + (1 + y + z + color) % 2..width - 1 by 2 {
+              row[x] = rule([row[x - 1], row[x + 1], up[x], down[x], back[x], front[x]])
+            }
+          })
+        })
       }
     }
   }
 }
 
+simd fn plain_relax<n>(edit values: [F32], shape: Shape) {
+  plain_sweep(edit values, shape, neighbors => {
+    var sum: F32 = 0.0
+    for k in 0..n { sum += 1.0 / F32(n) * neighbors[k] }
+    sum
+  })
+}
+
+simd fn plain_average<n>(edit values: [i32], shape: Shape) {
+  plain_sweep(edit values, shape, neighbors => {
+    var sum = n / 2
+    for k in 0..n { sum += neighbors[k] }
+    i32(sum.floor_div(n))
+  })
+}
+
 fn compare_sweeps<n>(shape: Shape, calls: Int) {
   layout = Layout(shape, cross[..n])
-  steps =
-    List.filled_by(n, k => (cross[k].z * shape.height + cross[k].y) * shape.width + cross[k].x)
   var integers = List.filled_by(layout.cell_count(), at => i32.wrap(at *% at *% 2_654_435_761))
   var floats = integers.map(value => F32(value))
   var integer_planes = checkerboard.split(layout, integers)
   var planes = checkerboard.split(layout, floats)
   var kernel_planes = checkerboard.split(layout, floats)
-  weight = 1.0 / F32(n)
 
-  time("plain F32 sweep", shape, calls, () => plain_sweep(edit floats, shape, (values, at) => {
-    var sum: F32 = 0.0
-    for k in 0..n { sum += weight * values[at + steps[k]] }
-    sum
-  }))
-
-  time("relax", shape, calls, () => checkerboard.relax(edit planes, [weight; n]))
+  time("plain F32 sweep", shape, calls, () => plain_relax<n>(edit floats, shape))
+  time("relax", shape, calls, () => checkerboard.relax(edit planes, [1.0 / F32(n); n]))
   if planes.join() != floats { fail Disagreement { what: "relax" } }
 
   if n == 4 {
@@ -69,12 +85,7 @@ fn compare_sweeps<n>(shape: Shape, calls: Int) {
     if kernel_planes.join() != floats { fail Disagreement { what: "update" } }
   }
 
-  time("plain i32 sweep", shape, calls, () => plain_sweep(edit integers, shape, (values, at) => {
-    var sum = n / 2
-    for k in 0..n { sum += values[at + steps[k]] }
-    i32(sum.floor_div(n))
-  }))
-
+  time("plain i32 sweep", shape, calls, () => plain_average<n>(edit integers, shape))
   time("average", shape, calls, () => checkerboard.average(edit integer_planes, [1; n]))
   if integer_planes.join() != integers { fail Disagreement { what: "average" } }
 }
