@@ -138,7 +138,7 @@ test "an integer sweep equals a plain sweep" (request: Request, stretch: u8, see
 
 test "an integer sweep equals a plain sweep, at widths around its blocks" {
   wraps = each(false, true)
-  width = 2 * each(8, 32, 64) + each(-1..=4)
+  width = 2 * each(4, 8, 16, 32, 64) + each(-1..=4)
   shape = Shape { width, height: 3, wraps_x: wraps, wraps_y: wraps }
   expect_plain_average(Layout(shape, cross(2) + [Offset {}]), noise(shape, 1), [1, 2, 3, 4, 5])
 }
@@ -198,7 +198,7 @@ test "a float sweep equals a plain sweep" (request: Request, stretch: u8) {
 
 test "a float sweep equals a plain sweep, at widths around its blocks" {
   wraps = each(false, true)
-  shape = Shape { width: 2 * each(8, 32, 64) + each(-1..=4), height: 3, wraps_x: wraps }
+  shape = Shape { width: 2 * each(4, 8, 16, 32, 64) + each(-1..=4), height: 3, wraps_x: wraps }
   plan = Layout(shape, cross(2) + [Offset {}])
   expect_plain_relaxation<F32>(plan, x => F32(x))
   expect_plain_relaxation<F64>(plan, x => x)

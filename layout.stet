@@ -100,7 +100,7 @@ pub fn Layout.position_of(self, cell: Cell) -> Size {
   require @shape.has(cell)
 
   lanes = @coloring.period_x
-  @strip_start(cell.y, cell.z, cell.x % lanes) + cell.x / lanes
+  @strip_starts[@first_strip(cell.y, cell.z) + cell.x % lanes] + cell.x / lanes
 }
 
 // Visits the cells of a color that an update changes, as runs in the grid's order. Those are all
@@ -111,25 +111,40 @@ pub inline fn Layout.each_run(self, color: Int, visit: fn(Run)) {
   (y_axis, z_axis, lanes) = (@shape.y_axis(), @shape.z_axis(), @coloring.period_x)
   (y_start, y_end) = y_axis.interior(@offsets.map(offset => offset.y))
   (z_start, z_end) = z_axis.interior(@offsets.map(offset => offset.z))
-  forwards = @offsets.map(offset => (y_axis.forward(offset.y), z_axis.forward(offset.z)))
+  (y_forwards, z_forwards) = (
+    @offsets.map(offset => y_axis.forward(offset.y)),
+    @offsets.map(offset => z_axis.forward(offset.z)),
+  )
+
+  // How far on in strip_starts each offset's row is. That only changes where a step begins to wrap.
+  var row_steps = List.filled(@offsets.size, 0), steps_z = -1, steps_end_y = 0
   var sources = List<Size>.filled(@offsets.size, 0)
   @coloring.each_strip(@shape, color, (y, z, lane) => {
     if not (y_start <= y < y_end and z_start <= z < z_end) { return }
+    row = @first_strip(y, z)
+    if z != steps_z or y >= steps_end_y {
+      (steps_z, steps_end_y) = (z, y_axis.size)
+      for k, edit step in row_steps {
+        source_y = grid.advance(y, y_forwards[k], y_axis.size)
+        step = @first_strip(source_y, grid.advance(z, z_forwards[k], z_axis.size)) - row
+        steps_end_y = min(steps_end_y, y + y_axis.size - source_y)
+      }
+    }
+
     for span in @spans[lane] {
       for k, place in span.sources {
-        source_y = grid.advance(y, forwards[k].0, y_axis.size)
-        source_z = grid.advance(z, forwards[k].1, z_axis.size)
-        sources[k] = @strip_start(source_y, source_z, place.lane) + place.index
+        sources[k] = @strip_starts[row + row_steps[k] + place.lane] + place.index
       }
 
       first = Cell { x: span.first * lanes + lane, y, z }
-      visit(Run { first, start: @strip_start(y, z, lane) + span.first, size: span.size, sources })
+      visit(Run { first, start: @strip_starts[row + lane] + span.first, size: span.size, sources })
     }
   })
 }
 
-inline fn Layout.strip_start(self, y: Size, z: Size, lane: Size) -> Size {
-  @strip_starts[(z * @shape.height + y) * @coloring.period_x + lane]
+// Returns where a row's strips begin in strip_starts.
+inline fn Layout.first_strip(self, y: Size, z: Size) -> Size {
+  (z * @shape.height + y) * @coloring.period_x
 }
 
 internal fn Layout.deinterleave<T: Plain>(self, values: [T], edit planes: [T]) {

@@ -50,8 +50,10 @@ inline fn sweep<T: Plain, F: Float>(
     plan.each_run(color, run => {
       if run.size >= 32 {
         sweep_run<T, F, 32>(edit values, run, terms, widen, finish)
-      } else if run.size >= 8 {
-        sweep_run<T, F, 8>(edit values, run, terms, widen, finish)
+      } else if run.size >= 16 {
+        sweep_run<T, F, 16>(edit values, run, terms, widen, finish)
+      } else if run.size >= 4 {
+        sweep_run<T, F, 4>(edit values, run, terms, widen, finish)
       } else {
         sweep_run<T, F, 1>(edit values, run, terms, widen, finish)
       }
@@ -67,13 +69,20 @@ inline fn sweep_run<T: Plain, F: Float, n>(
   widen: fn(T) -> F,
   finish: fn(F) -> T,
 ) {
-  require run.size >= n
+  require run.size >= n, terms.weights.size == run.sources.size
 
-  // The last block may overlap the one before it. It's summed first, since cells may read
-  // themselves.
   last = run.size - n
+  var at = 0
+  while at + n <= last {
+    sums = block_sums<T, F, n>(values, run, at, terms, widen)
+    store(edit values[run.start + at..], sums, finish)
+    at += n
+  }
+
+  // The last two blocks may overlap. Both are summed before either is stored, since cells may read
+  // themselves.
   last_sums = block_sums<T, F, n>(values, run, last, terms, widen)
-  for at in 0..last by n {
+  if at < last {
     sums = block_sums<T, F, n>(values, run, at, terms, widen)
     store(edit values[run.start + at..], sums, finish)
   }
