@@ -49,7 +49,8 @@ inline fn plain_sweep<T: Plain>(edit values: [T], shape: Shape, rule: fn([T; 6])
   }
 }
 
-simd fn plain_relax<n>(edit values: [F32], shape: Shape) {
+// These two aren't marked `simd`, since that makes the integer one several times slower.
+fn plain_relax<n>(edit values: [F32], shape: Shape) {
   plain_sweep(edit values, shape, neighbors => {
     var sum: F32 = 0.0
     for k in 0..n { sum += 1.0 / F32(n) * neighbors[k] }
@@ -57,11 +58,12 @@ simd fn plain_relax<n>(edit values: [F32], shape: Shape) {
   })
 }
 
-simd fn plain_average<n>(edit values: [i32], shape: Shape) {
+fn plain_average<n>(edit values: [i32], shape: Shape) {
   plain_sweep(edit values, shape, neighbors => {
-    var sum = n / 2
+    // floor_div would branch on the sign, so the sum is made positive instead.
+    var sum = n / 2 + n * (1 << 31)
     for k in 0..n { sum += neighbors[k] }
-    i32(sum.floor_div(n))
+    i32(sum / n - (1 << 31))
   })
 }
 
