@@ -12,3 +12,13 @@
 4. A translated offset leads to the very cell that the offset names in the grid.
 5. An integer sweep gives exactly what a plain sweep gives in the same color order.
 6. A request that's refused changes nothing.
+
+## Other rules that a user would notice
+- Sweeps go through the colors in order from 0, which is the color of the cell at the origin.
+- Of the colorings with the fewest colors, the one with the shortest period along x is chosen.
+- Boundary cells are colored by the same rule as the rest, so a caller may update them from the neighbors that they do have.
+- An offset can be any Int. If one reaches past a fixed axis from every cell, the grid is all boundary, and a sweep changes nothing.
+- A grid with a side of less than 1, or with more than 2^48 cells, is refused.
+- The integer sweep rounds halves up, toward positive infinity.
+- A float sweep starts from the source term, or 0, and adds the neighbors in the order of the offsets, with no fused multiply-add. So its results are the same on every processor.
+- A source has to have the same shape, edges and coloring as the grid that it's for, or the sweep is refused.
