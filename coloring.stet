@@ -188,15 +188,19 @@ proof fn Coloring.repeats(self, a: Cell, b: Cell) {
   (ax, bx) = (@unslid_x(a.x, a.y, a.z), @unslid_x(b.x, b.y, b.z))
   (a_layer, b_layer) = (a.z.floor_mod(@period_z), b.z.floor_mod(@period_z))
   (a_row, b_row) = (ay.floor_mod(@period_y), by.floor_mod(@period_y))
-  index_splits(a_layer, a_row, @period_y)
-  index_splits(b_layer, b_row, @period_y)
+
+  // Cells of one color have the same place in their boxes.
   index_splits(a_layer * @period_y + a_row, ax.floor_mod(@period_x), @period_x)
   index_splits(b_layer * @period_y + b_row, bx.floor_mod(@period_x), @period_x)
+
+  // So they're a whole number of storeys apart,
   same_remainder(a.z, b.z, @period_z)
+
+  // and, once the slides are undone, a whole number of courses
   same_remainder(ay, by, @period_y)
+
+  // and of boxes.
   same_remainder(ax, bx, @period_x)
-  prove @unslid_y(b.y - a.y, b.z - a.z) == by - ay
-  prove @unslid_x(b.x - a.x, b.y - a.y, b.z - a.z) == bx - ax
 }
 
 proof fn same_remainder(a: Int, b: Int, period: Int) {
