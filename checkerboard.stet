@@ -4,6 +4,7 @@
 pub module
 
 import ./coloring
+import ./cycle { window }
 import ./grid
 import ./layout
 import ./refusal
@@ -74,43 +75,64 @@ pub fn Planes.at(self, cell: Cell) -> edit T {
 pub inline fn Planes.update(edit self, color: Int, kernel: fn(edit [T], Neighbors<T>)) {
   require 0 <= color < @layout.color_count()
 
-  var own = List<T>()
-  @layout.each_run(color, run => {
-    if run.sources.has(run.start) {
-      own.clear()
-      own.extend(@values[run.start..][..run.size])
-    }
-
-    @values.edit_split(run.start, (edit before, edit rest) => {
-      rest.edit_split(run.size, (edit cells, edit after) => {
-        kernel(edit cells, Neighbors { run, before, own, after })
-      })
+  (start, end) = @layout.plane_bounds(color)
+  @values.edit_split(start, (edit before, edit rest) => {
+    rest.edit_split(end - start, (edit plane, edit after) => {
+      update_plane(@layout, color, before, edit plane, after, kernel)
     })
   })
 }
 
-// What a run's cells read. A slice can't be read and edited at once, so if they read themselves,
-// `own` has a copy of them.
-pub type Neighbors<T: Plain> { pub readonly run: Run, before: [T], own: [T], after: [T] }
+simd fn update_plane<T: Plain>(
+  plan: Layout,
+  color: Int,
+  before: [T],
+  edit plane: [T],
+  after: [T],
+  kernel: fn(edit [T], Neighbors<T>),
+) {
+  var own = List<T>()
+  after_start = before.size + plane.size
+  plan.each_run(color, run => {
+    at = run.start - before.size
+    edit cells = plane[at..at + run.size]
+    if plan.reads_itself {
+      own.clear()
+      own.extend(cells)
+    }
+
+    kernel(edit cells, Neighbors { run, before, own, after, after_start })
+  })
+}
+
+// What a run's cells read: the planes before and after theirs. A slice can't be read and edited at
+// once, so if they read themselves, `own` has a copy of them.
+pub type Neighbors<T: Plain> {
+  pub readonly run: Run,
+  before: [T],
+  own: [T],
+  after: [T],
+  after_start: Size,
+}
 
 // Returns each cell's neighbor at the offset that has this index in the layout's list.
 pub inline fn Neighbors.at(self, offset_index: Int) -> [T] {
   require 0 <= offset_index < @run.sources.size
   claim result.size == @run.size
 
-  source = @run.sources[offset_index]
-  if source < @run.start { return @before[source..][..@run.size] }
-  if source == @run.start { return @own[..@run.size] }
-  @after[source - @run.start - @run.size..][..@run.size]
+  (source, size) = (@run.sources[offset_index], @run.size)
+  if source + size <= @before.size { return @before[source..source + size] }
+  if source >= @after_start { return window(@after, source - @after_start, size) }
+  window(@own, 0, size)
 }
 
 // Returns the values that another grid has at a run's cells, such as their heat sources or their
 // own coefficients. It has to have been split by the layout that the run came from.
 pub inline fn Planes.along(self, run: Run) -> [T] {
-  require @layout.shape.has(run.first) and @layout.position_of(run.first) == run.start
+  require @layout.shape.has(run.first) and @layout.locate(run.first) == run.start
   claim result.size == run.size
 
-  @values[run.start..][..run.size]
+  window(@values, run.start, run.size)
 }
 
 // One sweep over integers, a color at a time from color 0. Each cell becomes the weighted mean of

@@ -1,4 +1,5 @@
 import random
+import tasks
 import ./plain { Request, cross }
 
 fn numbered(shape: Shape) -> List<i32> { List.filled_by(plain.cells(shape).size, at => i32(at)) }
@@ -101,6 +102,17 @@ test "a caller's kernel gives what a plain sweep gives" (request: Request) {
 test "a kernel that reads its own cells sees their old values" {
   itself = each(Offset {}, Offset { x: -9, y: 5 })
   expect_plain_update(Layout(plain.torus(9, 5), cross(2) + [itself]))
+}
+
+test "a kernel may wait and keep totals, and gets its runs in the grid's order" {
+  var planes = split(Layout(Shape { width: 5, height: 4 }, cross(2)), List.filled(20, 0))
+  var seen = List<(Int, Int, Int)>()
+  planes.update(0, (edit cells, neighbors) => {
+    _ = tasks.sleep(1ms)
+    seen.push((neighbors.run.first.x, neighbors.run.first.y, cells.size))
+  })
+
+  expect seen == [(1, 1, 2), (2, 2, 1)]
 }
 
 fn noise(shape: Shape, seed: u64) -> List<i32> {

@@ -43,17 +43,47 @@ internal inline fn Coloring.each_strip(
 ) {
   require color < @color_count(), @course_slide_x < @period_x
 
-  row_in_box = color / @period_x
-  for z in row_in_box / @period_y..shape.depth by @period_z {
-    storey = z / @period_z
-    slid_y = row_in_box % @period_y + storey * @storey_slide_y
-    slide = storey * @storey_slide_x - slid_y / @period_y * @course_slide_x
-    var x = (color + slide).floor_mod(@period_x)
-    for y in slid_y % @period_y..shape.height by @period_y {
+  for z in @first_layer(color, 0)..shape.depth by @period_z {
+    (first_y, first_x) = @first_row(color, 0, z)
+    var x = first_x
+    for y in first_y..shape.height by @period_y {
       visit(y, z, x)
-      x += @course_slide_x
-      if x >= @period_x { x -= @period_x }
+      x = @next_lane(x)
     }
+  }
+}
+
+// Returns the first layer that has this color, from z on.
+internal inline fn Coloring.first_layer(self, color: Size, z: Size) -> Size {
+  if @period_z == 1 { return z }
+  z + (color / (@period_x * @period_y) - z).floor_mod(@period_z)
+}
+
+// Returns the first row that has this color, from y on in a layer that has it, and the first place
+// in that row that has it.
+internal inline fn Coloring.first_row(self, color: Size, y: Size, z: Size) -> (Size, Size) {
+  if @period_y == 1 and @period_z == 1 {
+    return (
+      y,
+      (color + z * @storey_slide_x + (y - z * @storey_slide_y) * @course_slide_x).floor_mod(
+        @period_x
+      ),
+    )
+  }
+
+  storey = z / @period_z
+  slid_y = color / @period_x % @period_y + storey * @storey_slide_y
+  course = -(slid_y - y).floor_div(@period_y)
+  slide = storey * @storey_slide_x + course * @course_slide_x
+  (slid_y + course * @period_y, (color + slide).floor_mod(@period_x))
+}
+
+// Returns where a color begins in its next row, if it begins at x in this one.
+internal inline fn Coloring.next_lane(self, x: Size) -> Size {
+  if x + @course_slide_x < @period_x {
+    x + @course_slide_x
+  } else {
+    x + @course_slide_x - @period_x
   }
 }
 

@@ -80,12 +80,11 @@ internal fn Axis.interior(self, steps: [Int]) -> (Size, Size) {
 }
 
 // Returns the step in 0..size that leads to the same place, from wherever it stays in the grid.
-// That lets `advance` treat both kinds of axis alike, and do without a division.
+// That lets `after` treat both kinds of axis alike.
 internal fn Axis.forward(self, step: Int) -> Size { step.floor_mod(@size) }
 
-internal inline fn advance(from: Size, forward: Size, size: Size) -> Size {
-  if from + forward < size { from + forward } else { from + forward - size }
-}
+// Returns where a step leads, from a coordinate from which it stays in the grid.
+internal fn Axis.after(self, from: Size, step: Int) -> Size { (from + @forward(step)) % @size }
 
 // Returns every difference between the coordinates of a cell and of its neighbor at this offset.
 internal fn Shape.jumps(self, offset: Offset) -> List<Offset> {

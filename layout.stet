@@ -3,7 +3,13 @@
 // The planes lie back to back in one list, and a *position* is an index into it. The cells of a row
 // whose x leaves the same remainder by period_x all have one color. They're called a *strip*, and
 // the remainder is its *lane*. A plane is the strips of its color, in the grid's order.
+//
+// Going down a layer, a color comes back to the same lane after a *cycle* of its strips. By then
+// every position that those strips read has moved on by a fixed *stride*. So the offsets are
+// translated once for each lane of a layer, and not once for each row.
+import hint
 import ./coloring { Coloring }
+import ./cycle { Cycle }
 import ./grid { Axis, Cell, Offset, Shape }
 import ./refusal { Refusal }
 import ./shuffle
@@ -16,16 +22,27 @@ pub type Layout {
   plane_starts: List<Size>,
   // Each strip's first position, by row and then by lane.
   strip_starts: List<Size>,
-  // The offsets, translated for each lane.
+  // The offsets, translated along x for each lane, and along y and z.
   spans: List<List<Span>>,
+  y_zones: List<Zone>,
+  z_zones: List<Zone>,
+  // How many strips a cycle has.
+  cycle_size: Size,
+  // Whether some offset leads each cell back to itself.
+  internal reads_itself: Bool,
 }
   claim @coloring.is_independent(@shape, @offsets)
 
 // A piece of a strip over which no offset meets an edge of the row. It's the same in every row.
-type Span { first: Size, size: Size, sources: List<Place> }
+type Span { first: Size, size: Size, stride: Size, sources: List<Place> }
 
 // A cell of a row, by its strip and its index in that.
-type Place { lane: Size, index: Size }
+type Place { lane: Size, index: Size, stride: Size }
+
+// A stretch of y or z over which no offset begins to wrap. `steps` has how far on in strip_starts
+// each offset leads along that axis.
+type Zone { start: Size, end: Size, steps: List<Step> }
+type Step = Int where -(1 << 56) <= it <= 1 << 56
 
 // Cells of one color that are stored side by side, as are their neighbors at each offset. For every
 // i below size, the cell at position `start + i` has its neighbor at offset number k at position
@@ -52,30 +69,68 @@ pub fn Layout.new(shape: Shape, offsets: [Offset], max_colors: Int = 64) -> Layo
     plane_starts.push(next)
   }
 
-  spans = translate(shape.x_axis(), offsets.map(offset => offset.x), lanes)
-  Layout { shape, offsets, coloring: found, plane_starts, strip_starts, spans }
+  cycle_size = lanes / lanes.gcd(found.course_slide_x)
+  (x_axis, y_axis, z_axis) = (shape.x_axis(), shape.y_axis(), shape.z_axis())
+  Layout {
+    shape,
+    offsets,
+    coloring: found,
+    plane_starts,
+    strip_starts,
+    spans: cut_spans(x_axis, offsets.map(offset => offset.x), lanes, cycle_size),
+    y_zones: cut_zones(y_axis, offsets.map(offset => offset.y), lanes),
+    z_zones: cut_zones(z_axis, offsets.map(offset => offset.z), shape.height * lanes),
+    cycle_size,
+    reads_itself: offsets.any(offset => {
+      (x_axis.forward(offset.x), y_axis.forward(offset.y), z_axis.forward(offset.z)) == (0, 0, 0)
+    }),
+  }
 }
 
-// Cuts each lane into spans. A new one starts wherever a step begins to wrap.
-fn translate(axis: Axis, steps: [Int], lanes: Size) -> List<List<Span>> {
+// Returns the ends of an axis's interior, and each place between them where a step begins to wrap.
+fn cuts(axis: Axis, steps: [Int]) -> List<Size> {
   (start, end) = axis.interior(steps)
-  forwards = steps.map(step => axis.forward(step))
-  var cuts = forwards.map(forward => axis.size - forward).filter(cut => start < cut < end)
-  cuts.extend([start, end])
-  cuts.sort()
+  var found: List<Size> = [start, end]
+  for step in steps {
+    cut = axis.size - axis.forward(step)
+    if start < cut < end { found.push(cut) }
+  }
 
+  found.sort()
+  found.dedup()
+  found
+}
+
+// `scale` is how far apart in strip_starts two neighbors along this axis are.
+fn cut_zones(axis: Axis, steps: [Int], scale: Size) -> List<Zone> {
+  ends = cuts(axis, steps)
+  List.filled_by(ends.size - 1, at => {
+    start = ends[at]
+    Zone {
+      start,
+      end: ends[at + 1],
+      steps: steps.map(step => (axis.after(start, step) - start) * scale),
+    }
+  })
+}
+
+fn cut_spans(axis: Axis, steps: [Int], lanes: Size, cycle_size: Size) -> List<List<Span>> {
+  // A cycle visits the lanes that are this far apart, and its stride is the cells of all of those.
+  gap = lanes / cycle_size
+  ends = cuts(axis, steps)
   var spans = List.filled(lanes, List<Span>())
   for lane, edit pieces in spans {
-    for at in 1..cuts.size {
-      first = count_below(cuts[at - 1], lane, lanes)
-      size = count_below(cuts[at], lane, lanes) - first
+    for at in 1..ends.size {
+      first = count_below(ends[at - 1], lane, lanes)
+      size = count_below(ends[at], lane, lanes) - first
       if size == 0 { continue }
-      sources = forwards.map(forward => {
-        x = grid.advance(first * lanes + lane, forward, axis.size)
-        Place { lane: x % lanes, index: x / lanes }
+      sources = steps.map(step => {
+        x = axis.after(first * lanes + lane, step)
+        Place { lane: x % lanes, index: x / lanes, stride: count_below(axis.size, x % gap, gap) }
       })
 
-      pieces.push(Span { first, size, sources })
+      stride = count_below(axis.size, lane % gap, gap)
+      pieces.push(Span { first, size, stride, sources })
     }
   }
 
@@ -99,8 +154,17 @@ pub fn Layout.plane_bounds(self, color: Int) -> (Size, Size) {
 pub fn Layout.position_of(self, cell: Cell) -> Size {
   require @shape.has(cell)
 
+  @locate(cell)
+}
+
+// This is position_of, for a hot loop. Most runs begin in a row's first period, which saves
+// dividing.
+internal inline fn Layout.locate(self, cell: Cell) -> Int {
+  require @shape.has(cell)
+
   lanes = @coloring.period_x
-  @strip_starts[@first_strip(cell.y, cell.z) + cell.x % lanes] + cell.x / lanes
+  (lane, index) = if cell.x < lanes { (cell.x, 0) } else { (cell.x % lanes, cell.x / lanes) }
+  @strip_starts[@first_strip(cell.y, cell.z) + lane] + index
 }
 
 // Visits the cells of a color that an update changes, as runs in the grid's order. Those are all
@@ -108,42 +172,68 @@ pub fn Layout.position_of(self, cell: Cell) -> Size {
 pub inline fn Layout.each_run(self, color: Int, visit: fn(Run)) {
   require 0 <= color < @color_count()
 
-  (y_axis, z_axis, lanes) = (@shape.y_axis(), @shape.z_axis(), @coloring.period_x)
-  (y_start, y_end) = y_axis.interior(@offsets.map(offset => offset.y))
-  (z_start, z_end) = z_axis.interior(@offsets.map(offset => offset.z))
-  (y_forwards, z_forwards) = (
-    @offsets.map(offset => y_axis.forward(offset.y)),
-    @offsets.map(offset => z_axis.forward(offset.z)),
-  )
-
-  // How far on in strip_starts each offset's row is. That only changes where a step begins to wrap.
-  var row_steps = List.filled(@offsets.size, 0), steps_z = -1, steps_end_y = 0
-  var sources = List<Size>.filled(@offsets.size, 0)
-  @coloring.each_strip(@shape, color, (y, z, lane) => {
-    if not (y_start <= y < y_end and z_start <= z < z_end) { return }
-    row = @first_strip(y, z)
-    if z != steps_z or y >= steps_end_y {
-      (steps_z, steps_end_y) = (z, y_axis.size)
-      for k, edit step in row_steps {
-        source_y = grid.advance(y, y_forwards[k], y_axis.size)
-        step = @first_strip(source_y, grid.advance(z, z_forwards[k], z_axis.size)) - row
-        steps_end_y = min(steps_end_y, y + y_axis.size - source_y)
-      }
-    }
-
-    for span in @spans[lane] {
-      for k, place in span.sources {
-        sources[k] = @strip_starts[row + row_steps[k] + place.lane] + place.index
-      }
-
-      first = Cell { x: span.first * lanes + lane, y, z }
-      visit(Run { first, start: @strip_starts[row + lane] + span.first, size: span.size, sources })
-    }
+  var runs = @new_cycle()
+  @each_band(color, edit runs, (z, end_y, edit band) => {
+    band.each_run(end_y, run => {
+      visit(Run {
+        first: Cell { x: run.x, y: run.y, z },
+        start: run.start,
+        size: run.size,
+        sources: run.sources,
+      })
+    })
   })
 }
 
+internal fn Layout.new_cycle(self) -> Cycle {
+  Cycle(@spans.sum(pieces => pieces.size), @offsets.size)
+}
+
+// Visits the cells of a color that an update changes, a *band* at a time in the grid's order.
+// That's those in one layer and one zone of y. `visit` gets its z, the end of its y, and its first
+// cycle.
+internal inline fn Layout.each_band(
+  self,
+  color: Size,
+  edit runs: Cycle,
+  visit: fn(Size, Size, edit Cycle),
+) {
+  for z_zone in @z_zones {
+    for z in @coloring.first_layer(color, z_zone.start)..z_zone.end by @coloring.period_z {
+      for y_zone in @y_zones {
+        @translate(color, z, y_zone, z_zone, edit runs)
+        visit(z, y_zone.end, edit runs)
+      }
+    }
+  }
+}
+
+// Finds the first cycle of a band.
+fn Layout.translate(self, color: Size, z: Size, y_zone: Zone, z_zone: Zone, edit runs: Cycle) {
+  hint.no_inline()
+  runs.clear()
+  (first_y, first_lane) = @coloring.first_row(color, y_zone.start, z)
+  (count, starts) = (@offsets.size, @strip_starts[..])
+  (y_steps, z_steps) = (y_zone.steps[..count], z_zone.steps[..count])
+  rows = @cycle_size * @coloring.period_y
+  var lane = first_lane
+  for y in first_y..min(first_y + rows, y_zone.end) by @coloring.period_y {
+    row = @first_strip(y, z)
+    for span in @spans[lane] {
+      places = span.sources[..count]
+      x = span.first * @coloring.period_x + lane
+      runs.add(x, y, starts[row + lane] + span.first, span.size, rows, span.stride, k => {
+        place = places[k]
+        (starts[row + y_steps[k] + z_steps[k] + place.lane] + place.index, place.stride)
+      })
+    }
+
+    lane = @coloring.next_lane(lane)
+  }
+}
+
 // Returns where a row's strips begin in strip_starts.
-inline fn Layout.first_strip(self, y: Size, z: Size) -> Size {
+inline fn Layout.first_strip(self, y: Int, z: Int) -> Int {
   (z * @shape.height + y) * @coloring.period_x
 }
 

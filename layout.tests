@@ -71,6 +71,13 @@ test "runs are right for each mix of wrapped and fixed edges" {
   expect_true_runs(Layout(shape, each(cross(3), lopsided)))
 }
 
+// At an odd width, the box's planes have rows of different lengths, and so different strides.
+test "runs are right over many cycles of rows" {
+  wraps = each(false, true)
+  shape = Shape { width: each(8, 9), height: 21, depth: 3, wraps_x: wraps, wraps_y: wraps }
+  expect_true_runs(Layout(shape, each(cross(2), plain.box(2), plain.box(3))))
+}
+
 test "the largest offsets wrap, or leave no cell to update" {
   offsets = [Offset { x: Int.min_value(), y: Int.max_value() }]
   var wrapped = 0, fixed = 0

@@ -1,0 +1,87 @@
+// The runs of one cycle of strips, and how far they move on from each cycle to the next.
+
+// The numbers are kept in two flat lists, so that a few vector additions move every run on. A run
+// has its `header`, and then a source for each offset.
+pub type Cycle {
+  pub readonly run_count: Size = 0,
+  width: Size,
+  now: List<Size>,
+  strides: List<Size>,
+} where width >= header, strides.size == now.size
+
+const header = 4
+const vector = 8
+
+// A run of a cycle. Its first cell is at x and y, in the layer that the cycle is in.
+pub data Entry { x: Size, y: Size, start: Size, size: Size, sources: [Size] }
+
+pub fn Cycle.new(most_runs: Size, offset_count: Size) -> Cycle {
+  width = header + offset_count
+  size = (most_runs * width).round_up(vector)
+  Cycle { width, now: List.filled(size, 0), strides: List.filled(size, 0) }
+}
+
+pub inline fn Cycle.clear(edit self) { @run_count = 0 }
+
+// Adds a run, which moves `rows` down and `stride` positions on in each cycle. `source` returns
+// where each offset leads from it, and the stride of that.
+pub inline fn Cycle.add(
+  edit self,
+  x: Size,
+  y: Size,
+  start: Size,
+  size: Size,
+  rows: Size,
+  stride: Size,
+  source: fn(Size) -> (Size, Size),
+) {
+  edit now = @now.chunk(@run_count, @width)
+  edit strides = @strides.chunk(@run_count, @width)
+  (now[0], now[1], now[2], now[3]) = (x, y, start, size)
+  (strides[0], strides[1], strides[2], strides[3]) = (0, rows, stride, 0)
+  for k in 0..@width - header { (now[header + k], strides[header + k]) = source(k) }
+
+  @run_count += 1
+}
+
+pub inline fn Cycle.advance(edit self) {
+  edit now = @now[..]
+  strides = @strides[..]
+  for at in 0..(@run_count * @width + vector - 1) / vector {
+    edit part = now.chunk(at, vector)
+    steps = strides.chunk(at, vector)
+    var sums = [0; vector]
+    for k in 0..vector { sums[k] = part[k] + steps[k] }
+    for k in 0..vector { part[k] = sums[k] }
+  }
+}
+
+// Visits the runs in the grid's order, a cycle after another, until they reach this row.
+pub inline fn Cycle.each_run(edit self, end_y: Size, visit: fn(Entry)) {
+  if @run_count == 0 { return }
+  (width, end) = (@width, @run_count * @width)
+  loop {
+    var rest = @now[..end]
+    while rest.size >= width {
+      if rest[1] >= end_y { return }
+      visit(Entry {
+        x: rest[0],
+        y: rest[1],
+        start: rest[2],
+        size: rest[3],
+        sources: rest[header..width],
+      })
+
+      rest = rest[width..]
+    }
+
+    @advance()
+  }
+}
+
+// Returns `xs[start..][..size]`, with one test in place of four.
+pub inline fn window<T>(xs: [T], start: Size, size: Size) -> edit [T] {
+  require start + size <= xs.size
+
+  xs[start..start + size]
+}
