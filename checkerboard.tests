@@ -216,6 +216,37 @@ test "a float sweep equals a plain sweep, at widths around its blocks" {
   expect_plain_relaxation<F64>(plan, x => x)
 }
 
+fn expect_plain_sweeps(plan: Layout) {
+  expect_plain_relaxation<F32>(plan, x => F32(x))
+  expect_plain_relaxation<F64>(plan, x => x)
+  weights = List.filled_by(plan.offsets.size, k => u32(k % 5 + 1))
+  expect_plain_average(plan, noise(plan.shape, 3), weights)
+}
+
+test "the sweeps are right for each number of offsets, in short runs and long ones" {
+  steps = [Offset { x: 1 }, Offset {}, Offset { x: -1, y: 1 }, Offset { y: -1 }, Offset { x: -1 }]
+  offsets = List.filled_by(each(1, 2, 3, 4, 5, 6, 7, 8, 9, 10, 11, 19, 20, 29), k => steps[k % 5])
+  expect_plain_sweeps(Layout(Shape { width: each(14, 104), height: 4 }, offsets))
+}
+
+// At an odd width, the box's planes have rows of different lengths.
+test "the sweeps are right over many cycles of rows" {
+  wraps = each(false, true)
+  shape = Shape { width: each(5, 18, 69), height: 37, wraps_x: wraps, wraps_y: wraps }
+  expect_plain_sweeps(Layout(shape, each(cross(2), plain.box(2)) + [Offset {}]))
+}
+
+test "the sweeps are right on a row that's too long for one pass" {
+  offsets = List.filled_by(11, k => Offset { x: k % 3 - 1 })
+  expect_plain_sweeps(Layout(Shape { width: 8200, wraps_x: true }, offsets))
+}
+
+test "the sweeps are right when there's only one color" {
+  shape = Shape { width: each(3, 40), height: 3 }
+  expect_plain_sweeps(Layout(shape, [Offset {}, Offset {}]))
+  expect_plain_relaxation<F32>(Layout(shape, []), x => F32(x))
+}
+
 test "relaxation solves Poisson's equation" {
   // x² + y² has a Laplacian of 4, on a grid too.
   shape = Shape { width: 9, height: 7 }

@@ -15,6 +15,19 @@ const vector = 8
 // A run of a cycle. Its first cell is at x and y, in the layer that the cycle is in.
 pub data Entry { x: Size, y: Size, start: Size, size: Size, sources: [Size] }
 
+// A run and its repeats in the next few cycles, which is `count` runs in all.
+pub data Stack {
+  start: Size,
+  size: Size,
+  stride: Size,
+  count: Repeat,
+  sources: [Size],
+  source_strides: [Size],
+}
+
+const max_repeats = 16
+pub type Repeat = Int where 0 <= it <= max_repeats
+
 pub fn Cycle.new(most_runs: Size, offset_count: Size) -> Cycle {
   width = header + offset_count
   size = (most_runs * width).round_up(vector)
@@ -44,14 +57,14 @@ pub inline fn Cycle.add(
   @run_count += 1
 }
 
-pub inline fn Cycle.advance(edit self) {
+inline fn Cycle.advance(edit self, cycles: Repeat) {
   edit now = @now[..]
   strides = @strides[..]
   for at in 0..(@run_count * @width + vector - 1) / vector {
     edit part = now.chunk(at, vector)
     steps = strides.chunk(at, vector)
     var sums = [0; vector]
-    for k in 0..vector { sums[k] = part[k] + steps[k] }
+    for k in 0..vector { sums[k] = part[k] + cycles * steps[k] }
     for k in 0..vector { part[k] = sums[k] }
   }
 }
@@ -75,11 +88,46 @@ pub inline fn Cycle.each_run(edit self, end_y: Size, visit: fn(Entry)) {
       rest = rest[width..]
     }
 
-    @advance()
+    @advance(1)
   }
 }
 
-// Returns `xs[start..][..size]`, with one test in place of four.
+// Visits the same runs as each_run, but in stacks. One that has several runs covers no more than
+// about `reach` positions.
+pub inline fn Cycle.each_stack(edit self, end_y: Size, reach: Size, visit: fn(Stack)) {
+  if @run_count == 0 { return }
+  (width, end, rows) = (@width, @run_count * @width, @strides[1])
+  most: Repeat = if @strides[2] * max_repeats <= reach {
+    max_repeats
+  } else {
+    max(reach / @strides[2], 1)
+  }
+
+  loop {
+    // The runs that begin above cut_y have one more repeat than the others.
+    left = end_y - @now[1]
+    count = if left <= rows { 1 } else { min((left - 1) / rows + 1, most) }
+    cut_y = end_y - (count - 1) * rows
+    var now = @now[..end], strides = @strides[..end]
+    while now.size >= width and (now[1] < cut_y or count > 1) {
+      visit(Stack {
+        start: now[2],
+        size: now[3],
+        stride: strides[2],
+        count: count - Int(now[1] >= cut_y),
+        sources: now[header..width],
+        source_strides: strides[header..width],
+      })
+
+      (now, strides) = (now[width..], strides[width..])
+    }
+
+    if left <= most * rows { return }
+    @advance(most)
+  }
+}
+
+// Returns `xs[start..][..size]`, with fewer tests.
 pub inline fn window<T>(xs: [T], start: Size, size: Size) -> edit [T] {
   require start + size <= xs.size
 

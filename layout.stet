@@ -28,6 +28,8 @@ pub type Layout {
   z_zones: List<Zone>,
   // How many strips a cycle has.
   cycle_size: Size,
+  // Whether all strides are the same, as they are unless the planes' rows differ in length.
+  internal has_one_stride: Bool,
   // Whether some offset leads each cell back to itself.
   internal reads_itself: Bool,
 }
@@ -81,6 +83,7 @@ pub fn Layout.new(shape: Shape, offsets: [Offset], max_colors: Int = 64) -> Layo
     y_zones: cut_zones(y_axis, offsets.map(offset => offset.y), lanes),
     z_zones: cut_zones(z_axis, offsets.map(offset => offset.z), shape.height * lanes),
     cycle_size,
+    has_one_stride: shape.width % (lanes / cycle_size) == 0,
     reads_itself: offsets.any(offset => {
       (x_axis.forward(offset.x), y_axis.forward(offset.y), z_axis.forward(offset.z)) == (0, 0, 0)
     }),

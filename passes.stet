@@ -1,0 +1,244 @@
+// The vector loops for long runs.
+//
+// A *pass* goes once over a stack of runs, and adds the neighbors at a few offsets. There's a copy
+// of it for each number of those, so that their places and weights stay in registers. A stencil
+// that has more takes several passes, and keeps its sums in a scratch list between them.
+import hint
+import cpu/simd512
+import ./cycle { Repeat, Stack }
+import ./rule { Inputs, Rule }
+
+// The most offsets in the last pass, and the number in each one before it.
+const last_pass_limit = 10
+const early_pass_size = 9
+
+// Room that's kept from one stack to the next.
+pub data Scratch<T: Plain, F: Float> {
+  sums: List<F> = [],
+  next: List<F> = [],
+  filler: List<T> = [],
+}
+
+// The most cells that a pass should cover, for its sums to stay in the nearest cache.
+pub const reach = 2048
+
+// The runs that a pass covers. Each has `size` cells and is `stride` after the last, as are their
+// sources, and together they cover `extent` positions. They begin `at` cells into a stack's run
+// number `first`.
+type Lines {
+  stack: read Stack,
+  first: Repeat,
+  at: Size,
+  start: Size,
+  size: Size,
+  stride: Size,
+  extent: Size,
+}
+
+// Updates a stack whose runs have at least n cells, n at a time.
+pub inline fn sweep<T: Plain, F: Float, R: Rule<T, F> + Plain, n>(
+  edit own: [T],
+  inputs: Inputs<T, F, R>,
+  stack: Stack,
+  has_one_stride: Bool,
+  edit scratch: Scratch<T, F>,
+) {
+  (stride, count) = (stack.stride, if has_one_stride { stack.count } else { 1 })
+  var first: Repeat = 0
+  while first < stack.count {
+    var at: Size = 0
+    while at < stack.size {
+      left = stack.size - at
+      size = if count == 1 and left >= 2 * reach and inputs.weights.size > last_pass_limit {
+        reach
+      } else {
+        left
+      }
+
+      start = stack.start + first * stride + at
+      lines = Lines { stack, first, at, start, size, stride, extent: (count - 1) * stride + size }
+      all_passes<T, F, R, n>(edit own, inputs, lines, edit scratch)
+      at += size
+    }
+
+    first += count
+  }
+}
+
+inline fn all_passes<T: Plain, F: Float, R: Rule<T, F> + Plain, n>(
+  edit own: [T],
+  inputs: Inputs<T, F, R>,
+  lines: Lines,
+  edit scratch: Scratch<T, F>,
+) {
+  extent = lines.extent
+  if max(inputs.before.size, inputs.after.size) < extent { scratch.filler.grow_to(extent, own[0]) }
+  filler = if inputs.before.size >= extent {
+    inputs.before
+  } else if inputs.after.size >= extent {
+    inputs.after
+  } else {
+    scratch.filler[..]
+  }
+
+  var so_far = inputs.source_terms.map(all => all[lines.start..]), done: Size = 0
+  if inputs.weights.size > last_pass_limit {
+    scratch.sums.grow_to(extent, 0.0)
+    scratch.next.grow_to(extent, 0.0)
+    early_pass<T, F, R, n>(own, inputs, lines, 0, so_far, filler, edit scratch.sums)
+    done = early_pass_size
+    while inputs.weights.size - done > last_pass_limit {
+      early_pass<T, F, R, n>(own, inputs, lines, done, scratch.sums[..], filler, edit scratch.next)
+      swap(edit scratch.sums, edit scratch.next)
+      done += early_pass_size
+    }
+
+    so_far = scratch.sums[..]
+  }
+
+  match inputs.weights.size - done {
+    0 => last_pass<T, F, R, n, 0>(edit own, inputs, lines, done, so_far, filler)
+    1 => last_pass<T, F, R, n, 1>(edit own, inputs, lines, done, so_far, filler)
+    2 => last_pass<T, F, R, n, 2>(edit own, inputs, lines, done, so_far, filler)
+    3 => last_pass<T, F, R, n, 3>(edit own, inputs, lines, done, so_far, filler)
+    4 => last_pass<T, F, R, n, 4>(edit own, inputs, lines, done, so_far, filler)
+    5 => last_pass<T, F, R, n, 5>(edit own, inputs, lines, done, so_far, filler)
+    6 => last_pass<T, F, R, n, 6>(edit own, inputs, lines, done, so_far, filler)
+    7 => last_pass<T, F, R, n, 7>(edit own, inputs, lines, done, so_far, filler)
+    8 => last_pass<T, F, R, n, 8>(edit own, inputs, lines, done, so_far, filler)
+    9 => last_pass<T, F, R, n, 9>(edit own, inputs, lines, done, so_far, filler)
+    else => last_pass<T, F, R, n, 10>(edit own, inputs, lines, done, so_far, filler)
+  }
+}
+
+// Adds the offsets after the first `done` to the sums so far.
+simd fn early_pass<T: Plain, F: Float, R: Rule<T, F> + Plain, n>(
+  own: [T],
+  inputs: Inputs<T, F, R>,
+  lines: Lines,
+  done: Size,
+  so_far: [F]?,
+  filler: [T],
+  edit out: [F],
+) {
+  require lines.size >= n
+
+  hint.no_inline()
+  simd512.enable()
+  cells = own[lines.start - inputs.own_start..][..lines.extent]
+  edit all_sums = out[..cells.size]
+  terms = terms_of<T, F, R, early_pass_size>(inputs, lines, done, so_far, filler[..cells.size])
+  var start: Size = 0
+  while start + lines.size <= cells.size {
+    last = start + lines.size - n
+    var at: Size = start
+    while at < last {
+      store(edit all_sums, at, sums_at<T, F, R, early_pass_size, n>(terms, cells, at), sum => sum)
+      at += n
+    }
+
+    store(edit all_sums, last, sums_at<T, F, R, early_pass_size, n>(terms, cells, last), sum => sum)
+    start += lines.stride
+  }
+}
+
+// Adds the last m offsets to the sums so far, and changes the cells.
+simd fn last_pass<T: Plain, F: Float, R: Rule<T, F> + Plain, n, m>(
+  edit own: [T],
+  inputs: Inputs<T, F, R>,
+  lines: Lines,
+  done: Size,
+  so_far: [F]?,
+  filler: [T],
+) {
+  require lines.size >= n
+
+  hint.no_inline()
+  simd512.enable()
+  edit cells = own[lines.start - inputs.own_start..][..lines.extent]
+  terms = terms_of<T, F, R, m>(inputs, lines, done, so_far, filler[..cells.size])
+  var start: Size = 0
+  while start + lines.size <= cells.size {
+    // The last vector may overlap the one before it. It's summed first, since cells may read
+    // themselves.
+    last = start + lines.size - n
+    last_sums = sums_at<T, F, R, m, n>(terms, cells, last)
+    var at: Size = start
+    while at < last {
+      sums = sums_at<T, F, R, m, n>(terms, cells, at)
+      store(edit cells, at, sums, sum => terms.rule.finish(sum))
+      at += n
+    }
+
+    store(edit cells, last, last_sums, sum => terms.rule.finish(sum))
+    start += lines.stride
+  }
+}
+
+// What a pass reads. Each slice lines up with its cells. Those can't be borrowed here while they're
+// edited, so an offset that `is_own` gets a filler that's never read. That has the same size as
+// the rest, which keeps guards out of the loops.
+type Terms<T: Plain, F: Float, R: Plain, m> {
+  rule: R,
+  so_far: [F]?,
+  weights: [F; m],
+  neighbors: [[T]; m],
+  is_own: [Bool; m],
+}
+
+inline fn terms_of<T: Plain, F: Float, R: Plain, m>(
+  inputs: Inputs<T, F, R>,
+  lines: Lines,
+  done: Size,
+  so_far: [F]?,
+  filler: [T],
+) -> Terms<T, F, R, m> {
+  (sources, all_weights, extent) =
+    (lines.stack.sources[done..done + m], inputs.weights[done..done + m], filler.size)
+  strides = lines.stack.source_strides[done..done + m]
+  var weights = [F(0); m], neighbors = [filler; m], is_own = [false; m]
+  for k in 0..m {
+    weights[k] = all_weights[k]
+    source = sources[k] + lines.first * strides[k] + lines.at
+    is_own[k] = source == lines.start
+    neighbors[k] = inputs.cells_at(source, extent, _ => filler)
+  }
+
+  Terms {
+    rule: inputs.rule,
+    so_far: so_far.map(sums => sums[..extent]),
+    weights,
+    neighbors,
+    is_own,
+  }
+}
+
+inline fn sums_at<T: Plain, F: Float, R: Rule<T, F> + Plain, m, n>(
+  terms: Terms<T, F, R, m>,
+  cells: [T],
+  at: Int,
+) -> [F; n] {
+  var sums = [terms.rule.start(); n]
+  if terms.so_far is some(so_far) {
+    part = so_far[at..at + n]
+    for i in 0..n { sums[i] = part[i] }
+  }
+
+  for k in 0..m {
+    line = if terms.is_own[k] { cells } else { terms.neighbors[k] }
+    part = line[at..at + n]
+    for i in 0..n { sums[i] = terms.rule.add(sums[i], terms.weights[k], part[i]) }
+  }
+
+  sums
+}
+
+inline fn store<F: Plain, U: Plain, n>(
+  edit cells: [U],
+  at: Int,
+  sums: [F; n],
+  convert: fn(F) -> U,
+) {
+  edit part = cells[at..at + n]
+  for i in 0..n { part[i] = convert(sums[i]) }
+}
