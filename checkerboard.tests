@@ -241,6 +241,16 @@ test "the sweeps are right on a row that's too long for one pass" {
   expect_plain_sweeps(Layout(Shape { width: 8200, wraps_x: true }, offsets))
 }
 
+test "the sweeps are right however the planes are cut into parts" (
+  request: Request,
+  stretch: u8,
+  cut: u8,
+) {
+  shape = Shape { ..request.shape(), width: request.sides.0 + stretch % 4 * 31 }
+  offsets = request.offsets() + [Offset { x: 1 }]
+  expect_plain_sweeps(Layout(shape, offsets, 3000).with_part_size(1 + cut % 100))
+}
+
 test "the sweeps are right when there's only one color" {
   shape = Shape { width: each(3, 40), height: 3 }
   expect_plain_sweeps(Layout(shape, [Offset {}, Offset {}]))

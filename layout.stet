@@ -22,6 +22,7 @@ pub type Layout {
   plane_starts: List<Size>,
   // Each strip's first position, by row and then by lane.
   strip_starts: List<Size>,
+  parts: Parts,
   // The offsets, translated along x for each lane, and along y and z.
   spans: List<List<Span>>,
   y_zones: List<Zone>,
@@ -79,6 +80,7 @@ pub fn Layout.new(shape: Shape, offsets: [Offset], max_colors: Int = 64) -> Layo
     coloring: found,
     plane_starts,
     strip_starts,
+    parts: Parts.new(shape, found, part_size_for(shape.width.ceil_div(lanes), offsets.size)),
     spans: cut_spans(x_axis, offsets.map(offset => offset.x), lanes, cycle_size),
     y_zones: cut_zones(y_axis, offsets.map(offset => offset.y), lanes),
     z_zones: cut_zones(z_axis, offsets.map(offset => offset.z), shape.height * lanes),
@@ -88,6 +90,44 @@ pub fn Layout.new(shape: Shape, offsets: [Offset], max_colors: Int = 64) -> Layo
       (x_axis.forward(offset.x), y_axis.forward(offset.y), z_axis.forward(offset.z)) == (0, 0, 0)
     }),
   }
+}
+
+// A plane is shared among cores in *parts* of this many cells. For each color, `rows` has the row
+// that each part begins in, and then the grid's last row. Rows are counted through the layers.
+type Parts { size: Size, rows: List<List<Size>> }
+
+fn Parts.new(shape: Shape, found: Coloring, size: Size) -> Parts {
+  require size > 0
+
+  rows = List.filled_by(found.color_count(), color => {
+    var firsts = List<Size>(), cells = 0
+    found.each_strip(shape, color, (y, z, lane) => {
+      cells += count_below(shape.width, lane, found.period_x)
+      while firsts.size * size < cells { firsts.push(z * shape.height + y) }
+    })
+
+    firsts.push(shape.height * shape.depth - 1)
+    firsts
+  })
+
+  Parts { size, rows }
+}
+
+// A part should take a few microseconds. Longer ones aren't given to the same core in each sweep,
+// so their cells have to move between caches. These were found by timing.
+const reads_in_part = 80_000
+const run_cost_in_cells = 24
+
+fn part_size_for(run_size: Size, offset_count: Size) -> Size {
+  cells = reads_in_part / (offset_count + 1)
+  (cells - cells * run_cost_in_cells / (run_size + run_cost_in_cells) + 1).round_up(64)
+}
+
+// Lets a test cut a small grid into many parts.
+internal fn Layout.with_part_size(self, size: Size) -> Layout {
+  require size > 0
+
+  Layout { ..self, parts: Parts(@shape, @coloring, size) }
 }
 
 // Returns the ends of an axis's interior, and each place between them where a step begins to wrap.
@@ -175,59 +215,108 @@ internal inline fn Layout.locate(self, cell: Cell) -> Int {
 pub inline fn Layout.each_run(self, color: Int, visit: fn(Run)) {
   require 0 <= color < @color_count()
 
-  var runs = @new_cycle()
-  @each_band(color, edit runs, (z, end_y, edit band) => {
+  (start, end) = @plane_bounds(color)
+  @each_run_in(
+    Part { color, start, end, first_row: 0, last_row: @shape.height * @shape.depth - 1 },
+    visit,
+  )
+}
+
+// Some positions of a color's plane, and rows that cover them.
+internal data Part { color: Size, start: Size, end: Size, first_row: Size, last_row: Size }
+
+// Visits what a part has of its color's runs.
+internal inline fn Layout.each_run_in(self, part: Part, visit: fn(Run)) {
+  @each_band(part, (z, end_y, edit band) => {
     band.each_run(end_y, run => {
-      visit(Run {
-        first: Cell { x: run.x, y: run.y, z },
-        start: run.start,
-        size: run.size,
-        sources: run.sources,
-      })
+      first = Cell { x: run.x, y: run.y, z }
+      visit(Run { first, start: run.start, size: run.size, sources: run.sources })
     })
   })
 }
 
-internal fn Layout.new_cycle(self) -> Cycle {
-  Cycle(@spans.sum(pieces => pieces.size), @offsets.size)
-}
-
-// Visits the cells of a color that an update changes, a *band* at a time in the grid's order.
-// That's those in one layer and one zone of y. `visit` gets its z, the end of its y, and its first
-// cycle.
-internal inline fn Layout.each_band(
+// Calls `visit` on each part of a color's plane with its cells, on several cores if it's large.
+internal inline fn Layout.each_part<T: Plain>(
   self,
   color: Size,
-  edit runs: Cycle,
-  visit: fn(Size, Size, edit Cycle),
+  edit plane: [T],
+  visit: pure fn(Part, edit [T]),
 ) {
+  (rows, start) = (@parts.rows[color], @plane_starts[color])
+  if plane.size <= 2 * @parts.size {
+    whole = Part {
+      color,
+      start,
+      end: start + plane.size,
+      first_row: 0,
+      last_row: rows[rows.size - 1],
+    }
+
+    return visit(whole, edit plane)
+  }
+
+  plane.parallel_chunks(@parts.size, (at, edit cells) => {
+    (first_row, last_row) = (rows[at / @parts.size], rows[at / @parts.size + 1])
+    visit(
+      Part { color, start: start + at, end: start + at + cells.size, first_row, last_row },
+      edit cells,
+    )
+  })
+}
+
+// Visits the cells of a part that an update changes, a *band* at a time in the grid's order. That's
+// those in one layer and one zone of y. `visit` gets its z, the end of its y, and its first cycle.
+// The part's first and last rows may be cut short, so each is a band by itself.
+internal inline fn Layout.each_band(self, part: Part, visit: fn(Size, Size, edit Cycle)) {
+  var runs = Cycle(@spans.sum(pieces => pieces.size), @offsets.size)
+  height = @shape.height
   for z_zone in @z_zones {
-    for z in @coloring.first_layer(color, z_zone.start)..z_zone.end by @coloring.period_z {
+    first_z = @coloring.first_layer(part.color, max(z_zone.start, part.first_row / height))
+    for z in first_z..min(z_zone.end, part.last_row / height + 1) by @coloring.period_z {
+      (first_y, last_y) = (part.first_row - z * height, part.last_row - z * height)
       for y_zone in @y_zones {
-        @translate(color, z, y_zone, z_zone, edit runs)
-        visit(z, y_zone.end, edit runs)
+        var y = max(y_zone.start, first_y)
+        while y < y_zone.end and y <= last_y {
+          end_y = if y == first_y or y == last_y { y + 1 } else { min(y_zone.end, last_y) }
+          @translate(part, y, end_y, z, y_zone, z_zone, edit runs)
+          visit(z, end_y, edit runs)
+          y = end_y
+        }
       }
     }
   }
 }
 
 // Finds the first cycle of a band.
-fn Layout.translate(self, color: Size, z: Size, y_zone: Zone, z_zone: Zone, edit runs: Cycle) {
+fn Layout.translate(
+  self,
+  part: Part,
+  start_y: Size,
+  end_y: Size,
+  z: Size,
+  y_zone: Zone,
+  z_zone: Zone,
+  edit runs: Cycle,
+) {
   hint.no_inline()
   runs.clear()
-  (first_y, first_lane) = @coloring.first_row(color, y_zone.start, z)
+  (first_y, first_lane) = @coloring.first_row(part.color, start_y, z)
   (count, starts) = (@offsets.size, @strip_starts[..])
   (y_steps, z_steps) = (y_zone.steps[..count], z_zone.steps[..count])
   rows = @cycle_size * @coloring.period_y
   var lane = first_lane
-  for y in first_y..min(first_y + rows, y_zone.end) by @coloring.period_y {
+  for y in first_y..min(first_y + rows, end_y) by @coloring.period_y {
     row = @first_strip(y, z)
     for span in @spans[lane] {
       places = span.sources[..count]
-      x = span.first * @coloring.period_x + lane
-      runs.add(x, y, starts[row + lane] + span.first, span.size, rows, span.stride, k => {
+      whole_start = starts[row + lane] + span.first
+      (start, end) = (max(whole_start, part.start), min(whole_start + span.size, part.end))
+      if start >= end { continue }
+      skipped = start - whole_start
+      x = (span.first + skipped) * @coloring.period_x + lane
+      runs.add(x, y, start, end - start, rows, span.stride, k => {
         place = places[k]
-        (starts[row + y_steps[k] + z_steps[k] + place.lane] + place.index, place.stride)
+        (starts[row + y_steps[k] + z_steps[k] + place.lane] + place.index + skipped, place.stride)
       })
     }
 

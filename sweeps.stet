@@ -2,7 +2,7 @@
 import ./blocks
 import ./passes { Scratch }
 import ./rule { Inputs, Rule }
-import ./layout { Layout }
+import ./layout { Layout, Part }
 
 // The most that an integer sweep's weights may add up to. `Mean` says why there's a limit.
 pub const max_total_weight = 1 << 16
@@ -62,17 +62,19 @@ fn sweep<T: Plain, F: Float, R: Rule<T, F> + Plain, n>(
     (start, end) = plan.plane_bounds(color)
     values.edit_split(start, (edit before, edit rest) => {
       rest.edit_split(end - start, (edit plane, edit after) => {
-        inputs = Inputs {
-          before,
-          after,
-          own_start: start,
-          after_start: end,
-          rule,
-          weights,
-          source_terms,
-        }
+        plan.each_part(color, edit plane, (part, edit own) => {
+          inputs = Inputs {
+            before,
+            after,
+            own_start: part.start,
+            after_start: end,
+            rule,
+            weights,
+            source_terms,
+          }
 
-        sweep_bands<T, F, R, n>(plan, color, edit plane, inputs)
+          sweep_bands<T, F, R, n>(plan, part, edit own, inputs)
+        })
       })
     })
   }
@@ -80,12 +82,12 @@ fn sweep<T: Plain, F: Float, R: Rule<T, F> + Plain, n>(
 
 simd fn sweep_bands<T: Plain, F: Float, R: Rule<T, F> + Plain, n>(
   plan: Layout,
-  color: Size,
+  part: Part,
   edit own: [T],
   inputs: Inputs<T, F, R>,
 ) {
-  var runs = plan.new_cycle(), scratch = Scratch<T, F> {}
-  plan.each_band(color, edit runs, (_, end_y, edit band) => {
+  var scratch = Scratch<T, F> {}
+  plan.each_band(part, (_, end_y, edit band) => {
     band.each_stack(end_y, passes.reach, stack => {
       if stack.size <= 2 * n {
         blocks.sweep<T, F, R, n>(edit own, inputs, stack)
