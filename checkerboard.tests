@@ -251,6 +251,25 @@ test "the sweeps are right however the planes are cut into parts" (
   expect_plain_sweeps(Layout(shape, offsets, 3000).with_part_size(1 + cut % 100))
 }
 
+test "the sweeps are right where each color is one line" {
+  (shape, offsets) = each(
+    (Shape { width: 9, height: 7, depth: 7 }, cross(3) + [Offset {}]),
+    (Shape { width: 5, height: 121 }, cross(2).repeat(3)),
+    (Shape { width: 14, height: 31 }, [Offset { x: -2 }, Offset { x: 1 }, Offset { y: 2 }].list()),
+    (Shape { width: 401 }, cross(1)),
+  )
+
+  plan = Layout(shape, offsets)
+  expect plan.lines.size == plan.color_count()
+  expect_plain_sweeps(plan.with_part_size(each(21, 64, 1000)))
+}
+
+test "the sweeps are right on a line that's longer than its list of inner cells" {
+  plan = Layout(Shape { width: 7, height: 2401 }, cross(2)).with_part_size(9000)
+  expect plan.lines[0].size > plan.lines[0].is_inner.size
+  expect_plain_relaxation<F32>(plan, x => F32(x))
+}
+
 test "the sweeps are right when there's only one color" {
   shape = Shape { width: each(3, 40), height: 3 }
   expect_plain_sweeps(Layout(shape, [Offset {}, Offset {}]))

@@ -79,6 +79,20 @@ internal fn Axis.interior(self, steps: [Int]) -> (Size, Size) {
   if start < end { (start, end) } else { (0, 0) }
 }
 
+// Returns the ends of the interior, and each place between them where a step begins to wrap.
+internal fn Axis.cuts(self, steps: [Int]) -> List<Size> {
+  (start, end) = @interior(steps)
+  var found: List<Size> = [start, end]
+  for step in steps {
+    cut = @size - @forward(step)
+    if start < cut < end { found.push(cut) }
+  }
+
+  found.sort()
+  found.dedup()
+  found
+}
+
 // Returns the step in 0..size that leads to the same place, from wherever it stays in the grid.
 // That lets `after` treat both kinds of axis alike.
 internal fn Axis.forward(self, step: Int) -> Size { step.floor_mod(@size) }

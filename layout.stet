@@ -11,6 +11,7 @@ import hint
 import ./coloring { Coloring }
 import ./cycle { Cycle }
 import ./grid { Axis, Cell, Offset, Shape }
+import ./line { Line }
 import ./refusal { Refusal }
 import ./shuffle
 
@@ -23,6 +24,8 @@ pub type Layout {
   // Each strip's first position, by row and then by lane.
   strip_starts: List<Size>,
   parts: Parts,
+  // Each color's line, or none at all if they don't have them.
+  internal lines: List<Line>,
   // The offsets, translated along x for each lane, and along y and z.
   spans: List<List<Span>>,
   y_zones: List<Zone>,
@@ -72,6 +75,7 @@ pub fn Layout.new(shape: Shape, offsets: [Offset], max_colors: Int = 64) -> Layo
     plane_starts.push(next)
   }
 
+  lines = if found.takes_turns(shape) { line.find(shape, offsets, plane_starts) } else { [] }
   cycle_size = lanes / lanes.gcd(found.course_slide_x)
   (x_axis, y_axis, z_axis) = (shape.x_axis(), shape.y_axis(), shape.z_axis())
   Layout {
@@ -81,6 +85,7 @@ pub fn Layout.new(shape: Shape, offsets: [Offset], max_colors: Int = 64) -> Layo
     plane_starts,
     strip_starts,
     parts: Parts.new(shape, found, part_size_for(shape.width.ceil_div(lanes), offsets.size)),
+    lines,
     spans: cut_spans(x_axis, offsets.map(offset => offset.x), lanes, cycle_size),
     y_zones: cut_zones(y_axis, offsets.map(offset => offset.y), lanes),
     z_zones: cut_zones(z_axis, offsets.map(offset => offset.z), shape.height * lanes),
@@ -130,23 +135,9 @@ internal fn Layout.with_part_size(self, size: Size) -> Layout {
   Layout { ..self, parts: Parts(@shape, @coloring, size) }
 }
 
-// Returns the ends of an axis's interior, and each place between them where a step begins to wrap.
-fn cuts(axis: Axis, steps: [Int]) -> List<Size> {
-  (start, end) = axis.interior(steps)
-  var found: List<Size> = [start, end]
-  for step in steps {
-    cut = axis.size - axis.forward(step)
-    if start < cut < end { found.push(cut) }
-  }
-
-  found.sort()
-  found.dedup()
-  found
-}
-
 // `scale` is how far apart in strip_starts two neighbors along this axis are.
 fn cut_zones(axis: Axis, steps: [Int], scale: Size) -> List<Zone> {
-  ends = cuts(axis, steps)
+  ends = axis.cuts(steps)
   List.filled_by(ends.size - 1, at => {
     start = ends[at]
     Zone {
@@ -160,7 +151,7 @@ fn cut_zones(axis: Axis, steps: [Int], scale: Size) -> List<Zone> {
 fn cut_spans(axis: Axis, steps: [Int], lanes: Size, cycle_size: Size) -> List<List<Span>> {
   // A cycle visits the lanes that are this far apart, and its stride is the cells of all of those.
   gap = lanes / cycle_size
-  ends = cuts(axis, steps)
+  ends = axis.cuts(steps)
   var spans = List.filled(lanes, List<Span>())
   for lane, edit pieces in spans {
     for at in 1..ends.size {

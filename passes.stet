@@ -6,6 +6,7 @@
 import hint
 import cpu/simd512
 import ./cycle { Repeat, Stack }
+import ./line { Line }
 import ./rule { Inputs, Rule }
 
 // The most offsets in the last pass, and the number in each one before it.
@@ -33,6 +34,8 @@ type Lines {
   size: Size,
   stride: Size,
   extent: Size,
+  // If it's given, only these cells are changed.
+  is_inner: [Bool]? = none,
 }
 
 // Updates a stack whose runs have at least n cells, n at a time.
@@ -62,6 +65,49 @@ pub inline fn sweep<T: Plain, F: Float, R: Rule<T, F> + Plain, n>(
     }
 
     first += count
+  }
+}
+
+// Updates the inner cells of a line from `start` up to `end`, of which there are at least n.
+pub inline fn sweep_line<T: Plain, F: Float, R: Rule<T, F> + Plain, n>(
+  edit own: [T],
+  inputs: Inputs<T, F, R>,
+  line: Line,
+  start: Size,
+  end: Size,
+) {
+  stack = Stack {
+    start: line.start,
+    size: line.size,
+    stride: line.size,
+    count: 1,
+    sources: line.sources,
+    source_strides: line.sources,
+  }
+
+  var scratch = Scratch<T, F> {}, at = start
+  while at < end {
+    is_inner = line.is_inner[(at - line.start) % line.period..]
+    most = if inputs.weights.size > last_pass_limit {
+      min(is_inner.size, reach)
+    } else {
+      is_inner.size
+    }
+
+    size = if end - at <= most { end - at } else { min(most, end - at - n) }
+    lines = Lines {
+      stack,
+      first: 0,
+      at: at - line.start,
+      start: at,
+      size,
+      stride: size,
+      extent: size,
+      is_inner,
+    }
+
+    all_passes<T, F, R, n>(edit own, inputs, lines, edit scratch)
+    at += size
   }
 }
 
@@ -133,11 +179,11 @@ simd fn early_pass<T: Plain, F: Float, R: Rule<T, F> + Plain, n>(
     last = start + lines.size - n
     var at: Size = start
     while at < last {
-      store(edit all_sums, at, sums_at<T, F, R, early_pass_size, n>(terms, cells, at), sum => sum)
+      store(edit all_sums, at, sums_at<T, F, R, early_pass_size, n>(terms, cells, at))
       at += n
     }
 
-    store(edit all_sums, last, sums_at<T, F, R, early_pass_size, n>(terms, cells, last), sum => sum)
+    store(edit all_sums, last, sums_at<T, F, R, early_pass_size, n>(terms, cells, last))
     start += lines.stride
   }
 }
@@ -156,21 +202,34 @@ simd fn last_pass<T: Plain, F: Float, R: Rule<T, F> + Plain, n, m>(
   hint.no_inline()
   simd512.enable()
   edit cells = own[lines.start - inputs.own_start..][..lines.extent]
+  is_inner = lines.is_inner.map(all => all[..cells.size])
+
+  // In a long run, it pays to keep each vector of cells within one cache line.
+  aligns = lines.size >= 12 * n
   terms = terms_of<T, F, R, m>(inputs, lines, done, so_far, filler[..cells.size])
   var start: Size = 0
   while start + lines.size <= cells.size {
-    // The last vector may overlap the one before it. It's summed first, since cells may read
-    // themselves.
+    // The vectors at the ends may overlap their neighbors. They're summed first, since cells may
+    // read themselves.
     last = start + lines.size - n
     last_sums = sums_at<T, F, R, m, n>(terms, cells, last)
-    var at: Size = start
+    var first_sums = last_sums, at: Size = start
+    if aligns {
+      first_sums = sums_at<T, F, R, m, n>(terms, cells, start)
+      at = start + n - (lines.start + start) % n
+    }
+
     while at < last {
       sums = sums_at<T, F, R, m, n>(terms, cells, at)
-      store(edit cells, at, sums, sum => terms.rule.finish(sum))
+      finish<T, F, R, n>(edit cells, at, sums, terms.rule, is_inner)
       at += n
     }
 
-    store(edit cells, last, last_sums, sum => terms.rule.finish(sum))
+    if aligns {
+      finish<T, F, R, n>(edit cells, start, first_sums, terms.rule, is_inner)
+    }
+
+    finish<T, F, R, n>(edit cells, last, last_sums, terms.rule, is_inner)
     start += lines.stride
   }
 }
@@ -233,12 +292,26 @@ inline fn sums_at<T: Plain, F: Float, R: Rule<T, F> + Plain, m, n>(
   sums
 }
 
-inline fn store<F: Plain, U: Plain, n>(
-  edit cells: [U],
+inline fn store<F: Plain, n>(edit all_sums: [F], at: Int, sums: [F; n]) {
+  edit part = all_sums[at..at + n]
+  for i in 0..n { part[i] = sums[i] }
+}
+
+inline fn finish<T: Plain, F: Float, R: Rule<T, F> + Plain, n>(
+  edit cells: [T],
   at: Int,
   sums: [F; n],
-  convert: fn(F) -> U,
+  rule: R,
+  is_inner: [Bool]?,
 ) {
   edit part = cells[at..at + n]
-  for i in 0..n { part[i] = convert(sums[i]) }
+  if is_inner is some(all) {
+    changes = all[at..at + n]
+    for i in 0..n {
+      value = rule.finish(sums[i])
+      part[i] = if changes[i] { value } else { part[i] }
+    }
+  } else {
+    for i in 0..n { part[i] = rule.finish(sums[i]) }
+  }
 }

@@ -12,7 +12,7 @@ pub fn average(plan: Layout, edit values: [i32], weights: [F64], total: Int) {
   require weights.size == plan.offsets.size, 1 <= total <= max_total_weight
 
   rule = Mean { bias: F64(total / 2) + 0.5, reciprocal: 1.0 / F64(total) }
-  sweep<i32, F64, Mean, 8>(plan, edit values, rule, weights, none)
+  sweep<i32, F64, Mean, 16>(plan, edit values, rule, weights, none)
 }
 
 // Vectors can't divide integers, so this uses F64s, and is still exact. A sum is a multiple of a
@@ -73,19 +73,26 @@ fn sweep<T: Plain, F: Float, R: Rule<T, F> + Plain, n>(
             source_terms,
           }
 
-          sweep_bands<T, F, R, n>(plan, part, edit own, inputs)
+          sweep_part<T, F, R, n>(plan, part, edit own, inputs)
         })
       })
     })
   }
 }
 
-simd fn sweep_bands<T: Plain, F: Float, R: Rule<T, F> + Plain, n>(
+simd fn sweep_part<T: Plain, F: Float, R: Rule<T, F> + Plain, n>(
   plan: Layout,
   part: Part,
   edit own: [T],
   inputs: Inputs<T, F, R>,
 ) {
+  if plan.lines.get(part.color) is some(line) {
+    (start, end) = (max(line.start, part.start), min(line.start + line.size, part.end))
+    if end - start >= n {
+      return passes.sweep_line<T, F, R, n>(edit own, inputs, line, start, end)
+    }
+  }
+
   var scratch = Scratch<T, F> {}
   plan.each_band(part, (_, end_y, edit band) => {
     band.each_stack(end_y, passes.reach, stack => {
