@@ -26,6 +26,19 @@ test "splitting and joining keeps every value" (request: Request) {
   expect_round_trip(Layout(shape, request.offsets(), 200), numbered(shape))
 }
 
+test "joining keeps every value however the grid is cut into parts" (request: Request, cut: u8) {
+  shape = request.shape()
+  expect_round_trip(
+    Layout(shape, request.offsets(), 200).with_part_size(1 + cut % 40),
+    numbered(shape),
+  )
+}
+
+test "a grid whose colors take turns is split as one row" {
+  shape = Shape { width: each(5, 17), height: 7, depth: each(1, 3) }
+  expect_round_trip(Layout(shape, cross(3)).with_part_size(each(33, 1000)), numbered(shape))
+}
+
 test "every shuffle keeps every value, at widths around its blocks" {
   lanes = each(1..=10)
   shape = Shape { width: lanes * each(15, 16, 17, 32, 37) + each(-1, 0, 1), height: 3 }

@@ -24,6 +24,9 @@ pub type Layout {
   // Each strip's first position, by row and then by lane.
   strip_starts: List<Size>,
   parts: Parts,
+  // Whether the colors simply take turns, so that the whole grid can be split as if it were one
+  // row.
+  takes_turns: Bool,
   // Each color's line, or none at all if they don't have them.
   internal lines: List<Line>,
   // The offsets, translated along x for each lane, and along y and z.
@@ -75,7 +78,8 @@ pub fn Layout.new(shape: Shape, offsets: [Offset], max_colors: Int = 64) -> Layo
     plane_starts.push(next)
   }
 
-  lines = if found.takes_turns(shape) { line.find(shape, offsets, plane_starts) } else { [] }
+  takes_turns = found.takes_turns(shape)
+  lines = if takes_turns { line.find(shape, offsets, plane_starts) } else { [] }
   cycle_size = lanes / lanes.gcd(found.course_slide_x)
   (x_axis, y_axis, z_axis) = (shape.x_axis(), shape.y_axis(), shape.z_axis())
   Layout {
@@ -85,6 +89,7 @@ pub fn Layout.new(shape: Shape, offsets: [Offset], max_colors: Int = 64) -> Layo
     plane_starts,
     strip_starts,
     parts: Parts.new(shape, found, part_size_for(shape.width.ceil_div(lanes), offsets.size)),
+    takes_turns,
     lines,
     spans: cut_spans(x_axis, offsets.map(offset => offset.x), lanes, cycle_size),
     y_zones: cut_zones(y_axis, offsets.map(offset => offset.y), lanes),
@@ -326,7 +331,12 @@ internal fn Layout.deinterleave<T: Plain>(self, values: [T], edit planes: [T]) {
     identical(planes[@position_of(@shape.cell_at(at))], value)
   }
 
-  shuffle.deinterleave(values, @shape.width, @coloring.period_x, @strip_starts, edit planes)
+  lanes = @coloring.period_x
+  if @takes_turns {
+    shuffle.deinterleave(values, values.size, lanes, @plane_starts[..lanes], edit planes)
+  } else {
+    shuffle.deinterleave(values, @shape.width, lanes, @strip_starts, edit planes)
+  }
 }
 
 internal fn Layout.interleave<T: Plain>(self, planes: [T], edit values: [T]) {
@@ -335,5 +345,16 @@ internal fn Layout.interleave<T: Plain>(self, planes: [T], edit values: [T]) {
     identical(planes[@position_of(@shape.cell_at(at))], value)
   }
 
-  shuffle.interleave(planes, @shape.width, @coloring.period_x, @strip_starts, edit values)
+  (width, lanes) = (@shape.width, @coloring.period_x)
+  piece = @parts.size
+  if @takes_turns {
+    values.parallel_chunks(piece.round_up(lanes), (at, edit cells) => {
+      starts = List<Size>.filled_by(lanes, lane => @plane_starts[lane] + at / lanes)
+      shuffle.interleave(planes, cells.size, lanes, starts, edit cells)
+    })
+  } else {
+    values.parallel_chunks(piece.round_up(width), (at, edit cells) => {
+      shuffle.interleave(planes, width, lanes, @strip_starts[at / width * lanes..], edit cells)
+    })
+  }
 }
