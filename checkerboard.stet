@@ -6,7 +6,8 @@ pub module
 import ./coloring
 import ./cycle { window }
 import ./grid
-import ./layout
+import ./layout { Part }
+import ./line { Line }
 import ./refusal
 import ./sweeps
 
@@ -75,27 +76,69 @@ pub fn Planes.at(self, cell: Cell) -> edit T {
 pub inline fn Planes.update(edit self, color: Int, kernel: fn(edit [T], Neighbors<T>)) {
   require 0 <= color < @layout.color_count()
 
-  (start, end) = @layout.plane_bounds(color)
-  @values.edit_split(start, (edit before, edit rest) => {
-    rest.edit_split(end - start, (edit plane, edit after) => {
-      update_plane(@layout, color, before, edit plane, after, kernel)
-    })
+  @layout.edit_plane(color, edit @values, (before, edit plane, after) => {
+    update_runs(@layout, @layout.whole_plane(color), before, edit plane, after, kernel)
   })
 }
 
-simd fn update_plane<T: Plain>(
+// One sweep with your own kernel, a color at a time from color 0, on several cores if the grid is
+// large. It's faster than `update` since it cuts the cells into batches as it likes. So the kernel
+// has to work each cell out from its own neighbors alone. A batch may have boundary cells in it
+// too. Those get other cells of the grid as their neighbors, and their values are put back
+// afterward.
+pub inline fn Planes.sweep(edit self, kernel: pure fn(edit [T], Batch<T>)) {
+  for color in 0..@layout.color_count() {
+    @layout.edit_plane(color, edit @values, (before, edit plane, after) => {
+      @layout.each_part(color, edit plane, (part, edit cells) => {
+        sweep_part(@layout, part, before, edit cells, after, kernel)
+      })
+    })
+  }
+}
+
+inline fn sweep_part<T: Plain>(
   plan: Layout,
-  color: Int,
+  part: Part,
   before: [T],
-  edit plane: [T],
+  edit cells: [T],
+  after: [T],
+  kernel: pure fn(edit [T], Batch<T>),
+) {
+  if plan.lines.get(part.color) is some(line) {
+    update_line(
+      plan,
+      line,
+      part,
+      before,
+      edit cells,
+      after,
+      (edit batch, neighbors) => kernel(edit batch, Batch { neighbors }),
+    )
+  } else {
+    update_runs(
+      plan,
+      part,
+      before,
+      edit cells,
+      after,
+      (edit batch, neighbors) => kernel(edit batch, Batch { neighbors }),
+    )
+  }
+}
+
+simd fn update_runs<T: Plain>(
+  plan: Layout,
+  part: Part,
+  before: [T],
+  edit part_cells: [T],
   after: [T],
   kernel: fn(edit [T], Neighbors<T>),
 ) {
   var own = List<T>()
-  after_start = before.size + plane.size
-  plan.each_run(color, run => {
-    at = run.start - before.size
-    edit cells = plane[at..at + run.size]
+  after_start = plan.plane_bounds(part.color).1
+  plan.each_run_in(part, run => {
+    at = run.start - part.start
+    edit cells = part_cells[at..at + run.size]
     if plan.reads_itself {
       own.clear()
       own.extend(cells)
@@ -104,6 +147,58 @@ simd fn update_plane<T: Plain>(
     kernel(edit cells, Neighbors { run, before, own, after, after_start })
   })
 }
+
+// A batch and its copy should stay in the nearest cache.
+const longest_batch = 1024
+
+simd fn update_line<T: Plain>(
+  plan: Layout,
+  line: Line,
+  part: Part,
+  before: [T],
+  edit part_cells: [T],
+  after: [T],
+  kernel: fn(edit [T], Neighbors<T>),
+) {
+  var own = List<T>(), sources = copy line.sources
+  after_start = plan.plane_bounds(part.color).1
+  line.each_piece(part.start, part.end, 1, longest_batch, (start, is_inner) => {
+    size = is_inner.size
+    edit cells = part_cells[start - part.start..][..size]
+    own.clear()
+    own.extend(cells)
+    for k, edit source in sources { source = line.sources[k] + start - line.start }
+    first = plan.shape.cell_at((start - before.size) * plan.color_count() + part.color)
+    kernel(edit cells, Neighbors {
+      run: Run { first, start, size, sources },
+      before,
+      own,
+      after,
+      after_start,
+    })
+
+    old_values = own[..size]
+    for i in 0..size {
+      cells[i] = if is_inner[i] { cells[i] } else { old_values[i] }
+    }
+  })
+}
+
+// What a batch's cells read, in `sweep`.
+pub type Batch<T: Plain> { neighbors: Neighbors<T> }
+
+pub inline fn Batch.offset_count(self) -> Size { @neighbors.run.sources.size }
+
+// Returns each cell's neighbor at the offset that has this index in the layout's list.
+pub inline fn Batch.at(self, offset_index: Int) -> [T] {
+  require 0 <= offset_index < @offset_count()
+
+  @neighbors.at(offset_index)
+}
+
+// Returns the values that another grid has at the batch's cells. It has to have been split by the
+// same layout.
+pub inline fn Batch.along<U: Plain>(self, other: Planes<U>) -> [U] { other.along(@neighbors.run) }
 
 // What a run's cells read: the planes before and after theirs. A slice can't be read and edited at
 // once, so if they read themselves, `own` has a copy of them.

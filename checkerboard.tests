@@ -99,17 +99,29 @@ fn expect_plain_update(plan: Layout) {
     })
   }
 
+  var swept = split(plan, expected)
+  swept.sweep((edit cells, batch) => {
+    cells.copy_from(batch.along(seeds))
+    for k in 0..batch.offset_count() {
+      for i, value in batch.at(k) { cells[i] = mix(cells[i], value) }
+    }
+  })
+
   plain.sweep(edit expected, plan.shape, plan.offsets, colors(plan), (at, values) => {
     var hash = i32(at)
     for value in values { hash = mix(hash, value) }
     hash
   })
 
-  expect planes.join() == expected
+  expect planes.join() == expected and swept.join() == expected
 }
 
 test "a caller's kernel gives what a plain sweep gives" (request: Request) {
   expect_plain_update(Layout(request.shape(), request.offsets(), 200))
+}
+
+test "a caller's sweep is right however the planes are cut into parts" (request: Request, cut: u8) {
+  expect_plain_update(Layout(request.shape(), request.offsets(), 200).with_part_size(1 + cut % 20))
 }
 
 test "a kernel that reads its own cells sees their old values" {
@@ -274,13 +286,16 @@ test "the sweeps are right where each color is one line" {
 
   plan = Layout(shape, offsets)
   expect plan.lines.size == plan.color_count()
-  expect_plain_sweeps(plan.with_part_size(each(21, 64, 1000)))
+  in_parts = plan.with_part_size(each(21, 64, 1000))
+  expect_plain_sweeps(in_parts)
+  expect_plain_update(in_parts)
 }
 
 test "the sweeps are right on a line that's longer than its list of inner cells" {
   plan = Layout(Shape { width: 7, height: 2401 }, cross(2)).with_part_size(9000)
   expect plan.lines[0].size > plan.lines[0].is_inner.size
   expect_plain_relaxation<F32>(plan, x => F32(x))
+  expect_plain_update(plan)
 }
 
 test "the sweeps are right when there's only one color" {

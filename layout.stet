@@ -211,15 +211,29 @@ internal inline fn Layout.locate(self, cell: Cell) -> Int {
 pub inline fn Layout.each_run(self, color: Int, visit: fn(Run)) {
   require 0 <= color < @color_count()
 
-  (start, end) = @plane_bounds(color)
-  @each_run_in(
-    Part { color, start, end, first_row: 0, last_row: @shape.height * @shape.depth - 1 },
-    visit,
-  )
+  @each_run_in(@whole_plane(color), visit)
 }
 
 // Some positions of a color's plane, and rows that cover them.
 internal data Part { color: Size, start: Size, end: Size, first_row: Size, last_row: Size }
+
+internal fn Layout.whole_plane(self, color: Size) -> Part {
+  (start, end) = @plane_bounds(color)
+  Part { color, start, end, first_row: 0, last_row: @shape.height * @shape.depth - 1 }
+}
+
+// Calls `f` with a color's plane to change, and the planes before and after it to read.
+internal inline fn Layout.edit_plane<T: Plain>(
+  self,
+  color: Size,
+  edit values: [T],
+  f: fn([T], edit [T], [T]),
+) {
+  (start, end) = @plane_bounds(color)
+  values.edit_split(start, (edit before, edit rest) => {
+    rest.edit_split(end - start, (edit plane, edit after) => f(before, edit plane, after))
+  })
+}
 
 // Visits what a part has of its color's runs.
 internal inline fn Layout.each_run_in(self, part: Part, visit: fn(Run)) {
@@ -238,19 +252,8 @@ internal inline fn Layout.each_part<T: Plain>(
   edit plane: [T],
   visit: pure fn(Part, edit [T]),
 ) {
+  if plane.size <= 2 * @parts.size { return visit(@whole_plane(color), edit plane) }
   (rows, start) = (@parts.rows[color], @plane_starts[color])
-  if plane.size <= 2 * @parts.size {
-    whole = Part {
-      color,
-      start,
-      end: start + plane.size,
-      first_row: 0,
-      last_row: rows[rows.size - 1],
-    }
-
-    return visit(whole, edit plane)
-  }
-
   plane.parallel_chunks(@parts.size, (at, edit cells) => {
     (first_row, last_row) = (rows[at / @parts.size], rows[at / @parts.size + 1])
     visit(

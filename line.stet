@@ -61,6 +61,33 @@ pub fn find(shape: Shape, offsets: [Offset], plane_starts: [Size]) -> List<Line>
   })
 }
 
+// Cuts what the line has between two positions into pieces of `least` to `most` cells, unless it
+// has fewer. `visit` gets each one's start, and its part of is_inner.
+pub inline fn Line.each_piece(
+  self,
+  start: Size,
+  end: Size,
+  least: Size,
+  most: Size,
+  visit: fn(Size, [Bool]),
+) {
+  require 1 <= least, 2 * least <= min(most, overlap)
+
+  var at = max(start, @start)
+  stop = min(end, @start + @size)
+  while at < stop {
+    is_inner = @is_inner[(at - @start) % @period..].first_items(most)
+    size = if stop - at <= is_inner.size {
+      stop - at
+    } else {
+      min(is_inner.size, stop - at - least)
+    }
+
+    visit(at, is_inner[..size])
+    at += size
+  }
+}
+
 fn position_of(index: Size, plane_starts: [Size]) -> Size {
   colors = plane_starts.size - 1
   plane_starts[index % colors] + index / colors

@@ -85,16 +85,10 @@ pub inline fn sweep_line<T: Plain, F: Float, R: Rule<T, F> + Plain, n>(
     source_strides: line.sources,
   }
 
-  var scratch = Scratch<T, F> {}, at = start
-  while at < end {
-    is_inner = line.is_inner[(at - line.start) % line.period..]
-    most = if inputs.weights.size > last_pass_limit {
-      min(is_inner.size, reach)
-    } else {
-      is_inner.size
-    }
-
-    size = if end - at <= most { end - at } else { min(most, end - at - n) }
+  var scratch = Scratch<T, F> {}
+  most = if inputs.weights.size > last_pass_limit { reach } else { max(line.size, reach) }
+  line.each_piece(start, end, n, most, (at, is_inner) => {
+    size = is_inner.size
     lines = Lines {
       stack,
       first: 0,
@@ -107,8 +101,7 @@ pub inline fn sweep_line<T: Plain, F: Float, R: Rule<T, F> + Plain, n>(
     }
 
     all_passes<T, F, R, n>(edit own, inputs, lines, edit scratch)
-    at += size
-  }
+  })
 }
 
 inline fn all_passes<T: Plain, F: Float, R: Rule<T, F> + Plain, n>(

@@ -59,22 +59,20 @@ fn sweep<T: Plain, F: Float, R: Rule<T, F> + Plain, n>(
   source_terms: [F]?,
 ) {
   for color in 0..plan.color_count() {
-    (start, end) = plan.plane_bounds(color)
-    values.edit_split(start, (edit before, edit rest) => {
-      rest.edit_split(end - start, (edit plane, edit after) => {
-        plan.each_part(color, edit plane, (part, edit own) => {
-          inputs = Inputs {
-            before,
-            after,
-            own_start: part.start,
-            after_start: end,
-            rule,
-            weights,
-            source_terms,
-          }
+    plan.edit_plane(color, edit values, (before, edit plane, after) => {
+      after_start = before.size + plane.size
+      plan.each_part(color, edit plane, (part, edit own) => {
+        inputs = Inputs {
+          before,
+          after,
+          own_start: part.start,
+          after_start,
+          rule,
+          weights,
+          source_terms,
+        }
 
-          sweep_part<T, F, R, n>(plan, part, edit own, inputs)
-        })
+        sweep_part<T, F, R, n>(plan, part, edit own, inputs)
       })
     })
   }

@@ -1,7 +1,7 @@
 // Times whole runs of a solver: it plans a layout, splits a grid and its source, makes 200 sweeps,
 // and weaves the grid back after every 20th. It prints a checksum of the results, by which two
 // builds can be compared. Arguments choose the grids by number.
-import checkerboard { Layout, Neighbors, Offset, Planes, Shape }
+import checkerboard { Batch, Layout, Neighbors, Offset, Planes, Shape }
 
 const sweep_count = 200
 const sweeps_between_joins = 20
@@ -131,6 +131,42 @@ simd fn any_stencil(edit cells: [F32], near: Neighbors<F32>, source: Planes<F32>
   }
 }
 
+// The same kernels as above, for `sweep` in place of `update`.
+fn sweep_own_kernel(problem: Problem, edit grid: [F32], heat: [F32]) {
+  layout = Layout(problem.shape, problem.offsets)
+  source = checkerboard.split(layout, heat)
+  solve(problem, layout, edit grid, (edit planes) => {
+    match problem.offsets.size {
+      4 => planes.sweep((edit cells, near) => five_point_batch(edit cells, near, source))
+      6 => planes.sweep((edit cells, near) => seven_point_batch(edit cells, near, source))
+      else => planes.sweep((edit cells, near) => any_stencil_batch(edit cells, near, source))
+    }
+  })
+}
+
+simd fn five_point_batch(edit cells: [F32], near: Batch<F32>, source: Planes<F32>) {
+  (a, b, c, d, heat) = (near.at(0), near.at(1), near.at(2), near.at(3), near.along(source))
+  for i in 0..cells.size { cells[i] = (heat[i] + a[i] + b[i] + c[i] + d[i]) * 0.25 }
+}
+
+simd fn seven_point_batch(edit cells: [F32], near: Batch<F32>, source: Planes<F32>) {
+  (a, b, c, d, e, f) = (near.at(0), near.at(1), near.at(2), near.at(3), near.at(4), near.at(5))
+  heat = near.along(source)
+  for i in 0..cells.size {
+    cells[i] = (heat[i] + a[i] + b[i] + c[i] + d[i] + e[i] + f[i]) * (1.0 / 6.0)
+  }
+}
+
+simd fn any_stencil_batch(edit cells: [F32], near: Batch<F32>, source: Planes<F32>) {
+  count = near.offset_count()
+  weight = 1.0 / F32(count)
+  cells.copy_from(near.along(source))
+  for k in 0..count by 2 {
+    (a, b) = (near.at(k), near.at(k + 1))
+    for i in 0..cells.size { cells[i] += (a[i] + b[i]) * weight }
+  }
+}
+
 type Tally { times: List<Duration> = [], checksum: u64 = 0 }
 
 // Times one run, but not the making of its grid.
@@ -148,37 +184,35 @@ fn Tally.time<T: Plain, E>(
   }
 }
 
+data KernelsDisagree { name: Text }
+
 fn time_runs(problem: Problem) -> Tally {
   shape = problem.shape
   var tally = Tally {}
   wide_heat = noise(shape, 1, n => F64(n - 32_768) / 1e6)
   tally.time(
-    noise(shape, 0, n => F64(n)),
-    x => x.bits(),
-    (edit grid) => { over_relax(problem, edit grid, wide_heat) },
+    noise(shape, 0, F64),
+    F64.bits,
+    (edit grid) => over_relax(problem, edit grid, wide_heat),
   )
-
   _ = take wide_heat
-  tally.time(
-    noise(shape, 0, n => F32(n)),
-    x => u64(x.bits()),
-    (edit grid) => relax(problem, edit grid),
-  )
-  tally.time(
-    noise(shape, 0, n => i32(n * 65_535 - (1 << 31))),
-    x => u64.wrap(x),
-    (edit grid) => { average(problem, edit grid) },
-  )
+  tally.time(noise(shape, 0, F32), bits_of, (edit grid) => relax(problem, edit grid))
+  integers = noise(shape, 0, n => i32(n * 65_535 - (1 << 31)))
+  tally.time(integers, x => u64.wrap(x), (edit grid) => average(problem, edit grid))
 
   heat = noise(shape, 1, n => F32(n - 32_768) / 1e6)
-  tally.time(
-    noise(shape, 0, n => F32(n)),
-    x => u64(x.bits()),
-    (edit grid) => { use_own_kernel(problem, edit grid, heat) },
+  var other = Tally { checksum: tally.checksum }
+  tally.time(noise(shape, 0, F32), bits_of, (edit grid) => use_own_kernel(problem, edit grid, heat))
+  other.time(
+    noise(shape, 0, F32),
+    bits_of,
+    (edit grid) => sweep_own_kernel(problem, edit grid, heat),
   )
-
-  tally
+  if other.checksum != tally.checksum { fail KernelsDisagree { name: problem.name } }
+  Tally { ..tally, times: tally.times + other.times }
 }
+
+fn bits_of(x: F32) -> u64 { x.bits() }
 
 fn print_row(name: Str, cells: [Text], end: Str) {
   Console.print("{name.pad_end(20)}{cells.map(cell => cell.pad_start(9)).join("")}  {end}")
@@ -188,8 +222,8 @@ fn in_ms(times: [Duration]) -> List<Text> { times.map(time => "{time.ms()}") }
 
 fn main() {
   chosen = Env.args().filter_map(arg => arg.to_int())
-  print_row("milliseconds", ["F64", "F32", "i32", "kernel"], "checksum")
-  var totals = [0s; 4]
+  print_row("milliseconds", ["F64", "F32", "i32", "update", "sweep"], "checksum")
+  var totals = [0s; 5]
   for number, problem in problems() {
     if not (chosen.is_empty() or chosen.has(number)) { continue }
     tally = time_runs(problem)
@@ -197,5 +231,9 @@ fn main() {
     print_row(problem.name, in_ms(tally.times), tally.checksum.hex(16))
   }
 
-  print_row("total", in_ms(totals), "{totals.sum().ms()} in all")
+  print_row(
+    "total",
+    in_ms(totals),
+    "{totals[..4].sum().ms()} with update, {(totals.sum() - totals[3]).ms()} with sweep",
+  )
 }
