@@ -3,6 +3,9 @@
 
 pub module
 
+import hint
+import cpu/simd512
+import ./bands { Bands }
 import ./coloring
 import ./cycle { window }
 import ./grid
@@ -77,7 +80,7 @@ pub inline fn Planes.update(edit self, color: Int, kernel: fn(edit [T], Neighbor
   require 0 <= color < @layout.color_count()
 
   @layout.edit_plane(color, edit @values, (before, edit plane, after) => {
-    update_runs(@layout, @layout.whole_plane(color), before, edit plane, after, kernel)
+    update_part(@layout, @layout.whole_plane(color), none, before, edit plane, after, kernel)
   })
 }
 
@@ -90,98 +93,76 @@ pub inline fn Planes.sweep(edit self, kernel: pure fn(edit [T], Batch<T>)) {
   for color in 0..@layout.color_count() {
     @layout.edit_plane(color, edit @values, (before, edit plane, after) => {
       @layout.each_part(color, edit plane, (part, edit cells) => {
-        sweep_part(@layout, part, before, edit cells, after, kernel)
+        update_part(
+          @layout,
+          part,
+          @layout.lines.get(color),
+          before,
+          edit cells,
+          after,
+          (edit batch, neighbors) => kernel(edit batch, Batch { neighbors }),
+        )
       })
     })
   }
 }
 
-inline fn sweep_part<T: Plain>(
+// A piece of a line and its copy should stay in the nearest cache.
+const longest_piece = 1024
+
+// Calls the kernel on a part's runs, or on pieces of its line if one is given. There's only one
+// call here, so that the kernel is inlined.
+simd fn update_part<T: Plain>(
   plan: Layout,
   part: Part,
+  line: read Line?,
   before: [T],
-  edit cells: [T],
+  edit part_cells: [T],
   after: [T],
-  kernel: pure fn(edit [T], Batch<T>),
+  kernel: fn(edit [T], Neighbors<T>),
 ) {
-  if plan.lines.get(part.color) is some(line) {
-    update_line(
-      plan,
-      line,
-      part,
-      before,
-      edit cells,
-      after,
-      (edit batch, neighbors) => kernel(edit batch, Batch { neighbors }),
-    )
-  } else {
-    update_runs(
-      plan,
-      part,
-      before,
-      edit cells,
-      after,
-      (edit batch, neighbors) => kernel(edit batch, Batch { neighbors }),
-    )
+  after_start = plan.plane_bounds(part.color).1
+  var bands = Bands(plan, part), own = List<T>(), next = part.start
+  loop {
+    var is_inner: [Bool] = []
+    if line is some(whole) {
+      (start, end) = (max(next, whole.start), min(part.end, whole.end()))
+      if start >= end { return }
+      is_inner = whole.next_piece(start, end, 1, longest_piece)
+      bands.move_to(plan, whole, start, is_inner.size)
+      next = start + is_inner.size
+    } else if not bands.advance(plan) {
+      return
+    }
+
+    needs_copy = plan.reads_itself or line is not none
+    bands.each_run(run => {
+      at = run.start - part.start
+      edit cells = part_cells[at..at + run.size]
+      if needs_copy {
+        own.clear()
+        own.extend(cells)
+      }
+
+      kernel(edit cells, Neighbors { run, before, own, after, after_start })
+    })
+
+    if not is_inner.is_empty() {
+      restore(edit part_cells[next - is_inner.size - part.start..][..is_inner.size], own, is_inner)
+    }
   }
 }
 
-simd fn update_runs<T: Plain>(
-  plan: Layout,
-  part: Part,
-  before: [T],
-  edit part_cells: [T],
-  after: [T],
-  kernel: fn(edit [T], Neighbors<T>),
-) {
-  var own = List<T>()
-  after_start = plan.plane_bounds(part.color).1
-  plan.each_run_in(part, run => {
-    at = run.start - part.start
-    edit cells = part_cells[at..at + run.size]
-    if plan.reads_itself {
-      own.clear()
-      own.extend(cells)
-    }
+// Puts the boundary cells back.
+simd fn restore<T: Plain>(edit cells: [T], old_values: [T], is_inner: [Bool]) {
+  require old_values.size == cells.size, is_inner.size == cells.size
 
-    kernel(edit cells, Neighbors { run, before, own, after, after_start })
-  })
-}
-
-// A batch and its copy should stay in the nearest cache.
-const longest_batch = 1024
-
-simd fn update_line<T: Plain>(
-  plan: Layout,
-  line: Line,
-  part: Part,
-  before: [T],
-  edit part_cells: [T],
-  after: [T],
-  kernel: fn(edit [T], Neighbors<T>),
-) {
-  var own = List<T>(), sources = copy line.sources
-  after_start = plan.plane_bounds(part.color).1
-  line.each_piece(part.start, part.end, 1, longest_batch, (start, is_inner) => {
-    size = is_inner.size
-    edit cells = part_cells[start - part.start..][..size]
-    own.clear()
-    own.extend(cells)
-    for k, edit source in sources { source = line.sources[k] + start - line.start }
-    first = plan.shape.cell_at((start - before.size) * plan.color_count() + part.color)
-    kernel(edit cells, Neighbors {
-      run: Run { first, start, size, sources },
-      before,
-      own,
-      after,
-      after_start,
-    })
-
-    old_values = own[..size]
-    for i in 0..size {
-      cells[i] = if is_inner[i] { cells[i] } else { old_values[i] }
-    }
-  })
+  hint.no_inline()
+  simd512.enable()
+  for i in 0..cells.size {
+    (value, old_value) = (cells[i], old_values[i])
+    cells[i] = if is_inner[i] { value } else { old_value }
+  }
 }
 
 // What a batch's cells read, in `sweep`.

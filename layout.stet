@@ -3,13 +3,8 @@
 // The planes lie back to back in one list, and a *position* is an index into it. The cells of a row
 // whose x leaves the same remainder by period_x all have one color. They're called a *strip*, and
 // the remainder is its *lane*. A plane is the strips of its color, in the grid's order.
-//
-// Going down a layer, a color comes back to the same lane after a *cycle* of its strips. By then
-// every position that those strips read has moved on by a fixed *stride*. So the offsets are
-// translated once for each lane of a layer, and not once for each row.
-import hint
+import ./bands { Bands, Translation }
 import ./coloring { Coloring }
-import ./cycle { Cycle }
 import ./grid { Axis, Cell, Offset, Shape }
 import ./line { Line }
 import ./refusal { Refusal }
@@ -22,36 +17,18 @@ pub type Layout {
   // Each plane's first position, and then the end of the last plane.
   plane_starts: List<Size>,
   // Each strip's first position, by row and then by lane.
-  strip_starts: List<Size>,
+  internal strip_starts: List<Size>,
   parts: Parts,
   // Whether the colors simply take turns, so that the whole grid can be split as if it were one
   // row.
   takes_turns: Bool,
   // Each color's line, or none at all if they don't have them.
   internal lines: List<Line>,
-  // The offsets, translated along x for each lane, and along y and z.
-  spans: List<List<Span>>,
-  y_zones: List<Zone>,
-  z_zones: List<Zone>,
-  // How many strips a cycle has.
-  cycle_size: Size,
-  // Whether all strides are the same, as they are unless the planes' rows differ in length.
-  internal has_one_stride: Bool,
+  internal translation: Translation,
   // Whether some offset leads each cell back to itself.
   internal reads_itself: Bool,
 }
   claim @coloring.is_independent(@shape, @offsets)
-
-// A piece of a strip over which no offset meets an edge of the row. It's the same in every row.
-type Span { first: Size, size: Size, stride: Size, sources: List<Place> }
-
-// A cell of a row, by its strip and its index in that.
-type Place { lane: Size, index: Size, stride: Size }
-
-// A stretch of y or z over which no offset begins to wrap. `steps` has how far on in strip_starts
-// each offset leads along that axis.
-type Zone { start: Size, end: Size, steps: List<Step> }
-type Step = Int where -(1 << 56) <= it <= 1 << 56
 
 // Cells of one color that are stored side by side, as are their neighbors at each offset. For every
 // i below size, the cell at position `start + i` has its neighbor at offset number k at position
@@ -80,7 +57,6 @@ pub fn Layout.new(shape: Shape, offsets: [Offset], max_colors: Int = 64) -> Layo
 
   takes_turns = found.takes_turns(shape)
   lines = if takes_turns { line.find(shape, offsets, plane_starts) } else { [] }
-  cycle_size = lanes / lanes.gcd(found.course_slide_x)
   (x_axis, y_axis, z_axis) = (shape.x_axis(), shape.y_axis(), shape.z_axis())
   Layout {
     shape,
@@ -91,11 +67,7 @@ pub fn Layout.new(shape: Shape, offsets: [Offset], max_colors: Int = 64) -> Layo
     parts: Parts.new(shape, found, part_size_for(shape.width.ceil_div(lanes), offsets.size)),
     takes_turns,
     lines,
-    spans: cut_spans(x_axis, offsets.map(offset => offset.x), lanes, cycle_size),
-    y_zones: cut_zones(y_axis, offsets.map(offset => offset.y), lanes),
-    z_zones: cut_zones(z_axis, offsets.map(offset => offset.z), shape.height * lanes),
-    cycle_size,
-    has_one_stride: shape.width % (lanes / cycle_size) == 0,
+    translation: Translation(shape, offsets, found),
     reads_itself: offsets.any(offset => {
       (x_axis.forward(offset.x), y_axis.forward(offset.y), z_axis.forward(offset.z)) == (0, 0, 0)
     }),
@@ -140,44 +112,8 @@ internal fn Layout.with_part_size(self, size: Size) -> Layout {
   Layout { ..self, parts: Parts(@shape, @coloring, size) }
 }
 
-// `scale` is how far apart in strip_starts two neighbors along this axis are.
-fn cut_zones(axis: Axis, steps: [Int], scale: Size) -> List<Zone> {
-  ends = axis.cuts(steps)
-  List.filled_by(ends.size - 1, at => {
-    start = ends[at]
-    Zone {
-      start,
-      end: ends[at + 1],
-      steps: steps.map(step => (axis.after(start, step) - start) * scale),
-    }
-  })
-}
-
-fn cut_spans(axis: Axis, steps: [Int], lanes: Size, cycle_size: Size) -> List<List<Span>> {
-  // A cycle visits the lanes that are this far apart, and its stride is the cells of all of those.
-  gap = lanes / cycle_size
-  ends = axis.cuts(steps)
-  var spans = List.filled(lanes, List<Span>())
-  for lane, edit pieces in spans {
-    for at in 1..ends.size {
-      first = count_below(ends[at - 1], lane, lanes)
-      size = count_below(ends[at], lane, lanes) - first
-      if size == 0 { continue }
-      sources = steps.map(step => {
-        x = axis.after(first * lanes + lane, step)
-        Place { lane: x % lanes, index: x / lanes, stride: count_below(axis.size, x % gap, gap) }
-      })
-
-      stride = count_below(axis.size, lane % gap, gap)
-      pieces.push(Span { first, size, stride, sources })
-    }
-  }
-
-  spans
-}
-
 // Counts a lane's cells that come before x.
-fn count_below(x: Size, lane: Size, lanes: Size) -> Size { (x + lanes - 1 - lane) / lanes }
+internal fn count_below(x: Size, lane: Size, lanes: Size) -> Size { (x + lanes - 1 - lane) / lanes }
 
 pub fn Layout.color_count(self) -> Size { @plane_starts.size - 1 }
 
@@ -211,7 +147,8 @@ internal inline fn Layout.locate(self, cell: Cell) -> Int {
 pub inline fn Layout.each_run(self, color: Int, visit: fn(Run)) {
   require 0 <= color < @color_count()
 
-  @each_run_in(@whole_plane(color), visit)
+  var bands = Bands(self, @whole_plane(color))
+  while bands.advance(self) { bands.each_run(visit) }
 }
 
 // Some positions of a color's plane, and rows that cover them.
@@ -235,16 +172,6 @@ internal inline fn Layout.edit_plane<T: Plain>(
   })
 }
 
-// Visits what a part has of its color's runs.
-internal inline fn Layout.each_run_in(self, part: Part, visit: fn(Run)) {
-  @each_band(part, (z, end_y, edit band) => {
-    band.each_run(end_y, run => {
-      first = Cell { x: run.x, y: run.y, z }
-      visit(Run { first, start: run.start, size: run.size, sources: run.sources })
-    })
-  })
-}
-
 // Calls `visit` on each part of a color's plane with its cells, on several cores if it's large.
 internal inline fn Layout.each_part<T: Plain>(
   self,
@@ -263,68 +190,8 @@ internal inline fn Layout.each_part<T: Plain>(
   })
 }
 
-// Visits the cells of a part that an update changes, a *band* at a time in the grid's order. That's
-// those in one layer and one zone of y. `visit` gets its z, the end of its y, and its first cycle.
-// The part's first and last rows may be cut short, so each is a band by itself.
-internal inline fn Layout.each_band(self, part: Part, visit: fn(Size, Size, edit Cycle)) {
-  var runs = Cycle(@spans.sum(pieces => pieces.size), @offsets.size)
-  height = @shape.height
-  for z_zone in @z_zones {
-    first_z = @coloring.first_layer(part.color, max(z_zone.start, part.first_row / height))
-    for z in first_z..min(z_zone.end, part.last_row / height + 1) by @coloring.period_z {
-      (first_y, last_y) = (part.first_row - z * height, part.last_row - z * height)
-      for y_zone in @y_zones {
-        var y = max(y_zone.start, first_y)
-        while y < y_zone.end and y <= last_y {
-          end_y = if y == first_y or y == last_y { y + 1 } else { min(y_zone.end, last_y) }
-          @translate(part, y, end_y, z, y_zone, z_zone, edit runs)
-          visit(z, end_y, edit runs)
-          y = end_y
-        }
-      }
-    }
-  }
-}
-
-// Finds the first cycle of a band.
-fn Layout.translate(
-  self,
-  part: Part,
-  start_y: Size,
-  end_y: Size,
-  z: Size,
-  y_zone: Zone,
-  z_zone: Zone,
-  edit runs: Cycle,
-) {
-  hint.no_inline()
-  runs.clear()
-  (first_y, first_lane) = @coloring.first_row(part.color, start_y, z)
-  (count, starts) = (@offsets.size, @strip_starts[..])
-  (y_steps, z_steps) = (y_zone.steps[..count], z_zone.steps[..count])
-  rows = @cycle_size * @coloring.period_y
-  var lane = first_lane
-  for y in first_y..min(first_y + rows, end_y) by @coloring.period_y {
-    row = @first_strip(y, z)
-    for span in @spans[lane] {
-      places = span.sources[..count]
-      whole_start = starts[row + lane] + span.first
-      (start, end) = (max(whole_start, part.start), min(whole_start + span.size, part.end))
-      if start >= end { continue }
-      skipped = start - whole_start
-      x = (span.first + skipped) * @coloring.period_x + lane
-      runs.add(x, y, start, end - start, rows, span.stride, k => {
-        place = places[k]
-        (starts[row + y_steps[k] + z_steps[k] + place.lane] + place.index + skipped, place.stride)
-      })
-    }
-
-    lane = @coloring.next_lane(lane)
-  }
-}
-
 // Returns where a row's strips begin in strip_starts.
-inline fn Layout.first_strip(self, y: Int, z: Int) -> Int {
+internal inline fn Layout.first_strip(self, y: Int, z: Int) -> Int {
   (z * @shape.height + y) * @coloring.period_x
 }
 

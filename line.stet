@@ -61,31 +61,16 @@ pub fn find(shape: Shape, offsets: [Offset], plane_starts: [Size]) -> List<Line>
   })
 }
 
-// Cuts what the line has between two positions into pieces of `least` to `most` cells, unless it
-// has fewer. `visit` gets each one's start, and its part of is_inner.
-pub inline fn Line.each_piece(
-  self,
-  start: Size,
-  end: Size,
-  least: Size,
-  most: Size,
-  visit: fn(Size, [Bool]),
-) {
-  require 1 <= least, 2 * least <= min(most, overlap)
+pub fn Line.end(self) -> Size { @start + @size }
 
-  var at = max(start, @start)
-  stop = min(end, @start + @size)
-  while at < stop {
-    is_inner = @is_inner[(at - @start) % @period..].first_items(most)
-    size = if stop - at <= is_inner.size {
-      stop - at
-    } else {
-      min(is_inner.size, stop - at - least)
-    }
+// Returns which cells are inner ones, for the next piece between two positions. That has at most
+// `most` cells, and leaves either none or at least `least`.
+pub fn Line.next_piece(self, start: Size, end: Size, least: Size, most: Size) -> [Bool] {
+  require @start <= start < end <= @end(), 2 * least <= min(most, overlap)
 
-    visit(at, is_inner[..size])
-    at += size
-  }
+  is_inner = @is_inner[(start - @start) % @period..].first_items(most)
+  left = end - start
+  is_inner.first_items(if left <= is_inner.size { left } else { left - least })
 }
 
 fn position_of(index: Size, plane_starts: [Size]) -> Size {

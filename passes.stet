@@ -87,7 +87,9 @@ pub inline fn sweep_line<T: Plain, F: Float, R: Rule<T, F> + Plain, n>(
 
   var scratch = Scratch<T, F> {}
   most = if inputs.weights.size > last_pass_limit { reach } else { max(line.size, reach) }
-  line.each_piece(start, end, n, most, (at, is_inner) => {
+  var at = start
+  while at < end {
+    is_inner = line.next_piece(at, end, n, most)
     size = is_inner.size
     lines = Lines {
       stack,
@@ -101,7 +103,8 @@ pub inline fn sweep_line<T: Plain, F: Float, R: Rule<T, F> + Plain, n>(
     }
 
     all_passes<T, F, R, n>(edit own, inputs, lines, edit scratch)
-  })
+    at += size
+  }
 }
 
 inline fn all_passes<T: Plain, F: Float, R: Rule<T, F> + Plain, n>(

@@ -1,4 +1,5 @@
 // The sample sweeps: their arithmetic, and the order in which they go through a grid.
+import ./bands { Bands }
 import ./blocks
 import ./passes { Scratch }
 import ./rule { Inputs, Rule }
@@ -91,14 +92,20 @@ simd fn sweep_part<T: Plain, F: Float, R: Rule<T, F> + Plain, n>(
     }
   }
 
-  var scratch = Scratch<T, F> {}
-  plan.each_band(part, (_, end_y, edit band) => {
-    band.each_stack(end_y, passes.reach, stack => {
+  var bands = Bands(plan, part), scratch = Scratch<T, F> {}
+  while bands.advance(plan) {
+    bands.each_stack(passes.reach, stack => {
       if stack.size <= 2 * n {
         blocks.sweep<T, F, R, n>(edit own, inputs, stack)
       } else {
-        passes.sweep<T, F, R, n>(edit own, inputs, stack, plan.has_one_stride, edit scratch)
+        passes.sweep<T, F, R, n>(
+          edit own,
+          inputs,
+          stack,
+          plan.translation.has_one_stride,
+          edit scratch,
+        )
       }
     })
-  })
+  }
 }

@@ -1,0 +1,178 @@
+// Translates the offsets into positions, for a *band* of strips at a time. That's the strips of a
+// color that are in one layer, and in one zone of y.
+//
+// Going down a band, its color comes back to the same lane after a *cycle* of strips. By then every
+// position that those read has moved on by a fixed *stride*. So only the first cycle is translated.
+import hint
+import ./coloring { Coloring }
+import ./cycle { Cycle, Stack }
+import ./grid { Axis, Cell, Offset, Shape }
+import ./layout { Layout, Part, Run, count_below }
+import ./line { Line }
+
+// The offsets, translated along each axis by itself.
+pub type Translation {
+  // Each lane's spans.
+  spans: List<List<Span>>,
+  y_zones: List<Zone>,
+  z_zones: List<Zone>,
+  // How many strips a cycle has.
+  cycle_size: Size,
+  // Whether all strides are the same, as they are unless the planes' rows differ in length.
+  pub readonly has_one_stride: Bool,
+}
+
+// A piece of a strip over which no offset meets an edge of the row. It's the same in every row.
+type Span { first: Size, size: Size, stride: Size, sources: List<Place> }
+
+// A cell of a row, by its strip and its index in that.
+type Place { lane: Size, index: Size, stride: Size }
+
+// A stretch of y or z over which no offset begins to wrap. `steps` has how far on in strip_starts
+// each offset leads along that axis.
+type Zone { start: Size, end: Size, steps: List<Step> }
+type Step = Int where -(1 << 56) <= it <= 1 << 56
+
+pub fn Translation.new(shape: Shape, offsets: [Offset], found: Coloring) -> Translation {
+  lanes = found.period_x
+  cycle_size = lanes / lanes.gcd(found.course_slide_x)
+  Translation {
+    spans: cut_spans(shape.x_axis(), offsets.map(offset => offset.x), lanes, cycle_size),
+    y_zones: cut_zones(shape.y_axis(), offsets.map(offset => offset.y), lanes),
+    z_zones: cut_zones(shape.z_axis(), offsets.map(offset => offset.z), shape.height * lanes),
+    cycle_size,
+    has_one_stride: shape.width % (lanes / cycle_size) == 0,
+  }
+}
+
+// `scale` is how far apart in strip_starts two neighbors along this axis are.
+fn cut_zones(axis: Axis, steps: [Int], scale: Size) -> List<Zone> {
+  ends = axis.cuts(steps)
+  List.filled_by(ends.size - 1, at => {
+    start = ends[at]
+    Zone {
+      start,
+      end: ends[at + 1],
+      steps: steps.map(step => (axis.after(start, step) - start) * scale),
+    }
+  })
+}
+
+fn cut_spans(axis: Axis, steps: [Int], lanes: Size, cycle_size: Size) -> List<List<Span>> {
+  // A cycle visits the lanes that are this far apart, and its stride is the cells of all of those.
+  gap = lanes / cycle_size
+  ends = axis.cuts(steps)
+  var spans = List.filled(lanes, List<Span>())
+  for lane, edit pieces in spans {
+    for at in 1..ends.size {
+      first = count_below(ends[at - 1], lane, lanes)
+      size = count_below(ends[at], lane, lanes) - first
+      if size == 0 { continue }
+      sources = steps.map(step => {
+        x = axis.after(first * lanes + lane, step)
+        Place { lane: x % lanes, index: x / lanes, stride: count_below(axis.size, x % gap, gap) }
+      })
+
+      stride = count_below(axis.size, lane % gap, gap)
+      pieces.push(Span { first, size, stride, sources })
+    }
+  }
+
+  spans
+}
+
+// Goes through the cells of a part that an update changes, in the grid's order. The band that it's
+// at is in layer z and ends before end_y, and `runs` has its first cycle.
+pub type Bands { part: Part, z: Size, end_y: Size, runs: Cycle }
+
+// It begins before the first band.
+pub fn Bands.new(plan: Layout, part: Part) -> Bands {
+  height = plan.shape.height
+  runs = Cycle(plan.translation.spans.sum(spans => spans.size), plan.offsets.size)
+  Bands { part, z: part.first_row / height, end_y: part.first_row % height, runs }
+}
+
+// Moves on to the next band, or returns false if there are no more.
+pub fn Bands.advance(edit self, plan: Layout) -> Bool {
+  hint.no_inline()
+  loop {
+    z_zone = plan.translation.z_zones.first_where(zone => @z < zone.end) else return false
+    z = plan.coloring.first_layer(@part.color, max(@z, z_zone.start))
+    if z > @z {
+      (@z, @end_y) = (z, 0)
+    } else if plan.translation.y_zones.first_where(zone => @end_y < zone.end) is some(y_zone) {
+      y = max(@end_y, y_zone.start)
+      row = z * plan.shape.height + y
+      if row > @part.last_row { return false }
+
+      // The part's first and last rows may be cut short, so each is a band by itself.
+      is_cut = row == @part.first_row or row == @part.last_row
+      @end_y = if is_cut { y + 1 } else { min(y_zone.end, y + @part.last_row - row) }
+      @translate(plan, y, y_zone, z_zone)
+      return true
+    } else {
+      (@z, @end_y) = (z + 1, 0)
+    }
+  }
+}
+
+// Finds the first cycle of the band that begins at start_y.
+inline fn Bands.translate(edit self, plan: Layout, start_y: Size, y_zone: Zone, z_zone: Zone) {
+  @runs.clear()
+  (coloring, count, starts) = (plan.coloring, plan.offsets.size, plan.strip_starts[..])
+  (first_y, first_lane) = coloring.first_row(@part.color, start_y, @z)
+  (y_steps, z_steps) = (y_zone.steps[..count], z_zone.steps[..count])
+  rows = plan.translation.cycle_size * coloring.period_y
+  var lane = first_lane
+  for y in first_y..min(first_y + rows, @end_y) by coloring.period_y {
+    row = plan.first_strip(y, @z)
+    for span in plan.translation.spans[lane] {
+      whole_start = starts[row + lane] + span.first
+      (start, end) = (max(whole_start, @part.start), min(whole_start + span.size, @part.end))
+      if start >= end { continue }
+      (places, skipped) = (span.sources[..count], start - whole_start)
+      x = (span.first + skipped) * coloring.period_x + lane
+      @runs.add(x, y, start, end - start, rows, span.stride, k => {
+        place = places[k]
+        (starts[row + y_steps[k] + z_steps[k] + place.lane] + place.index + skipped, place.stride)
+      })
+    }
+
+    lane = coloring.next_lane(lane)
+  }
+}
+
+// Moves to a piece of a line instead, as a band whose one run goes on past the ends of rows.
+pub fn Bands.move_to(edit self, plan: Layout, line: Line, start: Size, size: Size) {
+  hint.no_inline()
+  first = plan.shape.cell_at(
+    (start - plan.plane_bounds(@part.color).0) * plan.color_count() + @part.color
+  )
+  (@z, @end_y) = (first.z, first.y + 1)
+  @runs.clear()
+  @runs.add(
+    first.x,
+    first.y,
+    start,
+    size,
+    1,
+    size,
+    k => (line.sources[k] + start - line.start, size),
+  )
+}
+
+pub inline fn Bands.each_run(edit self, visit: fn(Run)) {
+  z = @z
+  @runs.each_run(@end_y, run => {
+    visit(Run {
+      first: Cell { x: run.x, y: run.y, z },
+      start: run.start,
+      size: run.size,
+      sources: run.sources,
+    })
+  })
+}
+
+pub inline fn Bands.each_stack(edit self, reach: Size, visit: fn(Stack)) {
+  @runs.each_stack(@end_y, reach, visit)
+}
