@@ -39,6 +39,7 @@ pub fn split<T: Plain>(plan: Layout, values: [T]) -> Planes<T> fails Refusal {
 // Splits another grid of the same shape into these planes, without allocating.
 pub fn Planes.load(edit self, values: [T]) fails Refusal {
   claim if fails { identical(self, old self) }
+  claim never allocates
 
   check_size(@layout, values.size)
   @layout.deinterleave(values, edit @values)
@@ -54,6 +55,7 @@ pub fn Planes.join(self) -> List<T> {
 // Weaves the planes into a grid that you already have, without allocating.
 pub fn Planes.join_into(self, edit values: [T]) fails Refusal {
   claim if fails { identical(values, old values) }
+  claim never allocates
 
   check_size(@layout, values.size)
   @layout.interleave(@values, edit values)

@@ -10,6 +10,10 @@ fn expect_round_trip<T: Plain + Equal>(plan: Layout, values: [T]) {
   for at, cell in plain.cells(plan.shape) { classes[plan.coloring.color_of(cell)].push(values[at]) }
   for color, class in classes { expect planes.plane(color) == class }
   expect planes.join() == values
+
+  var reused = values.reversed()
+  planes.join_into(edit reused)
+  expect reused == values
 }
 
 // Offsets that can only be met by a color for each of this many cells along a row.
@@ -26,17 +30,9 @@ test "splitting and joining keeps every value" (request: Request) {
   expect_round_trip(Layout(shape, request.offsets(), 200), numbered(shape))
 }
 
-test "joining keeps every value however the grid is cut into parts" (request: Request, cut: u8) {
-  shape = request.shape()
-  expect_round_trip(
-    Layout(shape, request.offsets(), 200).with_part_size(1 + cut % 40),
-    numbered(shape),
-  )
-}
-
 test "a grid whose colors take turns is split as one row" {
   shape = Shape { width: each(5, 17), height: 7, depth: each(1, 3) }
-  expect_round_trip(Layout(shape, cross(3)).with_part_size(each(33, 1000)), numbered(shape))
+  expect_round_trip(Layout(shape, cross(3)), numbered(shape))
 }
 
 test "every shuffle keeps every value, at widths around its blocks" {

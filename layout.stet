@@ -215,16 +215,10 @@ internal fn Layout.interleave<T: Plain>(self, planes: [T], edit values: [T]) {
     identical(planes[@position_of(@shape.cell_at(at))], value)
   }
 
-  (width, lanes) = (@shape.width, @coloring.period_x)
-  piece = @parts.size
+  lanes = @coloring.period_x
   if @takes_turns {
-    values.parallel_chunks(piece.round_up(lanes), (at, edit cells) => {
-      starts = List<Size>.filled_by(lanes, lane => @plane_starts[lane] + at / lanes)
-      shuffle.interleave(planes, cells.size, lanes, starts, edit cells)
-    })
+    shuffle.interleave(planes, values.size, lanes, @plane_starts[..lanes], edit values)
   } else {
-    values.parallel_chunks(piece.round_up(width), (at, edit cells) => {
-      shuffle.interleave(planes, width, lanes, @strip_starts[at / width * lanes..], edit cells)
-    })
+    shuffle.interleave(planes, @shape.width, lanes, @strip_starts, edit values)
   }
 }
