@@ -7,8 +7,9 @@ import hint
 import ./coloring { Coloring }
 import ./cycle { Cycle, Stack }
 import ./grid { Axis, Cell, Offset, Shape }
-import ./layout { Layout, Part, Run, count_below }
+import ./layout { Layout, Run, count_below }
 import ./line { Line }
+import ./parts { Part }
 
 // The offsets, translated along each axis by itself.
 pub type Translation {

@@ -9,8 +9,9 @@ import ./bands { Bands }
 import ./coloring
 import ./cycle { window }
 import ./grid
-import ./layout { Part }
+import ./layout
 import ./line { Line }
+import ./parts { Part }
 import ./refusal
 import ./sweeps
 
@@ -94,7 +95,7 @@ pub inline fn Planes.update(edit self, color: Int, kernel: fn(edit [T], Neighbor
 pub inline fn Planes.sweep(edit self, kernel: pure fn(edit [T], Batch<T>)) {
   for color in 0..@layout.color_count() {
     @layout.edit_plane(color, edit @values, (before, edit plane, after) => {
-      @layout.each_part(color, edit plane, (part, edit cells) => {
+      @layout.kernel_parts.each(@layout.whole_plane(color), edit plane, (part, edit cells) => {
         update_part(
           @layout,
           part,

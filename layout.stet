@@ -7,6 +7,7 @@ import ./bands { Bands, Translation }
 import ./coloring { Coloring }
 import ./grid { Axis, Cell, Offset, Shape }
 import ./line { Line }
+import ./parts { Part, Parts }
 import ./refusal { Refusal }
 import ./shuffle
 
@@ -18,7 +19,9 @@ pub type Layout {
   plane_starts: List<Size>,
   // Each strip's first position, by row and then by lane.
   internal strip_starts: List<Size>,
-  parts: Parts,
+  // How the planes are shared among cores, by the sample sweeps and by a caller's kernel.
+  internal sample_parts: Parts,
+  internal kernel_parts: Parts,
   // Whether the colors simply take turns, so that the whole grid can be split as if it were one
   // row.
   takes_turns: Bool,
@@ -57,6 +60,7 @@ pub fn Layout.new(shape: Shape, offsets: [Offset], max_colors: Int = 64) -> Layo
 
   takes_turns = found.takes_turns(shape)
   lines = if takes_turns { line.find(shape, offsets, plane_starts) } else { [] }
+  run_size = lines.first()?.size else shape.width.ceil_div(lanes)
   (x_axis, y_axis, z_axis) = (shape.x_axis(), shape.y_axis(), shape.z_axis())
   Layout {
     shape,
@@ -64,7 +68,8 @@ pub fn Layout.new(shape: Shape, offsets: [Offset], max_colors: Int = 64) -> Layo
     coloring: found,
     plane_starts,
     strip_starts,
-    parts: Parts.new(shape, found, part_size_for(shape.width.ceil_div(lanes), offsets.size)),
+    sample_parts: Parts(shape, found, parts.sample_size(offsets.size)),
+    kernel_parts: Parts(shape, found, parts.kernel_size(offsets.size, run_size)),
     takes_turns,
     lines,
     translation: Translation(shape, offsets, found),
@@ -74,42 +79,12 @@ pub fn Layout.new(shape: Shape, offsets: [Offset], max_colors: Int = 64) -> Layo
   }
 }
 
-// A plane is shared among cores in *parts* of this many cells. For each color, `rows` has the row
-// that each part begins in, and then the grid's last row. Rows are counted through the layers.
-type Parts { size: Size, rows: List<List<Size>> }
-
-fn Parts.new(shape: Shape, found: Coloring, size: Size) -> Parts {
-  require size > 0
-
-  rows = List.filled_by(found.color_count(), color => {
-    var firsts = List<Size>(), cells = 0
-    found.each_strip(shape, color, (y, z, lane) => {
-      cells += count_below(shape.width, lane, found.period_x)
-      while firsts.size * size < cells { firsts.push(z * shape.height + y) }
-    })
-
-    firsts.push(shape.height * shape.depth - 1)
-    firsts
-  })
-
-  Parts { size, rows }
-}
-
-// A part should take a few microseconds. Longer ones aren't given to the same core in each sweep,
-// so their cells have to move between caches. These were found by timing.
-const reads_in_part = 80_000
-const run_cost_in_cells = 24
-
-fn part_size_for(run_size: Size, offset_count: Size) -> Size {
-  cells = reads_in_part / (offset_count + 1)
-  (cells - cells * run_cost_in_cells / (run_size + run_cost_in_cells) + 1).round_up(64)
-}
-
 // Lets a test cut a small grid into many parts.
 internal fn Layout.with_part_size(self, size: Size) -> Layout {
   require size > 0
 
-  Layout { ..self, parts: Parts(@shape, @coloring, size) }
+  small = Parts(@shape, @coloring, size)
+  Layout { ..self, sample_parts: small, kernel_parts: small }
 }
 
 // Counts a lane's cells that come before x.
@@ -151,9 +126,6 @@ pub inline fn Layout.each_run(self, color: Int, visit: fn(Run)) {
   while bands.advance(self) { bands.each_run(visit) }
 }
 
-// Some positions of a color's plane, and rows that cover them.
-internal data Part { color: Size, start: Size, end: Size, first_row: Size, last_row: Size }
-
 internal fn Layout.whole_plane(self, color: Size) -> Part {
   (start, end) = @plane_bounds(color)
   Part { color, start, end, first_row: 0, last_row: @shape.height * @shape.depth - 1 }
@@ -169,24 +141,6 @@ internal inline fn Layout.edit_plane<T: Plain>(
   (start, end) = @plane_bounds(color)
   values.edit_split(start, (edit before, edit rest) => {
     rest.edit_split(end - start, (edit plane, edit after) => f(before, edit plane, after))
-  })
-}
-
-// Calls `visit` on each part of a color's plane with its cells, on several cores if it's large.
-internal inline fn Layout.each_part<T: Plain>(
-  self,
-  color: Size,
-  edit plane: [T],
-  visit: pure fn(Part, edit [T]),
-) {
-  if plane.size <= 2 * @parts.size { return visit(@whole_plane(color), edit plane) }
-  (rows, start) = (@parts.rows[color], @plane_starts[color])
-  plane.parallel_chunks(@parts.size, (at, edit cells) => {
-    (first_row, last_row) = (rows[at / @parts.size], rows[at / @parts.size + 1])
-    visit(
-      Part { color, start: start + at, end: start + at + cells.size, first_row, last_row },
-      edit cells,
-    )
   })
 }
 

@@ -3,7 +3,8 @@ import ./bands { Bands }
 import ./blocks
 import ./passes { Scratch }
 import ./rule { Inputs, Rule }
-import ./layout { Layout, Part }
+import ./layout { Layout }
+import ./parts { Part }
 
 // The most that an integer sweep's weights may add up to. `Mean` says why there's a limit.
 pub const max_total_weight = 1 << 16
@@ -23,7 +24,7 @@ type Mean { bias: F64, reciprocal: F64 }
 
 Mean is Rule<i32, F64> {
   inline fn start(self) -> F64 { @bias }
-  inline fn add(self, sum: F64, weight: F64, value: i32) -> F64 { weight.mul_add(F64(value), sum) }
+  inline fn add(self, sum: F64, weight: F64, value: i32) -> F64 { sum + weight * F64(value) }
 
   // A mean of i32s is an i32, so nothing is clamped. This is the conversion that vectors have.
   inline fn finish(self, sum: F64) -> i32 {
@@ -62,7 +63,7 @@ fn sweep<T: Plain, F: Float, R: Rule<T, F> + Plain, n>(
   for color in 0..plan.color_count() {
     plan.edit_plane(color, edit values, (before, edit plane, after) => {
       after_start = before.size + plane.size
-      plan.each_part(color, edit plane, (part, edit own) => {
+      plan.sample_parts.each(plan.whole_plane(color), edit plane, (part, edit own) => {
         inputs = Inputs {
           before,
           after,
