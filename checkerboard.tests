@@ -253,7 +253,7 @@ test "the sweeps are right for each number of offsets, in short runs and long on
 // At an odd width, the box's planes have rows of different lengths.
 test "the sweeps are right over many cycles of rows" {
   wraps = each(false, true)
-  shape = Shape { width: each(5, 18, 69), height: 37, wraps_x: wraps, wraps_y: wraps }
+  shape = Shape { width: each(5, 18, 69, 133), height: 37, wraps_x: wraps, wraps_y: wraps }
   expect_plain_sweeps(Layout(shape, each(cross(2), plain.box(2)) + [Offset {}]))
 }
 

@@ -13,6 +13,10 @@ import ./rule { Inputs, Rule }
 const last_pass_limit = 10
 const early_pass_size = 9
 
+// Source terms are read once in a sweep, so in a large grid they come from memory. They're asked
+// for this many cells ahead.
+const lookahead = 256
+
 // Room that's kept from one stack to the next.
 pub data Scratch<T: Plain, F: Float> {
   sums: List<F> = [],
@@ -275,6 +279,7 @@ inline fn sums_at<T: Plain, F: Float, R: Rule<T, F> + Plain, m, n>(
 ) -> [F; n] {
   var sums = [terms.rule.start(); n]
   if terms.so_far is some(so_far) {
+    so_far.prefetch(at + lookahead)
     part = so_far[at..at + n]
     for i in 0..n { sums[i] = part[i] }
   }
