@@ -84,37 +84,54 @@ fn cut_spans(axis: Axis, steps: [Int], lanes: Size, cycle_size: Size) -> List<Li
 
 // Goes through the cells of a part that an update changes, in the grid's order. The band that it's
 // at is in layer z and ends before end_y, and `runs` has its first cycle.
-pub type Bands { part: Part, z: Size, end_y: Size, runs: Cycle }
+pub type Bands {
+  part: Part,
+  // How many of the part's rows come after this band.
+  pub readonly rows_left: Size,
+  z: Size,
+  end_y: Size,
+  runs: Cycle,
+}
 
 // It begins before the first band.
 pub fn Bands.new(plan: Layout, part: Part) -> Bands {
-  height = plan.shape.height
-  runs = Cycle(plan.translation.spans.sum(spans => spans.size), plan.offsets.size)
-  Bands { part, z: part.first_row / height, end_y: part.first_row % height, runs }
+  (height, rows_left) = (plan.shape.height, part.last_row + 1 - part.first_row)
+  rows = plan.translation.cycle_size * plan.coloring.period_y
+  runs = Cycle(rows, plan.translation.spans.sum(spans => spans.size), plan.offsets.size)
+  Bands { part, rows_left, z: part.first_row / height, end_y: part.first_row % height, runs }
 }
 
 // Moves on to the next band, or returns false if there are no more.
 pub fn Bands.advance(edit self, plan: Layout) -> Bool {
+  claim if result { @rows_left < old @rows_left }
+
   hint.no_inline()
-  loop {
-    z_zone = plan.translation.z_zones.first_where(zone => @z < zone.end) else return false
+  while @z < plan.shape.depth {
+    decreases plan.shape.depth - @z
+
+    z_zone = plan.translation.z_zones.first_where(zone => @z < zone.end) else break
     z = plan.coloring.first_layer(@part.color, max(@z, z_zone.start))
     if z > @z {
       (@z, @end_y) = (z, 0)
     } else if plan.translation.y_zones.first_where(zone => @end_y < zone.end) is some(y_zone) {
       y = max(@end_y, y_zone.start)
-      row = z * plan.shape.height + y
-      if row > @part.last_row { return false }
+      row = @z * plan.shape.height + y
+      if row > @part.last_row { break }
 
       // The part's first and last rows may be cut short, so each is a band by itself.
       is_cut = row == @part.first_row or row == @part.last_row
       @end_y = if is_cut { y + 1 } else { min(y_zone.end, y + @part.last_row - row) }
+      rows_left = @part.last_row + 1 - (row + @end_y - y)
+      if rows_left >= @rows_left { panic("each band comes after the last") }
+      @rows_left = rows_left
       @translate(plan, y, y_zone, z_zone)
       return true
     } else {
-      (@z, @end_y) = (z + 1, 0)
+      (@z, @end_y) = (@z + 1, 0)
     }
   }
+
+  false
 }
 
 // Finds the first cycle of the band that begins at start_y.
@@ -123,9 +140,8 @@ inline fn Bands.translate(edit self, plan: Layout, start_y: Size, y_zone: Zone, 
   (coloring, count, starts) = (plan.coloring, plan.offsets.size, plan.strip_starts[..])
   (first_y, first_lane) = coloring.first_row(@part.color, start_y, @z)
   (y_steps, z_steps) = (y_zone.steps[..count], z_zone.steps[..count])
-  rows = plan.translation.cycle_size * coloring.period_y
   var lane = first_lane
-  for y in first_y..min(first_y + rows, @end_y) by coloring.period_y {
+  for y in first_y..min(first_y + @runs.rows, @end_y) by coloring.period_y {
     row = plan.first_strip(y, @z)
     for span in plan.translation.spans[lane] {
       whole_start = starts[row + lane] + span.first
@@ -133,7 +149,7 @@ inline fn Bands.translate(edit self, plan: Layout, start_y: Size, y_zone: Zone, 
       if start >= end { continue }
       (places, skipped) = (span.sources[..count], start - whole_start)
       x = (span.first + skipped) * coloring.period_x + lane
-      @runs.add(x, y, start, end - start, rows, span.stride, k => {
+      @runs.add(x, y, start, end - start, span.stride, k => {
         place = places[k]
         (starts[row + y_steps[k] + z_steps[k] + place.lane] + place.index + skipped, place.stride)
       })
@@ -151,15 +167,7 @@ pub fn Bands.move_to(edit self, plan: Layout, line: Line, start: Size, size: Siz
   )
   (@z, @end_y) = (first.z, first.y + 1)
   @runs.clear()
-  @runs.add(
-    first.x,
-    first.y,
-    start,
-    size,
-    1,
-    size,
-    k => (line.sources[k] + start - line.start, size),
-  )
+  @runs.add(first.x, first.y, start, size, size, k => (line.sources[k] + start - line.start, size))
 }
 
 pub inline fn Bands.each_run(edit self, visit: fn(Run)) {

@@ -127,6 +127,8 @@ simd fn update_part<T: Plain>(
   after_start = plan.plane_bounds(part.color).1
   var bands = Bands(plan, part), own = List<T>(), next = part.start
   loop {
+    decreases bands.rows_left + max(part.end - next, 0)
+
     var is_inner: [Bool] = []
     if line is some(whole) {
       (start, end) = (max(next, whole.start), min(part.end, whole.end()))

@@ -3,11 +3,13 @@
 // The numbers are kept in two flat lists, so that a few vector additions move every run on. A run
 // has its `header`, and then a source for each offset.
 pub type Cycle {
-  pub readonly run_count: Size = 0,
+  // How many rows down each cycle is from the last.
+  pub readonly rows: Size,
+  run_count: Size = 0,
   width: Size,
   now: List<Size>,
   strides: List<Size>,
-} where width >= header, strides.size == now.size
+} where rows >= 1, width >= header, strides.size == now.size
 
 const header = 4
 const vector = 8
@@ -28,15 +30,17 @@ pub data Stack {
 const max_repeats = 16
 pub type Repeat = Int where 0 <= it <= max_repeats
 
-pub fn Cycle.new(most_runs: Size, offset_count: Size) -> Cycle {
+pub fn Cycle.new(rows: Size, most_runs: Size, offset_count: Size) -> Cycle {
+  require rows >= 1
+
   width = header + offset_count
   size = (most_runs * width).round_up(vector)
-  Cycle { width, now: List.filled(size, 0), strides: List.filled(size, 0) }
+  Cycle { rows, width, now: List.filled(size, 0), strides: List.filled(size, 0) }
 }
 
 pub inline fn Cycle.clear(edit self) { @run_count = 0 }
 
-// Adds a run, which moves `rows` down and `stride` positions on in each cycle. `source` returns
+// Adds a run, which moves `stride` positions on in each cycle. `source` returns
 // where each offset leads from it, and the stride of that.
 pub inline fn Cycle.add(
   edit self,
@@ -44,14 +48,13 @@ pub inline fn Cycle.add(
   y: Size,
   start: Size,
   size: Size,
-  rows: Size,
   stride: Size,
   source: fn(Size) -> (Size, Size),
 ) {
   edit now = @now.chunk(@run_count, @width)
   edit strides = @strides.chunk(@run_count, @width)
   (now[0], now[1], now[2], now[3]) = (x, y, start, size)
-  (strides[0], strides[1], strides[2], strides[3]) = (0, rows, stride, 0)
+  (strides[0], strides[1], strides[2], strides[3]) = (0, @rows, stride, 0)
   for k in 0..@width - header { (now[header + k], strides[header + k]) = source(k) }
 
   @run_count += 1
@@ -73,7 +76,7 @@ inline fn Cycle.advance(edit self, cycles: Repeat) {
 pub inline fn Cycle.each_run(edit self, end_y: Size, visit: fn(Entry)) {
   if @run_count == 0 { return }
   (width, end) = (@width, @run_count * @width)
-  loop {
+  for _ in @now[1]..end_y by @rows {
     var rest = @now[..end]
     while rest.size >= width {
       if rest[1] >= end_y { return }
@@ -96,16 +99,16 @@ pub inline fn Cycle.each_run(edit self, end_y: Size, visit: fn(Entry)) {
 // about `reach` positions.
 pub inline fn Cycle.each_stack(edit self, end_y: Size, reach: Size, visit: fn(Stack)) {
   if @run_count == 0 { return }
-  (width, end, rows) = (@width, @run_count * @width, @strides[1])
+  (width, end, rows) = (@width, @run_count * @width, @rows)
   most: Repeat = if @strides[2] * max_repeats <= reach {
     max_repeats
   } else {
     max(reach / @strides[2], 1)
   }
 
-  loop {
+  for y in @now[1]..end_y by most * rows {
     // The runs that begin above cut_y have one more repeat than the others.
-    left = end_y - @now[1]
+    left = end_y - y
     count = if left <= rows { 1 } else { min((left - 1) / rows + 1, most) }
     cut_y = end_y - (count - 1) * rows
     var now = @now[..end], strides = @strides[..end]
@@ -122,8 +125,7 @@ pub inline fn Cycle.each_stack(edit self, end_y: Size, reach: Size, visit: fn(St
       (now, strides) = (now[width..], strides[width..])
     }
 
-    if left <= most * rows { return }
-    @advance(most)
+    if left > most * rows { @advance(most) }
   }
 }
 

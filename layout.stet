@@ -123,7 +123,12 @@ pub inline fn Layout.each_run(self, color: Int, visit: fn(Run)) {
   require 0 <= color < @color_count()
 
   var bands = Bands(self, @whole_plane(color))
-  while bands.advance(self) { bands.each_run(visit) }
+  loop {
+    decreases bands.rows_left
+
+    if not bands.advance(self) { return }
+    bands.each_run(visit)
+  }
 }
 
 internal fn Layout.whole_plane(self, color: Size) -> Part {

@@ -61,16 +61,20 @@ pub fn find(shape: Shape, offsets: [Offset], plane_starts: [Size]) -> List<Line>
   })
 }
 
+type PieceSize = Int where it >= 1
+
 pub fn Line.end(self) -> Size { @start + @size }
 
 // Returns which cells are inner ones, for the next piece between two positions. That has at most
 // `most` cells, and leaves either none or at least `least`.
 pub fn Line.next_piece(self, start: Size, end: Size, least: Size, most: Size) -> [Bool] {
   require @start <= start < end <= @end(), 2 * least <= min(most, overlap)
+  claim result.size >= 1
 
   is_inner = @is_inner[(start - @start) % @period..].first_items(most)
   left = end - start
-  is_inner.first_items(if left <= is_inner.size { left } else { left - least })
+  size: PieceSize = if left <= is_inner.size { left } else { min(is_inner.size, left - least) }
+  is_inner[..size]
 }
 
 fn position_of(index: Size, plane_starts: [Size]) -> Size {

@@ -167,7 +167,7 @@ simd fn early_pass<T: Plain, F: Float, R: Rule<T, F> + Plain, n>(
   filler: [T],
   edit out: [F],
 ) {
-  require lines.size >= n
+  require lines.size >= n, lines.stride >= 1
 
   hint.no_inline()
   simd512.enable()
@@ -197,7 +197,7 @@ simd fn last_pass<T: Plain, F: Float, R: Rule<T, F> + Plain, n, m>(
   so_far: [F]?,
   filler: [T],
 ) {
-  require lines.size >= n
+  require lines.size >= n, lines.stride >= 1
 
   hint.no_inline()
   simd512.enable()

@@ -94,7 +94,10 @@ simd fn sweep_part<T: Plain, F: Float, R: Rule<T, F> + Plain, n>(
   }
 
   var bands = Bands(plan, part), scratch = Scratch<T, F> {}
-  while bands.advance(plan) {
+  loop {
+    decreases bands.rows_left
+
+    if not bands.advance(plan) { return }
     bands.each_stack(passes.reach, stack => {
       if stack.size <= 2 * n {
         blocks.sweep<T, F, R, n>(edit own, inputs, stack)
