@@ -3,7 +3,6 @@
 //
 // Going down a band, its color comes back to the same lane after a *cycle* of strips. By then every
 // position that those read has moved on by a fixed *stride*. So only the first cycle is translated.
-import hint
 import ./coloring { Coloring }
 import ./cycle { Cycle, Stack }
 import ./grid { Axis, Cell, Offset, Shape }
@@ -105,7 +104,6 @@ pub fn Bands.new(plan: Layout, part: Part) -> Bands {
 pub fn Bands.advance(edit self, plan: Layout) -> Bool {
   claim if result { @rows_left < old @rows_left }
 
-  hint.no_inline()
   while @z < plan.shape.depth {
     decreases plan.shape.depth - @z
 
@@ -161,7 +159,6 @@ inline fn Bands.translate(edit self, plan: Layout, start_y: Size, y_zone: Zone, 
 
 // Moves to a piece of a line instead, as a band whose one run goes on past the ends of rows.
 pub fn Bands.move_to(edit self, plan: Layout, line: Line, start: Size, size: Size) {
-  hint.no_inline()
   first = plan.shape.cell_at(
     (start - plan.plane_bounds(@part.color).0) * plan.color_count() + @part.color
   )

@@ -3,8 +3,6 @@
 // They work on a *block* of a few runs of a stack at a time, whose sums stay in registers while
 // each offset's neighbors are added. A run's second vector may overlap its first. That's harmless
 // even if cells read themselves, since all of a block is summed before any of it is stored.
-import hint
-import cpu/simd512
 import ./cycle { Repeat, Stack }
 import ./rule { Inputs, Rule }
 
@@ -36,7 +34,6 @@ simd fn sweep_by<T: Plain, F: Float, R: Rule<T, F> + Plain, n, vectors>(
   inputs: Inputs<T, F, R>,
   stack: Stack,
 ) {
-  hint.no_inline()
   var first: Repeat = 0
   while first < stack.count {
     // A block of 3 comes first if that avoids a smaller one at the end.
@@ -61,8 +58,6 @@ simd fn block<T: Plain, F: Float, R: Rule<T, F> + Plain, n, vectors, runs>(
 ) {
   require n <= stack.size <= vectors * n
 
-  hint.no_inline()
-  simd512.enable()
   (rule, count) = (inputs.rule, inputs.weights.size)
   second = if vectors == 1 { 0 } else { stack.size - n }
   start = stack.start + first * stack.stride

@@ -3,8 +3,6 @@
 
 pub module
 
-import hint
-import cpu/simd512
 import ./bands { Bands }
 import ./coloring
 import ./cycle { window }
@@ -162,8 +160,6 @@ simd fn update_part<T: Plain>(
 simd fn restore<T: Plain>(edit cells: [T], old_values: [T], is_inner: [Bool]) {
   require old_values.size == cells.size, is_inner.size == cells.size
 
-  hint.no_inline()
-  simd512.enable()
   for i in 0..cells.size {
     (value, old_value) = (cells[i], old_values[i])
     cells[i] = if is_inner[i] { value } else { old_value }

@@ -3,8 +3,6 @@
 // A *pass* goes once over a stack of runs, and adds the neighbors at a few offsets. There's a copy
 // of it for each number of those, so that their places and weights stay in registers. A stencil
 // that has more takes several passes, and keeps its sums in a scratch list between them.
-import hint
-import cpu/simd512
 import ./cycle { Repeat, Stack }
 import ./line { Line }
 import ./rule { Inputs, Rule }
@@ -169,8 +167,6 @@ simd fn early_pass<T: Plain, F: Float, R: Rule<T, F> + Plain, n>(
 ) {
   require lines.size >= n, lines.stride >= 1
 
-  hint.no_inline()
-  simd512.enable()
   cells = own[lines.start - inputs.own_start..][..lines.extent]
   edit all_sums = out[..cells.size]
   terms = terms_of<T, F, R, early_pass_size>(inputs, lines, done, so_far, filler[..cells.size])
@@ -199,8 +195,6 @@ simd fn last_pass<T: Plain, F: Float, R: Rule<T, F> + Plain, n, m>(
 ) {
   require lines.size >= n, lines.stride >= 1
 
-  hint.no_inline()
-  simd512.enable()
   edit cells = own[lines.start - inputs.own_start..][..lines.extent]
   is_inner = lines.is_inner.map(all => all[..cells.size])
 
