@@ -47,12 +47,13 @@ pub fn Layout.new(shape: Shape, offsets: [Offset], max_colors: Int = 64) -> Layo
   found = coloring.find(shape, offsets, max_colors) else fail :too_many_colors(max_colors)
 
   lanes = found.period_x
+  strip_sizes = strip_sizes_of(shape, found)
   var plane_starts: List<Size> = [0], next: Size = 0
   var strip_starts = List<Size>.filled(shape.height * shape.depth * lanes, 0)
   for color in 0..found.color_count() {
     found.each_strip(shape, color, (y, z, lane) => {
       strip_starts[(z * shape.height + y) * lanes + lane] = next
-      next += count_below(shape.width, lane, lanes)
+      next += strip_sizes[lane]
     })
 
     plane_starts.push(next)
@@ -85,6 +86,11 @@ internal fn Layout.with_part_size(self, size: Size) -> Layout {
 
   small = Parts(@shape, @coloring, size)
   Layout { ..self, sample_parts: small, kernel_parts: small }
+}
+
+// Returns how many cells a strip of each lane has.
+internal fn strip_sizes_of(shape: Shape, found: Coloring) -> List<Size> {
+  List.filled_by(found.period_x, lane => count_below(shape.width, lane, found.period_x))
 }
 
 // Counts a lane's cells that come before x.

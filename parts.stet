@@ -1,7 +1,7 @@
 // Shares a plane among cores, in *parts* of equal size.
 import ./coloring { Coloring }
 import ./grid { Shape }
-import ./layout { count_below }
+import ./layout { strip_sizes_of }
 
 // Some positions of a color's plane, and rows that cover them. Rows are counted through the layers.
 pub data Part { color: Size, start: Size, end: Size, first_row: Size, last_row: Size }
@@ -31,10 +31,11 @@ pub fn Parts.new(shape: Shape, found: Coloring, size: Size) -> Parts {
 
   // A small grid isn't shared at all.
   if shape.width * shape.height * shape.depth <= 2 * size { return Parts { size, rows: [] } }
+  strip_sizes = strip_sizes_of(shape, found)
   rows = List.filled_by(found.color_count(), color => {
     var firsts = List<Size>(), cells = 0
     found.each_strip(shape, color, (y, z, lane) => {
-      cells += count_below(shape.width, lane, found.period_x)
+      cells += strip_sizes[lane]
       while firsts.size * size < cells { firsts.push(z * shape.height + y) }
     })
 
