@@ -28,7 +28,7 @@ pub const reach = 2048
 // The runs that a pass covers. Each has `size` cells and is `stride` after the last, as are their
 // sources, and together they cover `extent` positions. They begin `at` cells into a stack's run
 // number `first`.
-type Lines {
+type Area {
   stack: read Stack,
   first: Repeat,
   at: Size,
@@ -61,8 +61,8 @@ pub inline fn sweep<T: Plain, F: Float, R: Rule<T, F> + Plain, n>(
       }
 
       start = stack.start + first * stride + at
-      lines = Lines { stack, first, at, start, size, stride, extent: (count - 1) * stride + size }
-      all_passes<T, F, R, n>(edit own, inputs, lines, edit scratch)
+      area = Area { stack, first, at, start, size, stride, extent: (count - 1) * stride + size }
+      all_passes<T, F, R, n>(edit own, inputs, area, edit scratch)
       at += size
     }
 
@@ -78,6 +78,7 @@ pub inline fn sweep_line<T: Plain, F: Float, R: Rule<T, F> + Plain, n>(
   start: Size,
   end: Size,
 ) {
+  // There's only one run, so the strides aren't used.
   stack = Stack {
     start: line.start,
     size: line.size,
@@ -93,7 +94,7 @@ pub inline fn sweep_line<T: Plain, F: Float, R: Rule<T, F> + Plain, n>(
   while at < end {
     is_inner = line.next_piece(at, end, n, most)
     size = is_inner.size
-    lines = Lines {
+    area = Area {
       stack,
       first: 0,
       at: at - line.start,
@@ -104,7 +105,7 @@ pub inline fn sweep_line<T: Plain, F: Float, R: Rule<T, F> + Plain, n>(
       is_inner,
     }
 
-    all_passes<T, F, R, n>(edit own, inputs, lines, edit scratch)
+    all_passes<T, F, R, n>(edit own, inputs, area, edit scratch)
     at += size
   }
 }
@@ -112,10 +113,10 @@ pub inline fn sweep_line<T: Plain, F: Float, R: Rule<T, F> + Plain, n>(
 inline fn all_passes<T: Plain, F: Float, R: Rule<T, F> + Plain, n>(
   edit own: [T],
   inputs: Inputs<T, F, R>,
-  lines: Lines,
+  area: Area,
   edit scratch: Scratch<T, F>,
 ) {
-  extent = lines.extent
+  extent = area.extent
   if max(inputs.before.size, inputs.after.size) < extent { scratch.filler.grow_to(extent, own[0]) }
   filler = if inputs.before.size >= extent {
     inputs.before
@@ -125,14 +126,14 @@ inline fn all_passes<T: Plain, F: Float, R: Rule<T, F> + Plain, n>(
     scratch.filler[..]
   }
 
-  var so_far = inputs.source_terms.map(all => all[lines.start..]), done: Size = 0
+  var so_far = inputs.source_terms.map(all => all[area.start..]), done: Size = 0
   if inputs.weights.size > last_pass_limit {
     scratch.sums.grow_to(extent, 0.0)
     scratch.next.grow_to(extent, 0.0)
-    early_pass<T, F, R, n>(own, inputs, lines, 0, so_far, filler, edit scratch.sums)
+    early_pass<T, F, R, n>(own, inputs, area, 0, so_far, filler, edit scratch.sums)
     done = early_pass_size
     while inputs.weights.size - done > last_pass_limit {
-      early_pass<T, F, R, n>(own, inputs, lines, done, scratch.sums[..], filler, edit scratch.next)
+      early_pass<T, F, R, n>(own, inputs, area, done, scratch.sums[..], filler, edit scratch.next)
       swap(edit scratch.sums, edit scratch.next)
       done += early_pass_size
     }
@@ -141,17 +142,17 @@ inline fn all_passes<T: Plain, F: Float, R: Rule<T, F> + Plain, n>(
   }
 
   match inputs.weights.size - done {
-    0 => last_pass<T, F, R, n, 0>(edit own, inputs, lines, done, so_far, filler)
-    1 => last_pass<T, F, R, n, 1>(edit own, inputs, lines, done, so_far, filler)
-    2 => last_pass<T, F, R, n, 2>(edit own, inputs, lines, done, so_far, filler)
-    3 => last_pass<T, F, R, n, 3>(edit own, inputs, lines, done, so_far, filler)
-    4 => last_pass<T, F, R, n, 4>(edit own, inputs, lines, done, so_far, filler)
-    5 => last_pass<T, F, R, n, 5>(edit own, inputs, lines, done, so_far, filler)
-    6 => last_pass<T, F, R, n, 6>(edit own, inputs, lines, done, so_far, filler)
-    7 => last_pass<T, F, R, n, 7>(edit own, inputs, lines, done, so_far, filler)
-    8 => last_pass<T, F, R, n, 8>(edit own, inputs, lines, done, so_far, filler)
-    9 => last_pass<T, F, R, n, 9>(edit own, inputs, lines, done, so_far, filler)
-    else => last_pass<T, F, R, n, 10>(edit own, inputs, lines, done, so_far, filler)
+    0 => last_pass<T, F, R, n, 0>(edit own, inputs, area, done, so_far, filler)
+    1 => last_pass<T, F, R, n, 1>(edit own, inputs, area, done, so_far, filler)
+    2 => last_pass<T, F, R, n, 2>(edit own, inputs, area, done, so_far, filler)
+    3 => last_pass<T, F, R, n, 3>(edit own, inputs, area, done, so_far, filler)
+    4 => last_pass<T, F, R, n, 4>(edit own, inputs, area, done, so_far, filler)
+    5 => last_pass<T, F, R, n, 5>(edit own, inputs, area, done, so_far, filler)
+    6 => last_pass<T, F, R, n, 6>(edit own, inputs, area, done, so_far, filler)
+    7 => last_pass<T, F, R, n, 7>(edit own, inputs, area, done, so_far, filler)
+    8 => last_pass<T, F, R, n, 8>(edit own, inputs, area, done, so_far, filler)
+    9 => last_pass<T, F, R, n, 9>(edit own, inputs, area, done, so_far, filler)
+    else => last_pass<T, F, R, n, 10>(edit own, inputs, area, done, so_far, filler)
   }
 }
 
@@ -159,20 +160,20 @@ inline fn all_passes<T: Plain, F: Float, R: Rule<T, F> + Plain, n>(
 simd fn early_pass<T: Plain, F: Float, R: Rule<T, F> + Plain, n>(
   own: [T],
   inputs: Inputs<T, F, R>,
-  lines: Lines,
+  area: Area,
   done: Size,
   so_far: [F]?,
   filler: [T],
   edit out: [F],
 ) {
-  require lines.size >= n, lines.stride >= 1
+  require area.size >= n, area.stride >= 1
 
-  cells = own[lines.start - inputs.own_start..][..lines.extent]
+  cells = own[area.start - inputs.own_start..][..area.extent]
   edit all_sums = out[..cells.size]
-  terms = terms_of<T, F, R, early_pass_size>(inputs, lines, done, so_far, filler[..cells.size])
+  terms = terms_of<T, F, R, early_pass_size>(inputs, area, done, so_far, filler[..cells.size])
   var start: Size = 0
-  while start + lines.size <= cells.size {
-    last = start + lines.size - n
+  while start + area.size <= cells.size {
+    last = start + area.size - n
     var at: Size = start
     while at < last {
       store(edit all_sums, at, sums_at<T, F, R, early_pass_size, n>(terms, cells, at))
@@ -180,7 +181,7 @@ simd fn early_pass<T: Plain, F: Float, R: Rule<T, F> + Plain, n>(
     }
 
     store(edit all_sums, last, sums_at<T, F, R, early_pass_size, n>(terms, cells, last))
-    start += lines.stride
+    start += area.stride
   }
 }
 
@@ -188,29 +189,29 @@ simd fn early_pass<T: Plain, F: Float, R: Rule<T, F> + Plain, n>(
 simd fn last_pass<T: Plain, F: Float, R: Rule<T, F> + Plain, n, m>(
   edit own: [T],
   inputs: Inputs<T, F, R>,
-  lines: Lines,
+  area: Area,
   done: Size,
   so_far: [F]?,
   filler: [T],
 ) {
-  require lines.size >= n, lines.stride >= 1
+  require area.size >= n, area.stride >= 1
 
-  edit cells = own[lines.start - inputs.own_start..][..lines.extent]
-  is_inner = lines.is_inner.map(all => all[..cells.size])
+  edit cells = own[area.start - inputs.own_start..][..area.extent]
+  is_inner = area.is_inner.map(all => all[..cells.size])
 
   // In a long run, it pays to keep each vector of cells within one cache line.
-  aligns = lines.size >= 12 * n
-  terms = terms_of<T, F, R, m>(inputs, lines, done, so_far, filler[..cells.size])
+  aligns = area.size >= 12 * n
+  terms = terms_of<T, F, R, m>(inputs, area, done, so_far, filler[..cells.size])
   var start: Size = 0
-  while start + lines.size <= cells.size {
+  while start + area.size <= cells.size {
     // The vectors at the ends may overlap their neighbors. They're summed first, since cells may
     // read themselves.
-    last = start + lines.size - n
+    last = start + area.size - n
     last_sums = sums_at<T, F, R, m, n>(terms, cells, last)
     var first_sums = last_sums, at: Size = start
     if aligns {
       first_sums = sums_at<T, F, R, m, n>(terms, cells, start)
-      at = start + n - (lines.start + start) % n
+      at = start + n - (area.start + start) % n
     }
 
     while at < last {
@@ -224,11 +225,11 @@ simd fn last_pass<T: Plain, F: Float, R: Rule<T, F> + Plain, n, m>(
     }
 
     finish<T, F, R, n>(edit cells, last, last_sums, terms.rule, is_inner)
-    start += lines.stride
+    start += area.stride
   }
 }
 
-// What a pass reads. Each slice lines up with its cells. Those can't be borrowed here while they're
+// What a pass reads. Each slice area up with its cells. Those can't be borrowed here while they're
 // edited, so an offset that `is_own` gets a filler that's never read. That has the same size as
 // the rest, which keeps guards out of the loops.
 type Terms<T: Plain, F: Float, R: Plain, m> {
@@ -241,19 +242,19 @@ type Terms<T: Plain, F: Float, R: Plain, m> {
 
 inline fn terms_of<T: Plain, F: Float, R: Plain, m>(
   inputs: Inputs<T, F, R>,
-  lines: Lines,
+  area: Area,
   done: Size,
   so_far: [F]?,
   filler: [T],
 ) -> Terms<T, F, R, m> {
   (sources, all_weights, extent) =
-    (lines.stack.sources[done..done + m], inputs.weights[done..done + m], filler.size)
-  strides = lines.stack.source_strides[done..done + m]
+    (area.stack.sources[done..done + m], inputs.weights[done..done + m], filler.size)
+  strides = area.stack.source_strides[done..done + m]
   var weights = [F(0); m], neighbors = [filler; m], is_own = [false; m]
   for k in 0..m {
     weights[k] = all_weights[k]
-    source = sources[k] + lines.first * strides[k] + lines.at
-    is_own[k] = source == lines.start
+    source = sources[k] + area.first * strides[k] + area.at
+    is_own[k] = source == area.start
     neighbors[k] = inputs.cells_at(source, extent, _ => filler)
   }
 

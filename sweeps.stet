@@ -52,7 +52,7 @@ Sum<F> is Rule<F, F> {
   inline fn finish(self, sum: F) -> F { sum }
 }
 
-// n sums fill one of the widest vectors.
+// The loops work on n cells at a time, which fill one of the widest vectors.
 fn sweep<T: Plain, F: Float, R: Rule<T, F> + Plain, n>(
   plan: Layout,
   edit values: [T],
@@ -87,7 +87,7 @@ simd fn sweep_part<T: Plain, F: Float, R: Rule<T, F> + Plain, n>(
   inputs: Inputs<T, F, R>,
 ) {
   if plan.lines.get(part.color) is some(line) {
-    (start, end) = (max(line.start, part.start), min(line.start + line.size, part.end))
+    (start, end) = (max(line.start, part.start), min(line.end(), part.end))
     if end - start >= n {
       return passes.sweep_line<T, F, R, n>(edit own, inputs, line, start, end)
     }
