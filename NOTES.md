@@ -20,5 +20,6 @@
 - An offset can be any Int. If one reaches past a fixed axis from every cell, the grid is all boundary, and a sweep changes nothing.
 - A grid with a side of less than 1, or with more than 2^48 cells, is refused.
 - The integer sweep rounds halves up, toward positive infinity.
-- A float sweep starts from the source term, or 0, and adds the neighbors in the order of the offsets, with no fused multiply-add. So its results are the same on every processor.
+- A float sweep starts from the source term, or 0, and adds the neighbors in the order of the offsets, with no fused multiply-add. So its results are the same on every processor, and on any number of cores.
+- `update` gives its kernel the same runs as `each_run`, in the grid's order. `sweep` promises nothing about its batches' sizes or order.
 - A source has to have the same shape, edges and coloring as the grid that it's for, or the sweep is refused.
