@@ -167,11 +167,12 @@ pub fn Bands.move_to(edit self, plan: Layout, line: Line, start: Size, size: Siz
   @runs.add(first.x, first.y, start, size, size, k => (line.sources[k] + start - line.start, size))
 }
 
-pub inline fn Bands.each_run(edit self, visit: fn(Run)) {
-  z = @z
+pub inline fn Bands.each_run(edit self, plan: Layout, visit: fn(Run)) {
+  (z, spacing) = (@z, plan.coloring.period_x)
   @runs.each_run(@end_y, run => {
     visit(Run {
       first: Cell { x: run.x, y: run.y, z },
+      spacing,
       start: run.start,
       size: run.size,
       sources: run.sources,

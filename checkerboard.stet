@@ -101,7 +101,7 @@ pub inline fn Planes.sweep(edit self, kernel: pure fn(edit [T], Batch<T>)) {
           before,
           edit cells,
           after,
-          (edit batch, neighbors) => kernel(edit batch, Batch { neighbors }),
+          (edit batch, neighbors) => kernel(edit batch, Batch { plan: @layout, neighbors }),
         )
       })
     })
@@ -139,7 +139,7 @@ simd fn update_part<T: Plain>(
     }
 
     needs_copy = plan.reads_itself or line is not none
-    bands.each_run(run => {
+    bands.each_run(plan, run => {
       at = run.start - part.start
       edit cells = part_cells[at..at + run.size]
       if needs_copy {
@@ -167,7 +167,7 @@ simd fn restore<T: Plain>(edit cells: [T], old_values: [T], is_inner: [Bool]) {
 }
 
 // What a batch's cells read, in `sweep`.
-pub type Batch<T: Plain> { neighbors: Neighbors<T> }
+pub type Batch<T: Plain> { plan: read Layout, neighbors: Neighbors<T> }
 
 pub inline fn Batch.offset_count(self) -> Size { @neighbors.run.sources.size }
 
@@ -178,9 +178,13 @@ pub inline fn Batch.at(self, offset_index: Int) -> [T] {
   @neighbors.at(offset_index)
 }
 
-// Returns the values that another grid has at the batch's cells. It has to have been split by the
-// same layout.
-pub inline fn Batch.along<U: Plain>(self, other: Planes<U>) -> [U] { other.along(@neighbors.run) }
+// Returns the values that another grid has at the batch's cells. It has to have the same sides and
+// coloring, since a batch may go on past the ends of rows.
+pub inline fn Batch.along<U: Plain>(self, other: Planes<U>) -> [U] {
+  require other.layout.stores_like(@plan)
+
+  window(other.values, @neighbors.run.start, @neighbors.run.size)
+}
 
 // What a run's cells read: the planes before and after theirs. A slice can't be read and edited at
 // once, so if they read themselves, `own` has a copy of them.
@@ -204,9 +208,10 @@ pub inline fn Neighbors.at(self, offset_index: Int) -> [T] {
 }
 
 // Returns the values that another grid has at a run's cells, such as their heat sources or their
-// own coefficients. It has to have been split by the layout that the run came from.
+// own coefficients. It has to store them where the run's own grid does, as it will if it has the
+// same sides and coloring.
 pub inline fn Planes.along(self, run: Run) -> [T] {
-  require @layout.shape.has(run.first) and @layout.locate(run.first) == run.start
+  require @layout.stores(run)
   claim result.size == run.size
 
   window(@values, run.start, run.size)

@@ -1,4 +1,5 @@
 import random
+import sim
 import tasks
 import ./plain { Request, cross }
 
@@ -134,6 +135,60 @@ test "a kernel may wait and keep totals, and gets its runs in the grid's order" 
   })
 
   expect seen == [(1, 1, 2), (2, 2, 1)]
+}
+
+// Returns a grid in which each cell has been given the other grid's value by `along`, in `update`
+// or in `sweep`, or none if that panicked.
+fn copied_along(plan: Layout, other: Layout, by_sweep: Bool) -> List<i32>? {
+  source = split(other, numbered(other.shape))
+  tasks.isolated(() => {
+    var planes = split(plan, numbered(plan.shape).map(_ => i32(-1)))
+    if by_sweep {
+      planes.sweep((edit cells, batch) => cells.copy_from(batch.along(source)))
+    } else {
+      for color in 0..plan.color_count() {
+        planes.update(color, (edit cells, near) => cells.copy_from(source.along(near.run)))
+      }
+    }
+
+    planes.join()
+  }) catch _ {
+    return none
+  }
+}
+
+test "along panics on planes that store a run's first cell in the same place, but not the rest" {
+  sim.allow_panics(1)
+  row = Shape { width: 12 }
+  (plan, other) = each(
+    (Layout(row, [Offset { x: 1 }]), Layout(row, [Offset { x: 1 }, Offset { x: 2 }])),
+    (Layout(row, []), Layout(row, [Offset { x: 1 }])),
+    (Layout(row, []), Layout(Shape { width: 6, height: 2 }, [])),
+  )
+
+  expect copied_along(plan, other, each(false, true)) is none
+}
+
+test "along takes planes whose offsets and edges differ, if their sides and coloring don't" {
+  plan = Layout(Shape { width: 6 }, cross(1))
+  other = Layout(plain.torus(6), [Offset { x: 3 }])
+  expect copied_along(plan, other, each(false, true)) == [-1, 1, 2, 3, 4, -1]
+}
+
+test "along gives the right cells' values or panics, whatever the other layout is" {
+  sim.allow_panics(1)
+  (shape, other_shape) = (Shape { width: 7, height: 3 }, Shape { width: each(5..=8), height: 3 })
+  plan = Layout(shape, each(reaching(1), reaching(2), cross(2), plain.box(2)))
+  other = Layout(other_shape, each(reaching(1), reaching(2), reaching(3), cross(2), plain.box(2)))
+  if copied_along(plan, other, each(false, true)) is some(copied) {
+    for at, cell in plain.cells(shape) {
+      is_inner = plan.offsets.all(offset => plain.neighbor(shape, cell, offset) is not none)
+      expect copied[at] == if is_inner { plain.index_of(other_shape, cell) } else { -1 }
+      expect other_shape.has(cell) or not is_inner
+    }
+  } else {
+    expect shape != other_shape or plan.coloring != other.coloring
+  }
 }
 
 fn noise(shape: Shape, seed: u64) -> List<i32> {

@@ -35,8 +35,8 @@ pub type Layout {
 
 // Cells of one color that are stored side by side, as are their neighbors at each offset. For every
 // i below size, the cell at position `start + i` has its neighbor at offset number k at position
-// `sources[k] + i`. In the grid, the cells are period_x apart along a row, beginning with `first`.
-pub data Run { first: Cell, start: Size, size: Size, sources: [Size] }
+// `sources[k] + i`. In the grid, the cells are `spacing` apart along a row, beginning with `first`.
+pub data Run { first: Cell, spacing: Size, start: Size, size: Size, sources: [Size] }
 
 // Plans how to split grids of this shape, for an update that reads these offsets.
 pub fn Layout.new(shape: Shape, offsets: [Offset], max_colors: Int = 64) -> Layout fails Refusal {
@@ -123,6 +123,22 @@ internal inline fn Layout.locate(self, cell: Cell) -> Int {
   @strip_starts[@first_strip(cell.y, cell.z) + lane] + index
 }
 
+// Whether the run's cells are stored side by side from its start here too.
+internal inline fn Layout.stores(self, run: Run) -> Bool {
+  @shape.has(run.first)
+    and run.spacing == @coloring.period_x
+    and run.first.x + (run.size - 1) * run.spacing < @shape.width
+    and @locate(run.first) == run.start
+}
+
+// Whether both layouts store each cell at the same position.
+internal inline fn Layout.stores_like(self, other: Layout) -> Bool {
+  @shape.width == other.shape.width
+    and @shape.height == other.shape.height
+    and @shape.depth == other.shape.depth
+    and @coloring == other.coloring
+}
+
 // Visits the cells of a color that an update changes, as runs in the grid's order. Those are all
 // but the ones that would read past an edge that doesn't wrap.
 pub inline fn Layout.each_run(self, color: Int, visit: fn(Run)) {
@@ -133,7 +149,7 @@ pub inline fn Layout.each_run(self, color: Int, visit: fn(Run)) {
     decreases bands.rows_left
 
     if not bands.advance(self) { return }
-    bands.each_run(visit)
+    bands.each_run(self, visit)
   }
 }
 

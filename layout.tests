@@ -43,7 +43,7 @@ fn expect_true_runs(layout: Layout) {
     layout.each_run(color, run => {
       expect run.size > 0 and run.sources.size == offsets.size
       for i in 0..run.size {
-        cell = Cell { ..run.first, x: run.first.x + i * layout.coloring.period_x }
+        cell = Cell { ..run.first, x: run.first.x + i * run.spacing }
         visited.push(cell)
         expect layout.position_of(cell) == run.start + i
         for k, offset in offsets {
