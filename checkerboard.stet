@@ -9,6 +9,7 @@ import ./cycle { window }
 import ./grid
 import ./layout
 import ./line { Line }
+import ./mean
 import ./parts { Part }
 import ./refusal
 import ./sweeps
@@ -225,8 +226,8 @@ pub fn average(edit planes: Planes<i32>, weights: [u32]) fails Refusal {
 
   check_weights(planes.layout, weights.size)
   total = weights.sum(weight => Int(weight))
-  if not (1 <= total <= sweeps.max_total_weight) { fail :bad_total_weight(total) }
-  sweeps.average(planes.layout, edit planes.values, weights.map(weight => F64(weight)), total)
+  if not (1 <= total <= mean.max_total_weight) { fail :bad_total_weight(total) }
+  sweeps.average(planes.layout, edit planes.values, weights, total)
 }
 
 // One Gauss-Seidel sweep over floats, a color at a time from color 0. Each cell becomes the sum of

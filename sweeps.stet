@@ -1,35 +1,18 @@
 // The sample sweeps: their arithmetic, and the order in which they go through a grid.
 import ./bands { Bands }
 import ./blocks
+import ./mean { Mean, TotalWeight }
 import ./passes { Scratch }
 import ./rule { Inputs, Rule }
 import ./layout { Layout }
 import ./parts { Part }
 
-// The most that an integer sweep's weights may add up to. `Mean` says why there's a limit.
-pub const max_total_weight = 1 << 16
-
 // Sets each cell to the weighted mean of its neighbors, to the nearest integer.
-pub fn average(plan: Layout, edit values: [i32], weights: [F64], total: Int) {
-  require weights.size == plan.offsets.size, 1 <= total <= max_total_weight
+pub fn average(plan: Layout, edit values: [i32], weights: [u32], total: TotalWeight) {
+  require weights.size == plan.offsets.size
+  proved require total == weights.sum()
 
-  rule = Mean { bias: F64(total / 2) + 0.5, reciprocal: 1.0 / F64(total) }
-  sweep<i32, F64, Mean, 16>(plan, edit values, rule, weights, none)
-}
-
-// Vectors can't divide integers, so this uses F64s, and is still exact. A sum is a multiple of a
-// half that's below 2^48, so nothing is rounded until the one product. That's then off by less than
-// 2^-20, while the half in the bias keeps it at least 0.5 / total, or 2^-17, from any integer.
-type Mean { bias: F64, reciprocal: F64 }
-
-Mean is Rule<i32, F64> {
-  inline fn start(self) -> F64 { @bias }
-  inline fn add(self, sum: F64, weight: F64, value: i32) -> F64 { sum + weight * F64(value) }
-
-  // A mean of i32s is an i32, so nothing is clamped. This is the conversion that vectors have.
-  inline fn finish(self, sum: F64) -> i32 {
-    i32((sum * @reciprocal).floor().to_int_clamped(Int(i32.min_value()), Int(i32.max_value())))
-  }
+  sweep<i32, F64, Mean, 16>(plan, edit values, Mean(total), weights.map(mean.factor), none)
 }
 
 // Sets each cell to the weighted sum of its neighbors, plus its source term if there are any.
