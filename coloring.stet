@@ -1,4 +1,6 @@
 // Repeating colorings of a grid, and the search for one in which no cell reads its own color.
+part proofs/coloring
+
 import ./grid { Cell, Offset, Shape }
 
 pub type Period = Int where it >= 1
@@ -114,13 +116,34 @@ internal fn find(shape: Shape, offsets: [Offset], max_colors: Int) -> Coloring? 
   claim if result is some(coloring) { coloring.is_independent(shape, offsets) }
   claim if result is some(coloring) { coloring.color_count() <= max_colors }
 
-  jumps = offsets.flat_map(offset => shape.jumps(offset)).filter(jump => jump != Offset {})
+  jumps = jumps_of(shape, offsets)
   for count in 1..=max_colors {
-    found = with_colors(count, shape).first_where(each => jumps.all(jump => each.separates(jump)))
-    if found is some(coloring) { return coloring }
+    found = with_colors(count, shape).first_where(each => each.separates_all(jumps))
+    if found is some(coloring) {
+      prove coloring.period_x * coloring.period_y * coloring.period_z <= count
+      prove every jump in jumps { coloring.tells_apart(jump) }
+      proof coloring.is_independent_by(shape, offsets, jumps)
+      return coloring
+    }
   }
 
   none
+}
+
+// Returns every difference between the coordinates of a cell and of another that it reads.
+fn jumps_of(shape: Shape, offsets: [Offset]) -> List<Offset> {
+  require shape.width >= 1, shape.height >= 1, shape.depth >= 1
+  claim has_every_jump(shape, offsets, result)
+
+  offsets.flat_map(offset => shape.jumps(offset)).filter(jump => jump != Offset {})
+}
+
+fn Coloring.separates_all(self, jumps: [Offset]) -> Bool {
+  claim if result {
+    every jump in jumps { @tells_apart(jump) }
+  }
+
+  jumps.all(jump => @separates(jump))
 }
 
 // Lists the colorings that have this many colors. Those with the shortest period along x come
@@ -168,6 +191,8 @@ fn divisors(n: Int) -> List<Period> {
 
 // No cell reads another cell of its own color.
 pub spec fn Coloring.is_independent(self, shape: Shape, offsets: [Offset]) -> Bool {
+  opaque
+
   every offset in offsets {
     every cell: Cell {
       every other: Cell {
@@ -181,6 +206,8 @@ pub spec fn Coloring.is_independent(self, shape: Shape, offsets: [Offset]) -> Bo
 
 // This is color_of, for coordinates of any size.
 pub spec fn Coloring.color_at(self, x: Int, y: Int, z: Int) -> Int {
+  opaque
+
   (z.floor_mod(@period_z) * @period_y + @unslid_y(y, z).floor_mod(@period_y)) * @period_x
     + @unslid_x(x, y, z).floor_mod(@period_x)
 }
@@ -193,56 +220,4 @@ spec fn Coloring.unslid_x(self, x: Int, y: Int, z: Int) -> Int {
   x
     - z.floor_div(@period_z) * @storey_slide_x
     - @unslid_y(y, z).floor_div(@period_y) * @course_slide_x
-}
-
-spec fn Coloring.tells_apart(self, jump: Offset) -> Bool {
-  every a: Cell {
-    every b: Cell {
-      if grid.is_jump(a, jump, b) { @color_at(a.x, a.y, a.z) != @color_at(b.x, b.y, b.z) }
-    }
-  }
-}
-
-proof fn Coloring.origin_speaks_for_all(self, jump: Offset) {
-  claim if @color_at(jump.x, jump.y, jump.z) != 0 { @tells_apart(jump) }
-
-  prove every a: Cell {
-    every b: Cell {
-      if @color_at(a.x, a.y, a.z) == @color_at(b.x, b.y, b.z) {
-        @color_at(b.x - a.x, b.y - a.y, b.z - a.z) == 0
-      }
-    }
-  } by {
-    @repeats(a, b)
-  }
-}
-
-// If two cells have the same color, then so have the origin and their difference.
-proof fn Coloring.repeats(self, a: Cell, b: Cell) {
-  require @color_at(a.x, a.y, a.z) == @color_at(b.x, b.y, b.z)
-  claim @color_at(b.x - a.x, b.y - a.y, b.z - a.z) == 0
-
-  (ay, by) = (@unslid_y(a.y, a.z), @unslid_y(b.y, b.z))
-  (ax, bx) = (@unslid_x(a.x, a.y, a.z), @unslid_x(b.x, b.y, b.z))
-  (a_layer, b_layer) = (a.z.floor_mod(@period_z), b.z.floor_mod(@period_z))
-  (a_row, b_row) = (ay.floor_mod(@period_y), by.floor_mod(@period_y))
-
-  // Cells of one color have the same place in their boxes.
-  index_splits(a_layer * @period_y + a_row, ax.floor_mod(@period_x), @period_x)
-  index_splits(b_layer * @period_y + b_row, bx.floor_mod(@period_x), @period_x)
-
-  // So they're a whole number of storeys apart,
-  same_remainder(a.z, b.z, @period_z)
-
-  // and, once the slides are undone, a whole number of courses
-  same_remainder(ay, by, @period_y)
-
-  // and of boxes.
-  same_remainder(ax, bx, @period_x)
-}
-
-proof fn same_remainder(a: Int, b: Int, period: Int) {
-  require period >= 1, a.floor_mod(period) == b.floor_mod(period)
-  claim (b - a).floor_mod(period) == 0
-  claim (b - a).floor_div(period) == b.floor_div(period) - a.floor_div(period)
 }
