@@ -6,9 +6,10 @@
 import ./coloring { Coloring }
 import ./cycle { Cycle, Stack }
 import ./grid { Axis, Cell, Offset, Shape }
-import ./layout { Layout, Run, count_below }
+import ./layout { Layout, Run }
 import ./line { Line }
 import ./parts { Part }
+import ./tiling { count_below }
 
 // The offsets, translated along each axis by itself.
 pub type Translation {

@@ -182,7 +182,7 @@ pub inline fn Batch.at(self, offset_index: Int) -> [T] {
 // Returns the values that another grid has at the batch's cells. It has to have the same sides and
 // coloring, since a batch may go on past the ends of rows.
 pub inline fn Batch.along<U: Plain>(self, other: Planes<U>) -> [U] {
-  require other.layout.stores_like(@plan)
+  require other.layout.tiling == @plan.tiling
 
   window(other.values, @neighbors.run.start, @neighbors.run.size)
 }

@@ -35,28 +35,15 @@ pub fn Coloring.color_of(self, cell: Cell) -> Int {
   row_in_box * @period_x + x.floor_mod(@period_x)
 }
 
-// Calls visit(y, z, x) for each row that has this color, in the grid's order, where x is the first
-// place in the row that has it. In a narrow grid, that may be past the row's end.
-internal inline fn Coloring.each_strip(
-  self,
-  shape: Shape,
-  color: Size,
-  visit: fn(Size, Size, Size),
-) {
-  require color < @color_count(), @course_slide_x < @period_x
-
-  for z in @first_layer(color, 0)..shape.depth by @period_z {
-    (first_y, first_x) = @first_row(color, 0, z)
-    var x = first_x
-    for y in first_y..shape.height by @period_y {
-      visit(y, z, x)
-      x = @next_lane(x)
-    }
-  }
-}
-
 // Returns the first layer that has this color, from z on.
 internal inline fn Coloring.first_layer(self, color: Size, z: Size) -> Size {
+  claim result >= z
+  claim if color < @period_x * @period_y * @period_z {
+    @has_layer(color, result) and every skipped in z..result { not @has_layer(color, skipped) }
+  }
+
+  proof quotient_bound(color, @period_x * @period_y, @period_z)
+  proof first_with_remainder(z, color / (@period_x * @period_y) % @period_z, @period_z)
   if @period_z == 1 { return z }
   z + (color / (@period_x * @period_y) - z).floor_mod(@period_z)
 }
@@ -64,6 +51,11 @@ internal inline fn Coloring.first_layer(self, color: Size, z: Size) -> Size {
 // Returns the first row that has this color, from y on in a layer that has it, and the first place
 // in that row that has it.
 internal inline fn Coloring.first_row(self, color: Size, y: Size, z: Size) -> (Size, Size) {
+  claim y <= result.0 < y + @period_y
+  claim if @has_layer(color, z) {
+    @has_row(color, result.0, z) and result.1 == @lane_of(color, result.0, z)
+  }
+
   if @period_y == 1 and @period_z == 1 {
     return (
       y,
@@ -77,6 +69,7 @@ internal inline fn Coloring.first_row(self, color: Size, y: Size, z: Size) -> (S
   slid_y = color / @period_x % @period_y + storey * @storey_slide_y
   course = -(slid_y - y).floor_div(@period_y)
   slide = storey * @storey_slide_x + course * @course_slide_x
+  proof splits(course, color / @period_x % @period_y, @period_y)
   (slid_y + course * @period_y, (color + slide).floor_mod(@period_x))
 }
 
@@ -208,8 +201,32 @@ pub spec fn Coloring.is_independent(self, shape: Shape, offsets: [Offset]) -> Bo
 pub spec fn Coloring.color_at(self, x: Int, y: Int, z: Int) -> Int {
   opaque
 
+  claim 0 <= result < @period_x * @period_y * @period_z
+
   (z.floor_mod(@period_z) * @period_y + @unslid_y(y, z).floor_mod(@period_y)) * @period_x
     + @unslid_x(x, y, z).floor_mod(@period_x)
+}
+
+// Whether a layer has a color, whether a row has it, and where it first comes in a row that has it.
+// The lemma `where_color_is` ties these to color_at.
+internal spec fn Coloring.has_layer(self, color: Int, z: Int) -> Bool {
+  z.floor_mod(@period_z) == color / (@period_x * @period_y)
+}
+
+internal spec fn Coloring.has_row(self, color: Int, y: Int, z: Int) -> Bool {
+  opaque
+
+  claim if result { @has_layer(color, z) }
+
+  @has_layer(color, z) and @unslid_y(y, z).floor_mod(@period_y) == color / @period_x % @period_y
+}
+
+internal spec fn Coloring.lane_of(self, color: Int, y: Int, z: Int) -> Int {
+  opaque
+
+  claim 0 <= result < @period_x
+
+  (color - @unslid_x(0, y, z)).floor_mod(@period_x)
 }
 
 spec fn Coloring.unslid_y(self, y: Int, z: Int) -> Int {

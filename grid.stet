@@ -21,6 +21,8 @@ pub data Offset { x: Int = 0, y: Int = 0, z: Int = 0 }
 
 // Returns none if a side is less than 1, or if no list could hold the grid.
 pub fn Shape.cell_count(self) -> Size? {
+  claim (result is not none)
+    == (@width >= 1 and @height >= 1 and @depth >= 1 and @width * @height * @depth <= max_cells)
   claim if result is some(count) {
     @width >= 1 and @height >= 1 and @depth >= 1 and count == @width * @height * @depth
   }
@@ -35,10 +37,32 @@ pub fn Shape.has(self, cell: Cell) -> Bool {
   0 <= cell.x < @width and 0 <= cell.y < @height and 0 <= cell.z < @depth
 }
 
+// Where a cell is among the grid's values.
+pub spec fn Shape.index_of(self, cell: Cell) -> Int {
+  (cell.z * @height + cell.y) * @width + cell.x
+}
+
+internal proof fn Shape.has_index(self, cell: Cell) {
+  require @has(cell)
+
+  spec index = @index_of(cell)
+  claim 0 <= cell.z * @height + cell.y < @height * @depth and 0 <= index < @height * @depth * @width
+  claim index % @width == cell.x and index / @width == cell.z * @height + cell.y
+  claim index / @width % @height == cell.y and index / @width / @height == cell.z
+
+  index_splits(cell.z, cell.y, @height)
+  index_splits(cell.z * @height + cell.y, cell.x, @width)
+  mul_monotonic(cell.z + 1, @depth, @height)
+  mul_monotonic(cell.z * @height + cell.y + 1, @height * @depth, @width)
+}
+
 // Returns the cell that has this index among the grid's values.
 pub fn Shape.cell_at(self, index: Size) -> Cell {
   require @cell_count() is some(count) and index < count
+  claim @has(result) and @index_of(result) == index
 
+  proof quotient_bound(index, @width, @height * @depth)
+  proof quotient_bound(index / @width, @height, @depth)
   row = index / @width
   Cell { x: index % @width, y: row % @height, z: row / @height }
 }

@@ -1,8 +1,7 @@
 // Where each cell is stored once a grid has been split.
 //
-// The planes lie back to back in one list, and a *position* is an index into it. The cells of a row
-// whose x leaves the same remainder by period_x all have one color. They're called a *strip*, and
-// the remainder is its *lane*. A plane is the strips of its color, in the grid's order.
+// The planes lie back to back in one list, and a *position* is an index into it. tiling.stet says
+// which cell each has.
 import ./bands { Bands, Translation }
 import ./coloring { Coloring }
 import ./grid { Axis, Cell, Offset, Shape }
@@ -10,15 +9,18 @@ import ./line { Line }
 import ./parts { Part, Parts }
 import ./refusal { Refusal }
 import ./shuffle
+import ./strips
+import ./tiling { Tiling }
 
 pub type Layout {
   pub readonly shape: Shape,
   pub readonly offsets: List<Offset>,
   pub readonly coloring: Coloring,
+  internal readonly tiling: Tiling,
   // Each plane's first position, and then the end of the last plane.
   plane_starts: List<Size>,
   // Each strip's first position, by row and then by lane.
-  internal strip_starts: List<Size>,
+  internal readonly strip_starts: List<Size>,
   // How the planes are shared among cores, by the sample sweeps and by a caller's kernel.
   internal sample_parts: Parts,
   internal kernel_parts: Parts,
@@ -32,6 +34,11 @@ pub type Layout {
   internal reads_itself: Bool,
 }
   claim @coloring.is_independent(@shape, @offsets)
+  claim @tiling.cell_count() <= grid.max_cells
+  claim @tiling.width == @shape.width and @tiling.height == @shape.height
+  claim @tiling.depth == @shape.depth and @tiling.coloring == @coloring
+  claim strips.are_plane_starts(@tiling, @plane_starts)
+  claim strips.are_strip_starts(@tiling, @strip_starts)
 
 // Cells of one color that are stored side by side, as are their neighbors at each offset. For every
 // i below size, the cell at position `start + i` has its neighbor at offset number k at position
@@ -47,18 +54,8 @@ pub fn Layout.new(shape: Shape, offsets: [Offset], max_colors: Int = 64) -> Layo
   found = coloring.find(shape, offsets, max_colors) else fail :too_many_colors(max_colors)
 
   lanes = found.period_x
-  strip_sizes = strip_sizes_of(shape, found)
-  var plane_starts: List<Size> = [0], next: Size = 0
-  var strip_starts = List<Size>.filled(shape.height * shape.depth * lanes, 0)
-  for color in 0..found.color_count() {
-    found.each_strip(shape, color, (y, z, lane) => {
-      strip_starts[(z * shape.height + y) * lanes + lane] = next
-      next += strip_sizes[lane]
-    })
-
-    plane_starts.push(next)
-  }
-
+  tiling = Tiling { width: shape.width, height: shape.height, depth: shape.depth, coloring: found }
+  (plane_starts, strip_starts) = strips.place(tiling)
   takes_turns = found.takes_turns(shape)
   lines = if takes_turns { line.find(shape, offsets, plane_starts) } else { [] }
   run_size = lines.first()?.size else shape.width.ceil_div(lanes)
@@ -67,10 +64,11 @@ pub fn Layout.new(shape: Shape, offsets: [Offset], max_colors: Int = 64) -> Layo
     shape,
     offsets,
     coloring: found,
+    tiling,
     plane_starts,
     strip_starts,
-    sample_parts: Parts(shape, found, parts.sample_size(offsets.size)),
-    kernel_parts: Parts(shape, found, parts.kernel_size(offsets.size, run_size)),
+    sample_parts: Parts(tiling, parts.sample_size(offsets.size)),
+    kernel_parts: Parts(tiling, parts.kernel_size(offsets.size, run_size)),
     takes_turns,
     lines,
     translation: Translation(shape, offsets, found),
@@ -84,31 +82,34 @@ pub fn Layout.new(shape: Shape, offsets: [Offset], max_colors: Int = 64) -> Layo
 internal fn Layout.with_part_size(self, size: Size) -> Layout {
   require size > 0
 
-  small = Parts(@shape, @coloring, size)
+  small = Parts(@tiling, size)
   Layout { ..self, sample_parts: small, kernel_parts: small }
 }
 
-// Returns how many cells a strip of each lane has.
-internal fn strip_sizes_of(shape: Shape, found: Coloring) -> List<Size> {
-  List.filled_by(found.period_x, lane => count_below(shape.width, lane, found.period_x))
+pub fn Layout.color_count(self) -> Size {
+  claim result == @tiling.color_count()
+
+  @plane_starts.size - 1
 }
 
-// Counts a lane's cells that come before x.
-internal fn count_below(x: Size, lane: Size, lanes: Size) -> Size { (x + lanes - 1 - lane) / lanes }
+pub fn Layout.cell_count(self) -> Size {
+  claim result == @shape.width * @shape.height * @shape.depth and result == @tiling.cell_count()
 
-pub fn Layout.color_count(self) -> Size { @plane_starts.size - 1 }
-
-pub fn Layout.cell_count(self) -> Size { @plane_starts[@color_count()] }
+  proof @tiling.has_every_color()
+  @plane_starts[@color_count()]
+}
 
 // Returns the first position of a color's plane, and the position after its last.
 pub fn Layout.plane_bounds(self, color: Int) -> (Size, Size) {
   require 0 <= color < @color_count()
+  claim result.0 == @tiling.plane_start(color) and result.1 == @tiling.plane_start(color + 1)
 
   (@plane_starts[color], @plane_starts[color + 1])
 }
 
 pub fn Layout.position_of(self, cell: Cell) -> Size {
   require @shape.has(cell)
+  claim result == @tiling.position(@shape.index_of(cell))
 
   @locate(cell)
 }
@@ -117,7 +118,12 @@ pub fn Layout.position_of(self, cell: Cell) -> Size {
 // dividing.
 internal inline fn Layout.locate(self, cell: Cell) -> Int {
   require @shape.has(cell)
+  claim result == @tiling.position(@shape.index_of(cell))
 
+  spec row = cell.z * @shape.height + cell.y
+  proof @shape.has_index(cell)
+  proof @tiling.position_in_strip(row, cell.x)
+  proof strips.looks_up(@tiling, @strip_starts, row, cell.x % @coloring.period_x)
   lanes = @coloring.period_x
   (lane, index) = if cell.x < lanes { (cell.x, 0) } else { (cell.x % lanes, cell.x / lanes) }
   @strip_starts[@first_strip(cell.y, cell.z) + lane] + index
@@ -129,14 +135,6 @@ internal inline fn Layout.stores(self, run: Run) -> Bool {
     and run.spacing == @coloring.period_x
     and run.first.x + (run.size - 1) * run.spacing < @shape.width
     and @locate(run.first) == run.start
-}
-
-// Whether both layouts store each cell at the same position.
-internal inline fn Layout.stores_like(self, other: Layout) -> Bool {
-  @shape.width == other.shape.width
-    and @shape.height == other.shape.height
-    and @shape.depth == other.shape.depth
-    and @coloring == other.coloring
 }
 
 // Visits the cells of a color that an update changes, as runs in the grid's order. Those are all
@@ -169,6 +167,15 @@ internal inline fn Layout.edit_plane<T: Plain>(
   values.edit_split(start, (edit before, edit rest) => {
     rest.edit_split(end - start, (edit plane, edit after) => f(before, edit plane, after))
   })
+}
+
+// A cell's index stands for it in the tiling's proofs.
+internal proof fn Layout.indexes(self, cell: Cell) {
+  require @shape.has(cell)
+  claim 0 <= @shape.index_of(cell) < @tiling.cell_count()
+  claim @tiling.color_at(@shape.index_of(cell)) == @coloring.color_at(cell.x, cell.y, cell.z)
+
+  @shape.has_index(cell)
 }
 
 // Returns where a row's strips begin in strip_starts.

@@ -1,7 +1,6 @@
 // Shares a plane among cores, in *parts* of equal size.
-import ./coloring { Coloring }
-import ./grid { Shape }
-import ./layout { strip_sizes_of }
+import ./strips
+import ./tiling { Tiling }
 
 // Some positions of a color's plane, and rows that cover them. Rows are counted through the layers.
 pub data Part { color: Size, start: Size, end: Size, first_row: Size, last_row: Size }
@@ -26,23 +25,33 @@ pub fn kernel_size(offset_count: Size, run_size: Size) -> Size {
   (cells - cells * kernel_call_in_cells / (run_size + kernel_call_in_cells)).round_up(64)
 }
 
-pub fn Parts.new(shape: Shape, found: Coloring, size: Size) -> Parts {
+pub fn Parts.new(grid: Tiling, size: Size) -> Parts {
   require size > 0
 
   // A small grid isn't shared at all.
-  if shape.width * shape.height * shape.depth <= 2 * size { return Parts { size, rows: [] } }
-  strip_sizes = strip_sizes_of(shape, found)
-  rows = List.filled_by(found.color_count(), color => {
-    var firsts = List<Size>(), cells = 0
-    found.each_strip(shape, color, (y, z, lane) => {
-      cells += strip_sizes[lane]
-      while firsts.size * size < cells { firsts.push(z * shape.height + y) }
-    })
-
-    firsts
-  })
-
+  if grid.width * grid.height * grid.depth <= 2 * size { return Parts { size, rows: [] } }
+  var rows = List<List<Size>>()
+  for color in 0..grid.coloring.color_count() { rows.push(first_rows(grid, color, size)) }
   Parts { size, rows }
+}
+
+// Returns the row that each of a color's parts begins in.
+fn first_rows(grid: Tiling, color: Size, size: Size) -> List<Size> {
+  require size > 0
+  proved require color < grid.color_count()
+
+  strip_sizes = strips.sizes(grid)
+  var firsts = List<Size>(), cells = 0, found = strips.first(grid, color, 0)
+  while found is some(strip) {
+    invariant if found is some(each) { strips.is_strip(grid, color, each) }
+    decreases grid.row_count() - strips.row_of(grid, found)
+
+    cells += strip_sizes[strip.lane]
+    while firsts.size * size < cells { firsts.push(strip.row) }
+    found = strips.after(grid, color, strip)
+  }
+
+  firsts
 }
 
 // Calls `visit` on each part of a whole plane with its cells, on several cores if it's large.

@@ -1,0 +1,272 @@
+// What follows from the definition of a cell's position.
+part of tiling
+
+// A cell is in its own color's plane.
+pub proof fn Tiling.is_in_own_plane(self, index: Int) {
+  require 0 <= index < @cell_count()
+  claim @plane_start(@color_at(index)) <= @position(index) < @plane_start(@color_at(index) + 1)
+  claim 0 <= @position(index) < @cell_count()
+
+  @plane_size(@color_at(index))
+  @count_grows(@color_at(index), index + 1, @cell_count())
+}
+
+// Of two cells, the one with the lower color comes first, or else the one with the lower index.
+pub proof fn Tiling.keeps_order(self, a: Int, b: Int) {
+  require 0 <= a < @cell_count(), 0 <= b < @cell_count()
+  require @color_at(a) < @color_at(b) or (@color_at(a) == @color_at(b) and a < b)
+  claim @position(a) < @position(b)
+
+  if @color_at(a) == @color_at(b) {
+    @count_grows(@color_at(a), a + 1, b)
+  } else {
+    @is_in_own_plane(a)
+    @is_in_own_plane(b)
+    @planes_in_order(@color_at(a) + 1, @color_at(b))
+  }
+}
+
+// Returns the index of the cell that's stored at a position. There always is one.
+pub spec fn Tiling.index_at(self, position: Int) -> Int {
+  opaque
+
+  claim if 0 <= position < @cell_count() {
+    0 <= result < @cell_count() and @position(result) == position
+  } by {
+    @has_every_color()
+  }
+
+  color = @plane_at(position, @color_count())
+  proof @plane_size(color)
+  @nth_of_color(color, position - @plane_start(color), @cell_count())
+}
+
+pub proof fn Tiling.has_own_position(self, index: Int) {
+  require 0 <= index < @cell_count()
+  claim @index_at(@position(index)) == index
+
+  @is_in_own_plane(index)
+  other = @index_at(@position(index))
+  if @color_at(other) < @color_at(index)
+      or (@color_at(other) == @color_at(index) and other < index) {
+    @keeps_order(other, index)
+  } else {
+    if other != index { @keeps_order(index, other) }
+  }
+}
+
+// Searches the planes below `color` for the one that has a position.
+spec fn Tiling.plane_at(self, position: Int, color: Int) -> Int {
+  opaque
+
+  decreases max(color, 0)
+  claim if @plane_start(0) <= position < @plane_start(color) and color >= 0 {
+    @plane_start(result) <= position < @plane_start(result + 1)
+  }
+
+  if color <= 0 or @plane_start(color - 1) <= position { return color - 1 }
+  @plane_at(position, color - 1)
+}
+
+// Searches the cells before `index` for the one of this color that comes after n others.
+spec fn Tiling.nth_of_color(self, color: Int, n: Int, index: Int) -> Int {
+  opaque
+
+  decreases max(index, 0)
+  claim if 0 <= n < @count_before(color, index) {
+    0 <= result < index and @color_at(result) == color and @count_before(color, result) == n
+  }
+
+  if index <= 0 or @count_before(color, index - 1) <= n { return index - 1 }
+  @nth_of_color(color, n, index - 1)
+}
+
+pub proof fn Tiling.count_grows(self, color: Int, a: Int, b: Int) {
+  require 0 <= a <= b
+  claim @count_before(color, a) <= @count_before(color, b)
+}
+
+pub proof fn Tiling.plane_size(self, color: Int) {
+  claim @plane_start(color + 1) == @plane_start(color) + @count_before(color, @cell_count())
+
+  @counts_add_up(color, @cell_count())
+}
+
+proof fn Tiling.counts_add_up(self, color: Int, index: Int) {
+  decreases max(index, 0)
+  claim @count_lower(color + 1, index) == @count_lower(color, index) + @count_before(color, index)
+
+  if index > 0 { @counts_add_up(color, index - 1) }
+}
+
+pub proof fn Tiling.planes_in_order(self, a: Int, b: Int) {
+  require a <= b
+  decreases b - a
+  claim @plane_start(a) <= @plane_start(b)
+
+  if a < b {
+    @planes_in_order(a, b - 1)
+    @plane_size(b - 1)
+  }
+}
+
+pub proof fn Tiling.has_every_color(self) {
+  claim @plane_start(0) == 0 and @plane_start(@color_count()) == @cell_count()
+
+  @counts_every_cell(@cell_count())
+}
+
+proof fn Tiling.counts_every_cell(self, index: Int) {
+  require index >= 0
+  claim @count_lower(0, index) == 0 and @count_lower(@color_count(), index) == index
+
+  if index > 0 { @counts_every_cell(index - 1) }
+}
+
+// A lane's cell number n comes before x if n is below the count.
+pub proof fn counts_lane(x: Int, lane: Int, lanes: Int, n: Int) {
+  require x >= 0, 0 <= lane < lanes
+  claim (n < below(x, lane, lanes)) == (n * lanes + lane < x)
+
+  quotient_bound(x + lanes - 1 - lane, lanes, n + 1)
+}
+
+pub proof fn counts_next(x: Int, lane: Int, lanes: Int) {
+  require x >= 0, 0 <= lane < lanes
+  claim below(x + 1, lane, lanes) == below(x, lane, lanes) + Int(x % lanes == lane)
+  claim below(x, x % lanes, lanes) == x / lanes and below(0, lane, lanes) == 0
+
+  prove below(x, lane, lanes) == x / lanes + Int(lane < x % lanes) by {
+    counts_exactly(x / lanes, x % lanes, lane, lanes)
+  }
+
+  counts_exactly(x / lanes, x % lanes + 1, lane, lanes)
+  counts_exactly(x / lanes, x % lanes, x % lanes, lanes)
+  counts_exactly(0, 0, lane, lanes)
+}
+
+proof fn counts_exactly(periods: Int, rest: Int, lane: Int, lanes: Int) {
+  require periods >= 0, 0 <= rest <= lanes, 0 <= lane < lanes
+  claim below(periods * lanes + rest, lane, lanes) == periods + Int(lane < rest)
+
+  mul_nonnegative(periods, lanes)
+  if lane < rest {
+    index_splits(periods + 1, rest - 1 - lane, lanes)
+  } else {
+    index_splits(periods, rest + lanes - 1 - lane, lanes)
+  }
+}
+
+pub proof fn Tiling.where_color_is(self, color: Int, row: Int, x: Int) {
+  require 0 <= color < @color_count(), x >= 0
+  claim (@color_in(row, x) == color)
+    == (@has(color, row) and x % @coloring.period_x == @lane_of(color, row))
+
+  @coloring.where_color_is(color, x, row % @height, row / @height)
+}
+
+pub proof fn Tiling.color_of_cell(self, row: Int, x: Int) {
+  require row >= 0, 0 <= x < @width
+  claim @color_at(row * @width + x) == @color_in(row, x)
+
+  index_splits(row, x, @width)
+}
+
+proof fn Tiling.counts_in_row(self, color: Int, row: Int, x: Int) {
+  require 0 <= color < @color_count(), row >= 0, 0 <= x <= @width
+  decreases x
+  claim @count_before(color, row * @width + x)
+    == @before_row(color, row)
+      + if @has(color, row) { below(x, @lane_of(color, row), @coloring.period_x) } else { 0 }
+
+  counts_next(max(x - 1, 0), @lane_of(color, row), @coloring.period_x)
+  if x > 0 {
+    @counts_in_row(color, row, x - 1)
+    @color_of_cell(row, x - 1)
+    @where_color_is(color, row, x - 1)
+    mul_nonnegative(row, @width)
+    prove @count_before(color, row * @width + x)
+      == @count_before(color, row * @width + x - 1) + Int(@color_at(row * @width + x - 1) == color)
+  }
+}
+
+pub proof fn Tiling.counts_row(self, color: Int, row: Int) {
+  require 0 <= color < @color_count(), row >= 0
+  claim @before_row(color, row + 1)
+    == @before_row(color, row)
+      + if @has(color, row) { @strip_size(@lane_of(color, row)) } else { 0 }
+
+  @counts_in_row(color, row, @width)
+}
+
+pub proof fn Tiling.counts_all_rows(self, color: Int) {
+  claim @before_row(color, 0) == 0
+  claim @plane_start(color) + @before_row(color, @row_count()) == @plane_start(color + 1)
+
+  @plane_size(color)
+}
+
+pub proof fn Tiling.skips_rows(self, color: Int, a: Int, b: Int) {
+  require 0 <= color < @color_count(), 0 <= a <= b, @lacks(color, a, b)
+  decreases b - a
+  claim @before_row(color, a) == @before_row(color, b)
+
+  if a < b {
+    @skips_rows(color, a, b - 1)
+    @counts_row(color, b - 1)
+  }
+}
+
+// A strip's cells are stored side by side.
+pub proof fn Tiling.position_in_strip(self, row: Int, x: Int) {
+  require row >= 0, 0 <= x < @width
+
+  spec lanes = @coloring.period_x
+  claim @position(row * @width + x) == @strip_start(row, x % lanes) + x / lanes
+  claim @color_at(row * @width + x) == @color_in(row, x % lanes)
+
+  color = @color_in(row, x)
+  @color_of_cell(row, x)
+  @where_color_is(color, row, x)
+  @where_color_is(color, row, x % lanes)
+  @counts_in_row(color, row, x)
+  counts_next(x, 0, lanes)
+}
+
+pub proof fn Tiling.row_at(self, color: Int, y: Int, z: Int) {
+  require 0 <= y < @height, z >= 0
+  claim @has(color, z * @height + y) == @coloring.has_row(color, y, z)
+  claim @lane_of(color, z * @height + y) == @coloring.lane_of(color, y, z)
+
+  index_splits(z, y, @height)
+}
+
+pub proof fn Tiling.lacks_rows(self, color: Int, z: Int, start_y: Int, end_y: Int) {
+  require z >= 0, 0 <= start_y, end_y <= @height
+  require every y in start_y..end_y { not @coloring.has_row(color, y, z) }
+  claim @lacks(color, z * @height + start_y, z * @height + end_y)
+
+  prove every row in z * @height + start_y..z * @height + end_y { not @has(color, row) } by {
+    @row_at(color, row - z * @height, z)
+  }
+}
+
+pub proof fn Tiling.lacks_layers(self, color: Int, start_z: Int, end_z: Int) {
+  require start_z >= 0, every z in start_z..end_z { not @coloring.has_layer(color, z) }
+  claim @lacks(color, start_z * @height, end_z * @height)
+
+  prove every row in start_z * @height..end_z * @height { not @has(color, row) } by {
+    mul_nonnegative(start_z, @height)
+    quotient_bound(row, @height, start_z)
+    quotient_bound(row, @height, end_z)
+  }
+}
+
+pub proof fn Tiling.in_plane(self, color: Int, position: Int) {
+  require @plane_start(color) <= position < @plane_start(color + 1)
+  claim 0 <= position < @cell_count() and @color_at(@index_at(position)) == color
+
+  own = @color_at(@index_at(position))
+  @is_in_own_plane(@index_at(position))
+  if own != color { @planes_in_order(min(own, color) + 1, max(own, color)) }
+}

@@ -1,0 +1,64 @@
+// The package's rules, stated in terms of the calls that a user makes.
+import ./checkerboard { Cell, Layout }
+
+// A cell is stored in the plane of its own color.
+pub proof fn cell_is_in_its_plane(plan: Layout, cell: Cell) {
+  require plan.shape.has(cell)
+  claim 0 <= plan.coloring.color_of(cell) < plan.color_count()
+  claim plan.plane_bounds(plan.coloring.color_of(cell)).0 <= plan.position_of(cell)
+  claim plan.position_of(cell) < plan.plane_bounds(plan.coloring.color_of(cell)).1
+
+  plan.indexes(cell)
+  plan.tiling.is_in_own_plane(plan.shape.index_of(cell))
+}
+
+// No two cells share a position.
+pub proof fn cells_are_apart(plan: Layout, a: Cell, b: Cell) {
+  require plan.shape.has(a), plan.shape.has(b), a != b
+  claim plan.position_of(a) != plan.position_of(b)
+
+  plan.shape.has_index(a)
+  plan.shape.has_index(b)
+  plan.tiling.has_own_position(plan.shape.index_of(a))
+  plan.tiling.has_own_position(plan.shape.index_of(b))
+}
+
+// A plane has its cells in the grid's order.
+pub proof fn plane_is_in_order(plan: Layout, a: Cell, b: Cell) {
+  require plan.shape.has(a), plan.shape.has(b), plan.shape.index_of(a) < plan.shape.index_of(b)
+  require plan.coloring.color_of(a) == plan.coloring.color_of(b)
+  claim plan.position_of(a) < plan.position_of(b)
+
+  plan.indexes(a)
+  plan.indexes(b)
+  plan.tiling.keeps_order(plan.shape.index_of(a), plan.shape.index_of(b))
+}
+
+// A plane has no padding, and no cell of another color.
+pub proof fn plane_has_only_its_cells(plan: Layout, color: Int, position: Int) {
+  require 0 <= color < plan.color_count()
+  require plan.plane_bounds(color).0 <= position < plan.plane_bounds(color).1
+
+  spec cell = plan.shape.cell_at(plan.tiling.index_at(position))
+  claim plan.position_of(cell) == position and plan.coloring.color_of(cell) == color
+
+  plan.tiling.in_plane(color, position)
+  plan.indexes(cell)
+}
+
+// What a cell reads is stored outside its plane, unless that's the cell itself.
+pub proof fn neighbor_is_in_another_plane(plan: Layout, cell: Cell, k: Int, other: Cell) {
+  require 0 <= k < plan.offsets.size, plan.shape.reads(cell, plan.offsets[k], other), other != cell
+
+  spec bounds = plan.plane_bounds(plan.coloring.color_of(cell))
+  claim not (bounds.0 <= plan.position_of(other) < bounds.1)
+
+  plan.indexes(other)
+  plan.tiling.has_own_position(plan.shape.index_of(other))
+  color = plan.coloring.color_at(cell.x, cell.y, cell.z)
+  prove color != plan.coloring.color_at(other.x, other.y, other.z)
+  position = plan.tiling.position(plan.shape.index_of(other))
+  if plan.tiling.plane_start(color) <= position < plan.tiling.plane_start(color + 1) {
+    plan.tiling.in_plane(color, position)
+  }
+}
