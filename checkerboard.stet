@@ -27,9 +27,14 @@ pub type Mismatch = refusal.Mismatch
 
 // A grid's values, stored as one plane for each color.
 pub type Planes<T: Plain> { pub readonly layout: Layout, values: List<T> }
+  claim @values.size == @layout.tiling.cell_count()
 
 // Splits a grid, whose values are listed row by row.
 pub fn split<T: Plain>(plan: Layout, values: [T]) -> Planes<T> fails Refusal {
+  claim succeeds == (values.size == plan.cell_count())
+  claim if succeeds { identical(result.layout, plan) and result.holds(values) }
+  claim never panics
+
   check_size(plan, values.size)
   var planes = List.filled(values.size, values[0])
   plan.deinterleave(values, edit planes)
@@ -38,8 +43,11 @@ pub fn split<T: Plain>(plan: Layout, values: [T]) -> Planes<T> fails Refusal {
 
 // Splits another grid of the same shape into these planes, without allocating.
 pub fn Planes.load(edit self, values: [T]) fails Refusal {
+  claim succeeds == (values.size == @layout.cell_count())
+  claim if succeeds { identical(@layout, old @layout) and @holds(values) }
   claim if fails { identical(self, old self) }
   claim never allocates
+  claim never panics
 
   check_size(@layout, values.size)
   @layout.deinterleave(values, edit @values)
@@ -47,6 +55,9 @@ pub fn Planes.load(edit self, values: [T]) fails Refusal {
 
 // Weaves the planes back into a grid.
 pub fn Planes.join(self) -> List<T> {
+  claim @holds(result)
+  claim never panics
+
   var values = List.filled(@values.size, @values[0])
   @layout.interleave(@values, edit values)
   values
@@ -54,12 +65,18 @@ pub fn Planes.join(self) -> List<T> {
 
 // Weaves the planes into a grid that you already have, without allocating.
 pub fn Planes.join_into(self, edit values: [T]) fails Refusal {
+  claim succeeds == (values.size == @layout.cell_count())
+  claim if succeeds { @holds(values) }
   claim if fails { identical(values, old values) }
   claim never allocates
+  claim never panics
 
   check_size(@layout, values.size)
   @layout.interleave(@values, edit values)
 }
+
+// Whether these are the planes of that grid.
+pub spec fn Planes.holds(self, values: [T]) -> Bool { @layout.tiling.is_split(values, @values) }
 
 // Returns the cells of one color in the grid's order, to read or to change in place.
 pub fn Planes.plane(self, color: Int) -> edit [T] {

@@ -82,14 +82,6 @@ internal inline fn Coloring.next_lane(self, x: Size) -> Size {
   }
 }
 
-// Whether the colors simply take turns, all through the grid's values.
-internal fn Coloring.takes_turns(self, shape: Shape) -> Bool {
-  @period_y == 1
-    and @period_z == 1
-    and (shape.height == 1 or @color_of(Cell { x: -shape.width, y: 1 }) == 0)
-    and (shape.depth == 1 or @color_of(Cell { x: -shape.width * shape.height, z: 1 }) == 0)
-}
-
 // Whether any two cells that are this far apart have different colors. The pattern looks the same
 // from every cell, so it's enough to ask at the origin, whose color is 0.
 fn Coloring.separates(self, jump: Offset) -> Bool {

@@ -2,6 +2,8 @@
 //
 // The planes lie back to back in one list, and a *position* is an index into it. tiling.stet says
 // which cell each has.
+part proofs/layout
+
 import ./bands { Bands, Translation }
 import ./coloring { Coloring }
 import ./grid { Axis, Cell, Offset, Shape }
@@ -39,6 +41,7 @@ pub type Layout {
   claim @tiling.depth == @shape.depth and @tiling.coloring == @coloring
   claim strips.are_plane_starts(@tiling, @plane_starts)
   claim strips.are_strip_starts(@tiling, @strip_starts)
+  claim if @takes_turns { @tiling.colors_take_turns() }
 
 // Cells of one color that are stored side by side, as are their neighbors at each offset. For every
 // i below size, the cell at position `start + i` has its neighbor at offset number k at position
@@ -56,7 +59,7 @@ pub fn Layout.new(shape: Shape, offsets: [Offset], max_colors: Int = 64) -> Layo
   lanes = found.period_x
   tiling = Tiling { width: shape.width, height: shape.height, depth: shape.depth, coloring: found }
   (plane_starts, strip_starts) = strips.place(tiling)
-  takes_turns = found.takes_turns(shape)
+  takes_turns = tiling.takes_turns()
   lines = if takes_turns { line.find(shape, offsets, plane_starts) } else { [] }
   run_size = lines.first()?.size else shape.width.ceil_div(lanes)
   (x_axis, y_axis, z_axis) = (shape.x_axis(), shape.y_axis(), shape.z_axis())
@@ -169,15 +172,6 @@ internal inline fn Layout.edit_plane<T: Plain>(
   })
 }
 
-// A cell's index stands for it in the tiling's proofs.
-internal proof fn Layout.indexes(self, cell: Cell) {
-  require @shape.has(cell)
-  claim 0 <= @shape.index_of(cell) < @tiling.cell_count()
-  claim @tiling.color_at(@shape.index_of(cell)) == @coloring.color_at(cell.x, cell.y, cell.z)
-
-  @shape.has_index(cell)
-}
-
 // Returns where a row's strips begin in strip_starts.
 internal inline fn Layout.first_strip(self, y: Int, z: Int) -> Int {
   (z * @shape.height + y) * @coloring.period_x
@@ -185,28 +179,38 @@ internal inline fn Layout.first_strip(self, y: Int, z: Int) -> Int {
 
 internal fn Layout.deinterleave<T: Plain>(self, values: [T], edit planes: [T]) {
   require values.size == @cell_count(), planes.size == values.size
-  tested claim every at, value in values {
-    identical(planes[@position_of(@shape.cell_at(at))], value)
-  }
+  claim @tiling.is_split(values, planes)
 
-  lanes = @coloring.period_x
-  if @takes_turns {
-    shuffle.deinterleave(values, values.size, lanes, @plane_starts[..lanes], edit planes)
-  } else {
-    shuffle.deinterleave(values, @shape.width, lanes, @strip_starts, edit planes)
-  }
+  (width, starts) = @rows_to_shuffle()
+  spec goal = @tiling.split(values)
+  shuffle.deinterleave(values, width, @coloring.period_x, starts, edit planes, proof_only(goal))
 }
 
 internal fn Layout.interleave<T: Plain>(self, planes: [T], edit values: [T]) {
   require values.size == @cell_count(), planes.size == values.size
-  tested claim every at, value in values {
-    identical(planes[@position_of(@shape.cell_at(at))], value)
+  claim @tiling.is_split(values, planes)
+
+  (width, starts) = @rows_to_shuffle()
+  prove every index in 0..values.size { 0 <= @tiling.position(index) < planes.size } by {
+    @tiling.is_in_own_plane(index)
   }
 
-  lanes = @coloring.period_x
+  shuffle.interleave(planes, width, @coloring.period_x, starts, edit values)
+}
+
+// Returns the width of the rows, and where their strips begin.
+inline fn Layout.rows_to_shuffle(self) -> (Size, [Size]) {
+  spec lanes = @coloring.period_x
+  claim shuffle.has_rows(@tiling.cell_count(), result.0, lanes, result.1)
+  claim every index in 0..@tiling.cell_count() {
+    shuffle.place(result.0, lanes, result.1, index) == @tiling.position(index)
+  }
+
   if @takes_turns {
-    shuffle.interleave(planes, values.size, lanes, @plane_starts[..lanes], edit values)
+    proof @shuffles_as_one_row()
+    (@cell_count(), @plane_starts[..@coloring.period_x])
   } else {
-    shuffle.interleave(planes, @shape.width, lanes, @strip_starts, edit values)
+    proof @shuffles_by_rows()
+    (@shape.width, @strip_starts[..])
   }
 }

@@ -1,5 +1,5 @@
 // The package's rules, stated in terms of the calls that a user makes.
-import ./checkerboard { Cell, Layout }
+import ./checkerboard { Cell, Layout, Planes }
 
 // A cell is stored in the plane of its own color.
 pub proof fn cell_is_in_its_plane(plan: Layout, cell: Cell) {
@@ -61,4 +61,30 @@ pub proof fn neighbor_is_in_another_plane(plan: Layout, cell: Cell, k: Int, othe
   if plan.tiling.plane_start(color) <= position < plan.tiling.plane_start(color + 1) {
     plan.tiling.in_plane(color, position)
   }
+}
+
+// Splitting a grid and joining it again gives back every value, bit for bit.
+pub proof fn joining_undoes_splitting<T: Plain>(plan: Layout, values: [T]) {
+  require values.size == plan.cell_count()
+  claim identical(checkerboard.split(plan, values).join(), values)
+}
+
+// The same goes for any mix of `split`, `load`, `join` and `join_into`.
+pub proof fn planes_hold_one_grid<T: Plain>(planes: Planes<T>, a: [T], b: [T]) {
+  require planes.holds(a), planes.holds(b)
+  claim identical(a, b)
+}
+
+// `at` and `plane` have each cell's own value.
+pub proof fn planes_have_each_value<T: Plain>(planes: Planes<T>, values: [T], cell: Cell) {
+  spec (plan, color) = (planes.layout, planes.layout.coloring.color_of(cell))
+
+  require planes.holds(values), plan.shape.has(cell)
+
+  spec value = values[plan.shape.index_of(cell)]
+  claim identical(planes.at(cell), value)
+  claim identical(planes.plane(color)[plan.position_of(cell) - plan.plane_bounds(color).0], value)
+
+  plan.indexes(cell)
+  cell_is_in_its_plane(plan, cell)
 }

@@ -4,6 +4,7 @@
 part proofs/tiling
 
 import ./coloring { Coloring }
+import ./grid { Cell }
 
 type Side = Int where it >= 1
 
@@ -59,8 +60,36 @@ pub spec fn Tiling.color_count(self) -> Int {
 pub spec fn Tiling.row_count(self) -> Int { @height * @depth }
 pub spec fn Tiling.cell_count(self) -> Int { @row_count() * @width }
 
-// The same, a row at a time. The cells of a row whose x leaves the same remainder by period_x all
-// have one color. They're called a *strip*, and the remainder is its *lane*.
+// Whether the planes have each of the grid's values at its cell's position.
+pub spec fn Tiling.is_split<T: Exact>(self, values: [T], planes: [T]) -> Bool {
+  values.size == @cell_count()
+    and planes.size == values.size
+    and every index, value in values { identical(planes.get(@position(index)), value) }
+}
+
+// Whether the colors simply take turns, all through the grid's values.
+pub fn Tiling.takes_turns(self) -> Bool {
+  claim if result { @colors_take_turns() }
+
+  found = @coloring.period_y == 1
+    and @coloring.period_z == 1
+    and (@height == 1 or @coloring.color_of(Cell { x: -@width, y: 1 }) == 0)
+    and (@depth == 1 or @coloring.color_of(Cell { x: -@width * @height, z: 1 }) == 0)
+  proof if found { @rows_carry_on() }
+  found
+}
+
+pub spec fn Tiling.colors_take_turns(self) -> Bool {
+  opaque
+
+  claim if result { @color_count() == @coloring.period_x }
+
+  @color_count() == @coloring.period_x
+    and every index in 0..@cell_count() { @color_at(index) == index % @coloring.period_x }
+}
+
+// Positions are worked out a row at a time. The cells of a row whose x leaves the same remainder by
+// period_x all have one color. They're called a *strip*, and the remainder is its *lane*.
 pub spec fn Tiling.strip_start(self, row: Int, lane: Int) -> Int {
   opaque
 

@@ -196,3 +196,23 @@ internal proof fn Coloring.next_row(self, color: Int, y: Int, z: Int) {
   @rows_are_apart(color, y, z)
   @rows_repeat(color, y, z, 1)
 }
+
+// If the pattern carries on from each row and layer into the next, a cell's index gives its color.
+internal proof fn Coloring.carries_on(self, x: Int, y: Int, z: Int, width: Int, area: Int) {
+  require @period_y == 1, @period_z == 1
+  require y == 0 or @color_at(-width, 1, 0) == 0, z == 0 or @color_at(-area, 0, 1) == 0
+  claim @color_at(x, y, z) == (x + y * width + z * area).floor_mod(@period_x)
+
+  (by_row, by_layer) = (@unslid_x(-width, 1, 0), @unslid_x(-area, 0, 1))
+  index = x + y * width + z * area
+  prove @unslid_x(x, y, z) == index + y * by_row + z * by_layer
+  adds_multiple(index, y, by_row, @period_x)
+  adds_multiple(index + y * by_row, z, by_layer, @period_x)
+}
+
+internal proof fn adds_multiple(a: Int, n: Int, step: Int, period: Int) {
+  require period >= 1, n == 0 or step.floor_mod(period) == 0
+  claim (a + n * step).floor_mod(period) == a.floor_mod(period)
+
+  splits(a.floor_div(period) + n * step.floor_div(period), a.floor_mod(period), period)
+}

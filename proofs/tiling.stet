@@ -270,3 +270,56 @@ pub proof fn Tiling.in_plane(self, color: Int, position: Int) {
   @is_in_own_plane(@index_at(position))
   if own != color { @planes_in_order(min(own, color) + 1, max(own, color)) }
 }
+
+// Returns the planes that a grid is split into.
+pub spec fn Tiling.split<T: Exact>(self, values: [T]) -> [T] {
+  opaque
+
+  require values.size == @cell_count()
+  claim @is_split(values, result) by {
+    prove every index in 0..values.size {
+      0 <= @position(index) < values.size and @index_at(@position(index)) == index
+    } by {
+      @is_in_own_plane(index)
+      @has_own_position(index)
+    }
+  }
+
+  range_list(0, values.size).map(position => values[@index_at(position)])
+}
+
+proof fn Tiling.rows_carry_on(self) {
+  require @coloring.period_y == 1, @coloring.period_z == 1
+  require @height == 1 or @coloring.color_at(-@width, 1, 0) == 0
+  require @depth == 1 or @coloring.color_at(-@width * @height, 0, 1) == 0
+  claim @colors_take_turns()
+
+  prove every index in 0..@cell_count() { @color_at(index) == index % @coloring.period_x } by {
+    (x, row) = (index % @width, index / @width)
+    (y, z) = (row % @height, row / @height)
+    quotient_bound(index, @width, @row_count())
+    quotient_bound(row, @height, @depth)
+    @coloring.carries_on(x, y, z, @width, @width * @height)
+    prove index == x + y * @width + z * (@width * @height)
+  }
+}
+
+pub proof fn Tiling.position_by_turns(self, index: Int) {
+  require @colors_take_turns(), 0 <= index < @cell_count()
+
+  spec colors = @coloring.period_x
+  claim @color_at(index) == index % colors
+  claim @position(index) == @plane_start(index % colors) + index / colors
+
+  @counts_by_turns(index % colors, index)
+  counts_next(index, 0, colors)
+}
+
+pub proof fn Tiling.counts_by_turns(self, color: Int, index: Int) {
+  require @colors_take_turns(), 0 <= index <= @cell_count(), 0 <= color < @coloring.period_x
+  decreases index
+  claim @count_before(color, index) == below(index, color, @coloring.period_x)
+
+  counts_next(max(index - 1, 0), color, @coloring.period_x)
+  if index > 0 { @counts_by_turns(color, index - 1) }
+}
