@@ -94,7 +94,9 @@ pub type Bands {
 }
 
 // It begins before the first band.
-pub fn Bands.new(plan: Layout, part: Part) -> Bands {
+internal fn Bands.new(plan: Layout, part: Part) -> Bands {
+  proved require part.is_valid(plan.tiling)
+
   (height, rows_left) = (plan.shape.height, part.last_row + 1 - part.first_row)
   rows = plan.translation.cycle_size * plan.coloring.period_y
   runs = Cycle(rows, plan.translation.spans.sum(spans => spans.size), plan.offsets.size)

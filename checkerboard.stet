@@ -111,17 +111,22 @@ pub inline fn Planes.update(edit self, color: Int, kernel: fn(edit [T], Neighbor
 pub inline fn Planes.sweep(edit self, kernel: pure fn(edit [T], Batch<T>)) {
   for color in 0..@layout.color_count() {
     @layout.edit_plane(color, edit @values, (before, edit plane, after) => {
-      @layout.kernel_parts.each(@layout.whole_plane(color), edit plane, (part, edit cells) => {
-        update_part(
-          @layout,
-          part,
-          @layout.lines.get(color),
-          before,
-          edit cells,
-          after,
-          (edit batch, neighbors) => kernel(edit batch, Batch { plan: @layout, neighbors }),
-        )
-      })
+      @layout.kernel_parts.each(
+        @layout.tiling,
+        @layout.whole_plane(color),
+        edit plane,
+        (part, edit cells) => {
+          update_part(
+            @layout,
+            part,
+            @layout.lines.get(color),
+            before,
+            edit cells,
+            after,
+            (edit batch, neighbors) => kernel(edit batch, Batch { plan: @layout, neighbors }),
+          )
+        },
+      )
     })
   }
 }
@@ -140,6 +145,8 @@ simd fn update_part<T: Plain>(
   after: [T],
   kernel: fn(edit [T], Neighbors<T>),
 ) {
+  proved require part.is_valid(plan.tiling), part_cells.size == part.end - part.start
+
   after_start = plan.plane_bounds(part.color).1
   var bands = Bands(plan, part), own = List<T>(), next = part.start
   loop {

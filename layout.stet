@@ -24,8 +24,8 @@ pub type Layout {
   // Each strip's first position, by row and then by lane.
   internal readonly strip_starts: List<Size>,
   // How the planes are shared among cores, by the sample sweeps and by a caller's kernel.
-  internal sample_parts: Parts,
-  internal kernel_parts: Parts,
+  internal readonly sample_parts: Parts,
+  internal readonly kernel_parts: Parts,
   // Whether the colors simply take turns, so that the whole grid can be split as if it were one
   // row.
   takes_turns: Bool,
@@ -41,6 +41,7 @@ pub type Layout {
   claim @tiling.depth == @shape.depth and @tiling.coloring == @coloring
   claim strips.are_plane_starts(@tiling, @plane_starts)
   claim strips.are_strip_starts(@tiling, @strip_starts)
+  claim @sample_parts.is_valid(@tiling) and @kernel_parts.is_valid(@tiling)
   claim if @takes_turns { @tiling.colors_take_turns() }
 
 // Cells of one color that are stored side by side, as are their neighbors at each offset. For every
@@ -155,8 +156,13 @@ pub inline fn Layout.each_run(self, color: Int, visit: fn(Run)) {
 }
 
 internal fn Layout.whole_plane(self, color: Size) -> Part {
+  require color < @color_count()
+  claim result.color == color and result.is_whole(@tiling) and result.is_valid(@tiling)
+
   (start, end) = @plane_bounds(color)
-  Part { color, start, end, first_row: 0, last_row: @shape.height * @shape.depth - 1 }
+  whole = Part { color, start, end, first_row: 0, last_row: @shape.height * @shape.depth - 1 }
+  proof whole.whole_is_valid(@tiling)
+  whole
 }
 
 // Calls `f` with a color's plane to change, and the planes before and after it to read.

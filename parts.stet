@@ -1,9 +1,34 @@
 // Shares a plane among cores, in *parts* of equal size.
+part proofs/parts
+
 import ./strips
 import ./tiling { Tiling }
 
 // Some positions of a color's plane, and rows that cover them. Rows are counted through the layers.
 pub data Part { color: Size, start: Size, end: Size, first_row: Size, last_row: Size }
+
+// Whether the part is in its plane, has no cell outside its rows, and has every cell of the rows
+// between its first and its last.
+pub spec fn Part.is_valid(self, grid: Tiling) -> Bool {
+  opaque
+
+  claim if result {
+    @color < grid.color_count()
+      and grid.plane_start(@color) <= @start <= @end <= grid.plane_start(@color + 1)
+      and @first_row <= @last_row < grid.row_count()
+  }
+
+  @color < grid.color_count()
+    and grid.plane_start(@color) <= @start <= @end <= grid.plane_start(@color + 1)
+    and @first_row <= @last_row < grid.row_count()
+    and every at in grid.plane_start(@color)..grid.plane_start(@color + 1) {
+      if @start <= at < @end {
+        @first_row <= grid.row_of(at) <= @last_row
+      } else {
+        grid.row_of(at) <= @first_row or grid.row_of(at) >= @last_row
+      }
+    }
+}
 
 // For each color, `rows` has the row that each part begins in.
 pub type Parts { size: Size, rows: List<List<Size>> } where size > 0
@@ -27,11 +52,18 @@ pub fn kernel_size(offset_count: Size, run_size: Size) -> Size {
 
 pub fn Parts.new(grid: Tiling, size: Size) -> Parts {
   require size > 0
+  claim result.is_valid(grid)
 
   // A small grid isn't shared at all.
   if grid.width * grid.height * grid.depth <= 2 * size { return Parts { size, rows: [] } }
   var rows = List<List<Size>>()
-  for color in 0..grid.coloring.color_count() { rows.push(first_rows(grid, color, size)) }
+  for color in 0..grid.coloring.color_count() {
+    invariant rows.size == color
+      and every at, firsts in rows { are_first_rows(grid, at, size, firsts) }
+
+    rows.push(first_rows(grid, color, size))
+  }
+
   Parts { size, rows }
 }
 
@@ -39,42 +71,77 @@ pub fn Parts.new(grid: Tiling, size: Size) -> Parts {
 fn first_rows(grid: Tiling, color: Size, size: Size) -> List<Size> {
   require size > 0
   proved require color < grid.color_count()
+  claim are_first_rows(grid, color, size, result)
 
   strip_sizes = strips.sizes(grid)
   var firsts = List<Size>(), cells = 0, found = strips.first(grid, color, 0)
+  proof grid.counts_all_rows(color)
+  proof grid.skips_rows(color, 0, strips.row_of(grid, found))
   while found is some(strip) {
     invariant if found is some(each) { strips.is_strip(grid, color, each) }
+    invariant cells == grid.before_row(color, strips.row_of(grid, found))
+    invariant (firsts.size - 1) * size < cells <= firsts.size * size
+    invariant every number, row in firsts { begins_in(grid, color, number * size, row) }
     decreases grid.row_count() - strips.row_of(grid, found)
 
+    spec (row, before) = (strip.row, cells)
+    proof grid.counts_row(color, row)
     cells += strip_sizes[strip.lane]
-    while firsts.size * size < cells { firsts.push(strip.row) }
+    while firsts.size * size < cells {
+      invariant (firsts.size - 1) * size < cells and before <= firsts.size * size
+      invariant every number, first in firsts { begins_in(grid, color, number * size, first) }
+
+      firsts.push(strip.row)
+    }
+
     found = strips.after(grid, color, strip)
+    proof grid.skips_rows(color, row + 1, strips.row_of(grid, found))
   }
 
   firsts
 }
 
 // Calls `visit` on each part of a whole plane with its cells, on several cores if it's large.
-pub inline fn Parts.each<T: Plain>(
+internal inline fn Parts.each<T: Plain>(
   self,
+  grid: Tiling,
   whole: Part,
   edit plane: [T],
   visit: pure fn(Part, edit [T]),
 ) {
   if plane.size <= 2 * @size { return visit(whole, edit plane) }
-  rows = @rows[whole.color]
   plane.parallel_chunks(@size, (at, edit cells) => {
-    (number, start) = (at / @size, whole.start + at)
-    last_row = rows.get(number + 1) else whole.last_row
-    visit(
-      Part {
-        color: whole.color,
-        start,
-        end: start + cells.size,
-        first_row: rows[number],
-        last_row,
-      },
-      edit cells,
-    )
+    visit(@part_at(grid, whole, at, cells.size), edit cells)
   })
+}
+
+// Returns the part that begins `at` cells into a whole plane.
+inline fn Parts.part_at(self, _grid: Tiling, whole: Part, at: Size, size: Size) -> Part {
+  spec plane_size = whole.end - whole.start
+  proved require @is_valid(_grid), whole.is_whole(_grid), plane_size > 2 * @size
+  proved require at % @size == 0, at < plane_size, size == min(@size, plane_size - at)
+  claim result.color == whole.color and result.start == whole.start + at
+  claim result.end == result.start + size and result.is_valid(_grid)
+
+  (rows, number, start) = (@rows[whole.color], at / @size, whole.start + at)
+  last_row = rows.get(number + 1) else whole.last_row
+  part = Part { color: whole.color, start, end: start + size, first_row: rows[number], last_row }
+  proof cuts_part(_grid, @size, rows, whole, number, part)
+  part
+}
+
+pub spec fn Part.is_whole(self, grid: Tiling) -> Bool {
+  @color < grid.color_count()
+    and @start == grid.plane_start(@color)
+    and @end == grid.plane_start(@color + 1)
+    and @first_row == 0
+    and @last_row == grid.row_count() - 1
+}
+
+pub spec fn Parts.is_valid(self, grid: Tiling) -> Bool {
+  opaque
+
+  grid.cell_count() <= 2 * @size
+    or (@rows.size == grid.color_count()
+      and every color, firsts in @rows { are_first_rows(grid, color, @size, firsts) })
 }

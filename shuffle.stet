@@ -10,7 +10,7 @@ const block = 16
 
 // A shuffle has to be known when the program is built, so each usual number of lanes gets its own
 // code.
-pub fn deinterleave<T: Plain>(
+internal fn deinterleave<T: Plain>(
   grid: [T],
   width: Size,
   lanes: Size,
@@ -163,7 +163,13 @@ inline fn deinterleave_rest<T: Plain>(
 }
 
 // Undoes deinterleave.
-pub fn interleave<T: Plain>(planes: [T], width: Size, lanes: Size, starts: [Size], edit grid: [T]) {
+internal fn interleave<T: Plain>(
+  planes: [T],
+  width: Size,
+  lanes: Size,
+  starts: [Size],
+  edit grid: [T],
+) {
   proved require has_rows(grid.size, width, lanes, starts)
   proved require has_room(grid.size, width, lanes, starts, planes.size)
   claim is_split(grid, grid.size, width, lanes, starts, planes)

@@ -7,7 +7,7 @@ import ./tiling { Tiling, count_below }
 pub data Strip { row: Size, y: Size, z: Size, lane: Size }
 
 // Returns a color's first strip, from a layer on.
-pub fn first(grid: Tiling, color: Size, from_z: Size) -> Strip? {
+internal fn first(grid: Tiling, color: Size, from_z: Size) -> Strip? {
   proved require color < grid.color_count(), from_z <= grid.depth
   claim is_next(grid, color, from_z * grid.height, result)
 
@@ -33,7 +33,7 @@ pub fn first(grid: Tiling, color: Size, from_z: Size) -> Strip? {
 }
 
 // Returns the next strip of the same color. Within a layer, that takes no division.
-pub inline fn after(grid: Tiling, color: Size, strip: Strip) -> Strip? {
+internal inline fn after(grid: Tiling, color: Size, strip: Strip) -> Strip? {
   proved require color < grid.color_count(), is_strip(grid, color, strip)
   claim is_next(grid, color, strip.row + 1, result)
 

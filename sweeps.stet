@@ -8,7 +8,7 @@ import ./layout { Layout }
 import ./parts { Part }
 
 // Sets each cell to the weighted mean of its neighbors, to the nearest integer.
-pub fn average(plan: Layout, edit values: [i32], weights: [u32], total: TotalWeight) {
+internal fn average(plan: Layout, edit values: [i32], weights: [u32], total: TotalWeight) {
   require weights.size == plan.offsets.size
   proved require total == weights.sum()
 
@@ -46,7 +46,7 @@ fn sweep<T: Plain, F: Float, R: Rule<T, F> + Plain, n>(
   for color in 0..plan.color_count() {
     plan.edit_plane(color, edit values, (before, edit plane, after) => {
       after_start = before.size + plane.size
-      plan.sample_parts.each(plan.whole_plane(color), edit plane, (part, edit own) => {
+      plan.sample_parts.each(plan.tiling, plan.whole_plane(color), edit plane, (part, edit own) => {
         inputs = Inputs {
           before,
           after,
@@ -69,6 +69,8 @@ simd fn sweep_part<T: Plain, F: Float, R: Rule<T, F> + Plain, n>(
   edit own: [T],
   inputs: Inputs<T, F, R>,
 ) {
+  proved require part.is_valid(plan.tiling), own.size == part.end - part.start
+
   if plan.lines.get(part.color) is some(line) {
     (start, end) = (max(line.start, part.start), min(line.end(), part.end))
     if end - start >= n {

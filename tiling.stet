@@ -60,6 +60,10 @@ pub spec fn Tiling.color_count(self) -> Int {
 pub spec fn Tiling.row_count(self) -> Int { @height * @depth }
 pub spec fn Tiling.cell_count(self) -> Int { @row_count() * @width }
 
+// The cell that's stored at a position.
+pub spec fn Tiling.color_of(self, position: Int) -> Int { @color_at(@index_at(position)) }
+pub spec fn Tiling.row_of(self, position: Int) -> Int { @index_at(position) / @width }
+
 // Whether the planes have each of the grid's values at its cell's position.
 pub spec fn Tiling.is_split<T: Exact>(self, values: [T], planes: [T]) -> Bool {
   values.size == @cell_count()

@@ -323,3 +323,27 @@ pub proof fn Tiling.counts_by_turns(self, color: Int, index: Int) {
   counts_next(max(index - 1, 0), color, @coloring.period_x)
   if index > 0 { @counts_by_turns(color, index - 1) }
 }
+
+// A plane's positions go through the rows in order.
+pub proof fn Tiling.rows_in_order(self, color: Int, row: Int) {
+  require 0 <= color < @color_count(), row >= 0
+
+  spec first = @plane_start(color) + @before_row(color, row)
+  claim every at in @plane_start(color)..@plane_start(color + 1) {
+    (@row_of(at) < row) == (at < first)
+  }
+
+  prove every at in @plane_start(color)..@plane_start(color + 1) {
+    (@row_of(at) < row) == (at < first)
+  } by {
+    @in_plane(color, at)
+    index = @index_at(at)
+    quotient_bound(index, @width, row)
+    prove at == @plane_start(color) + @count_before(color, index)
+    if index < row * @width {
+      @count_grows(color, index + 1, row * @width)
+    } else {
+      @count_grows(color, row * @width, index)
+    }
+  }
+}
