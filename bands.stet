@@ -1,86 +1,14 @@
 // Translates the offsets into positions, for a *band* of strips at a time. That's the strips of a
 // color that are in one layer, and in one zone of y.
 //
-// Going down a band, its color comes back to the same lane after a *cycle* of strips. By then every
-// position that those read has moved on by a fixed *stride*. So only the first cycle is translated.
-import ./coloring { Coloring }
+// Going down a band, every position moves on by its stride in each cycle. So only the first cycle
+// is translated.
 import ./cycle { Cycle, Stack }
-import ./grid { Axis, Cell, Offset, Shape }
+import ./grid { Cell }
 import ./layout { Layout, Run }
 import ./line { Line }
 import ./parts { Part }
-import ./tiling { count_below }
-
-// The offsets, translated along each axis by itself.
-pub type Translation {
-  // Each lane's spans.
-  spans: List<List<Span>>,
-  y_zones: List<Zone>,
-  z_zones: List<Zone>,
-  // How many strips a cycle has.
-  cycle_size: Size,
-  // Whether all strides are the same, as they are unless the planes' rows differ in length.
-  pub readonly has_one_stride: Bool,
-}
-
-// A piece of a strip over which no offset meets an edge of the row. It's the same in every row.
-type Span { first: Size, size: Size, stride: Size, sources: List<Place> }
-
-// A cell of a row, by its strip and its index in that.
-type Place { lane: Size, index: Size, stride: Size }
-
-// A stretch of y or z over which no offset begins to wrap. `steps` has how far on in strip_starts
-// each offset leads along that axis.
-type Zone { start: Size, end: Size, steps: List<Step> }
-type Step = Int where -(1 << 56) <= it <= 1 << 56
-
-pub fn Translation.new(shape: Shape, offsets: [Offset], found: Coloring) -> Translation {
-  lanes = found.period_x
-  cycle_size = lanes / lanes.gcd(found.course_slide_x)
-  Translation {
-    spans: cut_spans(shape.x_axis(), offsets.map(offset => offset.x), lanes, cycle_size),
-    y_zones: cut_zones(shape.y_axis(), offsets.map(offset => offset.y), lanes),
-    z_zones: cut_zones(shape.z_axis(), offsets.map(offset => offset.z), shape.height * lanes),
-    cycle_size,
-    has_one_stride: shape.width % (lanes / cycle_size) == 0,
-  }
-}
-
-// `scale` is how far apart in strip_starts two neighbors along this axis are.
-fn cut_zones(axis: Axis, steps: [Int], scale: Size) -> List<Zone> {
-  ends = axis.cuts(steps)
-  List.filled_by(ends.size - 1, at => {
-    start = ends[at]
-    Zone {
-      start,
-      end: ends[at + 1],
-      steps: steps.map(step => (axis.after(start, step) - start) * scale),
-    }
-  })
-}
-
-fn cut_spans(axis: Axis, steps: [Int], lanes: Size, cycle_size: Size) -> List<List<Span>> {
-  // A cycle visits the lanes that are this far apart, and its stride is the cells of all of those.
-  gap = lanes / cycle_size
-  ends = axis.cuts(steps)
-  var spans = List.filled(lanes, List<Span>())
-  for lane, edit pieces in spans {
-    for at in 1..ends.size {
-      first = count_below(ends[at - 1], lane, lanes)
-      size = count_below(ends[at], lane, lanes) - first
-      if size == 0 { continue }
-      sources = steps.map(step => {
-        x = axis.after(first * lanes + lane, step)
-        Place { lane: x % lanes, index: x / lanes, stride: count_below(axis.size, x % gap, gap) }
-      })
-
-      stride = count_below(axis.size, lane % gap, gap)
-      pieces.push(Span { first, size, stride, sources })
-    }
-  }
-
-  spans
-}
+import ./translation { Zone }
 
 // Goes through the cells of a part that an update changes, in the grid's order. The band that it's
 // at is in layer z and ends before end_y, and `runs` has its first cycle.

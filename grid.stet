@@ -90,39 +90,9 @@ internal fn Axis.jumps(self, step: Int) -> List<Int> {
   if forward == 0 { [0] } else { [forward, forward - @size] }
 }
 
-// Returns the coordinates from which all of these steps stay in the grid, as a start and an end.
-internal fn Axis.interior(self, steps: [Int]) -> (Size, Size) {
-  if @wraps { return (0, @size) }
-  var start = 0, end = @size
-  for step in steps {
-    if step <= -@size or step >= @size { return (0, 0) }
-    start = max(start, -step)
-    end = min(end, @size - step)
-  }
-
-  if start < end { (start, end) } else { (0, 0) }
-}
-
-// Returns the ends of the interior, and each place between them where a step begins to wrap.
-internal fn Axis.cuts(self, steps: [Int]) -> List<Size> {
-  (start, end) = @interior(steps)
-  var found: List<Size> = [start, end]
-  for step in steps {
-    cut = @size - @forward(step)
-    if start < cut < end { found.push(cut) }
-  }
-
-  found.sort()
-  found.dedup()
-  found
-}
-
 // Returns the step in 0..size that leads to the same place, from wherever it stays in the grid.
-// That lets `after` treat both kinds of axis alike.
+// That lets `Reach.after` treat both kinds of axis alike.
 internal fn Axis.forward(self, step: Int) -> Size { step.floor_mod(@size) }
-
-// Returns where a step leads, from a coordinate from which it stays in the grid.
-internal fn Axis.after(self, from: Size, step: Int) -> Size { (from + @forward(step)) % @size }
 
 // Returns every difference between the coordinates of a cell and of its neighbor at this offset.
 internal fn Shape.jumps(self, offset: Offset) -> List<Offset> {

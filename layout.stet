@@ -4,15 +4,17 @@
 // which cell each has.
 part proofs/layout
 
-import ./bands { Bands, Translation }
+import ./bands { Bands }
 import ./coloring { Coloring }
-import ./grid { Axis, Cell, Offset, Shape }
+import ./grid { Cell, Offset, Shape }
 import ./line { Line }
 import ./parts { Part, Parts }
 import ./refusal { Refusal }
 import ./shuffle
+import ./stencil { Stencil }
 import ./strips
 import ./tiling { Tiling }
+import ./translation { Translation }
 
 pub type Layout {
   pub readonly shape: Shape,
@@ -31,7 +33,8 @@ pub type Layout {
   takes_turns: Bool,
   // Each color's line, or none at all if they don't have them.
   internal lines: List<Line>,
-  internal translation: Translation,
+  internal readonly stencil: Stencil,
+  internal readonly translation: Translation,
   // Whether some offset leads each cell back to itself.
   internal reads_itself: Bool,
 }
@@ -42,6 +45,8 @@ pub type Layout {
   claim strips.are_plane_starts(@tiling, @plane_starts)
   claim strips.are_strip_starts(@tiling, @strip_starts)
   claim @sample_parts.is_valid(@tiling) and @kernel_parts.is_valid(@tiling)
+  claim @stencil.tiling == @tiling and @stencil.describes(@shape, @offsets)
+  claim @translation.is_right(@stencil)
   claim if @takes_turns { @tiling.colors_take_turns() }
 
 // Cells of one color that are stored side by side, as are their neighbors at each offset. For every
@@ -60,8 +65,9 @@ pub fn Layout.new(shape: Shape, offsets: [Offset], max_colors: Int = 64) -> Layo
   lanes = found.period_x
   tiling = Tiling { width: shape.width, height: shape.height, depth: shape.depth, coloring: found }
   (plane_starts, strip_starts) = strips.place(tiling)
+  stencil = Stencil(tiling, shape, offsets)
   takes_turns = tiling.takes_turns()
-  lines = if takes_turns { line.find(shape, offsets, plane_starts) } else { [] }
+  lines = if takes_turns { line.find(stencil, plane_starts) } else { [] }
   run_size = lines.first()?.size else shape.width.ceil_div(lanes)
   (x_axis, y_axis, z_axis) = (shape.x_axis(), shape.y_axis(), shape.z_axis())
   Layout {
@@ -75,7 +81,8 @@ pub fn Layout.new(shape: Shape, offsets: [Offset], max_colors: Int = 64) -> Layo
     kernel_parts: Parts(tiling, parts.kernel_size(offsets.size, run_size)),
     takes_turns,
     lines,
-    translation: Translation(shape, offsets, found),
+    translation: Translation(stencil),
+    stencil,
     reads_itself: offsets.any(offset => {
       (x_axis.forward(offset.x), y_axis.forward(offset.y), z_axis.forward(offset.z)) == (0, 0, 0)
     }),

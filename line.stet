@@ -1,7 +1,7 @@
 // A shortcut for layouts in which the colors simply take turns, all through the grid's values, as
 // they do on a checkerboard with odd sides. If nothing wraps, each offset is then the same distance
 // in the planes from every cell of a color, and a vector loop needn't stop at the end of a row.
-import ./grid { Offset, Shape }
+import ./stencil { Stencil }
 
 // All the cells of a color that an update changes, and the boundary cells between them, as if they
 // were one run. `is_inner` says which are which. It repeats after `period` cells, so it may stop
@@ -18,12 +18,12 @@ const longest_strip = 256
 const most_boundary_in_strip = 24
 
 // Returns each color's line, or none at all if something wraps or they wouldn't pay.
-pub fn find(shape: Shape, offsets: [Offset], plane_starts: [Size]) -> List<Line> {
-  (width, height, colors) = (shape.width, shape.height, plane_starts.size - 1)
-  (x_axis, y_axis, z_axis) = (shape.x_axis(), shape.y_axis(), shape.z_axis())
-  [start_x, end_x] = x_axis.cuts(offsets.map(offset => offset.x)) else return []
-  [start_y, end_y] = y_axis.cuts(offsets.map(offset => offset.y)) else return []
-  [start_z, end_z] = z_axis.cuts(offsets.map(offset => offset.z)) else return []
+internal fn find(offsets: Stencil, plane_starts: [Size]) -> List<Line> {
+  (shape, colors) = (offsets.tiling, plane_starts.size - 1)
+  (width, height) = (shape.width, shape.height)
+  [start_x, end_x] = offsets.x.cuts() else return []
+  [start_y, end_y] = offsets.y.cuts() else return []
+  [start_z, end_z] = offsets.z.cuts() else return []
 
   // These are indexes among the grid's values.
   first = (start_z * height + start_y) * width + start_x
@@ -35,9 +35,9 @@ pub fn find(shape: Shape, offsets: [Offset], plane_starts: [Size]) -> List<Line>
     return []
   }
 
-  distances = offsets.map(offset => {
-    (z_axis.after(start_z, offset.z) * height + y_axis.after(start_y, offset.y)) * width
-      + x_axis.after(start_x, offset.x)
+  distances = List.filled_by(offsets.x.steps.size, k => {
+    (offsets.z.after(start_z, k) * height + offsets.y.after(start_y, k)) * width
+      + offsets.x.after(start_x, k)
       - first
   })
 

@@ -64,6 +64,35 @@ pub spec fn Tiling.cell_count(self) -> Int { @row_count() * @width }
 pub spec fn Tiling.color_of(self, position: Int) -> Int { @color_at(@index_at(position)) }
 pub spec fn Tiling.row_of(self, position: Int) -> Int { @index_at(position) / @width }
 
+pub spec fn Tiling.x_of(self, position: Int) -> Int {
+  opaque
+
+  @index_at(position) % @width
+}
+
+pub spec fn Tiling.y_of(self, position: Int) -> Int {
+  opaque
+
+  @row_of(position) % @height
+}
+
+pub spec fn Tiling.z_of(self, position: Int) -> Int {
+  opaque
+
+  @row_of(position) / @height
+}
+
+// The position of the cell that has these coordinates.
+pub spec fn Tiling.locate(self, x: Int, y: Int, z: Int) -> Int {
+  opaque
+
+  @position((z * @height + y) * @width + x)
+}
+
+pub spec fn Tiling.has_cell(self, x: Int, y: Int, z: Int) -> Bool {
+  0 <= x < @width and 0 <= y < @height and 0 <= z < @depth
+}
+
 // Whether the planes have each of the grid's values at its cell's position.
 pub spec fn Tiling.is_split<T: Exact>(self, values: [T], planes: [T]) -> Bool {
   values.size == @cell_count()

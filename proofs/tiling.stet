@@ -347,3 +347,17 @@ pub proof fn Tiling.rows_in_order(self, color: Int, row: Int) {
     }
   }
 }
+
+pub proof fn Tiling.locates_in_row(self, x: Int, y: Int, z: Int) {
+  require @has_cell(x, y, z)
+
+  spec (row, color, lanes) = (z * @height + y, @coloring.color_at(x, y, z), @coloring.period_x)
+  claim 0 <= row < @row_count()
+  claim @locate(x, y, z) == @strip_start(row, x % lanes) + x / lanes
+  claim @locate(x, y, z) == @plane_start(color) + @before_row(color, row) + x / lanes
+
+  index_splits(z, y, @height)
+  mul_monotonic(z + 1, @depth, @height)
+  @position_in_strip(row, x)
+  @color_of_cell(row, x)
+}

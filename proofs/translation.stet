@@ -1,0 +1,256 @@
+// What the translation's tables mean, and why a cycle moves each cell on by its stride.
+part of translation
+
+internal spec fn Translation.is_right(self, offsets: Stencil) -> Bool {
+  opaque
+
+  (grid, lanes) = (offsets.tiling, offsets.tiling.coloring.period_x)
+  is_cycle(grid, @cycle_size)
+    and are_zones(offsets.y, lanes, @y_zones)
+    and are_zones(offsets.z, grid.height * lanes, @z_zones)
+    and @spans.size == lanes
+    and (every lane, pieces in @spans { are_spans(offsets, @cycle_size, lane, pieces) })
+    and if @has_one_stride {
+      every lane in 0..lanes {
+        stride_of(grid, lane, @cycle_size) == stride_of(grid, 0, @cycle_size)
+      }
+    }
+}
+
+// Whether a color is back in the same lane after this many strips.
+internal spec fn is_cycle(grid: Tiling, strips: Int) -> Bool {
+  opaque
+
+  claim if result { strips >= 1 }
+
+  strips >= 1 and (strips * grid.coloring.course_slide_x) % grid.coloring.period_x == 0
+}
+
+// Counts the cells in this many strips of one color, the first of which is in this lane.
+internal spec fn stride_of(grid: Tiling, lane: Int, strips: Int) -> Int {
+  opaque
+
+  decreases max(strips, 0)
+  claim result >= 0
+  claim if strips >= 1 and 0 <= lane < grid.coloring.period_x { result >= grid.strip_size(lane) }
+
+  if strips <= 0 { return 0 }
+  last = (lane + (strips - 1) * grid.coloring.course_slide_x).floor_mod(grid.coloring.period_x)
+  stride_of(grid, lane, strips - 1) + grid.strip_size(last)
+}
+
+spec fn are_strides(grid: Tiling, cycle_size: Int, strides: [Size]) -> Bool {
+  strides.size == grid.coloring.period_x
+    and every lane, stride in strides { stride == stride_of(grid, lane, cycle_size) }
+}
+
+// Whether the zones are the inner coordinates, in order.
+internal spec fn are_zones(reach: Reach, scale: Int, zones: [Zone]) -> Bool {
+  opaque
+
+  (every zone in zones { is_zone(reach, scale, zone) })
+    and (every b in 0..zones.size {
+      every a in 0..b { zones[a].end <= zones[b].start }
+    })
+    and every from in 0..reach.axis.size {
+      if reach.is_inner(from) {
+        any zone in zones { zone.start <= from < zone.end }
+      }
+    }
+}
+
+internal spec fn is_zone(reach: Reach, scale: Int, zone: Zone) -> Bool {
+  zone.start < zone.end <= reach.axis.size
+    and reach.is_even(zone.start, zone.end)
+    and has_steps(reach, scale, zone)
+}
+
+internal spec fn has_steps(reach: Reach, scale: Int, zone: Zone) -> Bool {
+  opaque
+
+  claim if result { zone.steps.size == reach.steps.size }
+
+  zone.steps.size == reach.steps.size
+    and every k, step in zone.steps { step == (reach.to(zone.start, k) - zone.start) * scale }
+}
+
+// Whether the spans are the inner cells of a lane, in order.
+internal spec fn are_spans(offsets: Stencil, cycle_size: Int, lane: Int, spans: [Span]) -> Bool {
+  opaque
+
+  lanes = offsets.tiling.coloring.period_x
+  (every span in spans { is_span(offsets, cycle_size, lane, span) })
+    and (every at in 1..spans.size { spans[at].first == spans[at - 1].first + spans[at - 1].size })
+    and every x in 0..offsets.tiling.width {
+      if offsets.x.is_inner(x) and x % lanes == lane {
+        spans.size >= 1
+          and spans[0].first <= x / lanes < spans[spans.size - 1].first + spans[spans.size - 1].size
+      }
+    }
+}
+
+internal spec fn is_span(offsets: Stencil, cycle_size: Int, lane: Int, span: Span) -> Bool {
+  opaque
+
+  (grid, lanes) = (offsets.tiling, offsets.tiling.coloring.period_x)
+  span.size >= 1
+    and is_even_in_lane(offsets, lane, span.first, span.size)
+    and span.stride == stride_of(grid, lane, cycle_size)
+    and span.sources.size == offsets.offset_count()
+    and every k, place in span.sources {
+      x = offsets.x.to(span.first * lanes + lane, k)
+      place.lane == x % lanes
+        and place.index == x / lanes
+        and place.stride == stride_of(grid, place.lane, cycle_size)
+    }
+}
+
+internal spec fn is_even_in_lane(offsets: Stencil, lane: Int, first: Int, size: Int) -> Bool {
+  lanes = offsets.tiling.coloring.period_x
+  offsets.x.is_even(first * lanes + lane, (first + size - 1) * lanes + lane + 1)
+}
+
+// Whether the spans go from `first` to `end`, with no gaps.
+spec fn are_in_line(spans: [Span], first: Int, end: Int) -> Bool {
+  if spans.size == 0 { return first == end }
+  spans[0].first == first
+    and spans[spans.size - 1].first + spans[spans.size - 1].size == end
+    and every at in 1..spans.size { spans[at].first == spans[at - 1].first + spans[at - 1].size }
+}
+
+// Finds the two ends that a coordinate is between.
+spec fn piece_with(ends: [Size], from: Int) -> Int {
+  claim if ends.size >= 1 and ends[0] <= from < ends[ends.size - 1] {
+    0 <= result < ends.size - 1 and ends[result] <= from < ends[result + 1]
+  }
+
+  if ends.size <= 2 { return 0 }
+  if ends[ends.size - 2] <= from { ends.size - 2 } else { piece_with(ends[..ends.size - 1], from) }
+}
+
+proof fn comes_back(lanes: Int, slide: Int, gap: Int) {
+  require lanes >= 1, slide >= 0, gap >= 1, lanes % gap == 0, slide % gap == 0
+  claim lanes / gap >= 1 and (lanes / gap * slide) % lanes == 0
+
+  prove lanes / gap * slide == slide / gap * lanes
+
+  index_splits(slide / gap, 0, lanes)
+}
+
+proof fn cuts_lane(offsets: Stencil, lane: Int, start: Int, end: Int) {
+  spec lanes = offsets.tiling.coloring.period_x
+  spec (first, last) = (below(start, lane, lanes), below(end, lane, lanes) - 1)
+
+  require 0 <= lane < lanes, 0 <= start <= end, offsets.x.is_even(start, end)
+
+  claim first <= last + 1 and is_even_in_lane(offsets, lane, first, last + 1 - first)
+
+  tiling.counts_lane(start, lane, lanes, first)
+  tiling.counts_lane(start, lane, lanes, first - 1)
+  tiling.counts_lane(end, lane, lanes, first - 1)
+  tiling.counts_lane(end, lane, lanes, last)
+  offsets.x.is_even_within(start, end, first * lanes + lane, last * lanes + lane + 1)
+}
+
+proof fn covers_lane(
+  offsets: Stencil,
+  cycle_size: Int,
+  lane: Int,
+  spans: [Span],
+  start: Int,
+  end: Int,
+) {
+  spec lanes = offsets.tiling.coloring.period_x
+
+  require 0 <= lane < lanes, 0 <= start <= end
+  require every x in 0..offsets.tiling.width { offsets.x.is_inner(x) == (start <= x < end) }
+  require every span in spans { is_span(offsets, cycle_size, lane, span) }
+  require are_in_line(spans, below(start, lane, lanes), below(end, lane, lanes))
+
+  claim are_spans(offsets, cycle_size, lane, spans)
+
+  prove every x in start..end {
+    if x % lanes == lane {
+      below(start, lane, lanes) <= x / lanes < below(end, lane, lanes)
+    }
+  } by {
+    tiling.counts_lane(start, lane, lanes, x / lanes)
+    tiling.counts_lane(end, lane, lanes, x / lanes)
+  }
+}
+
+// After n cycles, a cell has the same color and is n strides on.
+internal proof fn moves_by_strides(grid: Tiling, cycle_size: Int, x: Int, y: Int, z: Int, n: Int) {
+  spec (lanes, rows) = (grid.coloring.period_x, cycle_size * grid.coloring.period_y)
+
+  require is_cycle(grid, cycle_size), grid.has_cell(x, y, z), n >= 0, y + n * rows < grid.height
+  decreases n
+
+  claim grid.locate(x, y + n * rows, z)
+    == grid.locate(x, y, z) + n * stride_of(grid, x % lanes, cycle_size)
+
+  if n > 0 {
+    mul_nonnegative(n - 1, rows)
+    prove rows >= 1
+    moves_by_strides(grid, cycle_size, x, y, z, n - 1)
+    moves_by_stride(grid, cycle_size, x, y + (n - 1) * rows, z)
+  }
+}
+
+proof fn moves_by_stride(grid: Tiling, cycle_size: Int, x: Int, y: Int, z: Int) {
+  spec (lanes, rows) = (grid.coloring.period_x, cycle_size * grid.coloring.period_y)
+
+  require is_cycle(grid, cycle_size), grid.has_cell(x, y, z), y + rows < grid.height
+
+  claim grid.locate(x, y + rows, z) == grid.locate(x, y, z) + stride_of(grid, x % lanes, cycle_size)
+
+  color = grid.coloring.color_at(x, y, z)
+  prove rows >= 1
+  grid.coloring.where_color_is(color, x, y, z)
+  keeps_color(grid, cycle_size, x, y, z, 1)
+  counts_strips(grid, color, y, z, cycle_size)
+  grid.locates_in_row(x, y, z)
+  grid.locates_in_row(x, y + rows, z)
+}
+
+internal proof fn keeps_color(grid: Tiling, cycle_size: Int, x: Int, y: Int, z: Int, n: Int) {
+  require is_cycle(grid, cycle_size)
+
+  spec rows = cycle_size * grid.coloring.period_y
+  claim grid.coloring.color_at(x, y + n * rows, z) == grid.coloring.color_at(x, y, z)
+
+  (pattern, color) = (grid.coloring, grid.coloring.color_at(x, y, z))
+  pattern.where_color_is(color, x, y, z)
+  pattern.where_color_is(color, x, y + n * rows, z)
+  pattern.rows_repeat(color, y, z, n * cycle_size)
+  coloring.adds_multiple(
+    pattern.lane_of(color, y, z),
+    n,
+    cycle_size * pattern.course_slide_x,
+    pattern.period_x,
+  )
+}
+
+proof fn counts_strips(grid: Tiling, color: Int, y: Int, z: Int, strips: Int) {
+  spec (row, rows) = (z * grid.height + y, strips * grid.coloring.period_y)
+
+  require 0 <= color < grid.color_count(), y >= 0, z >= 0, strips >= 0, y + rows < grid.height
+  require grid.coloring.has_row(color, y, z)
+  decreases strips
+
+  claim grid.before_row(color, row + rows)
+    == grid.before_row(color, row) + stride_of(grid, grid.coloring.lane_of(color, y, z), strips)
+
+  if strips > 0 {
+    last = y + (strips - 1) * grid.coloring.period_y
+    mul_nonnegative(strips - 1, grid.coloring.period_y)
+    mul_nonnegative(z, grid.height)
+    counts_strips(grid, color, y, z, strips - 1)
+    grid.coloring.rows_repeat(color, y, z, strips - 1)
+    grid.coloring.next_row(color, last, z)
+    grid.row_at(color, last, z)
+    grid.counts_row(color, z * grid.height + last)
+    grid.lacks_rows(color, z, last + 1, y + rows)
+    grid.skips_rows(color, z * grid.height + last + 1, row + rows)
+  }
+}

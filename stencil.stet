@@ -1,0 +1,154 @@
+// Which cells an update changes and which ones they read, along each axis and then as positions.
+part proofs/stencil
+
+import ./coloring
+import ./grid { Axis, Offset, Shape }
+import ./tiling { Tiling }
+
+// The offsets' steps along one axis.
+internal data Reach { axis: Axis, steps: List<Int> }
+
+// Whether every step stays in the grid from this coordinate.
+internal spec fn Reach.is_inner(self, from: Int) -> Bool {
+  opaque
+
+  claim if result { 0 <= from < @axis.size }
+
+  0 <= from < @axis.size and every step in @steps { @axis.wraps or 0 <= from + step < @axis.size }
+}
+
+// Where step number k leads, from a coordinate from which it stays in the grid.
+internal spec fn Reach.to(self, from: Int, k: Int) -> Int {
+  opaque
+
+  claim 0 <= result < @axis.size
+
+  (from + (@steps.get(k) else 0)).floor_mod(@axis.size)
+}
+
+// Whether these coordinates are inner ones, over which no step begins to wrap.
+internal spec fn Reach.is_even(self, start: Int, end: Int) -> Bool {
+  opaque
+
+  every from in start..end {
+    @is_inner(from) and every k in 0..@steps.size { @to(from, k) - from == @to(start, k) - start }
+  }
+}
+
+internal fn Reach.after(self, from: Size, k: Size) -> Size {
+  claim result == @to(from, k)
+
+  proof @goes_forward(from, k)
+  (from + @axis.forward(@steps[k])) % @axis.size
+}
+
+// Returns the inner coordinates, as a start and an end.
+fn Reach.interior(self) -> (Size, Size) {
+  claim result.0 <= result.1 <= @axis.size
+  claim every from in 0..@axis.size { @is_inner(from) == (result.0 <= from < result.1) }
+
+  size = @axis.size
+  if @axis.wraps { return (0, size) }
+  var start = 0, end = size
+  for k, step in @steps {
+    invariant 0 <= start and end <= size
+    invariant every from in 0..size {
+      (start <= from < end) == every j in 0..k { 0 <= from + @steps[j] < size }
+    }
+
+    if step <= -size or step >= size { return (0, 0) }
+    start = max(start, -step)
+    end = min(end, size - step)
+  }
+
+  if start < end { (start, end) } else { (0, 0) }
+}
+
+// Returns the ends of the interior, and each place between them where a step begins to wrap.
+internal fn Reach.cuts(self) -> List<Size> {
+  claim result.size >= 1 and result[result.size - 1] <= @axis.size
+  claim every from in 0..@axis.size {
+    @is_inner(from) == (result[0] <= from < result[result.size - 1])
+  }
+
+  claim every b in 0..result.size {
+    every a in 0..b { result[a] < result[b] }
+  }
+
+  claim every at in 1..result.size { @is_even(result[at - 1], result[at]) }
+
+  (start, end) = @interior()
+  var found: List<Size> = [start, end]
+  for k, step in @steps {
+    invariant found.has(start) and found.has(end) and every cut in found { start <= cut <= end }
+    invariant every j in 0..k {
+      if start < @wraps_at(j) < end {
+        any cut in found { cut == @wraps_at(j) }
+      }
+    }
+
+    cut = @axis.size - @axis.forward(step)
+    if start < cut < end { found.push(cut) }
+  }
+
+  found.sort()
+  found.dedup()
+  prove found[0] == start and found[found.size - 1] == end
+  prove every at in 1..found.size { @is_even(found[at - 1], found[at]) } by {
+    prove every cut in found { cut <= found[at - 1] or cut >= found[at] }
+    @is_even_between_wraps(found[at - 1], found[at])
+  }
+
+  found
+}
+
+internal data Stencil { tiling: Tiling, x: Reach, y: Reach, z: Reach }
+  where x.axis.size == tiling.width,
+    y.axis.size == tiling.height,
+    z.axis.size == tiling.depth,
+    y.steps.size == x.steps.size,
+    z.steps.size == x.steps.size
+
+internal fn Stencil.new(tiling: Tiling, shape: Shape, offsets: [Offset]) -> Stencil {
+  claim result.tiling == tiling and result.describes(shape, offsets)
+
+  Stencil {
+    tiling,
+    x: Reach { axis: shape.x_axis(), steps: offsets.map(offset => offset.x) },
+    y: Reach { axis: shape.y_axis(), steps: offsets.map(offset => offset.y) },
+    z: Reach { axis: shape.z_axis(), steps: offsets.map(offset => offset.z) },
+  }
+}
+
+internal spec fn Stencil.describes(self, shape: Shape, offsets: [Offset]) -> Bool {
+  opaque
+
+  claim if result { @offset_count() == offsets.size }
+
+  (@x.axis.size, @y.axis.size, @z.axis.size) == (shape.width, shape.height, shape.depth)
+    and (@x.axis.wraps, @y.axis.wraps, @z.axis.wraps)
+      == (shape.wraps_x, shape.wraps_y, shape.wraps_z)
+    and @offset_count() == offsets.size
+    and every k, offset in offsets {
+      @x.steps[k] == offset.x and @y.steps[k] == offset.y and @z.steps[k] == offset.z
+    }
+}
+
+internal spec fn Stencil.offset_count(self) -> Int { @x.steps.size }
+
+// Whether an update changes the cell at this position.
+internal spec fn Stencil.updates(self, at: Int) -> Bool {
+  opaque
+
+  0 <= at < @tiling.cell_count()
+    and @x.is_inner(@tiling.x_of(at))
+    and @y.is_inner(@tiling.y_of(at))
+    and @z.is_inner(@tiling.z_of(at))
+}
+
+// The position that it reads at offset number k.
+internal spec fn Stencil.source(self, at: Int, k: Int) -> Int {
+  opaque
+
+  @tiling.locate(@x.to(@tiling.x_of(at), k), @y.to(@tiling.y_of(at), k), @z.to(@tiling.z_of(at), k))
+}
