@@ -3,114 +3,301 @@
 //
 // Going down a band, every position moves on by its stride in each cycle. So only the first cycle
 // is translated.
-import ./cycle { Cycle, Stack }
+part proofs/bands
+
+import ./cycle { Cycle, Entry, Stack, Tower }
 import ./grid { Cell }
 import ./layout { Layout, Run }
-import ./line { Line }
 import ./parts { Part }
-import ./translation { Zone }
+import ./stencil { Stencil }
+import ./strips
+import ./tiling
+import ./translation { Span, Translation, Zone, is_cycle, is_span, is_zone, stride_of }
 
-// Goes through the cells of a part that an update changes, in the grid's order. The band that it's
-// at is in layer z and ends before end_y, and `runs` has its first cycle.
-pub type Bands {
-  part: Part,
+// Goes through the cells of a part that an update changes, a stack of runs at a time. The band that
+// it's at is in layer z, and `runs` has one cycle of it.
+internal type Bands {
+  internal readonly part: Part,
+  // About how many positions a stack may cover. If it's 0, each is one run, in the grid's order.
+  internal readonly reach: Size,
   // How many of the part's rows come after this band.
-  pub readonly rows_left: Size,
+  internal readonly rows_left: Size,
   z: Size,
   end_y: Size,
   runs: Cycle,
 }
 
-// It begins before the first band.
-internal fn Bands.new(plan: Layout, part: Part) -> Bands {
+// It begins before the first stack.
+internal fn Bands.new(plan: Layout, part: Part, reach: Size) -> Bands {
   proved require part.is_valid(plan.tiling)
+  claim result.is_valid(plan) and result.part == part and result.reach == reach
+  claim every at: Int { result.is_pending(plan, at) == wants(plan.stencil, part, at) }
 
   (height, rows_left) = (plan.shape.height, part.last_row + 1 - part.first_row)
   rows = plan.translation.cycle_size * plan.coloring.period_y
   runs = Cycle(rows, plan.translation.spans.sum(spans => spans.size), plan.offsets.size)
-  Bands { part, rows_left, z: part.first_row / height, end_y: part.first_row % height, runs }
+  bands = Bands {
+    part,
+    reach,
+    rows_left,
+    z: part.first_row / height,
+    end_y: part.first_row % height,
+    runs,
+  }
+
+  proof bands.begins(plan)
+  bands
+}
+
+// Moves on to the next stack, or returns false if there are no more.
+internal inline fn Bands.next(edit self, plan: Layout) -> Bool {
+  proved require @is_valid(plan)
+  claim @is_valid(plan) and @part == old @part and @reach == old @reach
+  claim if result { @has_current() and @work_left() < (old self).work_left() }
+
+  // Each cell that was pending either still is, or is in this stack, and no other is in either.
+  claim every at: Int {
+    (old self).is_pending(plan, at) == (@is_pending(plan, at) or (result and @is_current(at)))
+  }
+
+  claim every at: Int {
+    if @is_pending(plan, at) { result and not @is_current(at) }
+  }
+
+  loop {
+    invariant @is_valid(plan) and @part == old @part and @reach == old @reach
+    invariant every at: Int { @is_pending(plan, at) == (old self).is_pending(plan, at) }
+    invariant @work_left() <= (old self).work_left()
+    decreases @rows_left
+
+    spec before = self
+    has_stack = @runs.step()
+    proof @has_stepped(plan, before, has_stack)
+    if has_stack { return true }
+    if not @advance(plan) { return false }
+  }
 }
 
 // Moves on to the next band, or returns false if there are no more.
-pub fn Bands.advance(edit self, plan: Layout) -> Bool {
-  claim if result { @rows_left < old @rows_left }
+fn Bands.advance(edit self, plan: Layout) -> Bool {
+  proved require @is_valid(plan), every at: Int { not @runs.is_pending(at) }
+  claim @is_valid(plan) and @part == old @part and @reach == old @reach
+  claim every at: Int { @is_pending(plan, at) == (old self).is_pending(plan, at) }
+  claim if result {
+    @rows_left < old @rows_left
+  } else {
+    every at: Int { not @is_pending(plan, at) }
+  }
 
-  while @z < plan.shape.depth {
-    decreases plan.shape.depth - @z
+  (z, start_y, y_zone, z_zone) = find_band(plan, @part, @z, @end_y) else {
+    proof @has_ended(plan)
+    return false
+  }
 
-    z_zone = plan.translation.z_zones.first_where(zone => @z < zone.end) else break
-    z = plan.coloring.first_layer(@part.color, max(@z, z_zone.start))
-    if z > @z {
-      (@z, @end_y) = (z, 0)
-    } else if plan.translation.y_zones.first_where(zone => @end_y < zone.end) is some(y_zone) {
-      y = max(@end_y, y_zone.start)
-      row = @z * plan.shape.height + y
-      if row > @part.last_row { break }
+  // The part's first and last rows may be cut short, so each is a band by itself.
+  row = z * plan.shape.height + start_y
+  is_cut = row == @part.first_row or row == @part.last_row
+  end_y = if is_cut { start_y + 1 } else { min(y_zone.end, start_y + @part.last_row - row) }
+  rows_left = @part.last_row + 1 - (row + end_y - start_y)
+  if rows_left >= @rows_left { panic("each band comes after the last") }
 
-      // The part's first and last rows may be cut short, so each is a band by itself.
-      is_cut = row == @part.first_row or row == @part.last_row
-      @end_y = if is_cut { y + 1 } else { min(y_zone.end, y + @part.last_row - row) }
-      rows_left = @part.last_row + 1 - (row + @end_y - y)
-      if rows_left >= @rows_left { panic("each band comes after the last") }
-      @rows_left = rows_left
-      @translate(plan, y, y_zone, z_zone)
-      return true
+  band = Band { part: @part, z, start_y, end_y }
+  proof band.is_valid_in(plan, y_zone, z_zone)
+  translate(edit @runs, plan, band, y_zone, z_zone)
+  spec translated = @runs
+  @runs.limit(@reach)
+  (@z, @end_y, @rows_left) = (z, end_y, rows_left)
+  proof @has_advanced(plan, old self, band, translated)
+  true
+}
+
+// The cells of a part that are in these rows of a layer.
+type Band { part: Part, z: Size, start_y: Size, end_y: Size }
+
+// Returns the z and y of the first row from this one on that may have cells to update, and their
+// zones.
+inline fn find_band(
+  plan: Layout,
+  part: Part,
+  from_z: Size,
+  from_y: Size,
+) -> (Size, Size, read Zone, read Zone)? {
+  spec grid = plan.tiling
+  spec from = from_z * grid.height + from_y
+  proved require part.is_valid(grid), from_y <= grid.height
+  claim if result is some((z, y, y_zone, z_zone)) {
+    from <= z * grid.height + y <= part.last_row
+      and has_none(plan.stencil, part, from, z * grid.height + y)
+      and grid.coloring.has_layer(part.color, z)
+      and is_zone(plan.stencil.y, grid.coloring.period_x, y_zone)
+      and is_zone(plan.stencil.z, grid.height * grid.coloring.period_x, z_zone)
+      and y_zone.start <= y < y_zone.end
+      and z_zone.start <= z < z_zone.end
+  } else {
+    has_none(plan.stencil, part, from, grid.row_count())
+  }
+
+  (y_zones, z_zones) = (plan.translation.y_zones[..], plan.translation.z_zones[..])
+  proof plan.translation.has_tables(plan.stencil)
+  var z = from_z, y = from_y
+  loop {
+    invariant y <= grid.height and from <= z * grid.height + y
+    invariant has_none(plan.stencil, part, from, z * grid.height + y)
+    decreases plan.shape.depth - z
+
+    z_zone = zone_from(
+      z_zones,
+      z,
+      proof_only(plan.stencil.z),
+      proof_only(grid.height * grid.coloring.period_x),
+    ) else {
+      proof skips_layers(plan.stencil, part, from, z, y, max(z + 1, grid.depth))
+      return none
+    }
+
+    next_z = plan.coloring.first_layer(part.color, max(z, z_zone.start))
+    if next_z > z {
+      proof skips_layers(plan.stencil, part, from, z, y, next_z)
+      (z, y) = (next_z, 0)
+      if z >= plan.shape.depth { return none }
+    } else if zone_from(y_zones, y, proof_only(plan.stencil.y), proof_only(grid.coloring.period_x))
+        is some(y_zone) {
+      start_y = max(y, y_zone.start)
+      proof skips_rows(plan.stencil, part, from, z, y, start_y)
+      if z * plan.shape.height + start_y <= part.last_row { return (z, start_y, y_zone, z_zone) }
+      proof skips_rest(plan.stencil, part, from, z * grid.height + start_y)
+      return none
     } else {
-      (@z, @end_y) = (@z + 1, 0)
+      proof skips_rows(plan.stencil, part, from, z, y, grid.height)
+      (z, y) = (z + 1, 0)
     }
   }
-
-  false
 }
 
-// Finds the first cycle of the band that begins at start_y.
-inline fn Bands.translate(edit self, plan: Layout, start_y: Size, y_zone: Zone, z_zone: Zone) {
-  @runs.clear()
-  (coloring, count, starts) = (plan.coloring, plan.offsets.size, plan.strip_starts[..])
-  (first_y, first_lane) = coloring.first_row(@part.color, start_y, @z)
+// Returns the first zone that ends after a coordinate.
+inline fn zone_from(
+  zones: [Zone],
+  from: Size,
+  reach: ProofOnly<stencil.Reach>,
+  scale: ProofOnly<Int>,
+) -> read Zone? {
+  proved require translation.are_zones(reach, scale, zones)
+  claim if result is some(zone) {
+    is_zone(reach, scale, zone)
+      and from < zone.end
+      and every at in from..zone.start { not reach.is_inner(at) }
+  } else {
+    every at in from..reach.axis.size { not reach.is_inner(at) }
+  }
+
+  zones.first_where(zone => from < zone.end)
+}
+
+// Finds a band's first cycle.
+inline fn translate(edit runs: Cycle, plan: Layout, band: Band, y_zone: Zone, z_zone: Zone) {
+  proved require fits(runs, plan), band.is_valid(plan), band.is_in(plan, y_zone, z_zone)
+  claim band.has_begun(plan, runs) and band.is_done(plan, runs, band.end_y, 0)
+
+  runs.clear(band.start_y, band.end_y)
+  coloring = plan.coloring
+  var (y, lane) = coloring.first_row(band.part.color, band.start_y, band.z)
+  proof band.skips_to_first_row(plan, runs, y)
+  while y < min(band.start_y + runs.rows, band.end_y) {
+    invariant band.has_begun(plan, runs) and band.is_done(plan, runs, y, 0) and y >= band.start_y
+    invariant coloring.has_row(band.part.color, y, band.z)
+    invariant lane == coloring.lane_of(band.part.color, y, band.z)
+    decreases band.end_y - y
+
+    spans = plan.translation.spans[lane][..]
+    proof plan.translation.has_spans(plan.stencil, lane)
+    proof band.begins_row(plan, runs, y, spans)
+    for number, span in spans {
+      invariant band.has_begun(plan, runs) and band.is_done(plan, runs, y, reached(spans, number))
+
+      add_span(edit runs, plan, band, y, lane, span, y_zone, z_zone)
+    }
+
+    proof band.ends_row(plan, runs, y, spans)
+    proof coloring.next_row(band.part.color, y, band.z)
+    (y, lane) = (y + coloring.period_y, coloring.next_lane(lane))
+  }
+
+  proof band.ends_cycle(plan, runs, y)
+}
+
+// Adds the run that a span has in row y, unless the part has none of it.
+inline fn add_span(
+  edit runs: Cycle,
+  plan: Layout,
+  band: Band,
+  y: Size,
+  lane: Size,
+  span: Span,
+  y_zone: Zone,
+  z_zone: Zone,
+) {
+  proved require band.has_begun(plan, runs), band.is_done(plan, runs, y, span.first)
+  proved require band.is_in(plan, y_zone, z_zone), band.has_span(plan, y, lane, span)
+  claim band.has_begun(plan, runs) and band.is_done(plan, runs, y, span.first + span.size)
+
+  (count, starts, row) = (plan.offsets.size, plan.strip_starts[..], plan.first_strip(y, band.z))
+  whole_start = starts[row + lane] + span.first
+  proof band.finds_span(plan, y, lane, span)
+  (start, end) = (max(whole_start, band.part.start), min(whole_start + span.size, band.part.end))
+  if start >= end {
+    proof band.skips_span(plan, runs, y, lane, span)
+    return
+  }
+
   (y_steps, z_steps) = (y_zone.steps[..count], z_zone.steps[..count])
-  var lane = first_lane
-  for y in first_y..min(first_y + @runs.rows, @end_y) by coloring.period_y {
-    row = plan.first_strip(y, @z)
-    for span in plan.translation.spans[lane] {
-      whole_start = starts[row + lane] + span.first
-      (start, end) = (max(whole_start, @part.start), min(whole_start + span.size, @part.end))
-      if start >= end { continue }
-      (places, skipped) = (span.sources[..count], start - whole_start)
-      x = (span.first + skipped) * coloring.period_x + lane
-      @runs.add(x, y, start, end - start, span.stride, k => {
-        place = places[k]
-        (starts[row + y_steps[k] + z_steps[k] + place.lane] + place.index + skipped, place.stride)
-      })
-    }
-
-    lane = coloring.next_lane(lane)
-  }
-}
-
-// Moves to a piece of a line instead, as a band whose one run goes on past the ends of rows.
-pub fn Bands.move_to(edit self, plan: Layout, line: Line, start: Size, size: Size) {
-  first = plan.shape.cell_at(
-    (start - plan.plane_bounds(@part.color).0) * plan.color_count() + @part.color
-  )
-  (@z, @end_y) = (first.z, first.y + 1)
-  @runs.clear()
-  @runs.add(first.x, first.y, start, size, size, k => (line.sources[k] + start - line.start, size))
-}
-
-pub inline fn Bands.each_run(edit self, plan: Layout, visit: fn(Run)) {
-  (z, spacing) = (@z, plan.coloring.period_x)
-  @runs.each_run(@end_y, run => {
-    visit(Run {
-      first: Cell { x: run.x, y: run.y, z },
-      spacing,
-      start: run.start,
-      size: run.size,
-      sources: run.sources,
-    })
+  (places, skipped) = (span.sources[..count], start - whole_start)
+  x = (span.first + skipped) * plan.coloring.period_x + lane
+  runs.add(x, y, start, end - start, span.stride, k => {
+    place = places[k]
+    (starts[row + y_steps[k] + z_steps[k] + place.lane] + place.index + skipped, place.stride)
   })
+
+  spec added = runs.towers[runs.towers.size - 1]
+  prove every k in 0..count { has_source(plan, band.z, added, k) } by {
+    band.finds_source(plan, y, lane, span, y_zone, z_zone, skipped, k)
+  }
+
+  proof band.adds_span(plan, old runs, runs, y, lane, span)
 }
 
-pub inline fn Bands.each_stack(edit self, reach: Size, visit: fn(Stack)) {
-  @runs.each_stack(@end_y, reach, visit)
+// Returns the current stack.
+internal inline fn Bands.stack(self, _plan: Layout) -> Stack {
+  proved require @is_valid(_plan), @has_current()
+  claim _plan.is_true_stack(result) and every at: Int { result.has(at) == @is_current(at) }
+  claim @reach > 0 or result.count == 1
+
+  stack = @runs.stack()
+  proof @has_stack(_plan, stack)
+  stack
+}
+
+// Returns the current run, if each stack is just one.
+internal inline fn Bands.run(self, plan: Layout) -> Run {
+  proved require @is_valid(plan), @has_current(), @reach == 0
+  claim plan.is_true_run(result)
+  claim @is_current(result.start) and @is_current(result.start + result.size - 1)
+  claim every at: Int {
+    @is_current(at) == (result.start <= at < result.start + result.size)
+  }
+
+  claim every at: Int {
+    if @is_pending(plan, at) { at >= result.start }
+  }
+
+  entry = @runs.entry()
+  run = Run {
+    first: Cell { x: entry.x, y: entry.y, z: @z },
+    spacing: plan.coloring.period_x,
+    start: entry.start,
+    size: entry.size,
+    sources: entry.sources,
+  }
+
+  proof @has_run(plan, entry, run)
+  run
 }

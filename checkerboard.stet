@@ -99,7 +99,7 @@ pub inline fn Planes.update(edit self, color: Int, kernel: fn(edit [T], Neighbor
   require 0 <= color < @layout.color_count()
 
   @layout.edit_plane(color, edit @values, (before, edit plane, after) => {
-    update_part(@layout, @layout.whole_plane(color), none, before, edit plane, after, kernel)
+    update_plane(@layout, color, before, edit plane, after, kernel)
   })
 }
 
@@ -131,6 +131,37 @@ pub inline fn Planes.sweep(edit self, kernel: pure fn(edit [T], Batch<T>)) {
   }
 }
 
+simd fn update_plane<T: Plain>(
+  plan: Layout,
+  color: Size,
+  before: [T],
+  edit plane: [T],
+  after: [T],
+  kernel: fn(edit [T], Neighbors<T>),
+) {
+  whole = plan.whole_plane(color)
+  var bands = Bands(plan, whole, 0)
+  var own = List<T>()
+  var done: ProofOnly<Size> = proof_only(whole.start)
+  while bands.next(plan) {
+    invariant bands.is_valid(plan) and bands.has_come_to(plan, whole, done)
+    decreases (bands.rows_left, bands.rounds_left(), bands.runs_left())
+
+    run = bands.run(plan)
+    plan.check_next_run(whole, run, edit done)
+    at = run.start - whole.start
+    edit cells = plane[at..at + run.size]
+    if plan.reads_itself {
+      own.clear()
+      own.extend(cells)
+    }
+
+    kernel(edit cells, Neighbors { run, before, own, after, after_start: whole.end })
+  }
+
+  plan.check_last_run(whole, done)
+}
+
 // A piece of a line and its copy should stay in the nearest cache.
 const longest_piece = 1024
 
@@ -148,36 +179,37 @@ simd fn update_part<T: Plain>(
   proved require part.is_valid(plan.tiling), part_cells.size == part.end - part.start
 
   after_start = plan.plane_bounds(part.color).1
-  var bands = Bands(plan, part), own = List<T>(), next = part.start
+  needs_copy = plan.reads_itself or line is not none
+  var bands = Bands(plan, part, 0), own = List<T>(), sources = List<Size>(), next = part.start
   loop {
-    decreases bands.rows_left + max(part.end - next, 0)
+    invariant bands.is_valid(plan) and bands.reach == 0
+    decreases (max(part.end - next, 0), bands.rows_left, bands.rounds_left(), bands.runs_left())
 
     var is_inner: [Bool] = []
-    if line is some(whole) {
+    run = if line is some(whole) {
       (start, end) = (max(next, whole.start), min(part.end, whole.end()))
       if start >= end { return }
       is_inner = whole.next_piece(start, end, 1, longest_piece)
-      bands.move_to(plan, whole, start, is_inner.size)
       next = start + is_inner.size
-    } else if not bands.advance(plan) {
-      return
+      sources.clear()
+      for source in whole.sources { sources.push(source + start - whole.start) }
+
+      // A batch doesn't show where its run is in the grid.
+      Run { first: Cell { x: 0 }, spacing: 0, start, size: is_inner.size, sources }
+    } else {
+      if not bands.next(plan) { return }
+      bands.run(plan)
     }
 
-    needs_copy = plan.reads_itself or line is not none
-    bands.each_run(plan, run => {
-      at = run.start - part.start
-      edit cells = part_cells[at..at + run.size]
-      if needs_copy {
-        own.clear()
-        own.extend(cells)
-      }
-
-      kernel(edit cells, Neighbors { run, before, own, after, after_start })
-    })
-
-    if not is_inner.is_empty() {
-      restore(edit part_cells[next - is_inner.size - part.start..][..is_inner.size], own, is_inner)
+    at = run.start - part.start
+    edit cells = part_cells[at..at + run.size]
+    if needs_copy {
+      own.clear()
+      own.extend(cells)
     }
+
+    kernel(edit cells, Neighbors { run, before, own, after, after_start })
+    if not is_inner.is_empty() { restore(edit cells, own, is_inner) }
   }
 }
 

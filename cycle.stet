@@ -1,14 +1,28 @@
 // The runs of one cycle of strips, and how far they move on from each cycle to the next.
+part proofs/cycle
 
 // The numbers are kept in two flat lists, so that a few vector additions move every run on. A run
 // has its `header`, and then a source for each offset.
-pub type Cycle {
+//
+// It's a cursor too. Each *round* goes through the runs, and takes `repeats` cycles at once.
+internal type Cycle {
   // How many rows down each cycle is from the last.
-  pub readonly rows: Size,
-  run_count: Size = 0,
+  internal readonly rows: Size,
+  internal readonly repeats: Repeat = 1,
+  // The row that this round begins at, and the one that the runs end before.
+  internal readonly y: Size = 0,
+  internal readonly end_y: Size = 0,
   width: Size,
   now: List<Size>,
   strides: List<Size>,
+  // How much of each list is in use, and where the run after the current one begins.
+  used: Size = 0,
+  next: Size = 0,
+  // What the lists stand for, how many runs this round has been past, and how many cycles came
+  // before it.
+  internal readonly towers: ProofOnly<List<Tower>> = proof_only([]),
+  internal readonly passed: ProofOnly<Size> = proof_only(0),
+  internal readonly turn: ProofOnly<Size> = proof_only(0),
 } where rows >= 1, width >= header, strides.size == now.size
 
 const header = 4
@@ -30,19 +44,28 @@ pub data Stack {
 const max_repeats = 16
 pub type Repeat = Int where 0 <= it <= max_repeats
 
-pub fn Cycle.new(rows: Size, most_runs: Size, offset_count: Size) -> Cycle {
+internal fn Cycle.new(rows: Size, most_runs: Size, offset_count: Size) -> Cycle {
   require rows >= 1
+  claim result.is_valid() and result.is_new() and result.towers.size == 0 and result.repeats == 1
+  claim result.rows == rows and result.offset_count() == offset_count
 
   width = header + offset_count
   size = (most_runs * width).round_up(vector)
   Cycle { rows, width, now: List.filled(size, 0), strides: List.filled(size, 0) }
 }
 
-pub inline fn Cycle.clear(edit self) { @run_count = 0 }
+// Starts again with no runs, for the rows from y up to end_y.
+internal inline fn Cycle.clear(edit self, y: Size, end_y: Size) {
+  claim @is_valid() and @is_new() and @towers.size == 0 and @y == y and @end_y == end_y
+  claim @rows == old @rows and @offset_count() == (old self).offset_count()
+
+  (@y, @end_y, @used, @next, @repeats) = (y, end_y, 0, 0, 1)
+  (@towers, @passed, @turn) = (proof_only([]), proof_only(0), proof_only(0))
+}
 
 // Adds a run, which moves `stride` positions on in each cycle. `source` returns
 // where each offset leads from it, and the stride of that.
-pub inline fn Cycle.add(
+internal inline fn Cycle.add(
   edit self,
   x: Size,
   y: Size,
@@ -51,82 +74,173 @@ pub inline fn Cycle.add(
   stride: Size,
   source: fn(Size) -> (Size, Size),
 ) {
-  edit now = @now.chunk(@run_count, @width)
-  edit strides = @strides.chunk(@run_count, @width)
+  proved require @is_valid(), @is_new(), @y <= y < @y + @rows
+  claim @is_valid() and @is_new() and @y == old @y and @end_y == old @end_y and @rows == old @rows
+  claim @offset_count() == (old self).offset_count()
+  claim @towers.size == old @towers.size + 1 and @towers[..@towers.size - 1] == old @towers
+  claim @towers.last() is some(added)
+    and (added.x, added.y, added.start, added.size, added.stride) == (x, y, start, size, stride)
+    and (added.sources.size, added.strides.size) == (@offset_count(), @offset_count())
+    and every k in 0..added.sources.size { (added.sources[k], added.strides[k]) == source(k) }
+
+  edit now = @now[@used..][..@width]
+  edit strides = @strides[@used..][..@width]
   (now[0], now[1], now[2], now[3]) = (x, y, start, size)
   (strides[0], strides[1], strides[2], strides[3]) = (0, @rows, stride, 0)
   for k in 0..@width - header { (now[header + k], strides[header + k]) = source(k) }
 
-  @run_count += 1
+  @towers = proof_only(@towers + [@tower_at(@used)])
+  @used += @width
+  proof @has_added(old self)
+}
+
+// Has each stack that has several runs cover no more than about `reach` positions.
+internal inline fn Cycle.limit(edit self, reach: Size) {
+  proved require @is_valid(), @is_new()
+  claim @is_valid() and @is_new() and @is_like(old self) and @y == old @y
+  claim reach > 0 or @repeats == 1
+
+  stride = if @used == 0 { 0 } else { @strides[2] }
+  @repeats = if reach <= stride {
+    1
+  } else if stride * max_repeats <= reach {
+    max_repeats
+  } else {
+    max(reach / stride, 1)
+  }
+}
+
+// Moves on to the next run that's above end_y, or returns false if there are no more.
+internal inline fn Cycle.step(edit self) -> Bool {
+  proved require @is_valid()
+  claim @is_valid() and @is_like(old self) and @repeats == old @repeats
+  claim if result { @has_current() and @work_left() < (old self).work_left() }
+  claim every at: Int {
+    (old self).is_pending(at) == (@is_pending(at) or (result and @is_current(at)))
+  }
+
+  claim result or every at: Int { not @is_pending(at) }
+
+  if @used == 0 { return false }
+  loop {
+    invariant @is_valid() and @is_like(old self) and @repeats == old @repeats and @used > 0
+    invariant every at: Int { (old self).is_pending(at) == @is_pending(at) }
+    invariant @work_left() <= (old self).work_left()
+    decreases (max(@end_y - @y, 0), @used - @next)
+
+    if @next == @used and not @next_round() { return false }
+    if @pass_run() { return true }
+  }
+}
+
+inline fn Cycle.next_round(edit self) -> Bool {
+  proved require @is_valid(), @next == @used
+  claim @is_valid() and @is_like(old self) and @repeats == old @repeats and @used == old @used
+  claim every at: Int { (old self).is_pending(at) == @is_pending(at) }
+  claim if result {
+    @next == 0 and old @y < @y < @end_y
+  } else {
+    every at: Int { not @is_pending(at) }
+  }
+
+  if @end_y - @y <= @repeats * @rows {
+    prove every at: Int { not @is_pending(at) } by { @is_over(at) }
+    return false
+  }
+
+  // Single runs are the usual case, and then this is just an addition.
+  if @repeats == 1 { @advance(1) } else { @advance(@repeats) }
+  (@y, @next) = (@y + @repeats * @rows, 0)
+  (@turn, @passed) = (proof_only(@turn + @repeats), proof_only(0))
+  proof @has_moved(old self)
+  true
+}
+
+// Moves past a run, and returns whether it's above end_y.
+inline fn Cycle.pass_run(edit self) -> Bool {
+  proved require @is_valid(), @next < @used
+  claim @is_valid() and @is_like(old self) and @repeats == old @repeats
+  claim @used == old @used and @y == old @y and old @next < @next <= @used
+  claim result == @has_current()
+  claim every at: Int {
+    (old self).is_pending(at) == (@is_pending(at) or (result and @is_current(at)))
+  }
+
+  is_above = @now[@next + 1] < @end_y
+  @next += @width
+  @passed = proof_only(@passed + 1)
+  proof @has_passed(old self)
+  is_above
 }
 
 inline fn Cycle.advance(edit self, cycles: Repeat) {
+  claim identical(self, Cycle { ..old self, now: @now }) and @now.size == old @now.size
+  claim every at in 0..min(@used, @now.size) { @now[at] == (old @now)[at] + cycles * @strides[at] }
+
   edit now = @now[..]
   strides = @strides[..]
-  for at in 0..(@run_count * @width + vector - 1) / vector {
-    edit part = now.chunk(at, vector)
-    steps = strides.chunk(at, vector)
+  for number in 0..(@used + vector - 1) / vector {
+    invariant every at, value in now {
+      value == (old @now)[at] + if at < number * vector { cycles * strides[at] } else { 0 }
+    }
+
+    edit part = now.chunk(number, vector)
+    steps = strides.chunk(number, vector)
     var sums = [0; vector]
     for k in 0..vector { sums[k] = part[k] + cycles * steps[k] }
     for k in 0..vector { part[k] = sums[k] }
   }
 }
 
-// Visits the runs in the grid's order, a cycle after another, until they reach this row.
-pub inline fn Cycle.each_run(edit self, end_y: Size, visit: fn(Entry)) {
-  if @run_count == 0 { return }
-  (width, end) = (@width, @run_count * @width)
-  for _ in @now[1]..end_y by @rows {
-    var rest = @now[..end]
-    while rest.size >= width {
-      if rest[1] >= end_y { return }
-      visit(Entry {
-        x: rest[0],
-        y: rest[1],
-        start: rest[2],
-        size: rest[3],
-        sources: rest[header..width],
-      })
+// Returns the current run, without its repeats.
+internal inline fn Cycle.entry(self) -> Entry {
+  proved require @is_valid(), @has_current()
+  claim result.is_from(@current(), @turn)
 
-      rest = rest[width..]
-    }
+  proof @has_numbers(@passed - 1)
+  now = @now[@next - @width..@next]
+  Entry { x: now[0], y: now[1], start: now[2], size: now[3], sources: now[header..] }
+}
 
-    @advance(1)
+// Returns the current run, with its repeats in this round.
+internal inline fn Cycle.stack(self) -> Stack {
+  proved require @is_valid(), @has_current()
+  claim result.is_from(@current(), @turn, @repeats)
+
+  proof @has_numbers(@passed - 1)
+  (now, strides) = (@now[@next - @width..@next], @strides[@next - @width..@next])
+  left = @end_y - now[1]
+  count: Repeat = if left > (@repeats - 1) * @rows { @repeats } else { (left - 1) / @rows + 1 }
+  proof counts_repeats(left, @rows, @repeats, count)
+  Stack {
+    start: now[2],
+    size: now[3],
+    stride: strides[2],
+    count,
+    sources: now[header..],
+    source_strides: strides[header..],
   }
 }
 
-// Visits the same runs as each_run, but in stacks. One that has several runs covers no more than
-// about `reach` positions.
-pub inline fn Cycle.each_stack(edit self, end_y: Size, reach: Size, visit: fn(Stack)) {
-  if @run_count == 0 { return }
-  (width, end, rows) = (@width, @run_count * @width, @rows)
-  most: Repeat = if @strides[2] * max_repeats <= reach {
-    max_repeats
-  } else {
-    max(reach / @strides[2], 1)
-  }
+// Whether the stack has the cell at this position.
+internal spec fn Stack.has(self, at: Int) -> Bool {
+  opaque
 
-  for y in @now[1]..end_y by most * rows {
-    // The runs that begin above cut_y have one more repeat than the others.
-    left = end_y - y
-    count = if left <= rows { 1 } else { min((left - 1) / rows + 1, most) }
-    cut_y = end_y - (count - 1) * rows
-    var now = @now[..end], strides = @strides[..end]
-    while now.size >= width and (now[1] < cut_y or count > 1) {
-      visit(Stack {
-        start: now[2],
-        size: now[3],
-        stride: strides[2],
-        count: count - Int(now[1] >= cut_y),
-        sources: now[header..width],
-        source_strides: strides[header..width],
-      })
+  claim if result { at >= @start }
 
-      (now, strides) = (now[width..], strides[width..])
-    }
+  @stride >= 1
+    and at >= @start
+    and (at - @start) % @stride < @size
+    and (at - @start) / @stride < @count
+}
 
-    if left > most * rows { @advance(most) }
-  }
+// Where it says that the cell's neighbor at offset number k is.
+internal spec fn Stack.source(self, at: Int, k: Int) -> Int {
+  opaque
+
+  if @stride < 1 { return 0 }
+  (run, i) = ((at - @start) / @stride, (at - @start) % @stride)
+  (@sources.get(k) else 0) + run * (@source_strides.get(k) else 0) + i
 }
 
 // Returns `xs[start..][..size]`, with fewer tests.

@@ -121,6 +121,13 @@ pub spec fn Shape.reads(self, cell: Cell, offset: Offset, other: Cell) -> Bool {
     and leads_to(cell.z, offset.z, other.z, @depth, @wraps_z)
 }
 
+// Whether the offset doesn't lead from this cell past an edge that's fixed.
+pub spec fn Shape.can_read(self, cell: Cell, offset: Offset) -> Bool {
+  (@wraps_x or 0 <= cell.x + offset.x < @width)
+    and (@wraps_y or 0 <= cell.y + offset.y < @height)
+    and (@wraps_z or 0 <= cell.z + offset.z < @depth)
+}
+
 spec fn leads_to(from: Int, step: Int, to: Int, size: Int, wraps: Bool) -> Bool {
   0 <= from < size
     and 0 <= to < size

@@ -6,6 +6,7 @@ part proofs/layout
 
 import ./bands { Bands }
 import ./coloring { Coloring }
+import ./cycle { Stack }
 import ./grid { Cell, Offset, Shape }
 import ./line { Line }
 import ./parts { Part, Parts }
@@ -153,13 +154,73 @@ internal inline fn Layout.stores(self, run: Run) -> Bool {
 pub inline fn Layout.each_run(self, color: Int, visit: fn(Run)) {
   require 0 <= color < @color_count()
 
-  var bands = Bands(self, @whole_plane(color))
-  loop {
-    decreases bands.rows_left
+  whole = @whole_plane(color)
+  var bands = Bands(self, whole, 0), done: ProofOnly<Size> = proof_only(whole.start)
+  while bands.next(self) {
+    invariant bands.is_valid(self) and bands.has_come_to(self, whole, done)
+    decreases (bands.rows_left, bands.rounds_left(), bands.runs_left())
 
-    if not bands.advance(self) { return }
-    bands.each_run(self, visit)
+    run = bands.run(self)
+    @check_next_run(whole, run, edit done)
+    visit(run)
   }
+
+  @check_last_run(whole, done)
+}
+
+// These two do nothing as the program runs. Their callers have to prove that they go through the
+// cells of a part that an update changes, in order, with none left out and none repeated.
+internal inline fn Layout.check_next_run(self, _part: Part, _run: Run, edit done: ProofOnly<Size>) {
+  proved require @is_true_run(_run), done <= _run.start, _run.start + _run.size <= _part.end
+  proved require every at in done.._run.start { not @stencil.updates(at) }
+  claim done == _run.start + _run.size
+
+  done = proof_only(_run.start + _run.size)
+}
+
+internal inline fn Layout.check_last_run(self, _part: Part, _done: ProofOnly<Size>) {
+  proved require every at in _done.._part.end { not @stencil.updates(at) }
+}
+
+// Whether each cell of the run is one that an update changes, and it and its neighbors are where
+// the run says.
+internal spec fn Layout.is_true_run(self, run: Run) -> Bool {
+  opaque
+
+  claim if result { run.size >= 1 and run.sources.size == @offsets.size }
+
+  run.size >= 1
+    and run.sources.size == @offsets.size
+    and every at in run.start..run.start + run.size { @is_in_run(run, at) }
+}
+
+internal spec fn Layout.is_in_run(self, run: Run, at: Int) -> Bool {
+  @stencil.updates(at)
+    and @tiling.x_of(at) == run.first.x + (at - run.start) * run.spacing
+    and @tiling.y_of(at) == run.first.y
+    and @tiling.z_of(at) == run.first.z
+    and every k, source in run.sources { @stencil.source(at, k) == source + at - run.start }
+}
+
+// Whether the stack says truly where its cells' neighbors are, and those at each offset are all in
+// one plane.
+internal spec fn Layout.is_true_stack(self, stack: Stack) -> Bool {
+  opaque
+
+  1 <= stack.size <= stack.stride
+    and stack.count >= 1
+    and stack.sources.size == @offsets.size
+    and stack.source_strides.size == @offsets.size
+    and (not @translation.has_one_stride
+      or every stride in stack.source_strides { stride == stack.stride })
+    and every at: Int {
+      every k in 0..@offsets.size {
+        if stack.has(at) {
+          stack.source(at, k) == @stencil.source(at, k)
+            and @tiling.color_of(stack.source(at, k)) == @tiling.color_of(stack.sources[k])
+        }
+      }
+    }
 }
 
 internal fn Layout.whole_plane(self, color: Size) -> Part {

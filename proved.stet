@@ -1,5 +1,5 @@
 // The package's rules, stated in terms of the calls that a user makes.
-import ./checkerboard { Cell, Layout, Planes }
+import ./checkerboard { Cell, Layout, Planes, Run }
 
 // A cell is stored in the plane of its own color.
 pub proof fn cell_is_in_its_plane(plan: Layout, cell: Cell) {
@@ -87,4 +87,46 @@ pub proof fn planes_have_each_value<T: Plain>(planes: Planes<T>, values: [T], ce
 
   plan.indexes(cell)
   cell_is_in_its_plane(plan, cell)
+}
+
+// `each_run` and `update` are proved to give true runs, which cover just the cells that the stencil
+// updates. This says which cells those are,
+pub proof fn inner_cells_are_updated(plan: Layout, cell: Cell) {
+  require plan.shape.has(cell)
+  claim plan.stencil.updates(plan.position_of(cell))
+    == every offset in plan.offsets { plan.shape.can_read(cell, offset) }
+
+  plan.updates_cell(cell)
+}
+
+// and this says that a true run's offsets lead to the very cells that they name in the grid.
+pub proof fn runs_lead_to_neighbors(
+  plan: Layout,
+  run: Run,
+  i: Int,
+  cell: Cell,
+  k: Int,
+  other: Cell,
+) {
+  require plan.is_true_run(run), 0 <= i < run.size, 0 <= k < plan.offsets.size
+  require cell.x == run.first.x + i * run.spacing, cell.y == run.first.y, cell.z == run.first.z
+  claim plan.shape.has(cell) and plan.position_of(cell) == run.start + i
+  claim if plan.shape.reads(cell, plan.offsets[k], other) {
+    plan.position_of(other) == run.sources[k] + i
+  }
+
+  prove plan.is_in_run(run, run.start + i)
+  prove cell == plan.cell_of(run.start + i)
+
+  plan.updates_cell(cell)
+  prove plan.shape.reads(cell, plan.offsets[k], plan.neighbor(cell, k))
+}
+
+// A function that takes a closure is only proved where something calls it, so this does.
+pub fn count_inner_cells(plan: Layout, color: Int) -> Int {
+  require 0 <= color < plan.color_count()
+
+  var count = 0
+  plan.each_run(color, run => count += run.size)
+  count
 }

@@ -78,23 +78,22 @@ simd fn sweep_part<T: Plain, F: Float, R: Rule<T, F> + Plain, n>(
     }
   }
 
-  var bands = Bands(plan, part), scratch = Scratch<T, F> {}
-  loop {
-    decreases bands.rows_left
+  var bands = Bands(plan, part, passes.reach), scratch = Scratch<T, F> {}
+  while bands.next(plan) {
+    invariant bands.is_valid(plan)
+    decreases (bands.rows_left, bands.rounds_left(), bands.runs_left())
 
-    if not bands.advance(plan) { return }
-    bands.each_stack(passes.reach, stack => {
-      if stack.size <= 2 * n {
-        blocks.sweep<T, F, R, n>(edit own, inputs, stack)
-      } else {
-        passes.sweep<T, F, R, n>(
-          edit own,
-          inputs,
-          stack,
-          plan.translation.has_one_stride,
-          edit scratch,
-        )
-      }
-    })
+    stack = bands.stack(plan)
+    if stack.size <= 2 * n {
+      blocks.sweep<T, F, R, n>(edit own, inputs, stack)
+    } else {
+      passes.sweep<T, F, R, n>(
+        edit own,
+        inputs,
+        stack,
+        plan.translation.has_one_stride,
+        edit scratch,
+      )
+    }
   }
 }

@@ -39,3 +39,13 @@ internal proof fn Reach.is_even_within(self, start: Int, end: Int, a: Int, b: In
   require @is_even(start, end), start <= a, b <= end
   claim @is_even(a, b)
 }
+
+internal proof fn Reach.stays_inside(self, from: Int) {
+  require 0 <= from < @axis.size
+  claim @is_inner(from)
+    == every k in 0..@steps.size { @axis.wraps or 0 <= from + @steps[k] < @axis.size }
+  claim every k, step in @steps { @to(from, k) == (from + step).floor_mod(@axis.size) }
+  claim every k, step in @steps {
+    if 0 <= from + step < @axis.size { @to(from, k) == from + step }
+  }
+}

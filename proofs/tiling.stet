@@ -361,3 +361,64 @@ pub proof fn Tiling.locates_in_row(self, x: Int, y: Int, z: Int) {
   @position_in_strip(row, x)
   @color_of_cell(row, x)
 }
+
+// Each position has one cell,
+pub proof fn Tiling.has_coordinates(self, at: Int) {
+  require 0 <= at < @cell_count()
+
+  spec (x, y, z) = (@x_of(at), @y_of(at), @z_of(at))
+  claim @has_cell(x, y, z) and @locate(x, y, z) == at and @row_of(at) == z * @height + y
+  claim @color_of(at) == @coloring.color_at(x, y, z)
+  claim @plane_start(@color_of(at)) <= at < @plane_start(@color_of(at) + 1)
+
+  quotient_bound(@index_at(at), @width, @row_count())
+  quotient_bound(@row_of(at), @height, @depth)
+  @is_in_own_plane(@index_at(at))
+}
+
+// and each cell has one position.
+pub proof fn Tiling.has_position(self, x: Int, y: Int, z: Int) {
+  require @has_cell(x, y, z)
+
+  spec at = @locate(x, y, z)
+  claim 0 <= at < @cell_count() and @x_of(at) == x and @y_of(at) == y and @z_of(at) == z
+  claim @row_of(at) == z * @height + y and @color_of(at) == @coloring.color_at(x, y, z)
+  claim @plane_start(@color_of(at)) <= at < @plane_start(@color_of(at) + 1)
+
+  row = z * @height + y
+  index_splits(z, y, @height)
+  index_splits(row, x, @width)
+  mul_monotonic(z + 1, @depth, @height)
+  mul_monotonic(row + 1, @row_count(), @width)
+  @has_own_position(row * @width + x)
+  @is_in_own_plane(row * @width + x)
+}
+
+pub proof fn Tiling.moves_along(self, x: Int, y: Int, z: Int, n: Int) {
+  spec to = x + n * @coloring.period_x
+
+  require @has_cell(x, y, z), n >= 0, to < @width
+
+  claim @has_cell(to, y, z) and @locate(to, y, z) == @locate(x, y, z) + n
+  claim to % @coloring.period_x == x % @coloring.period_x
+    and to / @coloring.period_x == x / @coloring.period_x + n
+  claim @coloring.color_at(to, y, z) == @coloring.color_at(x, y, z)
+
+  (lanes, color) = (@coloring.period_x, @coloring.color_at(x, y, z))
+  mul_nonnegative(n, lanes)
+  index_splits(x / lanes + n, x % lanes, lanes)
+  @locates_in_row(x, y, z)
+  @locates_in_row(to, y, z)
+  @coloring.where_color_is(color, x, y, z)
+  @coloring.where_color_is(color, to, y, z)
+}
+
+// Of two cells of one color in a layer, the one that comes first in the grid is stored first.
+pub proof fn Tiling.comes_before(self, a: Int, b: Int) {
+  require 0 <= a < @cell_count(), 0 <= b < @cell_count(), @color_of(a) == @color_of(b)
+  require @row_of(a) < @row_of(b) or (@row_of(a) == @row_of(b) and @x_of(a) < @x_of(b))
+  claim a < b
+
+  if @row_of(a) < @row_of(b) { mul_monotonic(@row_of(a) + 1, @row_of(b), @width) }
+  @keeps_order(@index_at(a), @index_at(b))
+}

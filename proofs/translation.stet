@@ -254,3 +254,26 @@ proof fn counts_strips(grid: Tiling, color: Int, y: Int, z: Int, strips: Int) {
     grid.skips_rows(color, z * grid.height + last + 1, row + rows)
   }
 }
+
+internal proof fn Translation.has_tables(self, offsets: Stencil) {
+  spec (grid, lanes) = (offsets.tiling, offsets.tiling.coloring.period_x)
+
+  require @is_right(offsets)
+
+  claim is_cycle(grid, @cycle_size) and are_zones(offsets.y, lanes, @y_zones)
+  claim are_zones(offsets.z, grid.height * lanes, @z_zones)
+  claim if @has_one_stride {
+    every lane in 0..lanes {
+      stride_of(grid, lane, @cycle_size) == stride_of(grid, 0, @cycle_size)
+    }
+  }
+}
+
+internal proof fn Translation.has_spans(self, offsets: Stencil, lane: Int) {
+  require @is_right(offsets), 0 <= lane < offsets.tiling.coloring.period_x
+  claim lane < @spans.size and are_spans(offsets, @cycle_size, lane, @spans[lane])
+  claim every span in @spans[lane] { is_span(offsets, @cycle_size, lane, span) }
+  claim every at in 1..@spans[lane].size {
+    @spans[lane][at].first == @spans[lane][at - 1].first + @spans[lane][at - 1].size
+  }
+}

@@ -1,0 +1,288 @@
+// What a Cycle's lists stand for, and why its cursor leaves no run out.
+part of cycle
+
+// A run of the first cycle, and all its repeats above end_y.
+internal spec data Tower {
+  x: Int,
+  y: Int,
+  rows: Int,
+  end_y: Int,
+  start: Int,
+  size: Int,
+  stride: Int,
+  sources: List<Int>,
+  strides: List<Int>,
+}
+
+// Which repeat a position is in, and how far into it.
+internal spec fn Tower.turn_of(self, at: Int) -> Int {
+  opaque
+
+  claim result >= 0
+
+  max(at - @start, 0) / max(@stride, 1)
+}
+
+internal spec fn Tower.place_of(self, at: Int) -> Int {
+  opaque
+
+  claim result >= 0
+
+  max(at - @start, 0) % max(@stride, 1)
+}
+
+internal spec fn Tower.has(self, at: Int) -> Bool {
+  at >= @start and @place_of(at) < @size and @y + @turn_of(at) * @rows < @end_y
+}
+
+// Whether the stack is the tower's repeats from `turn` on, or the first few of those.
+internal spec fn Stack.is_from(self, tower: Tower, turn: Int, most: Int) -> Bool {
+  @start == tower.start + turn * tower.stride
+    and @size == tower.size
+    and @stride == tower.stride
+    and 1 <= @count <= most
+    and tower.y + (turn + @count - 1) * tower.rows < tower.end_y
+    and (@count == most or tower.y + (turn + @count) * tower.rows >= tower.end_y)
+    and @sources.size == tower.sources.size
+    and @source_strides.size == tower.sources.size
+    and tower.strides.size == tower.sources.size
+    and every k, source in @sources {
+      source == tower.sources[k] + turn * tower.strides[k]
+        and @source_strides[k] == tower.strides[k]
+    }
+}
+
+internal spec fn Entry.is_from(self, tower: Tower, turn: Int) -> Bool {
+  (@x, @y) == (tower.x, tower.y + turn * tower.rows)
+    and (@start, @size) == (tower.start + turn * tower.stride, tower.size)
+    and @sources.size == tower.sources.size
+    and tower.strides.size == tower.sources.size
+    and every k, source in @sources { source == tower.sources[k] + turn * tower.strides[k] }
+}
+
+internal spec fn Cycle.offset_count(self) -> Int { @width - header }
+internal spec fn Cycle.is_new(self) -> Bool { @passed == 0 and @turn == 0 }
+
+internal spec fn Cycle.work_left(self) -> (Int, Int) {
+  (max(@end_y - @y, 0), max(@used - @next, 0))
+}
+
+internal spec fn Cycle.is_like(self, other: Cycle) -> Bool {
+  @towers == other.towers
+    and @rows == other.rows
+    and @end_y == other.end_y
+    and @width == other.width
+}
+
+internal spec fn Cycle.current(self) -> Tower {
+  require 1 <= @passed <= @towers.size
+
+  @towers[@passed - 1]
+}
+
+internal spec fn Cycle.has_current(self) -> Bool {
+  1 <= @passed <= @towers.size and @current().y + @turn * @rows < @end_y
+}
+
+internal spec fn Cycle.is_current(self, at: Int) -> Bool {
+  opaque
+
+  1 <= @passed <= @towers.size
+    and @current().has(at)
+    and @turn <= @current().turn_of(at) < @turn + @repeats
+}
+
+// Whether the cursor has yet to come to this position.
+internal spec fn Cycle.is_pending(self, at: Int) -> Bool {
+  opaque
+
+  any j, tower in @towers {
+    tower.has(at) and tower.turn_of(at) >= @turn + if j < @passed { @repeats } else { 0 }
+  }
+}
+
+internal spec fn Cycle.is_valid(self) -> Bool {
+  opaque
+
+  claim if result {
+    @repeats >= 1 and @turn <= @y and @passed <= @towers.size and @next <= @used
+  }
+
+  claim if result { (@used == 0) == (@towers.size == 0) }
+
+  @repeats >= 1
+    and @turn <= @y
+    and @passed <= @towers.size
+    and @used == @towers.size * @width
+    and @next == @passed * @width
+    and @used <= @now.size
+    and every j, tower in @towers { @stores(j * @width, tower) and @is_in_first_cycle(tower) }
+}
+
+internal spec fn Cycle.is_in_first_cycle(self, tower: Tower) -> Bool {
+  tower.rows == @rows and tower.end_y == @end_y and @y <= tower.y + @turn * @rows < @y + @rows
+}
+
+// Whether the numbers from `at` on are the tower's, after `turn` cycles.
+spec fn Cycle.stores(self, at: Int, tower: Tower) -> Bool {
+  opaque
+
+  0 <= at
+    and at + @width <= @now.size
+    and (@now[at], @now[at + 1]) == (tower.x, tower.y + @turn * @rows)
+    and (@now[at + 2], @now[at + 3]) == (tower.start + @turn * tower.stride, tower.size)
+    and (@strides[at], @strides[at + 1]) == (0, @rows)
+    and (@strides[at + 2], @strides[at + 3]) == (tower.stride, 0)
+    and tower.sources.size == @width - header
+    and tower.strides.size == @width - header
+    and every k, source in tower.sources {
+      @now[at + header + k] == source + @turn * tower.strides[k]
+        and @strides[at + header + k] == tower.strides[k]
+    }
+}
+
+spec fn Cycle.tower_at(self, at: Int) -> Tower {
+  require 0 <= at, at + @width <= @now.size
+
+  Tower {
+    x: @now[at],
+    y: @now[at + 1],
+    rows: @rows,
+    end_y: @end_y,
+    start: @now[at + 2],
+    size: @now[at + 3],
+    stride: @strides[at + 2],
+    sources: @now[at + header..at + @width],
+    strides: @strides[at + header..at + @width],
+  }
+}
+
+proof fn Cycle.has_numbers(self, j: Int) {
+  require @is_valid(), 0 <= j < @towers.size
+  claim @stores(j * @width, @towers[j]) and @is_in_first_cycle(@towers[j])
+  claim 0 <= j * @width and j * @width + @width <= @used and @next == @passed * @width
+
+  mul_monotonic(j + 1, @towers.size, @width)
+}
+
+internal proof fn Cycle.has_first_cycle(self) {
+  require @is_valid()
+  claim every tower in @towers { @is_in_first_cycle(tower) }
+}
+
+proof fn Cycle.has_added(self, before: Cycle) {
+  spec at = before.used
+
+  require before.is_valid(), before.is_new(), @used == at + @width, @used <= @now.size
+  require identical(self, Cycle {
+    ..before,
+    now: @now,
+    strides: @strides,
+    used: @used,
+    towers: @towers,
+  })
+
+  require @now.size == before.now.size, @towers == before.towers + [@tower_at(at)]
+  require every i in 0..at {
+    @now[i] == before.now[i] and @strides[i] == before.strides[i]
+  }
+
+  require (@strides[at], @strides[at + 1], @strides[at + 3]) == (0, @rows, 0)
+  require @y <= @now[at + 1] < @y + @rows
+
+  claim @is_valid()
+
+  prove every j, tower in @towers { @stores(j * @width, tower) and @is_in_first_cycle(tower) } by {
+    if j < before.towers.size { before.has_numbers(j) }
+  }
+}
+
+proof fn Cycle.is_over(self, at: Int) {
+  require @is_valid(), @next == @used, @end_y - @y <= @repeats * @rows
+  claim not @is_pending(at)
+
+  prove @passed == @towers.size
+  prove every tower in @towers {
+    not (tower.has(at) and tower.turn_of(at) >= @turn + @repeats)
+  } by {
+    if tower.turn_of(at) >= @turn + @repeats {
+      mul_monotonic(@turn + @repeats, tower.turn_of(at), @rows)
+    }
+  }
+}
+
+proof fn Cycle.has_moved(self, before: Cycle) {
+  require before.is_valid(), before.next == before.used, @is_like(before), @used == before.used
+  require @strides == before.strides, @repeats == before.repeats, @next == 0, @passed == 0
+  require @turn == before.turn + @repeats, @y == before.y + @repeats * @rows
+  require every at in 0..min(@used, @now.size) {
+    @now[at] == before.now[at] + @repeats * @strides[at]
+  }
+
+  claim @is_valid() and every at: Int { before.is_pending(at) == @is_pending(at) }
+
+  prove before.passed == @towers.size
+  prove every j, tower in @towers { @stores(j * @width, tower) and @is_in_first_cycle(tower) } by {
+    before.has_numbers(j)
+  }
+}
+
+proof fn Cycle.has_passed(self, before: Cycle) {
+  require before.is_valid(), before.next < before.used
+  require identical(self, Cycle { ..before, next: @next, passed: @passed })
+  require @next == before.next + @width, @passed == before.passed + 1
+  claim @is_valid()
+    and before.next + 1 < @now.size
+    and (@now[before.next + 1] < @end_y) == @has_current()
+  claim every at: Int {
+    before.is_pending(at) == (@is_pending(at) or (@has_current() and @is_current(at)))
+  }
+
+  prove before.passed < @towers.size
+
+  before.has_numbers(before.passed)
+  prove every j, tower in @towers { @stores(j * @width, tower) and @is_in_first_cycle(tower) } by {
+    before.has_numbers(j)
+  }
+
+  prove every at: Int {
+    before.is_pending(at) == (@is_pending(at) or (@has_current() and @is_current(at)))
+  } by {
+    if @is_current(at) { mul_monotonic(@turn, @current().turn_of(at), @rows) }
+    unfold before.is_pending(at) 1
+    unfold @is_pending(at) 1
+    unfold @is_current(at) 1
+  }
+}
+
+proof fn counts_repeats(left: Int, rows: Int, most: Int, count: Int) {
+  require left >= 1, rows >= 1, most >= 1
+  require count == if left > (most - 1) * rows { most } else { (left - 1) / rows + 1 }
+  claim 1 <= count <= most and (count - 1) * rows < left and (count == most or count * rows >= left)
+}
+
+internal proof fn Stack.matches(self, tower: Tower, turn: Int, most: Int, at: Int) {
+  spec n = tower.turn_of(at)
+
+  require @is_from(tower, turn, most), turn >= 0, tower.rows >= 1, tower.stride >= 1
+
+  claim @has(at) == (tower.has(at) and turn <= n < turn + most)
+  claim every k in 0..@sources.size {
+    if @has(at) {
+      @source(at, k) == tower.sources[k] + n * tower.strides[k] + tower.place_of(at)
+    }
+  }
+
+  mul_nonnegative(turn, @stride)
+  if at >= @start {
+    index_splits(turn + (at - @start) / @stride, (at - @start) % @stride, @stride)
+    prove n == turn + (at - @start) / @stride and tower.place_of(at) == (at - @start) % @stride
+    if n < turn + @count {
+      mul_monotonic(n, turn + @count - 1, tower.rows)
+    } else {
+      mul_monotonic(turn + @count, n, tower.rows)
+    }
+  } else {
+    if at >= tower.start { quotient_bound(at - tower.start, @stride, turn) }
+  }
+}
