@@ -33,7 +33,7 @@ pub type Layout {
   // row.
   takes_turns: Bool,
   // Each color's line, or none at all if they don't have them.
-  internal lines: List<Line>,
+  internal readonly lines: List<Line>,
   internal readonly stencil: Stencil,
   internal readonly translation: Translation,
   // Whether some offset leads each cell back to itself.
@@ -48,6 +48,7 @@ pub type Layout {
   claim @sample_parts.is_valid(@tiling) and @kernel_parts.is_valid(@tiling)
   claim @stencil.tiling == @tiling and @stencil.describes(@shape, @offsets)
   claim @translation.is_right(@stencil)
+  claim every color, whole in @lines { whole.is_true(@stencil, color) }
   claim if @takes_turns { @tiling.colors_take_turns() }
 
 // Cells of one color that are stored side by side, as are their neighbors at each offset. For every

@@ -1,7 +1,12 @@
 // A shortcut for layouts in which the colors simply take turns, all through the grid's values, as
 // they do on a checkerboard with odd sides. If nothing wraps, each offset is then the same distance
 // in the planes from every cell of a color, and a vector loop needn't stop at the end of a row.
-import ./stencil { Stencil }
+part proofs/line
+
+import ./coloring
+import ./stencil { Reach, Stencil }
+import ./strips
+import ./tiling { Tiling }
 
 // All the cells of a color that an update changes, and the boundary cells between them, as if they
 // were one run. `is_inner` says which are which. It repeats after `period` cells, so it may stop
@@ -17,48 +22,117 @@ const longest_strip = 256
 // A line's boundary cells are summed too, which mustn't cost more than it saves.
 const most_boundary_in_strip = 24
 
+// The box of cells that an update changes. `first` and `end` are indexes among the grid's values.
+type Interior { x: Range, y: Range, z: Range, first: Size, end: Size }
+type Range { start: Size, end: Size }
+
 // Returns each color's line, or none at all if something wraps or they wouldn't pay.
 internal fn find(offsets: Stencil, plane_starts: [Size]) -> List<Line> {
-  (shape, colors) = (offsets.tiling, plane_starts.size - 1)
-  (width, height) = (shape.width, shape.height)
-  [start_x, end_x] = offsets.x.cuts() else return []
-  [start_y, end_y] = offsets.y.cuts() else return []
-  [start_z, end_z] = offsets.z.cuts() else return []
+  proved require offsets.tiling.colors_take_turns()
+  proved require strips.are_plane_starts(offsets.tiling, plane_starts)
+  claim every color, line in result { line.is_true(offsets, color) }
 
-  // These are indexes among the grid's values.
-  first = (start_z * height + start_y) * width + start_x
-  end = ((end_z - 1) * height + end_y - 1) * width + end_x
-  boundary_in_row = (end - first) / ((end_y - start_y) * (end_z - start_z)) - (end_x - start_x)
+  (width, height, colors) = (offsets.tiling.width, offsets.tiling.height, plane_starts.size - 1)
+  x = only_range(offsets.x) else return []
+  y = only_range(offsets.y) else return []
+  z = only_range(offsets.z) else return []
+  first = (z.start * height + y.start) * width + x.start
+  end = ((z.end - 1) * height + y.end - 1) * width + x.end
+  boundary_in_row = (end - first) / ((y.end - y.start) * (z.end - z.start)) - (x.end - x.start)
   if end - first < colors
       or width / colors > longest_strip
       or boundary_in_row / colors > most_boundary_in_strip {
     return []
   }
 
-  distances = List.filled_by(offsets.x.steps.size, k => {
-    (offsets.z.after(start_z, k) * height + offsets.y.after(start_y, k)) * width
-      + offsets.x.after(start_x, k)
-      - first
-  })
+  interior = Interior { x, y, z, first, end }
+  prove interior.is_true(offsets)
+  var lines = List<Line>()
+  for color in 0..colors {
+    invariant lines.size == color and every done, line in lines { line.is_true(offsets, done) }
 
-  period = if shape.depth == 1 { width } else { width * height }
-  List.filled_by(colors, color => {
-    index = first + (color - first).floor_mod(colors)
-    size = (end - index).ceil_div(colors)
-    var x = index % width, y = index / width % height
-    is_inner = List.filled_by(min(size, period + overlap), _ => {
-      found = start_x <= x < end_x and (shape.depth == 1 or start_y <= y < end_y)
-      x += colors
-      while x >= width {
-        (x, y) = (x - width, if y + 1 == height { 0 } else { y + 1 })
-      }
+    lines.push(interior.line(offsets, plane_starts, color))
+  }
 
-      found
-    })
+  lines
+}
 
-    sources = distances.map(distance => position_of(index + distance, plane_starts))
-    Line { start: position_of(index, plane_starts), size, sources, period, is_inner }
-  })
+// Returns the inner coordinates, unless there are none or some step wraps among them.
+fn only_range(reach: Reach) -> Range? {
+  claim if result is some(range) { range.is_true(reach) }
+
+  [start, end] = reach.cuts() else return none
+  Range { start, end }
+}
+
+fn Interior.line(self, offsets: Stencil, plane_starts: [Size], color: Size) -> Line {
+  proved require offsets.tiling.colors_take_turns(), @is_true(offsets)
+  proved require strips.are_plane_starts(offsets.tiling, plane_starts)
+  proved require color < offsets.tiling.color_count() <= @end - @first
+  claim result.is_true(offsets, color)
+
+  (grid, colors) = (offsets.tiling, offsets.tiling.coloring.period_x)
+  index = @first + (color - @first).floor_mod(colors)
+  size = (@end - index).ceil_div(colors)
+  proof coloring.first_with_remainder(@first, color, colors)
+
+  period = if grid.depth == 1 { grid.width } else { grid.width * grid.height }
+  is_inner = @inner_cells(grid, index, min(size, period + overlap))
+  var sources = List<Size>()
+  for k in 0..offsets.x.steps.size {
+    invariant sources.size == k
+    invariant every done, source in sources {
+      source == by_turns(grid, index + @distance(offsets, done))
+    }
+
+    row = offsets.z.after(@z.start, k) * grid.height + offsets.y.after(@y.start, k)
+    distance = row * grid.width + offsets.x.after(@x.start, k) - @first
+    prove distance == @distance(offsets, k)
+    sources.push(position_of(index + distance, plane_starts, grid))
+  }
+
+  line = Line { start: position_of(index, plane_starts, grid), size, sources, period, is_inner }
+  proof @makes_line(offsets, color, index, line)
+  line
+}
+
+// Returns which of a color's cells are inner ones, from an index on.
+fn Interior.inner_cells(self, grid: Tiling, index: Size, count: Size) -> List<Bool> {
+  claim result.size == count
+  claim every n, is_inner in result { is_inner == @masks(grid, index + n * grid.coloring.period_x) }
+
+  (width, height) = (grid.width, grid.height)
+  var found = List.filled(count, false), x = index % width, y = index / width % height
+  spec var row = index / width
+  for n in 0..count {
+    invariant 0 <= x < width and row >= 0 and y == row % height
+    invariant index + n * grid.coloring.period_x == row * width + x
+    invariant every done in 0..n {
+      found[done] == @masks(grid, index + done * grid.coloring.period_x)
+    }
+
+    proof index_splits(row, x, width)
+    found[n] = @x.start <= x < @x.end and (grid.depth == 1 or @y.start <= y < @y.end)
+    x += grid.coloring.period_x
+    while x >= width {
+      invariant x >= 0 and row >= 0 and y == row % height
+      invariant index + (n + 1) * grid.coloring.period_x == row * width + x
+
+      proof coloring.adds_remainder(row, 1, height)
+      (x, y) = (x - width, if y + 1 == height { 0 } else { y + 1 })
+      spec row += 1
+    }
+  }
+
+  found
+}
+
+fn position_of(index: Size, plane_starts: [Size], grid: Tiling) -> Size {
+  proved require strips.are_plane_starts(grid, plane_starts)
+  claim result == by_turns(grid, index)
+
+  colors = grid.coloring.period_x
+  plane_starts[index % colors] + index / colors
 }
 
 type PieceSize = Int where it >= 1
@@ -69,7 +143,8 @@ pub fn Line.end(self) -> Size { @start + @size }
 // `most` cells, and leaves either none or at least `least`.
 pub fn Line.next_piece(self, start: Size, end: Size, least: Size, most: Size) -> [Bool] {
   require @start <= start < end <= @end(), 2 * least <= min(most, overlap)
-  claim result.size >= 1
+  claim 1 <= result.size <= end - start
+  claim @has_piece(start, result)
 
   is_inner = @is_inner[(start - @start) % @period..].first_items(most)
   left = end - start
@@ -77,7 +152,20 @@ pub fn Line.next_piece(self, start: Size, end: Size, least: Size, most: Size) ->
   is_inner[..size]
 }
 
-fn position_of(index: Size, plane_starts: [Size]) -> Size {
-  colors = plane_starts.size - 1
-  plane_starts[index % colors] + index / colors
+// Whether the line has every cell of its color that an update changes, `is_inner` is true of just
+// those, and their neighbors are where it says.
+internal spec fn Line.is_true(self, offsets: Stencil, color: Int) -> Bool {
+  opaque
+
+  grid = offsets.tiling
+  grid.plane_start(color) <= @start
+    and @start + @size <= grid.plane_start(color + 1)
+    and (every at in grid.plane_start(color)..grid.plane_start(color + 1) {
+      if offsets.updates(at) { @start <= at < @start + @size }
+    })
+    and @period >= 1
+    and (every n, is_inner in @is_inner { is_inner == offsets.updates(@start + n) })
+    and (every at in @start..@start + @size { @repeats_at(offsets, at) })
+    and @sources.size == offsets.offset_count()
+    and every k, source in @sources { @leads_to(offsets, k, source) }
 }
