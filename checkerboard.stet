@@ -3,6 +3,8 @@
 
 pub module
 
+part kernels
+
 import ./bands { Bands }
 import ./coloring
 import ./cycle { window }
@@ -78,6 +80,10 @@ pub fn Planes.join_into(self, edit values: [T]) fails Refusal {
 // Whether these are the planes of that grid.
 pub spec fn Planes.holds(self, values: [T]) -> Bool { @layout.tiling.is_split(values, @values) }
 
+spec fn Planes.value_of(self, x: Int, y: Int, z: Int) -> T? {
+  if @layout.tiling.has_cell(x, y, z) { @values.get(@layout.tiling.locate(x, y, z)) } else { none }
+}
+
 // Returns the cells of one color in the grid's order, to read or to change in place.
 pub fn Planes.plane(self, color: Int) -> edit [T] {
   require 0 <= color < @layout.color_count()
@@ -98,6 +104,13 @@ pub fn Planes.at(self, cell: Cell) -> edit T {
 pub inline fn Planes.update(edit self, color: Int, kernel: fn(edit [T], Neighbors<T>)) {
   require 0 <= color < @layout.color_count()
 
+  // Whatever the kernel does, only the inner cells of that color change.
+  claim identical(@layout, old @layout) and keeps_boundary(@layout, 0, old @values, @values)
+  claim every at, value in @values {
+    @layout.tiling.plane_start(color) <= at < @layout.tiling.plane_start(color + 1)
+      or identical(value, (old @values)[at])
+  }
+
   @layout.edit_plane(color, edit @values, (before, edit plane, after) => {
     update_plane(@layout, color, before, edit plane, after, kernel)
   })
@@ -109,117 +122,22 @@ pub inline fn Planes.update(edit self, color: Int, kernel: fn(edit [T], Neighbor
 // too. Those get other cells of the grid as their neighbors, and their values are put back
 // afterward.
 pub inline fn Planes.sweep(edit self, kernel: pure fn(edit [T], Batch<T>)) {
+  // Whatever the kernel does, the boundary cells stay as they were.
+  claim identical(@layout, old @layout) and keeps_boundary(@layout, 0, old @values, @values)
+
   for color in 0..@layout.color_count() {
+    invariant identical(@layout, old @layout) and keeps_boundary(@layout, 0, old @values, @values)
+
     @layout.edit_plane(color, edit @values, (before, edit plane, after) => {
-      @layout.kernel_parts.each(
-        @layout.tiling,
-        @layout.whole_plane(color),
-        edit plane,
-        (part, edit cells) => {
-          update_part(
-            @layout,
-            part,
-            @layout.lines.get(color),
-            before,
-            edit cells,
-            after,
-            (edit batch, neighbors) => kernel(edit batch, Batch { plan: @layout, neighbors }),
-          )
-        },
-      )
+      sweep_plane(@layout, color, before, edit plane, after, kernel)
     })
   }
 }
 
-simd fn update_plane<T: Plain>(
-  plan: Layout,
-  color: Size,
-  before: [T],
-  edit plane: [T],
-  after: [T],
-  kernel: fn(edit [T], Neighbors<T>),
-) {
-  whole = plan.whole_plane(color)
-  var bands = Bands(plan, whole, 0)
-  var own = List<T>()
-  var done: ProofOnly<Size> = proof_only(whole.start)
-  while bands.next(plan) {
-    invariant bands.is_valid(plan) and bands.has_come_to(plan, whole, done)
-    decreases (bands.rows_left, bands.rounds_left(), bands.runs_left())
-
-    run = bands.run(plan)
-    plan.check_next_run(whole, run, edit done)
-    at = run.start - whole.start
-    edit cells = plane[at..at + run.size]
-    if plan.reads_itself {
-      own.clear()
-      own.extend(cells)
-    }
-
-    kernel(edit cells, Neighbors { run, before, own, after, after_start: whole.end })
-  }
-
-  plan.check_last_run(whole, done)
-}
-
-// A piece of a line and its copy should stay in the nearest cache.
-const longest_piece = 1024
-
-// Calls the kernel on a part's runs, or on pieces of its line if one is given. There's only one
-// call here, so that the kernel is inlined.
-simd fn update_part<T: Plain>(
-  plan: Layout,
-  part: Part,
-  line: read Line?,
-  before: [T],
-  edit part_cells: [T],
-  after: [T],
-  kernel: fn(edit [T], Neighbors<T>),
-) {
-  proved require part.is_valid(plan.tiling), part_cells.size == part.end - part.start
-
-  after_start = plan.plane_bounds(part.color).1
-  needs_copy = plan.reads_itself or line is not none
-  var bands = Bands(plan, part, 0), own = List<T>(), sources = List<Size>(), next = part.start
-  loop {
-    invariant bands.is_valid(plan) and bands.reach == 0
-    decreases (max(part.end - next, 0), bands.rows_left, bands.rounds_left(), bands.runs_left())
-
-    var is_inner: [Bool] = []
-    run = if line is some(whole) {
-      (start, end) = (max(next, whole.start), min(part.end, whole.end()))
-      if start >= end { return }
-      is_inner = whole.next_piece(start, end, 1, longest_piece)
-      next = start + is_inner.size
-      sources.clear()
-      for source in whole.sources { sources.push(source + start - whole.start) }
-
-      // A batch doesn't show where its run is in the grid.
-      Run { first: Cell { x: 0 }, spacing: 0, start, size: is_inner.size, sources }
-    } else {
-      if not bands.next(plan) { return }
-      bands.run(plan)
-    }
-
-    at = run.start - part.start
-    edit cells = part_cells[at..at + run.size]
-    if needs_copy {
-      own.clear()
-      own.extend(cells)
-    }
-
-    kernel(edit cells, Neighbors { run, before, own, after, after_start })
-    if not is_inner.is_empty() { restore(edit cells, own, is_inner) }
-  }
-}
-
-// Puts the boundary cells back.
-simd fn restore<T: Plain>(edit cells: [T], old_values: [T], is_inner: [Bool]) {
-  require old_values.size == cells.size, is_inner.size == cells.size
-
-  for i in 0..cells.size {
-    (value, old_value) = (cells[i], old_values[i])
-    cells[i] = if is_inner[i] { value } else { old_value }
+// Whether the cells that no update changes are as they were. The values begin at position `start`.
+spec fn keeps_boundary<T: Exact>(plan: Layout, start: Int, before: [T], after: [T]) -> Bool {
+  after.size == before.size and every at, value in after {
+    plan.stencil.updates(start + at) or identical(value, before[at])
   }
 }
 
@@ -239,6 +157,8 @@ pub inline fn Batch.at(self, offset_index: Int) -> [T] {
 // coloring, since a batch may go on past the ends of rows.
 pub inline fn Batch.along<U: Plain>(self, other: Planes<U>) -> [U] {
   require other.layout.tiling == @plan.tiling
+  claim result.size == @neighbors.run.size
+  claim every i, value in result { identical(other.values.get(@neighbors.run.start + i), value) }
 
   window(other.values, @neighbors.run.start, @neighbors.run.size)
 }
@@ -257,6 +177,9 @@ pub type Neighbors<T: Plain> {
 pub inline fn Neighbors.at(self, offset_index: Int) -> [T] {
   require 0 <= offset_index < @run.sources.size
   claim result.size == @run.size
+  claim if @is_apart(offset_index) {
+    every i, value in result { identical(@value_at(@run.sources[offset_index] + i), value) }
+  }
 
   (source, size) = (@run.sources[offset_index], @run.size)
   if source + size <= @before.size { return @before[source..source + size] }
@@ -271,6 +194,12 @@ pub inline fn Planes.along(self, run: Run) -> [T] {
   require @layout.stores(run)
   claim result.size == run.size
 
+  // They're the values of the run's own cells, whichever layout it came from.
+  claim every i, value in result {
+    identical(@value_of(run.first.x + i * run.spacing, run.first.y, run.first.z), value)
+  }
+
+  proof @layout.stores_side_by_side(run)
   window(@values, run.start, run.size)
 }
 

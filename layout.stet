@@ -37,7 +37,7 @@ pub type Layout {
   internal readonly stencil: Stencil,
   internal readonly translation: Translation,
   // Whether some offset leads each cell back to itself.
-  internal reads_itself: Bool,
+  internal readonly reads_itself: Bool,
 }
   claim @coloring.is_independent(@shape, @offsets)
   claim @tiling.cell_count() <= grid.max_cells
@@ -162,6 +162,7 @@ pub inline fn Layout.each_run(self, color: Int, visit: fn(Run)) {
     decreases (bands.rows_left, bands.rounds_left(), bands.runs_left())
 
     run = bands.run(self)
+    @check_true_run(run)
     @check_next_run(whole, run, edit done)
     visit(run)
   }
@@ -169,10 +170,14 @@ pub inline fn Layout.each_run(self, color: Int, visit: fn(Run)) {
   @check_last_run(whole, done)
 }
 
-// These two do nothing as the program runs. Their callers have to prove that they go through the
-// cells of a part that an update changes, in order, with none left out and none repeated.
+// These three do nothing as the program runs. Their callers have to prove that they give true runs,
+// and go through the inner cells of a part in order, with none left out and none repeated.
+internal inline fn Layout.check_true_run(self, _run: Run) {
+  proved require @is_true_run(_run)
+}
+
 internal inline fn Layout.check_next_run(self, _part: Part, _run: Run, edit done: ProofOnly<Size>) {
-  proved require @is_true_run(_run), done <= _run.start, _run.start + _run.size <= _part.end
+  proved require done <= _run.start, _run.start + _run.size <= _part.end
   proved require every at in done.._run.start { not @stencil.updates(at) }
   claim done == _run.start + _run.size
 
@@ -232,6 +237,14 @@ internal fn Layout.whole_plane(self, color: Size) -> Part {
   whole = Part { color, start, end, first_row: 0, last_row: @shape.height * @shape.depth - 1 }
   proof whole.whole_is_valid(@tiling)
   whole
+}
+
+// Whether these are the sizes of the planes before a color's, of its own, and of those after it.
+internal spec fn Layout.surrounds(self, color: Int, before: Int, own: Int, after: Int) -> Bool {
+  0 <= color < @tiling.color_count()
+    and before == @tiling.plane_start(color)
+    and before + own == @tiling.plane_start(color + 1)
+    and before + own + after == @tiling.cell_count()
 }
 
 // Calls `f` with a color's plane to change, and the planes before and after it to read.

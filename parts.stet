@@ -31,7 +31,7 @@ pub spec fn Part.is_valid(self, grid: Tiling) -> Bool {
 }
 
 // For each color, `rows` has the row that each part begins in.
-pub type Parts { size: Size, rows: List<List<Size>> } where size > 0
+pub type Parts { internal readonly size: Size, rows: List<List<Size>> } where size > 0
 
 // A part should take a few microseconds. Longer ones aren't given to the same core in each sweep,
 // so their cells have to move between caches. These two were found by timing.
@@ -101,25 +101,13 @@ fn first_rows(grid: Tiling, color: Size, size: Size) -> List<Size> {
   firsts
 }
 
-// Calls `visit` on each part of a whole plane with its cells, on several cores if it's large.
-internal inline fn Parts.each<T: Plain>(
-  self,
-  grid: Tiling,
-  whole: Part,
-  edit plane: [T],
-  visit: pure fn(Part, edit [T]),
-) {
-  if plane.size <= 2 * @size { return visit(whole, edit plane) }
-  plane.parallel_chunks(@size, (at, edit cells) => {
-    visit(@part_at(grid, whole, at, cells.size), edit cells)
-  })
-}
+// Whether a whole plane is large enough to be cut into parts, for several cores.
+internal inline fn Parts.shares(self, whole: Part) -> Bool { whole.end - whole.start > 2 * @size }
 
 // Returns the part that begins `at` cells into a whole plane.
-inline fn Parts.part_at(self, _grid: Tiling, whole: Part, at: Size, size: Size) -> Part {
-  spec plane_size = whole.end - whole.start
-  proved require @is_valid(_grid), whole.is_whole(_grid), plane_size > 2 * @size
-  proved require at % @size == 0, at < plane_size, size == min(@size, plane_size - at)
+internal inline fn Parts.part_at(self, _grid: Tiling, whole: Part, at: Size, size: Size) -> Part {
+  proved require @is_valid(_grid), whole.is_whole(_grid), @shares(whole)
+  proved require at % @size == 0, size >= 1, size == min(@size, whole.end - whole.start - at)
   claim result.color == whole.color and result.start == whole.start + at
   claim result.end == result.start + size and result.is_valid(_grid)
 

@@ -5,7 +5,7 @@ import ./mean { Mean, TotalWeight }
 import ./passes { Scratch }
 import ./rule { Inputs, Rule }
 import ./layout { Layout }
-import ./parts { Part }
+import ./parts { Part, Parts }
 
 // Sets each cell to the weighted mean of its neighbors, to the nearest integer.
 internal fn average(plan: Layout, edit values: [i32], weights: [u32], total: TotalWeight) {
@@ -45,22 +45,42 @@ fn sweep<T: Plain, F: Float, R: Rule<T, F> + Plain, n>(
 ) {
   for color in 0..plan.color_count() {
     plan.edit_plane(color, edit values, (before, edit plane, after) => {
-      after_start = before.size + plane.size
-      plan.sample_parts.each(plan.tiling, plan.whole_plane(color), edit plane, (part, edit own) => {
-        inputs = Inputs {
-          before,
-          after,
-          own_start: part.start,
-          after_start,
-          rule,
-          weights,
-          source_terms,
-        }
+      (parts, whole) = (plan.sample_parts, plan.whole_plane(color))
+      inputs = Inputs {
+        before,
+        after,
+        own_start: whole.start,
+        after_start: whole.end,
+        rule,
+        weights,
+        source_terms,
+      }
 
-        sweep_part<T, F, R, n>(plan, part, edit own, inputs)
-      })
+      sweep_plane<T, F, R, n>(plan, parts, whole, edit plane, inputs)
     })
   }
+}
+
+inline fn sweep_plane<T: Plain, F: Float, R: Rule<T, F> + Plain, n>(
+  plan: Layout,
+  parts: Parts,
+  whole: Part,
+  edit plane: [T],
+  inputs: Inputs<T, F, R>,
+) {
+  proved require parts.is_valid(plan.tiling),
+    whole.is_whole(plan.tiling),
+    whole.is_valid(plan.tiling)
+  proved require plane.size == whole.end - whole.start
+
+  if not parts.shares(whole) {
+    return sweep_part<T, F, R, n>(plan, whole, edit plane, inputs)
+  }
+
+  plane.parallel_chunks(parts.size, (at, edit own) => {
+    part = parts.part_at(plan.tiling, whole, at, own.size)
+    sweep_part<T, F, R, n>(plan, part, edit own, Inputs { ..inputs, own_start: part.start })
+  })
 }
 
 simd fn sweep_part<T: Plain, F: Float, R: Rule<T, F> + Plain, n>(

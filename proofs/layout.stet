@@ -86,3 +86,129 @@ internal spec fn Layout.cell_of(self, at: Int) -> Cell {
 
   Cell { x: @tiling.x_of(at), y: @tiling.y_of(at), z: @tiling.z_of(at) }
 }
+
+// A cell reads itself, or a cell of another plane.
+internal proof fn Layout.reads_apart(self, color: Int, at: Int, k: Int) {
+  spec (source, start, end) =
+    (@stencil.source(at, k), @tiling.plane_start(color), @tiling.plane_start(color + 1))
+
+  require @stencil.updates(at), 0 <= k < @offsets.size, start <= at < end
+
+  claim 0 <= source < @tiling.cell_count()
+  claim source == at or (@tiling.color_of(source) != color and not (start <= source < end))
+
+  @tiling.in_plane(color, at)
+  cell = @cell_of(at)
+  other = @neighbor(cell, k)
+  @updates_cell(cell)
+  @tiling.has_position(cell.x, cell.y, cell.z)
+  @tiling.has_position(other.x, other.y, other.z)
+  prove @shape.reads(cell, @offsets[k], other)
+  if other != cell {
+    prove @coloring.color_at(cell.x, cell.y, cell.z)
+      != @coloring.color_at(other.x, other.y, other.z)
+  }
+
+  if start <= source < end { @tiling.in_plane(color, source) }
+}
+
+// Take `size` positions of a color's plane from `start` on, and as many from `source` on. This says
+// that the inner cell at one of the first has its neighbor at the same one of the second, and that
+// those are either the very same positions or all outside the plane.
+internal spec fn Layout.reads_from(
+  self,
+  color: Int,
+  start: Int,
+  size: Int,
+  source: Int,
+  at: Int,
+  k: Int,
+) -> Bool {
+  @stencil.source(at, k) == source + at - start
+    and (source == start
+      or source + size <= @tiling.plane_start(color)
+      or source >= @tiling.plane_start(color + 1))
+}
+
+internal spec fn Layout.reads_truly(self, color: Int, run: Run) -> Bool {
+  opaque
+
+  run.sources.size == @offsets.size and every at in run.start..run.start + run.size {
+    every k, source in run.sources {
+      if @stencil.updates(at) { @reads_from(color, run.start, run.size, source, at, k) }
+    }
+  }
+}
+
+internal proof fn Layout.run_reads_truly(self, color: Int, run: Run) {
+  spec (start, end) = (@tiling.plane_start(color), @tiling.plane_start(color + 1))
+
+  require @is_true_run(run), start <= run.start, run.start + run.size <= end
+
+  claim @reads_truly(color, run)
+    and every at in run.start..run.start + run.size { @stencil.updates(at) }
+
+  prove every k, source in run.sources {
+    source == run.start or source + run.size <= start or source >= end
+  } by {
+    at = run.start + max(start - source, 0)
+    prove @is_in_run(run, at)
+    @reads_apart(color, at, k)
+  }
+}
+
+internal proof fn Layout.line_reads_truly(self, color: Int, whole: Line, at: Int, k: Int) {
+  require whole.is_true(@stencil, color), whole.start <= at < whole.start + whole.size
+  require @stencil.updates(at), 0 <= k < @offsets.size
+  claim k < whole.sources.size
+    and @reads_from(color, whole.start, whole.size, whole.sources[k], at, k)
+
+  prove k < whole.sources.size and whole.leads_to(@stencil, k, whole.sources[k])
+
+  other = @tiling.color_of(whole.sources[k])
+  @reads_apart(color, at, k)
+  if other != color {
+    @tiling.planes_in_order(min(other, color) + 1, max(other, color))
+  }
+}
+
+internal proof fn Layout.piece_reads_truly(self, color: Int, whole: Line, piece: Run) {
+  require whole.is_true(@stencil, color), whole.start <= piece.start
+  require piece.start + piece.size <= whole.start + whole.size,
+    piece.sources.size == whole.sources.size
+  require every k, source in whole.sources {
+    piece.sources[k] == source + piece.start - whole.start
+  }
+
+  claim @reads_truly(color, piece)
+
+  prove piece.sources.size == @offsets.size
+  prove every at in piece.start..piece.start + piece.size {
+    every k, source in piece.sources {
+      if @stencil.updates(at) { @reads_from(color, piece.start, piece.size, source, at, k) }
+    }
+  } by {
+    @line_reads_truly(color, whole, at, k)
+  }
+}
+
+internal proof fn Layout.stores_side_by_side(self, run: Run) {
+  spec (x, y, z) = (run.first.x, run.first.y, run.first.z)
+
+  require @shape.has(run.first), run.spacing == @coloring.period_x
+  require x + (run.size - 1) * run.spacing < @shape.width
+  require @tiling.position(@shape.index_of(run.first)) == run.start
+
+  claim every i in 0..run.size {
+    @tiling.has_cell(x + i * run.spacing, y, z)
+      and @tiling.locate(x + i * run.spacing, y, z) == run.start + i
+  }
+
+  prove every i in 0..run.size {
+    @tiling.has_cell(x + i * run.spacing, y, z)
+      and @tiling.locate(x + i * run.spacing, y, z) == run.start + i
+  } by {
+    mul_monotonic(i, run.size - 1, run.spacing)
+    @tiling.moves_along(x, y, z, i)
+  }
+}
