@@ -7,7 +7,7 @@ import ./cycle { Repeat, Stack }
 import ./rule { Inputs, Rule }
 
 // Updates runs of at most 2 * n cells, with the vectors that suit their size.
-pub inline fn sweep<T: Plain, F: Float, R: Rule<T, F> + Plain, n>(
+internal inline fn sweep<T: Plain, F: Float, R: Rule<T, F> + Plain, n>(
   edit own: [T],
   inputs: Inputs<T, F, R>,
   stack: Stack,

@@ -243,6 +243,13 @@ internal spec fn Stack.source(self, at: Int, k: Int) -> Int {
   (@sources.get(k) else 0) + run * (@source_strides.get(k) else 0) + i
 }
 
+// The position that the first few runs come before.
+internal spec fn Stack.end_of(self, runs: Int) -> Int { @start + runs * @stride }
+
+internal spec fn Stack.has_one_stride(self) -> Bool {
+  every stride in @source_strides { stride == @stride }
+}
+
 // Returns `xs[start..][..size]`, with fewer tests.
 pub inline fn window<T>(xs: [T], start: Size, size: Size) -> edit [T] {
   require start + size <= xs.size

@@ -3,9 +3,11 @@
 // A *pass* goes once over a stack of runs, and adds the neighbors at a few offsets. There's a copy
 // of it for each number of those, so that their places and weights stay in registers. A stencil
 // that has more takes several passes, and keeps its sums in a scratch list between them.
+part proofs/passes
+
 import ./cycle { Repeat, Stack }
 import ./line { Line }
-import ./rule { Inputs, Rule }
+import ./rule { Inputs, Rule, add_each, added, finished }
 
 // The most offsets in the last pass, and the number in each one before it.
 const last_pass_limit = 10
@@ -41,18 +43,33 @@ type Area {
 }
 
 // Updates a stack whose runs have at least n cells, n at a time.
-pub inline fn sweep<T: Plain, F: Float, R: Rule<T, F> + Plain, n>(
+internal inline fn sweep<T: Plain, F: Float, R: Rule<T, F> + Plain, n>(
   edit own: [T],
   inputs: Inputs<T, F, R>,
   stack: Stack,
   has_one_stride: Bool,
   edit scratch: Scratch<T, F>,
 ) {
+  proved require inputs.fits(own.size), inputs.has_stack(stack)
+  proved require not has_one_stride or stack.has_one_stride()
+  claim inputs.has_swept(old own, own, stack, stack.end_of(stack.count))
+
   (stride, count) = (stack.stride, if has_one_stride { stack.count } else { 1 })
   var first: Repeat = 0
   while first < stack.count {
+    invariant first <= stack.count and (count == 1 or first == 0 or first == stack.count)
+    invariant inputs.has_swept(old own, own, stack, stack.end_of(first))
+
     var at: Size = 0
     while at < stack.size {
+      invariant at <= stack.size and (count == 1 or at == 0 or at == stack.size)
+      invariant inputs.has_swept(
+        old own,
+        own,
+        stack,
+        stack.end_of(first + if at == 0 { 0 } else { count - 1 }) + at,
+      )
+
       left = stack.size - at
       size = if count == 1 and left >= 2 * reach and inputs.weights.size > last_pass_limit {
         reach
@@ -62,22 +79,31 @@ pub inline fn sweep<T: Plain, F: Float, R: Rule<T, F> + Plain, n>(
 
       start = stack.start + first * stride + at
       area = Area { stack, first, at, start, size, stride, extent: (count - 1) * stride + size }
+      spec before = own
+      proof area.is_in_stack(inputs, count)
       all_passes<T, F, R, n>(edit own, inputs, area, edit scratch)
+      proof area.sweeps_stack(inputs, old own, before, own)
       at += size
     }
 
+    proof inputs.skips_gap(old own, own, stack, first + count - 1)
     first += count
   }
 }
 
 // Updates the inner cells of a line from `start` up to `end`, of which there are at least n.
-pub inline fn sweep_line<T: Plain, F: Float, R: Rule<T, F> + Plain, n>(
+internal inline fn sweep_line<T: Plain, F: Float, R: Rule<T, F> + Plain, n>(
   edit own: [T],
   inputs: Inputs<T, F, R>,
   line: Line,
   start: Size,
   end: Size,
+  color: ProofOnly<Size>,
 ) {
+  proved require inputs.fits(own.size), line.is_true(inputs.offsets, color), has_line(inputs, line)
+  proved require line.start <= start <= end <= line.start + line.size
+  claim inputs.has_swept_between(old own, own, start, end)
+
   // There's only one run, so the strides aren't used.
   stack = Stack {
     start: line.start,
@@ -92,6 +118,8 @@ pub inline fn sweep_line<T: Plain, F: Float, R: Rule<T, F> + Plain, n>(
   most = if inputs.weights.size > last_pass_limit { reach } else { max(line.size, reach) }
   var at = start
   while at < end {
+    invariant start <= at <= end and inputs.has_swept_between(old own, own, start, at)
+
     is_inner = line.next_piece(at, end, n, most)
     size = is_inner.size
     area = Area {
@@ -105,7 +133,11 @@ pub inline fn sweep_line<T: Plain, F: Float, R: Rule<T, F> + Plain, n>(
       is_inner,
     }
 
+    spec before = own
+    proof line.marks_inner_cells(inputs.offsets, color, at, is_inner)
+    proof area.is_in_line(inputs, line)
     all_passes<T, F, R, n>(edit own, inputs, area, edit scratch)
+    proof area.sweeps_line(inputs, start, old own, before, own)
     at += size
   }
 }
@@ -116,6 +148,9 @@ inline fn all_passes<T: Plain, F: Float, R: Rule<T, F> + Plain, n>(
   area: Area,
   edit scratch: Scratch<T, F>,
 ) {
+  proved require inputs.fits(own.size), area.is_true(inputs)
+  claim area.is_swept(inputs, old own, own)
+
   extent = area.extent
   if max(inputs.before.size, inputs.after.size) < extent { scratch.filler.grow_to(extent, own[0]) }
   filler = if inputs.before.size >= extent {
@@ -127,12 +162,15 @@ inline fn all_passes<T: Plain, F: Float, R: Rule<T, F> + Plain, n>(
   }
 
   var so_far = inputs.source_terms.map(all => all[area.start..]), done: Size = 0
+  proof area.starts_sums(inputs, own, so_far)
   if inputs.weights.size > last_pass_limit {
     scratch.sums.grow_to(extent, 0.0)
     scratch.next.grow_to(extent, 0.0)
     early_pass<T, F, R, n>(own, inputs, area, 0, so_far, filler, edit scratch.sums)
     done = early_pass_size
     while inputs.weights.size - done > last_pass_limit {
+      invariant done <= inputs.weights.size and area.has_sums(inputs, own, done, scratch.sums[..])
+
       early_pass<T, F, R, n>(own, inputs, area, done, scratch.sums[..], filler, edit scratch.next)
       swap(edit scratch.sums, edit scratch.next)
       done += early_pass_size
@@ -141,6 +179,8 @@ inline fn all_passes<T: Plain, F: Float, R: Rule<T, F> + Plain, n>(
     so_far = scratch.sums[..]
   }
 
+  prove area.has_sums(inputs, own, done, so_far)
+    and 0 <= inputs.weights.size - done <= last_pass_limit
   match inputs.weights.size - done {
     0 => last_pass<T, F, R, n, 0>(edit own, inputs, area, done, so_far, filler)
     1 => last_pass<T, F, R, n, 1>(edit own, inputs, area, done, so_far, filler)
@@ -167,22 +207,42 @@ simd fn early_pass<T: Plain, F: Float, R: Rule<T, F> + Plain, n>(
   edit out: [F],
 ) {
   require area.size >= n, area.stride >= 1
+  proved require inputs.fits(own.size),
+    area.is_true(inputs),
+    area.has_sums(inputs, own, done, so_far)
+  claim area.has_sums(inputs, own, done + early_pass_size, out[..])
 
   cells = own[area.start - inputs.own_start..][..area.extent]
   edit all_sums = out[..cells.size]
   terms = terms_of<T, F, R, early_pass_size>(inputs, area, done, so_far, filler[..cells.size])
   var start: Size = 0
+  spec var run = 0
   while start + area.size <= cells.size {
+    invariant run >= 0 and start == run * area.stride
+    invariant every i in 0..min(start, cells.size) {
+      not area.covers(i) or identical(all_sums[i], terms.total(i, cells[i]))
+    }
+
     last = start + area.size - n
+    proof area.has_run(run)
     var at: Size = start
     while at < last {
+      invariant start <= at <= last + n
+      invariant every i in 0..at {
+        not area.covers(i) or identical(all_sums[i], terms.total(i, cells[i]))
+      }
+
       store(edit all_sums, at, sums_at<T, F, R, early_pass_size, n>(terms, cells, at))
       at += n
     }
 
     store(edit all_sums, last, sums_at<T, F, R, early_pass_size, n>(terms, cells, last))
     start += area.stride
+    spec run += 1
   }
+
+  proof area.has_no_more_runs(inputs, run)
+  proof area.adds_sums(inputs, own, done, so_far, terms, out)
 }
 
 // Adds the last m offsets to the sums so far, and changes the cells.
@@ -195,41 +255,77 @@ simd fn last_pass<T: Plain, F: Float, R: Rule<T, F> + Plain, n, m>(
   filler: [T],
 ) {
   require area.size >= n, area.stride >= 1
+  proved require inputs.fits(own.size),
+    area.is_true(inputs),
+    area.has_sums(inputs, own, done, so_far)
+  proved require done + m == inputs.weights.size
+  claim area.is_swept(inputs, old own, own)
 
   edit cells = own[area.start - inputs.own_start..][..area.extent]
   is_inner = area.is_inner.map(all => all[..cells.size])
-
-  // In a long run, it pays to keep each vector of cells within one cache line.
-  aligns = area.size >= 12 * n
   terms = terms_of<T, F, R, m>(inputs, area, done, so_far, filler[..cells.size])
+  spec given = cells
   var start: Size = 0
+  spec var run = 0
   while start + area.size <= cells.size {
-    // The vectors at the ends may overlap their neighbors. They're summed first, since cells may
-    // read themselves.
-    last = start + area.size - n
-    last_sums = sums_at<T, F, R, m, n>(terms, cells, last)
-    var first_sums = last_sums, at: Size = start
-    if aligns {
-      first_sums = sums_at<T, F, R, m, n>(terms, cells, start)
-      at = start + n - (area.start + start) % n
-    }
+    invariant run >= 0
+      and start == run * area.stride
+      and area.has_passed(terms, given, cells, start)
 
-    while at < last {
-      sums = sums_at<T, F, R, m, n>(terms, cells, at)
-      finish<T, F, R, n>(edit cells, at, sums, terms.rule, is_inner)
-      at += n
-    }
-
-    if aligns {
-      finish<T, F, R, n>(edit cells, start, first_sums, terms.rule, is_inner)
-    }
-
-    finish<T, F, R, n>(edit cells, last, last_sums, terms.rule, is_inner)
+    spec before = cells
+    update_run<T, F, R, n, m>(edit cells, terms, is_inner, start, area.size, area.start + start)
+    proof area.passes_run(inputs, terms, is_inner, given, before, cells, run)
     start += area.stride
+    spec run += 1
   }
+
+  proof area.finishes_sums(inputs, old own, own, done, so_far, terms, run)
 }
 
-// What a pass reads. Each slice area up with its cells. Those can't be borrowed here while they're
+// Updates the run that begins `start` cells in, which is at this position in the planes.
+inline fn update_run<T: Plain, F: Float, R: Rule<T, F> + Plain, n, m>(
+  edit cells: [T],
+  terms: Terms<T, F, R, m>,
+  is_inner: [Bool]?,
+  start: Size,
+  size: Size,
+  position: Int,
+) {
+  proved require size >= n, position >= 0
+  claim has_changed(terms, is_inner, old cells, cells, start, start + size)
+
+  // The vectors at the ends may overlap their neighbors. They're summed first, since cells may read
+  // themselves.
+  last = start + size - n
+  last_sums = sums_at<T, F, R, m, n>(terms, cells, last)
+  var first_sums = last_sums, at: Size = start
+
+  // In a long run, it pays to keep each vector of cells within one cache line.
+  aligns = size >= 12 * n
+  if aligns {
+    first_sums = sums_at<T, F, R, m, n>(terms, cells, start)
+    at = start + n - position % n
+  }
+
+  spec middle = at
+  while at < last {
+    invariant middle <= at <= last + n
+      and has_changed(terms, is_inner, old cells, cells, middle, at)
+
+    sums = sums_at<T, F, R, m, n>(terms, cells, at)
+    finish<T, F, R, n>(edit cells, at, sums, terms.rule, is_inner)
+    at += n
+  }
+
+  if aligns {
+    finish<T, F, R, n>(edit cells, start, first_sums, terms.rule, is_inner)
+  }
+
+  prove has_changed(terms, is_inner, old cells, cells, start, at)
+  finish<T, F, R, n>(edit cells, last, last_sums, terms.rule, is_inner)
+}
+
+// What a pass reads. Each slice lines up with its cells. Those can't be borrowed here while they're
 // edited, so an offset that `is_own` gets a filler that's never read. That has the same size as
 // the rest, which keeps guards out of the loops.
 type Terms<T: Plain, F: Float, R: Plain, m> {
@@ -247,15 +343,23 @@ inline fn terms_of<T: Plain, F: Float, R: Plain, m>(
   so_far: [F]?,
   filler: [T],
 ) -> Terms<T, F, R, m> {
+  proved require filler.size == area.extent
+  claim area.has_terms(inputs, done, so_far, result)
+
   (sources, all_weights, extent) =
     (area.stack.sources[done..done + m], inputs.weights[done..done + m], filler.size)
   strides = area.stack.source_strides[done..done + m]
   var weights = [F(0); m], neighbors = [filler; m], is_own = [false; m]
   for k in 0..m {
+    invariant every j in 0..k {
+      area.has_term(inputs, done + j, weights[j], neighbors[j], is_own[j])
+    }
+
     weights[k] = all_weights[k]
     source = sources[k] + area.first * strides[k] + area.at
     is_own[k] = source == area.start
     neighbors[k] = inputs.cells_at(source, extent, _ => filler)
+    prove area.has_term(inputs, done + k, weights[k], neighbors[k], is_own[k])
   }
 
   Terms {
@@ -272,6 +376,11 @@ inline fn sums_at<T: Plain, F: Float, R: Rule<T, F> + Plain, m, n>(
   cells: [T],
   at: Int,
 ) -> [F; n] {
+  proved require at >= 0
+  claim every i in at..min(at + n, cells.size) {
+    identical(result[i - at], terms.total(i, cells[i]))
+  }
+
   var sums = [terms.rule.start(); n]
   if terms.so_far is some(so_far) {
     so_far.prefetch(at + lookahead)
@@ -280,15 +389,22 @@ inline fn sums_at<T: Plain, F: Float, R: Rule<T, F> + Plain, m, n>(
   }
 
   for k in 0..m {
+    invariant every i in at..min(at + n, cells.size) {
+      identical(sums[i - at], terms.sum(i, cells[i], k))
+    }
+
     line = if terms.is_own[k] { cells } else { terms.neighbors[k] }
-    part = line[at..at + n]
-    for i in 0..n { sums[i] = terms.rule.add(sums[i], terms.weights[k], part[i]) }
+    add_each<T, F, R, n>(terms.rule, edit sums, terms.weights[k], line[at..at + n])
   }
 
   sums
 }
 
 inline fn store<F: Plain, n>(edit all_sums: [F], at: Int, sums: [F; n]) {
+  claim every i, sum in all_sums {
+    identical(sum, if at <= i < at + n { sums[i - at] } else { (old all_sums)[i] })
+  }
+
   edit part = all_sums[at..at + n]
   for i in 0..n { part[i] = sums[i] }
 }
@@ -300,6 +416,17 @@ inline fn finish<T: Plain, F: Float, R: Rule<T, F> + Plain, n>(
   rule: R,
   is_inner: [Bool]?,
 ) {
+  claim every i, cell in cells {
+    identical(
+      cell,
+      if at <= i < at + n and lets_change(is_inner, i) {
+        finished<T, F, R>(rule, sums[i - at])
+      } else {
+        (old cells)[i]
+      },
+    )
+  }
+
   edit part = cells[at..at + n]
   if is_inner is some(all) {
     changes = all[at..at + n]

@@ -1,6 +1,10 @@
 // The sample sweeps: their arithmetic, and the order in which they go through a grid.
-import ./bands { Bands }
+part proofs/sweeps
+
+import ./bands { Bands, wants }
 import ./blocks
+import ./cycle { Stack }
+import ./line { Line }
 import ./mean { Mean, TotalWeight }
 import ./passes { Scratch }
 import ./rule { Inputs, Rule }
@@ -10,14 +14,15 @@ import ./parts { Part, Parts }
 // Sets each cell to the weighted mean of its neighbors, to the nearest integer.
 internal fn average(plan: Layout, edit values: [i32], weights: [u32], total: TotalWeight) {
   require weights.size == plan.offsets.size
-  proved require total == weights.sum()
+  proved require total == weights.sum(), values.size == plan.tiling.cell_count()
 
   sweep<i32, F64, Mean, 16>(plan, edit values, Mean(total), weights.map(mean.factor), none)
 }
 
 // Sets each cell to the weighted sum of its neighbors, plus its source term if there are any.
-pub fn relax<F: Float>(plan: Layout, edit values: [F], weights: [F], source_terms: [F]?) {
+internal fn relax<F: Float>(plan: Layout, edit values: [F], weights: [F], source_terms: [F]?) {
   require weights.size == plan.offsets.size
+  proved require values.size == plan.tiling.cell_count()
 
   rule = Sum<F> { zero: 0.0 }
   if F.float_bits() == 32 {
@@ -43,6 +48,8 @@ fn sweep<T: Plain, F: Float, R: Rule<T, F> + Plain, n>(
   weights: [F],
   source_terms: [F]?,
 ) {
+  proved require weights.size == plan.offsets.size, values.size == plan.tiling.cell_count()
+
   for color in 0..plan.color_count() {
     plan.edit_plane(color, edit values, (before, edit plane, after) => {
       (parts, whole) = (plan.sample_parts, plan.whole_plane(color))
@@ -54,6 +61,7 @@ fn sweep<T: Plain, F: Float, R: Rule<T, F> + Plain, n>(
         rule,
         weights,
         source_terms,
+        offsets: plan.stencil,
       }
 
       sweep_plane<T, F, R, n>(plan, parts, whole, edit plane, inputs)
@@ -72,6 +80,7 @@ inline fn sweep_plane<T: Plain, F: Float, R: Rule<T, F> + Plain, n>(
     whole.is_whole(plan.tiling),
     whole.is_valid(plan.tiling)
   proved require plane.size == whole.end - whole.start
+  proved require is_for(inputs, plan, whole.color), inputs.own_start == whole.start
 
   if not parts.shares(whole) {
     return sweep_part<T, F, R, n>(plan, whole, edit plane, inputs)
@@ -90,20 +99,34 @@ simd fn sweep_part<T: Plain, F: Float, R: Rule<T, F> + Plain, n>(
   inputs: Inputs<T, F, R>,
 ) {
   proved require part.is_valid(plan.tiling), own.size == part.end - part.start
+  proved require is_for(inputs, plan, part.color), inputs.own_start == part.start
 
   if plan.lines.get(part.color) is some(line) {
     (start, end) = (max(line.start, part.start), min(line.end(), part.end))
     if end - start >= n {
-      return passes.sweep_line<T, F, R, n>(edit own, inputs, line, start, end)
+      proof has_line(inputs, plan, part.color, line)
+      return passes.sweep_line<T, F, R, n>(
+        edit own,
+        inputs,
+        line,
+        start,
+        end,
+        proof_only(part.color),
+      )
     }
   }
 
   var bands = Bands(plan, part, passes.reach), scratch = Scratch<T, F> {}
   while bands.next(plan) {
-    invariant bands.is_valid(plan)
+    invariant bands.is_valid(plan) and bands.part == part
+    invariant every at: Int {
+      not bands.is_pending(plan, at) or wants(plan.stencil, part, at)
+    }
+
     decreases (bands.rows_left, bands.rounds_left(), bands.runs_left())
 
     stack = bands.stack(plan)
+    proof has_stack(inputs, plan, part, stack)
     if stack.size <= 2 * n {
       blocks.sweep<T, F, R, n>(edit own, inputs, stack)
     } else {

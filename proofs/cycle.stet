@@ -286,3 +286,37 @@ internal proof fn Stack.matches(self, tower: Tower, turn: Int, most: Int, at: In
     if at >= tower.start { quotient_bound(at - tower.start, @stride, turn) }
   }
 }
+
+// Which of the positions up to the next run are in this one, and where their neighbors are.
+internal proof fn Stack.has_run(self, run: Int) {
+  require run >= 0, @stride >= 1
+  claim @end_of(run) >= @start
+  claim every at in @end_of(run)..@end_of(run) + @stride {
+    @has(at) == (run < @count and at < @end_of(run) + @size)
+  }
+
+  claim every at in @end_of(run)..@end_of(run) + @stride {
+    every k in 0..min(@sources.size, @source_strides.size) {
+      @source(at, k) == @sources[k] + run * @source_strides[k] + at - @end_of(run)
+    }
+  }
+
+  mul_nonnegative(run, @stride)
+  prove every at in @end_of(run)..@end_of(run) + @stride {
+    (at - @start) / @stride == run and (at - @start) % @stride == at - @end_of(run)
+  } by {
+    index_splits(run, at - @end_of(run), @stride)
+  }
+}
+
+internal proof fn Stack.ends(self) {
+  claim every at: Int {
+    if @has(at) { at < @end_of(@count) }
+  }
+
+  prove every at: Int {
+    if @has(at) { at < @end_of(@count) }
+  } by {
+    quotient_bound(at - @start, @stride, @count)
+  }
+}

@@ -422,3 +422,14 @@ pub proof fn Tiling.comes_before(self, a: Int, b: Int) {
   if @row_of(a) < @row_of(b) { mul_monotonic(@row_of(a) + 1, @row_of(b), @width) }
   @keeps_order(@index_at(a), @index_at(b))
 }
+
+pub proof fn Tiling.compares_planes(self, color: Int, at: Int) {
+  require 0 <= at < @cell_count()
+  claim (at < @plane_start(color)) == (@color_of(at) < color)
+  claim (at >= @plane_start(color + 1)) == (@color_of(at) > color)
+
+  own = @color_of(at)
+  @has_coordinates(at)
+  @planes_in_order(color, color + 1)
+  if own != color { @planes_in_order(min(own, color) + 1, max(own, color)) }
+}
