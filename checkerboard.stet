@@ -111,9 +111,8 @@ pub inline fn Planes.update(edit self, color: Int, kernel: fn(edit [T], Neighbor
       or identical(value, (old @values)[at])
   }
 
-  @layout.edit_plane(color, edit @values, (before, edit plane, after) => {
-    update_plane(@layout, color, before, edit plane, after, kernel)
-  })
+  (start, end) = @layout.plane_bounds(color)
+  update_plane(@layout, color, @values[..start], edit @values[start..end], @values[end..], kernel)
 }
 
 // One sweep with your own kernel, a color at a time from color 0, on several cores if the grid is
@@ -128,9 +127,8 @@ pub inline fn Planes.sweep(edit self, kernel: pure fn(edit [T], Batch<T>)) {
   for color in 0..@layout.color_count() {
     invariant identical(@layout, old @layout) and keeps_boundary(@layout, 0, old @values, @values)
 
-    @layout.edit_plane(color, edit @values, (before, edit plane, after) => {
-      sweep_plane(@layout, color, before, edit plane, after, kernel)
-    })
+    (start, end) = @layout.plane_bounds(color)
+    sweep_plane(@layout, color, @values[..start], edit @values[start..end], @values[end..], kernel)
   }
 }
 

@@ -53,15 +53,14 @@ inline fn sweep_plane<T: Plain>(
   proved require plan.surrounds(color, before.size, plane.size, after.size)
   claim keeps_boundary(plan, before.size, old plane, plane)
 
-  (parts, whole) = (plan.kernel_parts, plan.whole_plane(color))
-  if not parts.shares(whole) {
-    return sweep_part(plan, whole, before, edit plane, after, kernel)
+  if not plan.kernel_parts.shares(plane.size) {
+    return sweep_part(plan, plan.whole_plane(color), before, edit plane, after, kernel)
   }
 
-  plane.parallel_chunks(parts.size, (at, edit cells) => {
+  plane.parallel_chunks(plan.kernel_parts.size, (at, edit cells) => {
     invariant keeps_boundary(plan, before.size, old plane, plane)
 
-    part = parts.part_at(plan.tiling, whole, at, cells.size)
+    part = plan.kernel_parts.part_at(plan.tiling, plan.whole_plane(color), at, cells.size)
     sweep_part(plan, part, before, edit cells, after, kernel)
   })
 }
@@ -79,8 +78,8 @@ simd fn sweep_part<T: Plain>(
   after: [T],
   kernel: pure fn(edit [T], Batch<T>),
 ) {
+  require before.size == plan.plane_bounds(part.color).0
   proved require part.is_valid(plan.tiling), part_cells.size == part.end - part.start
-  proved require before.size == plan.tiling.plane_start(part.color)
   claim keeps_boundary(plan, part.start, old part_cells, part_cells)
 
   line: read Line? = plan.lines.get(part.color)

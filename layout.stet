@@ -247,19 +247,6 @@ internal spec fn Layout.surrounds(self, color: Int, before: Int, own: Int, after
     and before + own + after == @tiling.cell_count()
 }
 
-// Calls `f` with a color's plane to change, and the planes before and after it to read.
-internal inline fn Layout.edit_plane<T: Plain>(
-  self,
-  color: Size,
-  edit values: [T],
-  f: fn([T], edit [T], [T]),
-) {
-  (start, end) = @plane_bounds(color)
-  values.edit_split(start, (edit before, edit rest) => {
-    rest.edit_split(end - start, (edit plane, edit after) => f(before, edit plane, after))
-  })
-}
-
 // Returns where a row's strips begin in strip_starts.
 internal inline fn Layout.first_strip(self, y: Int, z: Int) -> Int {
   (z * @shape.height + y) * @coloring.period_x

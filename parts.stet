@@ -102,12 +102,13 @@ fn first_rows(grid: Tiling, color: Size, size: Size) -> List<Size> {
 }
 
 // Whether a whole plane is large enough to be cut into parts, for several cores.
-internal inline fn Parts.shares(self, whole: Part) -> Bool { whole.end - whole.start > 2 * @size }
+internal inline fn Parts.shares(self, plane_size: Int) -> Bool { plane_size > 2 * @size }
 
 // Returns the part that begins `at` cells into a whole plane.
 internal inline fn Parts.part_at(self, _grid: Tiling, whole: Part, at: Size, size: Size) -> Part {
-  proved require @is_valid(_grid), whole.is_whole(_grid), @shares(whole)
-  proved require at % @size == 0, size >= 1, size == min(@size, whole.end - whole.start - at)
+  require @shares(whole.end - whole.start), at % @size == 0
+  require size >= 1, size == min(@size, whole.end - whole.start - at)
+  proved require @is_valid(_grid), whole.is_whole(_grid)
   claim result.color == whole.color and result.start == whole.start + at
   claim result.end == result.start + size and result.is_valid(_grid)
 

@@ -9,14 +9,17 @@ import ./mean { Mean, TotalWeight }
 import ./passes { Scratch }
 import ./rule { Inputs, Rule }
 import ./layout { Layout }
-import ./parts { Part, Parts }
+import ./parts { Part }
+import ./update { Update, is_for, is_next }
 
 // Sets each cell to the weighted mean of its neighbors, to the nearest integer.
 internal fn average(plan: Layout, edit values: [i32], weights: [u32], total: TotalWeight) {
   require weights.size == plan.offsets.size
   proved require total == weights.sum(), values.size == plan.tiling.cell_count()
 
-  sweep<i32, F64, Mean, 16>(plan, edit values, Mean(total), weights.map(mean.factor), none)
+  factors = weights.map(mean.factor)
+  update = Update<i32, F64, Mean> { rule: Mean(total), weights: factors, source_terms: none }
+  sweep<i32, F64, Mean, 16>(plan, edit values, update)
 }
 
 // Sets each cell to the weighted sum of its neighbors, plus its source term if there are any.
@@ -24,11 +27,11 @@ internal fn relax<F: Float>(plan: Layout, edit values: [F], weights: [F], source
   require weights.size == plan.offsets.size
   proved require values.size == plan.tiling.cell_count()
 
-  rule = Sum<F> { zero: 0.0 }
+  update = Update<F, F, Sum<F>> { rule: Sum<F> { zero: 0.0 }, weights, source_terms }
   if F.float_bits() == 32 {
-    sweep<F, F, Sum<F>, 16>(plan, edit values, rule, weights, source_terms)
+    sweep<F, F, Sum<F>, 16>(plan, edit values, update)
   } else {
-    sweep<F, F, Sum<F>, 8>(plan, edit values, rule, weights, source_terms)
+    sweep<F, F, Sum<F>, 8>(plan, edit values, update)
   }
 }
 
@@ -44,89 +47,97 @@ Sum<F> is Rule<F, F> {
 fn sweep<T: Plain, F: Float, R: Rule<T, F> + Plain, n>(
   plan: Layout,
   edit values: [T],
-  rule: R,
-  weights: [F],
-  source_terms: [F]?,
+  update: Update<T, F, R>,
 ) {
-  proved require weights.size == plan.offsets.size, values.size == plan.tiling.cell_count()
+  proved require update.weights.size == plan.offsets.size, values.size == plan.tiling.cell_count()
+  claim identical(values, update.swept(plan, old values, plan.tiling.color_count()))
 
   for color in 0..plan.color_count() {
-    plan.edit_plane(color, edit values, (before, edit plane, after) => {
-      (parts, whole) = (plan.sample_parts, plan.whole_plane(color))
-      inputs = Inputs {
-        before,
-        after,
-        own_start: whole.start,
-        after_start: whole.end,
-        rule,
-        weights,
-        source_terms,
-        offsets: plan.stencil,
-      }
+    invariant identical(values, update.swept(plan, old values, color))
 
-      sweep_plane<T, F, R, n>(plan, parts, whole, edit plane, inputs)
-    })
+    spec given = values
+    (start, end) = plan.plane_bounds(color)
+    sweep_plane<T, F, R, n>(
+      plan,
+      color,
+      values[..start],
+      edit values[start..end],
+      values[end..],
+      update,
+    )
+    proof update.takes_step(
+      update.inputs(plan, given[..start], given[end..], start, end),
+      plan,
+      color,
+      given,
+      values[start..end],
+    )
+    proof update.has_stepped(plan, color, given, values)
   }
 }
 
+// Sweeps a whole plane, on several cores if it's large.
 inline fn sweep_plane<T: Plain, F: Float, R: Rule<T, F> + Plain, n>(
   plan: Layout,
-  parts: Parts,
-  whole: Part,
+  color: Size,
+  before: [T],
   edit plane: [T],
-  inputs: Inputs<T, F, R>,
+  after: [T],
+  update: Update<T, F, R>,
 ) {
-  proved require parts.is_valid(plan.tiling),
-    whole.is_whole(plan.tiling),
-    whole.is_valid(plan.tiling)
-  proved require plane.size == whole.end - whole.start
-  proved require is_for(inputs, plan, whole.color), inputs.own_start == whole.start
+  proved require plan.surrounds(color, before.size, plane.size, after.size)
+  spec inputs = update.inputs(plan, before, after, before.size, before.size + (old plane).size)
+  claim is_next(inputs, before.size, old plane, plane, plane.size)
 
-  if not parts.shares(whole) {
-    return sweep_part<T, F, R, n>(plan, whole, edit plane, inputs)
+  size = plan.sample_parts.size
+  if not plan.sample_parts.shares(plane.size) {
+    return sweep_part<T, F, R, n>(plan, plan.whole_plane(color), before, edit plane, after, update)
   }
 
-  plane.parallel_chunks(parts.size, (at, edit own) => {
-    part = parts.part_at(plan.tiling, whole, at, own.size)
-    sweep_part<T, F, R, n>(plan, part, edit own, Inputs { ..inputs, own_start: part.start })
+  plane.parallel_chunks(size, (at, edit own) => {
+    invariant is_next(inputs, before.size, old plane, plane, at)
+
+    part = plan.sample_parts.part_at(plan.tiling, plan.whole_plane(color), at, own.size)
+    sweep_part<T, F, R, n>(plan, part, before, edit own, after, update)
   })
 }
 
 simd fn sweep_part<T: Plain, F: Float, R: Rule<T, F> + Plain, n>(
   plan: Layout,
   part: Part,
+  before: [T],
   edit own: [T],
-  inputs: Inputs<T, F, R>,
+  after: [T],
+  update: Update<T, F, R>,
 ) {
+  require before.size == plan.plane_bounds(part.color).0, update.weights.size == plan.offsets.size
   proved require part.is_valid(plan.tiling), own.size == part.end - part.start
-  proved require is_for(inputs, plan, part.color), inputs.own_start == part.start
+  spec plane_inputs =
+    update.inputs(plan, before, after, before.size, plan.plane_bounds(part.color).1)
+  claim is_next(plane_inputs, part.start, old own, own, own.size)
 
+  inputs = update.inputs(plan, before, after, part.start, plan.plane_bounds(part.color).1)
   if plan.lines.get(part.color) is some(line) {
     (start, end) = (max(line.start, part.start), min(line.end(), part.end))
     if end - start >= n {
       proof has_line(inputs, plan, part.color, line)
-      return passes.sweep_line<T, F, R, n>(
-        edit own,
-        inputs,
-        line,
-        start,
-        end,
-        proof_only(part.color),
-      )
+      passes.sweep_line<T, F, R, n>(edit own, inputs, line, start, end, proof_only(part.color))
+      proof line.has_every_inner_cell(plan.stencil, part.color)
+      proof sweeps_part(plane_inputs, inputs, old own, own, start, end)
+      return
     }
   }
 
   var bands = Bands(plan, part, passes.reach), scratch = Scratch<T, F> {}
+  spec var behind = bands
   while bands.next(plan) {
-    invariant bands.is_valid(plan) and bands.part == part
-    invariant every at: Int {
-      not bands.is_pending(plan, at) or wants(plan.stencil, part, at)
-    }
-
+    invariant bands.is_valid(plan) and bands.part == part and identical(behind, bands)
+    invariant has_swept_behind(inputs, plan, bands, old own, own)
     decreases (bands.rows_left, bands.rounds_left(), bands.runs_left())
 
     stack = bands.stack(plan)
     proof has_stack(inputs, plan, part, stack)
+    spec unswept = own
     if stack.size <= 2 * n {
       blocks.sweep<T, F, R, n>(edit own, inputs, stack)
     } else {
@@ -138,5 +149,10 @@ simd fn sweep_part<T: Plain, F: Float, R: Rule<T, F> + Plain, n>(
         edit scratch,
       )
     }
+
+    proof sweeps_stack(inputs, plan, behind, bands, stack, old own, unswept, own)
+    spec behind = bands
   }
+
+  proof sweeps_part(plane_inputs, inputs, old own, own, part.start, part.end)
 }

@@ -1,16 +1,5 @@
-// Why the layout's stacks and lines are what the vector loops need.
+// Why a sweep updates each inner cell once, from the neighbors that it had as its color began.
 part of sweeps
-
-spec fn is_for<T: Plain, F: Float, R: Plain>(
-  inputs: Inputs<T, F, R>,
-  plan: Layout,
-  color: Int,
-) -> Bool {
-  identical(inputs.offsets, plan.stencil)
-    and inputs.weights.size == plan.offsets.size
-    and inputs.before.size == plan.tiling.plane_start(color)
-    and inputs.after_start == plan.tiling.plane_start(color + 1)
-}
 
 proof fn has_line<T: Plain, F: Float, R: Plain>(
   inputs: Inputs<T, F, R>,
@@ -59,4 +48,91 @@ proof fn has_stack<T: Plain, F: Float, R: Plain>(
     plan.tiling.compares_planes(part.color, first)
     plan.tiling.compares_planes(part.color, source)
   }
+}
+
+// Whether the inner cells that the cursor has been past have been updated, and no others.
+spec fn has_swept_behind<T: Plain, F: Float, R: Rule<T, F> + Plain>(
+  inputs: Inputs<T, F, R>,
+  plan: Layout,
+  bands: Bands,
+  before: [T],
+  after: [T],
+) -> Bool {
+  after.size == before.size
+    and (every at: Int {
+      not bands.is_pending(plan, at) or wants(plan.stencil, bands.part, at)
+    })
+    and every j, value in after {
+      at = inputs.own_start + j
+      identical(
+        value,
+        if plan.stencil.updates(at) and not bands.is_pending(plan, at) {
+          inputs.next(at, before[j])
+        } else {
+          before[j]
+        },
+      )
+    }
+}
+
+proof fn sweeps_stack<T: Plain, F: Float, R: Rule<T, F> + Plain>(
+  inputs: Inputs<T, F, R>,
+  plan: Layout,
+  behind: Bands,
+  bands: Bands,
+  stack: Stack,
+  given: [T],
+  before: [T],
+  after: [T],
+) {
+  require bands.part == behind.part, has_swept_behind(inputs, plan, behind, given, before)
+  require every at: Int {
+    behind.is_pending(plan, at) == (bands.is_pending(plan, at) or stack.has(at))
+  }
+
+  require every at: Int { not (bands.is_pending(plan, at) and stack.has(at)) }
+  require inputs.has_swept(before, after, stack, stack.end_of(stack.count))
+  require 0 <= inputs.own_start + given.size <= 1 << 56
+  claim has_swept_behind(inputs, plan, bands, given, after)
+
+  stack.ends()
+}
+
+proof fn sweeps_part<T: Plain, F: Float, R: Rule<T, F> + Plain>(
+  plane_inputs: Inputs<T, F, R>,
+  inputs: Inputs<T, F, R>,
+  before: [T],
+  after: [T],
+  start: Int,
+  end: Int,
+) {
+  spec first = inputs.own_start
+
+  require identical(inputs, Inputs { ..plane_inputs, own_start: inputs.own_start })
+  require inputs.has_swept_between(before, after, start, end)
+  require every at in first..first + before.size {
+    not inputs.offsets.updates(at) or start <= at < end
+  }
+
+  claim is_next(plane_inputs, first, before, after, after.size)
+
+  prove every j, value in before {
+    identical(inputs.next(first + j, value), plane_inputs.next(first + j, value))
+  } by {
+    has_same_sums(plane_inputs, inputs, first + j, value, inputs.weights.size)
+  }
+}
+
+proof fn has_same_sums<T: Plain, F: Float, R: Rule<T, F> + Plain>(
+  a: Inputs<T, F, R>,
+  b: Inputs<T, F, R>,
+  at: Int,
+  own: T,
+  count: Int,
+) {
+  require identical(b, Inputs { ..a, own_start: b.own_start }), 0 <= count <= a.weights.size
+  decreases count
+  claim identical(a.sum(at, own, count), b.sum(at, own, count))
+
+  if count > 0 { has_same_sums(a, b, at, own, count - 1) }
 }
