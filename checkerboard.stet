@@ -13,6 +13,7 @@ import ./layout
 import ./line { Line }
 import ./mean
 import ./parts { Part }
+import ./plain_sweep
 import ./refusal
 import ./sweeps
 
@@ -57,7 +58,7 @@ pub fn Planes.load(edit self, values: [T]) fails Refusal {
 
 // Weaves the planes back into a grid.
 pub fn Planes.join(self) -> List<T> {
-  claim @holds(result)
+  claim @holds(result) and identical(result, @grid())
   claim never panics
 
   var values = List.filled(@values.size, @values[0])
@@ -79,6 +80,9 @@ pub fn Planes.join_into(self, edit values: [T]) fails Refusal {
 
 // Whether these are the planes of that grid.
 pub spec fn Planes.holds(self, values: [T]) -> Bool { @layout.tiling.is_split(values, @values) }
+
+// The grid that they have, which is what `join` returns.
+pub spec fn Planes.grid(self) -> [T] { @layout.tiling.join(@values) }
 
 spec fn Planes.value_of(self, x: Int, y: Int, z: Int) -> T? {
   if @layout.tiling.has_cell(x, y, z) { @values.get(@layout.tiling.locate(x, y, z)) } else { none }
@@ -205,6 +209,12 @@ pub inline fn Planes.along(self, run: Run) -> [T] {
 // its neighbors, to the nearest integer, with halves rounded up. There's a weight for each offset,
 // and they have to add up to between 1 and 65,536.
 pub fn average(edit planes: Planes<i32>, weights: [u32]) fails Refusal {
+  claim succeeds == (weights.size == planes.layout.offsets.size and 1 <= weights.sum() <= 65_536)
+  claim identical(planes.layout, old planes.layout)
+  claim if succeeds and mean.products_are_exact() {
+    planes.holds(plain_sweep.average(planes.layout, weights, (old planes).grid()))
+  }
+
   claim if fails { identical(planes, old planes) }
 
   check_weights(planes.layout, weights.size)
@@ -216,6 +226,12 @@ pub fn average(edit planes: Planes<i32>, weights: [u32]) fails Refusal {
 // One Gauss-Seidel sweep over floats, a color at a time from color 0. Each cell becomes the sum of
 // its neighbors times their weights. To over-relax, include a zero offset and give it a weight.
 pub fn relax<F: Float>(edit planes: Planes<F>, weights: [F]) fails Refusal {
+  claim succeeds == (weights.size == planes.layout.offsets.size)
+  claim identical(planes.layout, old planes.layout)
+  claim if succeeds {
+    planes.holds(plain_sweep.relax(planes.layout, weights, [], (old planes).grid()))
+  }
+
   claim if fails { identical(planes, old planes) }
 
   check_weights(planes.layout, weights.size)
@@ -225,6 +241,16 @@ pub fn relax<F: Float>(edit planes: Planes<F>, weights: [F]) fails Refusal {
 // Like relax, but each sum starts from the cell's value in `source`, as Poisson's equation needs.
 pub fn relax_with_source<F: Float>(edit planes: Planes<F>, weights: [F], source: Planes<F>)
     fails Refusal {
+  spec plan = old planes.layout
+  claim succeeds
+    == (weights.size == plan.offsets.size
+      and source.layout.shape == plan.shape
+      and source.layout.coloring == plan.coloring)
+  claim identical(planes.layout, plan)
+  claim if succeeds {
+    planes.holds(plain_sweep.relax(plan, weights, source.grid(), (old planes).grid()))
+  }
+
   claim if fails { identical(planes, old planes) }
 
   check_weights(planes.layout, weights.size)

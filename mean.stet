@@ -2,7 +2,10 @@
 // exact.
 part proofs/mean
 
+import ./coloring
+import ./plain_sweep { rounded_mean, weighted_sum }
 import ./rule { Rule }
+import ./update { Update }
 
 // The most that the weights may add up to. With much more, the product in `finish` could be rounded
 // past an integer.
@@ -31,63 +34,12 @@ pub Mean is Rule<i32, F64> {
   }
 }
 
-// Works out one cell, by the same calls that each lane of the vector loops makes.
-pub fn of(weights: [u32], values: [i32]) -> i32 {
-  require values.size == weights.size, 1 <= weights.sum() <= max_total_weight
-
-  // It's the nearest integer to the weighted mean, and the greater one if there's a tie.
-  claim if has_exact_products(weights, values) {
-    is_nearest(result, weighted_sum(weights, values, values.size), weights.sum())
-  }
-
-  total = weights.sum(weight => Int(weight))
-  rule = Mean(total)
-  var sum = rule.start()
-  for k in 0..values.size {
-    invariant -(1 << 31) * weights[..k].sum() <= weighted_sum(weights, values, k)
-    invariant weighted_sum(weights, values, k) <= ((1 << 31) - 1) * weights[..k].sum()
-    invariant weights[..k].sum() <= total
-    invariant if has_exact_products(weights, values) {
-      sum == F64(total / 2 * 2 + 1 + 2 * weighted_sum(weights, values, k))
-    }
-
-    prove weights[..k + 1].sum() <= total
-    prove -(1 << 31) * weights[k] <= weights[k] * values[k] <= ((1 << 31) - 1) * weights[k]
-    proof adds_exactly(
-      total / 2 * 2 + 1 + 2 * weighted_sum(weights, values, k),
-      2 * (Int(weights[k]) * values[k]),
-    )
-    prove if has_exact_products(weights, values) {
-      factor(weights[k]) * F64(values[k]) == F64(2 * (Int(weights[k]) * values[k]))
-    }
-
-    sum = rule.add(sum, factor(weights[k]), values[k])
-  }
-
-  proof if has_exact_products(weights, values) {
-    rounds_to_nearest(total, weighted_sum(weights, values, values.size), sum)
-  }
-
-  rule.finish(sum)
-}
-
-spec fn is_nearest(mean: Int, sum: Int, total: Int) -> Bool {
-  -total < 2 * (mean * total - sum) <= total
-}
-
-spec fn weighted_sum(weights: [u32], values: [i32], count: Int) -> Int {
-  require 0 <= count <= weights.size, count <= values.size
-
-  if count == 0 { return 0 }
-  weighted_sum(weights, values, count - 1) + Int(weights[count - 1]) * values[count - 1]
-}
-
 // IEEE 754 promises this of whole numbers whose product is below 2^53, but the prover doesn't know
 // it.
-spec fn has_exact_products(weights: [u32], values: [i32]) -> Bool {
-  every k in 0..min(weights.size, values.size) {
-    if weights[k] <= max_total_weight {
-      F64(2 * Int(weights[k])) * F64(values[k]) == F64(2 * (Int(weights[k]) * values[k]))
-    }
+pub spec fn products_are_exact() -> Bool {
+  opaque
+
+  every weight in 0..=max_total_weight {
+    every value: i32 { F64(2 * weight) * F64(value) == F64(2 * (weight * value)) }
   }
 }

@@ -1,5 +1,13 @@
 import ./plain
 
+// Works out one cell, by the same calls that each lane of the vector loops makes.
+fn of(weights: [u32], values: [i32]) -> i32 {
+  mean = Mean(weights.sum(weight => Int(weight)))
+  var sum = mean.start()
+  for k, weight in weights { sum = mean.add(sum, factor(weight), values[k]) }
+  mean.finish(sum)
+}
+
 type Weight = u32 where it <= 1 << 16
 
 // The proof takes this from IEEE 754.

@@ -7,6 +7,7 @@ import ./cycle { Stack }
 import ./line { Line }
 import ./mean { Mean, TotalWeight }
 import ./passes { Scratch }
+import ./plain_sweep
 import ./rule { Inputs, Rule }
 import ./layout { Layout }
 import ./parts { Part }
@@ -16,16 +17,27 @@ import ./update { Update, is_for, is_next }
 internal fn average(plan: Layout, edit values: [i32], weights: [u32], total: TotalWeight) {
   require weights.size == plan.offsets.size
   proved require total == weights.sum(), values.size == plan.tiling.cell_count()
+  spec grid = plan.tiling.join(old values)
+  claim if mean.products_are_exact() {
+    plan.tiling.is_split(plain_sweep.average(plan, weights, grid), values)
+  }
 
   factors = weights.map(mean.factor)
   update = Update<i32, F64, Mean> { rule: Mean(total), weights: factors, source_terms: none }
   sweep<i32, F64, Mean, 16>(plan, edit values, update)
+  proof if mean.products_are_exact() { averages_alike(plan, update, weights, old values) }
 }
 
 // Sets each cell to the weighted sum of its neighbors, plus its source term if there are any.
 internal fn relax<F: Float>(plan: Layout, edit values: [F], weights: [F], source_terms: [F]?) {
   require weights.size == plan.offsets.size
   proved require values.size == plan.tiling.cell_count()
+  proved require if source_terms is some(terms) { terms.size == values.size }
+  spec grid = plan.tiling.join(old values)
+  claim plan.tiling.is_split(
+    plain_sweep.relax(plan, weights, source_grid(plan, source_terms), grid),
+    values,
+  )
 
   update = Update<F, F, Sum<F>> { rule: Sum<F> { zero: 0.0 }, weights, source_terms }
   if F.float_bits() == 32 {
@@ -33,6 +45,8 @@ internal fn relax<F: Float>(plan: Layout, edit values: [F], weights: [F], source
   } else {
     sweep<F, F, Sum<F>, 8>(plan, edit values, update)
   }
+
+  proof relaxes_alike(plan, update, weights, source_grid(plan, source_terms), old values)
 }
 
 type Sum<F: Float> { zero: F }

@@ -100,6 +100,20 @@ pub spec fn Tiling.is_split<T: Exact>(self, values: [T], planes: [T]) -> Bool {
     and every index, value in values { identical(planes.get(@position(index)), value) }
 }
 
+// Returns the grid that the planes have.
+pub spec fn Tiling.join<T: Exact>(self, planes: [T]) -> [T] {
+  opaque
+
+  require planes.size == @cell_count()
+  claim @is_split(result, planes)
+
+  prove every index in 0..planes.size { 0 <= @position(index) < planes.size } by {
+    @is_in_own_plane(index)
+  }
+
+  range_list(0, planes.size).map(index => planes[@position(index)])
+}
+
 // Whether the colors simply take turns, all through the grid's values.
 pub fn Tiling.takes_turns(self) -> Bool {
   claim if result { @colors_take_turns() }

@@ -1,6 +1,68 @@
 // Why the integer mean is exact.
 part of mean
 
+// Whether an update is the one for these weights.
+internal spec fn is_update(update: Update<i32, F64, Mean>, weights: [u32]) -> Bool {
+  1 <= weights.sum() <= max_total_weight
+    and identical(update.rule, Mean(weights.sum()))
+    and update.source_terms is none
+    and update.weights.size == weights.size
+    and every k, weight in weights { identical(update.weights[k], F64(2 * Int(weight))) }
+}
+
+internal proof fn is_exact(update: Update<i32, F64, Mean>, weights: [u32], at: Int, values: [i32]) {
+  require products_are_exact(), is_update(update, weights), values.size == weights.size
+  claim update.apply(at, values) == rounded_mean(weights, values)
+
+  (total, sum) = (weights.sum(), weighted_sum(weights, values, weights.size))
+  sums_exactly(update, weights, at, values, weights.size)
+  prove weights[..weights.size].sum() == total
+  rounds_to_nearest(total, sum, update.sum(at, values, weights.size))
+}
+
+// Nothing is rounded as the neighbors are added.
+proof fn sums_exactly(
+  update: Update<i32, F64, Mean>,
+  weights: [u32],
+  at: Int,
+  values: [i32],
+  count: Int,
+) {
+  require products_are_exact(), is_update(update, weights), values.size == weights.size
+  require 0 <= count <= weights.size
+
+  spec (total, sum, part) =
+    (weights.sum(), weighted_sum(weights, values, count), weights[..count].sum())
+
+  decreases count
+
+  claim part <= total and -(1 << 31) * part <= sum <= ((1 << 31) - 1) * part
+  claim update.sum(at, values, count) == F64(total / 2 * 2 + 1 + 2 * sum)
+
+  prove part <= total
+  if count > 0 {
+    (k, before) = (count - 1, weighted_sum(weights, values, count - 1))
+    (weight, value) = (Int(weights[k]), values[k])
+    sums_exactly(update, weights, at, values, k)
+    prove part == weights[..k].sum() + weight and weights[..k].sum() >= 0
+    prove -(1 << 31) * weight <= weight * value <= ((1 << 31) - 1) * weight
+    adds_term(update.rule, update.sum(at, values, k), total / 2 * 2 + 1 + 2 * before, weight, value)
+  }
+
+  unfold update.sum(at, values, count) 1
+}
+
+proof fn adds_term(mean: Mean, sum: F64, whole: Int, weight: Int, value: i32) {
+  require products_are_exact(), -(1 << 50) <= whole <= 1 << 50, 0 <= weight <= max_total_weight
+  require sum == F64(whole), -(1 << 47) <= weight * value <= 1 << 47
+  claim rule.added<i32, F64, Mean>(mean, sum, F64(2 * weight), value)
+    == F64(whole + 2 * (weight * value))
+
+  prove F64(2 * weight) * F64(value) == F64(2 * (weight * value))
+
+  adds_exactly(whole, 2 * (weight * value))
+}
+
 proof fn adds_exactly(a: Int, b: Int) {
   require -(1 << 50) <= a <= 1 << 50, -(1 << 50) <= b <= 1 << 50
   claim identical(F64(a) + F64(b), F64(a + b))
@@ -9,12 +71,13 @@ proof fn adds_exactly(a: Int, b: Int) {
 proof fn rounds_to_nearest(total: TotalWeight, sum: Int, biased: F64) {
   require -(1 << 31) * total <= sum <= ((1 << 31) - 1) * total
   require biased == F64(total / 2 * 2 + 1 + 2 * sum)
-  claim is_nearest(Mean(total).finish(biased), sum, total)
+  claim rule.finished<i32, F64, Mean>(Mean(total), biased) == (2 * sum + total).floor_div(2 * total)
 
   whole = total / 2 * 2 + 1 + 2 * sum
   mean = (total / 2 + sum).floor_div(total)
   prove mean * (2 * total) < whole < mean * (2 * total) + 2 * total
   prove -(1 << 31) <= mean < 1 << 31
+  coloring.splits(mean, 2 * sum + total - mean * (2 * total), 2 * total)
   stays_between(whole, total, i32(mean))
   rounds_down(F64(whole) * (1.0 / F64(2 * total)), i32(mean))
 }

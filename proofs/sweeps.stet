@@ -136,3 +136,108 @@ proof fn has_same_sums<T: Plain, F: Float, R: Rule<T, F> + Plain>(
 
   if count > 0 { has_same_sums(a, b, at, own, count - 1) }
 }
+
+proof fn averages_alike(
+  plan: Layout,
+  update: Update<i32, F64, Mean>,
+  weights: [u32],
+  planes: [i32],
+) {
+  require mean.products_are_exact(), mean.is_update(update, weights)
+  require weights.size == plan.offsets.size, planes.size == plan.tiling.cell_count()
+
+  spec (grid, colors) = (plan.tiling.join(planes), plan.tiling.color_count())
+  claim plan.tiling.is_split(
+    plain_sweep.average(plan, weights, grid),
+    update.swept(plan, planes, colors),
+  )
+
+  prove every index in 0..planes.size {
+    every near: List<i32> {
+      near.size != weights.size
+        or update.apply(plan.tiling.position(index), near)
+          == plain_sweep.rounded_mean(weights, near)
+    }
+  } by {
+    mean.is_exact(update, weights, plan.tiling.position(index), near)
+  }
+
+  plain_sweep.sweeps_alike(
+    plan,
+    update,
+    (_, near) => plain_sweep.rounded_mean(weights, near),
+    grid,
+    planes,
+    colors,
+  )
+}
+
+internal spec fn source_grid<F: Float>(plan: Layout, terms: [F]?) -> [F] {
+  if terms is some(planes) and planes.size == plan.tiling.cell_count() {
+    plan.tiling.join(planes)
+  } else {
+    []
+  }
+}
+
+proof fn relaxes_alike<F: Float>(
+  plan: Layout,
+  update: Update<F, F, Sum<F>>,
+  weights: [F],
+  source: [F],
+  planes: [F],
+) {
+  require update.weights.size == plan.offsets.size, planes.size == plan.tiling.cell_count()
+  require identical(update.rule.zero, 0.0),
+    if update.source_terms is some(terms) { terms.size == planes.size }
+  require identical(weights, update.weights),
+    identical(source, source_grid(plan, update.source_terms))
+
+  spec (grid, colors) = (plan.tiling.join(planes), plan.tiling.color_count())
+  claim plan.tiling.is_split(
+    plain_sweep.relax(plan, weights, source, grid),
+    update.swept(plan, planes, colors),
+  )
+
+  prove every index in 0..planes.size {
+    every near: List<F> {
+      near.size != weights.size
+        or identical(
+          update.apply(plan.tiling.position(index), near),
+          plain_sweep.relaxed(weights, source, index, near),
+        )
+    }
+  } by {
+    plan.tiling.is_in_own_plane(index)
+    sums_alike(update, plan.tiling.position(index), source.get(index) else 0.0, near, weights.size)
+  }
+
+  plain_sweep.sweeps_alike(
+    plan,
+    update,
+    (index, near) => plain_sweep.relaxed(weights, source, index, near),
+    grid,
+    planes,
+    colors,
+  )
+}
+
+proof fn sums_alike<F: Float>(
+  update: Update<F, F, Sum<F>>,
+  at: Int,
+  first: F,
+  near: [F],
+  count: Int,
+) {
+  require identical(update.sum(at, near, 0), first),
+    0 <= count <= near.size,
+    near.size == update.weights.size
+  decreases count
+  claim identical(
+    update.sum(at, near, count),
+    plain_sweep.float_sum(first, update.weights, near, count),
+  )
+
+  if count > 0 { sums_alike(update, at, first, near, count - 1) }
+  unfold update.sum(at, near, count) 1
+}
