@@ -257,6 +257,10 @@ inline fn add_span(
     (starts[row + y_steps[k] + z_steps[k] + place.lane] + place.index + skipped, place.stride)
   })
 
+  prove band.is_valid(plan) and runs.is_valid() and runs.is_new()
+  prove runs.y == band.start_y and runs.end_y == band.end_y and runs.rows == (old runs).rows
+  prove runs.offset_count() == (old runs).offset_count()
+  prove fits(runs, plan)
   spec added = runs.towers[runs.towers.size - 1]
   prove every k in 0..count { has_source(plan, band.z, added, k) } by {
     band.finds_source(plan, y, lane, span, y_zone, z_zone, skipped, k)

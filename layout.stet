@@ -60,6 +60,8 @@ pub data Run { first: Cell, spacing: Size, start: Size, size: Size, sources: [Si
 pub fn Layout.new(shape: Shape, offsets: [Offset], max_colors: Int = 64) -> Layout fails Refusal {
   claim if succeeds { result.shape == shape and result.offsets == offsets }
   claim if succeeds { result.coloring.color_count() <= max_colors }
+  claim (fails :bad_shape) == (shape.cell_count() is none)
+  claim terminates
 
   if shape.cell_count() is none { fail :bad_shape }
   found = coloring.find(shape, offsets, max_colors) else fail :too_many_colors(max_colors)

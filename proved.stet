@@ -1,5 +1,7 @@
 // The package's rules, stated in terms of the calls that a user makes.
-import ./checkerboard { Cell, Layout, Planes, Run }
+import ./checkerboard { Batch, Cell, Layout, Neighbors, Planes, Run }
+import ./mean
+import ./plain_sweep
 
 // A cell is stored in the plane of its own color.
 pub proof fn cell_is_in_its_plane(plan: Layout, cell: Cell) {
@@ -63,7 +65,7 @@ pub proof fn neighbor_is_in_another_plane(plan: Layout, cell: Cell, k: Int, othe
   }
 }
 
-// Splitting a grid and joining it again gives back every value, bit for bit.
+// Splitting a grid and joining it again gives back every value.
 pub proof fn joining_undoes_splitting<T: Plain>(plan: Layout, values: [T]) {
   require values.size == plan.cell_count()
   claim identical(checkerboard.split(plan, values).join(), values)
@@ -122,11 +124,74 @@ pub proof fn runs_lead_to_neighbors(
   prove plan.shape.reads(cell, plan.offsets[k], plan.neighbor(cell, k))
 }
 
-// A function that takes a closure is only proved where something calls it, so this does.
+// An integer sweep's mean is the nearest integer to the true one, and the greater if there's a tie.
+pub proof fn mean_is_nearest(weights: [u32], values: [i32]) {
+  spec (total, sum) = (weights.sum(), plain_sweep.weighted_sum(weights, values, weights.size))
+
+  require values.size == weights.size, total >= 1
+
+  claim -total < 2 * (plain_sweep.rounded_mean(weights, values) * total - sum) <= total
+
+  plain_sweep.mean_is_between(weights, values, i32.min_value(), i32.max_value())
+}
+
+// So it never makes a cell hotter or colder than all of its neighbors, as an overflow would.
+pub proof fn mean_is_between(weights: [u32], values: [i32], low: i32, high: i32) {
+  require values.size == weights.size,
+    weights.sum() >= 1,
+    every value in values { low <= value <= high }
+  claim low <= plain_sweep.rounded_mean(weights, values) <= high
+
+  plain_sweep.mean_is_between(weights, values, low, high)
+}
+
+// Generic code is only proved for the types and closures that something gives it. These see to it
+// that the proofs don't rest on what the benchmarks happen to call.
 pub fn count_inner_cells(plan: Layout, color: Int) -> Int {
   require 0 <= color < plan.color_count()
+  claim terminates
 
   var count = 0
   plan.each_run(color, run => count += run.size)
   count
+}
+
+pub fn update_by(edit planes: Planes<F32>, color: Int, kernel: fn(edit [F32], Neighbors<F32>)) {
+  require 0 <= color < planes.layout.color_count()
+
+  planes.update(color, kernel)
+}
+
+pub fn sweep_by(edit planes: Planes<F32>, kernel: pure fn(edit [F32], Batch<F32>)) {
+  planes.sweep(kernel)
+}
+
+pub fn solve_f32(plan: Layout, edit values: [F32], weights: [F32]) {
+  solve(plan, edit values, weights)
+}
+
+pub fn solve_f64(plan: Layout, edit values: [F64], weights: [F64]) {
+  solve(plan, edit values, weights)
+}
+
+fn solve<F: Float>(plan: Layout, edit values: [F], weights: [F]) {
+  source = checkerboard.split(plan, values)
+  var planes = checkerboard.split(plan, source.join())
+  planes.load(values)
+  checkerboard.relax(edit planes, weights)
+  checkerboard.relax_with_source(edit planes, weights, source)
+  planes.join_into(edit values)
+}
+
+// The whole of what a user does: splitting a grid, sweeping it and joining it gives what a plain
+// sweep does.
+pub fn averaged(plan: Layout, values: [i32], weights: [u32]) -> List<i32> {
+  claim if succeeds and mean.products_are_exact() {
+    values.size == plan.cell_count() and result == plain_sweep.average(plan, weights, values)
+  }
+
+  var planes = checkerboard.split(plan, values)
+  prove planes.grid() == values
+  checkerboard.average(edit planes, weights)
+  planes.join()
 }

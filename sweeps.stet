@@ -129,6 +129,7 @@ simd fn sweep_part<T: Plain, F: Float, R: Rule<T, F> + Plain, n>(
   spec plane_inputs =
     update.inputs(plan, before, after, before.size, plan.plane_bounds(part.color).1)
   claim is_next(plane_inputs, part.start, old own, own, own.size)
+  claim terminates
 
   inputs = update.inputs(plan, before, after, part.start, plan.plane_bounds(part.color).1)
   if plan.lines.get(part.color) is some(line) {

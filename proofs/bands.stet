@@ -868,32 +868,46 @@ proof fn Bands.has_stepped(self, plan: Layout, before: Bands, has_stack: Bool) {
 // What's pending comes after what's current, or at least differs from it if stacks have several
 // runs.
 proof fn Bands.is_ahead(self, plan: Layout, current: Int, pending: Int) {
+  require is_int(current), is_int(pending)
   require @is_valid(plan), @is_current(current), @is_pending(plan, pending)
   claim current != pending and (@runs.repeats > 1 or current < pending)
 
-  (grid, towers) = (plan.tiling, @runs.towers)
-  own = @runs.current()
-  prove any_has(towers, current)
-  knows_cell(plan.stencil, @part, current)
+  prove 1 <= @runs.passed <= @runs.towers.size and @runs.current().has(current)
+
+  @knows_tower(plan, @runs.passed - 1, current)
   if @runs.is_pending(pending) {
-    prove any_has(towers, pending)
-    knows_cell(plan.stencil, @part, pending)
-    @runs.has_first_cycle()
-    prove every j, tower in towers {
+    prove every j, tower in @runs.towers {
       if tower.has(pending)
           and tower.turn_of(pending)
             >= @runs.turn + if j < @runs.passed { @runs.repeats } else { 0 } {
         current != pending and (@runs.repeats > 1 or current < pending)
       }
     } by {
-      prove is_translated(plan, @z, own) and is_translated(plan, @z, tower)
-      prove j < @runs.passed or precedes(plan, own, tower)
-      compares_cells(plan, @z, own, current, tower, pending)
+      @knows_tower(plan, j, pending)
+      prove j < @runs.passed or precedes(plan, @runs.current(), tower)
+      compares_cells(plan, @z, @runs.current(), current, tower, pending)
     }
   } else {
     knows_cell(plan.stencil, @part, pending)
-    grid.comes_before(current, pending)
+    plan.tiling.comes_before(current, pending)
   }
+}
+
+// A lemma's numbers have no limit, but those of `every at: Int` have.
+spec fn is_int(n: Int) -> Bool { Int.min_value() <= n <= Int.max_value() }
+
+proof fn Bands.knows_tower(self, plan: Layout, j: Int, at: Int) {
+  require is_int(at), @is_valid(plan), 0 <= j < @runs.towers.size, @runs.towers[j].has(at)
+  claim are_in_order(plan, @z, @runs.towers) and is_translated(plan, @z, @runs.towers[j])
+  claim @runs.is_in_first_cycle(@runs.towers[j])
+  claim 0 <= at < plan.tiling.cell_count() and plan.tiling.color_of(at) == @part.color
+  claim plan.tiling.row_of(at) < @next_row(plan)
+
+  unfold @is_valid(plan) 1
+  prove any_has(@runs.towers, at)
+  prove wants(plan.stencil, @part, at)
+  knows_cell(plan.stencil, @part, at)
+  @runs.has_first_cycle()
 }
 
 proof fn compares_cells(plan: Layout, z: Int, a: Tower, at_a: Int, b: Tower, at_b: Int) {

@@ -61,6 +61,14 @@ proof fn adds_term(mean: Mean, sum: F64, whole: Int, weight: Int, value: i32) {
   prove F64(2 * weight) * F64(value) == F64(2 * (weight * value))
 
   adds_exactly(whole, 2 * (weight * value))
+  adds_equals(sum, F64(whole), F64(2 * weight) * F64(value), F64(2 * (weight * value)))
+  unfold rule.added<i32, F64, Mean>(mean, sum, F64(2 * weight), value) 1
+}
+
+// Equal floats may still be zeros of different signs.
+proof fn adds_equals(a: F64, same_a: F64, b: F64, same_b: F64) {
+  require a == same_a, b == same_b, a.abs() <= 1e16, b.abs() <= 1e16
+  claim a + b == same_a + same_b
 }
 
 proof fn adds_exactly(a: Int, b: Int) {

@@ -179,3 +179,33 @@ proof fn steps_alike<T: Plain, F: Float, R: Rule<T, F> + Plain>(
     unfold split.step_at(plan, planes, color, plan.tiling.position(index)) 1
   }
 }
+
+internal proof fn mean_is_between(weights: [u32], values: [i32], low: i32, high: i32) {
+  spec (total, sum) = (weights.sum(), weighted_sum(weights, values, weights.size))
+
+  require values.size == weights.size, total >= 1, every value in values { low <= value <= high }
+
+  claim low <= rounded_mean(weights, values) <= high
+  claim rounded_mean(weights, values) == (2 * sum + total).floor_div(2 * total)
+
+  sum_is_between(weights, values, low, high, weights.size)
+  prove weights[..weights.size].sum() == total
+  prove low <= (2 * sum + total).floor_div(2 * total) <= high
+}
+
+proof fn sum_is_between(weights: [u32], values: [i32], low: Int, high: Int, count: Int) {
+  require 0 <= count <= weights.size,
+    values.size == weights.size,
+    every value in values { low <= value <= high }
+  decreases count
+  claim low * weights[..count].sum()
+    <= weighted_sum(weights, values, count)
+    <= high * weights[..count].sum()
+
+  if count > 0 {
+    sum_is_between(weights, values, low, high, count - 1)
+    prove weights[..count].sum() == weights[..count - 1].sum() + weights[count - 1]
+    mul_monotonic(low, values[count - 1], weights[count - 1])
+    mul_monotonic(values[count - 1], high, weights[count - 1])
+  }
+}
