@@ -349,6 +349,65 @@ test "the sweeps are right on a line that's longer than its list of inner cells"
   expect_plain_update(plan)
 }
 
+// The proofs leave out a sweep that panics, so these look for one in the shortcuts.
+type Half = Int where 2 <= it <= 20
+type Near = Int where -1 <= it <= 1
+
+test "the sweeps don't panic on any line" (half: (Half, Half), steps: List<(Near, Near)>, cut: u8) {
+  set_time_limit(120s)
+
+  // Each offset leads to the other color of a checkerboard, or to the cell itself.
+  offsets = cross(2) + steps.first_items(20).map(((x, y)) => {
+    if (x + y) % 2 == 0 { Offset { x: 2 * x, y } } else { Offset { x, y } }
+  })
+
+  plan = Layout(Shape { width: 2 * half.0 + 3, height: half.1 + 2 }, offsets)
+  expect plan.lines.size == 2
+  expect_plain_sweeps(plan.with_part_size(1 + Int(cut)))
+  expect_plain_update(plan.with_part_size(1 + Int(cut)))
+}
+
+test "the sweeps don't panic on tall grids with many offsets" (
+  request: Request,
+  half: Half,
+  cut: u8,
+) {
+  set_time_limit(120s)
+  shape = Shape {
+    ..request.shape(),
+    width: 2 * half + request.sides.0,
+    height: 5 * request.sides.1,
+    depth: 1,
+  }
+
+  offsets = (request.offsets() + [Offset { x: 1 }]).repeat(1 + cut % 3)
+  plan = Layout(shape, offsets, 3000).with_part_size(1 + 3 * Int(cut))
+  expect_plain_sweeps(plan)
+  expect_plain_update(plan)
+}
+
+test "a sweep changes nothing if an offset reaches past a fixed edge from every cell" {
+  shape = Shape { width: 5, height: 3, wraps_x: each(false, true) }
+  plan =
+    Layout(shape, [Offset { x: 1 }, Offset { y: each(3, -3, Int.max_value(), Int.min_value()) }])
+  var planes = split(plan, numbered(shape))
+  average(edit planes, [1, 1])
+  planes.sweep((edit cells, _) => cells.fill(-1))
+  expect planes.join() == numbered(shape)
+}
+
+test "the largest offsets sweep as the steps that they wrap to do" {
+  (shape, weights) = (plain.torus(5, 3), [u32(1), 2])
+  var far = split(
+    Layout(shape, [Offset { x: Int.min_value() }, Offset { y: Int.max_value() }]),
+    noise(shape, 1),
+  )
+  var near = split(Layout(shape, [Offset { x: 2 }, Offset { y: 1 }]), noise(shape, 1))
+  average(edit far, weights)
+  average(edit near, weights)
+  expect far.join() == near.join() and far.join() != noise(shape, 1)
+}
+
 test "the sweeps are right when there's only one color" {
   shape = Shape { width: each(3, 40), height: 3 }
   expect_plain_sweeps(Layout(shape, [Offset {}, Offset {}]))

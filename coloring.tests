@@ -39,6 +39,16 @@ test "rows stay whole if no offset stays in its row" {
   expect find(Shape { width: 9, height: 9 }, offsets, 9) == Coloring { period_x: 1, period_y: 2 }
 }
 
+test "of the colorings with the fewest colors, the one with the shortest period along x is chosen" (
+  request: Request,
+) {
+  (shape, offsets) = (request.shape(), request.offsets())
+  found = find(shape, offsets, 200) else panic("refused")
+  for rival in with_colors(found.color_count(), shape) {
+    if rival.period_x < found.period_x { expect has_clash(rival, shape, offsets) }
+  }
+}
+
 test "no cell reads its own color, on any small torus" {
   shape = torus(each(1..=13), each(1..=13))
   offsets = each(cross(2), box(2))

@@ -19,6 +19,10 @@ test "the jumps are just the distances between cells and their neighbors" (reque
   }
 }
 
+test "cell_at goes through the cells in the order of a grid's values" (request: Request) {
+  for at, cell in plain.cells(request.shape()) { expect request.shape().cell_at(at) == cell }
+}
+
 test "an offset can be any Int" {
   expect Axis { size: 5, wraps: true }.jumps(Int.min_value()) == [2, -3]
   expect Axis { size: 5, wraps: false }.jumps(each(Int.min_value(), Int.max_value())) == []
