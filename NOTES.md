@@ -12,6 +12,8 @@
 4. A translated offset leads to the very cell that the offset names in the grid.
 5. An integer sweep gives exactly what a plain sweep gives in the same color order.
 6. A request that's refused changes nothing.
+7. A sweep updates each inner cell once, and never changes a boundary cell.
+8. `along` never gives other cells' values.
 
 ## Other rules that a user would notice
 - Sweeps go through the colors in order from 0, which is the color of the cell at the origin.
@@ -23,4 +25,4 @@
 - A float sweep starts from the source term, or 0, and adds the neighbors in the order of the offsets, with no fused multiply-add. So its results are the same on every processor, and on any number of cores.
 - `update` gives its kernel the same runs as `each_run`, in the grid's order. `sweep` promises nothing about its batches' sizes or order.
 - A source has to have the same shape, edges and coloring as the grid that it's for, or the sweep is refused.
-- `along` never gives other cells' values. It works on any planes with the same sides and coloring. On others, `Batch.along` panics, and `Planes.along` does unless they store the whole run at the same positions.
+- `along` works on any planes with the same sides and coloring. On others, `Batch.along` panics, and `Planes.along` does unless they store the whole run at the same positions.
