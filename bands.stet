@@ -45,7 +45,6 @@ internal fn Bands.new(plan: Layout, part: Part, reach: Size) -> Bands {
     runs,
   }
 
-  proof bands.begins(plan)
   bands
 }
 
@@ -65,7 +64,6 @@ internal inline fn Bands.next(edit self, plan: Layout) -> Bool {
   }
 
   loop {
-    invariant @is_valid(plan) and @part == old @part and @reach == old @reach
     invariant every at: Int { @is_pending(plan, at) == (old self).is_pending(plan, at) }
     invariant @work_left() <= (old self).work_left()
     decreases @rows_left
@@ -89,10 +87,7 @@ fn Bands.advance(edit self, plan: Layout) -> Bool {
     every at: Int { not @is_pending(plan, at) }
   }
 
-  (z, start_y, y_zone, z_zone) = find_band(plan, @part, @z, @end_y) else {
-    proof @has_ended(plan)
-    return false
-  }
+  (z, start_y, y_zone, z_zone) = find_band(plan, @part, @z, @end_y) else return false
 
   // The part's first and last rows may be cut short, so each is a band by itself.
   row = z * plan.shape.height + start_y
@@ -142,6 +137,8 @@ inline fn find_band(
   var z = from_z, y = from_y
   loop {
     invariant y <= grid.height and from <= z * grid.height + y
+
+    // The rows that were passed over have nothing to update.
     invariant has_none(plan.stencil, part, from, z * grid.height + y)
     decreases plan.shape.depth - z
 
@@ -165,7 +162,6 @@ inline fn find_band(
       start_y = max(y, y_zone.start)
       proof skips_rows(plan.stencil, part, from, z, y, start_y)
       if z * plan.shape.height + start_y <= part.last_row { return (z, start_y, y_zone, z_zone) }
-      proof skips_rest(plan.stencil, part, from, z * grid.height + start_y)
       return none
     } else {
       proof skips_rows(plan.stencil, part, from, z, y, grid.height)
@@ -257,9 +253,7 @@ inline fn add_span(
     (starts[row + y_steps[k] + z_steps[k] + place.lane] + place.index + skipped, place.stride)
   })
 
-  prove band.is_valid(plan) and runs.is_valid() and runs.is_new()
   prove runs.y == band.start_y and runs.end_y == band.end_y and runs.rows == (old runs).rows
-  prove runs.offset_count() == (old runs).offset_count()
   prove fits(runs, plan)
   spec added = runs.towers[runs.towers.size - 1]
   prove every k in 0..count { has_source(plan, band.z, added, k) } by {

@@ -44,12 +44,12 @@ simd fn sweep_by<T: Plain, F: Float, R: Rule<T, F> + Plain, n, vectors>(
 
   var first: Repeat = 0
   while first < stack.count {
+    // The runs before `first` are done, and no other cell has changed.
     invariant first <= stack.count and inputs.has_swept(old own, own, stack, stack.end_of(first))
 
     // A block of 3 comes first if that avoids a smaller one at the end.
     left = stack.count - first
     runs = if left <= 2 { left } else if left % 4 == 0 { 4 } else { 3 }
-    spec before = own
     match runs {
       1 => block<T, F, R, n, vectors, 1>(edit own, inputs, stack, first)
       2 => block<T, F, R, n, vectors, 2>(edit own, inputs, stack, first)
@@ -57,7 +57,6 @@ simd fn sweep_by<T: Plain, F: Float, R: Rule<T, F> + Plain, n, vectors>(
       else => block<T, F, R, n, vectors, 4>(edit own, inputs, stack, first)
     }
 
-    proof sweeps_runs(inputs, stack, first, runs, old own, before, own)
     first += runs
   }
 }
@@ -109,7 +108,6 @@ simd fn block<T: Plain, F: Float, R: Rule<T, F> + Plain, n, vectors, runs>(
     size = (runs - 1) * stride + second + n
     source = sources[k] + first * stride
     neighbors = inputs.cells_at(source, size, from => own[from..from + size])
-    prove is_read(inputs, own, source, neighbors)
     for v in 0..runs * vectors {
       invariant every u in 0..runs * vectors {
         is_summed(inputs, own, shape.start_of(stack, u), sums[u], if u < v { k + 1 } else { k })

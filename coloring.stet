@@ -42,8 +42,6 @@ internal inline fn Coloring.first_layer(self, color: Size, z: Size) -> Size {
     @has_layer(color, result) and every skipped in z..result { not @has_layer(color, skipped) }
   }
 
-  proof quotient_bound(color, @period_x * @period_y, @period_z)
-  proof first_with_remainder(z, color / (@period_x * @period_y) % @period_z, @period_z)
   if @period_z == 1 { return z }
   z + (color / (@period_x * @period_y) - z).floor_mod(@period_z)
 }
@@ -105,8 +103,6 @@ internal fn find(shape: Shape, offsets: [Offset], max_colors: Int) -> Coloring? 
   for count in 1..=max_colors {
     found = with_colors(count, shape).first_where(each => each.separates_all(jumps))
     if found is some(coloring) {
-      prove coloring.period_x * coloring.period_y * coloring.period_z <= count
-      prove every jump in jumps { coloring.tells_apart(jump) }
       proof coloring.is_independent_by(shape, offsets, jumps)
       return coloring
     }

@@ -123,8 +123,6 @@ internal inline fn Cycle.step(edit self) -> Bool {
 
   if @used == 0 { return false }
   loop {
-    invariant @is_valid() and @is_like(old self) and @repeats == old @repeats and @used > 0
-    invariant every at: Int { (old self).is_pending(at) == @is_pending(at) }
     invariant @work_left() <= (old self).work_left()
     decreases (max(@end_y - @y, 0), @used - @next)
 
@@ -143,16 +141,12 @@ inline fn Cycle.next_round(edit self) -> Bool {
     every at: Int { not @is_pending(at) }
   }
 
-  if @end_y - @y <= @repeats * @rows {
-    prove every at: Int { not @is_pending(at) } by { @is_over(at) }
-    return false
-  }
+  if @end_y - @y <= @repeats * @rows { return false }
 
   // Single runs are the usual case, and then this is just an addition.
   if @repeats == 1 { @advance(1) } else { @advance(@repeats) }
   (@y, @next) = (@y + @repeats * @rows, 0)
   (@turn, @passed) = (proof_only(@turn + @repeats), proof_only(0))
-  proof @has_moved(old self)
   true
 }
 
@@ -169,7 +163,6 @@ inline fn Cycle.pass_run(edit self) -> Bool {
   is_above = @now[@next + 1] < @end_y
   @next += @width
   @passed = proof_only(@passed + 1)
-  proof @has_passed(old self)
   is_above
 }
 
@@ -180,10 +173,6 @@ inline fn Cycle.advance(edit self, cycles: Repeat) {
   edit now = @now[..]
   strides = @strides[..]
   for number in 0..(@used + vector - 1) / vector {
-    invariant every at, value in now {
-      value == (old @now)[at] + if at < number * vector { cycles * strides[at] } else { 0 }
-    }
-
     edit part = now.chunk(number, vector)
     steps = strides.chunk(number, vector)
     var sums = [0; vector]
@@ -197,7 +186,6 @@ internal inline fn Cycle.entry(self) -> Entry {
   proved require @is_valid(), @has_current()
   claim result.is_from(@current(), @turn)
 
-  proof @has_numbers(@passed - 1)
   now = @now[@next - @width..@next]
   Entry { x: now[0], y: now[1], start: now[2], size: now[3], sources: now[header..] }
 }
@@ -207,11 +195,9 @@ internal inline fn Cycle.stack(self) -> Stack {
   proved require @is_valid(), @has_current()
   claim result.is_from(@current(), @turn, @repeats)
 
-  proof @has_numbers(@passed - 1)
   (now, strides) = (@now[@next - @width..@next], @strides[@next - @width..@next])
   left = @end_y - now[1]
   count: Repeat = if left > (@repeats - 1) * @rows { @repeats } else { (left - 1) / @rows + 1 }
-  proof counts_repeats(left, @rows, @repeats, count)
   Stack {
     start: now[2],
     size: now[3],

@@ -49,11 +49,6 @@ internal proof fn Shape.has_index(self, cell: Cell) {
   claim 0 <= cell.z * @height + cell.y < @height * @depth and 0 <= index < @height * @depth * @width
   claim index % @width == cell.x and index / @width == cell.z * @height + cell.y
   claim index / @width % @height == cell.y and index / @width / @height == cell.z
-
-  index_splits(cell.z, cell.y, @height)
-  index_splits(cell.z * @height + cell.y, cell.x, @width)
-  mul_monotonic(cell.z + 1, @depth, @height)
-  mul_monotonic(cell.z * @height + cell.y + 1, @height * @depth, @width)
 }
 
 // Returns the cell that has this index among the grid's values.
@@ -61,8 +56,6 @@ pub fn Shape.cell_at(self, index: Size) -> Cell {
   require @cell_count() is some(count) and index < count
   claim @has(result) and @index_of(result) == index
 
-  proof quotient_bound(index, @width, @height * @depth)
-  proof quotient_bound(index / @width, @height, @depth)
   row = index / @width
   Cell { x: index % @width, y: row % @height, z: row / @height }
 }

@@ -18,8 +18,6 @@ simd fn update_plane<T: Plain>(
   var done: ProofOnly<Size> = proof_only(whole.start)
   while bands.next(plan) {
     invariant bands.is_valid(plan) and bands.has_come_to(plan, whole, done)
-    invariant keeps_boundary(plan, before.size, old plane, plane)
-      and (plan.reads_itself or own.size == 0)
     decreases (bands.rows_left, bands.rounds_left(), bands.runs_left())
 
     run = bands.run(plan)

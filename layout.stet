@@ -136,7 +136,6 @@ internal inline fn Layout.locate(self, cell: Cell) -> Int {
   claim result == @tiling.position(@shape.index_of(cell))
 
   spec row = cell.z * @shape.height + cell.y
-  proof @shape.has_index(cell)
   proof @tiling.position_in_strip(row, cell.x)
   proof strips.looks_up(@tiling, @strip_starts, row, cell.x % @coloring.period_x)
   lanes = @coloring.period_x
@@ -237,7 +236,6 @@ internal fn Layout.whole_plane(self, color: Size) -> Part {
 
   (start, end) = @plane_bounds(color)
   whole = Part { color, start, end, first_row: 0, last_row: @shape.height * @shape.depth - 1 }
-  proof whole.whole_is_valid(@tiling)
   whole
 }
 

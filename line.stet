@@ -46,13 +46,8 @@ internal fn find(offsets: Stencil, plane_starts: [Size]) -> List<Line> {
   }
 
   interior = Interior { x, y, z, first, end }
-  prove interior.is_true(offsets)
   var lines = List<Line>()
-  for color in 0..colors {
-    invariant lines.size == color and every done, line in lines { line.is_true(offsets, done) }
-
-    lines.push(interior.line(offsets, plane_starts, color))
-  }
+  for color in 0..colors { lines.push(interior.line(offsets, plane_starts, color)) }
 
   lines
 }
@@ -74,20 +69,15 @@ fn Interior.line(self, offsets: Stencil, plane_starts: [Size], color: Size) -> L
   (grid, colors) = (offsets.tiling, offsets.tiling.coloring.period_x)
   index = @first + (color - @first).floor_mod(colors)
   size = (@end - index).ceil_div(colors)
-  proof coloring.first_with_remainder(@first, color, colors)
 
   period = if grid.depth == 1 { grid.width } else { grid.width * grid.height }
   is_inner = @inner_cells(grid, index, min(size, period + overlap))
   var sources = List<Size>()
   for k in 0..offsets.x.steps.size {
     invariant sources.size == k
-    invariant every done, source in sources {
-      source == by_turns(grid, index + @distance(offsets, done))
-    }
 
     row = offsets.z.after(@z.start, k) * grid.height + offsets.y.after(@y.start, k)
     distance = row * grid.width + offsets.x.after(@x.start, k) - @first
-    prove distance == @distance(offsets, k)
     sources.push(position_of(index + distance, plane_starts, grid))
   }
 
@@ -107,18 +97,12 @@ fn Interior.inner_cells(self, grid: Tiling, index: Size, count: Size) -> List<Bo
   for n in 0..count {
     invariant 0 <= x < width and row >= 0 and y == row % height
     invariant index + n * grid.coloring.period_x == row * width + x
-    invariant every done in 0..n {
-      found[done] == @masks(grid, index + done * grid.coloring.period_x)
-    }
 
-    proof index_splits(row, x, width)
     found[n] = @x.start <= x < @x.end and (grid.depth == 1 or @y.start <= y < @y.end)
     x += grid.coloring.period_x
     while x >= width {
       invariant x >= 0 and row >= 0 and y == row % height
-      invariant index + (n + 1) * grid.coloring.period_x == row * width + x
 
-      proof coloring.adds_remainder(row, 1, height)
       (x, y) = (x - width, if y + 1 == height { 0 } else { y + 1 })
       spec row += 1
     }

@@ -57,12 +57,7 @@ pub fn Parts.new(grid: Tiling, size: Size) -> Parts {
   // A small grid isn't shared at all.
   if grid.width * grid.height * grid.depth <= 2 * size { return Parts { size, rows: [] } }
   var rows = List<List<Size>>()
-  for color in 0..grid.coloring.color_count() {
-    invariant rows.size == color
-      and every at, firsts in rows { are_first_rows(grid, at, size, firsts) }
-
-    rows.push(first_rows(grid, color, size))
-  }
+  for color in 0..grid.coloring.color_count() { rows.push(first_rows(grid, color, size)) }
 
   Parts { size, rows }
 }
@@ -75,7 +70,6 @@ fn first_rows(grid: Tiling, color: Size, size: Size) -> List<Size> {
 
   strip_sizes = strips.sizes(grid)
   var firsts = List<Size>(), cells = 0, found = strips.first(grid, color, 0)
-  proof grid.counts_all_rows(color)
   proof grid.skips_rows(color, 0, strips.row_of(grid, found))
   while found is some(strip) {
     invariant if found is some(each) { strips.is_strip(grid, color, each) }
@@ -87,15 +81,9 @@ fn first_rows(grid: Tiling, color: Size, size: Size) -> List<Size> {
     spec (row, before) = (strip.row, cells)
     proof grid.counts_row(color, row)
     cells += strip_sizes[strip.lane]
-    while firsts.size * size < cells {
-      invariant (firsts.size - 1) * size < cells and before <= firsts.size * size
-      invariant every number, first in firsts { begins_in(grid, color, number * size, first) }
-
-      firsts.push(strip.row)
-    }
+    while firsts.size * size < cells { firsts.push(strip.row) }
 
     found = strips.after(grid, color, strip)
-    proof grid.skips_rows(color, row + 1, strips.row_of(grid, found))
   }
 
   firsts

@@ -118,6 +118,7 @@ internal inline fn sweep_line<T: Plain, F: Float, R: Rule<T, F> + Plain, n>(
   most = if inputs.weights.size > last_pass_limit { reach } else { max(line.size, reach) }
   var at = start
   while at < end {
+    // The inner cells before `at` are done, and the boundary cells among them are as they were.
     invariant start <= at <= end and inputs.has_swept_between(old own, own, start, at)
 
     is_inner = line.next_piece(at, end, n, most)
@@ -133,11 +134,9 @@ internal inline fn sweep_line<T: Plain, F: Float, R: Rule<T, F> + Plain, n>(
       is_inner,
     }
 
-    spec before = own
     proof line.marks_inner_cells(inputs.offsets, color, at, is_inner)
     proof area.is_in_line(inputs, line)
     all_passes<T, F, R, n>(edit own, inputs, area, edit scratch)
-    proof area.sweeps_line(inputs, start, old own, before, own)
     at += size
   }
 }
@@ -162,7 +161,6 @@ inline fn all_passes<T: Plain, F: Float, R: Rule<T, F> + Plain, n>(
   }
 
   var so_far = inputs.source_terms.map(all => all[area.start..]), done: Size = 0
-  proof area.starts_sums(inputs, own, so_far)
   if inputs.weights.size > last_pass_limit {
     scratch.sums.grow_to(extent, 0.0)
     scratch.next.grow_to(extent, 0.0)
@@ -179,8 +177,6 @@ inline fn all_passes<T: Plain, F: Float, R: Rule<T, F> + Plain, n>(
     so_far = scratch.sums[..]
   }
 
-  prove area.has_sums(inputs, own, done, so_far)
-    and 0 <= inputs.weights.size - done <= last_pass_limit
   match inputs.weights.size - done {
     0 => last_pass<T, F, R, n, 0>(edit own, inputs, area, done, so_far, filler)
     1 => last_pass<T, F, R, n, 1>(edit own, inputs, area, done, so_far, filler)
@@ -219,15 +215,11 @@ simd fn early_pass<T: Plain, F: Float, R: Rule<T, F> + Plain, n>(
   spec var run = 0
   while start + area.size <= cells.size {
     invariant run >= 0 and start == run * area.stride
-    invariant every i in 0..min(start, cells.size) {
-      not area.covers(i) or identical(all_sums[i], terms.total(i, cells[i]))
-    }
 
     last = start + area.size - n
     proof area.has_run(run)
     var at: Size = start
     while at < last {
-      invariant start <= at <= last + n
       invariant every i in 0..at {
         not area.covers(i) or identical(all_sums[i], terms.total(i, cells[i]))
       }
@@ -241,7 +233,6 @@ simd fn early_pass<T: Plain, F: Float, R: Rule<T, F> + Plain, n>(
     spec run += 1
   }
 
-  proof area.has_no_more_runs(inputs, run)
   proof area.adds_sums(inputs, own, done, so_far, terms, out)
 }
 
@@ -321,7 +312,6 @@ inline fn update_run<T: Plain, F: Float, R: Rule<T, F> + Plain, n, m>(
     finish<T, F, R, n>(edit cells, start, first_sums, terms.rule, is_inner)
   }
 
-  prove has_changed(terms, is_inner, old cells, cells, start, at)
   finish<T, F, R, n>(edit cells, last, last_sums, terms.rule, is_inner)
 }
 
@@ -351,15 +341,10 @@ inline fn terms_of<T: Plain, F: Float, R: Plain, m>(
   strides = area.stack.source_strides[done..done + m]
   var weights = [F(0); m], neighbors = [filler; m], is_own = [false; m]
   for k in 0..m {
-    invariant every j in 0..k {
-      area.has_term(inputs, done + j, weights[j], neighbors[j], is_own[j])
-    }
-
     weights[k] = all_weights[k]
     source = sources[k] + area.first * strides[k] + area.at
     is_own[k] = source == area.start
     neighbors[k] = inputs.cells_at(source, extent, _ => filler)
-    prove area.has_term(inputs, done + k, weights[k], neighbors[k], is_own[k])
   }
 
   Terms {

@@ -22,7 +22,6 @@ pub proof fn cells_are_apart(plan: Layout, a: Cell, b: Cell) {
   plan.shape.has_index(a)
   plan.shape.has_index(b)
   plan.tiling.has_own_position(plan.shape.index_of(a))
-  plan.tiling.has_own_position(plan.shape.index_of(b))
 }
 
 // A plane has its cells in the grid's order.
@@ -45,7 +44,6 @@ pub proof fn plane_has_only_its_cells(plan: Layout, color: Int, position: Int) {
   claim plan.position_of(cell) == position and plan.coloring.color_of(cell) == color
 
   plan.tiling.in_plane(color, position)
-  plan.indexes(cell)
 }
 
 // What a cell reads is stored outside its plane, unless that's the cell itself.
@@ -87,7 +85,6 @@ pub proof fn planes_have_each_value<T: Plain>(planes: Planes<T>, values: [T], ce
   claim identical(planes.at(cell), value)
   claim identical(planes.plane(color)[plan.position_of(cell) - plan.plane_bounds(color).0], value)
 
-  plan.indexes(cell)
   cell_is_in_its_plane(plan, cell)
 }
 
@@ -121,7 +118,6 @@ pub proof fn runs_lead_to_neighbors(
   prove cell == plan.cell_of(run.start + i)
 
   plan.updates_cell(cell)
-  prove plan.shape.reads(cell, plan.offsets[k], plan.neighbor(cell, k))
 }
 
 // An integer sweep's mean is the nearest integer to the true one, and the greater if there's a tie.

@@ -198,6 +198,4 @@ internal proof fn Inputs.skips_gap<T: Plain, F: Float, R: Rule<T, F> + Plain>(
     run >= 0,
     @has_swept(before, after, stack, stack.end_of(run) + stack.size)
   claim @has_swept(before, after, stack, stack.end_of(run + 1))
-
-  stack.has_run(run)
 }

@@ -35,7 +35,6 @@ internal fn deinterleave<T: Plain>(
       for number in 0..grid.size / width {
         invariant is_split(grid, number * width, width, lanes, starts, planes)
 
-        spec before = planes
         proof takes_row(grid, number, width, lanes, starts, goal)
         deinterleave_rest(
           grid.chunk(number, width),
@@ -44,7 +43,6 @@ internal fn deinterleave<T: Plain>(
           edit planes,
           goal,
         )
-        proof splits_row(grid, number, width, lanes, starts, before, planes, goal)
       }
     }
   }
@@ -63,8 +61,6 @@ simd fn deinterleave_rows<T: Plain, lanes>(
 
   groups = vector_groups(width, lanes)
   for number in 0..grid.size / width {
-    invariant is_split(grid, number * width, width, lanes, starts, planes)
-
     spec before = planes
     proof takes_row(grid, number, width, lanes, starts, goal)
     row = grid.chunk(number, width)
@@ -77,7 +73,6 @@ simd fn deinterleave_rows<T: Plain, lanes>(
     }
 
     deinterleave_rest(row, groups, strips, edit planes, goal)
-    proof splits_row(grid, number, width, lanes, starts, before, planes, goal)
   }
 }
 
@@ -106,25 +101,15 @@ inline fn deinterleave_block<T: Plain, lanes>(
   }
 
   for lane in 0..lanes {
-    invariant nears(old planes, planes, goal)
     invariant has_lanes(lane, at, at + block, strips, planes, goal)
 
     prove every k in 0..block { identical(goal.get(strips[lane] + at + k), parts[lane][k]) } by {
       finds_place(strips, lane, at + k)
-      prove identical(
-        goal.get(place_in_row(strips, (at + k) * lanes + lane)),
-        row[(at + k) * lanes + lane],
-      )
     }
 
-    spec before = planes
     edit part = planes[strips[lane] + at..][..block]
     for k in 0..block { part[k] = parts[lane][k] }
-    prove every p in strips[lane] + at..strips[lane] + at + block { identical(planes[p], goal[p]) }
-    prove nears(before, planes, goal)
   }
-
-  proof splits_more(row, at, at + block, strips, old planes, planes, goal)
 }
 
 // Moves the values that are left after the first `done` of each lane.
@@ -141,24 +126,15 @@ inline fn deinterleave_rest<T: Plain>(
   claim nears(old planes, planes, goal) and is_row_split(row, row.size, strips, planes)
 
   for lane, start in strips {
-    invariant nears(old planes, planes, goal)
-    invariant has_rest(row, done, lane, 0, strips, planes)
-
     var at = start + done
     for x in done * strips.size + lane..row.size by strips.size {
       invariant at >= start + done and x == (at - start) * strips.size + lane
-      invariant nears(old planes, planes, goal)
       invariant has_rest(row, done, lane, x, strips, planes)
 
-      spec before = planes
       proof finds_place(strips, lane, at - start)
       planes[at] = row[x]
-      prove nears(before, planes, goal)
-      proof steps_in_lane(row, done, lane, at - start, strips, before, planes, goal)
       at += 1
     }
-
-    proof ends_lane(row, done, lane, at - start, strips, planes)
   }
 }
 
@@ -185,13 +161,8 @@ internal fn interleave<T: Plain>(
     8 => interleave_rows<T, 8>(planes, width, starts, edit grid)
     else => {
       for number in 0..grid.size / width {
-        invariant is_split(grid, number * width, width, lanes, starts, planes)
-
-        spec before = grid
         proof has_room_for_row(grid.size, number, width, lanes, starts, planes.size)
-        proof has_row(grid.size, number, width, lanes, starts)
         interleave_rest(planes, 0, starts.chunk(number, lanes), edit grid.chunk(number, width))
-        proof joins_row(before, grid, number, width, lanes, starts, planes)
       }
     }
   }
@@ -204,16 +175,11 @@ simd fn interleave_rows<T: Plain, lanes>(planes: [T], width: Size, starts: [Size
 
   groups = vector_groups(width, lanes)
   for number in 0..grid.size / width {
-    invariant is_split(grid, number * width, width, lanes, starts, planes)
-
     spec before = grid
     proof has_room_for_row(grid.size, number, width, lanes, starts, planes.size)
-    proof has_row(grid.size, number, width, lanes, starts)
     edit row = grid.chunk(number, width)
     strips = starts[number * lanes..][..lanes]
     for next in 0..groups by block {
-      invariant is_row_split(row, next * lanes, strips, planes)
-
       at = min(next, groups - block)  // The last block overlaps the one before it.
       interleave_block<T, lanes>(planes, at, strips, edit row)
     }
@@ -229,7 +195,6 @@ inline fn interleave_block<T: Plain, lanes>(planes: [T], at: Size, strips: [Size
   proved require is_row_split(row, at * lanes, strips, planes)
   claim is_row_split(row, (at + block) * lanes, strips, planes)
 
-  prove 0 <= place_in_row(strips, 0) < planes.size
   var parts = [[planes[0]; block]; lanes]
   for lane in 0..lanes {
     invariant every done in 0..lanes {
@@ -245,16 +210,7 @@ inline fn interleave_block<T: Plain, lanes>(planes: [T], at: Size, strips: [Size
 
   edit mixed = row[at * lanes..][..block * lanes]
   for k in 0..block {
-    invariant every i in 0..k * lanes { identical(mixed[i], parts[i % lanes][i / lanes]) }
-
     for lane in 0..lanes { mixed[k * lanes + lane] = parts[lane][k] }
-  }
-
-  prove every x in at * lanes..(at + block) * lanes {
-    identical(planes.get(place_in_row(strips, x)), row[x])
-  } by {
-    finds_place(strips, x % lanes, x / lanes)
-    prove identical(row[x], parts[x % lanes][x / lanes - at])
   }
 }
 
@@ -265,20 +221,15 @@ inline fn interleave_rest<T: Plain>(planes: [T], done: Size, strips: [Size], edi
   claim is_row_split(row, row.size, strips, planes)
 
   for lane, start in strips {
-    invariant has_rest(row, done, lane, 0, strips, planes)
-
     var at = start + done
     for x in done * strips.size + lane..row.size by strips.size {
       invariant at >= start + done and x == (at - start) * strips.size + lane
       invariant has_rest(row, done, lane, x, strips, planes)
 
       proof finds_place(strips, lane, at - start)
-      proof skips_to_next(lane, at - start, strips.size)
       row[x] = planes[at]
       at += 1
     }
-
-    proof ends_lane(row, done, lane, at - start, strips, planes)
   }
 }
 

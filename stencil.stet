@@ -38,7 +38,6 @@ internal spec fn Reach.is_even(self, start: Int, end: Int) -> Bool {
 internal fn Reach.after(self, from: Size, k: Size) -> Size {
   claim result == @to(from, k)
 
-  proof @goes_forward(from, k)
   (from + @axis.forward(@steps[k])) % @axis.size
 }
 
@@ -50,12 +49,7 @@ fn Reach.interior(self) -> (Size, Size) {
   size = @axis.size
   if @axis.wraps { return (0, size) }
   var start = 0, end = size
-  for k, step in @steps {
-    invariant 0 <= start and end <= size
-    invariant every from in 0..size {
-      (start <= from < end) == every j in 0..k { 0 <= from + @steps[j] < size }
-    }
-
+  for step in @steps {
     if step <= -size or step >= size { return (0, 0) }
     start = max(start, -step)
     end = min(end, size - step)
@@ -95,7 +89,6 @@ internal fn Reach.cuts(self) -> List<Size> {
   found.dedup()
   prove found[0] == start and found[found.size - 1] == end
   prove every at in 1..found.size { @is_even(found[at - 1], found[at]) } by {
-    prove every cut in found { cut <= found[at - 1] or cut >= found[at] }
     @is_even_between_wraps(found[at - 1], found[at])
   }
 

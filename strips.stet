@@ -67,7 +67,6 @@ pub fn place(grid: Tiling) -> (List<Size>, List<Size>) {
   proof grid.has_every_color()
   for color in 0..grid.coloring.color_count() {
     invariant next == grid.plane_start(color) and plane_starts.size == color + 1
-    invariant every at, start in plane_starts { start == grid.plane_start(at) }
     invariant is_placed(grid, strip_starts, color, 0)
 
     proof grid.counts_all_rows(color)
@@ -75,7 +74,6 @@ pub fn place(grid: Tiling) -> (List<Size>, List<Size>) {
     proof grid.skips_rows(color, 0, row_of(grid, found))
     proof places_no_strips(grid, strip_starts, color, 0, row_of(grid, found))
     while found is some(strip) {
-      invariant if found is some(each) { is_strip(grid, color, each) }
       invariant next == grid.plane_start(color) + grid.before_row(color, row_of(grid, found))
       invariant is_placed(grid, strip_starts, color, row_of(grid, found))
       decreases grid.row_count() - row_of(grid, found)

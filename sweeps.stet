@@ -67,6 +67,7 @@ fn sweep<T: Plain, F: Float, R: Rule<T, F> + Plain, n>(
   claim identical(values, update.swept(plan, old values, plan.tiling.color_count()))
 
   for color in 0..plan.color_count() {
+    // The lower colors are done.
     invariant identical(values, update.swept(plan, old values, color))
 
     spec given = values
@@ -109,6 +110,7 @@ inline fn sweep_plane<T: Plain, F: Float, R: Rule<T, F> + Plain, n>(
   }
 
   plane.parallel_chunks(size, (at, edit own) => {
+    // The parts before this one are done, and no other cell has changed.
     invariant is_next(inputs, before.size, old plane, plane, at)
 
     part = plan.sample_parts.part_at(plan.tiling, plan.whole_plane(color), at, own.size)
@@ -137,8 +139,6 @@ simd fn sweep_part<T: Plain, F: Float, R: Rule<T, F> + Plain, n>(
     if end - start >= n {
       proof has_line(inputs, plan, part.color, line)
       passes.sweep_line<T, F, R, n>(edit own, inputs, line, start, end, proof_only(part.color))
-      proof line.has_every_inner_cell(plan.stencil, part.color)
-      proof sweeps_part(plane_inputs, inputs, old own, own, start, end)
       return
     }
   }

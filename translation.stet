@@ -36,7 +36,6 @@ internal fn Translation.new(offsets: Stencil) -> Translation {
   (grid, lanes) = (offsets.tiling, offsets.tiling.coloring.period_x)
   gap = lanes.gcd(grid.coloring.course_slide_x)
   cycle_size = lanes / gap
-  proof comes_back(lanes, grid.coloring.course_slide_x, gap)
   strides = strides_of(grid, cycle_size)
   Translation {
     spans: cut_spans(offsets, strides, proof_only(cycle_size)),
@@ -55,9 +54,6 @@ fn strides_of(grid: Tiling, cycle_size: Size) -> List<Size> {
   lanes = grid.coloring.period_x
   var strides = List<Size>()
   for first in 0..lanes {
-    invariant strides.size == first
-    invariant every lane, stride in strides { stride == stride_of(grid, lane, cycle_size) }
-
     var stride: Size = 0
     for strip in 0..cycle_size {
       invariant stride == stride_of(grid, first, strip)
@@ -85,9 +81,6 @@ fn cut_zones(reach: Reach, scale: Size) -> List<Zone> {
     if reach.is_inner(from) {
       any zone in zones { zone.start <= from < zone.end }
     }
-  } by {
-    at = piece_with(ends, from)
-    prove zones[at].start <= from < zones[at].end
   }
 
   zones
@@ -109,7 +102,6 @@ fn cut_spans(offsets: Stencil, strides: [Size], cycle_size: ProofOnly<Size>) -> 
   var spans = List<List<Span>>()
   for lane in 0..lanes {
     invariant spans.size == lane
-    invariant every done, pieces in spans { are_spans(offsets, cycle_size, done, pieces) }
 
     var pieces = List<Span>()
     for at in 1..ends.size {
@@ -124,7 +116,6 @@ fn cut_spans(offsets: Stencil, strides: [Size], cycle_size: ProofOnly<Size>) -> 
       }
     }
 
-    proof covers_lane(offsets, cycle_size, lane, pieces, ends[0], ends[ends.size - 1])
     spans.push(pieces)
   }
 

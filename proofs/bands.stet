@@ -46,11 +46,7 @@ proof fn skips_layers(offsets: Stencil, part: Part, from: Int, z: Int, y: Int, e
     if offsets.updates(at) and from <= grid.row_of(at) { grid.row_of(at) >= end_z * grid.height }
   } by {
     knows_cell(offsets, part, at)
-    if grid.z_of(at) < z { mul_monotonic(grid.z_of(at) + 1, z, grid.height) }
-    mul_monotonic(end_z, grid.z_of(at), grid.height)
   }
-
-  if end_z >= grid.depth { mul_monotonic(grid.depth, end_z, grid.height) }
 }
 
 proof fn skips_rows(offsets: Stencil, part: Part, from: Int, z: Int, y: Int, end_y: Int) {
@@ -61,35 +57,12 @@ proof fn skips_rows(offsets: Stencil, part: Part, from: Int, z: Int, y: Int, end
   require every row in y..end_y { not offsets.y.is_inner(row) }
 
   claim has_none(offsets, part, from, z * grid.height + end_y)
-
-  prove every at in part.start..part.end {
-    if offsets.updates(at) {
-      not (z * grid.height + y <= grid.row_of(at) < z * grid.height + end_y)
-    }
-  } by {
-    knows_cell(offsets, part, at)
-    same_row(z, grid.row_of(at) - z * grid.height, grid.z_of(at), grid.y_of(at), grid.height)
-  }
 }
 
 proof fn same_row(z: Int, y: Int, other_z: Int, other_y: Int, height: Int) {
   require z >= 0, other_z >= 0, 0 <= y < height, 0 <= other_y < height
   require z * height + y == other_z * height + other_y
   claim z == other_z and y == other_y
-
-  index_splits(z, y, height)
-  index_splits(other_z, other_y, height)
-}
-
-proof fn skips_rest(offsets: Stencil, part: Part, from: Int, row: Int) {
-  require part.is_valid(offsets.tiling), has_none(offsets, part, from, row), row > part.last_row
-  claim has_none(offsets, part, from, offsets.tiling.row_count())
-
-  prove every at in part.start..part.end {
-    if offsets.updates(at) { offsets.tiling.row_of(at) < row }
-  } by {
-    knows_cell(offsets, part, at)
-  }
 }
 
 // One tower.
@@ -144,9 +117,6 @@ proof fn moves(plan: Layout, x: Int, y: Int, z: Int, n: Int, i: Int) {
   claim grid.color_of(at) == grid.color_of(grid.locate(x, y, z))
   claim i < stride_of(grid, x % lanes, plan.translation.cycle_size)
 
-  plan.translation.has_tables(plan.stencil)
-  prove cycle_rows(plan) >= 1
-  mul_nonnegative(n, cycle_rows(plan))
   translation.moves_by_strides(grid, plan.translation.cycle_size, x, y, z, n)
   translation.keeps_color(grid, plan.translation.cycle_size, x, y, z, n)
   grid.moves_along(x, to_y, z, i)
@@ -161,10 +131,8 @@ proof fn tower_fits(plan: Layout, z: Int, tower: Tower) {
   claim tower.rows >= 1 and tower.start >= 0
 
   plan.translation.has_tables(plan.stencil)
-  mul_nonnegative(tower.size - 1, plan.tiling.coloring.period_x)
   plan.stencil.x.moves_evenly(tower.x, last_x(plan, tower) + 1, tower.x, last_x(plan, tower))
   moves(plan, tower.x, tower.y, z, 0, tower.size - 1)
-  plan.tiling.has_position(tower.x, tower.y, z)
 }
 
 // Which cell a position of a tower is,
@@ -182,8 +150,6 @@ proof fn tower_cell(plan: Layout, z: Int, tower: Tower, at: Int) {
   claim grid.color_of(at) == grid.color_of(tower.start)
 
   tower_fits(plan, z, tower)
-  mul_nonnegative(i, grid.coloring.period_x)
-  mul_nonnegative(n, tower.rows)
   mul_monotonic(i, tower.size - 1, grid.coloring.period_x)
   moves(plan, tower.x, tower.y, z, n, i)
 }
@@ -202,7 +168,6 @@ proof fn tower_source(plan: Layout, z: Int, tower: Tower, at: Int, k: Int) {
   offsets.x.moves_evenly(tower.x, last_x(plan, tower) + 1, tower.x, grid.x_of(at))
   offsets.y.moves_evenly(tower.y, tower.end_y, tower.y, grid.y_of(at))
   (x, y) = (offsets.x.to(tower.x, k), offsets.y.to(tower.y, k))
-  prove offsets.x.to(grid.x_of(at), k) == x + i * grid.coloring.period_x
   prove offsets.y.to(grid.y_of(at), k) == y + n * cycle_rows(plan)
   prove has_source(plan, z, tower, k)
   moves(plan, x, y, offsets.z.to(z, k), n, i)
@@ -219,7 +184,6 @@ proof fn tower_has(plan: Layout, z: Int, tower: Tower, n: Int, i: Int) {
   claim tower.has(at) and tower.turn_of(at) == n and tower.place_of(at) == i
 
   tower_fits(plan, z, tower)
-  index_splits(n, i, tower.stride)
 }
 
 // One band.
@@ -262,9 +226,6 @@ proof fn Band.is_valid_in(self, plan: Layout, y_zone: Zone, z_zone: Zone) {
     or (@part.first_row < first + @start_y and first + @end_y <= @part.last_row)
 
   claim @is_valid(plan)
-
-  plan.stencil.y.is_even_within(y_zone.start, y_zone.end, @start_y, @end_y)
-  plan.stencil.z.moves_evenly(z_zone.start, z_zone.end, @z, @z)
 }
 
 spec fn Band.has(self, plan: Layout, at: Int) -> Bool {
@@ -300,7 +261,6 @@ proof fn Band.knows_home(self, plan: Layout, at: Int) {
 
   plan.translation.has_tables(plan.stencil)
   knows_cell(plan.stencil, @part, at)
-  prove rows >= 1
   translation.keeps_color(
     grid,
     plan.translation.cycle_size,
@@ -428,14 +388,7 @@ proof fn Band.ends_cycle(self, plan: Layout, runs: Cycle, y: Int) {
     y >= min(@start_y + cycle_rows(plan), @end_y)
   claim @is_done(plan, runs, @end_y, 0)
 
-  runs.has_first_cycle()
   prove every tower in runs.towers { is_translated(plan, @z, tower) }
-  prove every tower in runs.towers { tower.y < @end_y }
-  prove every at: Int {
-    if @has(plan, at) { @home(plan, at) < min(y, @end_y) }
-  } by {
-    @knows_home(plan, at)
-  }
 }
 
 // One span.
@@ -473,28 +426,11 @@ proof fn Band.span_cell(self, plan: Layout, y: Int, lane: Int, span: Span, i: In
   claim grid.color_of(at) == @part.color
   claim if @end_y > @start_y + 1 { @part.start <= at < @part.end }
 
-  index_splits(span.first + i, lane, lanes)
-  index_splits(span.first, lane, lanes)
-  mul_nonnegative(i, lanes)
   mul_monotonic(i, span.size - 1, lanes)
   plan.stencil.x.moves_evenly(first_x, end_x, first_x, x)
   grid.moves_along(first_x, y, @z, i)
   grid.has_position(x, y, @z)
   grid.coloring.where_color_is(@part.color, x, y, @z)
-  @has_whole_rows(plan, at)
-}
-
-// A band of several rows has all their cells of its color.
-proof fn Band.has_whole_rows(self, plan: Layout, at: Int) {
-  spec grid = plan.tiling
-
-  require @is_valid(plan), 0 <= at < grid.cell_count(), grid.color_of(at) == @part.color
-  require grid.z_of(at) == @z, @start_y <= grid.y_of(at) < @end_y
-
-  claim if @end_y > @start_y + 1 { @part.start <= at < @part.end }
-
-  grid.has_coordinates(at)
-  if @end_y > @start_y + 1 { prove @part.first_row < grid.row_of(at) < @part.last_row }
 }
 
 proof fn Band.finds_span(self, plan: Layout, y: Int, lane: Int, span: Span) {
@@ -505,7 +441,6 @@ proof fn Band.finds_span(self, plan: Layout, y: Int, lane: Int, span: Span) {
   claim span.size >= 1 and 0 <= at < plan.strip_starts.size
   claim plan.strip_starts[at] + span.first == @start_of(plan, y, lane, span)
 
-  prove span.size >= 1
   @span_cell(plan, y, lane, span, 0)
   plan.tiling.locates_in_row(span.first * plan.tiling.coloring.period_x + lane, y, @z)
   strips.looks_up(plan.tiling, plan.strip_starts, @z * plan.tiling.height + y, lane)
@@ -537,11 +472,9 @@ proof fn Band.finds_source(
 
   (first_x, end_x) = (span.first * lanes + lane, (span.first + span.size - 1) * lanes + lane + 1)
   (to_x, to_y, to_z) = (offsets.x.to(first_x, k), offsets.y.to(y, k), offsets.z.to(@z, k))
-  @span_cell(plan, y, lane, span, i)
   offsets.x.moves_evenly(first_x, end_x, first_x, (span.first + i) * lanes + lane)
   offsets.y.moves_evenly(y_zone.start, y_zone.end, y_zone.start, y)
   offsets.z.moves_evenly(z_zone.start, z_zone.end, z_zone.start, @z)
-  prove x == to_x + i * lanes
   prove y_zone.steps[k] == (to_y - y) * lanes
   prove z_zone.steps[k] == (to_z - @z) * (grid.height * lanes)
   prove (@z * grid.height + y) * lanes + y_zone.steps[k] + z_zone.steps[k]
@@ -549,7 +482,6 @@ proof fn Band.finds_source(
   grid.moves_along(to_x, to_y, to_z, i)
   grid.locates_in_row(to_x, to_y, to_z)
   strips.looks_up(grid, plan.strip_starts, to_z * grid.height + to_y, to_x % lanes)
-  prove span.sources.size == offsets.offset_count()
   prove span.sources[k].lane == to_x % lanes and span.sources[k].index == to_x / lanes
 }
 
@@ -604,10 +536,8 @@ proof fn Band.translates_span(self, plan: Layout, y: Int, lane: Int, span: Span,
   claim tower.x % lanes == lane and tower.x / lanes == span.first + skipped
 
   @span_cell(plan, y, lane, span, skipped)
-  @span_cell(plan, y, lane, span, skipped + tower.size - 1)
   (first_x, end_x) = (span.first * lanes + lane, (span.first + span.size - 1) * lanes + lane + 1)
   plan.stencil.x.is_even_within(first_x, end_x, tower.x, last_x(plan, tower) + 1)
-  plan.stencil.y.is_even_within(@start_y, @end_y, y, @end_y)
 }
 
 proof fn Band.tower_is_in_span(
@@ -625,17 +555,11 @@ proof fn Band.tower_is_in_span(
 
   (grid, n, i) = (plan.tiling, tower.turn_of(at), tower.place_of(at))
   @translates_span(plan, y, lane, span, tower)
-  tower_fits(plan, @z, tower)
   tower_cell(plan, @z, tower, at)
   grid.moves_along(tower.x, y, @z, i)
   index_splits(n, y - @start_y, tower.rows)
   plan.stencil.x.moves_evenly(tower.x, last_x(plan, tower) + 1, tower.x, grid.x_of(at))
   plan.stencil.y.moves_evenly(@start_y, @end_y, y, grid.y_of(at))
-  @has_whole_rows(plan, at)
-  if n >= 1 { mul_monotonic(1, n, tower.rows) }
-  prove @part.start <= at < @part.end
-  prove plan.stencil.updates(at)
-  prove @home(plan, at) == y
 }
 
 proof fn Band.span_is_in_tower(
@@ -657,7 +581,6 @@ proof fn Band.span_is_in_tower(
   knows_cell(plan.stencil, @part, at)
   n = (plan.tiling.y_of(at) - @start_y) / cycle_rows(plan)
   i = number_of(plan, at) - tower.x / plan.tiling.coloring.period_x
-  prove plan.tiling.x_of(at) == tower.x + i * plan.tiling.coloring.period_x
   tower_has(plan, @z, tower, n, i)
   moves(plan, tower.x, y, @z, n, i)
 }
@@ -684,8 +607,6 @@ proof fn Band.adds_span(
 
   claim @is_done(plan, runs, y, span.first + span.size)
 
-  runs.has_first_cycle()
-  prove runs.towers == before.towers + [tower]
   @adds_tower(plan, before.towers, y, lane, span, tower)
 }
 
@@ -713,7 +634,6 @@ proof fn Band.adds_tower(
 
   prove every other in towers { precedes(plan, other, tower) } by {
     lanes = plan.tiling.coloring.period_x
-    prove is_translated(plan, @z, other)
     if other.y == y {
       mul_monotonic(other.x / lanes + other.size, tower.x / lanes, lanes)
     }
@@ -785,31 +705,6 @@ internal spec fn Bands.work_left(self) -> (Int, Int, Int) {
   (@rows_left, @rounds_left(), @runs_left())
 }
 
-proof fn Bands.begins(self, plan: Layout) {
-  require @part.is_valid(plan.tiling), @runs.is_valid(), fits(@runs, plan), @runs.towers.size == 0
-  require @runs.repeats == 1, @end_y <= plan.tiling.height, @part.first_row == @next_row(plan)
-  claim @is_valid(plan)
-    and every at: Int { @is_pending(plan, at) == wants(plan.stencil, @part, at) }
-
-  prove every at: Int {
-    if wants(plan.stencil, @part, at) { plan.tiling.row_of(at) >= @part.first_row }
-  } by {
-    knows_cell(plan.stencil, @part, at)
-  }
-}
-
-proof fn Bands.has_ended(self, plan: Layout) {
-  require @is_valid(plan), every at: Int { not @runs.is_pending(at) }
-  require has_none(plan.stencil, @part, @next_row(plan), plan.tiling.row_count())
-  claim every at: Int { not @is_pending(plan, at) }
-
-  prove every at: Int {
-    if wants(plan.stencil, @part, at) { plan.tiling.row_of(at) <= @part.last_row }
-  } by {
-    knows_cell(plan.stencil, @part, at)
-  }
-}
-
 proof fn Bands.has_advanced(self, plan: Layout, before: Bands, band: Band, translated: Cycle) {
   spec (grid, first) = (plan.tiling, band.z * plan.tiling.height + band.start_y)
 
@@ -826,19 +721,12 @@ proof fn Bands.has_advanced(self, plan: Layout, before: Bands, band: Band, trans
   claim @is_valid(plan) and every at: Int { @is_pending(plan, at) == before.is_pending(plan, at) }
 
   prove every at: Int { @runs.is_pending(at) == any_has(@runs.towers, at) }
-  prove every at: Int {
-    if band.has(plan, at) { band.home(plan, at) < @end_y }
-  } by {
-    band.knows_home(plan, at)
-  }
 
-  prove every at: Int { any_has(@runs.towers, at) == band.has(plan, at) }
   prove every at: Int {
     if wants(plan.stencil, @part, at) {
       band.has(plan, at) == (first <= grid.row_of(at) < @next_row(plan))
     }
   } by {
-    knows_cell(plan.stencil, @part, at)
     if first <= grid.row_of(at) < @next_row(plan) {
       same_row(@z, grid.row_of(at) - @z * grid.height, grid.z_of(at), grid.y_of(at), grid.height)
     }
@@ -859,7 +747,6 @@ proof fn Bands.has_stepped(self, plan: Layout, before: Bands, has_stack: Bool) {
 
   claim every at: Int { not (@is_pending(plan, at) and @is_current(at)) }
 
-  prove @is_valid(plan)
   prove every at: Int { not (@is_pending(plan, at) and @is_current(at)) } by {
     @is_ahead(plan, at, at)
   }
@@ -872,8 +759,6 @@ proof fn Bands.is_ahead(self, plan: Layout, current: Int, pending: Int) {
   require @is_valid(plan), @is_current(current), @is_pending(plan, pending)
   claim current != pending and (@runs.repeats > 1 or current < pending)
 
-  prove 1 <= @runs.passed <= @runs.towers.size and @runs.current().has(current)
-
   @knows_tower(plan, @runs.passed - 1, current)
   if @runs.is_pending(pending) {
     prove every j, tower in @runs.towers {
@@ -884,7 +769,6 @@ proof fn Bands.is_ahead(self, plan: Layout, current: Int, pending: Int) {
       }
     } by {
       @knows_tower(plan, j, pending)
-      prove j < @runs.passed or precedes(plan, @runs.current(), tower)
       compares_cells(plan, @z, @runs.current(), current, tower, pending)
     }
   } else {
@@ -903,11 +787,9 @@ proof fn Bands.knows_tower(self, plan: Layout, j: Int, at: Int) {
   claim 0 <= at < plan.tiling.cell_count() and plan.tiling.color_of(at) == @part.color
   claim plan.tiling.row_of(at) < @next_row(plan)
 
-  unfold @is_valid(plan) 1
   prove any_has(@runs.towers, at)
-  prove wants(plan.stencil, @part, at)
+
   knows_cell(plan.stencil, @part, at)
-  @runs.has_first_cycle()
 }
 
 proof fn compares_cells(plan: Layout, z: Int, a: Tower, at_a: Int, b: Tower, at_b: Int) {
@@ -920,11 +802,8 @@ proof fn compares_cells(plan: Layout, z: Int, a: Tower, at_a: Int, b: Tower, at_
   claim if turn_a < turn_b or (turn_a == turn_b and precedes(plan, a, b)) { at_a < at_b }
   claim if turn_a > turn_b { at_a > at_b }
 
-  tower_fits(plan, z, a)
   tower_cell(plan, z, a, at_a)
   tower_cell(plan, z, b, at_b)
-  plan.tiling.has_coordinates(at_a)
-  plan.tiling.has_coordinates(at_b)
   if turn_a < turn_b { mul_monotonic(turn_a + 1, turn_b, a.rows) }
   if turn_a < turn_b or (turn_a == turn_b and precedes(plan, a, b)) {
     plan.tiling.comes_before(at_a, at_b)
@@ -942,7 +821,6 @@ proof fn Bands.has_stack(self, plan: Layout, stack: Stack) {
   claim @reach > 0 or stack.count == 1
 
   (tower, turn) = (@runs.current(), @runs.turn)
-  prove is_translated(plan, @z, tower)
   tower_fits(plan, @z, tower)
   prove every at: Int { stack.has(at) == @is_current(at) } by {
     stack.matches(tower, turn, @runs.repeats, at)
@@ -956,17 +834,9 @@ proof fn Bands.has_stack(self, plan: Layout, stack: Stack) {
       }
     }
   } by {
-    stack.matches(tower, turn, @runs.repeats, at)
     tower_source(plan, @z, tower, at, k)
     tower_has(plan, @z, tower, turn, 0)
     tower_source(plan, @z, tower, stack.start, k)
-  }
-
-  plan.translation.has_tables(plan.stencil)
-  prove every k in 0..stack.sources.size {
-    if plan.translation.has_one_stride { stack.source_strides[k] == stack.stride }
-  } by {
-    prove has_source(plan, @z, tower, k)
   }
 }
 
@@ -984,9 +854,7 @@ proof fn Bands.has_run(self, plan: Layout, entry: Entry, run: Run) {
     if @is_pending(plan, at) { at >= run.start }
   }
 
-  prove is_translated(plan, @z, tower) and @runs.repeats == 1
   tower_fits(plan, @z, tower)
-  @runs.has_first_cycle()
   prove every at in run.start..run.start + run.size {
     tower.has(at) and tower.turn_of(at) == turn and tower.place_of(at) == at - run.start
   } by {

@@ -115,20 +115,6 @@ proof fn Block.adds_vector<T: Plain, F: Float, R: Rule<T, F> + Plain>(
   }
 
   claim is_summed(inputs, own, start, after, k + 1)
-
-  stack.has_run(run)
-  prove every i, sum in after {
-    if own.get(start + i - inputs.own_start) is some(value) {
-      identical(sum, inputs.sum(start + i, value, k + 1))
-    }
-  } by {
-    value = own[start + i - inputs.own_start]
-    prove stack.has(start + i) and stack.source(start + i, k) == source + at + i
-    prove inputs.has_source(stack, start + i, k)
-    prove identical(inputs.value_at(source + at + i, value), neighbors[at + i])
-    prove identical(before[i], inputs.sum(start + i, value, k))
-    unfold inputs.sum(start + i, value, k + 1) 1
-  }
 }
 
 // Whether one of the first few vectors of n cells has this position.
@@ -175,21 +161,6 @@ proof fn Block.stores_vector<T: Plain, F: Float, R: Rule<T, F> + Plain>(
   require is_stored<T, F, R>(inputs.rule, start - inputs.own_start, sums, before, after)
 
   claim @has_stored(inputs, stack, n, v + 1, given, after)
-
-  prove every j in 0..after.size {
-    at = inputs.own_start + j
-    @covers(stack, n, v + 1, at) == (@covers(stack, n, v, at) or start <= at < start + n)
-  }
-
-  prove every j, value in after {
-    at = inputs.own_start + j
-    if start <= at < start + n { identical(value, inputs.next(at, given[j])) }
-  } by {
-    prove identical(
-      sums[inputs.own_start + j - start],
-      inputs.sum(inputs.own_start + j, given[j], inputs.weights.size),
-    )
-  }
 }
 
 spec fn has_swept_runs<T: Plain, F: Float, R: Rule<T, F> + Plain>(
@@ -221,12 +192,8 @@ proof fn Block.covers_runs(self, stack: Stack, n: Int, runs: Int, at: Int) {
   if runs > 0 {
     (v, start) = ((runs - 1) * @vectors, stack.end_of(@first + runs - 1))
     @covers_runs(stack, n, runs - 1, at)
-    stack.has_run(@first + runs - 1)
-    mul_nonnegative(runs - 1, stack.stride)
     prove @start_of(stack, v) == start
       and @start_of(stack, v + @vectors - 1) == start + stack.size - n
-    prove @covers(stack, n, v + @vectors, at)
-      == (@covers(stack, n, v, at) or start <= at < start + stack.size)
   }
 }
 
@@ -252,20 +219,4 @@ proof fn Block.stores_runs<T: Plain, F: Float, R: Rule<T, F> + Plain>(
   } by {
     @covers_runs(stack, n, runs, inputs.own_start + j)
   }
-}
-
-proof fn sweeps_runs<T: Plain, F: Float, R: Rule<T, F> + Plain>(
-  inputs: Inputs<T, F, R>,
-  stack: Stack,
-  first: Int,
-  runs: Int,
-  given: [T],
-  before: [T],
-  after: [T],
-) {
-  require runs >= 0, inputs.has_swept(given, before, stack, stack.end_of(first))
-  require has_swept_runs(inputs, stack, first, runs, before, after)
-  claim inputs.has_swept(given, after, stack, stack.end_of(first + runs))
-
-  mul_nonnegative(runs, stack.stride)
 }

@@ -83,8 +83,6 @@ internal proof fn Coloring.where_color_is(self, color: Int, x: Int, y: Int, z: I
   column = @unslid_x(x, y, z).floor_mod(@period_x)
   has_digits(color, layer, row, column, @period_y, @period_x)
   moves_remainder(x, @unslid_x(0, y, z), color, @period_x)
-  prove @unslid_x(x, y, z) == x + @unslid_x(0, y, z)
-  prove @color_at(x, y, z) == (layer * @period_y + row) * @period_x + column
 }
 
 proof fn has_digits(n: Int, layer: Int, row: Int, column: Int, height: Int, width: Int) {
@@ -92,17 +90,7 @@ proof fn has_digits(n: Int, layer: Int, row: Int, column: Int, height: Int, widt
   claim (n == (layer * height + row) * width + column)
     == (layer == n / (width * height) and row == n / width % height and column == n % width)
 
-  index_splits(layer, row, height)
   index_splits(layer * height + row, column, width)
-  divides_twice(n, width, height)
-}
-
-proof fn divides_twice(n: Int, a: Int, b: Int) {
-  require n >= 0, a >= 1, b >= 1
-  claim n / (a * b) == n / a / b
-
-  mul_monotonic(n / a % b, b - 1, a)
-  division_is_unique(n, a * b, n / a / b, n / a % b * a + n % a)
 }
 
 proof fn moves_remainder(a: Int, by: Int, b: Int, period: Int) {
@@ -117,9 +105,6 @@ proof fn moves_remainder(a: Int, by: Int, b: Int, period: Int) {
 proof fn remainders_agree(a: Int, b: Int, period: Int) {
   require period >= 1
   claim (a.floor_mod(period) == b.floor_mod(period)) == ((b - a).floor_mod(period) == 0)
-
-  splits(a.floor_div(period) + (b - a).floor_div(period), a.floor_mod(period), period)
-  if a.floor_mod(period) == b.floor_mod(period) { same_remainder(a, b, period) }
 }
 
 // This is index_splits, for a quotient of either sign.
@@ -135,32 +120,12 @@ internal proof fn first_with_remainder(from: Int, remainder: Int, period: Int) {
   spec first = from + (remainder - from).floor_mod(period)
   claim first.floor_mod(period) == remainder
   claim every n in from..first { n.floor_mod(period) != remainder }
-
-  splits(-(remainder - from).floor_div(period), remainder, period)
-  prove every n in from..first { n.floor_mod(period) != remainder } by {
-    differ_within_period(n, first, period)
-  }
-}
-
-proof fn differ_within_period(a: Int, b: Int, period: Int) {
-  require a < b < a + period
-  claim a.floor_mod(period) != b.floor_mod(period)
-
-  remainders_agree(a, b, period)
 }
 
 // The rows that have a color are period_y apart,
 internal proof fn Coloring.rows_are_apart(self, color: Int, y: Int, z: Int) {
   require @has_row(color, y, z)
   claim every near in y - @period_y + 1..y + @period_y { near == y or not @has_row(color, near, z) }
-
-  prove every near in y - @period_y + 1..y + @period_y {
-    near == y or not @has_row(color, near, z)
-  } by {
-    if near != y {
-      differ_within_period(@unslid_y(min(y, near), z), @unslid_y(max(y, near), z), @period_y)
-    }
-  }
 }
 
 // and each is slid along from the last.
@@ -170,19 +135,13 @@ internal proof fn Coloring.rows_repeat(self, color: Int, y: Int, z: Int, courses
     == (@lane_of(color, y, z) + courses * @course_slide_x).floor_mod(@period_x)
 
   (from, start) = (@unslid_y(y, z), color - @unslid_x(0, y, z))
-  splits(from.floor_div(@period_y) + courses, from.floor_mod(@period_y), @period_y)
   prove @unslid_y(y + courses * @period_y, z).floor_div(@period_y)
     == from.floor_div(@period_y) + courses
-  prove color - @unslid_x(0, y + courses * @period_y, z) == start + courses * @course_slide_x
-  adds_remainder(start, courses * @course_slide_x, @period_x)
 }
 
 internal proof fn adds_remainder(a: Int, b: Int, period: Int) {
   require period >= 1
   claim (a.floor_mod(period) + b).floor_mod(period) == (a + b).floor_mod(period)
-
-  splits(a.floor_div(period), 0, period)
-  remainders_agree(a.floor_mod(period) + b, a + b, period)
 }
 
 internal proof fn Coloring.next_row(self, color: Int, y: Int, z: Int) {
@@ -193,7 +152,6 @@ internal proof fn Coloring.next_row(self, color: Int, y: Int, z: Int) {
   claim @lane_of(color, y + @period_y, z) == if slid < @period_x { slid } else { slid - @period_x }
   claim every between in y + 1..y + @period_y { not @has_row(color, between, z) }
 
-  @rows_are_apart(color, y, z)
   @rows_repeat(color, y, z, 1)
 }
 
@@ -213,6 +171,4 @@ internal proof fn Coloring.carries_on(self, x: Int, y: Int, z: Int, width: Int, 
 internal proof fn adds_multiple(a: Int, n: Int, step: Int, period: Int) {
   require period >= 1, n == 0 or step.floor_mod(period) == 0
   claim (a + n * step).floor_mod(period) == a.floor_mod(period)
-
-  splits(a.floor_div(period) + n * step.floor_div(period), a.floor_mod(period), period)
 }

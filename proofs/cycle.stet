@@ -157,14 +157,6 @@ spec fn Cycle.tower_at(self, at: Int) -> Tower {
   }
 }
 
-proof fn Cycle.has_numbers(self, j: Int) {
-  require @is_valid(), 0 <= j < @towers.size
-  claim @stores(j * @width, @towers[j]) and @is_in_first_cycle(@towers[j])
-  claim 0 <= j * @width and j * @width + @width <= @used and @next == @passed * @width
-
-  mul_monotonic(j + 1, @towers.size, @width)
-}
-
 internal proof fn Cycle.has_first_cycle(self) {
   require @is_valid()
   claim every tower in @towers { @is_in_first_cycle(tower) }
@@ -191,74 +183,6 @@ proof fn Cycle.has_added(self, before: Cycle) {
   require @y <= @now[at + 1] < @y + @rows
 
   claim @is_valid()
-
-  prove every j, tower in @towers { @stores(j * @width, tower) and @is_in_first_cycle(tower) } by {
-    if j < before.towers.size { before.has_numbers(j) }
-  }
-}
-
-proof fn Cycle.is_over(self, at: Int) {
-  require @is_valid(), @next == @used, @end_y - @y <= @repeats * @rows
-  claim not @is_pending(at)
-
-  prove @passed == @towers.size
-  prove every tower in @towers {
-    not (tower.has(at) and tower.turn_of(at) >= @turn + @repeats)
-  } by {
-    if tower.turn_of(at) >= @turn + @repeats {
-      mul_monotonic(@turn + @repeats, tower.turn_of(at), @rows)
-    }
-  }
-}
-
-proof fn Cycle.has_moved(self, before: Cycle) {
-  require before.is_valid(), before.next == before.used, @is_like(before), @used == before.used
-  require @strides == before.strides, @repeats == before.repeats, @next == 0, @passed == 0
-  require @turn == before.turn + @repeats, @y == before.y + @repeats * @rows
-  require every at in 0..min(@used, @now.size) {
-    @now[at] == before.now[at] + @repeats * @strides[at]
-  }
-
-  claim @is_valid() and every at: Int { before.is_pending(at) == @is_pending(at) }
-
-  prove before.passed == @towers.size
-  prove every j, tower in @towers { @stores(j * @width, tower) and @is_in_first_cycle(tower) } by {
-    before.has_numbers(j)
-  }
-}
-
-proof fn Cycle.has_passed(self, before: Cycle) {
-  require before.is_valid(), before.next < before.used
-  require identical(self, Cycle { ..before, next: @next, passed: @passed })
-  require @next == before.next + @width, @passed == before.passed + 1
-  claim @is_valid()
-    and before.next + 1 < @now.size
-    and (@now[before.next + 1] < @end_y) == @has_current()
-  claim every at: Int {
-    before.is_pending(at) == (@is_pending(at) or (@has_current() and @is_current(at)))
-  }
-
-  prove before.passed < @towers.size
-
-  before.has_numbers(before.passed)
-  prove every j, tower in @towers { @stores(j * @width, tower) and @is_in_first_cycle(tower) } by {
-    before.has_numbers(j)
-  }
-
-  prove every at: Int {
-    before.is_pending(at) == (@is_pending(at) or (@has_current() and @is_current(at)))
-  } by {
-    if @is_current(at) { mul_monotonic(@turn, @current().turn_of(at), @rows) }
-    unfold before.is_pending(at) 1
-    unfold @is_pending(at) 1
-    unfold @is_current(at) 1
-  }
-}
-
-proof fn counts_repeats(left: Int, rows: Int, most: Int, count: Int) {
-  require left >= 1, rows >= 1, most >= 1
-  require count == if left > (most - 1) * rows { most } else { (left - 1) / rows + 1 }
-  claim 1 <= count <= most and (count - 1) * rows < left and (count == most or count * rows >= left)
 }
 
 internal proof fn Stack.matches(self, tower: Tower, turn: Int, most: Int, at: Int) {
@@ -273,17 +197,8 @@ internal proof fn Stack.matches(self, tower: Tower, turn: Int, most: Int, at: In
     }
   }
 
-  mul_nonnegative(turn, @stride)
   if at >= @start {
     index_splits(turn + (at - @start) / @stride, (at - @start) % @stride, @stride)
-    prove n == turn + (at - @start) / @stride and tower.place_of(at) == (at - @start) % @stride
-    if n < turn + @count {
-      mul_monotonic(n, turn + @count - 1, tower.rows)
-    } else {
-      mul_monotonic(turn + @count, n, tower.rows)
-    }
-  } else {
-    if at >= tower.start { quotient_bound(at - tower.start, @stride, turn) }
   }
 }
 
@@ -300,23 +215,10 @@ internal proof fn Stack.has_run(self, run: Int) {
       @source(at, k) == @sources[k] + run * @source_strides[k] + at - @end_of(run)
     }
   }
-
-  mul_nonnegative(run, @stride)
-  prove every at in @end_of(run)..@end_of(run) + @stride {
-    (at - @start) / @stride == run and (at - @start) % @stride == at - @end_of(run)
-  } by {
-    index_splits(run, at - @end_of(run), @stride)
-  }
 }
 
 internal proof fn Stack.ends(self) {
   claim every at: Int {
     if @has(at) { at < @end_of(@count) }
-  }
-
-  prove every at: Int {
-    if @has(at) { at < @end_of(@count) }
-  } by {
-    quotient_bound(at - @start, @stride, @count)
   }
 }

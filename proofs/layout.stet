@@ -17,11 +17,9 @@ proof fn Layout.shuffles_by_rows(self) {
     shuffle.place(width, lanes, @strip_starts, index) == @tiling.position(index)
   }
 
-  index_splits(@tiling.row_count(), 0, width)
   prove every index in 0..@tiling.cell_count() {
     shuffle.place(width, lanes, @strip_starts, index) == @tiling.position(index)
   } by {
-    quotient_bound(index, width, @tiling.row_count())
     strips.looks_up(@tiling, @strip_starts, index / width, index % width % lanes)
     @tiling.position_in_strip(index / width, index % width)
   }
@@ -41,7 +39,6 @@ proof fn Layout.shuffles_as_one_row(self) {
     shuffle.place(width, lanes, @plane_starts[..lanes], index) == @tiling.position(index)
   } by {
     @tiling.position_by_turns(index)
-    index_splits(0, index, width)
   }
 }
 
@@ -152,7 +149,6 @@ internal proof fn Layout.run_reads_truly(self, color: Int, run: Run) {
     source == run.start or source + run.size <= start or source >= end
   } by {
     at = run.start + max(start - source, 0)
-    prove @is_in_run(run, at)
     @reads_apart(color, at, k)
   }
 }
@@ -182,7 +178,6 @@ internal proof fn Layout.piece_reads_truly(self, color: Int, whole: Line, piece:
 
   claim @reads_truly(color, piece)
 
-  prove piece.sources.size == @offsets.size
   prove every at in piece.start..piece.start + piece.size {
     every k, source in piece.sources {
       if @stencil.updates(at) { @reads_from(color, piece.start, piece.size, source, at, k) }
@@ -208,7 +203,6 @@ internal proof fn Layout.stores_side_by_side(self, run: Run) {
     @tiling.has_cell(x + i * run.spacing, y, z)
       and @tiling.locate(x + i * run.spacing, y, z) == run.start + i
   } by {
-    mul_monotonic(i, run.size - 1, run.spacing)
     @tiling.moves_along(x, y, z, i)
   }
 }

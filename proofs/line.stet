@@ -51,13 +51,9 @@ internal proof fn Line.marks_inner_cells(
   require @start <= start, start + piece.size <= @start + @size
   claim every at in start..start + piece.size { piece[at - start] == offsets.updates(at) }
 
-  prove @period >= 1
   prove every at in start..start + piece.size { piece[at - start] == offsets.updates(at) } by {
     (turns, first) = ((start - @start) / @period, (start - @start) % @period)
-    prove @repeats_at(offsets, at)
-    prove 0 <= turns <= at - @start and at - turns * @period == @start + (first + at - start)
     prove offsets.updates(at - turns * @period) == offsets.updates(at)
-    prove @is_inner[first + at - start] == offsets.updates(@start + (first + at - start))
   }
 }
 
@@ -117,9 +113,7 @@ proof fn has_cell(grid: Tiling, index: Int) {
   claim grid.has_cell(x, y, z) and index == index_of(grid, x, y, z) and 0 <= at < grid.cell_count()
   claim grid.x_of(at) == x and grid.y_of(at) == y and grid.z_of(at) == z
 
-  grid.is_in_own_plane(index)
   grid.has_own_position(index)
-  grid.has_coordinates(at)
 }
 
 proof fn indexes_in_order(grid: Tiling, x: Int, y: Int, z: Int, to_x: Int, to_y: Int, to_z: Int) {
@@ -127,14 +121,6 @@ proof fn indexes_in_order(grid: Tiling, x: Int, y: Int, z: Int, to_x: Int, to_y:
   require z < to_z or (z == to_z and (y < to_y or (y == to_y and x <= to_x)))
   claim 0 <= index_of(grid, x, y, z) <= index_of(grid, to_x, to_y, to_z) < grid.cell_count()
   claim if z < to_z or y < to_y { index_of(grid, x, y, z) < index_of(grid, to_x, to_y, to_z) }
-
-  (row, to_row) = (z * grid.height + y, to_z * grid.height + to_y)
-  if z < to_z { mul_monotonic(z + 1, to_z, grid.height) }
-  if row < to_row { mul_monotonic(row + 1, to_row, grid.width) }
-  index_splits(z, y, grid.height)
-  index_splits(row, x, grid.width)
-  mul_monotonic(to_z + 1, grid.depth, grid.height)
-  mul_monotonic(to_row + 1, grid.row_count(), grid.width)
 }
 
 // The inner cells are those between the first and the last that the mask lets through.
@@ -159,10 +145,6 @@ proof fn Interior.has_inner_cells(self, offsets: Stencil, index: Int) {
   if z < @z.start or (z == @z.start and y < @y.start) {
     indexes_in_order(grid, x, y, z, @x.start, @y.start, @z.start)
   }
-
-  if z >= @z.end or (z == @z.end - 1 and y >= @y.end) {
-    indexes_in_order(grid, @x.end - 1, @y.end - 1, @z.end - 1, x, y, z)
-  }
 }
 
 proof fn Interior.moves_by_distance(self, offsets: Stencil, x: Int, y: Int, z: Int, k: Int) {
@@ -176,13 +158,9 @@ proof fn Interior.moves_by_distance(self, offsets: Stencil, x: Int, y: Int, z: I
 
   (to_x, to_y, to_z) = (offsets.x.to(x, k), offsets.y.to(y, k), offsets.z.to(z, k))
   offsets.x.moves_evenly(@x.start, @x.end, @x.start, x)
-  offsets.y.moves_evenly(@y.start, @y.end, @y.start, y)
-  offsets.z.moves_evenly(@z.start, @z.end, @z.start, z)
-  prove to_x == x + offsets.x.to(@x.start, k) - @x.start
   prove to_y == y + offsets.y.to(@y.start, k) - @y.start
   prove to_z == z + offsets.z.to(@z.start, k) - @z.start
   prove to == index_of(grid, to_x, to_y, to_z)
-  indexes_in_order(grid, to_x, to_y, to_z, to_x, to_y, to_z)
 }
 
 // Where the cell is that's n cells of its color on from an index.
@@ -209,10 +187,8 @@ proof fn Interior.mask_repeats(self, grid: Tiling, index: Int, times: Int) {
   claim @masks(grid, index + times * period) == @masks(grid, index)
 
   (row, rows) = (index / grid.width, if grid.depth == 1 { times } else { times * grid.height })
-  mul_nonnegative(times, grid.height)
   index_splits(row + rows, index % grid.width, grid.width)
   index_splits(row / grid.height + times, row % grid.height, grid.height)
-  prove index + times * period == (row + rows) * grid.width + index % grid.width
 }
 
 // Whether the line is a color's cells from this index up to the interior's end.
@@ -234,9 +210,6 @@ proof fn Interior.line_cell(self, offsets: Stencil, index: Int, line: Line, n: I
   claim offsets.updates(line.start + n) == @masks(grid, own)
 
   prove @x.is_true(offsets.x) and @y.is_true(offsets.y) and @z.is_true(offsets.z)
-  indexes_in_order(grid, @x.start, @y.start, @z.start, @x.end - 1, @y.end - 1, @z.end - 1)
-  mul_nonnegative(n, grid.coloring.period_x)
-  mul_monotonic(n, line.size - 1, grid.coloring.period_x)
   steps_by_turns(grid, index, n)
   @has_inner_cells(offsets, own)
 }
@@ -255,9 +228,6 @@ proof fn Interior.line_has(self, offsets: Stencil, index: Int, line: Line, at: I
   @has_inner_cells(offsets, own)
   n = at - line.start
   prove n == own / colors - index / colors
-  prove own == index + n * colors
-  if n < 0 { mul_monotonic(n, -1, colors) }
-  if n >= line.size { mul_monotonic(line.size, n, colors) }
 }
 
 proof fn Interior.line_repeats(self, offsets: Stencil, index: Int, line: Line, at: Int) {
@@ -273,12 +243,9 @@ proof fn Interior.line_repeats(self, offsets: Stencil, index: Int, line: Line, a
       or offsets.updates(at - turns * line.period) == offsets.updates(at)
   } by {
     (colors, n) = (grid.coloring.period_x, at - turns * line.period - line.start)
-    mul_nonnegative(turns, line.period)
-    mul_nonnegative(turns, colors)
     @line_cell(offsets, index, line, n)
     @line_cell(offsets, index, line, at - line.start)
     @mask_repeats(grid, index + n * colors, turns * colors)
-    prove index + n * colors + turns * colors * line.period == index + (at - line.start) * colors
   }
 }
 
@@ -292,7 +259,6 @@ proof fn Interior.line_leads(self, offsets: Stencil, index: Int, line: Line, k: 
 
   // The first and last inner cells have neighbors in the grid, so all those between them have too.
   prove @x.is_true(offsets.x) and @y.is_true(offsets.y) and @z.is_true(offsets.z)
-  @moves_by_distance(offsets, @x.start, @y.start, @z.start, k)
   @moves_by_distance(offsets, @x.end - 1, @y.end - 1, @z.end - 1, k)
   steps_by_turns(grid, to, 0)
   steps_by_turns(grid, to, line.size - 1)
@@ -321,8 +287,6 @@ proof fn Interior.makes_line(self, offsets: Stencil, color: Int, index: Int, lin
 
   claim line.is_true(offsets, color)
 
-  @line_cell(offsets, index, line, line.size - 1)
-  steps_by_turns(grid, index, 0)
   steps_by_turns(grid, index, line.size - 1)
   prove every at in grid.plane_start(color)..grid.plane_start(color + 1) {
     if offsets.updates(at) { line.start <= at < line.start + line.size }

@@ -16,7 +16,6 @@ internal proof fn is_exact(update: Update<i32, F64, Mean>, weights: [u32], at: I
 
   (total, sum) = (weights.sum(), weighted_sum(weights, values, weights.size))
   sums_exactly(update, weights, at, values, weights.size)
-  prove weights[..weights.size].sum() == total
   rounds_to_nearest(total, sum, update.sum(at, values, weights.size))
 }
 
@@ -45,11 +44,8 @@ proof fn sums_exactly(
     (weight, value) = (Int(weights[k]), values[k])
     sums_exactly(update, weights, at, values, k)
     prove part == weights[..k].sum() + weight and weights[..k].sum() >= 0
-    prove -(1 << 31) * weight <= weight * value <= ((1 << 31) - 1) * weight
     adds_term(update.rule, update.sum(at, values, k), total / 2 * 2 + 1 + 2 * before, weight, value)
   }
-
-  unfold update.sum(at, values, count) 1
 }
 
 proof fn adds_term(mean: Mean, sum: F64, whole: Int, weight: Int, value: i32) {
@@ -58,22 +54,13 @@ proof fn adds_term(mean: Mean, sum: F64, whole: Int, weight: Int, value: i32) {
   claim rule.added<i32, F64, Mean>(mean, sum, F64(2 * weight), value)
     == F64(whole + 2 * (weight * value))
 
-  prove F64(2 * weight) * F64(value) == F64(2 * (weight * value))
-
-  adds_exactly(whole, 2 * (weight * value))
   adds_equals(sum, F64(whole), F64(2 * weight) * F64(value), F64(2 * (weight * value)))
-  unfold rule.added<i32, F64, Mean>(mean, sum, F64(2 * weight), value) 1
 }
 
 // Equal floats may still be zeros of different signs.
 proof fn adds_equals(a: F64, same_a: F64, b: F64, same_b: F64) {
   require a == same_a, b == same_b, a.abs() <= 1e16, b.abs() <= 1e16
   claim a + b == same_a + same_b
-}
-
-proof fn adds_exactly(a: Int, b: Int) {
-  require -(1 << 50) <= a <= 1 << 50, -(1 << 50) <= b <= 1 << 50
-  claim identical(F64(a) + F64(b), F64(a + b))
 }
 
 proof fn rounds_to_nearest(total: TotalWeight, sum: Int, biased: F64) {
@@ -83,8 +70,6 @@ proof fn rounds_to_nearest(total: TotalWeight, sum: Int, biased: F64) {
 
   whole = total / 2 * 2 + 1 + 2 * sum
   mean = (total / 2 + sum).floor_div(total)
-  prove mean * (2 * total) < whole < mean * (2 * total) + 2 * total
-  prove -(1 << 31) <= mean < 1 << 31
   coloring.splits(mean, 2 * sum + total - mean * (2 * total), 2 * total)
   stays_between(whole, total, i32(mean))
   rounds_down(F64(whole) * (1.0 / F64(2 * total)), i32(mean))

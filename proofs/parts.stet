@@ -39,8 +39,4 @@ proof fn cuts_part(grid: Tiling, size: Int, firsts: [Size], whole: Part, number:
 pub proof fn Part.whole_is_valid(self, grid: Tiling) {
   require @is_whole(grid)
   claim @is_valid(grid)
-
-  grid.counts_all_rows(@color)
-  grid.rows_in_order(@color, 0)
-  grid.rows_in_order(@color, grid.row_count())
 }

@@ -162,21 +162,6 @@ spec fn Area.has_terms<T: Plain, F: Float, R: Plain, m>(
     }
 }
 
-proof fn Area.starts_sums<T: Plain, F: Float, R: Rule<T, F> + Plain>(
-  self,
-  inputs: Inputs<T, F, R>,
-  own: [T],
-  so_far: [F]?,
-) {
-  require if inputs.source_terms is some(all) {
-    @start <= all.size and so_far is some(part) and identical(part, all[@start..])
-  } else {
-    so_far is none
-  }
-
-  claim @has_sums(inputs, own, 0, so_far)
-}
-
 // A pass's terms carry a cell's sum on.
 proof fn Area.carries_on<T: Plain, F: Float, R: Rule<T, F> + Plain, m>(
   self,
@@ -201,32 +186,7 @@ proof fn Area.carries_on<T: Plain, F: Float, R: Rule<T, F> + Plain, m>(
   if count > 0 {
     k = count - 1
     @carries_on(inputs, done, so_far, terms, i, own, k)
-    @reads_term(inputs, done + k, terms.weights[k], terms.neighbors[k], terms.is_own[k], i, own)
-    unfold terms.sum(i, own, count) 1
-    unfold inputs.sum(@start + i, own, done + count) 1
   }
-}
-
-proof fn Area.reads_term<T: Plain, F: Float, R: Plain>(
-  self,
-  inputs: Inputs<T, F, R>,
-  k: Int,
-  weight: F,
-  neighbors: [T],
-  is_own: Bool,
-  i: Int,
-  own: T,
-) {
-  require @is_true(inputs), @has_term(inputs, k, weight, neighbors, is_own), @changes(i)
-  require inputs.before.size <= @start + i < inputs.after_start
-  claim 0 <= k < inputs.weights.size and identical(inputs.weights[k], weight)
-  claim identical(
-    inputs.value_at(inputs.offsets.source(@start + i, k), own),
-    if is_own { own } else { neighbors.get(i) else own },
-  )
-
-  prove 0 <= k < inputs.weights.size
-  prove inputs.reads_from(@start, @extent, @source(k), @start + i, k)
 }
 
 proof fn Area.has_run(self, run: Int) {
@@ -235,11 +195,6 @@ proof fn Area.has_run(self, run: Int) {
   require run >= 0, @stride >= 1, start + @size <= @extent
 
   claim start >= 0 and every i in start..start + @stride { @covers(i) == (i < start + @size) }
-
-  mul_nonnegative(run, @stride)
-  prove every i in start..start + @stride { i % @stride == i - start } by {
-    index_splits(run, i - start, @stride)
-  }
 }
 
 proof fn Area.has_no_more_runs<T: Plain, F: Float, R: Plain>(
@@ -249,11 +204,6 @@ proof fn Area.has_no_more_runs<T: Plain, F: Float, R: Plain>(
 ) {
   require @is_true(inputs), run * @stride + @size > @extent
   claim run * @stride >= @extent
-
-  prove 1 <= @size <= @extent and (@extent - @size) % @stride == 0
-
-  quotient_bound(@extent - @size, @stride, run)
-  mul_monotonic((@extent - @size) / @stride + 1, run, @stride)
 }
 
 proof fn Area.adds_sums<T: Plain, F: Float, R: Rule<T, F> + Plain, m>(
@@ -327,8 +277,6 @@ proof fn Area.passes_run<T: Plain, F: Float, R: Rule<T, F> + Plain, m>(
     has_changed(terms, is_inner, before, after, start, start + @size)
 
   claim @has_passed(terms, given, after, start + @stride)
-
-  @has_run(run)
 }
 
 proof fn Area.finishes_sums<T: Plain, F: Float, R: Rule<T, F> + Plain, m>(
@@ -359,7 +307,6 @@ proof fn Area.finishes_sums<T: Plain, F: Float, R: Rule<T, F> + Plain, m>(
     at = inputs.own_start + j
     identical(value, if @changes(at - @start) { inputs.next(at, before[j]) } else { before[j] })
   } by {
-    if first <= j < end { prove identical(value, after[first..end][j - first]) }
     if @changes(j - first) {
       @carries_on(inputs, done, so_far, terms, j - first, before[j], m)
     }
@@ -378,23 +325,13 @@ proof fn Area.is_in_stack<T: Plain, F: Float, R: Plain>(self, inputs: Inputs<T, 
   claim @is_true(inputs)
   claim every at in @start..@start + @extent { @stack.has(at) == @changes(at - @start) }
 
-  index_splits(count - 1, 0, @stride)
-  index_splits(count - 1, @size - 1, @stride)
-  prove every at in @start..@start + @extent { @stack.has(at) == @covers(at - @start) } by {
-    @stack_cell(inputs, count, at - @start)
-  }
-
   prove every i in 0..@extent {
     every k in 0..inputs.weights.size {
       not @changes(i) or inputs.reads_from(@start, @extent, @source(k), @start + i, k)
     }
   } by {
-    @stack_cell(inputs, count, 0)
     @stack_cell(inputs, count, i)
     @stack_cell(inputs, count, @extent - 1)
-    prove @covers(0) and @covers(@extent - 1)
-    prove inputs.has_source(@stack, @start, k) and inputs.has_source(@stack, @start + i, k)
-    prove inputs.has_source(@stack, @start + @extent - 1, k)
   }
 }
 
@@ -413,12 +350,6 @@ proof fn Area.stack_cell<T: Plain, F: Float, R: Plain>(
     or (@first == 0 and @at == 0 and @size == @stack.size and @stack.has_one_stride())
   claim @stack.has(@start + i) == @covers(i)
   claim every k in 0..inputs.weights.size { @stack.source(@start + i, k) == @source(k) + i }
-
-  prove @stack.source_strides.size == inputs.weights.size
-
-  quotient_bound(i, @stride, count)
-  @stack.has_run(@first + i / @stride)
-  prove @start + i == @stack.end_of(@first + i / @stride) + @at + i % @stride
 }
 
 proof fn Area.sweeps_stack<T: Plain, F: Float, R: Rule<T, F> + Plain>(
@@ -458,34 +389,4 @@ proof fn Area.is_in_line<T: Plain, F: Float, R: Plain>(self, inputs: Inputs<T, F
     and every at in @start..@start + @size { piece[at - @start] == inputs.offsets.updates(at) }
   claim @is_true(inputs)
   claim every at in @start..@start + @extent { inputs.offsets.updates(at) == @changes(at - @start) }
-
-  @has_run(0)
-  prove every at in @start..@start + @extent { inputs.offsets.updates(at) == @changes(at - @start) }
-  prove line.sources.size == inputs.weights.size
-  prove every i in 0..@extent {
-    every k in 0..inputs.weights.size {
-      not @changes(i) or inputs.reads_from(@start, @extent, @source(k), @start + i, k)
-    }
-  } by {
-    prove inputs.offsets.updates(@start + i)
-    prove inputs.reads_from(line.start, line.size, line.sources[k], @start + i, k)
-  }
-}
-
-proof fn Area.sweeps_line<T: Plain, F: Float, R: Rule<T, F> + Plain>(
-  self,
-  inputs: Inputs<T, F, R>,
-  start: Int,
-  given: [T],
-  before: [T],
-  after: [T],
-) {
-  require every at in @start..@start + @extent {
-    inputs.offsets.updates(at) == @changes(at - @start)
-  }
-
-  require start <= @start,
-    inputs.has_swept_between(given, before, start, @start),
-    @is_swept(inputs, before, after)
-  claim inputs.has_swept_between(given, after, start, @start + @extent)
 }

@@ -9,11 +9,8 @@ proof fn has_position(plan: Layout, color: Int, index: Int) {
   claim is_updated(plan, color, index)
     == (plan.stencil.updates(at) and grid.plane_start(color) <= at < grid.plane_start(color + 1))
 
-  grid.is_in_own_plane(index)
   grid.has_own_position(index)
-  grid.has_coordinates(at)
   grid.compares_planes(color, at)
-  prove cell == plan.cell_of(at)
   plan.updates_cell(cell)
 }
 
@@ -32,16 +29,11 @@ proof fn has_neighbor(plan: Layout, color: Int, index: Int, k: Int) {
   has_position(plan, color, index)
   plan.updates_cell(cell)
   near = plan.neighbor(cell, k)
-  prove plan.shape.reads(cell, plan.offsets[k], near)
-  prove near.x == (cell.x + plan.offsets[k].x).floor_mod(plan.shape.width)
-  prove near.y == (cell.y + plan.offsets[k].y).floor_mod(plan.shape.height)
-  prove near.z == (cell.z + plan.offsets[k].z).floor_mod(plan.shape.depth)
   prove other == plan.shape.index_of(near)
   plan.indexes(near)
   has_position(plan, color, other)
   plan.reads_apart(color, at, k)
   plan.tiling.has_own_position(index)
-  plan.tiling.has_own_position(other)
 }
 
 // So each cell finds its neighbors as they were when its color began.
@@ -74,12 +66,8 @@ proof fn sweeps_at_once<T: Exact>(
       } by {
         has_neighbor(plan, color, last, k)
       }
-
-      prove identical(neighbors(plan, so_far, last), neighbors(plan, values, last))
     }
   }
-
-  unfold sweep_color(plan, values, color, count, formula) 1
 }
 
 proof fn has_same_neighbors<T: Exact>(
@@ -98,7 +86,6 @@ proof fn has_same_neighbors<T: Exact>(
       update.neighbors_of(plan, planes, plan.tiling.position(index)),
     )
 
-  has_position(plan, color, index)
   prove every k, value in update.neighbors_of(plan, planes, plan.tiling.position(index)) {
     identical(neighbors(plan, values, index).get(k), value)
   } by {
@@ -146,9 +133,6 @@ internal proof fn sweeps_alike<T: Plain, F: Float, R: Rule<T, F> + Plain>(
       colors - 1,
     )
   }
-
-  unfold sweep(plan, values, colors, formula) 1
-  unfold split.swept(plan, planes, colors) 1
 }
 
 proof fn steps_alike<T: Plain, F: Float, R: Rule<T, F> + Plain>(
@@ -170,13 +154,7 @@ proof fn steps_alike<T: Plain, F: Float, R: Rule<T, F> + Plain>(
     identical(split.step(plan, planes, color).get(plan.tiling.position(index)), value)
   } by {
     has_position(plan, color, index)
-    if is_updated(plan, color, index) {
-      has_same_neighbors(plan, color, values, planes, index)
-      near = neighbors(plan, values, index)
-      prove identical(split.apply(plan.tiling.position(index), near), formula(index, near))
-    }
-
-    unfold split.step_at(plan, planes, color, plan.tiling.position(index)) 1
+    if is_updated(plan, color, index) { has_same_neighbors(plan, color, values, planes, index) }
   }
 }
 
@@ -189,8 +167,6 @@ internal proof fn mean_is_between(weights: [u32], values: [i32], low: i32, high:
   claim rounded_mean(weights, values) == (2 * sum + total).floor_div(2 * total)
 
   sum_is_between(weights, values, low, high, weights.size)
-  prove weights[..weights.size].sum() == total
-  prove low <= (2 * sum + total).floor_div(2 * total) <= high
 }
 
 proof fn sum_is_between(weights: [u32], values: [i32], low: Int, high: Int, count: Int) {
@@ -202,10 +178,5 @@ proof fn sum_is_between(weights: [u32], values: [i32], low: Int, high: Int, coun
     <= weighted_sum(weights, values, count)
     <= high * weights[..count].sum()
 
-  if count > 0 {
-    sum_is_between(weights, values, low, high, count - 1)
-    prove weights[..count].sum() == weights[..count - 1].sum() + weights[count - 1]
-    mul_monotonic(low, values[count - 1], weights[count - 1])
-    mul_monotonic(values[count - 1], high, weights[count - 1])
-  }
+  if count > 0 { sum_is_between(weights, values, low, high, count - 1) }
 }

@@ -58,77 +58,6 @@ spec fn has_rest<T: Exact>(
 proof fn finds_place(strips: [Size], lane: Int, n: Int) {
   require 0 <= lane < strips.size, n >= 0
   claim n * strips.size >= 0 and place_in_row(strips, n * strips.size + lane) == strips[lane] + n
-
-  index_splits(n, lane, strips.size)
-}
-
-proof fn skips_to_next(lane: Int, n: Int, lanes: Int) {
-  require 0 <= lane < lanes, n >= 0
-
-  spec from = n * lanes + lane
-  claim every x in from + 1..from + lanes { x % lanes != lane }
-
-  prove every x in from + 1..from + lanes { x % lanes != lane } by {
-    if x - n * lanes < lanes {
-      index_splits(n, x - n * lanes, lanes)
-    } else {
-      index_splits(n + 1, x - n * lanes - lanes, lanes)
-    }
-  }
-}
-
-proof fn steps_in_lane<T: Exact>(
-  row: [T],
-  done: Int,
-  lane: Int,
-  n: Int,
-  strips: [Size],
-  before: [T],
-  planes: [T],
-  goal: [T],
-) {
-  spec x = n * strips.size + lane
-
-  require 0 <= lane < strips.size, n >= 0, 0 <= x < row.size
-  require is_row_split(row, row.size, strips, goal), nears(before, planes, goal)
-  require has_rest(row, done, lane, x, strips, before)
-  require identical(planes.get(place_in_row(strips, x)), row[x])
-
-  claim has_rest(row, done, lane, x + strips.size, strips, planes)
-
-  skips_to_next(lane, n, strips.size)
-}
-
-proof fn ends_lane<T: Exact>(row: [T], done: Int, lane: Int, n: Int, strips: [Size], planes: [T]) {
-  require 0 <= lane < strips.size, n * strips.size + lane >= row.size
-  require has_rest(row, done, lane, n * strips.size + lane, strips, planes)
-  claim has_rest(row, done, lane + 1, 0, strips, planes)
-}
-
-proof fn splits_more<T: Exact>(
-  row: [T],
-  from: Int,
-  to: Int,
-  strips: [Size],
-  before: [T],
-  planes: [T],
-  goal: [T],
-) {
-  spec lanes = strips.size
-
-  require lanes >= 1, 0 <= from <= to
-  require is_row_split(row, row.size, strips, goal), is_row_split(row, from * lanes, strips, before)
-  require nears(before, planes, goal), has_lanes(lanes, from, to, strips, planes, goal)
-
-  claim is_row_split(row, to * lanes, strips, planes)
-
-  prove every x in 0..min(to * lanes, row.size) {
-    identical(planes.get(place_in_row(strips, x)), row[x])
-  } by {
-    quotient_bound(x, lanes, from)
-    quotient_bound(x, lanes, to)
-    prove place_in_row(strips, x) == strips[x % lanes] + x / lanes
-  }
 }
 
 proof fn has_row(size: Int, number: Int, width: Int, lanes: Int, starts: [Size]) {
@@ -138,15 +67,6 @@ proof fn has_row(size: Int, number: Int, width: Int, lanes: Int, starts: [Size])
   claim every index in number * width..number * width + width {
     place(width, lanes, starts, index)
       == place_in_row(starts[number * lanes..number * lanes + lanes], index - number * width)
-  }
-
-  mul_monotonic(number + 1, size / width, width)
-  mul_monotonic(number + 1, size / width, lanes)
-  prove every index in number * width..number * width + width {
-    place(width, lanes, starts, index)
-      == place_in_row(starts[number * lanes..number * lanes + lanes], index - number * width)
-  } by {
-    index_splits(number, index - number * width, width)
   }
 }
 
@@ -165,10 +85,6 @@ proof fn has_room_for_row(
     and row_fits(width, starts[number * lanes..number * lanes + lanes], room)
 
   has_row(size, number, width, lanes, starts)
-  strips = starts[number * lanes..number * lanes + lanes]
-  prove every x in 0..width {
-    place_in_row(strips, x) == place(width, lanes, starts, number * width + x)
-  }
 }
 
 spec fn is_split_in_row<T: Exact>(
@@ -198,29 +114,6 @@ proof fn takes_row<T: Exact>(
   claim is_split_in_row(grid, number, width, lanes, starts, planes)
 
   has_row(grid.size, number, width, lanes, starts)
-  strips = starts[number * lanes..number * lanes + lanes]
-  prove every x in 0..width {
-    place_in_row(strips, x) == place(width, lanes, starts, number * width + x)
-  }
-}
-
-proof fn splits_row<T: Exact>(
-  grid: [T],
-  number: Int,
-  width: Int,
-  lanes: Int,
-  starts: [Size],
-  before: [T],
-  planes: [T],
-  goal: [T],
-) {
-  require has_rows(grid.size, width, lanes, starts), 0 <= number < grid.size / width
-  require is_split(grid, grid.size, width, lanes, starts, goal), nears(before, planes, goal)
-  require is_split(grid, number * width, width, lanes, starts, before)
-  require is_split_in_row(grid, number, width, lanes, starts, planes)
-  claim is_split(grid, number * width + width, width, lanes, starts, planes)
-
-  joins_row(grid, grid, number, width, lanes, starts, planes)
 }
 
 proof fn joins_row<T: Exact>(
@@ -237,6 +130,4 @@ proof fn joins_row<T: Exact>(
   require every index in 0..number * width { identical(grid[index], before[index]) }
   require is_split(before, number * width, width, lanes, starts, planes)
   claim is_split(grid, number * width + width, width, lanes, starts, planes)
-
-  has_row(grid.size, number, width, lanes, starts)
 }

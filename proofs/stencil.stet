@@ -6,27 +6,10 @@ spec fn Reach.wraps_at(self, k: Int) -> Int {
   @axis.size - (@steps.get(k) else 0).floor_mod(@axis.size)
 }
 
-proof fn Reach.goes_forward(self, from: Int, k: Int) {
-  claim @to(from, k) == (from + @axis.size - @wraps_at(k)).floor_mod(@axis.size)
-  claim if 0 <= from < @axis.size {
-    @to(from, k) - from
-      == if from < @wraps_at(k) { @axis.size - @wraps_at(k) } else { -@wraps_at(k) }
-  }
-
-  coloring.adds_remainder(@steps.get(k) else 0, from, @axis.size)
-}
-
 proof fn Reach.is_even_between_wraps(self, start: Int, end: Int) {
   require every from in start..end { @is_inner(from) }
   require every k in 0..@steps.size { @wraps_at(k) <= start or @wraps_at(k) >= end }
   claim @is_even(start, end)
-
-  prove every from in start..end {
-    every k in 0..@steps.size { @to(from, k) - from == @to(start, k) - start }
-  } by {
-    @goes_forward(from, k)
-    @goes_forward(start, k)
-  }
 }
 
 internal proof fn Reach.moves_evenly(self, start: Int, end: Int, a: Int, b: Int) {

@@ -49,10 +49,6 @@ proof fn places_no_strips(grid: Tiling, starts: [Size], color: Int, row: Int, en
 proof fn places_color(grid: Tiling, starts: [Size], color: Int) {
   require is_placed(grid, starts, color, grid.row_count())
   claim is_placed(grid, starts, color + 1, 0)
-
-  prove every at in 0..starts.size { at / grid.coloring.period_x < grid.row_count() } by {
-    quotient_bound(at, grid.coloring.period_x, grid.row_count())
-  }
 }
 
 pub proof fn looks_up(grid: Tiling, starts: [Size], row: Int, lane: Int) {
@@ -61,7 +57,4 @@ pub proof fn looks_up(grid: Tiling, starts: [Size], row: Int, lane: Int) {
 
   spec at = row * grid.coloring.period_x + lane
   claim 0 <= at < starts.size and starts[at] == grid.strip_start(row, lane)
-
-  index_splits(row, lane, grid.coloring.period_x)
-  mul_monotonic(row + 1, grid.row_count(), grid.coloring.period_x)
 }

@@ -10,7 +10,6 @@ proof fn has_line<T: Plain, F: Float, R: Plain>(
   require is_for(inputs, plan, color), line.is_true(plan.stencil, color)
   claim passes.has_line(inputs, line)
 
-  line.has_every_inner_cell(plan.stencil, color)
   prove every at in line.start..line.start + line.size {
     every k, source in line.sources {
       not inputs.offsets.updates(at) or inputs.reads_from(line.start, line.size, source, at, k)
@@ -30,20 +29,10 @@ proof fn has_stack<T: Plain, F: Float, R: Plain>(
   require every at: Int { not stack.has(at) or wants(plan.stencil, part, at) }
   claim inputs.has_stack(stack) and (not plan.translation.has_one_stride or stack.has_one_stride())
 
-  prove 1 <= stack.size <= stack.stride and stack.count >= 1
-  prove stack.sources.size == plan.offsets.size and stack.source_strides.size == plan.offsets.size
-
-  stack.has_run(0)
-  prove stack.has(stack.start)
   prove every at: Int {
     every k in 0..inputs.weights.size { not stack.has(at) or inputs.has_source(stack, at, k) }
   } by {
     (first, source) = (stack.sources[k], stack.source(at, k))
-    prove first == stack.source(stack.start, k)
-    prove first == plan.stencil.source(stack.start, k)
-    prove source == plan.stencil.source(at, k)
-      and plan.tiling.color_of(source) == plan.tiling.color_of(first)
-    plan.reads_apart(part.color, stack.start, k)
     plan.reads_apart(part.color, at, k)
     plan.tiling.compares_planes(part.color, first)
     plan.tiling.compares_planes(part.color, source)
@@ -94,8 +83,6 @@ proof fn sweeps_stack<T: Plain, F: Float, R: Rule<T, F> + Plain>(
   require inputs.has_swept(before, after, stack, stack.end_of(stack.count))
   require 0 <= inputs.own_start + given.size <= 1 << 56
   claim has_swept_behind(inputs, plan, bands, given, after)
-
-  stack.ends()
 }
 
 proof fn sweeps_part<T: Plain, F: Float, R: Rule<T, F> + Plain>(
@@ -115,26 +102,6 @@ proof fn sweeps_part<T: Plain, F: Float, R: Rule<T, F> + Plain>(
   }
 
   claim is_next(plane_inputs, first, before, after, after.size)
-
-  prove every j, value in before {
-    identical(inputs.next(first + j, value), plane_inputs.next(first + j, value))
-  } by {
-    has_same_sums(plane_inputs, inputs, first + j, value, inputs.weights.size)
-  }
-}
-
-proof fn has_same_sums<T: Plain, F: Float, R: Rule<T, F> + Plain>(
-  a: Inputs<T, F, R>,
-  b: Inputs<T, F, R>,
-  at: Int,
-  own: T,
-  count: Int,
-) {
-  require identical(b, Inputs { ..a, own_start: b.own_start }), 0 <= count <= a.weights.size
-  decreases count
-  claim identical(a.sum(at, own, count), b.sum(at, own, count))
-
-  if count > 0 { has_same_sums(a, b, at, own, count - 1) }
 }
 
 proof fn averages_alike(
@@ -208,7 +175,6 @@ proof fn relaxes_alike<F: Float>(
         )
     }
   } by {
-    plan.tiling.is_in_own_plane(index)
     sums_alike(update, plan.tiling.position(index), source.get(index) else 0.0, near, weights.size)
   }
 
@@ -239,5 +205,4 @@ proof fn sums_alike<F: Float>(
   )
 
   if count > 0 { sums_alike(update, at, first, near, count - 1) }
-  unfold update.sum(at, near, count) 1
 }

@@ -21,7 +21,6 @@ pub proof fn Tiling.keeps_order(self, a: Int, b: Int) {
     @count_grows(@color_at(a), a + 1, b)
   } else {
     @is_in_own_plane(a)
-    @is_in_own_plane(b)
     @planes_in_order(@color_at(a) + 1, @color_at(b))
   }
 }
@@ -88,15 +87,6 @@ pub proof fn Tiling.count_grows(self, color: Int, a: Int, b: Int) {
 
 pub proof fn Tiling.plane_size(self, color: Int) {
   claim @plane_start(color + 1) == @plane_start(color) + @count_before(color, @cell_count())
-
-  @counts_add_up(color, @cell_count())
-}
-
-proof fn Tiling.counts_add_up(self, color: Int, index: Int) {
-  decreases max(index, 0)
-  claim @count_lower(color + 1, index) == @count_lower(color, index) + @count_before(color, index)
-
-  if index > 0 { @counts_add_up(color, index - 1) }
 }
 
 pub proof fn Tiling.planes_in_order(self, a: Int, b: Int) {
@@ -104,57 +94,23 @@ pub proof fn Tiling.planes_in_order(self, a: Int, b: Int) {
   decreases b - a
   claim @plane_start(a) <= @plane_start(b)
 
-  if a < b {
-    @planes_in_order(a, b - 1)
-    @plane_size(b - 1)
-  }
+  if a < b { @planes_in_order(a, b - 1) }
 }
 
 pub proof fn Tiling.has_every_color(self) {
   claim @plane_start(0) == 0 and @plane_start(@color_count()) == @cell_count()
-
-  @counts_every_cell(@cell_count())
-}
-
-proof fn Tiling.counts_every_cell(self, index: Int) {
-  require index >= 0
-  claim @count_lower(0, index) == 0 and @count_lower(@color_count(), index) == index
-
-  if index > 0 { @counts_every_cell(index - 1) }
 }
 
 // A lane's cell number n comes before x if n is below the count.
 pub proof fn counts_lane(x: Int, lane: Int, lanes: Int, n: Int) {
   require x >= 0, 0 <= lane < lanes
   claim (n < below(x, lane, lanes)) == (n * lanes + lane < x)
-
-  quotient_bound(x + lanes - 1 - lane, lanes, n + 1)
 }
 
 pub proof fn counts_next(x: Int, lane: Int, lanes: Int) {
   require x >= 0, 0 <= lane < lanes
   claim below(x + 1, lane, lanes) == below(x, lane, lanes) + Int(x % lanes == lane)
   claim below(x, x % lanes, lanes) == x / lanes and below(0, lane, lanes) == 0
-
-  prove below(x, lane, lanes) == x / lanes + Int(lane < x % lanes) by {
-    counts_exactly(x / lanes, x % lanes, lane, lanes)
-  }
-
-  counts_exactly(x / lanes, x % lanes + 1, lane, lanes)
-  counts_exactly(x / lanes, x % lanes, x % lanes, lanes)
-  counts_exactly(0, 0, lane, lanes)
-}
-
-proof fn counts_exactly(periods: Int, rest: Int, lane: Int, lanes: Int) {
-  require periods >= 0, 0 <= rest <= lanes, 0 <= lane < lanes
-  claim below(periods * lanes + rest, lane, lanes) == periods + Int(lane < rest)
-
-  mul_nonnegative(periods, lanes)
-  if lane < rest {
-    index_splits(periods + 1, rest - 1 - lane, lanes)
-  } else {
-    index_splits(periods, rest + lanes - 1 - lane, lanes)
-  }
 }
 
 pub proof fn Tiling.where_color_is(self, color: Int, row: Int, x: Int) {
@@ -168,8 +124,6 @@ pub proof fn Tiling.where_color_is(self, color: Int, row: Int, x: Int) {
 pub proof fn Tiling.color_of_cell(self, row: Int, x: Int) {
   require row >= 0, 0 <= x < @width
   claim @color_at(row * @width + x) == @color_in(row, x)
-
-  index_splits(row, x, @width)
 }
 
 proof fn Tiling.counts_in_row(self, color: Int, row: Int, x: Int) {
@@ -184,9 +138,6 @@ proof fn Tiling.counts_in_row(self, color: Int, row: Int, x: Int) {
     @counts_in_row(color, row, x - 1)
     @color_of_cell(row, x - 1)
     @where_color_is(color, row, x - 1)
-    mul_nonnegative(row, @width)
-    prove @count_before(color, row * @width + x)
-      == @count_before(color, row * @width + x - 1) + Int(@color_at(row * @width + x - 1) == color)
   }
 }
 
@@ -202,8 +153,6 @@ pub proof fn Tiling.counts_row(self, color: Int, row: Int) {
 pub proof fn Tiling.counts_all_rows(self, color: Int) {
   claim @before_row(color, 0) == 0
   claim @plane_start(color) + @before_row(color, @row_count()) == @plane_start(color + 1)
-
-  @plane_size(color)
 }
 
 pub proof fn Tiling.skips_rows(self, color: Int, a: Int, b: Int) {
@@ -237,29 +186,17 @@ pub proof fn Tiling.row_at(self, color: Int, y: Int, z: Int) {
   require 0 <= y < @height, z >= 0
   claim @has(color, z * @height + y) == @coloring.has_row(color, y, z)
   claim @lane_of(color, z * @height + y) == @coloring.lane_of(color, y, z)
-
-  index_splits(z, y, @height)
 }
 
 pub proof fn Tiling.lacks_rows(self, color: Int, z: Int, start_y: Int, end_y: Int) {
   require z >= 0, 0 <= start_y, end_y <= @height
   require every y in start_y..end_y { not @coloring.has_row(color, y, z) }
   claim @lacks(color, z * @height + start_y, z * @height + end_y)
-
-  prove every row in z * @height + start_y..z * @height + end_y { not @has(color, row) } by {
-    @row_at(color, row - z * @height, z)
-  }
 }
 
 pub proof fn Tiling.lacks_layers(self, color: Int, start_z: Int, end_z: Int) {
   require start_z >= 0, every z in start_z..end_z { not @coloring.has_layer(color, z) }
   claim @lacks(color, start_z * @height, end_z * @height)
-
-  prove every row in start_z * @height..end_z * @height { not @has(color, row) } by {
-    mul_nonnegative(start_z, @height)
-    quotient_bound(row, @height, start_z)
-    quotient_bound(row, @height, end_z)
-  }
 }
 
 pub proof fn Tiling.in_plane(self, color: Int, position: Int) {
@@ -267,7 +204,6 @@ pub proof fn Tiling.in_plane(self, color: Int, position: Int) {
   claim 0 <= position < @cell_count() and @color_at(@index_at(position)) == color
 
   own = @color_at(@index_at(position))
-  @is_in_own_plane(@index_at(position))
   if own != color { @planes_in_order(min(own, color) + 1, max(own, color)) }
 }
 
@@ -297,10 +233,7 @@ proof fn Tiling.rows_carry_on(self) {
   prove every index in 0..@cell_count() { @color_at(index) == index % @coloring.period_x } by {
     (x, row) = (index % @width, index / @width)
     (y, z) = (row % @height, row / @height)
-    quotient_bound(index, @width, @row_count())
-    quotient_bound(row, @height, @depth)
     @coloring.carries_on(x, y, z, @width, @width * @height)
-    prove index == x + y * @width + z * (@width * @height)
   }
 }
 
@@ -312,7 +245,6 @@ pub proof fn Tiling.position_by_turns(self, index: Int) {
   claim @position(index) == @plane_start(index % colors) + index / colors
 
   @counts_by_turns(index % colors, index)
-  counts_next(index, 0, colors)
 }
 
 pub proof fn Tiling.counts_by_turns(self, color: Int, index: Int) {
@@ -320,7 +252,6 @@ pub proof fn Tiling.counts_by_turns(self, color: Int, index: Int) {
   decreases index
   claim @count_before(color, index) == below(index, color, @coloring.period_x)
 
-  counts_next(max(index - 1, 0), color, @coloring.period_x)
   if index > 0 { @counts_by_turns(color, index - 1) }
 }
 
@@ -338,8 +269,6 @@ pub proof fn Tiling.rows_in_order(self, color: Int, row: Int) {
   } by {
     @in_plane(color, at)
     index = @index_at(at)
-    quotient_bound(index, @width, row)
-    prove at == @plane_start(color) + @count_before(color, index)
     if index < row * @width {
       @count_grows(color, index + 1, row * @width)
     } else {
@@ -357,9 +286,7 @@ pub proof fn Tiling.locates_in_row(self, x: Int, y: Int, z: Int) {
   claim @locate(x, y, z) == @plane_start(color) + @before_row(color, row) + x / lanes
 
   index_splits(z, y, @height)
-  mul_monotonic(z + 1, @depth, @height)
   @position_in_strip(row, x)
-  @color_of_cell(row, x)
 }
 
 // Each position has one cell,
@@ -371,9 +298,7 @@ pub proof fn Tiling.has_coordinates(self, at: Int) {
   claim @color_of(at) == @coloring.color_at(x, y, z)
   claim @plane_start(@color_of(at)) <= at < @plane_start(@color_of(at) + 1)
 
-  quotient_bound(@index_at(at), @width, @row_count())
   quotient_bound(@row_of(at), @height, @depth)
-  @is_in_own_plane(@index_at(at))
 }
 
 // and each cell has one position.
@@ -388,10 +313,7 @@ pub proof fn Tiling.has_position(self, x: Int, y: Int, z: Int) {
   row = z * @height + y
   index_splits(z, y, @height)
   index_splits(row, x, @width)
-  mul_monotonic(z + 1, @depth, @height)
-  mul_monotonic(row + 1, @row_count(), @width)
   @has_own_position(row * @width + x)
-  @is_in_own_plane(row * @width + x)
 }
 
 pub proof fn Tiling.moves_along(self, x: Int, y: Int, z: Int, n: Int) {
@@ -405,7 +327,6 @@ pub proof fn Tiling.moves_along(self, x: Int, y: Int, z: Int, n: Int) {
   claim @coloring.color_at(to, y, z) == @coloring.color_at(x, y, z)
 
   (lanes, color) = (@coloring.period_x, @coloring.color_at(x, y, z))
-  mul_nonnegative(n, lanes)
   index_splits(x / lanes + n, x % lanes, lanes)
   @locates_in_row(x, y, z)
   @locates_in_row(to, y, z)
@@ -418,9 +339,6 @@ pub proof fn Tiling.comes_before(self, a: Int, b: Int) {
   require 0 <= a < @cell_count(), 0 <= b < @cell_count(), @color_of(a) == @color_of(b)
   require @row_of(a) < @row_of(b) or (@row_of(a) == @row_of(b) and @x_of(a) < @x_of(b))
   claim a < b
-
-  if @row_of(a) < @row_of(b) { mul_monotonic(@row_of(a) + 1, @row_of(b), @width) }
-  @keeps_order(@index_at(a), @index_at(b))
 }
 
 pub proof fn Tiling.compares_planes(self, color: Int, at: Int) {
@@ -429,7 +347,5 @@ pub proof fn Tiling.compares_planes(self, color: Int, at: Int) {
   claim (at >= @plane_start(color + 1)) == (@color_of(at) > color)
 
   own = @color_of(at)
-  @has_coordinates(at)
-  @planes_in_order(color, color + 1)
   if own != color { @planes_in_order(min(own, color) + 1, max(own, color)) }
 }

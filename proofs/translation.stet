@@ -118,25 +118,6 @@ spec fn are_in_line(spans: [Span], first: Int, end: Int) -> Bool {
     and every at in 1..spans.size { spans[at].first == spans[at - 1].first + spans[at - 1].size }
 }
 
-// Finds the two ends that a coordinate is between.
-spec fn piece_with(ends: [Size], from: Int) -> Int {
-  claim if ends.size >= 1 and ends[0] <= from < ends[ends.size - 1] {
-    0 <= result < ends.size - 1 and ends[result] <= from < ends[result + 1]
-  }
-
-  if ends.size <= 2 { return 0 }
-  if ends[ends.size - 2] <= from { ends.size - 2 } else { piece_with(ends[..ends.size - 1], from) }
-}
-
-proof fn comes_back(lanes: Int, slide: Int, gap: Int) {
-  require lanes >= 1, slide >= 0, gap >= 1, lanes % gap == 0, slide % gap == 0
-  claim lanes / gap >= 1 and (lanes / gap * slide) % lanes == 0
-
-  prove lanes / gap * slide == slide / gap * lanes
-
-  index_splits(slide / gap, 0, lanes)
-}
-
 proof fn cuts_lane(offsets: Stencil, lane: Int, start: Int, end: Int) {
   spec lanes = offsets.tiling.coloring.period_x
   spec (first, last) = (below(start, lane, lanes), below(end, lane, lanes) - 1)
@@ -144,39 +125,6 @@ proof fn cuts_lane(offsets: Stencil, lane: Int, start: Int, end: Int) {
   require 0 <= lane < lanes, 0 <= start <= end, offsets.x.is_even(start, end)
 
   claim first <= last + 1 and is_even_in_lane(offsets, lane, first, last + 1 - first)
-
-  tiling.counts_lane(start, lane, lanes, first)
-  tiling.counts_lane(start, lane, lanes, first - 1)
-  tiling.counts_lane(end, lane, lanes, first - 1)
-  tiling.counts_lane(end, lane, lanes, last)
-  offsets.x.is_even_within(start, end, first * lanes + lane, last * lanes + lane + 1)
-}
-
-proof fn covers_lane(
-  offsets: Stencil,
-  cycle_size: Int,
-  lane: Int,
-  spans: [Span],
-  start: Int,
-  end: Int,
-) {
-  spec lanes = offsets.tiling.coloring.period_x
-
-  require 0 <= lane < lanes, 0 <= start <= end
-  require every x in 0..offsets.tiling.width { offsets.x.is_inner(x) == (start <= x < end) }
-  require every span in spans { is_span(offsets, cycle_size, lane, span) }
-  require are_in_line(spans, below(start, lane, lanes), below(end, lane, lanes))
-
-  claim are_spans(offsets, cycle_size, lane, spans)
-
-  prove every x in start..end {
-    if x % lanes == lane {
-      below(start, lane, lanes) <= x / lanes < below(end, lane, lanes)
-    }
-  } by {
-    tiling.counts_lane(start, lane, lanes, x / lanes)
-    tiling.counts_lane(end, lane, lanes, x / lanes)
-  }
 }
 
 // After n cycles, a cell has the same color and is n strides on.
@@ -190,8 +138,6 @@ internal proof fn moves_by_strides(grid: Tiling, cycle_size: Int, x: Int, y: Int
     == grid.locate(x, y, z) + n * stride_of(grid, x % lanes, cycle_size)
 
   if n > 0 {
-    mul_nonnegative(n - 1, rows)
-    prove rows >= 1
     moves_by_strides(grid, cycle_size, x, y, z, n - 1)
     moves_by_stride(grid, cycle_size, x, y + (n - 1) * rows, z)
   }
@@ -205,7 +151,6 @@ proof fn moves_by_stride(grid: Tiling, cycle_size: Int, x: Int, y: Int, z: Int) 
   claim grid.locate(x, y + rows, z) == grid.locate(x, y, z) + stride_of(grid, x % lanes, cycle_size)
 
   color = grid.coloring.color_at(x, y, z)
-  prove rows >= 1
   grid.coloring.where_color_is(color, x, y, z)
   keeps_color(grid, cycle_size, x, y, z, 1)
   counts_strips(grid, color, y, z, cycle_size)
@@ -221,7 +166,6 @@ internal proof fn keeps_color(grid: Tiling, cycle_size: Int, x: Int, y: Int, z: 
 
   (pattern, color) = (grid.coloring, grid.coloring.color_at(x, y, z))
   pattern.where_color_is(color, x, y, z)
-  pattern.where_color_is(color, x, y + n * rows, z)
   pattern.rows_repeat(color, y, z, n * cycle_size)
   coloring.adds_multiple(
     pattern.lane_of(color, y, z),
@@ -244,11 +188,9 @@ proof fn counts_strips(grid: Tiling, color: Int, y: Int, z: Int, strips: Int) {
   if strips > 0 {
     last = y + (strips - 1) * grid.coloring.period_y
     mul_nonnegative(strips - 1, grid.coloring.period_y)
-    mul_nonnegative(z, grid.height)
     counts_strips(grid, color, y, z, strips - 1)
     grid.coloring.rows_repeat(color, y, z, strips - 1)
     grid.coloring.next_row(color, last, z)
-    grid.row_at(color, last, z)
     grid.counts_row(color, z * grid.height + last)
     grid.lacks_rows(color, z, last + 1, y + rows)
     grid.skips_rows(color, z * grid.height + last + 1, row + rows)

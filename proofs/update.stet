@@ -71,14 +71,7 @@ proof fn Update.has_same_sum<T: Plain, F: Float, R: Rule<T, F> + Plain>(
   if count > 0 {
     @has_same_sum(inputs, plan, color, planes, at, count - 1)
     plan.reads_apart(color, at, count - 1)
-    prove identical(
-      inputs.value_at(plan.stencil.source(at, count - 1), planes[at]),
-      neighbors_of(plan, planes, at)[count - 1],
-    )
   }
-
-  unfold inputs.sum(at, planes[at], count) 1
-  unfold @sum(at, neighbors_of(plan, planes, at), count) 1
 }
 
 internal proof fn Update.takes_step<T: Plain, F: Float, R: Rule<T, F> + Plain>(
@@ -117,10 +110,4 @@ internal proof fn Update.has_stepped<T: Plain, F: Float, R: Rule<T, F> + Plain>(
   require identical(after[..start], before[..start]), identical(after[end..], before[end..])
 
   claim identical(after, @step(plan, before, color))
-
-  prove every at, value in after { identical(value, @step_at(plan, before, color, at)) } by {
-    if at < start { prove identical(value, after[..start][at]) }
-    if start <= at < end { prove identical(value, after[start..end][at - start]) }
-    if at >= end { prove identical(value, after[end..][at - end]) }
-  }
 }
