@@ -160,7 +160,19 @@ pub inline fn Batch.at(self, offset_index: Int) -> [T] {
 pub inline fn Batch.along<U: Plain>(self, other: Planes<U>) -> [U] {
   require other.layout.tiling == @plan.tiling
   claim result.size == @neighbors.run.size
-  claim every i, value in result { identical(other.values.get(@neighbors.run.start + i), value) }
+
+  // They're the values of the cells that the batch's own layout stores there.
+  claim every i, value in result {
+    (own, at) = (@plan.tiling, @neighbors.run.start + i)
+    identical(other.value_of(own.x_of(at), own.y_of(at), own.z_of(at)), value)
+  }
+
+  prove every at in 0..other.values.size {
+    (x, y, z) = (@plan.tiling.x_of(at), @plan.tiling.y_of(at), @plan.tiling.z_of(at))
+    @plan.tiling.has_cell(x, y, z) and @plan.tiling.locate(x, y, z) == at
+  } by {
+    @plan.tiling.has_coordinates(at)
+  }
 
   window(other.values, @neighbors.run.start, @neighbors.run.size)
 }
