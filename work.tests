@@ -2,7 +2,7 @@
 // every machine.
 import tasks
 import ./checkerboard { Layout, Shape }
-import ./plain { cross }
+import ./plain { Request, cross }
 
 // Splits a grid and sweeps it in both ways, and fails the test if that takes any longer.
 fn sweep_within(plan: Layout, time: Duration) {
@@ -15,4 +15,23 @@ fn sweep_within(plan: Layout, time: Duration) {
 
 test "a deep grid that has no inner rows is swept quickly" {
   sweep_within(Layout(Shape { width: 8, depth: 100_000 }, cross(3)), 100ms)
+}
+
+type Axis = x | y | z
+
+// Each part is one cell, so the limit is passed if a part's work grows with the rest of the grid.
+test "a sweep's work is in proportion to its cells, whichever axis is long" (
+  request: Request,
+  long: Axis,
+) {
+  small = request.shape()
+  (a, b) = (min(small.width, 2), min(small.height, 2))
+  shape = match long {
+    :x => Shape { ..small, width: 2000, height: a, depth: b }
+    :y => Shape { ..small, width: a, height: 2000, depth: b }
+    :z => Shape { ..small, width: a, height: b, depth: 2000 }
+  }
+
+  plan = Layout(shape, request.offsets(), 3000).with_part_size(1)
+  sweep_within(plan, 10us * plan.cell_count())
 }
