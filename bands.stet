@@ -166,6 +166,9 @@ inline fn find_band(
     } else {
       proof skips_rows(plan.stencil, part, from, z, y, grid.height)
       (z, y) = (z + 1, 0)
+
+      // If no row is an inner one, every part would otherwise search to the end of the grid.
+      if z * plan.shape.height > part.last_row { return none }
     }
   }
 }
