@@ -1,7 +1,7 @@
 // How much work a sweep takes. A test counts CPU time in steps, so these limits are the same on
 // every machine.
 import tasks
-import ./checkerboard { Layout, Shape }
+import ./checkerboard { Layout, Offset, Shape }
 import ./plain { Request, cross }
 
 // Splits a grid and sweeps it in both ways, and fails the test if that takes any longer.
@@ -34,4 +34,9 @@ test "a sweep's work is in proportion to its cells, whichever axis is long" (
 
   plan = Layout(shape, request.offsets(), 3000).with_part_size(1)
   sweep_within(plan, 10us * plan.cell_count())
+}
+
+test "a ring whose cells read a thousand others is swept quickly" {
+  offsets = List.filled_by(1000, k => Offset { x: 2 * k + 1 })
+  sweep_within(Layout(plain.torus(4000), offsets), 200ms)
 }
