@@ -6,11 +6,11 @@ import ./plain { Request, cross }
 
 // Splits a grid and sweeps it in both ways, and fails the test if that takes any longer.
 fn sweep_within(plan: Layout, time: Duration) {
-  tasks.isolated(limits: tasks.Limits { cpu: :total(time) }, () => {
+  expect tasks.isolated(limits: tasks.Limits { cpu: :total(time) }, () => {
     var planes = checkerboard.split(plan, List.filled(plan.cell_count(), F32(1.0)))
     checkerboard.relax(edit planes, plan.offsets.map(_ => F32(0.0)))
     planes.sweep((edit cells, _) => cells.fill(0.0))
-  })
+  }) succeeds
 }
 
 test "a deep grid that has no inner rows is swept quickly" {
@@ -39,4 +39,18 @@ test "a sweep's work is in proportion to its cells, whichever axis is long" (
 test "a ring whose cells read a thousand others is swept quickly" {
   offsets = List.filled_by(1000, k => Offset { x: 2 * k + 1 })
   sweep_within(Layout(plain.torus(4000), offsets), 200ms)
+}
+
+test "a sweep's work is in proportion to its offsets, whichever axis they're along" {
+  (long, wraps) = (each(Axis.all), each(false, true))
+  (count, is_dense) = (each(30, 100, 300), each(false, true))
+  steps = List.filled_by(count, k => if is_dense { k } else { 2 * k + 1 })
+  (shape, offsets) = match long {
+    :x => (Shape { width: 700, wraps_x: wraps }, steps.map(x => Offset { x }))
+    :y => (Shape { width: 1, height: 700, wraps_y: wraps }, steps.map(y => Offset { y }))
+    :z => (Shape { width: 1, depth: 700, wraps_z: wraps }, steps.map(z => Offset { z }))
+  }
+
+  plan = Layout(shape, offsets, 700).with_part_size(1)
+  sweep_within(plan, 1us * plan.cell_count() * count / 2)
 }
