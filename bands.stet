@@ -35,7 +35,10 @@ internal fn Bands.new(plan: Layout, part: Part, reach: Size) -> Bands {
 
   (height, rows_left) = (plan.shape.height, part.last_row + 1 - part.first_row)
   rows = plan.translation.cycle_size * plan.coloring.period_y
-  runs = Cycle(rows, plan.translation.spans.sum(spans => spans.size), plan.offsets.size)
+
+  // Each run is from a span of its own, and has at least one of the part's cells.
+  most_runs = min(plan.translation.spans.sum(spans => spans.size), part.end - part.start)
+  runs = Cycle(rows, most_runs, plan.offsets.size)
   bands = Bands {
     part,
     reach,
@@ -189,7 +192,7 @@ inline fn zone_from(
     every at in from..reach.axis.size { not reach.is_inner(at) }
   }
 
-  zones.first_where(zone => from < zone.end)
+  zones.get(zones.partition_point(zone => zone.end <= from))
 }
 
 // Finds a band's first cycle.
