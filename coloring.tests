@@ -15,6 +15,12 @@ test "the 5-point stencil gets a checkerboard" {
   expect plain.cells(shape).map(cell => coloring.color_of(cell)) == [0, 1, 0, 1, 0, 1, 0, 1, 0]
 }
 
+test "a checkerboard goes on to the farthest cells" {
+  checkerboard = Coloring { period_x: 2, course_slide_x: 1 }
+  expect checkerboard.color_of(Cell { x: Int.max_value(), y: -1 }) == 0
+  expect checkerboard.color_of(Cell { x: Int.min_value(), y: 1 }) == 1
+}
+
 test "the usual stencils get the usual numbers of colors" {
   shape = each(Shape { width: 9, height: 7, depth: 5 }, torus(10, 6, 14))
   expect colors_for(shape, []) == 1
