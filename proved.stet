@@ -14,6 +14,13 @@ pub proof fn cell_is_in_its_plane(plan: Layout, cell: Cell) {
   plan.tiling.is_in_own_plane(plan.shape.index_of(cell))
 }
 
+// Any cell has a color, however far outside the grid it is.
+pub fn color_anywhere(plan: Layout, cell: Cell) -> Int {
+  claim never panics
+
+  plan.coloring.color_of(cell)
+}
+
 // No two cells share a position.
 pub proof fn cells_are_apart(plan: Layout, a: Cell, b: Cell) {
   require plan.shape.has(a), plan.shape.has(b), a != b
