@@ -27,12 +27,16 @@ pub fn Coloring.color_of(self, cell: Cell) -> Int {
   claim result == @color_at(cell.x, cell.y, cell.z)
   claim 0 <= result < @period_x * @period_y * @period_z
 
-  storey = cell.z.floor_div(@period_z)
+  // A far cell's slides add up to more than an Int holds. Whole periods of courses slide by none.
+  storey = i128(cell.z.floor_div(@period_z))
   y = cell.y - storey * @storey_slide_y
   course = y.floor_div(@period_y)
-  x = cell.x - storey * @storey_slide_x - course * @course_slide_x
-  row_in_box = cell.z.floor_mod(@period_z) * @period_y + y.floor_mod(@period_y)
-  row_in_box * @period_x + x.floor_mod(@period_x)
+  x = cell.x - storey * @storey_slide_x - course.floor_mod(@period_x) * @course_slide_x
+  proof adds_multiple(x, -course.floor_div(@period_x) * @course_slide_x, @period_x, @period_x)
+  row_in_box = cell.z.floor_mod(@period_z) * @period_y + Int(y.floor_mod(@period_y))
+  prove 0 <= row_in_box < @period_z * @period_y
+  prove (row_in_box + 1) * @period_x <= @period_x * @period_y * @period_z
+  row_in_box * @period_x + Int(x.floor_mod(@period_x))
 }
 
 // Returns the first layer that has this color, from z on.
@@ -81,12 +85,18 @@ internal inline fn Coloring.next_lane(self, x: Size) -> Size {
 }
 
 // Whether any two cells that are this far apart have different colors. The pattern looks the same
-// from every cell, so it's enough to ask at the origin, whose color is 0.
+// from every cell, so it's enough to ask whether the jump from the origin is whole storeys, courses
+// and boxes. The search spends its time here, and that's quicker than color_of.
 fn Coloring.separates(self, jump: Offset) -> Bool {
+  claim result == (@color_at(jump.x, jump.y, jump.z) != 0)
   claim if result { @tells_apart(jump) }
 
   proof @origin_speaks_for_all(jump)
-  @color_of(Cell { x: jump.x, y: jump.y, z: jump.z }) != 0
+  if jump.z % @period_z != 0 { return true }
+  storey = jump.z / @period_z
+  y = jump.y - storey * @storey_slide_y
+  if y % @period_y != 0 { return true }
+  (jump.x - storey * @storey_slide_x - y / @period_y * @course_slide_x) % @period_x != 0
 }
 
 // Returns a coloring with as few colors as possible in which no cell reads another of its own
