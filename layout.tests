@@ -36,6 +36,16 @@ test "a request that can't be met is refused" {
   expect Layout(torus(5, 4), [], 0) fails :too_many_colors(0)
 }
 
+// Two colors would do here, as 0 0 1 1 0 0 1 1, but the search doesn't try patterns like that.
+test "a refusal says which colorings were tried" {
+  _ = Layout(Shape { width: 8 }, [Offset { x: -2 }, Offset { x: 2 }], 2) catch refusal {
+    expect "{refusal}".starts_with("no coloring whose colors are each evenly spaced ")
+    return
+  }
+
+  panic("not refused")
+}
+
 fn expect_true_runs(layout: Layout) {
   (shape, offsets) = (layout.shape, layout.offsets)
   for color in 0..layout.color_count() {
