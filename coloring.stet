@@ -1,5 +1,5 @@
 // Repeating colorings of a grid, and the search for one in which no cell reads its own color.
-part proofs/coloring
+part proofs/coloring, proofs/search
 
 import ./grid { Cell, Offset, Shape }
 
@@ -108,14 +108,23 @@ internal fn find(shape: Shape, offsets: [Offset], max_colors: Int) -> Coloring? 
   require shape.width >= 1, shape.height >= 1, shape.depth >= 1
   claim if result is some(coloring) { coloring.is_independent(shape, offsets) }
   claim if result is some(coloring) { coloring.color_count() <= max_colors }
+  claim if result is some(coloring) {
+    needs_more_colors(shape, offsets, coloring.color_count() - 1)
+  } else {
+    needs_more_colors(shape, offsets, max_colors)
+  }
 
   jumps = jumps_of(shape, offsets)
-  for count in 1..=max_colors {
-    found = with_colors(count, shape).first_where(each => each.separates_all(jumps))
-    if found is some(coloring) {
+  for tried in 0..max_colors {
+    invariant needs_more_colors(shape, offsets, tried)
+
+    colorings = with_colors(tried + 1, shape)
+    if colorings.first_where(each => each.separates_all(jumps)) is some(coloring) {
       proof coloring.is_independent_by(shape, offsets, jumps)
       return coloring
     }
+
+    proof rules_out(shape, offsets, jumps, tried + 1, colorings)
   }
 
   none
@@ -124,7 +133,7 @@ internal fn find(shape: Shape, offsets: [Offset], max_colors: Int) -> Coloring? 
 // Returns every difference between the coordinates of a cell and of another that it reads.
 fn jumps_of(shape: Shape, offsets: [Offset]) -> List<Offset> {
   require shape.width >= 1, shape.height >= 1, shape.depth >= 1
-  claim has_every_jump(shape, offsets, result)
+  claim has_every_jump(shape, offsets, result) and has_only_jumps(shape, offsets, result)
 
   offsets.flat_map(offset => shape.jumps(offset)).filter(jump => jump != Offset {})
 }
@@ -132,6 +141,8 @@ fn jumps_of(shape: Shape, offsets: [Offset]) -> List<Offset> {
 fn Coloring.separates_all(self, jumps: [Offset]) -> Bool {
   claim if result {
     every jump in jumps { @tells_apart(jump) }
+  } else {
+    @misses_one_of(jumps)
   }
 
   jumps.all(jump => @separates(jump))
@@ -139,31 +150,76 @@ fn Coloring.separates_all(self, jumps: [Offset]) -> Bool {
 
 // Lists the colorings that have this many colors. Those with the shortest period along x come
 // first, since they cut a row into the fewest and longest pieces.
-fn with_colors(count: Period, shape: Shape) -> List<Coloring> {
-  claim every coloring in result {
-    coloring.period_x * coloring.period_y * coloring.period_z <= count
+fn with_colors(count: Size, shape: Shape) -> List<Coloring> {
+  require count >= 1
+  claim every coloring: Coloring {
+    if coloring.has_colors(count) and coloring.is_normal(shape) { result.has(coloring) }
   }
 
-  var colorings = List<Coloring>()
-  for period_x in divisors(count) {
-    for period_y in divisors(count / period_x) {
-      period_z = count / period_x / period_y
+  claim every coloring in result { coloring.has_colors(count) }
 
-      // An axis with one cell has nothing to separate, so its period and slides are left alone.
-      if (shape.height == 1 and period_y > 1) or (shape.depth == 1 and period_z > 1) { continue }
-      course_slides = if shape.height == 1 { 1 } else { period_x }
-      storey_slides = if shape.depth == 1 { 1 } else { period_x * period_y }
-      for course_slide_x in 0..course_slides {
-        for slide in 0..storey_slides {
-          colorings.push(Coloring {
-            period_x,
-            period_y,
-            period_z,
-            course_slide_x,
-            storey_slide_x: slide % period_x,
-            storey_slide_y: slide / period_x,
-          })
+  var colorings = List<Coloring>()
+  widths = divisors(count)
+  for i, period_x in widths {
+    invariant every coloring in colorings { coloring.has_colors(count) }
+    invariant every coloring: Coloring {
+      if coloring.has_colors(count)
+          and coloring.is_normal(shape)
+          and widths[..i].has(coloring.period_x) {
+        colorings.has(coloring)
+      }
+    }
+
+    spec before = colorings
+    heights = divisors(count / period_x)
+    for j, period_y in heights {
+      invariant every coloring in colorings { coloring.has_colors(count) }
+      invariant every coloring in before { colorings.has(coloring) }
+      invariant every coloring: Coloring {
+        if coloring.has_colors(count)
+            and coloring.is_normal(shape)
+            and coloring.period_x == period_x
+            and heights[..j].has(coloring.period_y) {
+          colorings.has(coloring)
         }
+      }
+
+      box = Coloring { period_x, period_y, period_z: count / period_x / period_y }
+      colorings.extend(with_slides(box, shape))
+    }
+  }
+
+  colorings
+}
+
+// Lists the ways to lay a box.
+fn with_slides(box: Coloring, shape: Shape) -> List<Coloring> {
+  claim every coloring in result { coloring.has_box_of(box) }
+  claim every coloring: Coloring {
+    if coloring.has_box_of(box) and coloring.is_normal(shape) { result.has(coloring) }
+  }
+
+  // An axis with one cell has nothing to separate, so its period and slides are left alone.
+  (period_x, period_y) = (box.period_x, box.period_y)
+  if (shape.height == 1 and period_y > 1) or (shape.depth == 1 and box.period_z > 1) { return [] }
+  course_slides = if shape.height == 1 { 1 } else { period_x }
+  (slides_x, slides_y) = if shape.depth == 1 { (1, 1) } else { (period_x, period_y) }
+  var colorings = List<Coloring>()
+  for course_slide_x in 0..course_slides {
+    invariant has_slides_before(box, shape, colorings, (course_slide_x, 0, 0))
+
+    for storey_slide_y in 0..slides_y {
+      invariant has_slides_before(box, shape, colorings, (course_slide_x, storey_slide_y, 0))
+
+      for storey_slide_x in 0..slides_x {
+        invariant has_slides_before(
+          box,
+          shape,
+          colorings,
+          (course_slide_x, storey_slide_y, storey_slide_x),
+        )
+
+        colorings.push(Coloring { ..box, course_slide_x, storey_slide_x, storey_slide_y })
       }
     }
   }
@@ -172,6 +228,9 @@ fn with_colors(count: Period, shape: Shape) -> List<Coloring> {
 }
 
 fn divisors(n: Int) -> List<Period> {
+  claim every divisor in 1..=n { n % divisor != 0 or result.has(divisor) }
+  claim every divisor in result { divisor <= n and n % divisor == 0 }
+
   var found = List<Period>()
   for divisor in 1..=n {
     if n % divisor == 0 { found.push(divisor) }
@@ -192,6 +251,14 @@ pub spec fn Coloring.is_independent(self, shape: Shape, offsets: [Offset]) -> Bo
         }
       }
     }
+  }
+}
+
+// With this many colors or fewer, some cell reads another of its own color in every Coloring.
+pub spec fn needs_more_colors(shape: Shape, offsets: [Offset], count: Int) -> Bool {
+  every rival: Coloring {
+    rival.period_x * rival.period_y * rival.period_z > count
+      or not rival.is_independent(shape, offsets)
   }
 }
 

@@ -75,6 +75,8 @@ internal fn Axis.jumps(self, step: Int) -> List<Int> {
     }
   }
 
+  claim every jump in result { @has_jump(step, jump) }
+
   if not @wraps {
     return if -@size < step < @size { [step] } else { [] }
   }
@@ -96,6 +98,8 @@ internal fn Shape.jumps(self, offset: Offset) -> List<Offset> {
       }
     }
   }
+
+  claim every jump in result { @has_jump(offset, jump) }
 
   var jumps = List<Offset>()
   for x in @x_axis().jumps(offset.x) {
@@ -129,4 +133,16 @@ spec fn leads_to(from: Int, step: Int, to: Int, size: Int, wraps: Bool) -> Bool 
 
 internal spec fn is_jump(cell: Cell, jump: Offset, other: Cell) -> Bool {
   jump.x == other.x - cell.x and jump.y == other.y - cell.y and jump.z == other.z - cell.z
+}
+
+// Whether the step covers this distance from somewhere, as it then does from the first place it
+// can.
+spec fn Axis.has_jump(self, step: Int, jump: Int) -> Bool {
+  leads_to(max(-jump, 0), step, max(jump, 0), @size, @wraps)
+}
+
+internal spec fn Shape.has_jump(self, offset: Offset, jump: Offset) -> Bool {
+  leads_to(max(-jump.x, 0), offset.x, max(jump.x, 0), @width, @wraps_x)
+    and leads_to(max(-jump.y, 0), offset.y, max(jump.y, 0), @height, @wraps_y)
+    and leads_to(max(-jump.z, 0), offset.z, max(jump.z, 0), @depth, @wraps_z)
 }

@@ -5,7 +5,7 @@
 part proofs/layout
 
 import ./bands { Bands }
-import ./coloring { Coloring }
+import ./coloring { Coloring, needs_more_colors }
 import ./cycle { Stack }
 import ./grid { Cell, Offset, Shape }
 import ./line { Line }
@@ -62,6 +62,15 @@ pub fn Layout.new(shape: Shape, offsets: [Offset], max_colors: Int = 64) -> Layo
   claim if succeeds { result.coloring.color_count() <= max_colors }
   claim (fails :bad_shape) == (shape.cell_count() is none)
   claim terminates
+
+  // It has the fewest colors that any Coloring could, and is refused only if that's too many.
+  claim if succeeds {
+    needs_more_colors(shape, offsets, result.coloring.color_count() - 1)
+  }
+
+  claim if fails {
+    shape.cell_count() is none or needs_more_colors(shape, offsets, max_colors)
+  }
 
   if shape.cell_count() is none { fail :bad_shape }
   found = coloring.find(shape, offsets, max_colors) else fail :too_many_colors(max_colors)

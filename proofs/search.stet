@@ -1,0 +1,196 @@
+// Why the search passes over no coloring that would do.
+//
+// The cells that have the origin's color form a lattice, and a coloring fails just if a jump is in
+// it. Each coloring has a *normal* one, which the search tries, and which fails on no other jumps.
+part of coloring
+
+spec fn has_only_jumps(shape: Shape, offsets: [Offset], jumps: [Offset]) -> Bool {
+  every jump in jumps {
+    jump != Offset {} and any offset in offsets { shape.has_jump(offset, jump) }
+  }
+}
+
+spec fn Coloring.misses_one_of(self, jumps: [Offset]) -> Bool {
+  any jump in jumps { @color_at(jump.x, jump.y, jump.z) == 0 }
+}
+
+spec fn Coloring.has_colors(self, count: Int) -> Bool { @period_x * @period_y * @period_z == count }
+
+spec fn Coloring.has_box_of(self, other: Coloring) -> Bool {
+  @period_x == other.period_x and @period_y == other.period_y and @period_z == other.period_z
+}
+
+spec fn Coloring.is_normal(self, shape: Shape) -> Bool {
+  @course_slide_x < @period_x
+    and @storey_slide_x < @period_x
+    and @storey_slide_y < @period_y
+    and (shape.height != 1 or (@period_y == 1 and @course_slide_x == 0))
+    and (shape.depth != 1 or (@period_z == 1 and @storey_slide_x == 0 and @storey_slide_y == 0))
+}
+
+// Whether the list has each normal way to lay the box whose slides come before these.
+spec fn has_slides_before(
+  box: Coloring,
+  shape: Shape,
+  list: [Coloring],
+  end: (Int, Int, Int),
+) -> Bool {
+  every coloring: Coloring {
+    slides =
+      (Int(coloring.course_slide_x), Int(coloring.storey_slide_y), Int(coloring.storey_slide_x))
+    if coloring.has_box_of(box) and coloring.is_normal(shape) and slides < end {
+      list.has(coloring)
+    }
+  }
+}
+
+// Whether the jump is this many boxes, courses and storeys.
+spec fn Coloring.spans(self, jump: Offset, boxes: Int, courses: Int, storeys: Int) -> Bool {
+  jump.z == storeys * @period_z
+    and jump.y == courses * @period_y + storeys * @storey_slide_y
+    and jump.x == boxes * @period_x + courses * @course_slide_x + storeys * @storey_slide_x
+}
+
+// Such a jump leads from any cell to another of its color,
+proof fn Coloring.comes_back(
+  self,
+  from: Cell,
+  jump: Offset,
+  boxes: Int,
+  courses: Int,
+  storeys: Int,
+) {
+  require @spans(jump, boxes, courses, storeys)
+
+  spec (x, y, z) = (from.x + jump.x, from.y + jump.y, from.z + jump.z)
+  claim @color_at(x, y, z) == @color_at(from.x, from.y, from.z)
+
+  adds_periods(from.z, storeys, @period_z)
+  prove @unslid_y(y, z) == @unslid_y(from.y, from.z) + courses * @period_y
+  adds_periods(@unslid_y(from.y, from.z), courses, @period_y)
+  prove @unslid_x(x, y, z) == @unslid_x(from.x, from.y, from.z) + boxes * @period_x
+  adds_periods(@unslid_x(from.x, from.y, from.z), boxes, @period_x)
+}
+
+proof fn adds_periods(a: Int, n: Int, period: Int) {
+  require period >= 1
+  claim (a + n * period).floor_div(period) == a.floor_div(period) + n
+  claim (a + n * period).floor_mod(period) == a.floor_mod(period)
+
+  splits(a.floor_div(period) + n, a.floor_mod(period), period)
+}
+
+// and so is every jump that leads from the origin to its color.
+spec fn Coloring.steps_in(self, jump: Offset) -> (Int, Int, Int) {
+  opaque
+
+  require @color_at(jump.x, jump.y, jump.z) == 0
+  claim @spans(jump, result.0, result.1, result.2)
+
+  (
+    @unslid_x(jump.x, jump.y, jump.z).floor_div(@period_x),
+    @unslid_y(jump.y, jump.z).floor_div(@period_y),
+    jump.z.floor_div(@period_z),
+  )
+}
+
+proof fn Coloring.clashes(
+  self,
+  shape: Shape,
+  offsets: [Offset],
+  jump: Offset,
+  boxes: Int,
+  courses: Int,
+  storeys: Int,
+) {
+  require jump != Offset {}, any offset in offsets { shape.has_jump(offset, jump) }
+  require @spans(jump, boxes, courses, storeys)
+  claim not @is_independent(shape, offsets)
+
+  cell = Cell { x: max(-jump.x, 0), y: max(-jump.y, 0), z: max(-jump.z, 0) }
+  other = Cell { x: max(jump.x, 0), y: max(jump.y, 0), z: max(jump.z, 0) }
+  @comes_back(cell, jump, boxes, courses, storeys)
+  prove other != cell and any offset in offsets { shape.reads(cell, offset, other) }
+  prove @color_at(cell.x, cell.y, cell.z) == @color_at(other.x, other.y, other.z)
+}
+
+// On an axis with one cell, the period is moved to another axis, where it keeps no fewer cells
+// apart.
+spec fn Coloring.normal(self, shape: Shape) -> Coloring {
+  require @period_x * @period_y * @period_z <= 1 << 56
+
+  (x, y, z) = (@period_x, @period_y, @period_z)
+  if shape.height == 1 and shape.depth == 1 { return Coloring { period_x: x * y * z } }
+  if shape.height == 1 {
+    slide = y * @storey_slide_x - @storey_slide_y * @course_slide_x
+    return Coloring { period_x: x, period_z: y * z, storey_slide_x: slide.floor_mod(x) }
+  }
+
+  if shape.depth == 1 {
+    return Coloring { period_x: x, period_y: y * z, course_slide_x: (z * @course_slide_x) % x }
+  }
+
+  Coloring {
+    ..self,
+    course_slide_x: @course_slide_x % x,
+    storey_slide_x: (@storey_slide_x - @storey_slide_y / y * @course_slide_x).floor_mod(x),
+    storey_slide_y: @storey_slide_y % y,
+  }
+}
+
+proof fn Coloring.fails_with_normal(self, shape: Shape, offsets: [Offset], jump: Offset) {
+  require @period_x * @period_y * @period_z <= 1 << 56
+  require jump != Offset {}, any offset in offsets { shape.has_jump(offset, jump) }
+  require @normal(shape).color_at(jump.x, jump.y, jump.z) == 0
+  claim not @is_independent(shape, offsets)
+
+  (x, y, z) = (@period_x, @period_y, @period_z)
+  (boxes, courses, storeys) = @normal(shape).steps_in(jump)
+  if shape.height == 1 and shape.depth == 1 {
+    prove jump.y == 0 and jump.z == 0
+    @clashes(shape, offsets, jump, boxes * y * z, 0, 0)
+  } else if shape.height == 1 {
+    prove jump.y == 0
+    whole = (y * @storey_slide_x - @storey_slide_y * @course_slide_x).floor_div(x)
+    @clashes(shape, offsets, jump, boxes - storeys * whole, -storeys * @storey_slide_y, storeys * y)
+  } else if shape.depth == 1 {
+    prove jump.z == 0
+    @clashes(shape, offsets, jump, boxes - courses * (z * @course_slide_x / x), courses * z, 0)
+  } else {
+    rows = @storey_slide_y / y
+    whole = (@storey_slide_x - rows * @course_slide_x).floor_div(x)
+    along = boxes - courses * (@course_slide_x / x) - storeys * whole
+    @clashes(shape, offsets, jump, along, courses - storeys * rows, storeys)
+  }
+}
+
+// If every normal coloring with one more color fails, then so does every other with that many.
+proof fn rules_out(
+  shape: Shape,
+  offsets: [Offset],
+  jumps: [Offset],
+  count: Int,
+  colorings: [Coloring],
+) {
+  require count <= 1 << 56, has_only_jumps(shape, offsets, jumps)
+  require needs_more_colors(shape, offsets, count - 1)
+  require every coloring: Coloring {
+    if coloring.has_colors(count) and coloring.is_normal(shape) { colorings.has(coloring) }
+  }
+
+  require every coloring in colorings { coloring.misses_one_of(jumps) }
+  claim needs_more_colors(shape, offsets, count)
+
+  prove every rival: Coloring {
+    if rival.has_colors(count) { not rival.is_independent(shape, offsets) }
+  } by {
+    normal = rival.normal(shape)
+    prove normal.has_colors(count) and normal.is_normal(shape)
+    prove normal.misses_one_of(jumps)
+    prove every jump in jumps {
+      if normal.color_at(jump.x, jump.y, jump.z) == 0 { not rival.is_independent(shape, offsets) }
+    } by {
+      rival.fails_with_normal(shape, offsets, jump)
+    }
+  }
+}
