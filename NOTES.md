@@ -4,6 +4,7 @@
 - **May a cell read itself?** The spec says both "no cell reads its own color" and "no cell depends on *another* of the same color". We follow the second, since over-relaxation reads the cell's own old value and that orders nothing. So a zero offset is accepted, and so is one that wraps all the way round to the same cell.
 - **What happens at an edge that doesn't wrap?** The spec doesn't say. A cell that would read outside the grid is a fixed boundary value: it's stored and read, but never updated.
 - **How small is "small"?** At most 64 colors, unless the caller gives another limit.
+- **Does any repeating pattern count?** We try only those whose colors are each evenly spaced, since their planes line up for vector loops. So some requests get more colors than an uneven pattern needs, or are refused though one would fit `max_colors`. README.md has examples.
 
 ## Rules that must always hold
 1. No cell reads another cell of its own color, even across a wrapped edge. Otherwise the request is refused.
