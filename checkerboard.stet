@@ -128,8 +128,13 @@ pub inline fn Planes.sweep(edit self, kernel: pure fn(edit [T], Batch<T>)) {
   // Whatever the kernel does, the boundary cells stay as they were.
   claim identical(@layout, old @layout) and keeps_boundary(@layout, 0, old @values, @values)
 
+  // Each color has one turn, in order.
+  claim sweep_plane.calls.size == @layout.color_count()
+  claim before sweep_plane(color: color) { color == sweep_plane.calls.size }
+
   for color in 0..@layout.color_count() {
     invariant identical(@layout, old @layout) and keeps_boundary(@layout, 0, old @values, @values)
+    invariant sweep_plane.calls.size == color
 
     (start, end) = @layout.plane_bounds(color)
     sweep_plane(@layout, color, @values[..start], edit @values[start..end], @values[end..], kernel)
@@ -151,6 +156,7 @@ pub inline fn Batch.offset_count(self) -> Size { @neighbors.run.sources.size }
 // Returns each cell's neighbor at the offset that has this index in the layout's list.
 pub inline fn Batch.at(self, offset_index: Int) -> [T] {
   require 0 <= offset_index < @offset_count()
+  claim identical(result, @neighbors.at(offset_index))
 
   @neighbors.at(offset_index)
 }

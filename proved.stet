@@ -169,6 +169,14 @@ pub fn sweep_by(edit planes: Planes<F32>, kernel: pure fn(edit [F32], Batch<F32>
   planes.sweep(kernel)
 }
 
+pub fn read_in_run(neighbors: Neighbors<F32>, k: Int, other: Planes<F32>) -> F32 {
+  neighbors.at(k)[0] + other.along(neighbors.run)[0]
+}
+
+pub fn read_in_batch(batch: Batch<F32>, k: Int, other: Planes<F32>) -> F32 {
+  batch.at(k)[0] + batch.along(other)[0]
+}
+
 pub fn solve_f32(plan: Layout, edit values: [F32], weights: [F32]) {
   solve(plan, edit values, weights)
 }
