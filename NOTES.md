@@ -3,8 +3,9 @@
 ## Open questions about the spec
 - **May a cell read itself?** The spec says both "no cell reads its own color" and "no cell depends on *another* of the same color". We follow the second, since over-relaxation reads the cell's own old value and that orders nothing. So a zero offset is accepted, and so is one that wraps all the way round to the same cell.
 - **What happens at an edge that doesn't wrap?** The spec doesn't say. A cell that would read outside the grid is a fixed boundary value: it's stored and read, but never updated.
-- **How small is "small"?** At most 64 colors, unless the caller gives another limit.
+- **How small is "small"?** At most 64 colors, unless the caller gives another limit. The search's time grows with about the fourth power of the colors in 3D, so it would need redoing if hundreds are wanted there.
 - **Does any repeating pattern count?** We try only those whose colors are each evenly spaced, since their planes line up for vector loops. So some requests get more colors than an uneven pattern needs, or are refused though one would fit `max_colors`. README.md has examples.
+- **Should a shape that's too large for memory be refused?** The spec gives no limit. We plan any shape of up to 2^48 cells, so one such as 1 by 2^40 ends the program for lack of memory. The alternative is a limit on cells that the caller can raise.
 
 ## Rules that must always hold
 1. No cell reads another cell of its own color, even across a wrapped edge. Otherwise the request is refused.
