@@ -116,6 +116,7 @@ internal fn find(shape: Shape, offsets: [Offset], max_colors: Int) -> Coloring? 
 
   jumps = jumps_of(shape, offsets)
   for tried in 0..max_colors {
+    // No coloring of the sizes so far would do, even one that wasn't listed.
     invariant needs_more_colors(shape, offsets, tried)
 
     colorings = with_colors(tried + 1, shape)
@@ -173,7 +174,6 @@ fn with_colors(count: Size, shape: Shape) -> List<Coloring> {
     spec before = colorings
     heights = divisors(count / period_x)
     for j, period_y in heights {
-      invariant every coloring in colorings { coloring.has_colors(count) }
       invariant every coloring in before { colorings.has(coloring) }
       invariant every coloring: Coloring {
         if coloring.has_colors(count)
@@ -206,11 +206,7 @@ fn with_slides(box: Coloring, shape: Shape) -> List<Coloring> {
   (slides_x, slides_y) = if shape.depth == 1 { (1, 1) } else { (period_x, period_y) }
   var colorings = List<Coloring>()
   for course_slide_x in 0..course_slides {
-    invariant has_slides_before(box, shape, colorings, (course_slide_x, 0, 0))
-
     for storey_slide_y in 0..slides_y {
-      invariant has_slides_before(box, shape, colorings, (course_slide_x, storey_slide_y, 0))
-
       for storey_slide_x in 0..slides_x {
         invariant has_slides_before(
           box,

@@ -66,9 +66,7 @@ proof fn Coloring.comes_back(
   claim @color_at(x, y, z) == @color_at(from.x, from.y, from.z)
 
   adds_periods(from.z, storeys, @period_z)
-  prove @unslid_y(y, z) == @unslid_y(from.y, from.z) + courses * @period_y
   adds_periods(@unslid_y(from.y, from.z), courses, @period_y)
-  prove @unslid_x(x, y, z) == @unslid_x(from.x, from.y, from.z) + boxes * @period_x
   adds_periods(@unslid_x(from.x, from.y, from.z), boxes, @period_x)
 }
 
@@ -76,8 +74,6 @@ proof fn adds_periods(a: Int, n: Int, period: Int) {
   require period >= 1
   claim (a + n * period).floor_div(period) == a.floor_div(period) + n
   claim (a + n * period).floor_mod(period) == a.floor_mod(period)
-
-  splits(a.floor_div(period) + n, a.floor_mod(period), period)
 }
 
 // and so is every jump that leads from the origin to its color.
@@ -108,10 +104,7 @@ proof fn Coloring.clashes(
   claim not @is_independent(shape, offsets)
 
   cell = Cell { x: max(-jump.x, 0), y: max(-jump.y, 0), z: max(-jump.z, 0) }
-  other = Cell { x: max(jump.x, 0), y: max(jump.y, 0), z: max(jump.z, 0) }
   @comes_back(cell, jump, boxes, courses, storeys)
-  prove other != cell and any offset in offsets { shape.reads(cell, offset, other) }
-  prove @color_at(cell.x, cell.y, cell.z) == @color_at(other.x, other.y, other.z)
 }
 
 // On an axis with one cell, the period is moved to another axis, where it keeps no fewer cells
@@ -147,14 +140,11 @@ proof fn Coloring.fails_with_normal(self, shape: Shape, offsets: [Offset], jump:
   (x, y, z) = (@period_x, @period_y, @period_z)
   (boxes, courses, storeys) = @normal(shape).steps_in(jump)
   if shape.height == 1 and shape.depth == 1 {
-    prove jump.y == 0 and jump.z == 0
     @clashes(shape, offsets, jump, boxes * y * z, 0, 0)
   } else if shape.height == 1 {
-    prove jump.y == 0
     whole = (y * @storey_slide_x - @storey_slide_y * @course_slide_x).floor_div(x)
     @clashes(shape, offsets, jump, boxes - storeys * whole, -storeys * @storey_slide_y, storeys * y)
   } else if shape.depth == 1 {
-    prove jump.z == 0
     @clashes(shape, offsets, jump, boxes - courses * (z * @course_slide_x / x), courses * z, 0)
   } else {
     rows = @storey_slide_y / y
@@ -186,7 +176,6 @@ proof fn rules_out(
   } by {
     normal = rival.normal(shape)
     prove normal.has_colors(count) and normal.is_normal(shape)
-    prove normal.misses_one_of(jumps)
     prove every jump in jumps {
       if normal.color_at(jump.x, jump.y, jump.z) == 0 { not rival.is_independent(shape, offsets) }
     } by {
