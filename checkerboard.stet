@@ -5,6 +5,7 @@ pub module
 
 part kernels
 
+import ./axis
 import ./bands { Bands }
 import ./coloring
 import ./cycle { window }
@@ -20,6 +21,7 @@ import ./sweeps
 pub type Period = coloring.Period
 
 pub type Shape = grid.Shape
+pub type End = axis.End
 pub type Cell = grid.Cell
 pub type Offset = grid.Offset
 pub type Coloring = coloring.Coloring

@@ -312,6 +312,16 @@ test "the sweeps are right over many cycles of rows" {
   expect_plain_sweeps(Layout(shape, each(cross(2), plain.box(2)) + [Offset {}]))
 }
 
+test "the sweeps and a caller's kernel are right with each mix of ends" {
+  set_time_limit(120s)
+  x = (each(End.all), each(End.all))
+  y = (each(End.all), each(End.all))
+  shape = plain.with_ends(Shape { width: each(9, 70), height: 5 }, x, y, (:fixed, :fixed))
+  plan = Layout(shape, each(cross(2), plain.box(2)))
+  expect_plain_sweeps(plan)
+  expect_plain_update(plan)
+}
+
 test "the sweeps are right on a row that's too long for one pass" {
   offsets = List.filled_by(11, k => Offset { x: k % 3 - 1 })
   expect_plain_sweeps(Layout(Shape { width: 8200, wraps_x: true }, offsets))

@@ -1,10 +1,10 @@
 // A grid's shape, and where an offset leads from each of its cells.
 
-// The most cells that a list can hold.
-pub const max_cells = 1 << 48
+import ./axis { Axis, End, follow, max_cells }
 
 // A grid's values are listed row by row and then layer by layer, so x varies fastest. Along an axis
-// that wraps, the last cell is followed by the first.
+// that wraps, the last cell is followed by the first. Any other has a low end, at 0, and a high
+// one.
 pub data Shape {
   width: Int,
   height: Int = 1,
@@ -12,6 +12,12 @@ pub data Shape {
   wraps_x: Bool = false,
   wraps_y: Bool = false,
   wraps_z: Bool = false,
+  low_x: End = :fixed,
+  high_x: End = :fixed,
+  low_y: End = :fixed,
+  high_y: End = :fixed,
+  low_z: End = :fixed,
+  high_z: End = :fixed,
 }
 
 pub data Cell { x: Int, y: Int = 0, z: Int = 0 }
@@ -31,6 +37,13 @@ pub fn Shape.cell_count(self) -> Size? {
   area = try @width.checked_mul(@height)
   count = try area.checked_mul(@depth)
   if count <= max_cells { count } else { none }
+}
+
+// Whether some axis both wraps and mirrors, which no layout allows.
+pub fn Shape.wraps_and_mirrors(self) -> Bool {
+  (@wraps_x and (@low_x != :fixed or @high_x != :fixed))
+    or (@wraps_y and (@low_y != :fixed or @high_y != :fixed))
+    or (@wraps_z and (@low_z != :fixed or @high_z != :fixed))
 }
 
 pub fn Shape.has(self, cell: Cell) -> Bool {
@@ -60,34 +73,17 @@ pub fn Shape.cell_at(self, index: Size) -> Cell {
   Cell { x: index % @width, y: row % @height, z: row / @height }
 }
 
-internal data Axis { size: Int, wraps: Bool } where size >= 1
-
-internal fn Shape.x_axis(self) -> Axis { Axis { size: @width, wraps: @wraps_x } }
-internal fn Shape.y_axis(self) -> Axis { Axis { size: @height, wraps: @wraps_y } }
-internal fn Shape.z_axis(self) -> Axis { Axis { size: @depth, wraps: @wraps_z } }
-
-// Returns every distance that a step can cover inside the grid. Where the axis wraps there are two:
-// one for the cells that stay short of the edge, and one for those that cross it.
-internal fn Axis.jumps(self, step: Int) -> List<Int> {
-  claim every from in 0..@size {
-    every to in 0..@size {
-      if leads_to(from, step, to, @size, @wraps) { result.has(to - from) }
-    }
-  }
-
-  claim every jump in result { @has_jump(step, jump) }
-
-  if not @wraps {
-    return if -@size < step < @size { [step] } else { [] }
-  }
-
-  forward = step.floor_mod(@size)
-  if forward == 0 { [0] } else { [forward, forward - @size] }
+internal fn Shape.x_axis(self) -> Axis {
+  Axis { size: @width, wraps: @wraps_x, low: @low_x, high: @high_x }
 }
 
-// Returns the step in 0..size that leads to the same place, from wherever it stays in the grid.
-// That lets `Reach.after` treat both kinds of axis alike.
-internal fn Axis.forward(self, step: Int) -> Size { step.floor_mod(@size) }
+internal fn Shape.y_axis(self) -> Axis {
+  Axis { size: @height, wraps: @wraps_y, low: @low_y, high: @high_y }
+}
+
+internal fn Shape.z_axis(self) -> Axis {
+  Axis { size: @depth, wraps: @wraps_z, low: @low_z, high: @high_z }
+}
 
 // Returns every difference between the coordinates of a cell and of its neighbor at this offset.
 internal fn Shape.jumps(self, offset: Offset) -> List<Offset> {
@@ -113,36 +109,30 @@ internal fn Shape.jumps(self, offset: Offset) -> List<Offset> {
 
 // Whether both cells are in the grid, and the offset leads from the first to the second.
 pub spec fn Shape.reads(self, cell: Cell, offset: Offset, other: Cell) -> Bool {
-  leads_to(cell.x, offset.x, other.x, @width, @wraps_x)
-    and leads_to(cell.y, offset.y, other.y, @height, @wraps_y)
-    and leads_to(cell.z, offset.z, other.z, @depth, @wraps_z)
+  @has(cell)
+    and @follow_x(cell.x + offset.x) == other.x
+    and @follow_y(cell.y + offset.y) == other.y
+    and @follow_z(cell.z + offset.z) == other.z
 }
 
-// Whether the offset doesn't lead from this cell past an edge that's fixed.
+// Whether the offset doesn't lead from this cell past an end that's fixed.
 pub spec fn Shape.can_read(self, cell: Cell, offset: Offset) -> Bool {
-  (@wraps_x or 0 <= cell.x + offset.x < @width)
-    and (@wraps_y or 0 <= cell.y + offset.y < @height)
-    and (@wraps_z or 0 <= cell.z + offset.z < @depth)
+  @follow_x(cell.x + offset.x) is not none
+    and @follow_y(cell.y + offset.y) is not none
+    and @follow_z(cell.z + offset.z) is not none
 }
 
-spec fn leads_to(from: Int, step: Int, to: Int, size: Int, wraps: Bool) -> Bool {
-  0 <= from < size
-    and 0 <= to < size
-    and to == if wraps { (from + step).floor_mod(size) } else { from + step }
-}
+pub spec fn Shape.follow_x(self, x: Int) -> Int? { follow(x, @width, @wraps_x, @low_x, @high_x) }
+pub spec fn Shape.follow_y(self, y: Int) -> Int? { follow(y, @height, @wraps_y, @low_y, @high_y) }
+pub spec fn Shape.follow_z(self, z: Int) -> Int? { follow(z, @depth, @wraps_z, @low_z, @high_z) }
 
 internal spec fn is_jump(cell: Cell, jump: Offset, other: Cell) -> Bool {
   jump.x == other.x - cell.x and jump.y == other.y - cell.y and jump.z == other.z - cell.z
 }
 
-// Whether the step covers this distance from somewhere, as it then does from the first place it
-// can.
-spec fn Axis.has_jump(self, step: Int, jump: Int) -> Bool {
-  leads_to(max(-jump, 0), step, max(jump, 0), @size, @wraps)
-}
-
+// Whether the offset covers this distance from somewhere.
 internal spec fn Shape.has_jump(self, offset: Offset, jump: Offset) -> Bool {
-  leads_to(max(-jump.x, 0), offset.x, max(jump.x, 0), @width, @wraps_x)
-    and leads_to(max(-jump.y, 0), offset.y, max(jump.y, 0), @height, @wraps_y)
-    and leads_to(max(-jump.z, 0), offset.z, max(jump.z, 0), @depth, @wraps_z)
+  (any x in 0..@width { @follow_x(x + offset.x) == x + jump.x })
+    and (any y in 0..@height { @follow_y(y + offset.y) == y + jump.y })
+    and any z in 0..@depth { @follow_z(z + offset.z) == z + jump.z }
 }

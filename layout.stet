@@ -4,6 +4,7 @@
 // which cell each has.
 part proofs/layout
 
+import ./axis
 import ./bands { Bands }
 import ./coloring { Coloring, needs_more_colors }
 import ./cycle { Stack }
@@ -36,11 +37,11 @@ pub type Layout {
   internal readonly lines: List<Line>,
   internal readonly stencil: Stencil,
   internal readonly translation: Translation,
-  // Whether some offset leads each cell back to itself.
+  // Whether some offset leads some cell back to itself.
   internal readonly reads_itself: Bool,
 }
   claim @coloring.is_independent(@shape, @offsets)
-  claim @tiling.cell_count() <= grid.max_cells
+  claim @tiling.cell_count() <= axis.max_cells
   claim @tiling.width == @shape.width and @tiling.height == @shape.height
   claim @tiling.depth == @shape.depth and @tiling.coloring == @coloring
   claim strips.are_plane_starts(@tiling, @plane_starts)
@@ -60,7 +61,7 @@ pub data Run { first: Cell, spacing: Size, start: Size, size: Size, sources: [Si
 pub fn Layout.new(shape: Shape, offsets: [Offset], max_colors: Int = 64) -> Layout fails Refusal {
   claim if succeeds { result.shape == shape and result.offsets == offsets }
   claim if succeeds { result.coloring.color_count() <= max_colors }
-  claim (fails :bad_shape) == (shape.cell_count() is none)
+  claim (fails :bad_shape) == (shape.cell_count() is none or shape.wraps_and_mirrors())
   claim terminates
 
   // It has the fewest colors that any Coloring could, and is refused only if that's too many.
@@ -69,10 +70,10 @@ pub fn Layout.new(shape: Shape, offsets: [Offset], max_colors: Int = 64) -> Layo
   }
 
   claim if fails {
-    shape.cell_count() is none or needs_more_colors(shape, offsets, max_colors)
+    fails :bad_shape or needs_more_colors(shape, offsets, max_colors)
   }
 
-  if shape.cell_count() is none { fail :bad_shape }
+  if shape.cell_count() is none or shape.wraps_and_mirrors() { fail :bad_shape }
   found = coloring.find(shape, offsets, max_colors) else fail :too_many_colors(max_colors)
 
   lanes = found.period_x
@@ -82,7 +83,6 @@ pub fn Layout.new(shape: Shape, offsets: [Offset], max_colors: Int = 64) -> Layo
   takes_turns = tiling.takes_turns()
   lines = if takes_turns { line.find(stencil, plane_starts) } else { [] }
   run_size = lines.first()?.size else shape.width.ceil_div(lanes)
-  (x_axis, y_axis, z_axis) = (shape.x_axis(), shape.y_axis(), shape.z_axis())
   Layout {
     shape,
     offsets,
@@ -96,9 +96,7 @@ pub fn Layout.new(shape: Shape, offsets: [Offset], max_colors: Int = 64) -> Layo
     lines,
     translation: Translation(stencil),
     stencil,
-    reads_itself: offsets.any(offset => {
-      (x_axis.forward(offset.x), y_axis.forward(offset.y), z_axis.forward(offset.z)) == (0, 0, 0)
-    }),
+    reads_itself: offsets.any(offset => shape.jumps(offset).has(Offset {})),
   }
 }
 
@@ -161,7 +159,7 @@ internal inline fn Layout.stores(self, run: Run) -> Bool {
 }
 
 // Visits the cells of a color that an update changes, as runs in the grid's order. Those are all
-// but the ones that would read past an edge that doesn't wrap.
+// but the ones that would read past a fixed end.
 pub inline fn Layout.each_run(self, color: Int, visit: fn(Run)) {
   require 0 <= color < @color_count()
 

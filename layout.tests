@@ -1,3 +1,4 @@
+import ./axis { End }
 import ./plain { Request, cross, torus }
 
 fn expect_compact_planes(layout: Layout) {
@@ -79,6 +80,11 @@ test "runs are right for each mix of wrapped and fixed edges" {
   shape = Shape { width: each(12, 13), height: 7, depth: 5, wraps_x, wraps_y, wraps_z }
   lopsided: List<Offset> = [Offset { x: 3, y: -1 }, Offset { x: -2, z: 1 }, Offset { x: 1 }]
   expect_true_runs(Layout(shape, each(cross(3), lopsided)))
+}
+
+test "runs are right on a rod with any ends, however often its offset is reflected" {
+  shape = Shape { width: each(1..=6), low_x: each(End.all), high_x: each(End.all) }
+  for x in -26..=26 { expect_true_runs(Layout(shape, [Offset { x }])) }
 }
 
 // At an odd width, the box's planes have rows of different lengths, and so different strides.

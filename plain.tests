@@ -1,21 +1,41 @@
 // Slow and obvious versions of what the package does, written from the spec's words, and small
 // requests to compare them on. Nothing here calls the package's code.
+import ./axis { End }
 import ./grid { Cell, Offset, Shape }
 
 pub type Side = Int where 1 <= it <= 7
 pub type Depth = Int where 1 <= it <= 3
 pub type Step = Int where -4 <= it <= 4
 
+pub type Ends = (End, End)
+
 pub data Request {
   sides: (Side, Side, Depth),
   wraps: (Bool, Bool, Bool),
+  // These are for the axes that don't wrap. Without them, every end is fixed.
+  ends: (Ends, Ends, Ends)?,
   steps: List<(Step, Step, Step)>,
 }
 
 pub fn Request.shape(self) -> Shape {
   (width, height, depth) = @sides
   (wraps_x, wraps_y, wraps_z) = @wraps
-  Shape { width, height, depth, wraps_x, wraps_y, wraps_z }
+  shape = Shape { width, height, depth, wraps_x, wraps_y, wraps_z }
+  (x, y, z) = @ends else return shape
+  with_ends(shape, x, y, z)
+}
+
+// Sets the low and high ends of each axis that doesn't wrap.
+pub fn with_ends(shape: Shape, x: Ends, y: Ends, z: Ends) -> Shape {
+  var walled = shape
+  if not shape.wraps_x { (walled.low_x, walled.high_x) = x }
+  if not shape.wraps_y { (walled.low_y, walled.high_y) = y }
+  if not shape.wraps_z { (walled.low_z, walled.high_z) = z }
+  walled
+}
+
+pub fn walled(shape: Shape, end: End) -> Shape {
+  with_ends(shape, (end, end), (end, end), (end, end))
 }
 
 pub fn Request.offsets(self) -> List<Offset> {
@@ -34,16 +54,30 @@ pub fn cells(shape: Shape) -> List<Cell> {
   all
 }
 
-fn moved(from: Int, step: Int, size: Int, wraps: Bool) -> Int? {
-  to = from + step
-  if wraps { to.floor_mod(size) } else if 0 <= to < size { to } else { none }
+fn moved(from: Int, step: Int, size: Int, wraps: Bool, low: End, high: End) -> Int? {
+  var to = from + step
+  if wraps { return to.floor_mod(size) }
+  if size == 1 and low != :fixed and high != :fixed { return 0 }
+  while to < 0 or to >= size {
+    // How far outside it is, counting from 1, and then how far in from that end its image is.
+    (end, outside) = if to < 0 { (low, -to) } else { (high, to - size + 1) }
+    inside = match end {
+      :fixed => return none
+      :face => outside - 1
+      :cell => outside
+    }
+
+    to = if to < 0 { inside } else { size - 1 - inside }
+  }
+
+  to
 }
 
 pub fn neighbor(shape: Shape, cell: Cell, offset: Offset) -> Cell? {
   Cell {
-    x: try moved(cell.x, offset.x, shape.width, shape.wraps_x),
-    y: try moved(cell.y, offset.y, shape.height, shape.wraps_y),
-    z: try moved(cell.z, offset.z, shape.depth, shape.wraps_z),
+    x: try moved(cell.x, offset.x, shape.width, shape.wraps_x, shape.low_x, shape.high_x),
+    y: try moved(cell.y, offset.y, shape.height, shape.wraps_y, shape.low_y, shape.high_y),
+    z: try moved(cell.z, offset.z, shape.depth, shape.wraps_z, shape.low_z, shape.high_z),
   }
 }
 

@@ -106,12 +106,12 @@ pub spec fn neighbors<T: Exact>(plan: Layout, values: [T], index: Int) -> [T] {
   )
 }
 
-// An inner cell's neighbor is only outside the grid if the axis wraps.
+// None of an inner cell's reads goes past a fixed end.
 pub spec fn neighbor_index(plan: Layout, cell: Cell, offset: Offset) -> Int {
   shape = plan.shape
-  x = (cell.x + offset.x).floor_mod(shape.width)
-  y = (cell.y + offset.y).floor_mod(shape.height)
-  z = (cell.z + offset.z).floor_mod(shape.depth)
+  x = shape.follow_x(cell.x + offset.x) else 0
+  y = shape.follow_y(cell.y + offset.y) else 0
+  z = shape.follow_z(cell.z + offset.z) else 0
   (z * shape.height + y) * shape.width + x
 }
 

@@ -1,8 +1,9 @@
 // Which cells an update changes and which ones they read, along each axis and then as positions.
 part proofs/stencil
 
+import ./axis { Axis }
 import ./coloring
-import ./grid { Axis, Offset, Shape }
+import ./grid { Offset, Shape }
 import ./tiling { Tiling }
 
 // The offsets' steps along one axis.
@@ -14,7 +15,7 @@ internal spec fn Reach.is_inner(self, from: Int) -> Bool {
 
   claim if result { 0 <= from < @axis.size }
 
-  0 <= from < @axis.size and every step in @steps { @axis.wraps or 0 <= from + step < @axis.size }
+  0 <= from < @axis.size and every step in @steps { @axis.follow(from + step) is not none }
 }
 
 // Where step number k leads, from a coordinate from which it stays in the grid.
@@ -23,10 +24,10 @@ internal spec fn Reach.to(self, from: Int, k: Int) -> Int {
 
   claim 0 <= result < @axis.size
 
-  (from + (@steps.get(k) else 0)).floor_mod(@axis.size)
+  @axis.follow(from + (@steps.get(k) else 0)) else 0
 }
 
-// Whether these coordinates are inner ones, over which no step begins to wrap.
+// Whether these coordinates are inner ones, over which each step covers one distance.
 internal spec fn Reach.is_even(self, start: Int, end: Int) -> Bool {
   opaque
 
@@ -36,9 +37,9 @@ internal spec fn Reach.is_even(self, start: Int, end: Int) -> Bool {
 }
 
 internal fn Reach.after(self, from: Size, k: Size) -> Size {
-  claim result == @to(from, k)
+  claim if @is_inner(from) { result == @to(from, k) }
 
-  (from + @axis.forward(@steps[k])) % @axis.size
+  @axis.after(from, @steps[k])
 }
 
 // Returns the inner coordinates, as a start and an end.
@@ -46,19 +47,17 @@ fn Reach.interior(self) -> (Size, Size) {
   claim result.0 <= result.1 <= @axis.size
   claim every from in 0..@axis.size { @is_inner(from) == (result.0 <= from < result.1) }
 
-  size = @axis.size
-  if @axis.wraps { return (0, size) }
-  var start = 0, end = size
+  var start = 0, end = @axis.size
   for step in @steps {
-    if step <= -size or step >= size { return (0, 0) }
-    start = max(start, -step)
-    end = min(end, size - step)
+    readers = @axis.readers(step)
+    start = max(start, readers.0)
+    end = min(end, readers.1)
   }
 
   if start < end { (start, end) } else { (0, 0) }
 }
 
-// Returns the ends of the interior, and each place between them where a step begins to wrap.
+// Returns the ends of the interior, and each place between them where a step's distance changes.
 internal fn Reach.cuts(self) -> List<Size> {
   claim result.size >= 1 and result[result.size - 1] <= @axis.size
   claim every from in 0..@axis.size {
@@ -81,8 +80,8 @@ internal fn Reach.cuts(self) -> List<Size> {
       }
     }
 
-    cut = @axis.size - @axis.forward(step)
-    if start < cut < end { found.push(cut) }
+    (turn, turn_back) = @axis.reflected(step)
+    for cut in max(turn, start + 1)..=min(turn_back, end - 1) { found.push(cut) }
   }
 
   found.sort()
@@ -121,6 +120,8 @@ internal spec fn Stencil.describes(self, shape: Shape, offsets: [Offset]) -> Boo
   (@x.axis.size, @y.axis.size, @z.axis.size) == (shape.width, shape.height, shape.depth)
     and (@x.axis.wraps, @y.axis.wraps, @z.axis.wraps)
       == (shape.wraps_x, shape.wraps_y, shape.wraps_z)
+    and (@x.axis.low, @y.axis.low, @z.axis.low) == (shape.low_x, shape.low_y, shape.low_z)
+    and (@x.axis.high, @y.axis.high, @z.axis.high) == (shape.high_x, shape.high_y, shape.high_z)
     and @offset_count() == offsets.size
     and every k, offset in offsets {
       @x.steps[k] == offset.x and @y.steps[k] == offset.y and @z.steps[k] == offset.z

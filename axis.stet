@@ -1,0 +1,107 @@
+// One axis of a grid, and where a step along it leads.
+
+// The most cells that a list can hold.
+pub const max_cells = 1 << 48
+
+// One end of an axis that doesn't wrap. A mirror at the `face` is just outside the last cell, so
+// position -1 is cell 0. One at the `cell` runs through the last cell, so position -1 is cell 1.
+pub type End = fixed | face | cell
+
+// Returns the cell that a position along an axis stands for, or none if it's past a fixed end. This
+// is the definition, which takes one reflection at a time.
+pub spec fn follow(position: Int, size: Int, wraps: Bool, low: End, high: End) -> Int? {
+  decreases reflections_left(position, size, low, high)
+  claim if result is some(cell) { 0 <= cell < size }
+
+  if size < 1 { return none }
+  if 0 <= position < size { return position }
+  if wraps { return position.floor_mod(size) }
+  if size == 1 and low != :fixed and high != :fixed { return 0 }
+  mirrored = if position < 0 {
+    match low {
+      :fixed => return none
+      :face => -1 - position
+      :cell => -position
+    }
+  } else {
+    match high {
+      :fixed => return none
+      :face => size - 1 - (position - size)
+      :cell => size - 2 - (position - size)
+    }
+  }
+
+  follow(mirrored, size, wraps, low, high)
+}
+
+spec fn reflections_left(position: Int, size: Int, low: End, high: End) -> Int {
+  if (if position < 0 { low } else { high }) == :fixed { return 0 }
+  max(max(-position, position + 1 - size), 0)
+}
+
+internal data Axis { size: Int, wraps: Bool, low: End = :fixed, high: End = :fixed }
+  where 1 <= size <= max_cells
+
+internal spec fn Axis.follow(self, position: Int) -> Int? {
+  follow(position, @size, @wraps, @low, @high)
+}
+
+internal fn Axis.mirrors(self) -> Bool { not @wraps and (@low != :fixed or @high != :fixed) }
+
+// Positions repeat after this many. If the axis mirrors, a period goes up through the cells and
+// then back down them. A fixed end counts as a mirror at the cell, since nothing is read past it.
+internal fn Axis.period(self) -> Size {
+  if @mirrors() { max(2 * (@size - 1) + @low.repeats() + @high.repeats(), 1) } else { @size }
+}
+
+// How many more times the last cell comes, as the positions turn round at this end.
+fn End.repeats(self) -> Size { Int(self == :face) }
+
+// Returns the step in the first period that leads to the same place, from wherever it can be read.
+// That lets `after` treat all kinds of axis alike.
+internal fn Axis.forward(self, step: Int) -> Size { step.floor_mod(@period()) }
+
+// Returns where a step leads, from one of its `readers`.
+internal fn Axis.after(self, from: Size, step: Int) -> Size {
+  at = (from + @forward(step)) % @period()
+  if at < @size { at } else { 2 * (@size - 1) + @high.repeats() - at }
+}
+
+// Returns the coordinates from which a step goes past no fixed end, as a start and an end.
+internal fn Axis.readers(self, step: Int) -> (Size, Size) {
+  if @wraps or (@low != :fixed and @high != :fixed) { return (0, @size) }
+
+  // A mirror shows the cells once more, and after them the other end, which is fixed.
+  first = if @low == :fixed { 0 } else { 1 - @size - @low.repeats() }
+  end = if @high == :fixed { @size } else { 2 * @size - 1 + @high.repeats() }
+  if step <= first - @size or step >= end { return (0, 0) }
+  (max(first - step, 0), min(end - step, @size))
+}
+
+// Returns the coordinates from which a step lands in a mirror image, as a start and an end that may
+// be outside the grid. Among those, the cell that's read goes down as its reader goes up. If the
+// axis doesn't mirror, both are the first coordinate from which the step wraps.
+internal fn Axis.reflected(self, step: Int) -> (Int, Int) {
+  forward = @forward(step)
+  (@size - forward, @period() - forward)
+}
+
+// Returns every distance that a step can cover inside the grid. There's one for the cells before
+// those whose reads are reflected, one for each of those, and one for the cells after them.
+internal fn Axis.jumps(self, step: Int) -> List<Int> {
+  claim every from in 0..@size {
+    if @follow(from + step) is some(to) { result.has(to - from) }
+  }
+
+  claim every jump in result {
+    any from in 0..@size { @follow(from + step) == from + jump }
+  }
+
+  (start, end) = @readers(step)
+  (turn, turn_back) = @reflected(step)
+  var jumps = List<Int>()
+  if start < min(turn, end) { jumps.push(@forward(step)) }
+  for from in max(turn, start)..min(turn_back, end) { jumps.push(@after(from, step) - from) }
+  if max(turn_back, start) < end { jumps.push(@forward(step) - @period()) }
+  jumps
+}
