@@ -86,22 +86,43 @@ internal fn Axis.reflected(self, step: Int) -> (Int, Int) {
   (@size - forward, @period() - forward)
 }
 
+// The distances that a step covers from `count` cells in a row. If there are several, their reads
+// are reflected, so each is 2 less than the last.
+internal data Jumps { first: Int, count: Size } where count >= 1
+
+internal fn Jumps.has(self, jump: Int) -> Bool {
+  @first - 2 * @count < jump <= @first and (@first - jump) % 2 == 0
+}
+
 // Returns every distance that a step can cover inside the grid. There's one for the cells before
 // those whose reads are reflected, one for each of those, and one for the cells after them.
-internal fn Axis.jumps(self, step: Int) -> List<Int> {
+internal fn Axis.jumps(self, step: Int) -> List<Jumps> {
   claim every from in 0..@size {
-    if @follow(from + step) is some(to) { result.has(to - from) }
+    if @follow(from + step) is some(to) {
+      any jumps in result { jumps.has(to - from) }
+    }
   }
 
-  claim every jump in result {
-    any from in 0..@size { @follow(from + step) == from + jump }
+  claim every jumps in result {
+    every jump: Int {
+      if jumps.has(jump) {
+        any from in 0..@size { @follow(from + step) == from + jump }
+      }
+    }
   }
 
   (start, end) = @readers(step)
   (turn, turn_back) = @reflected(step)
-  var jumps = List<Int>()
-  if start < min(turn, end) { jumps.push(@forward(step)) }
-  for from in max(turn, start)..min(turn_back, end) { jumps.push(@after(from, step) - from) }
-  if max(turn_back, start) < end { jumps.push(@forward(step) - @period()) }
-  jumps
+  (first, count) = (max(turn, start), min(turn_back, end) - max(turn, start))
+  var all = List<Jumps>()
+  if start < min(turn, end) { all.push(Jumps { first: @forward(step), count: 1 }) }
+  if count > 0 {
+    all.push(Jumps { first: @after(first, step) - first, count })
+  }
+
+  if max(turn_back, start) < end {
+    all.push(Jumps { first: @forward(step) - @period(), count: 1 })
+  }
+
+  all
 }

@@ -1,7 +1,7 @@
 // Repeating colorings of a grid, and the search for one in which no cell reads its own color.
 part proofs/coloring, proofs/search
 
-import ./grid { Cell, Offset, Shape }
+import ./grid { Cell, Fan, Offset, Shape }
 
 pub type Period = Int where it >= 1
 
@@ -131,23 +131,52 @@ internal fn find(shape: Shape, offsets: [Offset], max_colors: Int) -> Coloring? 
   none
 }
 
-// Returns every difference between the coordinates of a cell and of another that it reads.
-fn jumps_of(shape: Shape, offsets: [Offset]) -> List<Offset> {
+// Returns every difference between the coordinates of a cell and of one that it reads.
+fn jumps_of(shape: Shape, offsets: [Offset]) -> List<Fan> {
   require shape.width >= 1, shape.height >= 1, shape.depth >= 1
   claim has_every_jump(shape, offsets, result) and has_only_jumps(shape, offsets, result)
 
-  offsets.flat_map(offset => shape.jumps(offset)).filter(jump => jump != Offset {})
+  offsets.flat_map(offset => shape.jumps(offset))
 }
 
-fn Coloring.separates_all(self, jumps: [Offset]) -> Bool {
+// A pattern with n colors repeats after n cells along every axis, so a fan's later jumps tell
+// nothing new. It takes 2n of them to be sure, since one may be a cell that reads itself. Most
+// colorings fail much sooner, so all the fans are tried a little way before any is tried further.
+fn Coloring.separates_all(self, fans: [Fan]) -> Bool {
   claim if result {
-    every jump in jumps { @tells_apart(jump) }
+    every fan in fans { @tells_all_apart(fan) }
   } else {
-    @misses_one_of(jumps)
+    @misses_one_of(fans)
   }
 
-  jumps.all(jump => @separates(jump))
+  if not fans.all(fan => @allows(fan.at(0, 0, 0))) { return false }
+  enough = 2 * @color_count()
+  var reach = 2
+  while fans.all(fan => @separates_first(fan, reach)) {
+    decreases enough - reach
+
+    if reach == enough { return true }
+    reach = min(2 * reach, enough)
+  }
+
+  false
 }
+
+// Tries the first few of a fan's jumps along each axis.
+fn Coloring.separates_first(self, fan: Fan, reach: Int) -> Bool {
+  for k in 0..min(fan.z.count, reach) {
+    for j in 0..min(fan.y.count, reach) {
+      for i in 0..min(fan.x.count, reach) {
+        if not @allows(fan.at(i, j, k)) { return false }
+      }
+    }
+  }
+
+  true
+}
+
+// A cell may read itself.
+inline fn Coloring.allows(self, jump: Offset) -> Bool { @separates(jump) or jump == Offset {} }
 
 // Lists the colorings that have this many colors. Those with the shortest period along x come
 // first, since they cut a row into the fewest and longest pieces.

@@ -1,3 +1,4 @@
+import ./axis { End }
 import ./plain { Request, box, cross, torus }
 
 fn has_clash(coloring: Coloring, shape: Shape, offsets: [Offset]) -> Bool {
@@ -68,6 +69,17 @@ test "no cell reads its own color" (request: Request) {
   // A color for each cell always works, so this can't be refused.
   coloring = find(shape, offsets, plain.cells(shape).size) else panic("refused")
   expect not has_clash(coloring, shape, offsets)
+}
+
+// Only the first few of a reflection's jumps are tried, and these rods have many more.
+test "a long reflection gets the fewest colors that keep every cell apart" {
+  shape = Shape { width: each(19, 20), low_x: each(End.all), high_x: each(End.all) }
+  for x in -41..=41 {
+    offsets = [Offset { x }]
+    found = find(shape, offsets, 64) else panic("refused")
+    expect not has_clash(found, shape, offsets)
+    for period_x in 1..found.period_x { expect has_clash(Coloring { period_x }, shape, offsets) }
+  }
 }
 
 // This tries periods and slides that the search leaves out, too.

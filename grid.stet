@@ -1,6 +1,6 @@
 // A grid's shape, and where an offset leads from each of its cells.
 
-import ./axis { Axis, End, follow, max_cells }
+import ./axis { Axis, End, Jumps, follow, max_cells }
 
 // A grid's values are listed row by row and then layer by layer, so x varies fastest. Along an axis
 // that wraps, the last cell is followed by the first. Any other has a low end, at 0, and a high
@@ -85,26 +85,44 @@ internal fn Shape.z_axis(self) -> Axis {
   Axis { size: @depth, wraps: @wraps_z, low: @low_z, high: @high_z }
 }
 
+// Each jump along x, with each along y and each along z. Without mirrors that's just one, but a
+// huge offset that's reflected may have one for every cell, so they aren't listed.
+internal data Fan { x: Jumps, y: Jumps, z: Jumps }
+
+internal fn Fan.has(self, jump: Offset) -> Bool {
+  @x.has(jump.x) and @y.has(jump.y) and @z.has(jump.z)
+}
+
+internal fn Fan.at(self, i: Size, j: Size, k: Size) -> Offset {
+  Offset { x: @x.first - 2 * i, y: @y.first - 2 * j, z: @z.first - 2 * k }
+}
+
 // Returns every difference between the coordinates of a cell and of its neighbor at this offset.
-internal fn Shape.jumps(self, offset: Offset) -> List<Offset> {
+internal fn Shape.jumps(self, offset: Offset) -> List<Fan> {
   claim every cell: Cell {
     every other: Cell {
       if @reads(cell, offset, other) {
-        any jump in result { is_jump(cell, jump, other) }
+        any fan in result { fan.has(jump_between(cell, other)) }
       }
     }
   }
 
-  claim every jump in result { @has_jump(offset, jump) }
+  claim every fan in result {
+    every jump: Offset { not fan.has(jump) or @has_jump(offset, jump) }
+  }
 
-  var jumps = List<Offset>()
+  var fans = List<Fan>()
   for x in @x_axis().jumps(offset.x) {
     for y in @y_axis().jumps(offset.y) {
-      for z in @z_axis().jumps(offset.z) { jumps.push(Offset { x, y, z }) }
+      for z in @z_axis().jumps(offset.z) { fans.push(Fan { x, y, z }) }
     }
   }
 
-  jumps
+  fans
+}
+
+internal fn jump_between(cell: Cell, other: Cell) -> Offset {
+  Offset { x: other.x - cell.x, y: other.y - cell.y, z: other.z - cell.z }
 }
 
 // Whether both cells are in the grid, and the offset leads from the first to the second.

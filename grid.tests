@@ -15,7 +15,12 @@ test "the jumps are just the distances between cells and their neighbors" (reque
       Offset { x: to.x - cell.x, y: to.y - cell.y, z: to.z - cell.z }
     })
 
-    expect Set.of(shape.jumps(offset)) == Set.of(distances)
+    jumps = shape.jumps(offset).flat_map(fan => {
+      box = Shape { width: fan.x.count, height: fan.y.count, depth: fan.z.count }
+      plain.cells(box).map(cell => fan.at(cell.x, cell.y, cell.z))
+    })
+
+    expect Set.of(jumps) == Set.of(distances)
   }
 }
 
@@ -24,6 +29,7 @@ test "cell_at goes through the cells in the order of a grid's values" (request: 
 }
 
 test "an offset can be any Int" {
-  expect Axis { size: 5, wraps: true }.jumps(Int.min_value()) == [2, -3]
+  expect Axis { size: 5, wraps: true }.jumps(Int.min_value())
+    == [Jumps { first: 2, count: 1 }, Jumps { first: -3, count: 1 }]
   expect Axis { size: 5, wraps: false }.jumps(each(Int.min_value(), Int.max_value())) == []
 }

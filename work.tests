@@ -1,6 +1,7 @@
 // How much work a sweep takes. A test counts CPU time in steps, so these limits are the same on
 // every machine.
 import tasks
+import ./coloring
 import ./checkerboard { Layout, Offset, Shape }
 import ./plain { Request, cross }
 
@@ -53,4 +54,17 @@ test "a sweep's work is in proportion to its offsets, whichever axis they're alo
 
   plan = Layout(shape, offsets, 700).with_part_size(1)
   sweep_within(plan, 1us * plan.cell_count() * count / 2)
+}
+
+// From every cell of a side that has 2^16 + 1, this lands in a mirror image.
+const far = (1 << 62) + (1 << 16)
+
+test "huge offsets that are reflected along every axis are colored or refused quickly" {
+  side = (1 << 16) + 1
+  shape = plain.walled(Shape { width: side, height: side, depth: side / 2 }, :cell)
+  (odd, even) = (Offset { x: far + 1, y: far, z: far }, Offset { x: far, y: far, z: far })
+  expect tasks.isolated(limits: tasks.Limits { cpu: :total(1s) }, () => {
+    expect coloring.find(shape, [odd], 16)?.color_count() == 2
+    expect coloring.find(shape, [odd, even], 16) is none
+  }) succeeds
 }

@@ -1,23 +1,29 @@
 // Why a coloring that works at the origin works everywhere, and which rows have each color.
 part of coloring
 
-spec fn has_every_jump(shape: Shape, offsets: [Offset], jumps: [Offset]) -> Bool {
+spec fn has_every_jump(shape: Shape, offsets: [Offset], fans: [Fan]) -> Bool {
   opaque
 
   every offset in offsets {
     every cell: Cell {
       every other: Cell {
-        if shape.reads(cell, offset, other) and other != cell {
-          any jump in jumps { grid.is_jump(cell, jump, other) }
+        if shape.reads(cell, offset, other) {
+          any fan in fans { fan.has(grid.jump_between(cell, other)) }
         }
       }
     }
   }
 }
 
-proof fn Coloring.is_independent_by(self, shape: Shape, offsets: [Offset], jumps: [Offset]) {
-  require has_every_jump(shape, offsets, jumps), every jump in jumps { @tells_apart(jump) }
+proof fn Coloring.is_independent_by(self, shape: Shape, offsets: [Offset], fans: [Fan]) {
+  require has_every_jump(shape, offsets, fans), every fan in fans { @tells_all_apart(fan) }
   claim @is_independent(shape, offsets)
+}
+
+spec fn Coloring.tells_all_apart(self, fan: Fan) -> Bool {
+  every jump: Offset {
+    if fan.has(jump) and jump != Offset {} { @tells_apart(jump) }
+  }
 }
 
 spec fn Coloring.tells_apart(self, jump: Offset) -> Bool {

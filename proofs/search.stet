@@ -4,14 +4,20 @@
 // it. Each coloring has a *normal* one, which the search tries, and which fails on no other jumps.
 part of coloring
 
-spec fn has_only_jumps(shape: Shape, offsets: [Offset], jumps: [Offset]) -> Bool {
-  every jump in jumps {
-    jump != Offset {} and any offset in offsets { shape.has_jump(offset, jump) }
+spec fn has_only_jumps(shape: Shape, offsets: [Offset], fans: [Fan]) -> Bool {
+  every fan in fans {
+    every jump: Offset {
+      not fan.has(jump) or any offset in offsets { shape.has_jump(offset, jump) }
+    }
   }
 }
 
-spec fn Coloring.misses_one_of(self, jumps: [Offset]) -> Bool {
-  any jump in jumps { @color_at(jump.x, jump.y, jump.z) == 0 }
+spec fn Coloring.misses_one_of(self, fans: [Fan]) -> Bool {
+  any fan in fans {
+    any jump: Offset {
+      fan.has(jump) and jump != Offset {} and @color_at(jump.x, jump.y, jump.z) == 0
+    }
+  }
 }
 
 spec fn Coloring.has_colors(self, count: Int) -> Bool { @period_x * @period_y * @period_z == count }
@@ -158,17 +164,17 @@ proof fn Coloring.fails_with_normal(self, shape: Shape, offsets: [Offset], jump:
 proof fn rules_out(
   shape: Shape,
   offsets: [Offset],
-  jumps: [Offset],
+  fans: [Fan],
   count: Int,
   colorings: [Coloring],
 ) {
-  require count <= 1 << 56, has_only_jumps(shape, offsets, jumps)
+  require count <= 1 << 56, has_only_jumps(shape, offsets, fans)
   require needs_more_colors(shape, offsets, count - 1)
   require every coloring: Coloring {
     if coloring.has_colors(count) and coloring.is_normal(shape) { colorings.has(coloring) }
   }
 
-  require every coloring in colorings { coloring.misses_one_of(jumps) }
+  require every coloring in colorings { coloring.misses_one_of(fans) }
   claim needs_more_colors(shape, offsets, count)
 
   prove every rival: Coloring {
@@ -176,8 +182,12 @@ proof fn rules_out(
   } by {
     normal = rival.normal(shape)
     prove normal.has_colors(count) and normal.is_normal(shape)
-    prove every jump in jumps {
-      if normal.color_at(jump.x, jump.y, jump.z) == 0 { not rival.is_independent(shape, offsets) }
+    prove every jump: Offset {
+      if jump != Offset {}
+          and (any offset in offsets { shape.has_jump(offset, jump) })
+          and normal.color_at(jump.x, jump.y, jump.z) == 0 {
+        not rival.is_independent(shape, offsets)
+      }
     } by {
       rival.fails_with_normal(shape, offsets, jump)
     }
