@@ -12,7 +12,9 @@ import ./parts { Part }
 import ./stencil { Stencil }
 import ./strips
 import ./tiling
-import ./translation { Span, Translation, Zone, is_cycle, is_span, is_zone, stride_of }
+import ./translation {
+  Span, Translation, Zone, is_cycle, is_span, is_zone, stride_of, zone_between,
+}
 
 // Goes through the cells of a part that an update changes, a stack of runs at a time. The band that
 // it's at is in layer z, and `runs` has one cycle of it.
@@ -36,8 +38,8 @@ internal fn Bands.new(plan: Layout, part: Part, reach: Size) -> Bands {
   (height, rows_left) = (plan.shape.height, part.last_row + 1 - part.first_row)
   rows = plan.translation.cycle_size * plan.coloring.period_y
 
-  // Each run is from a span of its own, and has at least one of the part's cells.
-  most_runs = min(plan.translation.spans.sum(spans => spans.size), part.end - part.start)
+  // Each run has at least one of the part's cells.
+  most_runs = min(plan.translation.most_runs, part.end - part.start)
   runs = Cycle(rows, most_runs, plan.offsets.size)
   bands = Bands {
     part,
@@ -92,16 +94,22 @@ fn Bands.advance(edit self, plan: Layout) -> Bool {
 
   (z, start_y, y_zone, z_zone) = find_band(plan, @part, @z, @end_y) else return false
 
-  // The part's first and last rows may be cut short, so each is a band by itself.
+  // The part's first and last rows may be cut short, so each is a band by itself. So is each row of
+  // a reversed zone.
   row = z * plan.shape.height + start_y
-  is_cut = row == @part.first_row or row == @part.last_row
+  is_cut = row == @part.first_row or row == @part.last_row or y_zone.is_reversed
   end_y = if is_cut { start_y + 1 } else { min(y_zone.end, start_y + @part.last_row - row) }
   rows_left = @part.last_row + 1 - (row + end_y - start_y)
   if rows_left >= @rows_left { panic("each band comes after the last") }
 
   band = Band { part: @part, z, start_y, end_y }
   proof band.is_valid_in(plan, y_zone, z_zone)
-  translate(edit @runs, plan, band, y_zone, z_zone)
+  if y_zone.is_reversed or z_zone.is_reversed {
+    translate_reversed(edit @runs, plan, band)
+  } else {
+    translate(edit @runs, plan, band, y_zone, z_zone)
+  }
+
   spec translated = @runs
   @runs.limit(@reach)
   (@z, @end_y, @rows_left) = (z, end_y, rows_left)
@@ -195,6 +203,17 @@ inline fn zone_from(
   zones.get(zones.partition_point(zone => zone.end <= from))
 }
 
+// A reversed zone's steps differ from row to row, or layer to layer, so the band gets its own.
+fn translate_reversed(edit runs: Cycle, plan: Layout, band: Band) {
+  proved require fits(runs, plan), band.is_valid(plan)
+  claim band.has_begun(plan, runs) and band.is_done(plan, runs, band.end_y, 0)
+
+  lanes = plan.coloring.period_x
+  y_zone = zone_between(plan.stencil.y, lanes, band.start_y, band.end_y)
+  z_zone = zone_between(plan.stencil.z, plan.shape.height * lanes, band.z, band.z + 1)
+  translate(edit runs, plan, band, y_zone, z_zone)
+}
+
 // Finds a band's first cycle.
 inline fn translate(edit runs: Cycle, plan: Layout, band: Band, y_zone: Zone, z_zone: Zone) {
   proved require fits(runs, plan), band.is_valid(plan), band.is_in(plan, y_zone, z_zone)
@@ -216,7 +235,11 @@ inline fn translate(edit runs: Cycle, plan: Layout, band: Band, y_zone: Zone, z_
     for number, span in spans {
       invariant band.has_begun(plan, runs) and band.is_done(plan, runs, y, reached(spans, number))
 
-      add_span(edit runs, plan, band, y, lane, span, y_zone, z_zone)
+      if span.is_reversed {
+        add_cells(edit runs, plan, band, y, lane, span, y_zone, z_zone)
+      } else {
+        add_span(edit runs, plan, band, y, lane, span, y_zone, z_zone)
+      }
     }
 
     proof band.ends_row(plan, runs, y, spans)
@@ -225,6 +248,30 @@ inline fn translate(edit runs: Cycle, plan: Layout, band: Band, y_zone: Zone, z_
   }
 
   proof band.ends_cycle(plan, runs, y)
+}
+
+// Adds a run for each cell of a reversed span that the part has in row y.
+fn add_cells(
+  edit runs: Cycle,
+  plan: Layout,
+  band: Band,
+  y: Size,
+  lane: Size,
+  span: Span,
+  y_zone: Zone,
+  z_zone: Zone,
+) {
+  proved require band.has_begun(plan, runs), band.is_done(plan, runs, y, span.first)
+  proved require band.is_in(plan, y_zone, z_zone), band.has_span(plan, y, lane, span)
+  claim band.has_begun(plan, runs) and band.is_done(plan, runs, y, span.first + span.size)
+
+  strip_start = plan.strip_starts[plan.first_strip(y, band.z) + lane]
+  first = max(span.first, band.part.start - strip_start)
+  end = min(span.first + span.size, band.part.end - strip_start)
+  for index in first..end {
+    cell = plan.translation.cell_span(plan.stencil, lane, index)
+    add_span(edit runs, plan, band, y, lane, cell, y_zone, z_zone)
+  }
 }
 
 // Adds the run that a span has in row y, unless the part has none of it.

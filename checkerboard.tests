@@ -322,6 +322,16 @@ test "the sweeps and a caller's kernel are right with each mix of ends" {
   expect_plain_update(plan)
 }
 
+test "the sweeps and a caller's kernel are right where long stretches are read backward" {
+  set_time_limit(120s)
+  ends = each((End.cell, End.cell), (End.face, End.fixed), (End.fixed, End.face))
+  shape = plain.with_ends(Shape { width: 41, height: 9, depth: 4 }, ends, ends, ends)
+  far = each(Offset { x: -25 }, Offset { x: 37, y: 4 }, Offset { x: -9, y: -6, z: each(-3, 3) })
+  plan = Layout(shape, [far, Offset { x: 1 }], 200).with_part_size(each(7, 100, 10_000))
+  expect_plain_sweeps(plan)
+  expect_plain_update(plan)
+}
+
 test "the sweeps are right on a row that's too long for one pass" {
   offsets = List.filled_by(11, k => Offset { x: k % 3 - 1 })
   expect_plain_sweeps(Layout(Shape { width: 8200, wraps_x: true }, offsets))

@@ -52,11 +52,13 @@ internal fn find(offsets: Stencil, plane_starts: [Size]) -> List<Line> {
   lines
 }
 
-// Returns the inner coordinates, unless there are none or some step wraps among them.
+// Returns the inner coordinates, unless there are none or some step wraps or is reflected among
+// them.
 fn only_range(reach: Reach) -> Range? {
   claim if result is some(range) { range.is_true(reach) }
 
   [start, end] = reach.cuts() else return none
+  if reach.is_reversed(start, end) { return none }
   Range { start, end }
 }
 

@@ -57,7 +57,22 @@ fn Reach.interior(self) -> (Size, Size) {
   if start < end { (start, end) } else { (0, 0) }
 }
 
-// Returns the ends of the interior, and each place between them where a step's distance changes.
+// Whether these are several coordinates between two cuts, over which some step is reflected. Its
+// distance then differs from each one to the next.
+internal fn Reach.is_reversed(self, start: Size, end: Size) -> Bool {
+  end - start > 1 and @axis.mirrors() and @steps.any(step => {
+    (turn, turn_back) = @axis.reflected(step)
+    turn <= start < turn_back
+  })
+}
+
+// Whether these coordinates are inner ones, and even ones unless they're reversed.
+internal spec fn Reach.is_stretch(self, start: Int, end: Int, is_reversed: Bool) -> Bool {
+  (every from in start..end { @is_inner(from) }) and (is_reversed or @is_even(start, end))
+}
+
+// Returns the ends of the interior, and each place between them where a step begins to wrap, or
+// begins or ceases to be reflected.
 internal fn Reach.cuts(self) -> List<Size> {
   claim result.size >= 1 and result[result.size - 1] <= @axis.size
   claim every from in 0..@axis.size {
@@ -68,7 +83,9 @@ internal fn Reach.cuts(self) -> List<Size> {
     every a in 0..b { result[a] < result[b] }
   }
 
-  claim every at in 1..result.size { @is_even(result[at - 1], result[at]) }
+  claim every at in 1..result.size {
+    @is_stretch(result[at - 1], result[at], @is_reversed(result[at - 1], result[at]))
+  }
 
   (start, end) = @interior()
   var found: List<Size> = [start, end]
@@ -81,7 +98,8 @@ internal fn Reach.cuts(self) -> List<Size> {
     }
 
     (turn, turn_back) = @axis.reflected(step)
-    for cut in max(turn, start + 1)..=min(turn_back, end - 1) { found.push(cut) }
+    if start < turn < end { found.push(turn) }
+    if turn < turn_back < end and start < turn_back { found.push(turn_back) }
   }
 
   found.sort()

@@ -17,17 +17,30 @@ internal data Translation {
   cycle_size: Size,
   // Whether all strides are the same, as they are unless the planes' rows differ in length.
   has_one_stride: Bool,
+  // Each lane's stride.
+  strides: List<Size>,
+  // The most runs that a cycle can have.
+  most_runs: Size,
 }
 
 // A piece of a strip over which no offset meets an edge of the row. It's the same in every row.
-internal data Span { first: Size, size: Size, stride: Size, sources: List<Place> }
+//
+// If it's reversed, some offset reads it backward in a mirror. Each of its cells is then a run by
+// itself, and is translated when a sweep comes to it, since a huge offset may reverse a whole row.
+internal data Span {
+  first: Size,
+  size: Size,
+  stride: Size,
+  sources: List<Place>,
+  is_reversed: Bool,
+}
 
 // A cell of a row, by its strip and its index in that.
 internal data Place { lane: Size, index: Size, stride: Size }
 
-// A stretch of y or z over which no offset begins to wrap. `steps` has how far on in strip_starts
-// each offset leads along that axis.
-internal data Zone { start: Size, end: Size, steps: List<Step> }
+// A stretch of y or z over which no offset meets an edge. `steps` has how far on in strip_starts
+// each offset leads along that axis. If it's reversed, that's only true of its first row or layer.
+internal data Zone { start: Size, end: Size, steps: List<Step>, is_reversed: Bool }
 type Step = Int where -(1 << 56) <= it <= 1 << 56
 
 internal fn Translation.new(offsets: Stencil) -> Translation {
@@ -37,13 +50,25 @@ internal fn Translation.new(offsets: Stencil) -> Translation {
   gap = lanes.gcd(grid.coloring.course_slide_x)
   cycle_size = lanes / gap
   strides = strides_of(grid, cycle_size)
+  spans = cut_spans(offsets, strides, proof_only(cycle_size))
   Translation {
-    spans: cut_spans(offsets, strides, proof_only(cycle_size)),
+    most_runs: spans.sum(pieces => pieces.sum(span => if span.is_reversed {
+      span.size
+    } else {
+      1
+    })),
+    spans,
     y_zones: cut_zones(offsets.y, lanes),
     z_zones: cut_zones(offsets.z, grid.height * lanes),
     cycle_size,
     has_one_stride: strides.all(stride => stride == strides[0]),
+    strides,
   }
+}
+
+// Returns one cell of a reversed span, as a span of its own.
+internal fn Translation.cell_span(self, offsets: Stencil, lane: Size, index: Size) -> Span {
+  span_at(offsets, @strides, lane, index, 1, false, proof_only(@cycle_size))
 }
 
 // Returns each lane's stride, which is the cells of all the lanes that a cycle visits from it.
@@ -76,7 +101,11 @@ fn cut_zones(reach: Reach, scale: Size) -> List<Zone> {
   claim are_zones(reach, scale, result)
 
   ends = reach.cuts()
-  zones = List.filled_by(ends.size - 1, at => zone_between(reach, scale, ends[at], ends[at + 1]))
+  zones = List.filled_by(ends.size - 1, at => {
+    (start, end) = (ends[at], ends[at + 1])
+    Zone { ..zone_between(reach, scale, start, end), is_reversed: reach.is_reversed(start, end) }
+  })
+
   prove every from in 0..reach.axis.size {
     if reach.is_inner(from) {
       any zone in zones { zone.start <= from < zone.end }
@@ -86,11 +115,11 @@ fn cut_zones(reach: Reach, scale: Size) -> List<Zone> {
   zones
 }
 
-fn zone_between(reach: Reach, scale: Size, start: Size, end: Size) -> Zone {
+internal fn zone_between(reach: Reach, scale: Size, start: Size, end: Size) -> Zone {
   claim result.start == start and result.end == end and has_steps(reach, scale, result)
 
   steps = List<Step>.filled_by(reach.steps.size, k => (reach.after(start, k) - start) * scale)
-  Zone { start, end, steps }
+  Zone { start, end, steps, is_reversed: false }
 }
 
 fn cut_spans(offsets: Stencil, strides: [Size], cycle_size: ProofOnly<Size>) -> List<List<Span>> {
@@ -112,7 +141,8 @@ fn cut_spans(offsets: Stencil, strides: [Size], cycle_size: ProofOnly<Size>) -> 
       size = count_below(ends[at], lane, lanes) - first
       proof cuts_lane(offsets, lane, ends[at - 1], ends[at])
       if size > 0 {
-        pieces.push(span_at(offsets, strides, lane, first, size, cycle_size))
+        is_reversed = size > 1 and offsets.x.is_reversed(ends[at - 1], ends[at])
+        pieces.push(span_at(offsets, strides, lane, first, size, is_reversed, cycle_size))
       }
     }
 
@@ -128,6 +158,7 @@ fn span_at(
   lane: Size,
   first: Size,
   size: Size,
+  is_reversed: Bool,
   cycle_size: ProofOnly<Size>,
 ) -> Span {
   proved require are_strides(offsets.tiling, cycle_size, strides), lane < strides.size
@@ -140,5 +171,5 @@ fn span_at(
     Place { lane: x % lanes, index: x / lanes, stride: strides[x % lanes] }
   })
 
-  Span { first, size, stride: strides[lane], sources }
+  Span { first, size, stride: strides[lane], sources, is_reversed }
 }

@@ -68,3 +68,31 @@ test "huge offsets that are reflected along every axis are colored or refused qu
     expect coloring.find(shape, [odd, even], 16) is none
   }) succeeds
 }
+
+fn along(long: Axis, size: Int, step: Int) -> (Shape, Offset) {
+  match long {
+    :x => (Shape { width: size }, Offset { x: step })
+    :y => (Shape { width: 1, height: size }, Offset { y: step })
+    :z => (Shape { width: 1, depth: size }, Offset { z: step })
+  }
+}
+
+test "a huge offset adds nothing to a layout's tables, though it's reflected from every cell" {
+  (shape, offset) = along(each(Axis.all), (1 << 16) + 1, far + 1)
+  tables = Layout(plain.walled(shape, :cell), [offset]).translation
+  expect tables.spans.sum(spans => spans.size) + tables.y_zones.size + tables.z_zones.size <= 6
+}
+
+test "a rod of a billion cells is planned quickly, whatever its offset" {
+  rod = plain.walled(Shape { width: (1 << 30) + 1 }, :cell)
+  x = each(1, (1 << 30) + 1, Int.max_value(), Int.min_value() + (1 << 29) + 1)
+  expect tasks.isolated(limits: tasks.Limits { cpu: :total(10ms) }, () => {
+    expect Layout(rod, [Offset { x }]).color_count() == 2
+  }) succeeds
+}
+
+test "a sweep's work is in proportion to its cells, though each read is reflected" {
+  (shape, offset) = along(each(Axis.all), 4001, 4001)
+  plan = Layout(plain.walled(shape, :cell), [offset]).with_part_size(1)
+  sweep_within(plan, 10us * plan.cell_count())
+}
