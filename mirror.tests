@@ -96,3 +96,16 @@ test "an axis can't both wrap and mirror" {
 
   expect Layout(shape, cross(3)) fails :bad_shape
 }
+
+fn run_count(shape: Shape, offsets: [Offset]) -> Int {
+  plan = Layout(shape, offsets)
+  var count = 0
+  for color in 0..plan.color_count() { plan.each_run(color, _ => count += 1) }
+  count
+}
+
+test "a usual stencil's runs are as long with mirrors as they are wrapped" {
+  (torus, offsets) = (plain.torus(64, 6, 6), each(cross(3), plain.box(3)))
+  box = walled(Shape { width: 64, height: 6, depth: 6 }, each(End.face, End.cell))
+  expect run_count(box, offsets) == run_count(torus, offsets)
+}
