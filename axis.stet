@@ -1,4 +1,5 @@
 // One axis of a grid, and where a step along it leads.
+part proofs/axis
 
 // The most cells that a list can hold.
 pub const max_cells = 1 << 48
@@ -12,6 +13,7 @@ pub type End = fixed | face | cell
 pub spec fn follow(position: Int, size: Int, wraps: Bool, low: End, high: End) -> Int? {
   decreases reflections_left(position, size, low, high)
   claim if result is some(cell) { 0 <= cell < size }
+  claim if size >= 1 and (wraps or (low != :fixed and high != :fixed)) { result is not none }
 
   if size < 1 { return none }
   if 0 <= position < size { return position }
@@ -63,12 +65,24 @@ internal fn Axis.forward(self, step: Int) -> Size { step.floor_mod(@period()) }
 
 // Returns where a step leads, from one of its `readers`.
 internal fn Axis.after(self, from: Size, step: Int) -> Size {
+  claim if from < @size and @follow(from + step) is some(to) { result == to }
+
+  proof if from < @size { @takes_step(from, step) }
   at = (from + @forward(step)) % @period()
   if at < @size { at } else { 2 * (@size - 1) + @high.repeats() - at }
 }
 
 // Returns the coordinates from which a step goes past no fixed end, as a start and an end.
 internal fn Axis.readers(self, step: Int) -> (Size, Size) {
+  claim result.0 <= @size and result.1 <= @size
+  claim every from in 0..@size {
+    (@follow(from + step) is not none) == (result.0 <= from < result.1)
+  }
+
+  prove every from in 0..@size { (@follow(from + step) is not none) == @reaches(from + step) } by {
+    @follows(from + step)
+  }
+
   if @wraps or (@low != :fixed and @high != :fixed) { return (0, @size) }
 
   // A mirror shows the cells once more, and after them the other end, which is fixed.
@@ -90,8 +104,16 @@ internal fn Axis.reflected(self, step: Int) -> (Int, Int) {
 // are reflected, so each is 2 less than the last.
 internal data Jumps { first: Int, count: Size } where count >= 1
 
-internal fn Jumps.has(self, jump: Int) -> Bool {
+internal spec fn Jumps.has(self, jump: Int) -> Bool {
+  opaque
+
   @first - 2 * @count < jump <= @first and (@first - jump) % 2 == 0
+}
+
+internal fn Jumps.has_zero(self) -> Bool {
+  claim result == @has(0)
+
+  0 <= @first < 2 * @count and @first % 2 == 0
 }
 
 // Returns every distance that a step can cover inside the grid. There's one for the cells before
@@ -103,25 +125,29 @@ internal fn Axis.jumps(self, step: Int) -> List<Jumps> {
     }
   }
 
-  claim every jumps in result {
-    every jump: Int {
-      if jumps.has(jump) {
-        any from in 0..@size { @follow(from + step) == from + jump }
-      }
-    }
-  }
+  claim every jumps in result { @covers_all(step, jumps) }
 
   (start, end) = @readers(step)
   (turn, turn_back) = @reflected(step)
+  prove every from in start..end { @follow(from + step) == @lands(from, step) } by {
+    @takes_step(from, step)
+  }
+
   (first, count) = (max(turn, start), min(turn_back, end) - max(turn, start))
   var all = List<Jumps>()
-  if start < min(turn, end) { all.push(Jumps { first: @forward(step), count: 1 }) }
+  if start < min(turn, end) {
+    all.push(Jumps { first: @forward(step), count: 1 })
+    proof @covers_from(start, step, all[all.size - 1])
+  }
+
   if count > 0 {
     all.push(Jumps { first: @after(first, step) - first, count })
+    proof @covers_from(first, step, all[all.size - 1])
   }
 
   if max(turn_back, start) < end {
     all.push(Jumps { first: @forward(step) - @period(), count: 1 })
+    proof @covers_from(end - 1, step, all[all.size - 1])
   }
 
   all

@@ -209,6 +209,7 @@ fn translate_reversed(edit runs: Cycle, plan: Layout, band: Band) {
   claim band.has_begun(plan, runs) and band.is_done(plan, runs, band.end_y, 0)
 
   lanes = plan.coloring.period_x
+  proof plan.stencil.z.is_even_alone(band.z)
   y_zone = zone_between(plan.stencil.y, lanes, band.start_y, band.end_y)
   z_zone = zone_between(plan.stencil.z, plan.shape.height * lanes, band.z, band.z + 1)
   translate(edit runs, plan, band, y_zone, z_zone)
@@ -216,7 +217,7 @@ fn translate_reversed(edit runs: Cycle, plan: Layout, band: Band) {
 
 // Finds a band's first cycle.
 inline fn translate(edit runs: Cycle, plan: Layout, band: Band, y_zone: Zone, z_zone: Zone) {
-  proved require fits(runs, plan), band.is_valid(plan), band.is_in(plan, y_zone, z_zone)
+  proved require fits(runs, plan), band.is_valid(plan), band.follows(plan, y_zone, z_zone)
   claim band.has_begun(plan, runs) and band.is_done(plan, runs, band.end_y, 0)
 
   runs.clear(band.start_y, band.end_y)
@@ -262,16 +263,24 @@ fn add_cells(
   z_zone: Zone,
 ) {
   proved require band.has_begun(plan, runs), band.is_done(plan, runs, y, span.first)
-  proved require band.is_in(plan, y_zone, z_zone), band.has_span(plan, y, lane, span)
+  proved require band.follows(plan, y_zone, z_zone), band.has_span(plan, y, lane, span)
   claim band.has_begun(plan, runs) and band.is_done(plan, runs, y, span.first + span.size)
 
   strip_start = plan.strip_starts[plan.first_strip(y, band.z) + lane]
-  first = max(span.first, band.part.start - strip_start)
-  end = min(span.first + span.size, band.part.end - strip_start)
+  span_end = span.first + span.size
+  first = (band.part.start - strip_start).clamp(span.first, span_end)
+  end = (band.part.end - strip_start).clamp(first, span_end)
+  proof band.finds_span(plan, y, lane, span)
+  proof band.skips_cells(plan, runs, y, lane, span, span.first, first)
   for index in first..end {
+    invariant band.has_begun(plan, runs) and band.is_done(plan, runs, y, index)
+
+    proof band.span_cell(plan, y, lane, span, index - span.first)
     cell = plan.translation.cell_span(plan.stencil, lane, index)
     add_span(edit runs, plan, band, y, lane, cell, y_zone, z_zone)
   }
+
+  proof band.skips_cells(plan, runs, y, lane, span, end, span_end)
 }
 
 // Adds the run that a span has in row y, unless the part has none of it.
@@ -286,7 +295,8 @@ inline fn add_span(
   z_zone: Zone,
 ) {
   proved require band.has_begun(plan, runs), band.is_done(plan, runs, y, span.first)
-  proved require band.is_in(plan, y_zone, z_zone), band.has_span(plan, y, lane, span)
+  proved require band.follows(plan, y_zone, z_zone), band.has_span(plan, y, lane, span)
+  proved require not span.is_reversed
   claim band.has_begun(plan, runs) and band.is_done(plan, runs, y, span.first + span.size)
 
   (count, starts, row) = (plan.offsets.size, plan.strip_starts[..], plan.first_strip(y, band.z))
@@ -294,7 +304,7 @@ inline fn add_span(
   proof band.finds_span(plan, y, lane, span)
   (start, end) = (max(whole_start, band.part.start), min(whole_start + span.size, band.part.end))
   if start >= end {
-    proof band.skips_span(plan, runs, y, lane, span)
+    proof band.skips_cells(plan, runs, y, lane, span, span.first, span.first + span.size)
     return
   }
 

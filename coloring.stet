@@ -1,5 +1,5 @@
 // Repeating colorings of a grid, and the search for one in which no cell reads its own color.
-part proofs/coloring, proofs/search
+part proofs/coloring, proofs/fan, proofs/search
 
 import ./grid { Cell, Fan, Offset, Shape }
 
@@ -155,7 +155,11 @@ fn Coloring.separates_all(self, fans: [Fan]) -> Bool {
   while fans.all(fan => @separates_first(fan, reach)) {
     decreases enough - reach
 
-    if reach == enough { return true }
+    if reach == enough {
+      prove every fan in fans { @tells_all_apart(fan) } by { @first_speak_for_all(fan) }
+      return true
+    }
+
     reach = min(2 * reach, enough)
   }
 
@@ -164,6 +168,8 @@ fn Coloring.separates_all(self, fans: [Fan]) -> Bool {
 
 // Tries the first few of a fan's jumps along each axis.
 fn Coloring.separates_first(self, fan: Fan, reach: Int) -> Bool {
+  claim if result { @allows_first(fan, reach) } else { @misses(fan) }
+
   for k in 0..min(fan.z.count, reach) {
     for j in 0..min(fan.y.count, reach) {
       for i in 0..min(fan.x.count, reach) {

@@ -1,4 +1,5 @@
 // A grid's shape, and where an offset leads from each of its cells.
+part proofs/grid
 
 import ./axis { Axis, End, Jumps, follow, max_cells }
 
@@ -89,9 +90,8 @@ internal fn Shape.z_axis(self) -> Axis {
 // huge offset that's reflected may have one for every cell, so they aren't listed.
 internal data Fan { x: Jumps, y: Jumps, z: Jumps }
 
-internal fn Fan.has(self, jump: Offset) -> Bool {
-  @x.has(jump.x) and @y.has(jump.y) and @z.has(jump.z)
-}
+// Whether some cell reads itself.
+internal fn Fan.has_zero(self) -> Bool { @x.has_zero() and @y.has_zero() and @z.has_zero() }
 
 internal fn Fan.at(self, i: Size, j: Size, k: Size) -> Offset {
   Offset { x: @x.first - 2 * i, y: @y.first - 2 * j, z: @z.first - 2 * k }
@@ -102,27 +102,36 @@ internal fn Shape.jumps(self, offset: Offset) -> List<Fan> {
   claim every cell: Cell {
     every other: Cell {
       if @reads(cell, offset, other) {
-        any fan in result { fan.has(jump_between(cell, other)) }
+        any fan in result { fan.joins(cell, other) }
       }
     }
   }
 
-  claim every fan in result {
-    every jump: Offset { not fan.has(jump) or @has_jump(offset, jump) }
+  claim every fan in result { @has_jumps(offset, fan) }
+
+  (xs, ys, zs) = (@x_axis().jumps(offset.x), @y_axis().jumps(offset.y), @z_axis().jumps(offset.z))
+  fans = combine(xs, ys, zs)
+  prove every fan in fans { @has_jumps(offset, fan) } by { @covers_fan(offset, fan) }
+  fans
+}
+
+fn combine(xs: [Jumps], ys: [Jumps], zs: [Jumps]) -> List<Fan> {
+  claim every x in xs {
+    every y in ys {
+      every z in zs { result.has(Fan { x, y, z }) }
+    }
   }
 
+  claim every fan in result { xs.has(fan.x) and ys.has(fan.y) and zs.has(fan.z) }
+
   var fans = List<Fan>()
-  for x in @x_axis().jumps(offset.x) {
-    for y in @y_axis().jumps(offset.y) {
-      for z in @z_axis().jumps(offset.z) { fans.push(Fan { x, y, z }) }
+  for x in xs {
+    for y in ys {
+      for z in zs { fans.push(Fan { x, y, z }) }
     }
   }
 
   fans
-}
-
-internal fn jump_between(cell: Cell, other: Cell) -> Offset {
-  Offset { x: other.x - cell.x, y: other.y - cell.y, z: other.z - cell.z }
 }
 
 // Whether both cells are in the grid, and the offset leads from the first to the second.
@@ -146,11 +155,4 @@ pub spec fn Shape.follow_z(self, z: Int) -> Int? { follow(z, @depth, @wraps_z, @
 
 internal spec fn is_jump(cell: Cell, jump: Offset, other: Cell) -> Bool {
   jump.x == other.x - cell.x and jump.y == other.y - cell.y and jump.z == other.z - cell.z
-}
-
-// Whether the offset covers this distance from somewhere.
-internal spec fn Shape.has_jump(self, offset: Offset, jump: Offset) -> Bool {
-  (any x in 0..@width { @follow_x(x + offset.x) == x + jump.x })
-    and (any y in 0..@height { @follow_y(y + offset.y) == y + jump.y })
-    and any z in 0..@depth { @follow_z(z + offset.z) == z + jump.z }
 }

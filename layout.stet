@@ -96,7 +96,7 @@ pub fn Layout.new(shape: Shape, offsets: [Offset], max_colors: Int = 64) -> Layo
     lines,
     translation: Translation(stencil),
     stencil,
-    reads_itself: offsets.any(offset => shape.jumps(offset).any(fan => fan.has(Offset {}))),
+    reads_itself: offsets.any(offset => shape.jumps(offset).any(fan => fan.has_zero())),
   }
 }
 

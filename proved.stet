@@ -1,5 +1,6 @@
 // The package's rules, stated in terms of the calls that a user makes.
-import ./checkerboard { Batch, Cell, Layout, Neighbors, Planes, Run }
+import ./axis
+import ./checkerboard { Batch, Cell, Layout, Neighbors, Offset, Planes, Run, Shape }
 import ./mean
 import ./plain_sweep
 
@@ -125,6 +126,39 @@ pub proof fn runs_lead_to_neighbors(
   prove cell == plan.cell_of(run.start + i)
 
   plan.updates_cell(cell)
+}
+
+// A box that has no fixed end has no boundary values, so no cell is stuck, whatever the offsets
+// are.
+pub proof fn insulated_cells_are_updated(plan: Layout, cell: Cell) {
+  spec shape = plan.shape
+
+  require shape.has(cell)
+  require shape.wraps_x or (shape.low_x != :fixed and shape.high_x != :fixed)
+  require shape.wraps_y or (shape.low_y != :fixed and shape.high_y != :fixed)
+  require shape.wraps_z or (shape.low_z != :fixed and shape.high_z != :fixed)
+
+  claim plan.stencil.updates(plan.position_of(cell))
+
+  plan.updates_cell(cell)
+}
+
+// Nothing flows through a wall: the positions that are equally far from it on each side are the
+// same cell. The other two axes are followed by the same function.
+pub proof fn walls_have_equal_sides(shape: Shape, x: Int, other: Int) {
+  require shape.width >= 2, not shape.wraps_x, 0 <= x < shape.width
+  require (shape.low_x == :face and x + other == -1)
+    or (shape.low_x == :cell and x + other == 0)
+    or (shape.high_x == :face and x + other == 2 * shape.width - 1)
+    or (shape.high_x == :cell and x + other == 2 * shape.width - 2)
+  claim shape.follow_x(other) == x
+}
+
+// An axis that has no mirror just wraps, or stops at its ends.
+pub proof fn fixed_ends_stop_reads(position: Int, size: Int, wraps: Bool) {
+  require size >= 1
+  claim axis.follow(position, size, wraps, :fixed, :fixed)
+    == if wraps or 0 <= position < size { position.floor_mod(size) } else { none }
 }
 
 // An integer sweep's mean is the nearest integer to the true one, and the greater if there's a tie.

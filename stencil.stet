@@ -92,8 +92,14 @@ internal fn Reach.cuts(self) -> List<Size> {
   for k, step in @steps {
     invariant found.has(start) and found.has(end) and every cut in found { start <= cut <= end }
     invariant every j in 0..k {
-      if start < @wraps_at(j) < end {
-        any cut in found { cut == @wraps_at(j) }
+      if start < @turns_at(j) < end {
+        any cut in found { cut == @turns_at(j) }
+      }
+    }
+
+    invariant every j in 0..k {
+      if start < @turns_back_at(j) < end {
+        any cut in found { cut == @turns_back_at(j) }
       }
     }
 
@@ -105,8 +111,10 @@ internal fn Reach.cuts(self) -> List<Size> {
   found.sort()
   found.dedup()
   prove found[0] == start and found[found.size - 1] == end
-  prove every at in 1..found.size { @is_even(found[at - 1], found[at]) } by {
-    @is_even_between_wraps(found[at - 1], found[at])
+  prove every at in 1..found.size {
+    @is_stretch(found[at - 1], found[at], @is_reversed(found[at - 1], found[at]))
+  } by {
+    @is_stretch_between_turns(found[at - 1], found[at])
   }
 
   found

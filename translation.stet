@@ -68,6 +68,12 @@ internal fn Translation.new(offsets: Stencil) -> Translation {
 
 // Returns one cell of a reversed span, as a span of its own.
 internal fn Translation.cell_span(self, offsets: Stencil, lane: Size, index: Size) -> Span {
+  proved require @is_right(offsets), lane < offsets.tiling.coloring.period_x
+  proved require offsets.x.is_inner(index * offsets.tiling.coloring.period_x + lane)
+  claim result.first == index and result.size == 1 and not result.is_reversed
+  claim is_span(offsets, @cycle_size, lane, result)
+
+  proof offsets.x.is_even_alone(index * offsets.tiling.coloring.period_x + lane)
   span_at(offsets, @strides, lane, index, 1, false, proof_only(@cycle_size))
 }
 
@@ -116,7 +122,8 @@ fn cut_zones(reach: Reach, scale: Size) -> List<Zone> {
 }
 
 internal fn zone_between(reach: Reach, scale: Size, start: Size, end: Size) -> Zone {
-  claim result.start == start and result.end == end and has_steps(reach, scale, result)
+  claim result.start == start and result.end == end and not result.is_reversed
+  claim if reach.is_inner(start) { has_steps(reach, scale, result) }
 
   steps = List<Step>.filled_by(reach.steps.size, k => (reach.after(start, k) - start) * scale)
   Zone { start, end, steps, is_reversed: false }
@@ -139,7 +146,13 @@ fn cut_spans(offsets: Stencil, strides: [Size], cycle_size: ProofOnly<Size>) -> 
 
       first = count_below(ends[at - 1], lane, lanes)
       size = count_below(ends[at], lane, lanes) - first
-      proof cuts_lane(offsets, lane, ends[at - 1], ends[at])
+      proof cuts_lane(
+        offsets,
+        lane,
+        ends[at - 1],
+        ends[at],
+        offsets.x.is_reversed(ends[at - 1], ends[at]),
+      )
       if size > 0 {
         is_reversed = size > 1 and offsets.x.is_reversed(ends[at - 1], ends[at])
         pieces.push(span_at(offsets, strides, lane, first, size, is_reversed, cycle_size))
@@ -162,8 +175,9 @@ fn span_at(
   cycle_size: ProofOnly<Size>,
 ) -> Span {
   proved require are_strides(offsets.tiling, cycle_size, strides), lane < strides.size
-  proved require size > 0, is_even_in_lane(offsets, lane, first, size)
-  claim result.first == first and result.size == size and is_span(offsets, cycle_size, lane, result)
+  proved require size > 0, is_stretch_in_lane(offsets, lane, first, size, is_reversed)
+  claim result.first == first and result.size == size and result.is_reversed == is_reversed
+  claim is_span(offsets, cycle_size, lane, result)
 
   lanes = offsets.tiling.coloring.period_x
   sources = List.filled_by(offsets.x.steps.size, k => {

@@ -217,15 +217,23 @@ spec fn Band.is_in(self, plan: Layout, y_zone: Zone, z_zone: Zone) -> Bool {
     and z_zone.start <= @z < z_zone.end
 }
 
+// Whether the zones' steps are true all through the band.
+spec fn Band.follows(self, plan: Layout, y_zone: Zone, z_zone: Zone) -> Bool {
+  @is_in(plan, y_zone, z_zone) and not y_zone.is_reversed and not z_zone.is_reversed
+}
+
 proof fn Band.is_valid_in(self, plan: Layout, y_zone: Zone, z_zone: Zone) {
   spec first = @z * plan.tiling.height
 
   require @part.is_valid(plan.tiling), @is_in(plan, y_zone, z_zone)
   require plan.tiling.coloring.has_layer(@part.color, @z)
+  require @end_y == @start_y + 1 or not y_zone.is_reversed
   require @end_y == @start_y + 1
     or (@part.first_row < first + @start_y and first + @end_y <= @part.last_row)
 
   claim @is_valid(plan)
+
+  plan.stencil.y.is_even_alone(@start_y)
 }
 
 spec fn Band.has(self, plan: Layout, at: Int) -> Bool {
@@ -420,14 +428,14 @@ proof fn Band.span_cell(self, plan: Layout, y: Int, lane: Int, span: Span, i: In
 
   require @is_valid(plan), @has_span(plan, y, lane, span), 0 <= i < span.size
 
-  claim first_x <= x < end_x and plan.stencil.x.is_even(first_x, end_x)
+  claim first_x <= x < end_x and plan.stencil.x.is_stretch(first_x, end_x, span.is_reversed)
   claim grid.has_cell(x, y, @z) and grid.has_cell(first_x, y, @z) and grid.locate(x, y, @z) == at
   claim x % lanes == lane and x / lanes == span.first + i
   claim grid.color_of(at) == @part.color
   claim if @end_y > @start_y + 1 { @part.start <= at < @part.end }
 
   mul_monotonic(i, span.size - 1, lanes)
-  plan.stencil.x.moves_evenly(first_x, end_x, first_x, x)
+  prove plan.stencil.x.is_inner(first_x) and plan.stencil.x.is_inner(x)
   grid.moves_along(first_x, y, @z, i)
   grid.has_position(x, y, @z)
   grid.coloring.where_color_is(@part.color, x, y, @z)
@@ -460,8 +468,8 @@ proof fn Band.finds_source(
   spec (grid, offsets, lanes) = (plan.tiling, plan.stencil, plan.tiling.coloring.period_x)
   spec x = offsets.x.to((span.first + i) * lanes + lane, k)
 
-  require @is_valid(plan), @has_span(plan, y, lane, span), @is_in(plan, y_zone, z_zone)
-  require 0 <= i < span.size, 0 <= k < offsets.offset_count()
+  require @is_valid(plan), @has_span(plan, y, lane, span), @follows(plan, y_zone, z_zone)
+  require not span.is_reversed, 0 <= i < span.size, 0 <= k < offsets.offset_count()
 
   claim span.sources.get(k) is some(place)
     and place.stride == stride_of(grid, x % lanes, plan.translation.cycle_size)
@@ -499,15 +507,28 @@ proof fn Band.span_is_in_part(self, plan: Layout, y: Int, lane: Int, span: Span,
   @span_cell(plan, y, lane, span, i)
 }
 
-proof fn Band.skips_span(self, plan: Layout, runs: Cycle, y: Int, lane: Int, span: Span) {
-  spec start = @start_of(plan, y, lane, span)
+// The part has none of a strip's cells from `first` up to `end`, which are in this span.
+proof fn Band.skips_cells(
+  self,
+  plan: Layout,
+  runs: Cycle,
+  y: Int,
+  lane: Int,
+  span: Span,
+  first: Int,
+  end: Int,
+) {
+  spec strip_start = @start_of(plan, y, lane, span) - span.first
 
-  require @is_valid(plan), @has_span(plan, y, lane, span), @is_done(plan, runs, y, span.first)
-  require max(start, @part.start) >= min(start + span.size, @part.end)
+  require @is_valid(plan), @has_span(plan, y, lane, span), @is_done(plan, runs, y, first)
+  require span.first <= first <= end <= span.first + span.size
+  require max(strip_start + first, @part.start) >= min(strip_start + end, @part.end)
 
-  claim @is_done(plan, runs, y, span.first + span.size)
+  claim @is_done(plan, runs, y, end)
 
-  prove every at: Int { not @is_in_span(plan, y, span, at) } by {
+  prove every at: Int {
+    not (@is_in_span(plan, y, span, at) and first <= number_of(plan, at) < end)
+  } by {
     @span_is_in_part(plan, y, lane, span, at)
   }
 }
@@ -515,7 +536,8 @@ proof fn Band.skips_span(self, plan: Layout, runs: Cycle, y: Int, lane: Int, spa
 // Whether the tower is as much of the span as the part has.
 spec fn Band.is_cut_from(self, plan: Layout, y: Int, lane: Int, span: Span, tower: Tower) -> Bool {
   whole = @start_of(plan, y, lane, span)
-  tower.start == max(whole, @part.start)
+  not span.is_reversed
+    and tower.start == max(whole, @part.start)
     and tower.size == min(whole + span.size, @part.end) - tower.start
     and tower.size >= 1
     and tower.x == (span.first + tower.start - whole) * plan.tiling.coloring.period_x + lane

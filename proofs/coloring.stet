@@ -8,7 +8,7 @@ spec fn has_every_jump(shape: Shape, offsets: [Offset], fans: [Fan]) -> Bool {
     every cell: Cell {
       every other: Cell {
         if shape.reads(cell, offset, other) {
-          any fan in fans { fan.has(grid.jump_between(cell, other)) }
+          any fan in fans { fan.joins(cell, other) }
         }
       }
     }
@@ -18,6 +18,21 @@ spec fn has_every_jump(shape: Shape, offsets: [Offset], fans: [Fan]) -> Bool {
 proof fn Coloring.is_independent_by(self, shape: Shape, offsets: [Offset], fans: [Fan]) {
   require has_every_jump(shape, offsets, fans), every fan in fans { @tells_all_apart(fan) }
   claim @is_independent(shape, offsets)
+
+  prove every cell: Cell {
+    every other: Cell {
+      if shape.has(cell)
+          and shape.has(other)
+          and other != cell
+          and any fan in fans { fan.joins(cell, other) } {
+        @color_at(cell.x, cell.y, cell.z) != @color_at(other.x, other.y, other.z)
+      }
+    }
+  } by {
+    jump = Offset { x: other.x - cell.x, y: other.y - cell.y, z: other.z - cell.z }
+    prove any fan in fans { fan.has(jump) }
+    prove @tells_apart(jump) and grid.is_jump(cell, jump, other)
+  }
 }
 
 spec fn Coloring.tells_all_apart(self, fan: Fan) -> Bool {

@@ -69,6 +69,9 @@ internal proof fn Layout.updates_cell(self, cell: Cell) {
 
   prove (@stencil.x.axis.wraps, @stencil.y.axis.wraps, @stencil.z.axis.wraps)
     == (@shape.wraps_x, @shape.wraps_y, @shape.wraps_z)
+  prove @stencil.x.axis == @shape.x_axis()
+  prove @stencil.y.axis == @shape.y_axis()
+  prove @stencil.z.axis == @shape.z_axis()
 }
 
 internal spec fn Layout.neighbor(self, cell: Cell, k: Int) -> Cell {

@@ -13,10 +13,12 @@ spec fn has_only_jumps(shape: Shape, offsets: [Offset], fans: [Fan]) -> Bool {
 }
 
 spec fn Coloring.misses_one_of(self, fans: [Fan]) -> Bool {
-  any fan in fans {
-    any jump: Offset {
-      fan.has(jump) and jump != Offset {} and @color_at(jump.x, jump.y, jump.z) == 0
-    }
+  any fan in fans { @misses(fan) }
+}
+
+spec fn Coloring.misses(self, fan: Fan) -> Bool {
+  any jump: Offset {
+    fan.has(jump) and jump != Offset {} and @color_at(jump.x, jump.y, jump.z) == 0
   }
 }
 
@@ -109,8 +111,12 @@ proof fn Coloring.clashes(
   require @spans(jump, boxes, courses, storeys)
   claim not @is_independent(shape, offsets)
 
-  cell = Cell { x: max(-jump.x, 0), y: max(-jump.y, 0), z: max(-jump.z, 0) }
-  @comes_back(cell, jump, boxes, courses, storeys)
+  prove every cell: Cell {
+    @color_at(cell.x + jump.x, cell.y + jump.y, cell.z + jump.z)
+      == @color_at(cell.x, cell.y, cell.z)
+  } by {
+    @comes_back(cell, jump, boxes, courses, storeys)
+  }
 }
 
 // On an axis with one cell, the period is moved to another axis, where it keeps no fewer cells

@@ -1,15 +1,29 @@
 // Why a step is the same distance from every coordinate between two cuts.
 part of stencil
 
-// The first coordinate from which step number k wraps.
-spec fn Reach.wraps_at(self, k: Int) -> Int {
-  @axis.size - (@steps.get(k) else 0).floor_mod(@axis.size)
+// The first coordinates from which step number k lands past the cells, and past their image.
+spec fn Reach.turns_at(self, k: Int) -> Int { @axis.reflected(@steps.get(k) else 0).0 }
+spec fn Reach.turns_back_at(self, k: Int) -> Int { @axis.reflected(@steps.get(k) else 0).1 }
+
+proof fn Reach.is_stretch_between_turns(self, start: Size, end: Size) {
+  require every from in start..end { @is_inner(from) }
+  require every k in 0..@steps.size { @turns_at(k) <= start or @turns_at(k) >= end }
+  require every k in 0..@steps.size { @turns_back_at(k) <= start or @turns_back_at(k) >= end }
+  claim @is_stretch(start, end, @is_reversed(start, end))
+
+  if not @is_reversed(start, end) {
+    prove every from in start..end {
+      every k in 0..@steps.size { @to(from, k) - from == @to(start, k) - start }
+    } by {
+      @axis.takes_step(from, @steps[k])
+      @axis.takes_step(start, @steps[k])
+    }
+  }
 }
 
-proof fn Reach.is_even_between_wraps(self, start: Int, end: Int) {
-  require every from in start..end { @is_inner(from) }
-  require every k in 0..@steps.size { @wraps_at(k) <= start or @wraps_at(k) >= end }
-  claim @is_even(start, end)
+internal proof fn Reach.is_even_alone(self, from: Int) {
+  require @is_inner(from)
+  claim @is_even(from, from + 1)
 }
 
 internal proof fn Reach.moves_evenly(self, start: Int, end: Int, a: Int, b: Int) {
@@ -25,10 +39,6 @@ internal proof fn Reach.is_even_within(self, start: Int, end: Int, a: Int, b: In
 
 internal proof fn Reach.stays_inside(self, from: Int) {
   require 0 <= from < @axis.size
-  claim @is_inner(from)
-    == every k in 0..@steps.size { @axis.wraps or 0 <= from + @steps[k] < @axis.size }
-  claim every k, step in @steps { @to(from, k) == (from + step).floor_mod(@axis.size) }
-  claim every k, step in @steps {
-    if 0 <= from + step < @axis.size { @to(from, k) == from + step }
-  }
+  claim @is_inner(from) == every k in 0..@steps.size { @axis.follow(from + @steps[k]) is not none }
+  claim every k, step in @steps { @to(from, k) == (@axis.follow(from + step) else 0) }
 }

@@ -8,6 +8,7 @@ internal spec fn Translation.is_right(self, offsets: Stencil) -> Bool {
   is_cycle(grid, @cycle_size)
     and are_zones(offsets.y, lanes, @y_zones)
     and are_zones(offsets.z, grid.height * lanes, @z_zones)
+    and are_strides(grid, @cycle_size, @strides)
     and @spans.size == lanes
     and (every lane, pieces in @spans { are_spans(offsets, @cycle_size, lane, pieces) })
     and if @has_one_stride {
@@ -61,7 +62,7 @@ internal spec fn are_zones(reach: Reach, scale: Int, zones: [Zone]) -> Bool {
 
 internal spec fn is_zone(reach: Reach, scale: Int, zone: Zone) -> Bool {
   zone.start < zone.end <= reach.axis.size
-    and reach.is_even(zone.start, zone.end)
+    and reach.is_stretch(zone.start, zone.end, zone.is_reversed)
     and has_steps(reach, scale, zone)
 }
 
@@ -94,7 +95,7 @@ internal spec fn is_span(offsets: Stencil, cycle_size: Int, lane: Int, span: Spa
 
   (grid, lanes) = (offsets.tiling, offsets.tiling.coloring.period_x)
   span.size >= 1
-    and is_even_in_lane(offsets, lane, span.first, span.size)
+    and is_stretch_in_lane(offsets, lane, span.first, span.size, span.is_reversed)
     and span.stride == stride_of(grid, lane, cycle_size)
     and span.sources.size == offsets.offset_count()
     and every k, place in span.sources {
@@ -105,9 +106,15 @@ internal spec fn is_span(offsets: Stencil, cycle_size: Int, lane: Int, span: Spa
     }
 }
 
-internal spec fn is_even_in_lane(offsets: Stencil, lane: Int, first: Int, size: Int) -> Bool {
+internal spec fn is_stretch_in_lane(
+  offsets: Stencil,
+  lane: Int,
+  first: Int,
+  size: Int,
+  is_reversed: Bool,
+) -> Bool {
   lanes = offsets.tiling.coloring.period_x
-  offsets.x.is_even(first * lanes + lane, (first + size - 1) * lanes + lane + 1)
+  offsets.x.is_stretch(first * lanes + lane, (first + size - 1) * lanes + lane + 1, is_reversed)
 }
 
 // Whether the spans go from `first` to `end`, with no gaps.
@@ -118,13 +125,23 @@ spec fn are_in_line(spans: [Span], first: Int, end: Int) -> Bool {
     and every at in 1..spans.size { spans[at].first == spans[at - 1].first + spans[at - 1].size }
 }
 
-proof fn cuts_lane(offsets: Stencil, lane: Int, start: Int, end: Int) {
+proof fn cuts_lane(offsets: Stencil, lane: Int, start: Int, end: Int, is_reversed: Bool) {
   spec lanes = offsets.tiling.coloring.period_x
   spec (first, last) = (below(start, lane, lanes), below(end, lane, lanes) - 1)
 
-  require 0 <= lane < lanes, 0 <= start <= end, offsets.x.is_even(start, end)
+  require 0 <= lane < lanes, 0 <= start <= end, offsets.x.is_stretch(start, end, is_reversed)
 
-  claim first <= last + 1 and is_even_in_lane(offsets, lane, first, last + 1 - first)
+  claim first <= last + 1
+  claim is_stretch_in_lane(offsets, lane, first, last + 1 - first, last > first and is_reversed)
+
+  if first <= last {
+    prove start <= first * lanes + lane <= last * lanes + lane < end
+    if first == last {
+      offsets.x.is_even_alone(first * lanes + lane)
+    } else if not is_reversed {
+      offsets.x.is_even_within(start, end, first * lanes + lane, last * lanes + lane + 1)
+    }
+  }
 }
 
 // After n cycles, a cell has the same color and is n strides on.
