@@ -79,10 +79,6 @@ internal fn Axis.readers(self, step: Int) -> (Size, Size) {
     (@follow(from + step) is not none) == (result.0 <= from < result.1)
   }
 
-  prove every from in 0..@size { (@follow(from + step) is not none) == @reaches(from + step) } by {
-    @follows(from + step)
-  }
-
   if @wraps or (@low != :fixed and @high != :fixed) { return (0, @size) }
 
   // A mirror shows the cells once more, and after them the other end, which is fixed.

@@ -209,7 +209,6 @@ fn translate_reversed(edit runs: Cycle, plan: Layout, band: Band) {
   claim band.has_begun(plan, runs) and band.is_done(plan, runs, band.end_y, 0)
 
   lanes = plan.coloring.period_x
-  proof plan.stencil.z.is_even_alone(band.z)
   y_zone = zone_between(plan.stencil.y, lanes, band.start_y, band.end_y)
   z_zone = zone_between(plan.stencil.z, plan.shape.height * lanes, band.z, band.z + 1)
   translate(edit runs, plan, band, y_zone, z_zone)
@@ -273,6 +272,7 @@ fn add_cells(
   proof band.finds_span(plan, y, lane, span)
   proof band.skips_cells(plan, runs, y, lane, span, span.first, first)
   for index in first..end {
+    // The strip's cells before this one have been added, or aren't in the part.
     invariant band.has_begun(plan, runs) and band.is_done(plan, runs, y, index)
 
     proof band.span_cell(plan, y, lane, span, index - span.first)

@@ -73,7 +73,6 @@ internal fn Translation.cell_span(self, offsets: Stencil, lane: Size, index: Siz
   claim result.first == index and result.size == 1 and not result.is_reversed
   claim is_span(offsets, @cycle_size, lane, result)
 
-  proof offsets.x.is_even_alone(index * offsets.tiling.coloring.period_x + lane)
   span_at(offsets, @strides, lane, index, 1, false, proof_only(@cycle_size))
 }
 

@@ -32,17 +32,15 @@ proof fn Axis.follows(self, position: Int) {
   decreases reflections_left(position, @size, @low, @high)
   claim @follow(position) == if @reaches(position) { @fold(position) } else { none }
 
+  // A position and its image fold to the same cell, and the image takes fewer reflections.
   if not @wraps and not (@size == 1 and @low != :fixed and @high != :fixed) {
     if position < 0 and @low != :fixed {
       image = -@low.repeats() - position
       @follows(image)
-      negates(position, image, @period())
-      prove @fold(image) == @fold(position)
     } else if position >= @size and @high != :fixed {
       image = 2 * (@size - 1) + @high.repeats() - position
       @follows(image)
       negates(position, image, @period())
-      prove @fold(image) == @fold(position)
     }
   }
 }
@@ -59,14 +57,6 @@ internal proof fn Axis.takes_step(self, from: Int, step: Int) {
   claim @follow(from + step) == if @reaches(from + step) { @lands(from, step) } else { none }
 
   @follows(from + step)
-  adds_remainder(from, step, @period())
-}
-
-proof fn adds_remainder(a: Int, b: Int, period: Int) {
-  require 0 <= a < period
-
-  spec sum = a + b.floor_mod(period)
-  claim (a + b).floor_mod(period) == if sum < period { sum } else { sum - period }
 }
 
 // Whether the step covers each of these distances from somewhere.

@@ -232,8 +232,6 @@ proof fn Band.is_valid_in(self, plan: Layout, y_zone: Zone, z_zone: Zone) {
     or (@part.first_row < first + @start_y and first + @end_y <= @part.last_row)
 
   claim @is_valid(plan)
-
-  plan.stencil.y.is_even_alone(@start_y)
 }
 
 spec fn Band.has(self, plan: Layout, at: Int) -> Bool {

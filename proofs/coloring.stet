@@ -30,7 +30,6 @@ proof fn Coloring.is_independent_by(self, shape: Shape, offsets: [Offset], fans:
     }
   } by {
     jump = Offset { x: other.x - cell.x, y: other.y - cell.y, z: other.z - cell.z }
-    prove any fan in fans { fan.has(jump) }
     prove @tells_apart(jump) and grid.is_jump(cell, jump, other)
   }
 }

@@ -28,7 +28,6 @@ proof fn Coloring.repeats_after_count(self, x: Int, y: Int, z: Int, a: Int, b: I
   adds_periods(z, storeys, @period_z)
   prove @unslid_y(to_y, to_z) == @unslid_y(y, z) + courses * @period_y
   adds_periods(@unslid_y(y, z), courses, @period_y)
-  prove @unslid_x(to_x, to_y, to_z) == @unslid_x(x, y, z) + boxes * @period_x
   adds_periods(@unslid_x(x, y, z), boxes, @period_x)
 }
 

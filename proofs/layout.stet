@@ -67,8 +67,6 @@ internal proof fn Layout.updates_cell(self, cell: Cell) {
       and @stencil.z.steps[k] == @offsets[k].z
   }
 
-  prove (@stencil.x.axis.wraps, @stencil.y.axis.wraps, @stencil.z.axis.wraps)
-    == (@shape.wraps_x, @shape.wraps_y, @shape.wraps_z)
   prove @stencil.x.axis == @shape.x_axis()
   prove @stencil.y.axis == @shape.y_axis()
   prove @stencil.z.axis == @shape.z_axis()

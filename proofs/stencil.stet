@@ -21,11 +21,6 @@ proof fn Reach.is_stretch_between_turns(self, start: Size, end: Size) {
   }
 }
 
-internal proof fn Reach.is_even_alone(self, from: Int) {
-  require @is_inner(from)
-  claim @is_even(from, from + 1)
-}
-
 internal proof fn Reach.moves_evenly(self, start: Int, end: Int, a: Int, b: Int) {
   require @is_even(start, end), start <= a < end, start <= b < end
   claim @is_inner(a) and @is_inner(b)

@@ -133,15 +133,6 @@ proof fn cuts_lane(offsets: Stencil, lane: Int, start: Int, end: Int, is_reverse
 
   claim first <= last + 1
   claim is_stretch_in_lane(offsets, lane, first, last + 1 - first, last > first and is_reversed)
-
-  if first <= last {
-    prove start <= first * lanes + lane <= last * lanes + lane < end
-    if first == last {
-      offsets.x.is_even_alone(first * lanes + lane)
-    } else if not is_reversed {
-      offsets.x.is_even_within(start, end, first * lanes + lane, last * lanes + lane + 1)
-    }
-  }
 }
 
 // After n cycles, a cell has the same color and is n strides on.
