@@ -1,7 +1,7 @@
 # Notes
 
 ## Open questions about the spec
-None.
+- **Does "build unchanged" cover a pattern that lists every field of `Shape`?** The six ends are new fields of it, beside the wraps, so such a pattern now needs `..`, and a printed shape shows them. The alternative is to give the ends to `Layout` apart from the shape, and then `Layout(other.shape, offsets)` would silently lose them.
 
 ## Rules that must always hold
 1. No cell reads another cell of its own color, even across a wrapped edge or through a mirror. Otherwise the request is refused.

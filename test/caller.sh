@@ -1,6 +1,6 @@
 #!/bin/sh
-# Adds the package to a new program, as a user would, and proves and runs that. The README's example
-# has to print what it says.
+# Adds the package to a new program, as a user would, and proves and runs that. Each of the README's
+# examples has to print what it says.
 set -e
 package=$PWD
 folder=$(mktemp -d)
@@ -8,9 +8,13 @@ trap 'rm -r "$folder"' EXIT
 cd "$folder"
 stet new . tool empty
 stet add "$package" local/checkerboard
-sed -n '/^```stet$/,/^```$/p' "$package/README.md" | grep -v '^```' > src/main.stet
-sed -n 's|.*Console.print(.*// ||p' src/main.stet > expected
-stet prove
-stet run src/main.stet > printed
-test -s expected
-diff expected printed
+awk '/^```/ { inside = /stet/; count += inside; next } inside { print > ("example" count) }' \
+  "$package/README.md"
+for example in example*; do
+  cp "$example" src/main.stet
+  sed -n 's|.*Console.print(.*// ||p' src/main.stet > expected
+  stet prove
+  stet run src/main.stet > printed
+  test -s expected
+  diff expected printed
+done
