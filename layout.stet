@@ -70,7 +70,9 @@ pub fn Layout.new(shape: Shape, offsets: [Offset], max_colors: Int = 64) -> Layo
   }
 
   claim if fails {
-    fails :bad_shape or needs_more_colors(shape, offsets, max_colors)
+    shape.cell_count() is none
+      or shape.wraps_and_mirrors()
+      or needs_more_colors(shape, offsets, max_colors)
   }
 
   if shape.cell_count() is none or shape.wraps_and_mirrors() { fail :bad_shape }

@@ -36,4 +36,7 @@ internal proof fn Reach.stays_inside(self, from: Int) {
   require 0 <= from < @axis.size
   claim @is_inner(from) == every k in 0..@steps.size { @axis.follow(from + @steps[k]) is not none }
   claim every k, step in @steps { @to(from, k) == (@axis.follow(from + step) else 0) }
+  claim every k, step in @steps {
+    if 0 <= from + step < @axis.size { @to(from, k) == from + step }
+  }
 }
