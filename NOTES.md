@@ -1,10 +1,10 @@
 # Notes
 
 ## Open questions about the spec
-- **Does "build unchanged" cover a pattern that lists every field of `Shape`?** The six ends are new fields of it, beside the wraps, so such a pattern now needs `..`, and a printed shape shows them. The alternative is to give the ends to `Layout` apart from the shape, and then `Layout(other.shape, offsets)` would silently lose them.
+- **What should happen to new offsets that the grid's colors don't keep apart?** The ticket says that the list can be changed at will and that nothing moves, but a red-black rod that's given the offset 2 would then read its own color. Rule 1 outranks it, so such a list is refused, and the grid keeps its old one. The alternative is to color and split the grid again, which moves its cells and stops its sources from fitting.
 
 ## Rules that must always hold
-1. No cell reads another cell of its own color, even across a wrapped edge or through a mirror. Otherwise the request is refused.
+1. No cell reads another cell of its own color, even across a wrapped edge or through a mirror. Otherwise the request is refused, whether it's for a new layout or for new offsets.
 2. Splitting a grid and joining it again gives back every value, at odd sizes too.
 3. Each plane holds the cells of one color side by side, with no padding and nothing else.
 4. A translated offset leads to the very cell that the offset names in the grid.
@@ -13,6 +13,8 @@
 7. A sweep updates each inner cell once, and never changes a boundary cell.
 8. `along` never gives other cells' values.
 9. A read past a mirrored end gets the current value of the very cell that it mirrors, never a stale copy.
+10. Changing a grid's offsets never moves or alters a value.
+11. After such a change, each sample sweep gives exactly what a plain sweep with the new offsets gives in the same color order.
 
 ## Other rules that a user would notice
 - A cell may read itself, by a zero offset, round a wrapped axis or through a mirror. It gets its value from before its own update.
@@ -20,7 +22,7 @@
 - Each axis is followed by itself. If a reflection lands past the other end, that end's rule applies in turn. On an axis of one cell whose ends both mirror, every position is that cell.
 - A cell is a boundary value just when one of its reads, so followed, goes past a fixed end.
 - Sweeps go through the colors in order from 0, which is the color of the cell at the origin.
-- Of the colorings with the fewest colors, the one with the shortest period along x is chosen.
+- Of the colorings with the fewest colors, a new layout gets the one with the shortest period along x.
 - Boundary cells are colored by the same rule as the rest, so a caller may update them from the neighbors that they do have.
 - An offset can be any Int, and a huge one is planned as quickly as a small one. If one reaches past a fixed end from every cell, the grid is all boundary, and a sweep changes nothing.
 - A grid with a side of less than 1, or with more than 2^48 cells, is refused.
@@ -29,3 +31,5 @@
 - `update` gives its kernel the same runs as `each_run`, in the grid's order. `sweep` promises nothing about its batches' sizes or order.
 - A source has to have the same sides, wraps, ends and coloring as the grid that it's for, or the sweep is refused.
 - `along` works on any planes with the same sides and coloring. On others, `Batch.along` panics, and `Planes.along` does unless they store the whole run at the same positions.
+- A split grid's new offsets replace its old ones, in every kind of sweep and in their own order, and they alone decide its boundary values. It keeps its coloring, even if fewer colors would now do, so the sources and coefficients that fitted it still do. No other grid or layout changes.
+- New offsets are refused just when one of them leads some cell, even a boundary cell, to another of its own color. The failure names the first such offset.
