@@ -78,17 +78,35 @@ pub fn Layout.new(shape: Shape, offsets: [Offset], max_colors: Int = 64) -> Layo
   if shape.cell_count() is none or shape.wraps_and_mirrors() { fail :bad_shape }
   found = coloring.find(shape, offsets, max_colors) else fail :too_many_colors(max_colors)
 
-  lanes = found.period_x
   tiling = Tiling { width: shape.width, height: shape.height, depth: shape.depth, coloring: found }
   (plane_starts, strip_starts) = strips.place(tiling)
+  with_places(shape, offsets, tiling, plane_starts, strip_starts)
+}
+
+// Works out all that depends on the offsets, for cells that already have their places.
+fn with_places(
+  shape: Shape,
+  offsets: [Offset],
+  tiling: Tiling,
+  take plane_starts: List<Size>,
+  take strip_starts: List<Size>,
+) -> Layout {
+  proved require tiling.coloring.is_independent(shape, offsets)
+  proved require (tiling.width, tiling.height, tiling.depth)
+    == (shape.width, shape.height, shape.depth)
+  proved require tiling.cell_count() <= axis.max_cells
+  proved require strips.are_plane_starts(tiling, plane_starts)
+  proved require strips.are_strip_starts(tiling, strip_starts)
+  claim result.shape == shape and result.offsets == offsets and result.tiling == tiling
+
   stencil = Stencil(tiling, shape, offsets)
   takes_turns = tiling.takes_turns()
   lines = if takes_turns { line.find(stencil, plane_starts) } else { [] }
-  run_size = lines.first()?.size else shape.width.ceil_div(lanes)
+  run_size = lines.first()?.size else shape.width.ceil_div(tiling.coloring.period_x)
   Layout {
     shape,
     offsets,
-    coloring: found,
+    coloring: tiling.coloring,
     tiling,
     plane_starts,
     strip_starts,
