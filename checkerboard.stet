@@ -29,6 +29,7 @@ pub type Layout = layout.Layout
 pub type Run = layout.Run
 pub type Refusal = refusal.Refusal
 pub type Mismatch = refusal.Mismatch
+pub type Clash = refusal.Clash
 
 // A grid's values, stored as one plane for each color.
 pub type Planes<T: Plain> { pub readonly layout: Layout, values: List<T> }
@@ -79,6 +80,10 @@ pub fn Planes.join_into(self, edit values: [T]) fails Refusal {
   check_size(@layout, values.size)
   @layout.interleave(@values, edit values)
 }
+
+// Gives this grid a new list of offsets, in place of its old one. Each cell keeps its color, its
+// position and its value. So the list is refused if a cell would read another of its own color.
+pub fn Planes.set_offsets(edit self, offsets: [Offset]) fails Clash { @layout.set_offsets(offsets) }
 
 // Whether these are the planes of that grid.
 pub spec fn Planes.holds(self, values: [T]) -> Bool { @layout.tiling.is_split(values, @values) }

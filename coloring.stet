@@ -131,6 +131,13 @@ internal fn find(shape: Shape, offsets: [Offset], max_colors: Int) -> Coloring? 
   none
 }
 
+// Returns the first offset by which some cell reads another of its own color.
+internal fn Coloring.first_clash(self, shape: Shape, offsets: [Offset]) -> Offset? {
+  require shape.width >= 1, shape.height >= 1, shape.depth >= 1
+
+  offsets.first_where(offset => not @separates_all(shape.jumps(offset)))
+}
+
 // Returns every difference between the coordinates of a cell and of one that it reads.
 fn jumps_of(shape: Shape, offsets: [Offset]) -> List<Fan> {
   require shape.width >= 1, shape.height >= 1, shape.depth >= 1

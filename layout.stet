@@ -11,7 +11,7 @@ import ./cycle { Stack }
 import ./grid { Cell, Offset, Shape }
 import ./line { Line }
 import ./parts { Part, Parts }
-import ./refusal { Refusal }
+import ./refusal { Clash, Refusal }
 import ./shuffle
 import ./stencil { Stencil }
 import ./strips
@@ -81,6 +81,15 @@ pub fn Layout.new(shape: Shape, offsets: [Offset], max_colors: Int = 64) -> Layo
   tiling = Tiling { width: shape.width, height: shape.height, depth: shape.depth, coloring: found }
   (plane_starts, strip_starts) = strips.place(tiling)
   with_places(shape, offsets, tiling, plane_starts, strip_starts)
+}
+
+// Replaces the offsets, and leaves every cell where it is.
+internal fn Layout.set_offsets(edit self, offsets: [Offset]) fails Clash {
+  if @coloring.first_clash(@shape, offsets) is some(offset) { fail Clash { offset } }
+
+  // These are moved and not copied, since a narrow grid has nearly as many strips as cells.
+  (plane_starts, strip_starts) = (replace(edit @plane_starts, []), replace(edit @strip_starts, []))
+  self = with_places(@shape, offsets, @tiling, plane_starts, strip_starts)
 }
 
 // Works out all that depends on the offsets, for cells that already have their places.

@@ -1,5 +1,7 @@
 // Why a request was refused.
 
+import ./grid { Offset }
+
 pub type Refusal =
   | bad_shape
   | too_many_colors(Int)
@@ -22,5 +24,15 @@ Refusal is Shown {
       :bad_total_weight(total) => "the weights add up to {total}, which isn't from 1 to 65,536"
       :different_layouts => "the grid and its source weren't split in the same way"
     }
+  }
+}
+
+// A new offset by which some cell would read another of its own color. It isn't a case of Refusal,
+// since a new one would break callers' matches.
+pub data Clash { offset: Offset }
+
+Clash is Shown {
+  fn text(self) -> Text {
+    "by the offset ({@offset.x}, {@offset.y}, {@offset.z}), a cell would read another of its own color, so the grid has to be split by a layout that's planned for it"
   }
 }
