@@ -369,6 +369,63 @@ test "the sweeps are right on a line that's longer than its list of inner cells"
   expect_plain_update(plan)
 }
 
+// Changes a grid's offsets to those in the list that its colors keep apart. The whole list has to
+// be refused if there are others.
+fn expect_change(edit planes: Planes<i32>, offsets: [Offset]) {
+  before = copy planes
+  (shape, cell_colors) = (before.layout.shape, colors(before.layout))
+  if offsets.first_where(offset => plain.clashes(shape, cell_colors, offset)) is some(first) {
+    expect planes.set_offsets(offsets) fails Clash { offset } and offset == first
+    expect planes == before
+  }
+
+  allowed = offsets.filter(offset => not plain.clashes(shape, cell_colors, offset))
+  planes.set_offsets(allowed)
+  expect planes.layout.offsets == allowed and colors(planes.layout) == cell_colors
+  expect planes.values == before.values and planes.join() == before.join()
+}
+
+test "after each change of offsets, every kind of sweep equals a plain sweep" (
+  request: Request,
+  changes: (Request, Request),
+  stretch: u8,
+  cut: u8,
+) {
+  set_time_limit(120s)
+  shape = Shape { ..request.shape(), width: request.sides.0 + stretch % 3 * 31 }
+  plan = Layout(shape, request.offsets(), 3000)
+  var planes = split(plan, noise(shape, 1))
+  for offsets in [changes.0.offsets(), changes.1.offsets() + [Offset {}]] {
+    expect_change(edit planes, offsets)
+    changed = if cut % 2 == 0 { planes.layout } else { planes.layout.with_part_size(cut) }
+    expect_plain_update(changed)
+    if changed.offsets.is_empty() {
+      expect_plain_relaxation<F32>(changed, x => F32(x))
+    } else {
+      expect_plain_sweeps(changed)
+    }
+  }
+
+  planes.set_offsets(request.offsets())
+  expect planes == split(plan, noise(shape, 1))
+}
+
+test "a rod with any ends refuses just the offsets that clash, however often they're reflected" {
+  rod = Shape { width: each(1, 2, 5, 18), wraps_x: each(false, true) }
+  shape = plain.with_ends(rod, (each(End.all), each(End.all)), (:fixed, :fixed), (:fixed, :fixed))
+  var planes = split(Layout(shape, reaching(each(1..=3))), numbered(shape))
+  for x in -38..=38 { expect_change(edit planes, [Offset { x }]) }
+}
+
+test "a change of offsets finds the shortcuts that a new layout would" {
+  shape = each(Shape { width: 301, height: 301 }, Shape { width: 301, height: 301, low_x: :cell })
+  lists = [cross(2), cross(2) + [Offset {}], [Offset { x: 1 }, Offset { y: 1 }].list()]
+  (from, to) = (Layout(shape, lists[each(0..3)]), Layout(shape, lists[each(0..3)]))
+  var planes = split(from, List.filled(from.cell_count(), u8(0)))
+  planes.set_offsets(to.offsets)
+  expect planes.layout == to
+}
+
 // The proofs leave out a sweep that panics, so these look for one in the shortcuts.
 type Half = Int where 2 <= it <= 20
 type Near = Int where -1 <= it <= 1

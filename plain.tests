@@ -81,6 +81,14 @@ pub fn neighbor(shape: Shape, cell: Cell, offset: Offset) -> Cell? {
   }
 }
 
+// Whether the offset leads some cell to another of its own color. `colors` has each cell's color.
+pub fn clashes(shape: Shape, colors: [Int], offset: Offset) -> Bool {
+  cells(shape).any(cell => {
+    other = neighbor(shape, cell, offset) else return false
+    other != cell and colors[index_of(shape, other)] == colors[index_of(shape, cell)]
+  })
+}
+
 // The nearest neighbors along each of the first few axes, as in the 5-point stencil.
 pub fn cross(dimensions: Int) -> List<Offset> {
   box(dimensions).filter(offset => offset.x.abs() + offset.y.abs() + offset.z.abs() == 1)
