@@ -96,3 +96,23 @@ test "a sweep's work is in proportion to its cells, though each read is reflecte
   plan = Layout(plain.walled(shape, :cell), [offset]).with_part_size(1)
   sweep_within(plan, 10us * plan.cell_count())
 }
+
+test "a change of offsets copies neither the cells nor the table of their rows" {
+  // Each of those takes 640 kB, so there's no room for a second of either.
+  plan = Layout(Shape { width: 4, height: 40_000 }, cross(2))
+  values = List.filled(plan.cell_count(), F32(1.0))
+  expect tasks.isolated(limits: tasks.Limits { memory: 1_600_000 }, () => {
+    var planes = checkerboard.split(plan, values)
+    planes.set_offsets(cross(2) + [Offset {}])
+  }) succeeds
+}
+
+test "a rod of a billion cells takes or refuses a huge offset quickly" {
+  rod = plain.walled(Shape { width: (1 << 30) + 1 }, :cell)
+  (odd, even) = (Offset { x: (1 << 62) + (1 << 30) + 1 }, Offset { x: (1 << 62) + (1 << 30) })
+  expect tasks.isolated(limits: tasks.Limits { cpu: :total(10ms) }, () => {
+    var plan = Layout(rod, cross(1))
+    expect plan.set_offsets([odd]) succeeds
+    expect plan.set_offsets([odd, even]) fails checkerboard.Clash { .. }
+  }) succeeds
+}
