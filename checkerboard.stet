@@ -83,7 +83,16 @@ pub fn Planes.join_into(self, edit values: [T]) fails Refusal {
 
 // Gives this grid a new list of offsets, in place of its old one. Each cell keeps its color, its
 // position and its value. So the list is refused if a cell would read another of its own color.
-pub fn Planes.set_offsets(edit self, offsets: [Offset]) fails Clash { @layout.set_offsets(offsets) }
+pub fn Planes.set_offsets(edit self, offsets: [Offset]) fails Clash {
+  spec plan = old @layout
+  claim succeeds == plan.coloring.is_independent(plan.shape, offsets)
+  claim if succeeds { @layout.offsets == offsets } else { identical(self, old self) }
+  claim @layout.shape == plan.shape and @layout.coloring == plan.coloring
+  claim identical(@values, old @values) and identical(@grid(), (old self).grid())
+  claim terminates
+
+  @layout.set_offsets(offsets)
+}
 
 // Whether these are the planes of that grid.
 pub spec fn Planes.holds(self, values: [T]) -> Bool { @layout.tiling.is_split(values, @values) }

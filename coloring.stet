@@ -134,8 +134,21 @@ internal fn find(shape: Shape, offsets: [Offset], max_colors: Int) -> Coloring? 
 // Returns the first offset by which some cell reads another of its own color.
 internal fn Coloring.first_clash(self, shape: Shape, offsets: [Offset]) -> Offset? {
   require shape.width >= 1, shape.height >= 1, shape.depth >= 1
+  claim (result is none) == @is_independent(shape, offsets)
 
-  offsets.first_where(offset => not @separates_all(shape.jumps(offset)))
+  for k, offset in offsets {
+    invariant @is_independent(shape, offsets[..k])
+
+    fans = shape.jumps(offset)
+    if not @separates_all(fans) {
+      proof @clashes_by(shape, offsets, fans)
+      return offset
+    }
+
+    proof @is_independent_by(shape, [offset], fans)
+  }
+
+  none
 }
 
 // Returns every difference between the coordinates of a cell and of one that it reads.

@@ -85,6 +85,10 @@ pub fn Layout.new(shape: Shape, offsets: [Offset], max_colors: Int = 64) -> Layo
 
 // Replaces the offsets, and leaves every cell where it is.
 internal fn Layout.set_offsets(edit self, offsets: [Offset]) fails Clash {
+  claim succeeds == (old @coloring).is_independent(old @shape, offsets)
+  claim @shape == old @shape and @tiling == old @tiling
+  claim if succeeds { @offsets == offsets } else { identical(self, old self) }
+
   if @coloring.first_clash(@shape, offsets) is some(offset) { fail Clash { offset } }
 
   // These are moved and not copied, since a narrow grid has nearly as many strips as cells.

@@ -240,3 +240,47 @@ pub fn averaged(plan: Layout, values: [i32], weights: [u32]) -> List<i32> {
   checkerboard.average(edit planes, weights)
   planes.join()
 }
+
+// A change of offsets, even one that's refused, moves no cell and alters no value.
+pub fn change_offsets(edit planes: Planes<F32>, offsets: [Offset]) {
+  claim every cell: Cell {
+    if (old planes).layout.shape.has(cell) {
+      planes.layout.position_of(cell) == (old planes).layout.position_of(cell)
+        and identical(planes.at(cell), (old planes).at(cell))
+    }
+  }
+
+  planes.set_offsets(offsets)
+}
+
+// After a change, a sweep gives what a plain one does with the new offsets and the old colors.
+pub fn average_by(edit planes: Planes<i32>, offsets: [Offset], weights: [u32]) {
+  claim planes.layout.shape == old planes.layout.shape
+  claim planes.layout.coloring == old planes.layout.coloring
+  claim if succeeds and mean.products_are_exact() {
+    planes.layout.offsets == offsets
+      and planes.holds(plain_sweep.average(planes.layout, weights, (old planes).grid()))
+  }
+
+  planes.set_offsets(offsets)
+  checkerboard.average(edit planes, weights)
+}
+
+// The same goes for floats, and a source that fitted before the change is never refused after it.
+pub fn relax_by(edit planes: Planes<F64>, offsets: [Offset], weights: [F64], source: Planes<F64>) {
+  require source.layout.shape == planes.layout.shape
+  require source.layout.coloring == planes.layout.coloring
+
+  spec plan = old planes.layout
+  claim succeeds
+    == (plan.coloring.is_independent(plan.shape, offsets) and weights.size == offsets.size)
+  claim if succeeds {
+    planes.layout.offsets == offsets
+      and planes.holds(
+        plain_sweep.relax(planes.layout, weights, source.grid(), (old planes).grid())
+      )
+  }
+
+  planes.set_offsets(offsets)
+  checkerboard.relax_with_source(edit planes, weights, source)
+}

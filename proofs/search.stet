@@ -119,6 +119,22 @@ proof fn Coloring.clashes(
   }
 }
 
+proof fn Coloring.clashes_by(self, shape: Shape, offsets: [Offset], fans: [Fan]) {
+  require has_only_jumps(shape, offsets, fans), @misses_one_of(fans)
+  claim not @is_independent(shape, offsets)
+
+  prove every jump: Offset {
+    if jump != Offset {}
+        and (any offset in offsets { shape.has_jump(offset, jump) })
+        and @color_at(jump.x, jump.y, jump.z) == 0 {
+      not @is_independent(shape, offsets)
+    }
+  } by {
+    (boxes, courses, storeys) = @steps_in(jump)
+    @clashes(shape, offsets, jump, boxes, courses, storeys)
+  }
+}
+
 // On an axis with one cell, the period is moved to another axis, where it keeps no fewer cells
 // apart.
 spec fn Coloring.normal(self, shape: Shape) -> Coloring {
