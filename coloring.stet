@@ -137,6 +137,7 @@ internal fn Coloring.first_clash(self, shape: Shape, offsets: [Offset]) -> Offse
   claim (result is none) == @is_independent(shape, offsets)
 
   for k, offset in offsets {
+    // None of the earlier offsets clashes.
     invariant @is_independent(shape, offsets[..k])
 
     fans = shape.jumps(offset)
