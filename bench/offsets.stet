@@ -1,5 +1,19 @@
-// Times a change of offsets, beside a sweep and beside joining, planning and splitting again.
+// Times a change of offsets, beside a sweep and beside joining, planning and splitting again. It
+// first checks that a changed grid is swept just as one that was split for the new offsets is.
 import checkerboard { Layout, Offset, Shape }
+
+data Disagreement { shape: Shape }
+
+fn check(layout: Layout, offsets: [Offset]) {
+  values = List.filled_by(layout.cell_count(), at => i32.wrap(at *% at *% 2_654_435_761))
+  var changed = checkerboard.split(layout, values)
+  var fresh = checkerboard.split(Layout(layout.shape, offsets), values)
+  changed.set_offsets(offsets)
+  weights = List.filled_by(offsets.size, k => u32(k + 1))
+  checkerboard.average(edit changed, weights)
+  checkerboard.average(edit fresh, weights)
+  if changed.join() != fresh.join() { fail Disagreement { shape: layout.shape } }
+}
 
 // Returns the best time of several, in milliseconds.
 fn time(work: fn() fails checkerboard.Refusal | checkerboard.Clash) -> Text {
@@ -32,6 +46,8 @@ fn main() {
     if shape.depth > 1 { cross.extend([Offset { z: -1 }, Offset { z: 1 }]) }
 
     layout = Layout(shape, cross)
+    check(layout, cross[1..] + [Offset {}, Offset { x: 3 }])
+
     var planes = checkerboard.split(layout, List.filled(layout.cell_count(), F32(1.0)))
     var turn = 0
     (lists, weights) = ([cross + [Offset {}], cross], cross.map(_ => 1.0 / F32(cross.size)))
