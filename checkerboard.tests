@@ -126,6 +126,37 @@ test "a kernel that reads its own cells sees their old values" {
   expect_plain_update(Layout(plain.torus(9, 5), cross(2) + [itself]))
 }
 
+// Sweeps a plate whose first row is hot, by a kernel that can't be given a boundary cell.
+fn divided_by_coefficients(width: Int, height: Int) -> List<i32> {
+  plan = Layout(Shape { width, height }, cross(2))
+  all = plain.cells(plan.shape)
+  coefficients = split<i32>(plan, all.map(cell => {
+    if 0 < cell.x < width - 1 and 0 < cell.y < height - 1 { 4 } else { 0 }
+  }))
+
+  var planes = split<i32>(plan, all.map(cell => if cell.y == 0 { 1024 } else { 0 }))
+  planes.sweep((edit cells, batch) => {
+    for i, coefficient in batch.along(coefficients) {
+      cells[i] = (batch.at(0)[i] + batch.at(1)[i] + batch.at(2)[i] + batch.at(3)[i]) / coefficient
+    }
+  })
+
+  planes.join()
+}
+
+test "a kernel may divide by a coefficient that's 0 on the boundary, at odd sizes too" {
+  (width, height) = each((7, 5), (65, 65))
+  second = List<i32>.filled_by(width - 2, at => if at % 2 == 0 { 256 } else { 384 })
+  third = List<i32>.filled_by(width, x => if x % 2 == 0 { 0 } else { 64 })
+  expect divided_by_coefficients(width, height)
+    == List<i32>.filled(width, 1024)
+      + [0]
+      + second
+      + [0]
+      + third
+      + List<i32>.filled(width * (height - 3), 0)
+}
+
 test "a kernel may wait and keep totals, and gets its runs in the grid's order" {
   var planes = split(Layout(Shape { width: 5, height: 4 }, cross(2)), List.filled(20, 0))
   var seen = List<(Int, Int, Int)>()
