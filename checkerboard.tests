@@ -96,8 +96,14 @@ fn expect_plain_update(plan: Layout) {
     })
   }
 
+  // A boundary cell's result could be thrown away unseen, so this kernel panics on one.
+  reads_outside = split(plan, plain.cells(plan.shape).map(cell => {
+    i32(plan.offsets.count(offset => plain.neighbor(plan.shape, cell, offset) is none))
+  }))
+
   var swept = split(plan, expected)
   swept.sweep((edit cells, batch) => {
+    if batch.along(reads_outside).any(count => count > 0) { panic("given a boundary cell") }
     cells.copy_from(batch.along(seeds))
     for k in 0..batch.offset_count() {
       for i, value in batch.at(k) { cells[i] = mix(cells[i], value) }

@@ -152,14 +152,16 @@ simd fn restore<T: Plain>(edit cells: [T], old_values: [T], is_inner: [Bool]) {
   }
 }
 
-// This does nothing as the program runs. Its callers have to prove that the kernel's inner cells
-// find their true neighbors, which are either in other planes or are the cells themselves.
+// This does nothing as the program runs. Its callers have to prove that the kernel is only given
+// inner cells, and that they find their true neighbors, which are either in other planes or are the
+// cells themselves.
 inline fn check_neighbors<T: Plain>(
   _plan: Layout,
   _color: Size,
   _cells: [T],
   _neighbors: Neighbors<T>,
 ) {
+  proved require every i in 0.._cells.size { _plan.stencil.updates(_neighbors.run.start + i) }
   proved require _plan.reads_truly(_color, _neighbors.run)
   proved require _neighbors.before.size == _plan.tiling.plane_start(_color)
   proved require _neighbors.after_start == _plan.tiling.plane_start(_color + 1)
