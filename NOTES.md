@@ -1,7 +1,7 @@
 # Notes
 
 ## Open questions about the spec
-- **What should happen to new offsets that the grid's colors don't keep apart?** The ticket says that the list can be changed at will and that nothing moves, but a red-black rod that's given the offset 2 would then read its own color. Rule 1 outranks it, so such a list is refused, and the grid keeps its old one. The alternative is to color and split the grid again, which moves its cells and stops its sources from fitting.
+None.
 
 ## Rules that must always hold
 1. No cell reads another cell of its own color, even across a wrapped edge or through a mirror. Otherwise the request is refused, whether it's for a new layout or for new offsets.
@@ -15,6 +15,7 @@
 9. A read past a mirrored end gets the current value of the very cell that it mirrors, never a stale copy.
 10. Changing a grid's offsets never moves or alters a value.
 11. After such a change, each sample sweep gives exactly what a plain sweep with the new offsets gives in the same color order.
+12. A caller's kernel is never asked to work out a boundary cell, whatever the grid's size.
 
 ## Other rules that a user would notice
 - A cell may read itself, by a zero offset, round a wrapped axis or through a mirror. It gets its value from before its own update.
@@ -32,4 +33,4 @@
 - A source has to have the same sides, wraps, ends and coloring as the grid that it's for, or the sweep is refused.
 - `along` works on any planes with the same sides and coloring. On others, `Batch.along` panics, and `Planes.along` does unless they store the whole run at the same positions.
 - A split grid's new offsets replace its old ones, in every kind of sweep and in their own order, and they alone decide its boundary values. It keeps its coloring, even if fewer colors would now do, so the sources and coefficients that fitted it still do. No other grid or layout changes.
-- New offsets are refused just when one of them leads some cell, even a boundary cell, to another of its own color. The failure names the first such offset.
+- New offsets are refused just when one of them leads some cell, even a boundary cell, to another of its own color. The failure names the first such offset, and the grid isn't split again.

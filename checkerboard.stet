@@ -11,7 +11,6 @@ import ./coloring
 import ./cycle { window }
 import ./grid
 import ./layout
-import ./line { Line }
 import ./mean
 import ./parts { Part }
 import ./plain_sweep
@@ -136,10 +135,8 @@ pub inline fn Planes.update(edit self, color: Int, kernel: fn(edit [T], Neighbor
 }
 
 // One sweep with your own kernel, a color at a time from color 0, on several cores if the grid is
-// large. It's faster than `update` since it cuts the cells into batches as it likes. So the kernel
-// has to work each cell out from its own neighbors alone. A batch may have boundary cells in it
-// too. Those get other cells of the grid as their neighbors, and their values are put back
-// afterward.
+// large. For that it cuts the cells into batches as it likes, so the kernel has to work each cell
+// out from its own neighbors alone. It's never given a boundary cell.
 pub inline fn Planes.sweep(edit self, kernel: pure fn(edit [T], Batch<T>)) {
   // Whatever the kernel does, the boundary cells stay as they were.
   claim identical(@layout, old @layout) and keeps_boundary(@layout, 0, old @values, @values)
@@ -178,7 +175,7 @@ pub inline fn Batch.at(self, offset_index: Int) -> [T] {
 }
 
 // Returns the values that another grid has at the batch's cells. It has to have the same sides and
-// coloring, since a batch may go on past the ends of rows.
+// coloring.
 pub inline fn Batch.along<U: Plain>(self, other: Planes<U>) -> [U] {
   require other.layout.tiling == @plan.tiling
   claim result.size == @neighbors.run.size

@@ -63,11 +63,7 @@ inline fn sweep_plane<T: Plain>(
   })
 }
 
-// A piece of a line and its copy should stay in the nearest cache.
-const longest_piece = 1024
-
-// Calls the kernel on a part's runs, or on pieces of its line if it has one. There's only one call
-// here, so that the kernel is inlined.
+// Calls the kernel on a part's runs.
 simd fn sweep_part<T: Plain>(
   plan: Layout,
   part: Part,
@@ -80,76 +76,31 @@ simd fn sweep_part<T: Plain>(
   proved require part.is_valid(plan.tiling), part_cells.size == part.end - part.start
   claim keeps_boundary(plan, part.start, old part_cells, part_cells)
 
-  line: read Line? = plan.lines.get(part.color)
   after_start = plan.plane_bounds(part.color).1
-  needs_copy = plan.reads_itself or line is not none
-  var bands = Bands(plan, part, 0), own = List<T>(), sources = List<Size>(), next = part.start
+  var bands = Bands(plan, part, 0), own = List<T>()
   var done: ProofOnly<Size> = proof_only(part.start)
-  loop {
-    invariant bands.is_valid(plan) and part.start <= next <= part.end
-    invariant if line is none { bands.has_come_to(plan, part, done) } else { done == next }
+  while bands.next(plan) {
+    invariant bands.is_valid(plan) and bands.has_come_to(plan, part, done)
     invariant keeps_boundary(plan, part.start, old part_cells, part_cells)
-      and (needs_copy or own.size == 0)
-    decreases (part.end - next, bands.rows_left, bands.rounds_left(), bands.runs_left())
+      and (plan.reads_itself or own.size == 0)
+    decreases (bands.rows_left, bands.rounds_left(), bands.runs_left())
 
-    var is_inner: [Bool] = []
-    run = if line is some(whole) {
-      (start, end) = (max(next, whole.start), min(part.end, whole.end()))
-      proof whole.has_every_inner_cell(plan.stencil, part.color)
-      if start >= end { break }
-      is_inner = whole.next_piece(start, end, 1, longest_piece)
-      next = start + is_inner.size
-      shift(edit sources, whole.sources, start - whole.start)
-
-      // A batch doesn't show where its run is in the grid.
-      piece = Run { first: Cell { x: 0 }, spacing: 0, start, size: is_inner.size, sources }
-      proof whole.marks_inner_cells(plan.stencil, part.color, start, is_inner)
-      proof plan.piece_reads_truly(part.color, whole, piece)
-      piece
-    } else {
-      if not bands.next(plan) { break }
-      found = bands.run(plan)
-      proof plan.run_reads_truly(part.color, found)
-      found
-    }
-
+    run = bands.run(plan)
     plan.check_next_run(part, run, edit done)
     at = run.start - part.start
     edit cells = part_cells[at..at + run.size]
-    if needs_copy {
+    if plan.reads_itself {
       own.clear()
       own.extend(cells)
     }
 
     neighbors = Neighbors { run, before, own, after, after_start }
+    proof plan.run_reads_truly(part.color, run)
     check_neighbors(plan, part.color, cells, neighbors)
-    spec given = cells
     kernel(edit cells, Batch { plan, neighbors })
-    if not is_inner.is_empty() { restore(edit cells, own, is_inner) }
-    prove keeps_boundary(plan, run.start, given, cells)
   }
 
   plan.check_last_run(part, done)
-}
-
-inline fn shift(edit shifted: List<Size>, positions: [Size], distance: Size) {
-  claim shifted.size == positions.size and every k, at in positions { shifted[k] == at + distance }
-
-  shifted.clear()
-  for at in positions { shifted.push(at + distance) }
-}
-
-// Puts the boundary cells back.
-simd fn restore<T: Plain>(edit cells: [T], old_values: [T], is_inner: [Bool]) {
-  require old_values.size == cells.size, is_inner.size == cells.size
-  claim every i, value in cells {
-    identical(value, if is_inner[i] { (old cells)[i] } else { old_values[i] })
-  }
-
-  for i in 0..cells.size {
-    (value, old_value) = (cells[i], old_values[i])
-    cells[i] = if is_inner[i] { value } else { old_value }
-  }
 }
 
 // This does nothing as the program runs. Its callers have to prove that the kernel is only given

@@ -33,7 +33,7 @@ pub type Layout {
   // Whether the colors simply take turns, so that the whole grid can be split as if it were one
   // row.
   takes_turns: Bool,
-  // Each color's line, or none at all if they don't have them.
+  // Each color's line for the sample sweeps, or none at all if they don't have them.
   internal readonly lines: List<Line>,
   internal readonly stencil: Stencil,
   internal readonly translation: Translation,
@@ -115,7 +115,7 @@ fn with_places(
   stencil = Stencil(tiling, shape, offsets)
   takes_turns = tiling.takes_turns()
   lines = if takes_turns { line.find(stencil, plane_starts) } else { [] }
-  run_size = lines.first()?.size else shape.width.ceil_div(tiling.coloring.period_x)
+  run_size = shape.width.ceil_div(tiling.coloring.period_x)
   Layout {
     shape,
     offsets,

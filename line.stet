@@ -1,6 +1,8 @@
 // A shortcut for layouts in which the colors simply take turns, all through the grid's values, as
 // they do on a checkerboard with odd sides. If nothing wraps, each offset is then the same distance
 // in the planes from every cell of a color, and a vector loop needn't stop at the end of a row.
+//
+// That loop works out boundary cells too, and drops the results, so it's not for a caller's kernel.
 part proofs/line
 
 import ./coloring

@@ -132,9 +132,7 @@ internal spec fn Layout.reads_truly(self, color: Int, run: Run) -> Bool {
   opaque
 
   run.sources.size == @offsets.size and every at in run.start..run.start + run.size {
-    every k, source in run.sources {
-      if @stencil.updates(at) { @reads_from(color, run.start, run.size, source, at, k) }
-    }
+    every k, source in run.sources { @reads_from(color, run.start, run.size, source, at, k) }
   }
 }
 
@@ -166,25 +164,6 @@ internal proof fn Layout.line_reads_truly(self, color: Int, whole: Line, at: Int
   @reads_apart(color, at, k)
   if other != color {
     @tiling.planes_in_order(min(other, color) + 1, max(other, color))
-  }
-}
-
-internal proof fn Layout.piece_reads_truly(self, color: Int, whole: Line, piece: Run) {
-  require whole.is_true(@stencil, color), whole.start <= piece.start
-  require piece.start + piece.size <= whole.start + whole.size,
-    piece.sources.size == whole.sources.size
-  require every k, source in whole.sources {
-    piece.sources[k] == source + piece.start - whole.start
-  }
-
-  claim @reads_truly(color, piece)
-
-  prove every at in piece.start..piece.start + piece.size {
-    every k, source in piece.sources {
-      if @stencil.updates(at) { @reads_from(color, piece.start, piece.size, source, at, k) }
-    }
-  } by {
-    @line_reads_truly(color, whole, at, k)
   }
 }
 

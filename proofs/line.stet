@@ -28,17 +28,6 @@ internal spec fn Line.has_piece(self, start: Int, piece: [Bool]) -> Bool {
     and piece == @is_inner[first..first + piece.size]
 }
 
-internal proof fn Line.has_every_inner_cell(self, offsets: Stencil, color: Int) {
-  spec (start, end) = (offsets.tiling.plane_start(color), offsets.tiling.plane_start(color + 1))
-
-  require @is_true(offsets, color)
-
-  claim @sources.size == offsets.offset_count()
-  claim every at in start..end {
-    if offsets.updates(at) { @start <= at < @start + @size }
-  }
-}
-
 // A piece marks just the cells that an update changes.
 internal proof fn Line.marks_inner_cells(
   self,
