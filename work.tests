@@ -69,6 +69,34 @@ test "huge offsets that are reflected along every axis are colored or refused qu
   }) succeeds
 }
 
+// Returns how many colors a request gets, or none if that's too many. It fails the test if planning
+// takes any longer.
+fn colors_within(shape: Shape, offsets: [Offset], max_colors: Int, time: Duration) -> Int? {
+  tasks.isolated(limits: tasks.Limits { cpu: :total(time) }, () => {
+    plan = Layout(shape, offsets, max_colors) catch :too_many_colors(_) { return none }
+    plan.color_count()
+  })
+}
+
+fn mirrored_cube() -> Shape {
+  plain.walled(Shape { width: 257, height: 257, depth: 257 }, :cell)
+}
+
+test "two far offsets on a mirrored cube are refused within a second" {
+  offsets = [Offset { x: 101, y: 100, z: 100 }, Offset { y: 100 }]
+  expect colors_within(mirrored_cube(), offsets, 64, 1s) is none
+}
+
+test "63 far offsets on a mirrored cube are colored or refused within a second" {
+  set_time_limit(120s)
+  odd = plain.cells(Shape { width: 5, height: 5, depth: 5 })
+    .map(cell => Offset { x: 98 + cell.x, y: 98 + cell.y, z: 98 + cell.z })
+    .filter(offset => (offset.x + offset.y + offset.z) % 2 == 1)
+  expect odd.size == 62
+  expect colors_within(mirrored_cube(), odd + [Offset { y: 100 }], 64, 1s) is none
+  expect colors_within(mirrored_cube(), odd + [Offset { y: 60 }], 64, 1s) == 62
+}
+
 fn along(long: Axis, size: Int, step: Int) -> (Shape, Offset) {
   match long {
     :x => (Shape { width: size }, Offset { x: step })
