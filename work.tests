@@ -2,7 +2,7 @@
 // every machine.
 import tasks
 import ./coloring
-import ./checkerboard { Layout, Offset, Shape }
+import ./checkerboard { End, Layout, Offset, Shape }
 import ./plain { Request, cross }
 
 // Splits a grid and sweeps it in both ways, and fails the test if that takes any longer.
@@ -95,6 +95,33 @@ test "63 far offsets on a mirrored cube are colored or refused within a second" 
   expect odd.size == 62
   expect colors_within(mirrored_cube(), odd + [Offset { y: 100 }], 64, 1s) is none
   expect colors_within(mirrored_cube(), odd + [Offset { y: 60 }], 64, 1s) == 62
+}
+
+type Near = Int where -2 <= it <= 2
+type Mirror = End where it != :fixed
+
+// A step that goes this far, or else stays near.
+data Leap { is_far: Bool, past: Near }
+
+fn Leap.step(self, distance: Int) -> Int { Int(@is_far) * distance + @past }
+
+test "any mix of near and far offsets between mirrors is planned quickly" (
+  leaps: List<(Leap, Leap, Leap)>,
+  mirror: Mirror,
+  long: Axis,
+  half: u8,
+) {
+  set_time_limit(120s)
+  distance = 50 + 2 * (half % 100)
+
+  // A coloring may fail on this one only after many of its reflections.
+  (_, straight) = along(long, 257, distance)
+  offsets = leaps.first_items(8).map(((x, y, z)) => {
+    Offset { x: x.step(distance), y: y.step(distance), z: z.step(distance) }
+  })
+
+  shape = plain.walled(mirrored_cube(), mirror)
+  _ = colors_within(shape, offsets + [straight], 24, 100ms)
 }
 
 fn along(long: Axis, size: Int, step: Int) -> (Shape, Offset) {
