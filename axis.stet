@@ -112,6 +112,36 @@ internal fn Jumps.has_zero(self) -> Bool {
   0 <= @first < 2 * @count and @first % 2 == 0
 }
 
+// Returns a jump that differs from `like` by a multiple of the period. It's 0 only if no other
+// does.
+internal fn Jumps.find(self, like: Int, period: Int) -> Int? {
+  require period >= 1
+  claim if result is some(jump) { @has_like(jump, like, period) }
+  claim every jump: Int {
+    if @has_like(jump, like, period) { result is some(found) and (found != 0 or jump == 0) }
+  }
+
+  // Going down from the highest such number, at least every other one is a jump until they end. So
+  // if the first four have none but 0, there are no others.
+  highest = @first - (@first - like).floor_mod(period)
+  proof @has_like_among_four(like, period)
+  var found: Int? = none
+  for periods in 0..4 {
+    jump = highest - periods * period
+    if jump <= @first - 2 * @count { break }
+    if (@first - jump) % 2 == 0 {
+      if jump != 0 { return jump }
+      found = 0
+    }
+  }
+
+  found
+}
+
+internal spec fn Jumps.has_like(self, jump: Int, like: Int, period: Int) -> Bool {
+  period >= 1 and @has(jump) and (jump - like).floor_mod(period) == 0
+}
+
 // Returns every distance that a step can cover inside the grid. There's one for the cells before
 // those whose reads are reflected, one for each of those, and one for the cells after them.
 internal fn Axis.jumps(self, step: Int) -> List<Jumps> {

@@ -46,14 +46,43 @@ test "rows stay whole if no offset stays in its row" {
   expect find(Shape { width: 9, height: 9 }, offsets, 9) == Coloring { period_x: 1, period_y: 2 }
 }
 
+// Lists the colorings that have this many colors, from the shortest period along x. An axis with
+// one cell is given no period or slide.
+fn with_colors(count: Int, shape: Shape) -> List<Coloring> {
+  (has_rows, has_layers) = (shape.height > 1, shape.depth > 1)
+  var all = List<Coloring>()
+  for period_x in 1..=count {
+    for period_y in 1..=(if has_rows { count } else { 1 }) {
+      period_z = count / (period_x * period_y)
+      if period_x * period_y * period_z != count or (period_z > 1 and not has_layers) { continue }
+      slides = Shape {
+        width: if has_layers { period_x } else { 1 },
+        height: if has_layers { period_y } else { 1 },
+        depth: if has_rows { period_x } else { 1 },
+      }
+
+      all.extend(plain.cells(slides).map(slide => Coloring {
+        period_x,
+        period_y,
+        period_z,
+        course_slide_x: slide.z,
+        storey_slide_x: slide.x,
+        storey_slide_y: slide.y,
+      }))
+    }
+  }
+
+  all
+}
+
 test "of the colorings with the fewest colors, the one with the shortest period along x is chosen" (
   request: Request,
 ) {
   (shape, offsets) = (request.shape(), request.offsets())
   found = find(shape, offsets, 200) else panic("refused")
-  for rival in with_colors(found.color_count(), shape) {
-    if rival.period_x < found.period_x { expect has_clash(rival, shape, offsets) }
-  }
+  expect with_colors(found.color_count(), shape)
+      .first_where(rival => { not has_clash(rival, shape, offsets) })
+    == found
 }
 
 test "no cell reads its own color, on any small torus" {

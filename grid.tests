@@ -33,3 +33,15 @@ test "an offset can be any Int" {
     == [Jumps { first: 2, count: 1 }, Jumps { first: -3, count: 1 }]
   expect Axis { size: 5, wraps: false }.jumps(each(Int.min_value(), Int.max_value())) == []
 }
+
+test "a jump with a given remainder is found, and is 0 only if no other has it" {
+  jumps = Jumps { first: each(-3..=9), count: each(1..=9) }
+  all = List.filled_by(jumps.count, i => jumps.first - 2 * i)
+  for period in 1..=6 {
+    for like in -period..=period {
+      matches = all.filter(jump => (jump - like) % period == 0)
+      expect jumps.find(like, period)
+        == (matches.first_where(jump => jump != 0) else matches.first())
+    }
+  }
+}

@@ -97,3 +97,32 @@ internal spec fn Axis.reader(self, step: Int, jumps: Jumps, jump: Int) -> Int {
 
   range_list(0, @size).find_where(from => @follow(from + step) == from + jump) else 0
 }
+
+proof fn Jumps.has_like_among_four(self, like: Int, period: Int) {
+  require period >= 1
+
+  spec highest = @first - (@first - like).floor_mod(period)
+  claim every periods in 0..4 { (highest - periods * period - like).floor_mod(period) == 0 }
+  claim every jump: Int {
+    if @has_like(jump, like, period) {
+      any periods in 0..4 {
+        @has(highest - periods * period) and (highest != periods * period or jump == 0)
+      }
+    }
+  }
+
+  prove every jump: Int {
+    if @has_like(jump, like, period) {
+      any periods in 0..4 {
+        @has(highest - periods * period) and (highest != periods * period or jump == 0)
+      }
+    }
+  } by {
+    n = (highest - jump) / period
+    prove n >= 0 and jump == highest - n * period
+    if n >= 4 {
+      prove jump == highest - n % 2 * period - 2 * (n / 2 * period)
+      prove @has(highest - n % 2 * period) and @has(highest - (n % 2 + 2) * period)
+    }
+  }
+}

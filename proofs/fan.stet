@@ -1,17 +1,23 @@
 // Why a coloring that separates the first few of a fan's jumps separates them all.
 part of coloring
 
+// Whether this jump leads to another cell of the same color. A cell may read itself.
+spec fn Coloring.is_missed(self, x: Int, y: Int, z: Int) -> Bool {
+  (x != 0 or y != 0 or z != 0) and @color_at(x, y, z) == 0
+}
+
 spec fn Coloring.allows_first(self, fan: Fan, reach: Int) -> Bool {
   every k in 0..min(fan.z.count, reach) {
     every j in 0..min(fan.y.count, reach) {
-      every i in 0..min(fan.x.count, reach) { @allows_at(fan, i, j, k) }
+      @allows_row(fan.x, fan.y.first - 2 * j, fan.z.first - 2 * k)
     }
   }
 }
 
-spec fn Coloring.allows_at(self, fan: Fan, i: Int, j: Int, k: Int) -> Bool {
-  (x, y, z) = (fan.x.first - 2 * i, fan.y.first - 2 * j, fan.z.first - 2 * k)
-  (x == 0 and y == 0 and z == 0) or @color_at(x, y, z) != 0
+spec fn Coloring.allows_row(self, jumps: Jumps, y: Int, z: Int) -> Bool {
+  opaque
+
+  every x: Int { not (jumps.has(x) and @is_missed(x, y, z)) }
 }
 
 // The pattern repeats along every axis after as many cells as it has colors.
@@ -54,12 +60,13 @@ proof fn Coloring.first_speak_for_all(self, fan: Fan) {
   prove every jump: Offset {
     if fan.has(jump) and jump != Offset {} { @tells_apart(jump) }
   } by {
-    (i, j, k) = ((fan.x.first - jump.x) / 2, (fan.y.first - jump.y) / 2, (fan.z.first - jump.z) / 2)
-    a = turns_back(fan.x.first, i, count)
+    (j, k) = ((fan.y.first - jump.y) / 2, (fan.z.first - jump.z) / 2)
     b = turns_back(fan.y.first, j, count)
     c = turns_back(fan.z.first, k, count)
-    prove @allows_at(fan, i - a * count, j - b * count, k - c * count)
-    @repeats_after_count(jump.x, jump.y, jump.z, 2 * a, 2 * b, 2 * c)
+    (y, z) = (fan.y.first - 2 * (j - b * count), fan.z.first - 2 * (k - c * count))
+    prove @allows_row(fan.x, y, z)
+    prove not @is_missed(jump.x, y, z)
+    @repeats_after_count(jump.x, jump.y, jump.z, 0, 2 * b, 2 * c)
     @origin_speaks_for_all(jump)
   }
 }

@@ -12,7 +12,17 @@ spec fn has_only_jumps(shape: Shape, offsets: [Offset], fans: [Fan]) -> Bool {
   }
 }
 
+spec fn is_among(fans: [Fan], jump: Offset) -> Bool {
+  jump != Offset {} and any fan in fans { fan.has(jump) }
+}
+
+spec fn are_among(fans: [Fan], jumps: [Offset]) -> Bool {
+  every jump in jumps { is_among(fans, jump) }
+}
+
 spec fn Coloring.misses_one_of(self, fans: [Fan]) -> Bool {
+  opaque
+
   any fan in fans { @misses(fan) }
 }
 
@@ -36,18 +46,13 @@ spec fn Coloring.is_normal(self, shape: Shape) -> Bool {
     and (shape.depth != 1 or (@period_z == 1 and @storey_slide_x == 0 and @storey_slide_y == 0))
 }
 
-// Whether the list has each normal way to lay the box whose slides come before these.
-spec fn has_slides_before(
-  box: Coloring,
-  shape: Shape,
-  list: [Coloring],
-  end: (Int, Int, Int),
-) -> Bool {
+// Whether each normal way to lay the box fails, if its slides come before these.
+spec fn all_miss_before(box: Coloring, shape: Shape, fans: [Fan], end: (Int, Int, Int)) -> Bool {
   every coloring: Coloring {
     slides =
       (Int(coloring.course_slide_x), Int(coloring.storey_slide_y), Int(coloring.storey_slide_x))
     if coloring.has_box_of(box) and coloring.is_normal(shape) and slides < end {
-      list.has(coloring)
+      coloring.misses_one_of(fans)
     }
   }
 }
@@ -183,20 +188,13 @@ proof fn Coloring.fails_with_normal(self, shape: Shape, offsets: [Offset], jump:
 }
 
 // If every normal coloring with one more color fails, then so does every other with that many.
-proof fn rules_out(
-  shape: Shape,
-  offsets: [Offset],
-  fans: [Fan],
-  count: Int,
-  colorings: [Coloring],
-) {
+proof fn rules_out(shape: Shape, offsets: [Offset], fans: [Fan], count: Int) {
   require count <= 1 << 56, has_only_jumps(shape, offsets, fans)
   require needs_more_colors(shape, offsets, count - 1)
   require every coloring: Coloring {
-    if coloring.has_colors(count) and coloring.is_normal(shape) { colorings.has(coloring) }
+    if coloring.has_colors(count) and coloring.is_normal(shape) { coloring.misses_one_of(fans) }
   }
 
-  require every coloring in colorings { coloring.misses_one_of(fans) }
   claim needs_more_colors(shape, offsets, count)
 
   prove every rival: Coloring {
