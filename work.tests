@@ -132,6 +132,13 @@ fn along(long: Axis, size: Int, step: Int) -> (Shape, Offset) {
   }
 }
 
+test "a long offset on a mirrored rod gets its many colors within 2 seconds" {
+  set_time_limit(120s)
+  rod = Shape { width: 1_000_000, low_x: :cell, high_x: :cell }
+  expect colors_within(rod, [Offset { x: 100_000 }], Int.max_value(), 2s) == 50_001
+  expect colors_within(rod, [Offset { x: 300_000 }], Int.max_value(), 2s) == 150_001
+}
+
 test "a huge offset adds nothing to a layout's tables, though it's reflected from every cell" {
   (shape, offset) = along(each(Axis.all), (1 << 16) + 1, far + 1)
   tables = Layout(plain.walled(shape, :cell), [offset]).translation
