@@ -139,6 +139,19 @@ test "a long offset on a mirrored rod gets its many colors within 2 seconds" {
   expect colors_within(rod, [Offset { x: 300_000 }], Int.max_value(), 2s) == 150_001
 }
 
+test "a rod's planning grows with its colors and not their square, along any axis" (
+  long: Axis,
+  ends: plain.Ends,
+  extra: u8,
+  is_backward: Bool,
+) {
+  set_time_limit(120s)
+  step = (if is_backward { -1 } else { 1 }) * (20_000 + Int(extra))
+  (rod, offset) = along(long, 200_000, step)
+  shape = plain.with_ends(rod, ends, ends, ends)
+  expect colors_within(shape, [offset], Int.max_value(), 100ms) is not none
+}
+
 test "a huge offset adds nothing to a layout's tables, though it's reflected from every cell" {
   (shape, offset) = along(each(Axis.all), (1 << 16) + 1, far + 1)
   tables = Layout(plain.walled(shape, :cell), [offset]).translation
