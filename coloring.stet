@@ -129,15 +129,37 @@ internal fn find(shape: Shape, offsets: [Offset], max_colors: Int) -> Coloring? 
     // No coloring of the sizes so far would do, even one that wasn't tried.
     invariant needs_more_colors(shape, offsets, tried) and are_among(fans, suspects)
 
-    if first_with_colors(tried + 1, shape, fans, edit suspects) is some(coloring) {
+    count: Size = tried + 1
+    if not fans.any(fan => defeats_all(fan, count))
+        and first_with_colors(count, shape, fans, edit suspects) is some(coloring) {
       proof coloring.is_independent_by(shape, offsets, fans)
       return coloring
     }
 
-    proof rules_out(shape, offsets, fans, tried + 1)
+    proof rules_out(shape, offsets, fans, count)
   }
 
   none
+}
+
+// Whether the fan has a jump that's a multiple of `count` along every axis, so that no pattern with
+// that many colors separates it. On a rod, that settles each count that's too low.
+fn defeats_all(fan: Fan, count: Period) -> Bool {
+  claim if result {
+    every coloring: Coloring { not coloring.has_colors(count) or coloring.misses(fan) }
+  }
+
+  x = fan.x.find(0, count) else return false
+  y = fan.y.find(0, count) else return false
+  z = fan.z.find(0, count) else return false
+  jump = Offset { x, y, z }
+  prove every coloring: Coloring {
+    if coloring.has_colors(count) { coloring.color_at(jump.x, jump.y, jump.z) == 0 }
+  } by {
+    coloring.repeats_after_count(0, 0, 0, x / count, y / count, z / count)
+  }
+
+  jump != Offset {}
 }
 
 // Returns the first offset by which some cell reads another of its own color.

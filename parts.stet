@@ -56,19 +56,21 @@ pub fn Parts.new(grid: Tiling, size: Size) -> Parts {
 
   // A small grid isn't shared at all.
   if grid.width * grid.height * grid.depth <= 2 * size { return Parts { size, rows: [] } }
+  strip_sizes = strips.sizes(grid)
   var rows = List<List<Size>>()
-  for color in 0..grid.coloring.color_count() { rows.push(first_rows(grid, color, size)) }
+  for color in 0..grid.coloring.color_count() {
+    rows.push(first_rows(grid, strip_sizes, color, size))
+  }
 
   Parts { size, rows }
 }
 
 // Returns the row that each of a color's parts begins in.
-fn first_rows(grid: Tiling, color: Size, size: Size) -> List<Size> {
+fn first_rows(grid: Tiling, strip_sizes: [Size], color: Size, size: Size) -> List<Size> {
   require size > 0
-  proved require color < grid.color_count()
+  proved require color < grid.color_count(), strips.are_sizes(grid, strip_sizes)
   claim are_first_rows(grid, color, size, result)
 
-  strip_sizes = strips.sizes(grid)
   var firsts = List<Size>(), cells = 0, found = strips.first(grid, color, 0)
   proof grid.skips_rows(color, 0, strips.row_of(grid, found))
   while found is some(strip) {

@@ -49,8 +49,7 @@ internal inline fn after(grid: Tiling, color: Size, strip: Strip) -> Strip? {
 
 // Returns how many cells a strip of each lane has.
 pub fn sizes(grid: Tiling) -> List<Size> {
-  claim result.size == grid.coloring.period_x
-  claim every lane, size in result { size == grid.strip_size(lane) }
+  claim are_sizes(grid, result)
 
   lanes = grid.coloring.period_x
   List.filled_by(lanes, lane => count_below(grid.width, lane, lanes))
@@ -93,6 +92,11 @@ pub fn place(grid: Tiling) -> (List<Size>, List<Size>) {
   }
 
   (plane_starts, strip_starts)
+}
+
+pub spec fn are_sizes(grid: Tiling, strip_sizes: [Size]) -> Bool {
+  strip_sizes.size == grid.coloring.period_x
+    and every lane, size in strip_sizes { size == grid.strip_size(lane) }
 }
 
 pub spec fn are_plane_starts(grid: Tiling, starts: [Size]) -> Bool {
