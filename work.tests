@@ -191,3 +191,17 @@ test "a rod of a billion cells takes or refuses a huge offset quickly" {
     expect plan.set_offsets([odd, even]) fails checkerboard.Clash { .. }
   }) succeeds
 }
+
+test "a ring of 8,192 cells with 4,096 offsets is planned, split and swept in 200 MB" {
+  set_time_limit(120s)
+  offsets = List.filled_by(4096, k => Offset { x: 2 * k + 1 })
+  values = List.filled_by(8192, at => i32(at))
+  expect tasks.isolated(limits: tasks.Limits { memory: 200_000_000 }, () => {
+    plan = Layout(Shape { width: 8192, wraps_x: true }, offsets)
+    var first = checkerboard.split(plan, values)
+    second = checkerboard.split(plan, values)
+    checkerboard.average(edit first, offsets.map(_ => u32(1)))
+    expect plan.color_count() == 2
+    expect first.join() == List<i32>.filled(8192, 4096) and second.join() == values
+  }) succeeds
+}
