@@ -205,3 +205,27 @@ test "a ring of 8,192 cells with 4,096 offsets is planned, split and swept in 20
     expect first.join() == List<i32>.filled(8192, 4096) and second.join() == values
   }) succeeds
 }
+
+// Each offset here meets an edge at a place of its own. With no gap, each needs a color too.
+test "memory is in proportion to the cells plus the offsets, along any axis and with any ends" {
+  set_time_limit(120s)
+  (long, gap, size) = (each(Axis.all), each(1, 2), 2400)
+  (rod, _) = along(long, size, 0)
+  shape = each(
+    rod,
+    plain.torus(rod.width, rod.height, rod.depth),
+    plain.walled(rod, :cell),
+    plain.with_ends(rod, (:fixed, :face), (:fixed, :face), (:fixed, :face)),
+  )
+
+  offsets = List.filled_by(800, k => along(long, size, gap * k + 1).1)
+  expect tasks.isolated(limits: tasks.Limits { memory: 1200 * (size + offsets.size) }, () => {
+    plan = Layout(shape, offsets, size)
+    var planes = checkerboard.split(plan, List.filled(size, F32(1.0)))
+    planes.set_offsets(offsets.reversed())
+    checkerboard.relax(edit planes, offsets.map(_ => F32(0.0)))
+    planes.sweep((edit cells, _) => cells.fill(0.0))
+    planes.update(0, (edit cells, _) => cells.fill(1.0))
+    plan.each_run(0, run => expect run.sources.size == offsets.size)
+  }) succeeds
+}
