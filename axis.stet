@@ -48,27 +48,35 @@ internal spec fn Axis.follow(self, position: Int) -> Int? {
   follow(position, @size, @wraps, @low, @high)
 }
 
-internal fn Axis.mirrors(self) -> Bool { not @wraps and (@low != :fixed or @high != :fixed) }
+internal inline fn Axis.mirrors(self) -> Bool { not @wraps and (@low != :fixed or @high != :fixed) }
 
 // Positions repeat after this many. If the axis mirrors, a period goes up through the cells and
 // then back down them. A fixed end counts as a mirror at the cell, since nothing is read past it.
-internal fn Axis.period(self) -> Size {
+internal inline fn Axis.period(self) -> Size {
   if @mirrors() { max(2 * (@size - 1) + @low.repeats() + @high.repeats(), 1) } else { @size }
 }
 
 // How many more times the last cell comes, as the positions turn round at this end.
-fn End.repeats(self) -> Size { Int(self == :face) }
+inline fn End.repeats(self) -> Size { Int(self == :face) }
 
 // Returns the step in the first period that leads to the same place, from wherever it can be read.
 // That lets `after` treat all kinds of axis alike.
-internal fn Axis.forward(self, step: Int) -> Size { step.floor_mod(@period()) }
+internal inline fn Axis.forward(self, step: Int) -> Size {
+  claim result == step.floor_mod(@period())
+
+  // A sweep by a long stencil comes here for each read, so most steps are spared the division.
+  period = @period()
+  if step < -period or step >= period { return step.floor_mod(period) }
+  if step < 0 { step + period } else { step }
+}
 
 // Returns where a step leads, from one of its `readers`.
-internal fn Axis.after(self, from: Size, step: Int) -> Size {
+internal inline fn Axis.after(self, from: Size, step: Int) -> Size {
   claim if from < @size and @follow(from + step) is some(to) { result == to }
 
   proof if from < @size { @takes_step(from, step) }
-  at = (from + @forward(step)) % @period()
+  (at, period) = (from + @forward(step), @period())
+  if at >= period { return at - period }
   if at < @size { at } else { 2 * (@size - 1) + @high.repeats() - at }
 }
 

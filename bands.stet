@@ -29,8 +29,8 @@ internal type Bands {
   runs: Cycle,
 }
 
-// It begins before the first stack.
-internal fn Bands.new(plan: Layout, part: Part, reach: Size) -> Bands {
+// It begins before the first stack. No cycle of the part may have more than `most_runs`.
+internal fn Bands.new(plan: Layout, part: Part, reach: Size, most_runs: Size) -> Bands {
   proved require part.is_valid(plan.tiling)
   claim result.is_valid(plan) and result.part == part and result.reach == reach
   claim every at: Int { result.is_pending(plan, at) == wants(plan.stencil, part, at) }
@@ -39,8 +39,7 @@ internal fn Bands.new(plan: Layout, part: Part, reach: Size) -> Bands {
   rows = plan.translation.cycle_size * plan.coloring.period_y
 
   // Each run has at least one of the part's cells.
-  most_runs = min(plan.translation.most_runs, part.end - part.start)
-  runs = Cycle(rows, most_runs, plan.offsets.size)
+  runs = Cycle(rows, min(most_runs, part.end - part.start), plan.offsets.size)
   bands = Bands {
     part,
     reach,
@@ -104,8 +103,9 @@ fn Bands.advance(edit self, plan: Layout) -> Bool {
 
   band = Band { part: @part, z, start_y, end_y }
   proof band.is_valid_in(plan, y_zone, z_zone)
-  if y_zone.is_reversed or z_zone.is_reversed {
-    translate_reversed(edit @runs, plan, band)
+  has_steps = y_zone.steps.size == plan.offsets.size and z_zone.steps.size == plan.offsets.size
+  if y_zone.is_reversed or z_zone.is_reversed or not has_steps {
+    translate_afresh(edit @runs, plan, band)
   } else {
     translate(edit @runs, plan, band, y_zone, z_zone)
   }
@@ -203,10 +203,20 @@ inline fn zone_from(
   zones.get(zones.partition_point(zone => zone.end <= from))
 }
 
-// A reversed zone's steps differ from row to row, or layer to layer, so the band gets its own.
-fn translate_reversed(edit runs: Cycle, plan: Layout, band: Band) {
+// Gives the band steps of its own, since its zones kept none or are reversed. A reversed zone's
+// differ from row to row, or layer to layer.
+fn translate_afresh(edit runs: Cycle, plan: Layout, band: Band) {
   proved require fits(runs, plan), band.is_valid(plan)
   claim band.has_begun(plan, runs) and band.is_done(plan, runs, band.end_y, 0)
+
+  // With many colors, most bands have no row of this one, and mustn't cost a step for each offset.
+  (y, _) = plan.coloring.first_row(band.part.color, band.start_y, band.z)
+  if y >= band.end_y {
+    runs.clear(band.start_y, band.end_y)
+    proof band.skips_to_first_row(plan, runs, y)
+    proof band.ends_cycle(plan, runs, y)
+    return
+  }
 
   lanes = plan.coloring.period_x
   y_zone = zone_between(plan.stencil.y, lanes, band.start_y, band.end_y)
@@ -237,6 +247,8 @@ inline fn translate(edit runs: Cycle, plan: Layout, band: Band, y_zone: Zone, z_
 
       if span.is_reversed {
         add_cells(edit runs, plan, band, y, lane, span, y_zone, z_zone)
+      } else if span.sources.size < plan.offsets.size {
+        add_span_afresh(edit runs, plan, band, y, lane, span, y_zone, z_zone)
       } else {
         add_span(edit runs, plan, band, y, lane, span, y_zone, z_zone)
       }
@@ -276,11 +288,39 @@ fn add_cells(
     invariant band.has_begun(plan, runs) and band.is_done(plan, runs, y, index)
 
     proof band.span_cell(plan, y, lane, span, index - span.first)
-    cell = plan.translation.cell_span(plan.stencil, lane, index)
+    cell = plan.translation.span(plan.stencil, lane, index, 1)
     add_span(edit runs, plan, band, y, lane, cell, y_zone, z_zone)
   }
 
   proof band.skips_cells(plan, runs, y, lane, span, end, span_end)
+}
+
+// Like add_span, for a span that didn't keep its sources. They're only worked out if they're
+// needed.
+fn add_span_afresh(
+  edit runs: Cycle,
+  plan: Layout,
+  band: Band,
+  y: Size,
+  lane: Size,
+  span: Span,
+  y_zone: Zone,
+  z_zone: Zone,
+) {
+  proved require band.has_begun(plan, runs), band.is_done(plan, runs, y, span.first)
+  proved require band.follows(plan, y_zone, z_zone), band.has_span(plan, y, lane, span)
+  proved require not span.is_reversed
+  claim band.has_begun(plan, runs) and band.is_done(plan, runs, y, span.first + span.size)
+
+  start = plan.strip_starts[plan.first_strip(y, band.z) + lane] + span.first
+  proof band.finds_span(plan, y, lane, span)
+  if max(start, band.part.start) >= min(start + span.size, band.part.end) {
+    proof band.skips_cells(plan, runs, y, lane, span, span.first, span.first + span.size)
+    return
+  }
+
+  translated = plan.translation.span(plan.stencil, lane, span.first, span.size)
+  add_span(edit runs, plan, band, y, lane, translated, y_zone, z_zone)
 }
 
 // Adds the run that a span has in row y, unless the part has none of it.
@@ -296,7 +336,7 @@ inline fn add_span(
 ) {
   proved require band.has_begun(plan, runs), band.is_done(plan, runs, y, span.first)
   proved require band.follows(plan, y_zone, z_zone), band.has_span(plan, y, lane, span)
-  proved require not span.is_reversed
+  proved require not span.is_reversed, span.sources.size == plan.offsets.size
   claim band.has_begun(plan, runs) and band.is_done(plan, runs, y, span.first + span.size)
 
   (count, starts, row) = (plan.offsets.size, plan.strip_starts[..], plan.first_strip(y, band.z))

@@ -384,6 +384,21 @@ test "the sweeps are right however the planes are cut into parts" (
   expect_plain_sweeps(Layout(shape, offsets, 3000).with_part_size(1 + cut % 100))
 }
 
+type Room = Int where 1 <= it <= 4
+
+test "the sweeps are right however few translations the layout keeps" (
+  request: Request,
+  stretch: u8,
+  room: Room,
+  cut: u8,
+) {
+  shape = Shape { ..request.shape(), width: request.sides.0 + stretch % 4 * 31 }
+  offsets = request.offsets() + [Offset { x: 1 }]
+  plan = Layout(shape, offsets, 3000).with_room(room).with_part_size(1 + Int(cut))
+  expect_plain_sweeps(plan)
+  expect_plain_update(plan)
+}
+
 test "the sweeps are right where each color is one line" {
   (shape, offsets) = each(
     (Shape { width: 9, height: 7, depth: 7 }, cross(3) + [Offset {}]),

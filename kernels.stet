@@ -13,30 +13,23 @@ simd fn update_plane<T: Plain>(
   proved require plan.surrounds(color, before.size, plane.size, after.size)
   claim keeps_boundary(plan, before.size, old plane, plane)
 
-  whole = plan.whole_plane(color)
-  var bands = Bands(plan, whole, 0), own = List<T>()
-  var done: ProofOnly<Size> = proof_only(whole.start)
-  while bands.next(plan) {
-    invariant bands.is_valid(plan) and bands.has_come_to(plan, whole, done)
-    decreases (bands.rows_left, bands.rounds_left(), bands.runs_left())
+  (start, end) = plan.plane_bounds(color)
+  var own = List<T>()
+  plan.each_run(color, run => {
+    invariant keeps_boundary(plan, before.size, old plane, plane)
+      and (plan.reads_itself or own.size == 0)
 
-    run = bands.run(plan)
-    plan.check_true_run(run)
-    plan.check_next_run(whole, run, edit done)
-    at = run.start - whole.start
-    edit cells = plane[at..at + run.size]
+    edit cells = plane[run.start - start..][..run.size]
     if plan.reads_itself {
       own.clear()
       own.extend(cells)
     }
 
-    neighbors = Neighbors { run, before, own, after, after_start: whole.end }
+    neighbors = Neighbors { run, before, own, after, after_start: end }
     proof plan.run_reads_truly(color, run)
     check_neighbors(plan, color, cells, neighbors)
     kernel(edit cells, neighbors)
-  }
-
-  plan.check_last_run(whole, done)
+  })
 }
 
 // Calls the kernel on a color's batches, on several cores if there are many.
@@ -77,7 +70,7 @@ simd fn sweep_part<T: Plain>(
   claim keeps_boundary(plan, part.start, old part_cells, part_cells)
 
   after_start = plan.plane_bounds(part.color).1
-  var bands = Bands(plan, part, 0), own = List<T>()
+  var bands = Bands(plan, part, 0, plan.translation.most_runs), own = List<T>()
   var done: ProofOnly<Size> = proof_only(part.start)
   while bands.next(plan) {
     invariant bands.is_valid(plan) and bands.has_come_to(plan, part, done)

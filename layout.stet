@@ -11,12 +11,13 @@ import ./cycle { Stack }
 import ./grid { Cell, Offset, Shape }
 import ./line { Line }
 import ./parts { Part, Parts }
+import ./pieces
 import ./refusal { Clash, Refusal }
 import ./shuffle
 import ./stencil { Stencil }
 import ./strips
 import ./tiling { Tiling }
-import ./translation { Translation }
+import ./translation { Room, Translation }
 
 pub type Layout {
   pub readonly shape: Shape,
@@ -114,7 +115,9 @@ fn with_places(
 
   stencil = Stencil(tiling, shape, offsets)
   takes_turns = tiling.takes_turns()
-  lines = if takes_turns { line.find(stencil, plane_starts) } else { [] }
+  room = translation.room_for(stencil)
+  has_lines = takes_turns and tiling.coloring.color_count() <= room
+  lines = if has_lines { line.find(stencil, plane_starts) } else { [] }
   run_size = shape.width.ceil_div(tiling.coloring.period_x)
   Layout {
     shape,
@@ -127,7 +130,7 @@ fn with_places(
     kernel_parts: Parts(tiling, parts.kernel_size(offsets.size, run_size)),
     takes_turns,
     lines,
-    translation: Translation(stencil),
+    translation: Translation(stencil, room),
     stencil,
     reads_itself: offsets.any(offset => shape.jumps(offset).any(fan => fan.has_zero())),
   }
@@ -139,6 +142,11 @@ internal fn Layout.with_part_size(self, size: Size) -> Layout {
 
   small = Parts(@tiling, size)
   Layout { ..self, sample_parts: small, kernel_parts: small }
+}
+
+// Lets a test treat a short stencil as a long one.
+internal fn Layout.with_room(self, room: Room) -> Layout {
+  Layout { ..self, translation: Translation(@stencil, room) }
 }
 
 pub fn Layout.color_count(self) -> Size {
@@ -197,15 +205,26 @@ pub inline fn Layout.each_run(self, color: Int, visit: fn(Run)) {
   require 0 <= color < @color_count()
 
   whole = @whole_plane(color)
-  var bands = Bands(self, whole, 0), done: ProofOnly<Size> = proof_only(whole.start)
-  while bands.next(self) {
-    invariant bands.is_valid(self) and bands.has_come_to(self, whole, done)
-    decreases (bands.rows_left, bands.rounds_left(), bands.runs_left())
+  all = pieces.of(self, whole)
+  var done: ProofOnly<Size> = proof_only(whole.start)
+  for number, piece in all {
+    // The earlier pieces have no inner cells from `done` on.
+    invariant whole.start <= done <= pieces.reached(whole, all, number)
+    invariant every at in done..pieces.reached(whole, all, number) { not @stencil.updates(at) }
 
-    run = bands.run(self)
-    @check_true_run(run)
-    @check_next_run(whole, run, edit done)
-    visit(run)
+    part = piece.part
+    var bands = Bands(self, part, 0, piece.most_runs)
+    while bands.next(self) {
+      invariant bands.is_valid(self) and bands.has_come_to(self, part, max(done, part.start))
+      invariant whole.start <= done <= part.end
+      invariant every at in done..part.start { not @stencil.updates(at) }
+      decreases (bands.rows_left, bands.rounds_left(), bands.runs_left())
+
+      run = bands.run(self)
+      @check_true_run(run)
+      @check_next_run(whole, run, edit done)
+      visit(run)
+    }
   }
 
   @check_last_run(whole, done)

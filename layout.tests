@@ -107,3 +107,27 @@ test "the largest offsets wrap, or leave no cell to update" {
 
   expect wrapped == 15 and fixed == 0
 }
+
+fn runs_of(layout: Layout) -> List<(Int, Int, List<Size>)> {
+  var all = List<(Int, Int, List<Size>)>()
+  for color in 0..layout.color_count() {
+    layout.each_run(color, run => all.push((run.start, run.size, copy run.sources)))
+  }
+
+  all
+}
+
+test "the runs are the same however few translations the layout keeps" (request: Request) {
+  layout = Layout(request.shape(), request.offsets(), 200)
+  expect runs_of(layout.with_room(each(1..=3))) == runs_of(layout)
+}
+
+test "a row with more runs than a piece holds is only cut between them" {
+  rod = Shape { width: 700, height: each(1, 3) }
+  shape =
+    each(plain.torus(700, rod.height), plain.walled(rod, :cell), Shape { ..rod, low_x: :face })
+  gap = each(2, 4)
+  offsets = List.filled_by(each(63, 64, 65, 140), k => Offset { x: -1 - gap * k })
+  layout = Layout(shape, offsets, 700)
+  expect runs_of(layout.with_room(each(1, 5))) == runs_of(layout.with_room(1000))
+}

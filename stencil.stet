@@ -36,7 +36,7 @@ internal spec fn Reach.is_even(self, start: Int, end: Int) -> Bool {
   }
 }
 
-internal fn Reach.after(self, from: Size, k: Size) -> Size {
+internal inline fn Reach.after(self, from: Size, k: Size) -> Size {
   claim if @is_inner(from) { result == @to(from, k) }
 
   @axis.after(from, @steps[k])

@@ -143,7 +143,8 @@ simd fn sweep_part<T: Plain, F: Float, R: Rule<T, F> + Plain, n>(
     }
   }
 
-  var bands = Bands(plan, part, passes.reach), scratch = Scratch<T, F> {}
+  var bands = Bands(plan, part, passes.reach, plan.translation.most_runs)
+  var scratch = Scratch<T, F> {}
   spec var behind = bands
   while bands.next(plan) {
     invariant bands.is_valid(plan) and bands.part == part and identical(behind, bands)

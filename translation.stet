@@ -2,6 +2,9 @@
 //
 // Going down a layer, a color comes back to the same lane after a *cycle* of strips. By then the
 // position of each of its cells has moved on by a fixed *stride*.
+//
+// A long stencil may cut an axis at every cell, or need a color for each. Then only the longer
+// spans and zones keep their translations, and the rest are translated when a sweep comes to them.
 part proofs/translation
 
 import ./coloring
@@ -21,6 +24,21 @@ internal data Translation {
   strides: List<Size>,
   // The most runs that a cycle can have.
   most_runs: Size,
+  // How many translations of the offsets any one table may hold.
+  room: Room,
+}
+
+internal type Room = Int where it >= 1
+
+// A table may have a number for each cell, up to a few million, and a few more for each offset.
+internal fn room_for(offsets: Stencil) -> Room {
+  cells = offsets.tiling.width * offsets.tiling.height * offsets.tiling.depth
+  4 + ((1 << 16) + min(cells, 1 << 22)) / max(offsets.x.steps.size, 1)
+}
+
+// Returns how long a span or a zone has to be to keep its translation, if an axis has this many.
+fn shortest_kept(count: Size, axis_size: Size, room: Room) -> Size {
+  if count <= room { 0 } else { axis_size.ceil_div(room) }
 }
 
 // A piece of a strip over which no offset meets an edge of the row. It's the same in every row.
@@ -31,6 +49,7 @@ internal data Span {
   first: Size,
   size: Size,
   stride: Size,
+  // This is empty if there was no room for it.
   sources: List<Place>,
   is_reversed: Bool,
 }
@@ -40,40 +59,40 @@ internal data Place { lane: Size, index: Size, stride: Size }
 
 // A stretch of y or z over which no offset meets an edge. `steps` has how far on in strip_starts
 // each offset leads along that axis. If it's reversed, that's only true of its first row or layer.
+// It's empty if there was no room for it.
 internal data Zone { start: Size, end: Size, steps: List<Step>, is_reversed: Bool }
 type Step = Int where -(1 << 56) <= it <= 1 << 56
 
-internal fn Translation.new(offsets: Stencil) -> Translation {
+internal fn Translation.new(offsets: Stencil, room: Room) -> Translation {
   claim result.is_right(offsets)
 
   (grid, lanes) = (offsets.tiling, offsets.tiling.coloring.period_x)
   gap = lanes.gcd(grid.coloring.course_slide_x)
   cycle_size = lanes / gap
   strides = strides_of(grid, cycle_size)
-  spans = cut_spans(offsets, strides, proof_only(cycle_size))
+  spans = cut_spans(offsets, strides, room, proof_only(cycle_size))
+  lane_runs = spans.map(pieces => pieces.sum(span => if span.is_reversed { span.size } else { 1 }))
   Translation {
-    most_runs: spans.sum(pieces => pieces.sum(span => if span.is_reversed {
-      span.size
-    } else {
-      1
-    })),
+    most_runs: min(lane_runs.sum(), cycle_size * (lane_runs.max() else 0)),
     spans,
-    y_zones: cut_zones(offsets.y, lanes),
-    z_zones: cut_zones(offsets.z, grid.height * lanes),
+    y_zones: cut_zones(offsets.y, lanes, room),
+    z_zones: cut_zones(offsets.z, grid.height * lanes, room),
     cycle_size,
     has_one_stride: strides.all(stride => stride == strides[0]),
     strides,
+    room,
   }
 }
 
-// Returns one cell of a reversed span, as a span of its own.
-internal fn Translation.cell_span(self, offsets: Stencil, lane: Size, index: Size) -> Span {
+// Translates a span that wasn't kept, or one cell of a reversed span.
+internal fn Translation.span(self, offsets: Stencil, lane: Size, first: Size, size: Size) -> Span {
   proved require @is_right(offsets), lane < offsets.tiling.coloring.period_x
-  proved require offsets.x.is_inner(index * offsets.tiling.coloring.period_x + lane)
-  claim result.first == index and result.size == 1 and not result.is_reversed
+  proved require size > 0, is_stretch_in_lane(offsets, lane, first, size, false)
+  claim result.first == first and result.size == size and not result.is_reversed
   claim is_span(offsets, @cycle_size, lane, result)
+  claim result.sources.size == offsets.offset_count()
 
-  span_at(offsets, @strides, lane, index, 1, false, proof_only(@cycle_size))
+  span_at(offsets, @strides, lane, first, size, false, true, proof_only(@cycle_size))
 }
 
 // Returns each lane's stride, which is the cells of all the lanes that a cycle visits from it.
@@ -102,13 +121,15 @@ fn strides_of(grid: Tiling, cycle_size: Size) -> List<Size> {
 }
 
 // `scale` is how far apart in strip_starts two neighbors along this axis are.
-fn cut_zones(reach: Reach, scale: Size) -> List<Zone> {
+fn cut_zones(reach: Reach, scale: Size, room: Room) -> List<Zone> {
   claim are_zones(reach, scale, result)
 
   ends = reach.cuts()
+  shortest = shortest_kept(ends.size - 1, reach.axis.size, room)
   zones = List.filled_by(ends.size - 1, at => {
     (start, end) = (ends[at], ends[at + 1])
-    Zone { ..zone_between(reach, scale, start, end), is_reversed: reach.is_reversed(start, end) }
+    steps = if end - start >= shortest { zone_between(reach, scale, start, end).steps } else { [] }
+    Zone { start, end, steps, is_reversed: reach.is_reversed(start, end) }
   })
 
   prove every from in 0..reach.axis.size {
@@ -122,18 +143,28 @@ fn cut_zones(reach: Reach, scale: Size) -> List<Zone> {
 
 internal fn zone_between(reach: Reach, scale: Size, start: Size, end: Size) -> Zone {
   claim result.start == start and result.end == end and not result.is_reversed
+  claim result.steps.size == reach.steps.size
   claim if reach.is_inner(start) { has_steps(reach, scale, result) }
 
   steps = List<Step>.filled_by(reach.steps.size, k => (reach.after(start, k) - start) * scale)
   Zone { start, end, steps, is_reversed: false }
 }
 
-fn cut_spans(offsets: Stencil, strides: [Size], cycle_size: ProofOnly<Size>) -> List<List<Span>> {
+fn cut_spans(
+  offsets: Stencil,
+  strides: [Size],
+  room: Room,
+  cycle_size: ProofOnly<Size>,
+) -> List<List<Span>> {
   proved require are_strides(offsets.tiling, cycle_size, strides)
   claim result.size == offsets.tiling.coloring.period_x
   claim every lane, pieces in result { are_spans(offsets, cycle_size, lane, pieces) }
 
   (lanes, ends) = (offsets.tiling.coloring.period_x, offsets.x.cuts())
+  var count: Size = 0
+  for at in 1..ends.size { count += min(ends[at] - ends[at - 1], lanes) }
+
+  shortest = shortest_kept(count, offsets.tiling.width, room)
   var spans = List<List<Span>>()
   for lane in 0..lanes {
     invariant spans.size == lane
@@ -154,7 +185,8 @@ fn cut_spans(offsets: Stencil, strides: [Size], cycle_size: ProofOnly<Size>) -> 
       )
       if size > 0 {
         is_reversed = size > 1 and offsets.x.is_reversed(ends[at - 1], ends[at])
-        pieces.push(span_at(offsets, strides, lane, first, size, is_reversed, cycle_size))
+        is_kept = size >= shortest
+        pieces.push(span_at(offsets, strides, lane, first, size, is_reversed, is_kept, cycle_size))
       }
     }
 
@@ -171,15 +203,17 @@ fn span_at(
   first: Size,
   size: Size,
   is_reversed: Bool,
+  has_sources: Bool,
   cycle_size: ProofOnly<Size>,
 ) -> Span {
   proved require are_strides(offsets.tiling, cycle_size, strides), lane < strides.size
   proved require size > 0, is_stretch_in_lane(offsets, lane, first, size, is_reversed)
   claim result.first == first and result.size == size and result.is_reversed == is_reversed
   claim is_span(offsets, cycle_size, lane, result)
+  claim if has_sources { result.sources.size == offsets.offset_count() }
 
   lanes = offsets.tiling.coloring.period_x
-  sources = List.filled_by(offsets.x.steps.size, k => {
+  sources = List.filled_by(if has_sources { offsets.x.steps.size } else { 0 }, k => {
     x = offsets.x.after(first * lanes + lane, k)
     Place { lane: x % lanes, index: x / lanes, stride: strides[x % lanes] }
   })

@@ -219,7 +219,8 @@ test "memory is in proportion to the cells plus the offsets, along any axis and 
   )
 
   offsets = List.filled_by(800, k => along(long, size, gap * k + 1).1)
-  expect tasks.isolated(limits: tasks.Limits { memory: 1200 * (size + offsets.size) }, () => {
+  limits = tasks.Limits { memory: 1200 * (size + offsets.size), cpu: :total(2s) }
+  expect tasks.isolated(limits: limits, () => {
     plan = Layout(shape, offsets, size)
     var planes = checkerboard.split(plan, List.filled(size, F32(1.0)))
     planes.set_offsets(offsets.reversed())

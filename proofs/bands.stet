@@ -219,7 +219,11 @@ spec fn Band.is_in(self, plan: Layout, y_zone: Zone, z_zone: Zone) -> Bool {
 
 // Whether the zones' steps are true all through the band.
 spec fn Band.follows(self, plan: Layout, y_zone: Zone, z_zone: Zone) -> Bool {
-  @is_in(plan, y_zone, z_zone) and not y_zone.is_reversed and not z_zone.is_reversed
+  @is_in(plan, y_zone, z_zone)
+    and not y_zone.is_reversed
+    and not z_zone.is_reversed
+    and y_zone.steps.size == plan.offsets.size
+    and z_zone.steps.size == plan.offsets.size
 }
 
 proof fn Band.is_valid_in(self, plan: Layout, y_zone: Zone, z_zone: Zone) {
@@ -467,7 +471,7 @@ proof fn Band.finds_source(
   spec x = offsets.x.to((span.first + i) * lanes + lane, k)
 
   require @is_valid(plan), @has_span(plan, y, lane, span), @follows(plan, y_zone, z_zone)
-  require not span.is_reversed, 0 <= i < span.size, 0 <= k < offsets.offset_count()
+  require not span.is_reversed, 0 <= i < span.size, 0 <= k < span.sources.size
 
   claim span.sources.get(k) is some(place)
     and place.stride == stride_of(grid, x % lanes, plan.translation.cycle_size)

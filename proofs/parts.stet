@@ -40,3 +40,22 @@ pub proof fn Part.whole_is_valid(self, grid: Tiling) {
   require @is_whole(grid)
   claim @is_valid(grid)
 }
+
+// Any of the cells that a color has in one row make a part.
+pub proof fn Part.is_valid_in_row(self, grid: Tiling) {
+  spec first = grid.plane_start(@color)
+
+  require @color < grid.color_count(),
+    @first_row == @last_row,
+    @last_row < grid.row_count(),
+    @start <= @end
+  require first + grid.before_row(@color, @first_row) <= @start
+  require @end <= first + grid.before_row(@color, @first_row + 1)
+
+  claim @is_valid(grid)
+
+  grid.counts_all_rows(@color)
+  grid.count_grows(@color, (@first_row + 1) * grid.width, grid.row_count() * grid.width)
+  grid.rows_in_order(@color, @first_row)
+  grid.rows_in_order(@color, @first_row + 1)
+}

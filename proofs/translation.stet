@@ -69,9 +69,9 @@ internal spec fn is_zone(reach: Reach, scale: Int, zone: Zone) -> Bool {
 internal spec fn has_steps(reach: Reach, scale: Int, zone: Zone) -> Bool {
   opaque
 
-  claim if result { zone.steps.size == reach.steps.size }
+  claim if result { zone.steps.size <= reach.steps.size }
 
-  zone.steps.size == reach.steps.size
+  zone.steps.size <= reach.steps.size
     and every k, step in zone.steps { step == (reach.to(zone.start, k) - zone.start) * scale }
 }
 
@@ -93,11 +93,13 @@ internal spec fn are_spans(offsets: Stencil, cycle_size: Int, lane: Int, spans: 
 internal spec fn is_span(offsets: Stencil, cycle_size: Int, lane: Int, span: Span) -> Bool {
   opaque
 
+  claim if result { span.sources.size <= offsets.offset_count() }
+
   (grid, lanes) = (offsets.tiling, offsets.tiling.coloring.period_x)
   span.size >= 1
     and is_stretch_in_lane(offsets, lane, span.first, span.size, span.is_reversed)
     and span.stride == stride_of(grid, lane, cycle_size)
-    and span.sources.size == offsets.offset_count()
+    and span.sources.size <= offsets.offset_count()
     and every k, place in span.sources {
       x = offsets.x.to(span.first * lanes + lane, k)
       place.lane == x % lanes
