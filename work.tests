@@ -230,3 +230,12 @@ test "memory is in proportion to the cells plus the offsets, along any axis and 
     plan.each_run(0, run => expect run.sources.size == offsets.size)
   }) succeeds
 }
+
+test "a grid that's narrower than its pattern takes memory in proportion to its cells too" {
+  // 401 is a prime, so a box of that many colors has to be one row.
+  shape = Shape { width: each(2, 3), height: 2400 }
+  offsets = [Offset { x: 1 }] + List.filled_by(400, k => Offset { y: k + 1 })
+  expect tasks.isolated(limits: tasks.Limits { memory: 200 * (7200 + offsets.size) }, () => {
+    expect Layout(shape, offsets, 401).coloring.period_x == 401
+  }) succeeds
+}
