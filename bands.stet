@@ -135,8 +135,8 @@ inline fn find_band(
     from <= z * grid.height + y <= part.last_row
       and has_none(plan.stencil, part, from, z * grid.height + y)
       and grid.coloring.has_layer(part.color, z)
-      and is_zone(plan.stencil.y, grid.coloring.period_x, y_zone)
-      and is_zone(plan.stencil.z, grid.height * grid.coloring.period_x, z_zone)
+      and is_zone(plan.stencil.y, grid.strips_in_row(), y_zone)
+      and is_zone(plan.stencil.z, grid.height * grid.strips_in_row(), z_zone)
       and y_zone.start <= y < y_zone.end
       and z_zone.start <= z < z_zone.end
   } else {
@@ -157,7 +157,7 @@ inline fn find_band(
       z_zones,
       z,
       proof_only(plan.stencil.z),
-      proof_only(grid.height * grid.coloring.period_x),
+      proof_only(grid.height * grid.strips_in_row()),
     ) else {
       proof skips_layers(plan.stencil, part, from, z, y, max(z + 1, grid.depth))
       return none
@@ -168,7 +168,7 @@ inline fn find_band(
       proof skips_layers(plan.stencil, part, from, z, y, next_z)
       (z, y) = (next_z, 0)
       if z >= plan.shape.depth { return none }
-    } else if zone_from(y_zones, y, proof_only(plan.stencil.y), proof_only(grid.coloring.period_x))
+    } else if zone_from(y_zones, y, proof_only(plan.stencil.y), proof_only(grid.strips_in_row()))
         is some(y_zone) {
       start_y = max(y, y_zone.start)
       proof skips_rows(plan.stencil, part, from, z, y, start_y)
@@ -218,7 +218,7 @@ fn translate_afresh(edit runs: Cycle, plan: Layout, band: Band) {
     return
   }
 
-  lanes = plan.coloring.period_x
+  lanes = plan.tiling.strips_in_row()
   y_zone = zone_between(plan.stencil.y, lanes, band.start_y, band.end_y)
   z_zone = zone_between(plan.stencil.z, plan.shape.height * lanes, band.z, band.z + 1)
   translate(edit runs, plan, band, y_zone, z_zone)

@@ -26,7 +26,7 @@ pub type Layout {
   internal readonly tiling: Tiling,
   // Each plane's first position, and then the end of the last plane.
   plane_starts: List<Size>,
-  // Each strip's first position, by row and then by lane.
+  // The first position of each strip that has cells, by row and then by lane.
   internal readonly strip_starts: List<Size>,
   // How the planes are shared among cores, by the sample sweeps and by a caller's kernel.
   internal readonly sample_parts: Parts,
@@ -308,43 +308,42 @@ internal spec fn Layout.surrounds(self, color: Int, before: Int, own: Int, after
 
 // Returns where a row's strips begin in strip_starts.
 internal inline fn Layout.first_strip(self, y: Int, z: Int) -> Int {
-  (z * @shape.height + y) * @coloring.period_x
+  (z * @shape.height + y) * @tiling.strips_in_row()
 }
 
 internal fn Layout.deinterleave<T: Plain>(self, values: [T], edit planes: [T]) {
   require values.size == @cell_count(), planes.size == values.size
   claim @tiling.is_split(values, planes)
 
-  (width, starts) = @rows_to_shuffle()
+  (width, lanes, starts) = @rows_to_shuffle()
   spec goal = @tiling.split(values)
-  shuffle.deinterleave(values, width, @coloring.period_x, starts, edit planes, proof_only(goal))
+  shuffle.deinterleave(values, width, lanes, starts, edit planes, proof_only(goal))
 }
 
 internal fn Layout.interleave<T: Plain>(self, planes: [T], edit values: [T]) {
   require values.size == @cell_count(), planes.size == values.size
   claim @tiling.is_split(values, planes)
 
-  (width, starts) = @rows_to_shuffle()
+  (width, lanes, starts) = @rows_to_shuffle()
   prove every index in 0..values.size { 0 <= @tiling.position(index) < planes.size } by {
     @tiling.is_in_own_plane(index)
   }
 
-  shuffle.interleave(planes, width, @coloring.period_x, starts, edit values)
+  shuffle.interleave(planes, width, lanes, starts, edit values)
 }
 
-// Returns the width of the rows, and where their strips begin.
-inline fn Layout.rows_to_shuffle(self) -> (Size, [Size]) {
-  spec lanes = @coloring.period_x
-  claim shuffle.has_rows(@tiling.cell_count(), result.0, lanes, result.1)
+// Returns the width of the rows, how many strips each has, and where those begin.
+inline fn Layout.rows_to_shuffle(self) -> (Size, Size, [Size]) {
+  claim shuffle.has_rows(@tiling.cell_count(), result.0, result.1, result.2)
   claim every index in 0..@tiling.cell_count() {
-    shuffle.place(result.0, lanes, result.1, index) == @tiling.position(index)
+    shuffle.place(result.0, result.1, result.2, index) == @tiling.position(index)
   }
 
   if @takes_turns {
     proof @shuffles_as_one_row()
-    (@cell_count(), @plane_starts[..@coloring.period_x])
+    (@cell_count(), @coloring.period_x, @plane_starts[..@coloring.period_x])
   } else {
     proof @shuffles_by_rows()
-    (@shape.width, @strip_starts[..])
+    (@shape.width, @tiling.strips_in_row(), @strip_starts[..])
   }
 }

@@ -55,12 +55,12 @@ pub fn sizes(grid: Tiling) -> List<Size> {
   List.filled_by(lanes, lane => count_below(grid.width, lane, lanes))
 }
 
-// Returns each plane's first position and then the end of the last, and each strip's first
-// position, by row and then by lane.
+// Returns each plane's first position and then the end of the last, and the first position
+// of each strip that has cells, by row and then by lane.
 pub fn place(grid: Tiling) -> (List<Size>, List<Size>) {
   claim are_plane_starts(grid, result.0) and are_strip_starts(grid, result.1)
 
-  (lanes, strip_sizes) = (grid.coloring.period_x, sizes(grid))
+  (lanes, strip_sizes) = (grid.strips_in_row(), sizes(grid))
   var plane_starts: List<Size> = [0], next: Size = 0
   var strip_starts = List<Size>.filled(grid.height * grid.depth * lanes, 0)
   proof grid.has_every_color()
@@ -77,8 +77,13 @@ pub fn place(grid: Tiling) -> (List<Size>, List<Size>) {
       invariant is_placed(grid, strip_starts, color, row_of(grid, found))
       decreases grid.row_count() - row_of(grid, found)
 
-      proof places_strip(grid, strip_starts, color, strip.row, next)
-      strip_starts[strip.row * lanes + strip.lane] = next
+      if strip.lane < lanes {
+        proof places_strip(grid, strip_starts, color, strip.row, next)
+        strip_starts[strip.row * lanes + strip.lane] = next
+      } else {
+        proof skips_empty_strip(grid, strip_starts, color, strip.row)
+      }
+
       next += strip_sizes[strip.lane]
       spec row = strip.row
       found = after(grid, color, strip)
@@ -107,7 +112,7 @@ pub spec fn are_plane_starts(grid: Tiling, starts: [Size]) -> Bool {
 pub spec fn are_strip_starts(grid: Tiling, starts: [Size]) -> Bool {
   opaque
 
-  lanes = grid.coloring.period_x
+  lanes = grid.strips_in_row()
   starts.size == grid.row_count() * lanes
     and every at, start in starts { start == grid.strip_start(at / lanes, at % lanes) }
 }

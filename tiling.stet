@@ -143,6 +143,9 @@ pub spec fn Tiling.strip_start(self, row: Int, lane: Int) -> Int {
   @plane_start(@color_in(row, lane)) + @before_row(@color_in(row, lane), row)
 }
 
+// How many lanes have any cells, which is all of them unless the grid is narrower than its pattern.
+pub inline fn Tiling.strips_in_row(self) -> Side { min(@coloring.period_x, @width) }
+
 pub spec fn Tiling.before_row(self, color: Int, row: Int) -> Int {
   opaque
 

@@ -75,8 +75,8 @@ internal fn Translation.new(offsets: Stencil, room: Room) -> Translation {
   Translation {
     most_runs: min(lane_runs.sum(), cycle_size * (lane_runs.max() else 0)),
     spans,
-    y_zones: cut_zones(offsets.y, lanes, room),
-    z_zones: cut_zones(offsets.z, grid.height * lanes, room),
+    y_zones: cut_zones(offsets.y, grid.strips_in_row(), room),
+    z_zones: cut_zones(offsets.z, grid.height * grid.strips_in_row(), room),
     cycle_size,
     has_one_stride: strides.all(stride => stride == strides[0]),
     strides,

@@ -210,7 +210,7 @@ spec fn Band.is_valid(self, plan: Layout) -> Bool {
 }
 
 spec fn Band.is_in(self, plan: Layout, y_zone: Zone, z_zone: Zone) -> Bool {
-  lanes = plan.tiling.coloring.period_x
+  lanes = plan.tiling.strips_in_row()
   is_zone(plan.stencil.y, lanes, y_zone)
     and is_zone(plan.stencil.z, plan.tiling.height * lanes, z_zone)
     and y_zone.start <= @start_y < @end_y <= y_zone.end
@@ -444,7 +444,7 @@ proof fn Band.span_cell(self, plan: Layout, y: Int, lane: Int, span: Span, i: In
 }
 
 proof fn Band.finds_span(self, plan: Layout, y: Int, lane: Int, span: Span) {
-  spec at = (@z * plan.tiling.height + y) * plan.tiling.coloring.period_x + lane
+  spec at = (@z * plan.tiling.height + y) * plan.tiling.strips_in_row() + lane
 
   require @is_valid(plan), @has_span(plan, y, lane, span)
 
@@ -468,6 +468,7 @@ proof fn Band.finds_source(
   k: Int,
 ) {
   spec (grid, offsets, lanes) = (plan.tiling, plan.stencil, plan.tiling.coloring.period_x)
+  spec in_row = grid.strips_in_row()
   spec x = offsets.x.to((span.first + i) * lanes + lane, k)
 
   require @is_valid(plan), @has_span(plan, y, lane, span), @follows(plan, y_zone, z_zone)
@@ -476,7 +477,7 @@ proof fn Band.finds_source(
   claim span.sources.get(k) is some(place)
     and place.stride == stride_of(grid, x % lanes, plan.translation.cycle_size)
     and plan.strip_starts.get(
-      (@z * grid.height + y) * lanes + y_zone.steps[k] + z_zone.steps[k] + place.lane
+      (@z * grid.height + y) * in_row + y_zone.steps[k] + z_zone.steps[k] + place.lane
     ) is some(start)
     and start + place.index + i == grid.locate(x, offsets.y.to(y, k), offsets.z.to(@z, k))
 
@@ -485,10 +486,10 @@ proof fn Band.finds_source(
   offsets.x.moves_evenly(first_x, end_x, first_x, (span.first + i) * lanes + lane)
   offsets.y.moves_evenly(y_zone.start, y_zone.end, y_zone.start, y)
   offsets.z.moves_evenly(z_zone.start, z_zone.end, z_zone.start, @z)
-  prove y_zone.steps[k] == (to_y - y) * lanes
-  prove z_zone.steps[k] == (to_z - @z) * (grid.height * lanes)
-  prove (@z * grid.height + y) * lanes + y_zone.steps[k] + z_zone.steps[k]
-    == (to_z * grid.height + to_y) * lanes
+  prove y_zone.steps[k] == (to_y - y) * in_row
+  prove z_zone.steps[k] == (to_z - @z) * (grid.height * in_row)
+  prove (@z * grid.height + y) * in_row + y_zone.steps[k] + z_zone.steps[k]
+    == (to_z * grid.height + to_y) * in_row
   grid.moves_along(to_x, to_y, to_z, i)
   grid.locates_in_row(to_x, to_y, to_z)
   strips.looks_up(grid, plan.strip_starts, to_z * grid.height + to_y, to_x % lanes)

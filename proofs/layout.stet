@@ -11,7 +11,7 @@ internal proof fn Layout.indexes(self, cell: Cell) {
 }
 
 proof fn Layout.shuffles_by_rows(self) {
-  spec (width, lanes) = (@shape.width, @coloring.period_x)
+  spec (width, lanes) = (@shape.width, @tiling.strips_in_row())
   claim shuffle.has_rows(@tiling.cell_count(), width, lanes, @strip_starts)
   claim every index in 0..@tiling.cell_count() {
     shuffle.place(width, lanes, @strip_starts, index) == @tiling.position(index)

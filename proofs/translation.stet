@@ -6,8 +6,8 @@ internal spec fn Translation.is_right(self, offsets: Stencil) -> Bool {
 
   (grid, lanes) = (offsets.tiling, offsets.tiling.coloring.period_x)
   is_cycle(grid, @cycle_size)
-    and are_zones(offsets.y, lanes, @y_zones)
-    and are_zones(offsets.z, grid.height * lanes, @z_zones)
+    and are_zones(offsets.y, grid.strips_in_row(), @y_zones)
+    and are_zones(offsets.z, grid.height * grid.strips_in_row(), @z_zones)
     and are_strides(grid, @cycle_size, @strides)
     and @spans.size == lanes
     and (every lane, pieces in @spans { are_spans(offsets, @cycle_size, lane, pieces) })
@@ -212,8 +212,8 @@ internal proof fn Translation.has_tables(self, offsets: Stencil) {
 
   require @is_right(offsets)
 
-  claim is_cycle(grid, @cycle_size) and are_zones(offsets.y, lanes, @y_zones)
-  claim are_zones(offsets.z, grid.height * lanes, @z_zones)
+  claim is_cycle(grid, @cycle_size) and are_zones(offsets.y, grid.strips_in_row(), @y_zones)
+  claim are_zones(offsets.z, grid.height * grid.strips_in_row(), @z_zones)
   claim if @has_one_stride {
     every lane in 0..lanes {
       stride_of(grid, lane, @cycle_size) == stride_of(grid, 0, @cycle_size)
