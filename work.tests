@@ -239,3 +239,22 @@ test "a grid that's narrower than its pattern takes memory in proportion to its 
     expect Layout(shape, offsets, 401).coloring.period_x == 401
   }) succeeds
 }
+
+fn expect_refused_at_once(shape: Shape, offsets: [Offset], max_colors: Int = 64) {
+  expect tasks.isolated(limits: tasks.Limits { cpu: :total(1s), memory: 100_000_000 }, () => {
+    expect Layout(shape, offsets, max_colors) fails :bad_shape
+  }) succeeds
+}
+
+test "a shape that's far too large is refused, before it takes time or memory" {
+  expect_refused_at_once(Shape { width: 100_000, height: 100_000, depth: 10_000 }, cross(3))
+  expect_refused_at_once(Shape { width: 1 << 48 }, cross(1))
+}
+
+test "large shapes that fit are still planned" {
+  set_time_limit(120s)
+  expect Layout(Shape { width: 2049, height: 2049, depth: 2049 }, cross(3)).color_count() == 2
+  expect Layout(Shape { width: 65_537, height: 65_537 }, cross(2)).color_count() == 2
+  expect Layout(Shape { width: 3, height: 20_000_000 }, cross(2)).color_count() == 2
+  expect Layout(Shape { width: 1 << 33 }, cross(1)).color_count() == 2
+}
