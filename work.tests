@@ -258,3 +258,34 @@ test "large shapes that fit are still planned" {
   expect Layout(Shape { width: 3, height: 20_000_000 }, cross(2)).color_count() == 2
   expect Layout(Shape { width: 1 << 33 }, cross(1)).color_count() == 2
 }
+
+type Excess = rows | lanes | cells | offsets | colors
+
+// Each of these would take at least 4 GB, and for a reason of its own.
+test "a request is refused before it takes the memory, whatever makes it too large" (
+  excess: Excess,
+  long: Axis,
+  more: u8,
+) {
+  set_time_limit(120s)
+  times = 1 << (more % 4)
+  match excess {
+    :rows => {
+      (rod, _) = along(if long == :x { :y } else { long }, times << 29, 1)
+      expect_refused_at_once(Shape { ..rod, width: 1 + more }, cross(3))
+    }
+    :lanes => {
+      offsets = List.filled_by(64, x => Offset { x })
+      expect_refused_at_once(Shape { width: 64 + more, height: times << 23 }, offsets)
+    }
+    :cells => expect_refused_at_once(Shape { width: 1 << 34, depth: times << 9 }, cross(3))
+    :offsets => {
+      offsets = List.filled_by(2000, k => Offset { x: 2 * k + 1 })
+      expect_refused_at_once(Shape { width: times << 35 }, offsets)
+    }
+    :colors => {
+      (rod, offset) = along(long, 1 << 27, 100_000_000 + 2 * Int(more))
+      expect_refused_at_once(plain.walled(rod, :cell), [offset], Int.max_value())
+    }
+  }
+}
