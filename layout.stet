@@ -8,6 +8,7 @@ import ./axis
 import ./bands { Bands }
 import ./coloring { Coloring, needs_more_colors }
 import ./cycle { Stack }
+import ./footprint
 import ./grid { Cell, Offset, Shape }
 import ./line { Line }
 import ./parts { Part, Parts }
@@ -62,22 +63,39 @@ pub data Run { first: Cell, spacing: Size, start: Size, size: Size, sources: [Si
 pub fn Layout.new(shape: Shape, offsets: [Offset], max_colors: Int = 64) -> Layout fails Refusal {
   claim if succeeds { result.shape == shape and result.offsets == offsets }
   claim if succeeds { result.coloring.color_count() <= max_colors }
-  claim (fails :bad_shape) == (shape.cell_count() is none or shape.wraps_and_mirrors())
+  claim if succeeds { footprint.fits(shape, offsets.size, result.coloring) }
+  claim if shape.wraps_and_mirrors() or not footprint.may_fit(shape, offsets.size) {
+    fails :bad_shape
+  }
+
   claim terminates
 
-  // It has the fewest colors that any Coloring could, and is refused only if that's too many.
+  // It has the fewest colors that any Coloring could, and is refused only if that's too many, or if
+  // the layout would be too large with those.
   claim if succeeds {
     needs_more_colors(shape, offsets, result.coloring.color_count() - 1)
   }
 
-  claim if fails {
-    shape.cell_count() is none
-      or shape.wraps_and_mirrors()
-      or needs_more_colors(shape, offsets, max_colors)
+  claim if fails :bad_shape {
+    shape.wraps_and_mirrors()
+      or not footprint.may_fit(shape, offsets.size)
+      or needs_more_colors(shape, offsets, footprint.most_colors)
+      or any fewest: Coloring {
+        fewest.is_independent(shape, offsets)
+          and needs_more_colors(shape, offsets, fewest.color_count() - 1)
+          and not footprint.fits(shape, offsets.size, fewest)
+      }
+  } else if fails {
+    needs_more_colors(shape, offsets, max_colors)
   }
 
-  if shape.cell_count() is none or shape.wraps_and_mirrors() { fail :bad_shape }
-  found = coloring.find(shape, offsets, max_colors) else fail :too_many_colors(max_colors)
+  if shape.wraps_and_mirrors() or not footprint.may_fit(shape, offsets.size) { fail :bad_shape }
+  found = coloring.find(shape, offsets, min(max_colors, footprint.most_colors)) else {
+    if max_colors > footprint.most_colors { fail :bad_shape }
+    fail :too_many_colors(max_colors)
+  }
+
+  if not footprint.fits(shape, offsets.size, found) { fail :bad_shape }
 
   tiling = Tiling { width: shape.width, height: shape.height, depth: shape.depth, coloring: found }
   (plane_starts, strip_starts) = strips.place(tiling)
@@ -117,8 +135,11 @@ fn with_places(
   takes_turns = tiling.takes_turns()
   room = translation.room_for(stencil)
   has_lines = takes_turns and tiling.coloring.color_count() <= room
-  lines = if has_lines { line.find(stencil, plane_starts) } else { [] }
+  spare_bytes = footprint.spare(shape, offsets.size, tiling.coloring)
+  lines = if has_lines { line.find(stencil, plane_starts, spare_bytes) } else { [] }
   run_size = shape.width.ceil_div(tiling.coloring.period_x)
+  sample_parts = Parts(tiling, plane_starts, parts.sample_size(offsets.size))
+  kernel_parts = Parts(tiling, plane_starts, parts.kernel_size(offsets.size, run_size))
   Layout {
     shape,
     offsets,
@@ -126,8 +147,8 @@ fn with_places(
     tiling,
     plane_starts,
     strip_starts,
-    sample_parts: Parts(tiling, parts.sample_size(offsets.size)),
-    kernel_parts: Parts(tiling, parts.kernel_size(offsets.size, run_size)),
+    sample_parts,
+    kernel_parts,
     takes_turns,
     lines,
     translation: Translation(stencil, room),
@@ -140,7 +161,7 @@ fn with_places(
 internal fn Layout.with_part_size(self, size: Size) -> Layout {
   require size > 0
 
-  small = Parts(@tiling, size)
+  small = Parts(@tiling, @plane_starts, size)
   Layout { ..self, sample_parts: small, kernel_parts: small }
 }
 

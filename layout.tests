@@ -37,6 +37,22 @@ test "a request that can't be met is refused" {
   expect Layout(torus(5, 4), [], 0) fails :too_many_colors(0)
 }
 
+test "a refusal of a shape gives the limit on its size" {
+  _ = Layout(Shape { width: 1 << 48 }, cross(1)) catch refusal {
+    expect "{refusal}".contains("no more than 2 GB")
+    return
+  }
+
+  panic("not refused")
+}
+
+test "a layout does without its lines if they'd take it over the limit" {
+  plan = Layout(Shape { width: 101, height: 101, depth: 3 }, cross(3))
+  masks = plan.lines.sum(whole => whole.is_inner.size)
+  expect line.find(plan.stencil, plan.plane_starts, masks).size == 2
+  expect line.find(plan.stencil, plan.plane_starts, masks - 1).size == 0
+}
+
 // Two colors would do here, as 0 0 1 1 0 0 1 1, but the search doesn't try patterns like that.
 test "a refusal says which colorings were tried" {
   _ = Layout(Shape { width: 8 }, [Offset { x: -2 }, Offset { x: 2 }], 2) catch refusal {

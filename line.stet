@@ -28,8 +28,8 @@ const most_boundary_in_strip = 24
 type Interior { x: Range, y: Range, z: Range, first: Size, end: Size }
 type Range { start: Size, end: Size }
 
-// Returns each color's line, or none at all if something wraps or they wouldn't pay.
-internal fn find(offsets: Stencil, plane_starts: [Size]) -> List<Line> {
+// Returns each color's line, or none at all if something wraps, or they wouldn't pay or fit.
+internal fn find(offsets: Stencil, plane_starts: [Size], spare_bytes: Int) -> List<Line> {
   proved require offsets.tiling.colors_take_turns()
   proved require strips.are_plane_starts(offsets.tiling, plane_starts)
   claim every color, line in result { line.is_true(offsets, color) }
@@ -43,7 +43,8 @@ internal fn find(offsets: Stencil, plane_starts: [Size]) -> List<Line> {
   boundary_in_row = (end - first) / ((y.end - y.start) * (z.end - z.start)) - (x.end - x.start)
   if end - first < colors
       or width / colors > longest_strip
-      or boundary_in_row / colors > most_boundary_in_strip {
+      or boundary_in_row / colors > most_boundary_in_strip
+      or min(end - first, colors * (period_of(offsets.tiling) + overlap)) > spare_bytes {
     return []
   }
 
@@ -74,7 +75,7 @@ fn Interior.line(self, offsets: Stencil, plane_starts: [Size], color: Size) -> L
   index = @first + (color - @first).floor_mod(colors)
   size = (@end - index).ceil_div(colors)
 
-  period = if grid.depth == 1 { grid.width } else { grid.width * grid.height }
+  period = period_of(grid)
   is_inner = @inner_cells(grid, index, min(size, period + overlap))
   var sources = List<Size>()
   for k in 0..offsets.x.steps.size {
@@ -88,6 +89,10 @@ fn Interior.line(self, offsets: Stencil, plane_starts: [Size], color: Size) -> L
   line = Line { start: position_of(index, plane_starts, grid), size, sources, period, is_inner }
   proof @makes_line(offsets, color, index, line)
   line
+}
+
+fn period_of(grid: Tiling) -> Size {
+  if grid.depth == 1 { grid.width } else { grid.width * grid.height }
 }
 
 // Returns which of a color's cells are inner ones, from an index on.

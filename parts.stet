@@ -50,7 +50,7 @@ pub fn kernel_size(offset_count: Size, run_size: Size) -> Size {
   (cells - cells * kernel_call_in_cells / (run_size + kernel_call_in_cells)).round_up(64)
 }
 
-pub fn Parts.new(grid: Tiling, size: Size) -> Parts {
+pub fn Parts.new(grid: Tiling, plane_starts: [Size], size: Size) -> Parts {
   require size > 0
   claim result.is_valid(grid)
 
@@ -59,19 +59,27 @@ pub fn Parts.new(grid: Tiling, size: Size) -> Parts {
   strip_sizes = strips.sizes(grid)
   var rows = List<List<Size>>()
   for color in 0..grid.coloring.color_count() {
-    rows.push(first_rows(grid, strip_sizes, color, size))
+    count = (plane_starts[color + 1] - plane_starts[color]).ceil_div(size)
+    rows.push(first_rows(grid, strip_sizes, color, size, count))
   }
 
   Parts { size, rows }
 }
 
-// Returns the row that each of a color's parts begins in.
-fn first_rows(grid: Tiling, strip_sizes: [Size], color: Size, size: Size) -> List<Size> {
+// Returns the row that each of a color's parts begins in. There are `count` of them.
+fn first_rows(
+  grid: Tiling,
+  strip_sizes: [Size],
+  color: Size,
+  size: Size,
+  count: Size,
+) -> List<Size> {
   require size > 0
   proved require color < grid.color_count(), strips.are_sizes(grid, strip_sizes)
   claim are_first_rows(grid, color, size, result)
 
   var firsts = List<Size>(), cells = 0, found = strips.first(grid, color, 0)
+  firsts.reserve(count)
   proof grid.skips_rows(color, 0, strips.row_of(grid, found))
   while found is some(strip) {
     invariant if found is some(each) { strips.is_strip(grid, color, each) }

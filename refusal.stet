@@ -15,7 +15,7 @@ pub data Mismatch { expected: Size, given: Size }
 Refusal is Shown {
   fn text(self) -> Text {
     match self {
-      :bad_shape => "a grid needs sides of at least 1, at most 2^48 cells, and no axis that both wraps and mirrors"
+      :bad_shape => "a grid needs sides of at least 1, no axis that both wraps and mirrors, and a layout that's reckoned at no more than 2 GB, from its sides, offsets and colors"
       :too_many_colors(limit) => "no coloring whose colors are each evenly spaced keeps every cell from reading its own color within max_colors, which is {limit}"
       :wrong_grid_size(size) =>
         "the layout has {size.expected} cells, but the grid has {size.given}"

@@ -2,6 +2,7 @@
 // every machine.
 import tasks
 import ./coloring
+import ./footprint
 import ./checkerboard { End, Layout, Offset, Shape }
 import ./plain { Request, cross }
 
@@ -288,4 +289,30 @@ test "a request is refused before it takes the memory, whatever makes it too lar
       expect_refused_at_once(plain.walled(rod, :cell), [offset], Int.max_value())
     }
   }
+}
+
+type Scale = Int where 0 <= it <= 5
+
+// The slack is for the few translations that any layout keeps.
+test "a layout takes no more memory than it's reckoned at" (
+  request: Request,
+  scales: (Scale, Scale),
+  is_wide: Bool,
+  repeats: u8,
+) {
+  set_time_limit(120s)
+  small = request.shape()
+  shape = Shape {
+    ..small,
+    width: small.width << (if is_wide { 20 } else { scales.0 }),
+    height: small.height << (if is_wide { 0 } else { 2 * scales.1 }),
+  }
+
+  offsets = request.offsets().repeat(1 + repeats % 8)
+  plan = Layout(shape, offsets, 3000)
+  reckoned = 2_000_000_000 - footprint.spare(shape, offsets.size, plan.coloring)
+  masks = plan.lines.sum(line => line.is_inner.size)
+  expect tasks.isolated(limits: tasks.Limits { memory: reckoned + masks + 100_000 }, () => {
+    _ = Layout(shape, offsets, 3000)
+  }) succeeds
 }
