@@ -80,18 +80,24 @@ fn first_rows(
 
   var firsts = List<Size>(), cells = 0, found = strips.first(grid, color, 0)
   firsts.reserve(count)
+  var next_part = 0
   proof grid.skips_rows(color, 0, strips.row_of(grid, found))
   while found is some(strip) {
     invariant if found is some(each) { strips.is_strip(grid, color, each) }
     invariant cells == grid.before_row(color, strips.row_of(grid, found))
-    invariant (firsts.size - 1) * size < cells <= firsts.size * size
+    invariant next_part == firsts.size * size and next_part - size < cells <= next_part
     invariant every number, row in firsts { begins_in(grid, color, number * size, row) }
     decreases grid.row_count() - strips.row_of(grid, found)
 
     spec (row, before) = (strip.row, cells)
     proof grid.counts_row(color, row)
     cells += strip_sizes[strip.lane]
-    while firsts.size * size < cells { firsts.push(strip.row) }
+    while next_part < cells {
+      invariant next_part == firsts.size * size
+
+      firsts.push(strip.row)
+      next_part += size
+    }
 
     found = strips.after(grid, color, strip)
   }

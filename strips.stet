@@ -60,7 +60,8 @@ pub fn sizes(grid: Tiling) -> List<Size> {
 pub fn place(grid: Tiling) -> (List<Size>, List<Size>) {
   claim are_plane_starts(grid, result.0) and are_strip_starts(grid, result.1)
 
-  (lanes, strip_sizes) = (grid.strips_in_row(), sizes(grid))
+  (lanes, all_sizes) = (grid.strips_in_row(), sizes(grid))
+  strip_sizes = all_sizes[..lanes]
   var plane_starts: List<Size> = [0], next: Size = 0
   var strip_starts = List<Size>.filled(grid.height * grid.depth * lanes, 0)
   proof grid.has_every_color()
@@ -77,14 +78,14 @@ pub fn place(grid: Tiling) -> (List<Size>, List<Size>) {
       invariant is_placed(grid, strip_starts, color, row_of(grid, found))
       decreases grid.row_count() - row_of(grid, found)
 
-      if strip.lane < lanes {
+      if strip_sizes.get(strip.lane) is some(size) {
         proof places_strip(grid, strip_starts, color, strip.row, next)
         strip_starts[strip.row * lanes + strip.lane] = next
+        next += size
       } else {
         proof skips_empty_strip(grid, strip_starts, color, strip.row)
       }
 
-      next += strip_sizes[strip.lane]
       spec row = strip.row
       found = after(grid, color, strip)
       proof grid.counts_row(color, row)
