@@ -26,7 +26,7 @@ None.
 - Of the colorings with the fewest colors, a new layout gets the one with the shortest period along x.
 - Boundary cells are colored by the same rule as the rest, so a caller may update them from the neighbors that they do have.
 - An offset can be any Int. If one reaches past a fixed end from every cell, the grid is all boundary, and a sweep changes nothing.
-- With the default limit of colors, a few dozen offsets are colored or refused within a second, however far they reach into mirrors. With any limit, one offset on a rod of a million cells is planned within 2 seconds. Hundreds of colors in three dimensions, or tens of thousands in two, can take minutes or longer.
+- With the default limit of colors, a few dozen offsets are colored or refused within a second, however far they reach into mirrors. With any limit, one offset on a rod of a million cells is planned within 2 seconds. Hundreds of colors in three dimensions, or thousands in two, can take minutes or longer, and tens of thousands of offsets that each need a color take seconds or longer.
 - A layout, and each grid that's split by it, takes memory in proportion to the cells plus the offsets, with any ends. Sweeping by a long stencil still takes time for each offset of each cell.
 - A request is refused as `bad_shape` if a side is less than 1, or if its layout is reckoned at more than 2 GB by README.md's sum. If it's too large even with one color, that comes before `too_many_colors`. So does needing more colors than could ever fit, which is 1,333,333, if the caller's limit is higher.
 - A layout near that limit takes a few seconds to plan, and longer if it has many colors. New offsets for a split grid are never refused for size.
