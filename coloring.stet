@@ -211,12 +211,9 @@ fn Coloring.missed_jump(self, fans: [Fan]) -> Offset? {
   enough = 2 * @color_count()
   var reach = 2
   loop {
-    invariant 2 <= reach <= enough
     decreases enough - reach
 
-    for at, fan in fans {
-      invariant every tried in fans[..at] { @allows_first(tried, reach) }
-
+    for fan in fans {
       if @missed_in_first(fan, reach) is some(jump) { return jump }
     }
 
@@ -283,7 +280,6 @@ fn first_with_colors(
 
   widths = divisors(count)
   for i, period_x in widths {
-    invariant are_among(fans, suspects)
     invariant every coloring: Coloring {
       if coloring.has_colors(count)
           and coloring.is_normal(shape)
@@ -294,7 +290,6 @@ fn first_with_colors(
 
     heights = divisors(count / period_x)
     for j, period_y in heights {
-      invariant are_among(fans, suspects)
       invariant every coloring: Coloring {
         if coloring.has_colors(count)
             and coloring.is_normal(shape)
@@ -341,15 +336,8 @@ fn first_with_box(
   course_slides = if shape.height == 1 { 1 } else { period_x }
   (slides_x, slides_y) = if shape.depth == 1 { (1, 1) } else { (period_x, period_y) }
   for course_slide_x in 0..course_slides {
-    invariant are_among(fans, suspects)
-      and all_miss_before(box, shape, fans, (course_slide_x, 0, 0))
-
     for storey_slide_y in 0..slides_y {
-      invariant are_among(fans, suspects)
-      invariant all_miss_before(box, shape, fans, (course_slide_x, storey_slide_y, 0))
-
       for storey_slide_x in 0..slides_x {
-        invariant are_among(fans, suspects)
         invariant all_miss_before(
           box,
           shape,

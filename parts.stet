@@ -93,8 +93,6 @@ fn first_rows(
     proof grid.counts_row(color, row)
     cells += strip_sizes[strip.lane]
     while next_part < cells {
-      invariant next_part == firsts.size * size
-
       firsts.push(strip.row)
       next_part += size
     }

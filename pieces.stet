@@ -21,11 +21,12 @@ internal fn of(plan: Layout, whole: Part) -> List<Piece> {
   if tables.most_runs <= tables.room { return [Piece { part: whole, most_runs: tables.most_runs }] }
 
   var all = List<Piece>(), start = whole.start, found = strips.first(grid, color, 0)
-  proof grid.counts_all_rows(color)
   proof grid.skips_rows(color, 0, strips.row_of(grid, found))
   while found is some(strip) {
     invariant if found is some(each) { strips.is_strip(grid, color, each) }
     invariant start == whole.start + grid.before_row(color, strips.row_of(grid, found))
+
+    // The pieces so far cover the rows before this strip's.
     invariant are_in_line(plan, whole, all, start)
     decreases grid.row_count() - strips.row_of(grid, found)
 
@@ -34,7 +35,6 @@ internal fn of(plan: Layout, whole: Part) -> List<Piece> {
     end = start + tiling.count_below(grid.width, strip.lane, grid.coloring.period_x)
     add_row(edit all, plan, whole, strip, start, end)
     (start, found) = (end, strips.after(grid, color, strip))
-    proof grid.skips_rows(color, row + 1, strips.row_of(grid, found))
   }
 
   all

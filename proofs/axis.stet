@@ -98,6 +98,8 @@ internal spec fn Axis.reader(self, step: Int, jumps: Jumps, jump: Int) -> Int {
   range_list(0, @size).find_where(from => @follow(from + step) == from + jump) else 0
 }
 
+// Going down by two periods keeps a jump even or odd, so a later jump means that two of the first
+// four are jumps, and they can't both be 0.
 proof fn Jumps.has_like_among_four(self, like: Int, period: Int) {
   require period >= 1
 
@@ -121,7 +123,6 @@ proof fn Jumps.has_like_among_four(self, like: Int, period: Int) {
     n = (highest - jump) / period
     prove n >= 0 and jump == highest - n * period
     if n >= 4 {
-      prove jump == highest - n % 2 * period - 2 * (n / 2 * period)
       prove @has(highest - n % 2 * period) and @has(highest - (n % 2 + 2) * period)
     }
   }

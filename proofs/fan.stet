@@ -65,7 +65,6 @@ proof fn Coloring.first_speak_for_all(self, fan: Fan) {
     c = turns_back(fan.z.first, k, count)
     (y, z) = (fan.y.first - 2 * (j - b * count), fan.z.first - 2 * (k - c * count))
     prove @allows_row(fan.x, y, z)
-    prove not @is_missed(jump.x, y, z)
     @repeats_after_count(jump.x, jump.y, jump.z, 0, 2 * b, 2 * c)
     @origin_speaks_for_all(jump)
   }

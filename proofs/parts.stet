@@ -55,7 +55,6 @@ pub proof fn Part.is_valid_in_row(self, grid: Tiling) {
   claim @is_valid(grid)
 
   grid.counts_all_rows(@color)
-  grid.count_grows(@color, (@first_row + 1) * grid.width, grid.row_count() * grid.width)
   grid.rows_in_order(@color, @first_row)
   grid.rows_in_order(@color, @first_row + 1)
 }
