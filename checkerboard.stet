@@ -13,6 +13,7 @@ import ./grid
 import ./layout
 import ./mean
 import ./parts { Part }
+import ./pieces
 import ./plain_sweep
 import ./refusal
 import ./sweeps

@@ -13,23 +13,19 @@ simd fn update_plane<T: Plain>(
   proved require plan.surrounds(color, before.size, plane.size, after.size)
   claim keeps_boundary(plan, before.size, old plane, plane)
 
-  (start, end) = plan.plane_bounds(color)
-  var own = List<T>()
-  plan.each_run(color, run => {
+  whole = plan.whole_plane(color)
+  all = pieces.of(plan, whole)
+  var done: ProofOnly<Size> = proof_only(whole.start)
+  for number, piece in all {
+    invariant done == pieces.reached(whole, all, number)
     invariant keeps_boundary(plan, before.size, old plane, plane)
-      and (plan.reads_itself or own.size == 0)
 
-    edit cells = plane[run.start - start..][..run.size]
-    if plan.reads_itself {
-      own.clear()
-      own.extend(cells)
-    }
+    piece.check_next(edit done)
+    edit cells = plane[piece.part.start - before.size..piece.part.end - before.size]
+    update_part(plan, piece.part, piece.most_runs, before, edit cells, after, kernel)
+  }
 
-    neighbors = Neighbors { run, before, own, after, after_start: end }
-    proof plan.run_reads_truly(color, run)
-    check_neighbors(plan, color, cells, neighbors)
-    kernel(edit cells, neighbors)
-  })
+  pieces.check_last(whole, done)
 }
 
 // Calls the kernel on a color's batches, on several cores if there are many.
@@ -56,8 +52,7 @@ inline fn sweep_plane<T: Plain>(
   })
 }
 
-// Calls the kernel on a part's runs.
-simd fn sweep_part<T: Plain>(
+inline fn sweep_part<T: Plain>(
   plan: Layout,
   part: Part,
   before: [T],
@@ -65,12 +60,31 @@ simd fn sweep_part<T: Plain>(
   after: [T],
   kernel: pure fn(edit [T], Batch<T>),
 ) {
+  proved require part.is_valid(plan.tiling), part_cells.size == part.end - part.start
+  claim keeps_boundary(plan, part.start, old part_cells, part_cells)
+
+  most_runs = plan.translation.most_runs
+  update_part(plan, part, most_runs, before, edit part_cells, after, (edit cells, neighbors) => {
+    kernel(edit cells, Batch { plan, neighbors })
+  })
+}
+
+// Calls the kernel on a part's runs, in the grid's order.
+simd fn update_part<T: Plain>(
+  plan: Layout,
+  part: Part,
+  most_runs: Size,
+  before: [T],
+  edit part_cells: [T],
+  after: [T],
+  kernel: fn(edit [T], Neighbors<T>),
+) {
   require before.size == plan.plane_bounds(part.color).0
   proved require part.is_valid(plan.tiling), part_cells.size == part.end - part.start
   claim keeps_boundary(plan, part.start, old part_cells, part_cells)
 
   after_start = plan.plane_bounds(part.color).1
-  var bands = Bands(plan, part, 0, plan.translation.most_runs), own = List<T>()
+  var bands = Bands(plan, part, 0, most_runs), own = List<T>()
   var done: ProofOnly<Size> = proof_only(part.start)
   while bands.next(plan) {
     invariant bands.is_valid(plan) and bands.has_come_to(plan, part, done)
@@ -79,6 +93,7 @@ simd fn sweep_part<T: Plain>(
     decreases (bands.rows_left, bands.rounds_left(), bands.runs_left())
 
     run = bands.run(plan)
+    plan.check_true_run(run)
     plan.check_next_run(part, run, edit done)
     at = run.start - part.start
     edit cells = part_cells[at..at + run.size]
@@ -90,7 +105,7 @@ simd fn sweep_part<T: Plain>(
     neighbors = Neighbors { run, before, own, after, after_start }
     proof plan.run_reads_truly(part.color, run)
     check_neighbors(plan, part.color, cells, neighbors)
-    kernel(edit cells, Batch { plan, neighbors })
+    kernel(edit cells, neighbors)
   }
 
   plan.check_last_run(part, done)

@@ -12,7 +12,7 @@ import ./footprint
 import ./grid { Cell, Offset, Shape }
 import ./line { Line }
 import ./parts { Part, Parts }
-import ./pieces
+import ./pieces { Piece }
 import ./refusal { Clash, Refusal }
 import ./shuffle
 import ./stencil { Stencil }
@@ -229,26 +229,31 @@ pub inline fn Layout.each_run(self, color: Int, visit: fn(Run)) {
   all = pieces.of(self, whole)
   var done: ProofOnly<Size> = proof_only(whole.start)
   for number, piece in all {
-    // The earlier pieces have no inner cells from `done` on.
-    invariant whole.start <= done <= pieces.reached(whole, all, number)
-    invariant every at in done..pieces.reached(whole, all, number) { not @stencil.updates(at) }
+    invariant done == pieces.reached(whole, all, number)
 
-    part = piece.part
-    var bands = Bands(self, part, 0, piece.most_runs)
-    while bands.next(self) {
-      invariant bands.is_valid(self) and bands.has_come_to(self, part, max(done, part.start))
-      invariant whole.start <= done <= part.end
-      invariant every at in done..part.start { not @stencil.updates(at) }
-      decreases (bands.rows_left, bands.rounds_left(), bands.runs_left())
-
-      run = bands.run(self)
-      @check_true_run(run)
-      @check_next_run(whole, run, edit done)
-      visit(run)
-    }
+    piece.check_next(edit done)
+    @each_run_in(piece, visit)
   }
 
-  @check_last_run(whole, done)
+  pieces.check_last(whole, done)
+}
+
+inline fn Layout.each_run_in(self, piece: Piece, visit: fn(Run)) {
+  proved require piece.part.is_valid(@tiling)
+
+  part = piece.part
+  var bands = Bands(self, part, 0, piece.most_runs), done: ProofOnly<Size> = proof_only(part.start)
+  while bands.next(self) {
+    invariant bands.is_valid(self) and bands.has_come_to(self, part, done)
+    decreases (bands.rows_left, bands.rounds_left(), bands.runs_left())
+
+    run = bands.run(self)
+    @check_true_run(run)
+    @check_next_run(part, run, edit done)
+    visit(run)
+  }
+
+  @check_last_run(part, done)
 }
 
 // These three do nothing as the program runs. Their callers have to prove that they give true runs,

@@ -16,6 +16,7 @@ const runs_in_piece = 64
 internal fn of(plan: Layout, whole: Part) -> List<Piece> {
   proved require whole.is_whole(plan.tiling), whole.is_valid(plan.tiling)
   claim are_in_line(plan, whole, result, whole.end)
+  claim terminates
 
   (grid, color, tables) = (plan.tiling, whole.color, plan.translation)
   if tables.most_runs <= tables.room { return [Piece { part: whole, most_runs: tables.most_runs }] }
@@ -83,6 +84,19 @@ fn next_cut(spans: [Span], first: Size, strip_size: Size) -> (Size, Size) {
   }
 
   (strip_size, runs)
+}
+
+// These two do nothing as the program runs. Their callers have to prove that they go through all of
+// a plane's pieces, in order.
+internal inline fn Piece.check_next(self, edit done: ProofOnly<Size>) {
+  proved require done == @part.start
+  claim done == @part.end
+
+  done = proof_only(@part.end)
+}
+
+internal inline fn check_last(_whole: Part, _done: ProofOnly<Size>) {
+  proved require _done == _whole.end
 }
 
 // Whether the pieces go from the start of the plane to this position, with no gaps.
