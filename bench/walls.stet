@@ -106,7 +106,7 @@ fn time_sweeps(shape: Shape, offsets: [Offset], calls: Int) -> List<Text> {
       grid.sweep((edit cells, near) => smooth(edit cells, count, k => near.at(k)))
     }),
     time("update", planes, floats, calls, (edit grid) => {
-      for color in 0..layout.color_count() {
+      for color in 0..grid.layout.color_count() {
         grid.update(color, (edit cells, near) => smooth(edit cells, count, k => near.at(k)))
       }
     }),
