@@ -25,7 +25,10 @@ test "bytes whose coloring differs stop the sweep" {
   sim.allow_panics(1)
   offsets = [Offset { x: 1 }, Offset { x: 2 }]
   expect Layout(Shape { width: 5 }, offsets).color_count() == 3
-  expect tasks.isolated(() => ten_times_bytes(offsets)) fails tasks.StopReport { reason: :panic, .. }
+  expect tasks.isolated(() => ten_times_bytes(offsets)) fails tasks.StopReport {
+    reason: :panic,
+    ..,
+  }
 }
 
 test "a kernel reads a mask of solid cells" {

@@ -228,6 +228,59 @@ test "along gives the right cells' values or panics, whatever the other layout i
   }
 }
 
+// Sweeps a grid of optionals, whose type is never the other grid's, and has each cell keep what
+// `along` gave it. That has to be the other grid's value at that cell, or else a panic.
+fn expect_own_values<U: Plain + Equal>(plan: Layout, other: Layout, value_at: fn(Int) -> U) {
+  values = List.filled_by(other.cell_count(), value_at)
+  source = split(other, values)
+  is_inner = plain.cells(plan.shape).map(cell => {
+    plan.offsets.all(offset => plain.neighbor(plan.shape, cell, offset) is not none)
+  })
+
+  fits = plain.cells(other.shape) == plain.cells(plan.shape) and other.coloring == plan.coloring
+  should_panic = is_inner.has(true) and not fits
+  kept = tasks.isolated(() => {
+    var planes = split(plan, List<U?>.filled(is_inner.size, none))
+    planes.sweep((edit cells, batch) => {
+      for i, value in batch.along(source) { cells[i] = some(value) }
+    })
+
+    planes.join()
+  }) catch tasks.StopReport { reason: :panic, .. } {
+    expect should_panic
+    return
+  }
+
+  expect not should_panic
+  for at, value in kept {
+    expect value == if is_inner[at] { some(values[at]) } else { none }
+  }
+}
+
+type Material = air | metal(F32) | fluid(u8, i128)
+
+test "a sweep reads a grid of any plain type at its own cells, or panics if it doesn't fit" (
+  request: Request,
+  another: Request,
+  cut: u8,
+) {
+  sim.allow_panics(7)
+  plan = Layout(request.shape(), request.offsets(), 200).with_part_size(1 + cut % 20)
+  other = match each(0..3) {
+    0 => plan
+    1 => Layout(request.shape(), another.offsets(), 200)
+    else => Layout(another.shape(), request.offsets(), 200)
+  }
+
+  expect_own_values(plan, other, at => u8(at))
+  expect_own_values(plan, other, at => at * at % 7 < 3)
+  expect_own_values(plan, other, at => F64(at) / 3.0)
+  expect_own_values(plan, other, at => [u8(at); 3])
+  expect_own_values(plan, other, at => Cell { x: at, y: -at })
+  expect_own_values(plan, other, at => [Material.air, :metal(F32(at)), :fluid(1, at)][at % 3])
+  expect_own_values(plan, other, _ => ())
+}
+
 fn noise(shape: Shape, seed: u64) -> List<i32> {
   var rng = random.new(seed)
   numbered(shape).map(_ => i32(rng.below(1 << 32) - (1 << 31)))

@@ -211,6 +211,24 @@ pub fn read_in_batch(batch: Batch<F32>, k: Int, other: Planes<F32>) -> F32 {
   batch.at(k)[0] + batch.along(other)[0]
 }
 
+// The other grid's type has nothing to do with the batch's.
+fn first_along<T: Plain, U: Plain>(batch: Batch<T>, other: Planes<U>) -> U { batch.along(other)[0] }
+
+pub fn read_other_types(
+  batch: Batch<F64>,
+  bytes: Planes<u8>,
+  mask: Planes<Bool>,
+  factors: Planes<F32>,
+  records: Planes<Cell>,
+) -> (u8, Bool, F32, Cell) {
+  (
+    first_along(batch, bytes),
+    first_along(batch, mask),
+    first_along(batch, factors),
+    first_along(batch, records),
+  )
+}
+
 pub fn solve_f32(plan: Layout, edit values: [F32], weights: [F32]) {
   solve(plan, edit values, weights)
 }
