@@ -1,7 +1,9 @@
 # Notes
 
 ## Open questions about the spec
-None.
+- **Is it acceptable that two rare ways of calling `Batch.along` now need their type written differently?** Programs that built before it took other types were to need no change. No signature was found that takes any type and also keeps these two, and the only other way is a second method with another name.
+  - `Batch.along<F32>(batch, other)` doesn't build. `Batch<F32>.along(batch, other)` and `batch.along(other)` do.
+  - A grid that's made inside the call itself, from untyped numbers, no longer takes the batch's type. In `batch.along(my_grid_of(0.1))` it has F64s, so the call may not build, or may round differently. `my_grid_of<F32>(0.1)` is as before.
 
 ## Rules that must always hold
 1. No cell reads another cell of its own color, even across a wrapped edge or through a mirror. Otherwise the request is refused, whether it's for a new layout or for new offsets.
@@ -11,7 +13,7 @@ None.
 5. With any mix of ends, each sample sweep gives exactly what a plain sweep gives in the same color order.
 6. A request that's refused changes nothing.
 7. A sweep updates each inner cell once, and never changes a boundary cell.
-8. `along` never gives other cells' values.
+8. `along` never gives other cells' values, whatever the other grid's type.
 9. A read past a mirrored end gets the current value of the very cell that it mirrors, never a stale copy.
 10. Changing a grid's offsets never moves or alters a value.
 11. After such a change, each sample sweep gives exactly what a plain sweep with the new offsets gives in the same color order.
@@ -34,6 +36,6 @@ None.
 - A float sweep starts from the source term, or 0, and adds the neighbors in the order of the offsets, with no fused multiply-add. So its results are the same on every processor, and on any number of cores.
 - `update` gives its kernel the same runs as `each_run`, in the grid's order. `sweep` promises nothing about its batches' sizes or order.
 - A source has to have the same sides, wraps, ends and coloring as the grid that it's for, or the sweep is refused.
-- `along` works on any planes with the same sides and coloring. On others, `Batch.along` panics, and `Planes.along` does unless they store the whole run at the same positions.
+- `along` works on planes of any plain type with the same sides and coloring, and gives their values in their own type. On others, `Batch.along` panics, and `Planes.along` does unless they store the whole run at the same positions.
 - A split grid's new offsets replace its old ones, in every kind of sweep and in their own order, and they alone decide its boundary values. It keeps its coloring, even if fewer colors would now do, so the sources and coefficients that fitted it still do. No other grid or layout changes.
 - New offsets are refused just when one of them leads some cell, even a boundary cell, to another of its own color. The failure names the first such offset, and the grid isn't split again.

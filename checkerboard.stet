@@ -175,26 +175,46 @@ pub inline fn Batch.at(self, offset_index: Int) -> [T] {
   @neighbors.at(offset_index)
 }
 
-// Returns the values that another grid has at the batch's cells. It has to have the same sides and
-// coloring.
-pub inline fn Batch.along<U: Plain>(self, other: Planes<U>) -> [U] {
-  require other.layout.tiling == @plan.tiling
+// Returns the values that another grid has at the batch's cells, in that grid's own type. `other`
+// is any Planes that has the same sides and coloring.
+pub inline fn Batch.along<T: Plain, G: AnyPlanes>(self, other: G) -> [G.Value] {
+  require other.planes().layout.tiling == @plan.tiling
   claim result.size == @neighbors.run.size
 
   // They're the values of the cells that the batch's own layout stores there.
   claim every i, value in result {
     (own, at) = (@plan.tiling, @neighbors.run.start + i)
-    identical(other.value_of(own.x_of(at), own.y_of(at), own.z_of(at)), value)
+    identical(other.planes().value_of(own.x_of(at), own.y_of(at), own.z_of(at)), value)
   }
 
-  prove every at in 0..other.values.size {
+  prove every at in 0..other.planes().values.size {
     (x, y, z) = (@plan.tiling.x_of(at), @plan.tiling.y_of(at), @plan.tiling.z_of(at))
     @plan.tiling.has_cell(x, y, z) and @plan.tiling.locate(x, y, z) == at
   } by {
     @plan.tiling.has_coordinates(at)
   }
 
-  window(other.values, @neighbors.run.start, @neighbors.run.size)
+  window(other.planes().values, @neighbors.run.start, @neighbors.run.size)
+}
+
+// Planes of any type, which may be frozen or boxed. If `along` took a Planes<U> and returned a [U],
+// U would be inferred from where the result goes. A grid whose values have a range would then be
+// refused wherever they're passed on as plain numbers.
+trait AnyPlanes {
+  type Value: Plain
+  planes(self) -> read Planes<Self.Value>
+}
+
+pub Planes<T: Plain> is AnyPlanes {
+  inline fn planes(self) -> read Planes<T> { self }
+}
+
+pub Frozen<G: AnyPlanes + Owned> is AnyPlanes {
+  inline fn planes(self) -> read Planes<G.Value> { @value.planes() }
+}
+
+pub Box<G: AnyPlanes> is AnyPlanes {
+  inline fn planes(self) -> read Planes<G.Value> { @value.planes() }
 }
 
 // What a run's cells read: the planes before and after theirs. A slice can't be read and edited at
