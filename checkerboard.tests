@@ -81,6 +81,10 @@ fn colors(plan: Layout) -> List<Int> {
   plain.cells(plan.shape).map(cell => plan.coloring.color_of(cell))
 }
 
+fn inner_cells(plan: Layout) -> List<Bool> {
+  plain.cells(plan.shape).map(cell => plain.is_inner(plan.shape, cell, plan.offsets))
+}
+
 // Any wrong neighbor, or any two in the wrong order, changes this.
 fn mix(hash: i32, value: i32) -> i32 { hash *% 31 +% value }
 
@@ -97,13 +101,10 @@ fn expect_plain_update(plan: Layout) {
   }
 
   // A boundary cell's result could be thrown away unseen, so this kernel panics on one.
-  reads_outside = split(plan, plain.cells(plan.shape).map(cell => {
-    i32(plan.offsets.count(offset => plain.neighbor(plan.shape, cell, offset) is none))
-  }))
-
+  is_inner = split(plan, inner_cells(plan))
   var swept = split(plan, expected)
   swept.sweep((edit cells, batch) => {
-    if batch.along(reads_outside).any(count => count > 0) { panic("given a boundary cell") }
+    if batch.along(is_inner).has(false) { panic("given a boundary cell") }
     cells.copy_from(batch.along(seeds))
     for k in 0..batch.offset_count() {
       for i, value in batch.at(k) { cells[i] = mix(cells[i], value) }
@@ -219,7 +220,7 @@ test "along gives the right cells' values or panics, whatever the other layout i
   other = Layout(other_shape, each(reaching(1), reaching(2), reaching(3), cross(2), plain.box(2)))
   if copied_along(plan, other, each(false, true)) is some(copied) {
     for at, cell in plain.cells(shape) {
-      is_inner = plan.offsets.all(offset => plain.neighbor(shape, cell, offset) is not none)
+      is_inner = plain.is_inner(shape, cell, plan.offsets)
       expect copied[at] == if is_inner { plain.index_of(other_shape, cell) } else { -1 }
       expect other_shape.has(cell) or not is_inner
     }
@@ -233,10 +234,7 @@ test "along gives the right cells' values or panics, whatever the other layout i
 fn expect_own_values<U: Plain + Equal>(plan: Layout, other: Layout, value_at: fn(Int) -> U) {
   values = List.filled_by(other.cell_count(), value_at)
   source = split(other, values)
-  is_inner = plain.cells(plan.shape).map(cell => {
-    plan.offsets.all(offset => plain.neighbor(plan.shape, cell, offset) is not none)
-  })
-
+  is_inner = inner_cells(plan)
   fits = plain.cells(other.shape) == plain.cells(plan.shape) and other.coloring == plan.coloring
   should_panic = is_inner.has(true) and not fits
   kept = tasks.isolated(() => {
@@ -306,8 +304,7 @@ test "an integer sweep updates the red cells, and then the black ones from those
 }
 
 test "an integer sweep equals a plain sweep" (request: Request, stretch: u8, seed: u64) {
-  // Wide rows reach the vector loops.
-  shape = Shape { ..request.shape(), width: request.sides.0 + stretch % 4 * 31 }
+  shape = request.stretched(stretch % 4)
   offsets = request.offsets() + [Offset { x: 1 }]
   var rng = random.new(seed)
   weights = offsets.map(_ => u32(1 + rng.below(9000)))
@@ -370,7 +367,7 @@ fn expect_plain_relaxation<F: Float>(plan: Layout, convert: fn(F64) -> F) {
 }
 
 test "a float sweep equals a plain sweep" (request: Request, stretch: u8) {
-  shape = Shape { ..request.shape(), width: request.sides.0 + stretch % 4 * 31 }
+  shape = request.stretched(stretch % 4)
   expect_plain_relaxation<F32>(Layout(shape, request.offsets(), 3000), x => F32(x))
 }
 
@@ -432,7 +429,7 @@ test "the sweeps are right however the planes are cut into parts" (
   stretch: u8,
   cut: u8,
 ) {
-  shape = Shape { ..request.shape(), width: request.sides.0 + stretch % 4 * 31 }
+  shape = request.stretched(stretch % 4)
   offsets = request.offsets() + [Offset { x: 1 }]
   expect_plain_sweeps(Layout(shape, offsets, 3000).with_part_size(1 + cut % 100))
 }
@@ -445,7 +442,7 @@ test "the sweeps are right however few translations the layout keeps" (
   room: Room,
   cut: u8,
 ) {
-  shape = Shape { ..request.shape(), width: request.sides.0 + stretch % 4 * 31 }
+  shape = request.stretched(stretch % 4)
   offsets = request.offsets() + [Offset { x: 1 }]
   plan = Layout(shape, offsets, 3000).with_room(room).with_part_size(1 + Int(cut))
   expect_plain_sweeps(plan)
@@ -497,7 +494,7 @@ test "after each change of offsets, every kind of sweep equals a plain sweep" (
   cut: u8,
 ) {
   set_time_limit(120s)
-  shape = Shape { ..request.shape(), width: request.sides.0 + stretch % 3 * 31 }
+  shape = request.stretched(stretch % 3)
   plan = Layout(shape, request.offsets(), 3000)
   var planes = split(plan, noise(shape, 1))
   for offsets in [changes.0.offsets(), changes.1.offsets() + [Offset {}]] {
@@ -533,9 +530,13 @@ test "a change of offsets finds the shortcuts that a new layout would" {
 
 // The proofs leave out a sweep that panics, so these look for one in the shortcuts.
 type Half = Int where 2 <= it <= 20
-type Near = Int where -1 <= it <= 1
+type UnitStep = Int where -1 <= it <= 1
 
-test "the sweeps don't panic on any line" (half: (Half, Half), steps: List<(Near, Near)>, cut: u8) {
+test "the sweeps don't panic on any line" (
+  half: (Half, Half),
+  steps: List<(UnitStep, UnitStep)>,
+  cut: u8,
+) {
   set_time_limit(120s)
 
   // Each offset leads to the other color of a checkerboard, or to the cell itself.

@@ -2,10 +2,8 @@ import ./axis { End }
 import ./plain { Request, box, cross, torus }
 
 fn has_clash(coloring: Coloring, shape: Shape, offsets: [Offset]) -> Bool {
-  plain.cells(shape).any(cell => offsets.any(offset => {
-    other = plain.neighbor(shape, cell, offset) else return false
-    other != cell and coloring.color_of(other) == coloring.color_of(cell)
-  }))
+  colors = plain.cells(shape).map(cell => coloring.color_of(cell))
+  offsets.any(offset => plain.clashes(shape, colors, offset))
 }
 
 fn colors_for(shape: Shape, offsets: [Offset]) -> Int? { find(shape, offsets, 64)?.color_count() }

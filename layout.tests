@@ -1,4 +1,5 @@
 import ./axis { End }
+import ./helpers { message_of }
 import ./plain { Request, cross, torus }
 
 fn expect_compact_planes(layout: Layout) {
@@ -38,12 +39,8 @@ test "a request that can't be met is refused" {
 }
 
 test "a refusal of a shape gives the limit on its size" {
-  _ = Layout(Shape { width: 1 << 48 }, cross(1)) catch refusal {
-    expect "{refusal}".contains("no more than 2 GB")
-    return
-  }
-
-  panic("not refused")
+  message = message_of(() => Layout(Shape { width: 1 << 48 }, cross(1)))
+  expect message.contains("no more than 2 GB")
 }
 
 test "a layout does without its lines if they'd take it over the limit" {
@@ -55,12 +52,8 @@ test "a layout does without its lines if they'd take it over the limit" {
 
 // Two colors would do here, as 0 0 1 1 0 0 1 1, but the search doesn't try patterns like that.
 test "a refusal says which colorings were tried" {
-  _ = Layout(Shape { width: 8 }, [Offset { x: -2 }, Offset { x: 2 }], 2) catch refusal {
-    expect "{refusal}".starts_with("no coloring whose colors are each evenly spaced ")
-    return
-  }
-
-  panic("not refused")
+  message = message_of(() => Layout(Shape { width: 8 }, [Offset { x: -2 }, Offset { x: 2 }], 2))
+  expect message.starts_with("no coloring whose colors are each evenly spaced ")
 }
 
 fn expect_true_runs(layout: Layout) {
@@ -81,8 +74,7 @@ fn expect_true_runs(layout: Layout) {
     })
 
     expect visited == plain.cells(shape).filter(cell => {
-      layout.coloring.color_of(cell) == color
-        and offsets.all(offset => plain.neighbor(shape, cell, offset) is not none)
+      layout.coloring.color_of(cell) == color and plain.is_inner(shape, cell, offsets)
     })
   }
 }

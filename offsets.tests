@@ -1,5 +1,6 @@
 // New offsets for a grid that's already split, in cases that were worked out by hand.
 import ./checkerboard { Clash, Layout, Offset, Planes, Shape, average, split }
+import ./helpers { message_of }
 import ./plain { cross }
 
 fn steps(xs: [Int]) -> List<Offset> { xs.map(x => Offset { x }) }
@@ -114,10 +115,6 @@ test "an offset that leads only to the cell itself, or out of the grid, is no cl
 
 test "a clash says which offset it's about" {
   var planes = rod()
-  planes.set_offsets(steps([2])) catch clash {
-    expect "{clash}".starts_with("by the offset (2, 0, 0), a cell would read another of its own ")
-    return
-  }
-
-  panic("not refused")
+  message = message_of(() => planes.set_offsets(steps([2])))
+  expect message.starts_with("by the offset (2, 0, 0), a cell would read another of its own ")
 }

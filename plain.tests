@@ -25,6 +25,11 @@ pub fn Request.shape(self) -> Shape {
   with_ends(shape, x, y, z)
 }
 
+// Returns its shape with longer rows, which reach the vector loops.
+pub fn Request.stretched(self, times: Int) -> Shape {
+  Shape { ..@shape(), width: @sides.0 + times * 31 }
+}
+
 // Sets the low and high ends of each axis that doesn't wrap.
 pub fn with_ends(shape: Shape, x: Ends, y: Ends, z: Ends) -> Shape {
   var walled = shape
@@ -79,6 +84,11 @@ pub fn neighbor(shape: Shape, cell: Cell, offset: Offset) -> Cell? {
     y: try moved(cell.y, offset.y, shape.height, shape.wraps_y, shape.low_y, shape.high_y),
     z: try moved(cell.z, offset.z, shape.depth, shape.wraps_z, shape.low_z, shape.high_z),
   }
+}
+
+// Whether a sweep updates this cell, since none of its reads goes past a fixed end.
+pub fn is_inner(shape: Shape, cell: Cell, offsets: [Offset]) -> Bool {
+  offsets.all(offset => neighbor(shape, cell, offset) is not none)
 }
 
 // Whether the offset leads some cell to another of its own color. `colors` has each cell's color.

@@ -98,11 +98,11 @@ test "63 far offsets on a mirrored cube are colored or refused within a second" 
   expect colors_within(mirrored_cube(), odd + [Offset { y: 60 }], 64, 1s) == 62
 }
 
-type Near = Int where -2 <= it <= 2
+type Nudge = Int where -2 <= it <= 2
 type Mirror = End where it != :fixed
 
 // A step that goes this far, or else stays near.
-data Leap { is_far: Bool, past: Near }
+data Leap { is_far: Bool, past: Nudge }
 
 fn Leap.step(self, distance: Int) -> Int { Int(@is_far) * distance + @past }
 
