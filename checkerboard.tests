@@ -1,6 +1,7 @@
 import random
 import sim
 import tasks
+import ./helpers { message_of }
 import ./plain { Request, cross }
 
 fn numbered(shape: Shape) -> List<i32> { List.filled_by(plain.cells(shape).size, at => i32(at)) }
@@ -303,6 +304,14 @@ test "an integer sweep updates the red cells, and then the black ones from those
   expect planes.join() == [100, 61, 21, 7, -7]
 }
 
+test "an integer sweep rounds halves up, on both sides of zero" {
+  rod = Layout(Shape { width: 3 }, cross(1))
+  var below = split<i32>(rod, [-1, 9, -2]), above = split<i32>(rod, [1, 9, 2])
+  average(edit below, [1, 1])
+  average(edit above, [1, 1])
+  expect below.join() == [-1, -1, -2] and above.join() == [1, 2, 2]
+}
+
 test "an integer sweep equals a plain sweep" (request: Request, stretch: u8, seed: u64) {
   shape = request.stretched(stretch % 4)
   offsets = request.offsets() + [Offset { x: 1 }]
@@ -597,6 +606,20 @@ test "the sweeps are right when there's only one color" {
   expect_plain_relaxation<F32>(Layout(shape, []), x => F32(x))
 }
 
+test "with no offsets, a float sweep leaves just its source, and an integer one is refused" {
+  plan = Layout(Shape { width: 3 }, [])
+  expect plan.color_count() == 1
+
+  var floats = split<F64>(plan, [1, 2, 3]), integers = split<i32>(plan, [1, 2, 3])
+  relax_with_source(edit floats, [], split<F64>(plan, [7, 8, 9]))
+  expect floats.join() == [7, 8, 9]
+  relax(edit floats, [])
+  expect floats.join() == [0, 0, 0]
+  expect message_of(() => average(edit integers, []))
+    == "the weights add up to 0, which isn't from 1 to 65,536"
+  expect integers.join() == [1, 2, 3]
+}
+
 test "relaxation solves Poisson's equation" {
   // x² + y² has a Laplacian of 4, on a grid too.
   shape = Shape { width: 9, height: 7 }
@@ -621,4 +644,14 @@ test "a float sweep refuses weights or a source that don't fit" {
   other = each(Layout(Shape { width: 2, height: 2 }, cross(1)), Layout(Shape { width: 4 }, []))
   expect relax_with_source(edit planes, [0.5, 0.5], split(other, values)) fails :different_layouts
   expect planes.join() == values
+}
+
+test "a refusal says what didn't fit" {
+  (rod, ring) = (Layout(Shape { width: 5 }, cross(1)), Layout(plain.torus(5), cross(1)))
+  var integers = split<i32>(rod, [0; 5]), floats = split(rod, [0.0; 5])
+  expect message_of(() => integers.load([0; 4])) == "the layout has 5 cells, but the grid has 4"
+  expect message_of(() => average(edit integers, [1; 3]))
+    == "the layout has 2 offsets, but there are 3 weights"
+  expect message_of(() => relax_with_source(edit floats, [0.5; 2], split(ring, [0.0; 5])))
+    == "the grid and its source weren't split in the same way"
 }

@@ -49,6 +49,23 @@ test "a pipe wraps along one axis and mirrors along the other" {
     == [16, 20, 24, 26, 30, 32, 36, 40]
 }
 
+test "a cube wraps along one axis, and has a different mirror along each of the others" {
+  wrapped = Shape { width: 2, height: 2, depth: 2, wraps_x: true }
+  cube = Shape { ..wrapped, low_y: :face, high_y: :face, low_z: :cell, high_z: :cell }
+  expect averaged(cube, cross(3), [0, 12, 24, 36, 48, 60, 72, 84])
+    == [24, 32, 41, 44, 40, 44, 56, 55]
+}
+
+test "a plate that's read along z is all boundary, unless that axis mirrors" {
+  plate = Shape { width: 3, height: 3 }
+  values: List<i32> = [6, 6, 6, 6, 60, 6, 6, 6, 6]
+  var planes = checkerboard.split(Layout(plate, cross(3)), values)
+  checkerboard.average(edit planes, [1; 6])
+  expect planes.join() == values
+  expect averaged(Shape { ..plate, low_z: :face, high_z: :face }, cross(3), values)
+    == [6, 6, 6, 6, 24, 6, 6, 6, 6]
+}
+
 test "reads through a mirror count in the coloring" {
   plate = Shape { width: 6, height: 6 }
   diagonals = plain.box(2).filter(offset => offset.x != 0 and offset.y != 0)

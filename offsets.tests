@@ -28,6 +28,14 @@ test "the new list alone decides which cells are boundary values" {
   expect planes.join() == [10, 20, 20, 80, 80]
 }
 
+test "a grid keeps its new offsets when it's loaded again" {
+  var planes = rod()
+  planes.set_offsets(steps([-1]))
+  planes.load([1, 2, 3, 4, 5])
+  average(edit planes, [1])
+  expect planes.join() == [1, 1, 2, 2, 4]
+}
+
 test "a grid keeps its colors, though fewer would do" {
   plan = Layout(Shape { width: 7 }, steps([-2, -1, 1, 2]))
   var planes = split<i32>(plan, [10, 20, 40, 80, 160, 320, 640])
