@@ -1,10 +1,7 @@
 import random
-import sim
 import tasks
-import ./helpers { message_of }
+import ./helpers { inner_cells, message_of, numbered, reaching }
 import ./plain { Request, cross }
-
-fn numbered(shape: Shape) -> List<i32> { List.filled_by(plain.cells(shape).size, at => i32(at)) }
 
 fn expect_round_trip<T: Plain + Equal>(plan: Layout, values: [T]) {
   planes = split(plan, values)
@@ -17,9 +14,6 @@ fn expect_round_trip<T: Plain + Equal>(plan: Layout, values: [T]) {
   planes.join_into(edit reused)
   expect reused == values
 }
-
-// Offsets that can only be met by a color for each of this many cells along a row.
-fn reaching(lanes: Int) -> List<Offset> { List.filled_by(lanes, x => Offset { x }) }
 
 test "a checkerboard splits into its red and black cells" {
   planes = split(Layout(Shape { width: 3, height: 3 }, cross(2)), [1, 2, 3, 4, 5, 6, 7, 8, 9])
@@ -80,10 +74,6 @@ test "a grid of the wrong size is refused" {
 
 fn colors(plan: Layout) -> List<Int> {
   plain.cells(plan.shape).map(cell => plan.coloring.color_of(cell))
-}
-
-fn inner_cells(plan: Layout) -> List<Bool> {
-  plain.cells(plan.shape).map(cell => plain.is_inner(plan.shape, cell, plan.offsets))
 }
 
 // Any wrong neighbor, or any two in the wrong order, changes this.
@@ -174,110 +164,6 @@ test "a kernel may wait and keep totals, and gets its runs in the grid's order" 
   })
 
   expect seen == [(1, 1, 2), (2, 2, 1)]
-}
-
-// Returns a grid in which each cell has been given the other grid's value by `along`, in `update`
-// or in `sweep`, or none if that panicked.
-fn copied_along(plan: Layout, other: Layout, by_sweep: Bool) -> List<i32>? {
-  source = split(other, numbered(other.shape))
-  tasks.isolated(() => {
-    var planes = split(plan, numbered(plan.shape).map(_ => i32(-1)))
-    if by_sweep {
-      planes.sweep((edit cells, batch) => cells.copy_from(batch.along(source)))
-    } else {
-      for color in 0..plan.color_count() {
-        planes.update(color, (edit cells, near) => cells.copy_from(source.along(near.run)))
-      }
-    }
-
-    planes.join()
-  }) catch _ {
-    return none
-  }
-}
-
-test "along panics on planes that store a run's first cell in the same place, but not the rest" {
-  sim.allow_panics(1)
-  row = Shape { width: 12 }
-  (plan, other) = each(
-    (Layout(row, [Offset { x: 1 }]), Layout(row, [Offset { x: 1 }, Offset { x: 2 }])),
-    (Layout(row, []), Layout(row, [Offset { x: 1 }])),
-    (Layout(row, []), Layout(Shape { width: 6, height: 2 }, [])),
-  )
-
-  expect copied_along(plan, other, each(false, true)) is none
-}
-
-test "along takes planes whose offsets and edges differ, if their sides and coloring don't" {
-  plan = Layout(Shape { width: 6 }, cross(1))
-  other = Layout(plain.torus(6), [Offset { x: 3 }])
-  expect copied_along(plan, other, each(false, true)) == [-1, 1, 2, 3, 4, -1]
-}
-
-test "along gives the right cells' values or panics, whatever the other layout is" {
-  sim.allow_panics(1)
-  (shape, other_shape) = (Shape { width: 7, height: 3 }, Shape { width: each(5..=8), height: 3 })
-  plan = Layout(shape, each(reaching(1), reaching(2), cross(2), plain.box(2)))
-  other = Layout(other_shape, each(reaching(1), reaching(2), reaching(3), cross(2), plain.box(2)))
-  if copied_along(plan, other, each(false, true)) is some(copied) {
-    for at, cell in plain.cells(shape) {
-      is_inner = plain.is_inner(shape, cell, plan.offsets)
-      expect copied[at] == if is_inner { plain.index_of(other_shape, cell) } else { -1 }
-      expect other_shape.has(cell) or not is_inner
-    }
-  } else {
-    expect shape != other_shape or plan.coloring != other.coloring
-  }
-}
-
-// Sweeps a grid of optionals, whose type is never the other grid's, and has each cell keep what
-// `along` gave it. That has to be the other grid's value at that cell, or else a panic.
-fn expect_own_values<U: Plain + Equal>(plan: Layout, other: Layout, value_at: fn(Int) -> U) {
-  values = List.filled_by(other.cell_count(), value_at)
-  source = split(other, values)
-  is_inner = inner_cells(plan)
-  fits = plain.cells(other.shape) == plain.cells(plan.shape) and other.coloring == plan.coloring
-  should_panic = is_inner.has(true) and not fits
-  kept = tasks.isolated(() => {
-    var planes = split(plan, List<U?>.filled(is_inner.size, none))
-    planes.sweep((edit cells, batch) => {
-      for i, value in batch.along(source) { cells[i] = some(value) }
-    })
-
-    planes.join()
-  }) catch tasks.StopReport { reason: :panic, .. } {
-    expect should_panic
-    return
-  }
-
-  expect not should_panic
-  for at, value in kept {
-    expect value == if is_inner[at] { some(values[at]) } else { none }
-  }
-}
-
-type Material = air | metal(F32) | fluid(u8, i128)
-
-test "a sweep reads a grid of any plain type at its own cells, or panics if it doesn't fit" (
-  request: Request,
-  another: Request,
-  cut: u8,
-) {
-  sim.allow_panics(7)
-  plan = Layout(request.shape(), request.offsets(), 200).with_part_size(1 + cut % 20)
-  other = match each(0..3) {
-    0 => plan
-    1 => Layout(request.shape(), another.offsets(), 200)
-    else => Layout(another.shape(), request.offsets(), 200)
-  }
-
-  expect_own_values(plan, other, at => u8(at))
-  expect_own_values(plan, other, at => at * at % 7 < 3)
-  expect_own_values(plan, other, at => F64(at) / 3.0)
-  expect_own_values(plan, other, at => [u8(at); 3])
-  expect_own_values(plan, other, at => Cell { x: at, y: -at })
-  expect_own_values(plan, other, at => [Material.air, :metal(F32(at)), :fluid(1, at)][at % 3])
-  expect_own_values(plan, other, _ => ())
 }
 
 fn noise(shape: Shape, seed: u64) -> List<i32> {
