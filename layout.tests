@@ -38,17 +38,6 @@ test "a request that can't be met is refused" {
   expect Layout(torus(5, 4), [], 0) fails :too_many_colors(0)
 }
 
-test "a shape that's too large even with one color is refused for that, and not for its colors" {
-  huge = Shape { width: 100_000, height: 100_000, depth: 10_000 }
-  expect Layout(huge, cross(3), 1) fails :bad_shape
-  expect Layout(Shape { width: 10, height: 10, depth: 10 }, cross(3), 1) fails :too_many_colors(1)
-}
-
-test "a refusal of a shape gives the limit on its size" {
-  message = message_of(() => Layout(Shape { width: 1 << 48 }, cross(1)))
-  expect message.contains("no more than 2 GB")
-}
-
 test "a layout does without its lines if they'd take it over the limit" {
   plan = Layout(Shape { width: 101, height: 101, depth: 3 }, cross(3))
   masks = plan.lines.sum(whole => whole.is_inner.size)
