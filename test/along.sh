@@ -1,13 +1,7 @@
 #!/bin/sh
 # Tests run on one core, so this has a caller's kernel read a large grid of another type on each
 # number of cores, at both vector widths. A grid whose coloring differs has to stop the program.
-set -e
-package=$PWD
-folder=$(mktemp -d)
-trap 'rm -r "$folder"' EXIT
-cd "$folder"
-stet new . tool empty
-stet add "$package" local/checkerboard
+. test/setup/caller.sh
 cat > src/main.stet <<END
 import local/checkerboard { Batch, Layout, Offset, Planes, Shape }
 

@@ -1,13 +1,7 @@
 #!/bin/sh
 # Adds the package to a new program, as a user would, and proves and runs that. Each of the README's
 # examples has to print what it says.
-set -e
-package=$PWD
-folder=$(mktemp -d)
-trap 'rm -r "$folder"' EXIT
-cd "$folder"
-stet new . tool empty
-stet add "$package" local/checkerboard
+. test/setup/caller.sh
 awk '/^```/ { inside = /stet/; count += inside; next } inside { print > ("example" count) }' \
   "$package/README.md"
 for example in example*; do

@@ -1,13 +1,7 @@
 #!/bin/sh
 # A caller's claims about the package are proved in its own project, for its own types and kernels,
 # and without our saved searches. This checks that they can be.
-set -e
-package=$PWD
-folder=$(mktemp -d)
-trap 'rm -r "$folder"' EXIT
-cd "$folder"
-stet new . tool empty
-stet add "$package" local/checkerboard
+. test/setup/caller.sh
 cat > src/main.stet <<END
 import local/checkerboard { Layout }
 

@@ -1,9 +1,7 @@
 #!/bin/sh
 # Tests run on one core, so this runs whole solvers on all of them, at both vector widths. The
 # checksums came from the earlier sweeps, which took one run at a time on one core.
-set -e
-folder=$(mktemp -d)
-trap 'rm -r "$folder"' EXIT
+. test/setup/folder.sh
 cat > "$folder/expected" <<END
 0527030a64610e7d
 75bef2c6a8cef41b
