@@ -1,29 +1,12 @@
 // Times the package beside plain sweeps over the unsplit grid, and checks that the built vector
 // code gives the same answers as those. With an argument, it makes only that many calls of each.
 import checkerboard { Layout, Offset, Shape }
-
-const cross = [
-  Offset { x: -1 },
-  Offset { x: 1 },
-  Offset { y: -1 },
-  Offset { y: 1 },
-  Offset { z: -1 },
-  Offset { z: 1 },
-]
-
-data Disagreement { what: Text }
+import ./common { Disagreement, best_time, cross, cube, nanoseconds_for_each, scattered, sides_of }
 
 // Prints the best time of several calls.
 fn time<E>(name: Str, shape: Shape, calls: Int, work: fn() fails E) fails E {
-  var best = 1h
-  for _ in 0..calls {
-    start = Clock.monotonic()
-    work()
-    best = min(best, Clock.monotonic() - start)
-  }
-
-  each_cell = best.float_seconds() * 1e9 / F64(shape.width * shape.height * shape.depth)
-  Console.print("  {name.pad_end(24)}{each_cell.to_fixed(2)} ns a cell")
+  each_cell = nanoseconds_for_each(best_time(calls, work), shape.width * shape.height * shape.depth)
+  Console.print("  {name.pad_end(24)}{each_cell} ns a cell")
 }
 
 // The red-black loop that a solver would otherwise have, for a grid with fixed edges. The rule gets
@@ -69,7 +52,7 @@ fn plain_average<n>(edit values: [i32], shape: Shape) {
 
 fn compare_sweeps<n>(shape: Shape, calls: Int) {
   layout = Layout(shape, cross[..n])
-  var integers = List.filled_by(layout.cell_count(), at => i32.wrap(at *% at *% 2_654_435_761))
+  var integers = scattered(layout.cell_count())
   var floats = integers.map(value => F32(value))
   var integer_planes = checkerboard.split(layout, integers)
   var planes = checkerboard.split(layout, floats)
@@ -114,10 +97,10 @@ fn main() {
   for shape in [
     Shape { width: 257, height: 257 },
     Shape { width: 4097, height: 4097 },
-    Shape { width: 64, height: 64, depth: 64 },
-    Shape { width: 257, height: 257, depth: 257 },
+    cube(64),
+    cube(257),
   ] {
-    Console.print("{shape.width} x {shape.height} x {shape.depth}")
+    Console.print(sides_of(shape))
     if shape.depth == 1 { compare_sweeps<4>(shape, calls) } else { compare_sweeps<6>(shape, calls) }
     time_shuffles(shape, cross, calls)
   }

@@ -2,19 +2,9 @@
 // It fails if one gets the wrong answer, or takes more memory than it's given here.
 import checkerboard { Layout, Offset, Shape }
 import tasks
-
-const cross = [
-  Offset { x: -1 },
-  Offset { x: 1 },
-  Offset { y: -1 },
-  Offset { y: 1 },
-  Offset { z: -1 },
-  Offset { z: 1 },
-]
+import ./common { Disagreement, cross, cube, walled }
 
 type Answer = colors(Int) | too_many_colors | bad_shape
-
-data Disagreement { name: Text, answer: Answer }
 
 fn plan(shape: Shape, offsets: [Offset], max_colors: Int) -> Answer {
   layout = Layout(shape, offsets, max_colors) catch refusal {
@@ -38,21 +28,7 @@ fn time(
   Console.print(
     "{name.pad_end(36)}{"{(Clock.monotonic() - start).ms()}".pad_start(6)} ms  {answer}"
   )
-  if answer != expected { fail Disagreement { name, answer } }
-}
-
-fn cube(side: Int) -> Shape { Shape { width: side, height: side, depth: side } }
-
-fn mirrored(shape: Shape) -> Shape {
-  Shape {
-    ..shape,
-    low_x: :cell,
-    high_x: :cell,
-    low_y: :cell,
-    high_y: :cell,
-    low_z: :cell,
-    high_z: :cell,
-  }
+  if answer != expected { fail Disagreement { what: name } }
 }
 
 fn odd_steps(count: Int) -> List<Offset> { List.filled_by(count, k => Offset { x: 2 * k + 1 }) }
@@ -61,11 +37,11 @@ fn main() {
   far = List
     .filled_by(125, k => Offset { x: 98 + k % 5, y: 98 + k / 5 % 5, z: 98 + k / 25 })
     .filter(offset => (offset.x + offset.y + offset.z) % 2 == 1)
-  box = mirrored(cube(257))
+  box = walled(cube(257), :cell, :cell)
   time("63 far offsets, refused", box, far + [Offset { y: 100 }], :too_many_colors, 10)
   time("63 far offsets", box, far + [Offset { y: 60 }], :colors(62), 10)
 
-  (rod, no_limit) = (mirrored(Shape { width: 1_000_000 }), Int.max_value())
+  (rod, no_limit) = (walled(Shape { width: 1_000_000 }, :cell, :cell), Int.max_value())
   time("a far offset on a rod", rod, [Offset { x: 300_000 }], :colors(150_001), 200, no_limit)
   time("the farthest", rod, [Offset { x: 999_998 }], :colors(500_001), 500, no_limit)
 

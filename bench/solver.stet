@@ -2,51 +2,35 @@
 // and weaves the grid back after every 20th. It prints a checksum of the results, by which two
 // builds can be compared. Arguments choose the grids by number.
 import checkerboard { Batch, Layout, Neighbors, Offset, Planes, Shape }
+import ./common { Columns, Disagreement, cube, touching, wrapped }
 
 const sweep_count = 200
 const sweeps_between_joins = 20
 const omega = 1.5
+const columns = Columns { name_width: 20, width: 9 }
 
 // A coarse grid is swept `repeats` times as often, so that it updates as many cells as the finest.
-data Problem { name: Text, shape: Shape, offsets: List<Offset>, repeats: Int = 1 }
+data Problem { name: Text, shape: Shape, offsets: List<Offset>, repeats: Int }
 
-// The cells that touch a cell, and differ from it along at most `reach` axes.
-fn stencil(dimensions: Int, reach: Int) -> List<Offset> {
-  var offsets = List<Offset>()
-  for z in 2 - dimensions..=dimensions - 2 {
-    for y in -1..=1 {
-      for x in -1..=1 {
-        if 1 <= x.abs() + y.abs() + z.abs() <= reach { offsets.push(Offset { x, y, z }) }
-      }
-    }
-  }
-
-  offsets
-}
-
-fn block(side: Int) -> Shape { Shape { width: side, height: side, depth: side } }
-
-fn wrapped(shape: Shape) -> Shape {
-  Shape { ..shape, wraps_x: true, wraps_y: true, wraps_z: true }
+fn Problem.new(name: Str, shape: Shape, most_axes: Int, repeats: Int = 1) -> Problem {
+  Problem { name, shape, offsets: touching(shape, most_axes), repeats }
 }
 
 fn level(side: Int) -> Problem {
-  repeats = 127.pow(3).ceil_div((side - 2).pow(3))
-  Problem { name: "{side}^3, 7 points", shape: block(side), offsets: stencil(3, 1), repeats }
+  Problem("{side}^3, 7 points", cube(side), 1, repeats: 127.pow(3).ceil_div((side - 2).pow(3)))
 }
 
 fn problems() -> List<Problem> {
-  (plate, torus) = (Shape { width: 2049, height: 2049 }, Shape { width: 1025, height: 1025 })
   [
-    Problem { name: "2049^2, 5 points", shape: plate, offsets: stencil(2, 1) },
-    Problem { name: "1025^2 wrapped, 9", shape: wrapped(torus), offsets: stencil(2, 2) },
+    Problem("2049^2, 5 points", Shape { width: 2049, height: 2049 }, 1),
+    Problem("1025^2 wrapped, 9", wrapped(Shape { width: 1025, height: 1025 }), 2),
     level(129),
     level(65),
     level(33),
     level(17),
-    Problem { name: "128^3 wrapped, 7", shape: wrapped(block(128)), offsets: stencil(3, 1) },
-    Problem { name: "65^3 wrapped, 19", shape: wrapped(block(65)), offsets: stencil(3, 2) },
-    Problem { name: "65^3 wrapped, 27", shape: wrapped(block(65)), offsets: stencil(3, 3) },
+    Problem("128^3 wrapped, 7", wrapped(cube(128)), 1),
+    Problem("65^3 wrapped, 19", wrapped(cube(65)), 2),
+    Problem("65^3 wrapped, 27", wrapped(cube(65)), 3),
   ]
 }
 
@@ -184,8 +168,6 @@ fn Tally.time<T: Plain, E>(
   }
 }
 
-data KernelsDisagree { name: Text }
-
 fn time_runs(problem: Problem) -> Tally {
   shape = problem.shape
   var tally = Tally {}
@@ -208,30 +190,26 @@ fn time_runs(problem: Problem) -> Tally {
     bits_of,
     (edit grid) => sweep_own_kernel(problem, edit grid, heat),
   )
-  if other.checksum != tally.checksum { fail KernelsDisagree { name: problem.name } }
+  if other.checksum != tally.checksum { fail Disagreement { what: problem.name } }
   Tally { ..tally, times: tally.times + other.times }
 }
 
 fn bits_of(x: F32) -> u64 { x.bits() }
 
-fn print_row(name: Str, cells: [Text], end: Str) {
-  Console.print("{name.pad_end(20)}{cells.map(cell => cell.pad_start(9)).join("")}  {end}")
-}
-
 fn in_ms(times: [Duration]) -> List<Text> { times.map(time => "{time.ms()}") }
 
 fn main() {
   chosen = Env.args().filter_map(arg => arg.to_int())
-  print_row("milliseconds", ["F64", "F32", "i32", "update", "sweep"], "checksum")
+  columns.print_row("milliseconds", ["F64", "F32", "i32", "update", "sweep"], "checksum")
   var totals = [0s; 5]
   for number, problem in problems() {
     if not (chosen.is_empty() or chosen.has(number)) { continue }
     tally = time_runs(problem)
     for k, time in tally.times { totals[k] += time }
-    print_row(problem.name, in_ms(tally.times), tally.checksum.hex(16))
+    columns.print_row(problem.name, in_ms(tally.times), tally.checksum.hex(16))
   }
 
-  print_row(
+  columns.print_row(
     "total",
     in_ms(totals),
     "{totals[..4].sum().ms()} with update, {(totals.sum() - totals[3]).ms()} with sweep",

@@ -2,27 +2,12 @@
 // that the built vector code gives the same answers as a plain sweep. With an argument, it makes
 // only that many calls of each.
 import checkerboard { End, Layout, Offset, Planes, Shape }
-
-data Disagreement { what: Text }
-
-// The cells that touch a cell, and differ from it along at most `reach` axes.
-fn stencil(shape: Shape, reach: Int) -> List<Offset> {
-  var offsets = List<Offset>()
-  layers = if shape.depth > 1 { 1 } else { 0 }
-  for z in -layers..=layers {
-    for y in -1..=1 {
-      for x in -1..=1 {
-        if 1 <= x.abs() + y.abs() + z.abs() <= reach { offsets.push(Offset { x, y, z }) }
-      }
-    }
-  }
-
-  offsets
+import ./common {
+  Columns, Disagreement, best_time, cube, nanoseconds_for_each, scattered, sides_of, touching,
+  walled, wrapped,
 }
 
-fn walled(shape: Shape, low: End, high: End) -> Shape {
-  Shape { ..shape, low_x: low, high_x: high, low_y: low, high_y: high, low_z: low, high_z: high }
-}
+const columns = Columns { name_width: 28, width: 9 }
 
 // Where a step of one leads, along an axis that wraps or has two mirrors.
 fn inside(position: Int, size: Int, wraps: Bool, low: End, high: End) -> Int {
@@ -60,14 +45,7 @@ fn time<T: Plain + Equal>(
 ) -> Text {
   sweep(edit planes)
   if planes.join() != expected { fail Disagreement { what: name } }
-  var best = 1h
-  for _ in 0..calls {
-    start = Clock.monotonic()
-    sweep(edit planes)
-    best = min(best, Clock.monotonic() - start)
-  }
-
-  (best.float_seconds() * 1e9 / F64(expected.size)).to_fixed(2)
+  nanoseconds_for_each(best_time(calls, () => sweep(edit planes)), expected.size)
 }
 
 // Adds the neighbors two at a time. There's an even number of them.
@@ -82,7 +60,7 @@ simd fn smooth(edit cells: [F32], count: Int, at: fn(Int) -> [F32]) {
 
 fn time_sweeps(shape: Shape, offsets: [Offset], calls: Int) -> List<Text> {
   (layout, count) = (Layout(shape, offsets), offsets.size)
-  var integers = List.filled_by(layout.cell_count(), at => i32.wrap(at *% at *% 2_654_435_761))
+  var integers = scattered(layout.cell_count())
   var floats = integers.map(value => F32(value))
   (planes, integer_planes) =
     (checkerboard.split(layout, floats), checkerboard.split(layout, integers))
@@ -113,26 +91,21 @@ fn time_sweeps(shape: Shape, offsets: [Offset], calls: Int) -> List<Text> {
   ]
 }
 
-fn print_row(name: Str, cells: [Text]) {
-  Console.print("{name.pad_end(28)}{cells.map(cell => cell.pad_start(9)).join("")}")
-}
-
 fn main() {
   calls = Env.args().first()?.to_int() else 100
-  for (shape, reach) in [
+  for (shape, most_axes) in [
     (Shape { width: 1024, height: 1024 }, 1),
     (Shape { width: 1025, height: 1025 }, 2),
-    (Shape { width: 64, height: 64, depth: 64 }, 1),
-    (Shape { width: 129, height: 129, depth: 129 }, 1),
-    (Shape { width: 64, height: 64, depth: 64 }, 3),
+    (cube(64), 1),
+    (cube(129), 1),
+    (cube(64), 3),
   ] {
-    offsets = stencil(shape, reach)
-    title = "{shape.width} x {shape.height} x {shape.depth}, {offsets.size + 1} points"
-    print_row(title, ["relax", "average", "sweep", "update"])
-    wrapped = Shape { ..shape, wraps_x: true, wraps_y: true, wraps_z: true }
-    print_row("  wrapped", time_sweeps(wrapped, offsets, calls))
+    offsets = touching(shape, most_axes)
+    title = "{sides_of(shape)}, {offsets.size + 1} points"
+    columns.print_row(title, ["relax", "average", "sweep", "update"])
+    columns.print_row("  wrapped", time_sweeps(wrapped(shape), offsets, calls))
     for (low, high) in [(End.face, End.face), (End.cell, End.cell), (End.face, End.cell)] {
-      print_row("  {low} and {high}", time_sweeps(walled(shape, low, high), offsets, calls))
+      columns.print_row("  {low} and {high}", time_sweeps(walled(shape, low, high), offsets, calls))
     }
   }
 }
