@@ -1,7 +1,7 @@
 // Times whole runs of a solver: it plans a layout, splits a grid and its source, makes 200 sweeps,
 // and weaves the grid back after every 20th. It prints a checksum of the results, by which two
 // builds can be compared. Arguments choose the grids by number.
-import checkerboard { Batch, Layout, Neighbors, Offset, Planes, Shape }
+import checkerboard { Layout, Offset, Planes, Shape }
 import ./common { Columns, Disagreement, cube, touching, wrapped }
 
 const sweep_count = 200
@@ -77,76 +77,63 @@ fn average(problem: Problem, edit grid: [i32]) {
   })
 }
 
-fn use_own_kernel(problem: Problem, edit grid: [F32], heat: [F32]) {
+fn update_own_kernel(problem: Problem, edit grid: [F32], heat: [F32]) {
   layout = Layout(problem.shape, problem.offsets)
   source = checkerboard.split(layout, heat)
   solve(problem, layout, edit grid, (edit planes) => {
     for color in 0..layout.color_count() {
       match problem.offsets.size {
-        4 => planes.update(color, (edit cells, near) => five_point(edit cells, near, source))
-        6 => planes.update(color, (edit cells, near) => seven_point(edit cells, near, source))
-        else => planes.update(color, (edit cells, near) => any_stencil(edit cells, near, source))
+        4 => planes.update(color, (edit cells, near) => {
+          five_point(edit cells, source.along(near.run), k => near.at(k))
+        })
+        6 => planes.update(color, (edit cells, near) => {
+          seven_point(edit cells, source.along(near.run), k => near.at(k))
+        })
+        else => planes.update(color, (edit cells, near) => {
+          any_stencil(edit cells, source.along(near.run), near.run.sources.size, k => near.at(k))
+        })
       }
     }
   })
 }
 
-simd fn five_point(edit cells: [F32], near: Neighbors<F32>, source: Planes<F32>) {
-  (a, b, c, d, heat) = (near.at(0), near.at(1), near.at(2), near.at(3), source.along(near.run))
+fn sweep_own_kernel(problem: Problem, edit grid: [F32], heat: [F32]) {
+  layout = Layout(problem.shape, problem.offsets)
+  source = checkerboard.split(layout, heat)
+  solve(problem, layout, edit grid, (edit planes) => {
+    match problem.offsets.size {
+      4 => planes.sweep((edit cells, near) => {
+        five_point(edit cells, near.along(source), k => near.at(k))
+      })
+      6 => planes.sweep((edit cells, near) => {
+        seven_point(edit cells, near.along(source), k => near.at(k))
+      })
+      else => planes.sweep((edit cells, near) => {
+        any_stencil(edit cells, near.along(source), near.offset_count(), k => near.at(k))
+      })
+    }
+  })
+}
+
+// In these three kernels, `at` returns the cells' neighbors at one of the offsets.
+simd fn five_point(edit cells: [F32], heat: [F32], at: fn(Int) -> [F32]) {
+  (a, b, c, d) = (at(0), at(1), at(2), at(3))
   for i in 0..cells.size { cells[i] = (heat[i] + a[i] + b[i] + c[i] + d[i]) * 0.25 }
 }
 
-simd fn seven_point(edit cells: [F32], near: Neighbors<F32>, source: Planes<F32>) {
-  (a, b, c, d, e, f) = (near.at(0), near.at(1), near.at(2), near.at(3), near.at(4), near.at(5))
-  heat = source.along(near.run)
+simd fn seven_point(edit cells: [F32], heat: [F32], at: fn(Int) -> [F32]) {
+  (a, b, c, d, e, f) = (at(0), at(1), at(2), at(3), at(4), at(5))
   for i in 0..cells.size {
     cells[i] = (heat[i] + a[i] + b[i] + c[i] + d[i] + e[i] + f[i]) * (1.0 / 6.0)
   }
 }
 
 // Adds the neighbors two at a time. There's an even number of them.
-simd fn any_stencil(edit cells: [F32], near: Neighbors<F32>, source: Planes<F32>) {
-  count = near.run.sources.size
+simd fn any_stencil(edit cells: [F32], heat: [F32], count: Int, at: fn(Int) -> [F32]) {
   weight = 1.0 / F32(count)
-  cells.copy_from(source.along(near.run))
+  cells.copy_from(heat)
   for k in 0..count by 2 {
-    (a, b) = (near.at(k), near.at(k + 1))
-    for i in 0..cells.size { cells[i] += (a[i] + b[i]) * weight }
-  }
-}
-
-// The same kernels as above, for `sweep` in place of `update`.
-fn sweep_own_kernel(problem: Problem, edit grid: [F32], heat: [F32]) {
-  layout = Layout(problem.shape, problem.offsets)
-  source = checkerboard.split(layout, heat)
-  solve(problem, layout, edit grid, (edit planes) => {
-    match problem.offsets.size {
-      4 => planes.sweep((edit cells, near) => five_point_batch(edit cells, near, source))
-      6 => planes.sweep((edit cells, near) => seven_point_batch(edit cells, near, source))
-      else => planes.sweep((edit cells, near) => any_stencil_batch(edit cells, near, source))
-    }
-  })
-}
-
-simd fn five_point_batch(edit cells: [F32], near: Batch<F32>, source: Planes<F32>) {
-  (a, b, c, d, heat) = (near.at(0), near.at(1), near.at(2), near.at(3), near.along(source))
-  for i in 0..cells.size { cells[i] = (heat[i] + a[i] + b[i] + c[i] + d[i]) * 0.25 }
-}
-
-simd fn seven_point_batch(edit cells: [F32], near: Batch<F32>, source: Planes<F32>) {
-  (a, b, c, d, e, f) = (near.at(0), near.at(1), near.at(2), near.at(3), near.at(4), near.at(5))
-  heat = near.along(source)
-  for i in 0..cells.size {
-    cells[i] = (heat[i] + a[i] + b[i] + c[i] + d[i] + e[i] + f[i]) * (1.0 / 6.0)
-  }
-}
-
-simd fn any_stencil_batch(edit cells: [F32], near: Batch<F32>, source: Planes<F32>) {
-  count = near.offset_count()
-  weight = 1.0 / F32(count)
-  cells.copy_from(near.along(source))
-  for k in 0..count by 2 {
-    (a, b) = (near.at(k), near.at(k + 1))
+    (a, b) = (at(k), at(k + 1))
     for i in 0..cells.size { cells[i] += (a[i] + b[i]) * weight }
   }
 }
@@ -184,7 +171,11 @@ fn time_runs(problem: Problem) -> Tally {
 
   heat = noise(shape, 1, n => F32(n - 32_768) / 1e6)
   var other = Tally { checksum: tally.checksum }
-  tally.time(noise(shape, 0, F32), bits_of, (edit grid) => use_own_kernel(problem, edit grid, heat))
+  tally.time(
+    noise(shape, 0, F32),
+    bits_of,
+    (edit grid) => update_own_kernel(problem, edit grid, heat),
+  )
   other.time(
     noise(shape, 0, F32),
     bits_of,
