@@ -4,32 +4,8 @@
 // it. Each coloring has a *normal* one, which the search tries, and which fails on no other jumps.
 part of coloring
 
-spec fn has_only_jumps(shape: Shape, offsets: [Offset], fans: [Fan]) -> Bool {
-  every fan in fans {
-    every jump: Offset {
-      not fan.has(jump) or any offset in offsets { shape.has_jump(offset, jump) }
-    }
-  }
-}
-
-spec fn is_among(fans: [Fan], jump: Offset) -> Bool {
-  jump != Offset {} and any fan in fans { fan.has(jump) }
-}
-
 spec fn are_among(fans: [Fan], jumps: [Offset]) -> Bool {
   every jump in jumps { is_among(fans, jump) }
-}
-
-spec fn Coloring.misses_one_of(self, fans: [Fan]) -> Bool {
-  opaque
-
-  any fan in fans { @misses(fan) }
-}
-
-spec fn Coloring.misses(self, fan: Fan) -> Bool {
-  any jump: Offset {
-    fan.has(jump) and jump != Offset {} and @color_at(jump.x, jump.y, jump.z) == 0
-  }
 }
 
 spec fn Coloring.has_colors(self, count: Int) -> Bool { @period_x * @period_y * @period_z == count }
@@ -54,89 +30,6 @@ spec fn all_miss_before(box: Coloring, shape: Shape, fans: [Fan], end: (Int, Int
     if coloring.has_box_of(box) and coloring.is_normal(shape) and slides < end {
       coloring.misses_one_of(fans)
     }
-  }
-}
-
-// Whether the jump is this many boxes, courses and storeys.
-spec fn Coloring.spans(self, jump: Offset, boxes: Int, courses: Int, storeys: Int) -> Bool {
-  jump.z == storeys * @period_z
-    and jump.y == courses * @period_y + storeys * @storey_slide_y
-    and jump.x == boxes * @period_x + courses * @course_slide_x + storeys * @storey_slide_x
-}
-
-// Such a jump leads from any cell to another of its color,
-proof fn Coloring.comes_back(
-  self,
-  from: Cell,
-  jump: Offset,
-  boxes: Int,
-  courses: Int,
-  storeys: Int,
-) {
-  require @spans(jump, boxes, courses, storeys)
-
-  spec (x, y, z) = (from.x + jump.x, from.y + jump.y, from.z + jump.z)
-  claim @color_at(x, y, z) == @color_at(from.x, from.y, from.z)
-
-  adds_periods(from.z, storeys, @period_z)
-  adds_periods(@unslid_y(from.y, from.z), courses, @period_y)
-  adds_periods(@unslid_x(from.x, from.y, from.z), boxes, @period_x)
-}
-
-proof fn adds_periods(a: Int, n: Int, period: Int) {
-  require period >= 1
-  claim (a + n * period).floor_div(period) == a.floor_div(period) + n
-  claim (a + n * period).floor_mod(period) == a.floor_mod(period)
-}
-
-// and so is every jump that leads from the origin to its color.
-spec fn Coloring.steps_in(self, jump: Offset) -> (Int, Int, Int) {
-  opaque
-
-  require @color_at(jump.x, jump.y, jump.z) == 0
-  claim @spans(jump, result.0, result.1, result.2)
-
-  (
-    @unslid_x(jump.x, jump.y, jump.z).floor_div(@period_x),
-    @unslid_y(jump.y, jump.z).floor_div(@period_y),
-    jump.z.floor_div(@period_z),
-  )
-}
-
-proof fn Coloring.clashes(
-  self,
-  shape: Shape,
-  offsets: [Offset],
-  jump: Offset,
-  boxes: Int,
-  courses: Int,
-  storeys: Int,
-) {
-  require jump != Offset {}, any offset in offsets { shape.has_jump(offset, jump) }
-  require @spans(jump, boxes, courses, storeys)
-  claim not @is_independent(shape, offsets)
-
-  prove every cell: Cell {
-    @color_at(cell.x + jump.x, cell.y + jump.y, cell.z + jump.z)
-      == @color_at(cell.x, cell.y, cell.z)
-  } by {
-    @comes_back(cell, jump, boxes, courses, storeys)
-  }
-}
-
-proof fn Coloring.clashes_by(self, shape: Shape, offsets: [Offset], fans: [Fan]) {
-  require has_only_jumps(shape, offsets, fans), @misses_one_of(fans)
-  claim not @is_independent(shape, offsets)
-
-  prove every jump: Offset {
-    if jump != Offset {}
-        and (any offset in offsets { shape.has_jump(offset, jump) })
-        and @color_at(jump.x, jump.y, jump.z) == 0 {
-      not @is_independent(shape, offsets)
-    }
-  } by {
-    (boxes, courses, storeys) = @steps_in(jump)
-    @clashes(shape, offsets, jump, boxes, courses, storeys)
   }
 }
 
