@@ -47,14 +47,6 @@ internal proof fn splits(quotient: Int, remainder: Int, period: Int) {
   claim (quotient * period + remainder).floor_mod(period) == remainder
 }
 
-internal proof fn first_with_remainder(from: Int, remainder: Int, period: Int) {
-  require 0 <= remainder < period
-
-  spec first = from + (remainder - from).floor_mod(period)
-  claim first.floor_mod(period) == remainder
-  claim every n in from..first { n.floor_mod(period) != remainder }
-}
-
 // The rows that have a color are period_y apart,
 internal proof fn Coloring.rows_are_apart(self, color: Int, y: Int, z: Int) {
   require @has_row(color, y, z)
@@ -70,11 +62,6 @@ internal proof fn Coloring.rows_repeat(self, color: Int, y: Int, z: Int, courses
   (from, start) = (@unslid_y(y, z), color - @unslid_x(0, y, z))
   prove @unslid_y(y + courses * @period_y, z).floor_div(@period_y)
     == from.floor_div(@period_y) + courses
-}
-
-internal proof fn adds_remainder(a: Int, b: Int, period: Int) {
-  require period >= 1
-  claim (a.floor_mod(period) + b).floor_mod(period) == (a + b).floor_mod(period)
 }
 
 internal proof fn Coloring.next_row(self, color: Int, y: Int, z: Int) {

@@ -157,11 +157,6 @@ spec fn Cycle.tower_at(self, at: Int) -> Tower {
   }
 }
 
-internal proof fn Cycle.has_first_cycle(self) {
-  require @is_valid()
-  claim every tower in @towers { @is_in_first_cycle(tower) }
-}
-
 proof fn Cycle.has_added(self, before: Cycle) {
   spec at = before.used
 
@@ -199,26 +194,5 @@ internal proof fn Stack.matches(self, tower: Tower, turn: Int, most: Int, at: In
 
   if at >= @start {
     index_splits(turn + (at - @start) / @stride, (at - @start) % @stride, @stride)
-  }
-}
-
-// Which of the positions up to the next run are in this one, and where their neighbors are.
-internal proof fn Stack.has_run(self, run: Int) {
-  require run >= 0, @stride >= 1
-  claim @end_of(run) >= @start
-  claim every at in @end_of(run)..@end_of(run) + @stride {
-    @has(at) == (run < @count and at < @end_of(run) + @size)
-  }
-
-  claim every at in @end_of(run)..@end_of(run) + @stride {
-    every k in 0..min(@sources.size, @source_strides.size) {
-      @source(at, k) == @sources[k] + run * @source_strides[k] + at - @end_of(run)
-    }
-  }
-}
-
-internal proof fn Stack.ends(self) {
-  claim every at: Int {
-    if @has(at) { at < @end_of(@count) }
   }
 }

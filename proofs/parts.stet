@@ -36,11 +36,6 @@ proof fn cuts_part(grid: Tiling, size: Int, firsts: [Size], whole: Part, number:
   prove part.first_row <= part.last_row
 }
 
-pub proof fn Part.whole_is_valid(self, grid: Tiling) {
-  require @is_whole(grid)
-  claim @is_valid(grid)
-}
-
 // Any of the cells that a color has in one row make a part.
 pub proof fn Part.is_valid_in_row(self, grid: Tiling) {
   spec first = grid.plane_start(@color)
