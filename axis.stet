@@ -1,6 +1,8 @@
 // One axis of a grid, and where a step along it leads.
 part proofs/axis
 
+import ./proofs/remainders
+
 // The most cells that a list can hold.
 pub const max_cells = 1 << 48
 

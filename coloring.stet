@@ -3,6 +3,7 @@ part clashes, search, proofs/coloring, proofs/clashes, proofs/search
 
 import ./axis { Jumps }
 import ./grid { Cell, Fan, Offset, Shape }
+import ./proofs/remainders
 
 pub type Period = Int where it >= 1
 
@@ -33,7 +34,7 @@ pub fn Coloring.color_of(self, cell: Cell) -> Int {
   y = cell.y - storey * @storey_slide_y
   course = y.floor_div(@period_y)
   x = cell.x - storey * @storey_slide_x - course.floor_mod(@period_x) * @course_slide_x
-  proof adds_multiple(x, -course.floor_div(@period_x) * @course_slide_x, @period_x, @period_x)
+  proof remainders.adds_periods(x, -course.floor_div(@period_x) * @course_slide_x, @period_x)
   row_in_box = cell.z.floor_mod(@period_z) * @period_y + Int(y.floor_mod(@period_y))
   prove 0 <= row_in_box < @period_z * @period_y
   prove (row_in_box + 1) * @period_x <= @period_x * @period_y * @period_z
@@ -72,7 +73,7 @@ internal inline fn Coloring.first_row(self, color: Size, y: Size, z: Size) -> (S
   slid_y = color / @period_x % @period_y + storey * @storey_slide_y
   course = -(slid_y - y).floor_div(@period_y)
   slide = storey * @storey_slide_x + course * @course_slide_x
-  proof splits(course, color / @period_x % @period_y, @period_y)
+  proof remainders.splits(course, color / @period_x % @period_y, @period_y)
   (slid_y + course * @period_y, (color + slide).floor_mod(@period_x))
 }
 

@@ -2,8 +2,8 @@
 // exact.
 part proofs/mean
 
-import ./coloring
 import ./plain_sweep { rounded_mean, weighted_sum }
+import ./proofs/remainders
 import ./rule { Rule }
 import ./update { Update }
 

@@ -7,7 +7,7 @@
 // spans and zones keep their translations, and the rest are translated when a sweep comes to them.
 part proofs/translation
 
-import ./coloring
+import ./proofs/remainders
 import ./stencil { Reach, Stencil }
 import ./tiling { Tiling, below, count_below }
 

@@ -14,20 +14,6 @@ spec fn Axis.fold(self, position: Int) -> Int {
   if at < @size { at } else { 2 * (@size - 1) + @high.repeats() - at }
 }
 
-proof fn negates(a: Int, b: Int, period: Int) {
-  require period >= 1, a + b == 0 or a + b == -1 or a + b == period or a + b == period - 1
-
-  spec at = a.floor_mod(period)
-  claim b.floor_mod(period)
-    == if a + b == -1 or a + b == period - 1 {
-      period - 1 - at
-    } else if at == 0 {
-      0
-    } else {
-      period - at
-    }
-}
-
 proof fn Axis.follows(self, position: Int) {
   decreases reflections_left(position, @size, @low, @high)
   claim @follow(position) == if @reaches(position) { @fold(position) } else { none }
@@ -40,7 +26,7 @@ proof fn Axis.follows(self, position: Int) {
     } else if position >= @size and @high != :fixed {
       image = 2 * (@size - 1) + @high.repeats() - position
       @follows(image)
-      negates(position, image, @period())
+      remainders.negates(position, image, @period())
     }
   }
 }

@@ -81,13 +81,13 @@ proof fn Coloring.repeats(self, a: Cell, b: Cell) {
   index_splits(b_layer * @period_y + b_row, bx.floor_mod(@period_x), @period_x)
 
   // So they're a whole number of storeys apart,
-  same_remainder(a.z, b.z, @period_z)
+  remainders.same_remainder(a.z, b.z, @period_z)
 
   // and, once the slides are undone, a whole number of courses
-  same_remainder(ay, by, @period_y)
+  remainders.same_remainder(ay, by, @period_y)
 
   // and of boxes.
-  same_remainder(ax, bx, @period_x)
+  remainders.same_remainder(ax, bx, @period_x)
 }
 
 // A jump that's missed is a clash.
@@ -137,15 +137,9 @@ proof fn Coloring.comes_back(
   spec (x, y, z) = (from.x + jump.x, from.y + jump.y, from.z + jump.z)
   claim @color_at(x, y, z) == @color_at(from.x, from.y, from.z)
 
-  adds_periods(from.z, storeys, @period_z)
-  adds_periods(@unslid_y(from.y, from.z), courses, @period_y)
-  adds_periods(@unslid_x(from.x, from.y, from.z), boxes, @period_x)
-}
-
-proof fn adds_periods(a: Int, n: Int, period: Int) {
-  require period >= 1
-  claim (a + n * period).floor_div(period) == a.floor_div(period) + n
-  claim (a + n * period).floor_mod(period) == a.floor_mod(period)
+  remainders.adds_periods(from.z, storeys, @period_z)
+  remainders.adds_periods(@unslid_y(from.y, from.z), courses, @period_y)
+  remainders.adds_periods(@unslid_x(from.x, from.y, from.z), boxes, @period_x)
 }
 
 // and so is every jump that leads from the origin to its color.
@@ -231,10 +225,10 @@ proof fn Coloring.repeats_after_count(self, x: Int, y: Int, z: Int, a: Int, b: I
   boxes = a * @period_y * @period_z
     - c * @period_y * @storey_slide_x
     - (b * @period_z - c * @storey_slide_y) * @course_slide_x
-  adds_periods(z, storeys, @period_z)
+  remainders.adds_periods(z, storeys, @period_z)
   prove @unslid_y(to_y, to_z) == @unslid_y(y, z) + courses * @period_y
-  adds_periods(@unslid_y(y, z), courses, @period_y)
-  adds_periods(@unslid_x(x, y, z), boxes, @period_x)
+  remainders.adds_periods(@unslid_y(y, z), courses, @period_y)
+  remainders.adds_periods(@unslid_x(x, y, z), boxes, @period_x)
 }
 
 // Returns how many times `count` to go back from jump number i, to come to one of the first

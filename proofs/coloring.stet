@@ -1,12 +1,6 @@
 // Which rows have each color, and where it comes in them.
 part of coloring
 
-proof fn same_remainder(a: Int, b: Int, period: Int) {
-  require period >= 1, a.floor_mod(period) == b.floor_mod(period)
-  claim (b - a).floor_mod(period) == 0
-  claim (b - a).floor_div(period) == b.floor_div(period) - a.floor_div(period)
-}
-
 internal proof fn Coloring.where_color_is(self, color: Int, x: Int, y: Int, z: Int) {
   require 0 <= color < @period_x * @period_y * @period_z
   claim (@color_at(x, y, z) == color)
@@ -14,37 +8,8 @@ internal proof fn Coloring.where_color_is(self, color: Int, x: Int, y: Int, z: I
 
   (layer, row) = (z.floor_mod(@period_z), @unslid_y(y, z).floor_mod(@period_y))
   column = @unslid_x(x, y, z).floor_mod(@period_x)
-  has_digits(color, layer, row, column, @period_y, @period_x)
-  moves_remainder(x, @unslid_x(0, y, z), color, @period_x)
-}
-
-proof fn has_digits(n: Int, layer: Int, row: Int, column: Int, height: Int, width: Int) {
-  require n >= 0, layer >= 0, 0 <= row < height, 0 <= column < width
-  claim (n == (layer * height + row) * width + column)
-    == (layer == n / (width * height) and row == n / width % height and column == n % width)
-
-  index_splits(layer * height + row, column, width)
-}
-
-proof fn moves_remainder(a: Int, by: Int, b: Int, period: Int) {
-  require period >= 1
-  claim ((a + by).floor_mod(period) == b.floor_mod(period))
-    == (a.floor_mod(period) == (b - by).floor_mod(period))
-
-  remainders_agree(a + by, b, period)
-  remainders_agree(a, b - by, period)
-}
-
-proof fn remainders_agree(a: Int, b: Int, period: Int) {
-  require period >= 1
-  claim (a.floor_mod(period) == b.floor_mod(period)) == ((b - a).floor_mod(period) == 0)
-}
-
-// This is index_splits, for a quotient of either sign.
-internal proof fn splits(quotient: Int, remainder: Int, period: Int) {
-  require 0 <= remainder < period
-  claim (quotient * period + remainder).floor_div(period) == quotient
-  claim (quotient * period + remainder).floor_mod(period) == remainder
+  remainders.has_digits(color, layer, row, column, @period_y, @period_x)
+  remainders.moves_remainder(x, @unslid_x(0, y, z), color, @period_x)
 }
 
 // The rows that have a color are period_y apart,
@@ -84,11 +49,6 @@ internal proof fn Coloring.carries_on(self, x: Int, y: Int, z: Int, width: Int, 
   (by_row, by_layer) = (@unslid_x(-width, 1, 0), @unslid_x(-area, 0, 1))
   index = x + y * width + z * area
   prove @unslid_x(x, y, z) == index + y * by_row + z * by_layer
-  adds_multiple(index, y, by_row, @period_x)
-  adds_multiple(index + y * by_row, z, by_layer, @period_x)
-}
-
-internal proof fn adds_multiple(a: Int, n: Int, step: Int, period: Int) {
-  require period >= 1, n == 0 or step.floor_mod(period) == 0
-  claim (a + n * step).floor_mod(period) == a.floor_mod(period)
+  remainders.adds_periods(index, y * by_row.floor_div(@period_x), @period_x)
+  remainders.adds_periods(index + y * by_row, z * by_layer.floor_div(@period_x), @period_x)
 }

@@ -70,7 +70,7 @@ proof fn rounds_to_nearest(total: TotalWeight, sum: Int, biased: F64) {
 
   whole = total / 2 * 2 + 1 + 2 * sum
   mean = (total / 2 + sum).floor_div(total)
-  coloring.splits(mean, 2 * sum + total - mean * (2 * total), 2 * total)
+  remainders.splits(mean, 2 * sum + total - mean * (2 * total), 2 * total)
   stays_between(whole, total, i32(mean))
   rounds_down(F64(whole) * (1.0 / F64(2 * total)), i32(mean))
 }

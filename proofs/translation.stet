@@ -177,12 +177,8 @@ internal proof fn keeps_color(grid: Tiling, cycle_size: Int, x: Int, y: Int, z: 
   (pattern, color) = (grid.coloring, grid.coloring.color_at(x, y, z))
   pattern.where_color_is(color, x, y, z)
   pattern.rows_repeat(color, y, z, n * cycle_size)
-  coloring.adds_multiple(
-    pattern.lane_of(color, y, z),
-    n,
-    cycle_size * pattern.course_slide_x,
-    pattern.period_x,
-  )
+  periods = n * (cycle_size * pattern.course_slide_x / pattern.period_x)
+  remainders.adds_periods(pattern.lane_of(color, y, z), periods, pattern.period_x)
 }
 
 proof fn counts_strips(grid: Tiling, color: Int, y: Int, z: Int, strips: Int) {
