@@ -21,7 +21,7 @@ import ./translation {
 internal type Bands {
   internal readonly part: Part,
   // About how many positions a stack may cover. If it's 0, each is one run, in the grid's order.
-  internal readonly reach: Size,
+  internal readonly stack_extent: Size,
   // How many of the part's rows come after this band.
   internal readonly rows_left: Size,
   z: Size,
@@ -30,9 +30,9 @@ internal type Bands {
 }
 
 // It begins before the first stack. No cycle of the part may have more than `most_runs`.
-internal fn Bands.new(plan: Layout, part: Part, reach: Size, most_runs: Size) -> Bands {
+internal fn Bands.new(plan: Layout, part: Part, stack_extent: Size, most_runs: Size) -> Bands {
   proved require part.is_valid(plan.tiling)
-  claim result.is_valid(plan) and result.part == part and result.reach == reach
+  claim result.is_valid(plan) and result.part == part and result.stack_extent == stack_extent
   claim every at: Int { result.is_pending(plan, at) == wants(plan.stencil, part, at) }
 
   (height, rows_left) = (plan.shape.height, part.last_row + 1 - part.first_row)
@@ -42,7 +42,7 @@ internal fn Bands.new(plan: Layout, part: Part, reach: Size, most_runs: Size) ->
   runs = Cycle(rows, min(most_runs, part.end - part.start), plan.offsets.size)
   bands = Bands {
     part,
-    reach,
+    stack_extent,
     rows_left,
     z: part.first_row / height,
     end_y: part.first_row % height,
@@ -55,7 +55,7 @@ internal fn Bands.new(plan: Layout, part: Part, reach: Size, most_runs: Size) ->
 // Moves on to the next stack, or returns false if there are no more.
 internal inline fn Bands.next(edit self, plan: Layout) -> Bool {
   proved require @is_valid(plan)
-  claim @is_valid(plan) and @part == old @part and @reach == old @reach
+  claim @is_valid(plan) and @part == old @part and @stack_extent == old @stack_extent
   claim if result { @has_current() and @work_left() < (old self).work_left() }
 
   // Each cell that was pending either still is, or is in this stack, and no other is in either.
@@ -83,7 +83,7 @@ internal inline fn Bands.next(edit self, plan: Layout) -> Bool {
 // Moves on to the next band, or returns false if there are no more.
 fn Bands.advance(edit self, plan: Layout) -> Bool {
   proved require @is_valid(plan), every at: Int { not @runs.is_pending(at) }
-  claim @is_valid(plan) and @part == old @part and @reach == old @reach
+  claim @is_valid(plan) and @part == old @part and @stack_extent == old @stack_extent
   claim every at: Int { @is_pending(plan, at) == (old self).is_pending(plan, at) }
   claim if result {
     @rows_left < old @rows_left
@@ -111,7 +111,7 @@ fn Bands.advance(edit self, plan: Layout) -> Bool {
   }
 
   spec translated = @runs
-  @runs.limit(@reach)
+  @runs.limit(@stack_extent)
   (@z, @end_y, @rows_left) = (z, end_y, rows_left)
   proof @has_advanced(plan, old self, band, translated)
   true
@@ -188,16 +188,16 @@ inline fn find_band(
 inline fn zone_from(
   zones: [Zone],
   from: Size,
-  reach: ProofOnly<stencil.Reach>,
+  along: ProofOnly<stencil.AxisSteps>,
   scale: ProofOnly<Int>,
 ) -> read Zone? {
-  proved require translation.are_zones(reach, scale, zones)
+  proved require translation.are_zones(along, scale, zones)
   claim if result is some(zone) {
-    is_zone(reach, scale, zone)
+    is_zone(along, scale, zone)
       and from < zone.end
-      and every at in from..zone.start { not reach.is_inner(at) }
+      and every at in from..zone.start { not along.is_inner(at) }
   } else {
-    every at in from..reach.axis.size { not reach.is_inner(at) }
+    every at in from..along.axis.size { not along.is_inner(at) }
   }
 
   zones.get(zones.partition_point(zone => zone.end <= from))
@@ -370,7 +370,7 @@ inline fn add_span(
 internal inline fn Bands.stack(self, _plan: Layout) -> Stack {
   proved require @is_valid(_plan), @has_current()
   claim _plan.is_true_stack(result) and every at: Int { result.has(at) == @is_current(at) }
-  claim @reach > 0 or result.count == 1
+  claim @stack_extent > 0 or result.count == 1
 
   stack = @runs.stack()
   proof @has_stack(_plan, stack)
@@ -379,7 +379,7 @@ internal inline fn Bands.stack(self, _plan: Layout) -> Stack {
 
 // Returns the current run, if each stack is just one.
 internal inline fn Bands.run(self, plan: Layout) -> Run {
-  proved require @is_valid(plan), @has_current(), @reach == 0
+  proved require @is_valid(plan), @has_current(), @stack_extent == 0
   claim plan.is_true_run(result)
   claim @is_current(result.start) and @is_current(result.start + result.size - 1)
   claim every at: Int {

@@ -43,33 +43,33 @@ fn Coloring.missed_jump(self, fans: [Fan]) -> Offset? {
   }
 
   enough = 2 * @color_count()
-  var reach = 2
+  var limit = 2
   loop {
-    decreases enough - reach
+    decreases enough - limit
 
     for fan in fans {
-      if @missed_in_first(fan, reach) is some(jump) { return jump }
+      if @missed_in_first(fan, limit) is some(jump) { return jump }
     }
 
-    if reach == enough {
+    if limit == enough {
       prove every fan in fans { @tells_all_apart(fan) } by { @first_speak_for_all(fan) }
       return none
     }
 
-    reach = min(2 * reach, enough)
+    limit = min(2 * limit, enough)
   }
 }
 
 // Tries the first few of a fan's jumps along y and z, each with all of those along x.
-fn Coloring.missed_in_first(self, fan: Fan, reach: Int) -> Offset? {
+fn Coloring.missed_in_first(self, fan: Fan, limit: Int) -> Offset? {
   claim if result is some(jump) {
     fan.has(jump) and @is_missed(jump.x, jump.y, jump.z)
   } else {
-    @allows_first(fan, reach)
+    @allows_first(fan, limit)
   }
 
-  for k in 0..min(fan.z.count, reach) {
-    for j in 0..min(fan.y.count, reach) {
+  for k in 0..min(fan.z.count, limit) {
+    for j in 0..min(fan.y.count, limit) {
       first = fan.at(0, j, k)
       if @missed_in_row(fan.x, first.y, first.z) is some(x) { return Offset { ..first, x } }
     }

@@ -94,19 +94,19 @@ internal inline fn Cycle.add(
   proof @has_added(old self)
 }
 
-// Has each stack that has several runs cover no more than about `reach` positions.
-internal inline fn Cycle.limit(edit self, reach: Size) {
+// Has each stack that has several runs cover no more than about `extent` positions.
+internal inline fn Cycle.limit(edit self, extent: Size) {
   proved require @is_valid(), @is_new()
   claim @is_valid() and @is_new() and @is_like(old self) and @y == old @y
-  claim reach > 0 or @repeats == 1
+  claim extent > 0 or @repeats == 1
 
   stride = if @used == 0 { 0 } else { @strides[2] }
-  @repeats = if reach <= stride {
+  @repeats = if extent <= stride {
     1
-  } else if stride * max_repeats <= reach {
+  } else if stride * max_repeats <= extent {
     max_repeats
   } else {
-    max(reach / stride, 1)
+    max(extent / stride, 1)
   }
 }
 

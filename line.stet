@@ -1,12 +1,14 @@
 // A shortcut for layouts in which the colors simply take turns, all through the grid's values, as
-// they do on a checkerboard with odd sides. If nothing wraps, each offset is then the same distance
-// in the planes from every cell of a color, and a vector loop needn't stop at the end of a row.
+// they do on a checkerboard with odd sides. If each offset covers one distance from all the inner
+// cells, it's then the same distance in the planes from every cell of a color, and a vector loop
+// needn't stop at the end of a row. Reads across a wrapped edge or through a mirror rule that out,
+// since they cover other distances than the rest.
 //
 // That loop works out boundary cells too, and drops the results, so it's not for a caller's kernel.
 part proofs/line
 
 import ./coloring
-import ./stencil { Reach, Stencil }
+import ./stencil { AxisSteps, Stencil }
 import ./strips
 import ./tiling { Tiling }
 
@@ -28,7 +30,8 @@ const most_boundary_in_strip = 24
 type Interior { x: Range, y: Range, z: Range, first: Size, end: Size }
 type Range { start: Size, end: Size }
 
-// Returns each color's line, or none at all if something wraps, or they wouldn't pay or fit.
+// Returns each color's line, or none at all if a wrap or a mirror rules them out, or they wouldn't
+// pay or fit.
 internal fn find(offsets: Stencil, plane_starts: [Size], spare_bytes: Int) -> List<Line> {
   proved require offsets.tiling.colors_take_turns()
   proved require strips.are_plane_starts(offsets.tiling, plane_starts)
@@ -57,11 +60,11 @@ internal fn find(offsets: Stencil, plane_starts: [Size], spare_bytes: Int) -> Li
 
 // Returns the inner coordinates, unless there are none or some step wraps or is reflected among
 // them.
-fn only_range(reach: Reach) -> Range? {
-  claim if result is some(range) { range.is_true(reach) }
+fn only_range(along: AxisSteps) -> Range? {
+  claim if result is some(range) { range.is_true(along) }
 
-  [start, end] = reach.cuts() else return none
-  if reach.is_reversed(start, end) { return none }
+  [start, end] = along.cuts() else return none
+  if along.is_reversed(start, end) { return none }
   Range { start, end }
 }
 
@@ -128,20 +131,20 @@ fn position_of(index: Size, plane_starts: [Size], grid: Tiling) -> Size {
   plane_starts[index % colors] + index / colors
 }
 
-type PieceSize = Int where it >= 1
+type MaskSize = Int where it >= 1
 
 pub fn Line.end(self) -> Size { @start + @size }
 
-// Returns which cells are inner ones, for the next piece between two positions. That has at most
-// `most` cells, and leaves either none or at least `least`.
-pub fn Line.next_piece(self, start: Size, end: Size, least: Size, most: Size) -> [Bool] {
+// Returns a *mask* for the cells from `start` on, which says which of them are inner ones. It
+// covers at most `most` cells, and leaves either none before `end` or at least `least`.
+pub fn Line.next_mask(self, start: Size, end: Size, least: Size, most: Size) -> [Bool] {
   require @start <= start < end <= @end(), 2 * least <= min(most, overlap)
   claim 1 <= result.size <= end - start
-  claim @has_piece(start, result)
+  claim @has_mask(start, result)
 
   is_inner = @is_inner[(start - @start) % @period..].first_items(most)
   left = end - start
-  size: PieceSize = if left <= is_inner.size { left } else { min(is_inner.size, left - least) }
+  size: MaskSize = if left <= is_inner.size { left } else { min(is_inner.size, left - least) }
   is_inner[..size]
 }
 

@@ -5,7 +5,7 @@ part proofs/mean
 import ./plain_sweep { rounded_mean, weighted_sum }
 import ./proofs/remainders
 import ./rule { Rule }
-import ./update { Update }
+import ./weighting { Weighting }
 
 // The most that the weights may add up to. With much more, the product in `finish` could be rounded
 // past an integer.

@@ -25,7 +25,7 @@ pub data Scratch<T: Plain, F: Float> {
 }
 
 // The most cells that a pass should cover, for its sums to stay in the nearest cache.
-pub const reach = 2048
+pub const max_extent = 2048
 
 // The runs that a pass covers. Each has `size` cells and is `stride` after the last, as are their
 // sources, and together they cover `extent` positions. They begin `at` cells into a stack's run
@@ -71,8 +71,8 @@ internal inline fn sweep<T: Plain, F: Float, R: Rule<T, F> + Plain, n>(
       )
 
       left = stack.size - at
-      size = if count == 1 and left >= 2 * reach and inputs.weights.size > last_pass_limit {
-        reach
+      size = if count == 1 and left >= 2 * max_extent and inputs.weights.size > last_pass_limit {
+        max_extent
       } else {
         left
       }
@@ -115,13 +115,13 @@ internal inline fn sweep_line<T: Plain, F: Float, R: Rule<T, F> + Plain, n>(
   }
 
   var scratch = Scratch<T, F> {}
-  most = if inputs.weights.size > last_pass_limit { reach } else { max(line.size, reach) }
+  most = if inputs.weights.size > last_pass_limit { max_extent } else { max(line.size, max_extent) }
   var at = start
   while at < end {
     // The inner cells before `at` are done, and the boundary cells among them are as they were.
     invariant start <= at <= end and inputs.has_swept_between(old own, own, start, at)
 
-    is_inner = line.next_piece(at, end, n, most)
+    is_inner = line.next_mask(at, end, n, most)
     size = is_inner.size
     area = Area {
       stack,

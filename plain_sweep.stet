@@ -5,7 +5,7 @@ part proofs/plain_sweep
 import ./grid { Cell, Offset }
 import ./layout { Layout }
 import ./rule { Rule }
-import ./update { Update }
+import ./weighting { Weighting }
 
 // Each cell becomes the weighted mean of its neighbors, to the nearest integer, with halves rounded
 // up.

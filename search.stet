@@ -72,7 +72,7 @@ fn jumps_of(shape: Shape, offsets: [Offset]) -> List<Fan> {
 }
 
 // Returns the first coloring with this many colors that separates all the fans' jumps. Those with
-// the shortest period along x come first, since they cut a row into the fewest and longest pieces.
+// the shortest period along x come first, since they cut a row into the fewest and longest strips.
 //
 // The `suspects` are the jumps that earlier colorings have failed on. Nearly every coloring that
 // fails does so on one of those, which is much quicker to find than a jump that's deep in a fan.

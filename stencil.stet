@@ -7,10 +7,10 @@ import ./grid { Offset, Shape }
 import ./tiling { Tiling }
 
 // The offsets' steps along one axis.
-internal data Reach { axis: Axis, steps: List<Int> }
+internal data AxisSteps { axis: Axis, steps: List<Int> }
 
 // Whether every step stays in the grid from this coordinate.
-internal spec fn Reach.is_inner(self, from: Int) -> Bool {
+internal spec fn AxisSteps.is_inner(self, from: Int) -> Bool {
   opaque
 
   claim if result { 0 <= from < @axis.size }
@@ -19,7 +19,7 @@ internal spec fn Reach.is_inner(self, from: Int) -> Bool {
 }
 
 // Where step number k leads, from a coordinate from which it stays in the grid.
-internal spec fn Reach.to(self, from: Int, k: Int) -> Int {
+internal spec fn AxisSteps.to(self, from: Int, k: Int) -> Int {
   opaque
 
   claim 0 <= result < @axis.size
@@ -28,7 +28,7 @@ internal spec fn Reach.to(self, from: Int, k: Int) -> Int {
 }
 
 // Whether these coordinates are inner ones, over which each step covers one distance.
-internal spec fn Reach.is_even(self, start: Int, end: Int) -> Bool {
+internal spec fn AxisSteps.is_even(self, start: Int, end: Int) -> Bool {
   opaque
 
   every from in start..end {
@@ -36,14 +36,14 @@ internal spec fn Reach.is_even(self, start: Int, end: Int) -> Bool {
   }
 }
 
-internal inline fn Reach.after(self, from: Size, k: Size) -> Size {
+internal inline fn AxisSteps.after(self, from: Size, k: Size) -> Size {
   claim if @is_inner(from) { result == @to(from, k) }
 
   @axis.after(from, @steps[k])
 }
 
 // Returns the inner coordinates, as a start and an end.
-fn Reach.interior(self) -> (Size, Size) {
+fn AxisSteps.interior(self) -> (Size, Size) {
   claim result.0 <= result.1 <= @axis.size
   claim every from in 0..@axis.size { @is_inner(from) == (result.0 <= from < result.1) }
 
@@ -59,7 +59,7 @@ fn Reach.interior(self) -> (Size, Size) {
 
 // Whether these are several coordinates between two cuts, over which some step is reflected. Its
 // distance then differs from each one to the next.
-internal fn Reach.is_reversed(self, start: Size, end: Size) -> Bool {
+internal fn AxisSteps.is_reversed(self, start: Size, end: Size) -> Bool {
   end - start > 1 and @axis.mirrors() and @steps.any(step => {
     (turn, turn_back) = @axis.reflected(step)
     turn <= start < turn_back
@@ -67,13 +67,13 @@ internal fn Reach.is_reversed(self, start: Size, end: Size) -> Bool {
 }
 
 // Whether these coordinates are inner ones, and even ones unless they're reversed.
-internal spec fn Reach.is_stretch(self, start: Int, end: Int, is_reversed: Bool) -> Bool {
+internal spec fn AxisSteps.is_stretch(self, start: Int, end: Int, is_reversed: Bool) -> Bool {
   (every from in start..end { @is_inner(from) }) and (is_reversed or @is_even(start, end))
 }
 
 // Returns the ends of the interior, and each place between them where a step begins to wrap, or
 // begins or ceases to be reflected.
-internal fn Reach.cuts(self) -> List<Size> {
+internal fn AxisSteps.cuts(self) -> List<Size> {
   claim result.size >= 1 and result[result.size - 1] <= @axis.size
   claim every from in 0..@axis.size {
     @is_inner(from) == (result[0] <= from < result[result.size - 1])
@@ -120,7 +120,7 @@ internal fn Reach.cuts(self) -> List<Size> {
   found
 }
 
-internal data Stencil { tiling: Tiling, x: Reach, y: Reach, z: Reach }
+internal data Stencil { tiling: Tiling, x: AxisSteps, y: AxisSteps, z: AxisSteps }
   where x.axis.size == tiling.width,
     y.axis.size == tiling.height,
     z.axis.size == tiling.depth,
@@ -132,9 +132,9 @@ internal fn Stencil.new(tiling: Tiling, shape: Shape, offsets: [Offset]) -> Sten
 
   Stencil {
     tiling,
-    x: Reach { axis: shape.x_axis(), steps: offsets.map(offset => offset.x) },
-    y: Reach { axis: shape.y_axis(), steps: offsets.map(offset => offset.y) },
-    z: Reach { axis: shape.z_axis(), steps: offsets.map(offset => offset.z) },
+    x: AxisSteps { axis: shape.x_axis(), steps: offsets.map(offset => offset.x) },
+    y: AxisSteps { axis: shape.y_axis(), steps: offsets.map(offset => offset.y) },
+    z: AxisSteps { axis: shape.z_axis(), steps: offsets.map(offset => offset.z) },
   }
 }
 

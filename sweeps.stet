@@ -11,7 +11,7 @@ import ./plain_sweep
 import ./rule { Inputs, Rule }
 import ./layout { Layout }
 import ./parts { Part }
-import ./update { Update, is_for, is_next }
+import ./weighting { Weighting, is_for, is_next }
 
 // Sets each cell to the weighted mean of its neighbors, to the nearest integer.
 internal fn average(plan: Layout, edit values: [i32], weights: [u32], total: TotalWeight) {
@@ -23,9 +23,9 @@ internal fn average(plan: Layout, edit values: [i32], weights: [u32], total: Tot
   }
 
   factors = weights.map(mean.factor)
-  update = Update<i32, F64, Mean> { rule: Mean(total), weights: factors, source_terms: none }
-  sweep<i32, F64, Mean, 16>(plan, edit values, update)
-  proof if mean.products_are_exact() { averages_alike(plan, update, weights, old values) }
+  weighting = Weighting<i32, F64, Mean> { rule: Mean(total), weights: factors, source_terms: none }
+  sweep<i32, F64, Mean, 16>(plan, edit values, weighting)
+  proof if mean.products_are_exact() { averages_alike(plan, weighting, weights, old values) }
 }
 
 // Sets each cell to the weighted sum of its neighbors, plus its source term if there are any.
@@ -39,14 +39,14 @@ internal fn relax<F: Float>(plan: Layout, edit values: [F], weights: [F], source
     values,
   )
 
-  update = Update<F, F, Sum<F>> { rule: Sum<F> { zero: 0.0 }, weights, source_terms }
+  weighting = Weighting<F, F, Sum<F>> { rule: Sum<F> { zero: 0.0 }, weights, source_terms }
   if F.float_bits() == 32 {
-    sweep<F, F, Sum<F>, 16>(plan, edit values, update)
+    sweep<F, F, Sum<F>, 16>(plan, edit values, weighting)
   } else {
-    sweep<F, F, Sum<F>, 8>(plan, edit values, update)
+    sweep<F, F, Sum<F>, 8>(plan, edit values, weighting)
   }
 
-  proof relaxes_alike(plan, update, weights, source_grid(plan, source_terms), old values)
+  proof relaxes_alike(plan, weighting, weights, source_grid(plan, source_terms), old values)
 }
 
 type Sum<F: Float> { zero: F }
@@ -61,14 +61,15 @@ Sum<F> is Rule<F, F> {
 fn sweep<T: Plain, F: Float, R: Rule<T, F> + Plain, n>(
   plan: Layout,
   edit values: [T],
-  update: Update<T, F, R>,
+  weighting: Weighting<T, F, R>,
 ) {
-  proved require update.weights.size == plan.offsets.size, values.size == plan.tiling.cell_count()
-  claim identical(values, update.swept(plan, old values, plan.tiling.color_count()))
+  proved require weighting.weights.size == plan.offsets.size,
+    values.size == plan.tiling.cell_count()
+  claim identical(values, weighting.swept(plan, old values, plan.tiling.color_count()))
 
   for color in 0..plan.color_count() {
     // The lower colors are done.
-    invariant identical(values, update.swept(plan, old values, color))
+    invariant identical(values, weighting.swept(plan, old values, color))
 
     spec given = values
     (start, end) = plan.plane_bounds(color)
@@ -78,16 +79,16 @@ fn sweep<T: Plain, F: Float, R: Rule<T, F> + Plain, n>(
       values[..start],
       edit values[start..end],
       values[end..],
-      update,
+      weighting,
     )
-    proof update.takes_step(
-      update.inputs(plan, given[..start], given[end..], start, end),
+    proof weighting.takes_step(
+      weighting.inputs(plan, given[..start], given[end..], start, end),
       plan,
       color,
       given,
       values[start..end],
     )
-    proof update.has_stepped(plan, color, given, values)
+    proof weighting.has_stepped(plan, color, given, values)
   }
 }
 
@@ -98,15 +99,22 @@ inline fn sweep_plane<T: Plain, F: Float, R: Rule<T, F> + Plain, n>(
   before: [T],
   edit plane: [T],
   after: [T],
-  update: Update<T, F, R>,
+  weighting: Weighting<T, F, R>,
 ) {
   proved require plan.surrounds(color, before.size, plane.size, after.size)
-  spec inputs = update.inputs(plan, before, after, before.size, before.size + (old plane).size)
+  spec inputs = weighting.inputs(plan, before, after, before.size, before.size + (old plane).size)
   claim is_next(inputs, before.size, old plane, plane, plane.size)
 
   size = plan.sample_parts.size
   if not plan.sample_parts.shares(plane.size) {
-    return sweep_part<T, F, R, n>(plan, plan.whole_plane(color), before, edit plane, after, update)
+    return sweep_part<T, F, R, n>(
+      plan,
+      plan.whole_plane(color),
+      before,
+      edit plane,
+      after,
+      weighting,
+    )
   }
 
   plane.parallel_chunks(size, (at, edit own) => {
@@ -114,7 +122,7 @@ inline fn sweep_plane<T: Plain, F: Float, R: Rule<T, F> + Plain, n>(
     invariant is_next(inputs, before.size, old plane, plane, at)
 
     part = plan.sample_parts.part_at(plan.tiling, plan.whole_plane(color), at, own.size)
-    sweep_part<T, F, R, n>(plan, part, before, edit own, after, update)
+    sweep_part<T, F, R, n>(plan, part, before, edit own, after, weighting)
   })
 }
 
@@ -124,16 +132,17 @@ simd fn sweep_part<T: Plain, F: Float, R: Rule<T, F> + Plain, n>(
   before: [T],
   edit own: [T],
   after: [T],
-  update: Update<T, F, R>,
+  weighting: Weighting<T, F, R>,
 ) {
-  require before.size == plan.plane_bounds(part.color).0, update.weights.size == plan.offsets.size
+  require before.size == plan.plane_bounds(part.color).0,
+    weighting.weights.size == plan.offsets.size
   proved require part.is_valid(plan.tiling), own.size == part.end - part.start
   spec plane_inputs =
-    update.inputs(plan, before, after, before.size, plan.plane_bounds(part.color).1)
+    weighting.inputs(plan, before, after, before.size, plan.plane_bounds(part.color).1)
   claim is_next(plane_inputs, part.start, old own, own, own.size)
   claim terminates
 
-  inputs = update.inputs(plan, before, after, part.start, plan.plane_bounds(part.color).1)
+  inputs = weighting.inputs(plan, before, after, part.start, plan.plane_bounds(part.color).1)
   if plan.lines.get(part.color) is some(line) {
     (start, end) = (max(line.start, part.start), min(line.end(), part.end))
     if end - start >= n {
@@ -143,7 +152,7 @@ simd fn sweep_part<T: Plain, F: Float, R: Rule<T, F> + Plain, n>(
     }
   }
 
-  var bands = Bands(plan, part, passes.reach, plan.translation.most_runs)
+  var bands = Bands(plan, part, passes.max_extent, plan.translation.most_runs)
   var scratch = Scratch<T, F> {}
   spec var behind = bands
   while bands.next(plan) {

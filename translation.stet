@@ -8,7 +8,7 @@
 part proofs/translation
 
 import ./proofs/remainders
-import ./stencil { Reach, Stencil }
+import ./stencil { AxisSteps, Stencil }
 import ./tiling { Tiling, below, count_below }
 
 internal data Translation {
@@ -41,7 +41,7 @@ fn shortest_kept(count: Size, axis_size: Size, room: Room) -> Size {
   if count <= room { 0 } else { axis_size.ceil_div(room) }
 }
 
-// A piece of a strip over which no offset meets an edge of the row. It's the same in every row.
+// A stretch of a strip over which no offset meets an edge of the row. It's the same in every row.
 //
 // If it's reversed, some offset reads it backward in a mirror. Each of its cells is then a run by
 // itself, and is translated when a sweep comes to it, since a huge offset may reverse a whole row.
@@ -71,7 +71,8 @@ internal fn Translation.new(offsets: Stencil, room: Room) -> Translation {
   cycle_size = lanes / gap
   strides = strides_of(grid, cycle_size)
   spans = cut_spans(offsets, strides, room, proof_only(cycle_size))
-  lane_runs = spans.map(pieces => pieces.sum(span => if span.is_reversed { span.size } else { 1 }))
+  lane_runs =
+    spans.map(in_lane => in_lane.sum(span => if span.is_reversed { span.size } else { 1 }))
   Translation {
     most_runs: min(lane_runs.sum(), cycle_size * (lane_runs.max() else 0)),
     spans,
@@ -121,19 +122,19 @@ fn strides_of(grid: Tiling, cycle_size: Size) -> List<Size> {
 }
 
 // `scale` is how far apart in strip_starts two neighbors along this axis are.
-fn cut_zones(reach: Reach, scale: Size, room: Room) -> List<Zone> {
-  claim are_zones(reach, scale, result)
+fn cut_zones(along: AxisSteps, scale: Size, room: Room) -> List<Zone> {
+  claim are_zones(along, scale, result)
 
-  ends = reach.cuts()
-  shortest = shortest_kept(ends.size - 1, reach.axis.size, room)
+  ends = along.cuts()
+  shortest = shortest_kept(ends.size - 1, along.axis.size, room)
   zones = List.filled_by(ends.size - 1, at => {
     (start, end) = (ends[at], ends[at + 1])
-    steps = if end - start >= shortest { zone_between(reach, scale, start, end).steps } else { [] }
-    Zone { start, end, steps, is_reversed: reach.is_reversed(start, end) }
+    steps = if end - start >= shortest { zone_between(along, scale, start, end).steps } else { [] }
+    Zone { start, end, steps, is_reversed: along.is_reversed(start, end) }
   })
 
-  prove every from in 0..reach.axis.size {
-    if reach.is_inner(from) {
+  prove every from in 0..along.axis.size {
+    if along.is_inner(from) {
       any zone in zones { zone.start <= from < zone.end }
     }
   }
@@ -141,12 +142,12 @@ fn cut_zones(reach: Reach, scale: Size, room: Room) -> List<Zone> {
   zones
 }
 
-internal fn zone_between(reach: Reach, scale: Size, start: Size, end: Size) -> Zone {
+internal fn zone_between(along: AxisSteps, scale: Size, start: Size, end: Size) -> Zone {
   claim result.start == start and result.end == end and not result.is_reversed
-  claim result.steps.size == reach.steps.size
-  claim if reach.is_inner(start) { has_steps(reach, scale, result) }
+  claim result.steps.size == along.steps.size
+  claim if along.is_inner(start) { has_steps(along, scale, result) }
 
-  steps = List<Step>.filled_by(reach.steps.size, k => (reach.after(start, k) - start) * scale)
+  steps = List<Step>.filled_by(along.steps.size, k => (along.after(start, k) - start) * scale)
   Zone { start, end, steps, is_reversed: false }
 }
 
@@ -158,7 +159,7 @@ fn cut_spans(
 ) -> List<List<Span>> {
   proved require are_strides(offsets.tiling, cycle_size, strides)
   claim result.size == offsets.tiling.coloring.period_x
-  claim every lane, pieces in result { are_spans(offsets, cycle_size, lane, pieces) }
+  claim every lane, in_lane in result { are_spans(offsets, cycle_size, lane, in_lane) }
 
   (lanes, ends) = (offsets.tiling.coloring.period_x, offsets.x.cuts())
   var count: Size = 0
@@ -169,10 +170,10 @@ fn cut_spans(
   for lane in 0..lanes {
     invariant spans.size == lane
 
-    var pieces = List<Span>()
+    var in_lane = List<Span>()
     for at in 1..ends.size {
-      invariant every span in pieces { is_span(offsets, cycle_size, lane, span) }
-      invariant are_in_line(pieces, below(ends[0], lane, lanes), below(ends[at - 1], lane, lanes))
+      invariant every span in in_lane { is_span(offsets, cycle_size, lane, span) }
+      invariant are_in_line(in_lane, below(ends[0], lane, lanes), below(ends[at - 1], lane, lanes))
 
       first = count_below(ends[at - 1], lane, lanes)
       size = count_below(ends[at], lane, lanes) - first
@@ -186,11 +187,11 @@ fn cut_spans(
       if size > 0 {
         is_reversed = size > 1 and offsets.x.is_reversed(ends[at - 1], ends[at])
         is_kept = size >= shortest
-        pieces.push(span_at(offsets, strides, lane, first, size, is_reversed, is_kept, cycle_size))
+        in_lane.push(span_at(offsets, strides, lane, first, size, is_reversed, is_kept, cycle_size))
       }
     }
 
-    spans.push(pieces)
+    spans.push(in_lane)
   }
 
   spans

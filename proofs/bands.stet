@@ -694,7 +694,7 @@ internal spec fn Bands.is_valid(self, plan: Layout) -> Bool {
     and fits(@runs, plan)
     and @end_y <= plan.tiling.height
     and @part.first_row <= @next_row(plan)
-    and (@reach > 0 or @runs.repeats == 1)
+    and (@stack_extent > 0 or @runs.repeats == 1)
     and are_in_order(plan, @z, @runs.towers)
     and every at: Int {
       if any_has(@runs.towers, at) {
@@ -718,7 +718,7 @@ internal spec fn Bands.is_pending(self, plan: Layout, at: Int) -> Bool {
 
 // Whether it's going through the part's runs in order, and those before `done` are behind it.
 internal spec fn Bands.has_come_to(self, plan: Layout, part: Part, done: Int) -> Bool {
-  @reach == 0 and done >= part.start and every at: Int {
+  @stack_extent == 0 and done >= part.start and every at: Int {
     @is_pending(plan, at) == (at >= done and wants(plan.stencil, part, at))
   }
 }
@@ -740,7 +740,7 @@ proof fn Bands.has_advanced(self, plan: Layout, before: Bands, band: Band, trans
   require @runs.is_valid(),
     @runs.is_new(),
     @runs.is_like(translated),
-    @reach > 0 or @runs.repeats == 1
+    @stack_extent > 0 or @runs.repeats == 1
   require @part == before.part, @part == band.part, @z == band.z, @end_y == band.end_y
 
   claim @is_valid(plan) and every at: Int { @is_pending(plan, at) == before.is_pending(plan, at) }
@@ -843,7 +843,7 @@ proof fn compares_cells(plan: Layout, z: Int, a: Tower, at_a: Int, b: Tower, at_
 proof fn Bands.has_stack(self, plan: Layout, stack: Stack) {
   require @is_valid(plan), @has_current(), stack.is_from(@runs.current(), @runs.turn, @runs.repeats)
   claim plan.is_true_stack(stack) and every at: Int { stack.has(at) == @is_current(at) }
-  claim @reach > 0 or stack.count == 1
+  claim @stack_extent > 0 or stack.count == 1
 
   (tower, turn) = (@runs.current(), @runs.turn)
   tower_fits(plan, @z, tower)
@@ -868,7 +868,7 @@ proof fn Bands.has_stack(self, plan: Layout, stack: Stack) {
 proof fn Bands.has_run(self, plan: Layout, entry: Entry, run: Run) {
   spec (tower, turn) = (@runs.current(), @runs.turn)
 
-  require @is_valid(plan), @has_current(), @reach == 0, entry.is_from(tower, turn)
+  require @is_valid(plan), @has_current(), @stack_extent == 0, entry.is_from(tower, turn)
   require (run.first.x, run.first.y, run.first.z) == (entry.x, entry.y, @z)
   require run.spacing == plan.tiling.coloring.period_x
   require run.start == entry.start, run.size == entry.size, run.sources == entry.sources

@@ -200,9 +200,9 @@ spec fn Coloring.is_missed(self, x: Int, y: Int, z: Int) -> Bool {
   (x != 0 or y != 0 or z != 0) and @color_at(x, y, z) == 0
 }
 
-spec fn Coloring.allows_first(self, fan: Fan, reach: Int) -> Bool {
-  every k in 0..min(fan.z.count, reach) {
-    every j in 0..min(fan.y.count, reach) {
+spec fn Coloring.allows_first(self, fan: Fan, limit: Int) -> Bool {
+  every k in 0..min(fan.z.count, limit) {
+    every j in 0..min(fan.y.count, limit) {
       @allows_row(fan.x, fan.y.first - 2 * j, fan.z.first - 2 * k)
     }
   }

@@ -21,35 +21,33 @@ internal spec fn Line.leads_to(self, offsets: Stencil, k: Int, source: Int) -> B
     }
 }
 
-internal spec fn Line.has_piece(self, start: Int, piece: [Bool]) -> Bool {
+internal spec fn Line.has_mask(self, start: Int, mask: [Bool]) -> Bool {
   first = (start - @start) % max(@period, 1)
-  0 <= first
-    and first + piece.size <= @is_inner.size
-    and piece == @is_inner[first..first + piece.size]
+  0 <= first and first + mask.size <= @is_inner.size and mask == @is_inner[first..first + mask.size]
 }
 
-// A piece marks just the cells that an update changes.
+// A mask marks just the cells that an update changes.
 internal proof fn Line.marks_inner_cells(
   self,
   offsets: Stencil,
   color: Int,
   start: Int,
-  piece: [Bool],
+  mask: [Bool],
 ) {
-  require @is_true(offsets, color), @has_piece(start, piece)
-  require @start <= start, start + piece.size <= @start + @size
-  claim every at in start..start + piece.size { piece[at - start] == offsets.updates(at) }
+  require @is_true(offsets, color), @has_mask(start, mask)
+  require @start <= start, start + mask.size <= @start + @size
+  claim every at in start..start + mask.size { mask[at - start] == offsets.updates(at) }
 
-  prove every at in start..start + piece.size { piece[at - start] == offsets.updates(at) } by {
+  prove every at in start..start + mask.size { mask[at - start] == offsets.updates(at) } by {
     (turns, first) = ((start - @start) / @period, (start - @start) % @period)
     prove offsets.updates(at - turns * @period) == offsets.updates(at)
   }
 }
 
-spec fn Range.is_true(self, reach: Reach) -> Bool {
-  @start < @end <= reach.axis.size
-    and reach.is_even(@start, @end)
-    and every from in 0..reach.axis.size { reach.is_inner(from) == (@start <= from < @end) }
+spec fn Range.is_true(self, along: AxisSteps) -> Bool {
+  @start < @end <= along.axis.size
+    and along.is_even(@start, @end)
+    and every from in 0..along.axis.size { along.is_inner(from) == (@start <= from < @end) }
 }
 
 spec fn Interior.is_true(self, offsets: Stencil) -> Bool {

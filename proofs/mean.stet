@@ -1,33 +1,38 @@
 // Why the integer mean is exact.
 part of mean
 
-// Whether an update is the one for these weights.
-internal spec fn is_update(update: Update<i32, F64, Mean>, weights: [u32]) -> Bool {
+// Whether a weighting is the one for these weights.
+internal spec fn is_weighting(weighting: Weighting<i32, F64, Mean>, weights: [u32]) -> Bool {
   1 <= weights.sum() <= max_total_weight
-    and identical(update.rule, Mean(weights.sum()))
-    and update.source_terms is none
-    and update.weights.size == weights.size
-    and every k, weight in weights { identical(update.weights[k], F64(2 * Int(weight))) }
+    and identical(weighting.rule, Mean(weights.sum()))
+    and weighting.source_terms is none
+    and weighting.weights.size == weights.size
+    and every k, weight in weights { identical(weighting.weights[k], F64(2 * Int(weight))) }
 }
 
-internal proof fn is_exact(update: Update<i32, F64, Mean>, weights: [u32], at: Int, values: [i32]) {
-  require products_are_exact(), is_update(update, weights), values.size == weights.size
-  claim update.apply(at, values) == rounded_mean(weights, values)
+internal proof fn is_exact(
+  weighting: Weighting<i32, F64, Mean>,
+  weights: [u32],
+  at: Int,
+  values: [i32],
+) {
+  require products_are_exact(), is_weighting(weighting, weights), values.size == weights.size
+  claim weighting.apply(at, values) == rounded_mean(weights, values)
 
   (total, sum) = (weights.sum(), weighted_sum(weights, values, weights.size))
-  sums_exactly(update, weights, at, values, weights.size)
-  rounds_to_nearest(total, sum, update.sum(at, values, weights.size))
+  sums_exactly(weighting, weights, at, values, weights.size)
+  rounds_to_nearest(total, sum, weighting.sum(at, values, weights.size))
 }
 
 // Nothing is rounded as the neighbors are added.
 proof fn sums_exactly(
-  update: Update<i32, F64, Mean>,
+  weighting: Weighting<i32, F64, Mean>,
   weights: [u32],
   at: Int,
   values: [i32],
   count: Int,
 ) {
-  require products_are_exact(), is_update(update, weights), values.size == weights.size
+  require products_are_exact(), is_weighting(weighting, weights), values.size == weights.size
   require 0 <= count <= weights.size
 
   spec (total, sum, part) =
@@ -36,15 +41,21 @@ proof fn sums_exactly(
   decreases count
 
   claim part <= total and -(1 << 31) * part <= sum <= ((1 << 31) - 1) * part
-  claim update.sum(at, values, count) == F64(total / 2 * 2 + 1 + 2 * sum)
+  claim weighting.sum(at, values, count) == F64(total / 2 * 2 + 1 + 2 * sum)
 
   prove part <= total
   if count > 0 {
     (k, before) = (count - 1, weighted_sum(weights, values, count - 1))
     (weight, value) = (Int(weights[k]), values[k])
-    sums_exactly(update, weights, at, values, k)
+    sums_exactly(weighting, weights, at, values, k)
     prove part == weights[..k].sum() + weight and weights[..k].sum() >= 0
-    adds_term(update.rule, update.sum(at, values, k), total / 2 * 2 + 1 + 2 * before, weight, value)
+    adds_term(
+      weighting.rule,
+      weighting.sum(at, values, k),
+      total / 2 * 2 + 1 + 2 * before,
+      weight,
+      value,
+    )
   }
 }
 

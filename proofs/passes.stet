@@ -313,7 +313,7 @@ proof fn Area.finishes_sums<T: Plain, F: Float, R: Rule<T, F> + Plain, m>(
   }
 }
 
-// An area is a piece of one run of a stack, or else all of one that has one stride.
+// An area is a stretch of one run of a stack, or else all of one that has one stride.
 proof fn Area.is_in_stack<T: Plain, F: Float, R: Plain>(self, inputs: Inputs<T, F, R>, count: Int) {
   require inputs.has_stack(@stack), inputs.before.size <= inputs.after_start, @is_inner is none
   require @stride == @stack.stride,
@@ -384,9 +384,9 @@ proof fn Area.is_in_line<T: Plain, F: Float, R: Plain>(self, inputs: Inputs<T, F
     @first == 0,
     @start == line.start + @at
   require @size >= 1, @stride == @size, @extent == @size, @at + @size <= line.size
-  require @is_inner is some(piece)
-    and piece.size == @size
-    and every at in @start..@start + @size { piece[at - @start] == inputs.offsets.updates(at) }
+  require @is_inner is some(mask)
+    and mask.size == @size
+    and every at in @start..@start + @size { mask[at - @start] == inputs.offsets.updates(at) }
   claim @is_true(inputs)
   claim every at in @start..@start + @extent { inputs.offsets.updates(at) == @changes(at - @start) }
 }

@@ -83,20 +83,20 @@ proof fn has_same_neighbors<T: Exact>(
   claim 0 <= plan.tiling.position(index) < planes.size
     and identical(
       neighbors(plan, values, index),
-      update.neighbors_of(plan, planes, plan.tiling.position(index)),
+      weighting.neighbors_of(plan, planes, plan.tiling.position(index)),
     )
 
-  prove every k, value in update.neighbors_of(plan, planes, plan.tiling.position(index)) {
+  prove every k, value in weighting.neighbors_of(plan, planes, plan.tiling.position(index)) {
     identical(neighbors(plan, values, index).get(k), value)
   } by {
     has_neighbor(plan, color, index, k)
   }
 }
 
-// Whether an update of the planes works each cell out as a formula for the grid does.
+// Whether a weighting of the planes works each cell out as a formula for the grid does.
 internal spec fn agrees<T: Plain, F: Float, R: Rule<T, F> + Plain>(
   plan: Layout,
-  split: Update<T, F, R>,
+  split: Weighting<T, F, R>,
   formula: fn(Int, [T]) -> T,
 ) -> Bool {
   every index in 0..plan.tiling.cell_count() {
@@ -109,7 +109,7 @@ internal spec fn agrees<T: Plain, F: Float, R: Rule<T, F> + Plain>(
 
 internal proof fn sweeps_alike<T: Plain, F: Float, R: Rule<T, F> + Plain>(
   plan: Layout,
-  split: Update<T, F, R>,
+  split: Weighting<T, F, R>,
   formula: fn(Int, [T]) -> T,
   values: [T],
   planes: [T],
@@ -137,7 +137,7 @@ internal proof fn sweeps_alike<T: Plain, F: Float, R: Rule<T, F> + Plain>(
 
 proof fn steps_alike<T: Plain, F: Float, R: Rule<T, F> + Plain>(
   plan: Layout,
-  split: Update<T, F, R>,
+  split: Weighting<T, F, R>,
   formula: fn(Int, [T]) -> T,
   values: [T],
   planes: [T],

@@ -2,10 +2,10 @@
 part of stencil
 
 // The first coordinates from which step number k lands past the cells, and past their image.
-spec fn Reach.turns_at(self, k: Int) -> Int { @axis.reflected(@steps.get(k) else 0).0 }
-spec fn Reach.turns_back_at(self, k: Int) -> Int { @axis.reflected(@steps.get(k) else 0).1 }
+spec fn AxisSteps.turns_at(self, k: Int) -> Int { @axis.reflected(@steps.get(k) else 0).0 }
+spec fn AxisSteps.turns_back_at(self, k: Int) -> Int { @axis.reflected(@steps.get(k) else 0).1 }
 
-proof fn Reach.is_stretch_between_turns(self, start: Size, end: Size) {
+proof fn AxisSteps.is_stretch_between_turns(self, start: Size, end: Size) {
   require every from in start..end { @is_inner(from) }
   require every k in 0..@steps.size { @turns_at(k) <= start or @turns_at(k) >= end }
   require every k in 0..@steps.size { @turns_back_at(k) <= start or @turns_back_at(k) >= end }
@@ -21,18 +21,18 @@ proof fn Reach.is_stretch_between_turns(self, start: Size, end: Size) {
   }
 }
 
-internal proof fn Reach.moves_evenly(self, start: Int, end: Int, a: Int, b: Int) {
+internal proof fn AxisSteps.moves_evenly(self, start: Int, end: Int, a: Int, b: Int) {
   require @is_even(start, end), start <= a < end, start <= b < end
   claim @is_inner(a) and @is_inner(b)
   claim every k in 0..@steps.size { @to(b, k) - b == @to(a, k) - a }
 }
 
-internal proof fn Reach.is_even_within(self, start: Int, end: Int, a: Int, b: Int) {
+internal proof fn AxisSteps.is_even_within(self, start: Int, end: Int, a: Int, b: Int) {
   require @is_even(start, end), start <= a, b <= end
   claim @is_even(a, b)
 }
 
-internal proof fn Reach.stays_inside(self, from: Int) {
+internal proof fn AxisSteps.stays_inside(self, from: Int) {
   require 0 <= from < @axis.size
   claim @is_inner(from) == every k in 0..@steps.size { @axis.follow(from + @steps[k]) is not none }
   claim every k, step in @steps { @to(from, k) == (@axis.follow(from + step) else 0) }

@@ -106,32 +106,32 @@ proof fn sweeps_part<T: Plain, F: Float, R: Rule<T, F> + Plain>(
 
 proof fn averages_alike(
   plan: Layout,
-  update: Update<i32, F64, Mean>,
+  weighting: Weighting<i32, F64, Mean>,
   weights: [u32],
   planes: [i32],
 ) {
-  require mean.products_are_exact(), mean.is_update(update, weights)
+  require mean.products_are_exact(), mean.is_weighting(weighting, weights)
   require weights.size == plan.offsets.size, planes.size == plan.tiling.cell_count()
 
   spec (grid, colors) = (plan.tiling.join(planes), plan.tiling.color_count())
   claim plan.tiling.is_split(
     plain_sweep.average(plan, weights, grid),
-    update.swept(plan, planes, colors),
+    weighting.swept(plan, planes, colors),
   )
 
   prove every index in 0..planes.size {
     every near: List<i32> {
       near.size != weights.size
-        or update.apply(plan.tiling.position(index), near)
+        or weighting.apply(plan.tiling.position(index), near)
           == plain_sweep.rounded_mean(weights, near)
     }
   } by {
-    mean.is_exact(update, weights, plan.tiling.position(index), near)
+    mean.is_exact(weighting, weights, plan.tiling.position(index), near)
   }
 
   plain_sweep.sweeps_alike(
     plan,
-    update,
+    weighting,
     (_, near) => plain_sweep.rounded_mean(weights, near),
     grid,
     planes,
@@ -149,38 +149,44 @@ internal spec fn source_grid<F: Float>(plan: Layout, terms: [F]?) -> [F] {
 
 proof fn relaxes_alike<F: Float>(
   plan: Layout,
-  update: Update<F, F, Sum<F>>,
+  weighting: Weighting<F, F, Sum<F>>,
   weights: [F],
   source: [F],
   planes: [F],
 ) {
-  require update.weights.size == plan.offsets.size, planes.size == plan.tiling.cell_count()
-  require identical(update.rule.zero, 0.0),
-    if update.source_terms is some(terms) { terms.size == planes.size }
-  require identical(weights, update.weights),
-    identical(source, source_grid(plan, update.source_terms))
+  require weighting.weights.size == plan.offsets.size, planes.size == plan.tiling.cell_count()
+  require identical(weighting.rule.zero, 0.0),
+    if weighting.source_terms is some(terms) { terms.size == planes.size }
+  require identical(weights, weighting.weights),
+    identical(source, source_grid(plan, weighting.source_terms))
 
   spec (grid, colors) = (plan.tiling.join(planes), plan.tiling.color_count())
   claim plan.tiling.is_split(
     plain_sweep.relax(plan, weights, source, grid),
-    update.swept(plan, planes, colors),
+    weighting.swept(plan, planes, colors),
   )
 
   prove every index in 0..planes.size {
     every near: List<F> {
       near.size != weights.size
         or identical(
-          update.apply(plan.tiling.position(index), near),
+          weighting.apply(plan.tiling.position(index), near),
           plain_sweep.relaxed(weights, source, index, near),
         )
     }
   } by {
-    sums_alike(update, plan.tiling.position(index), source.get(index) else 0.0, near, weights.size)
+    sums_alike(
+      weighting,
+      plan.tiling.position(index),
+      source.get(index) else 0.0,
+      near,
+      weights.size,
+    )
   }
 
   plain_sweep.sweeps_alike(
     plan,
-    update,
+    weighting,
     (index, near) => plain_sweep.relaxed(weights, source, index, near),
     grid,
     planes,
@@ -189,20 +195,20 @@ proof fn relaxes_alike<F: Float>(
 }
 
 proof fn sums_alike<F: Float>(
-  update: Update<F, F, Sum<F>>,
+  weighting: Weighting<F, F, Sum<F>>,
   at: Int,
   first: F,
   near: [F],
   count: Int,
 ) {
-  require identical(update.sum(at, near, 0), first),
+  require identical(weighting.sum(at, near, 0), first),
     0 <= count <= near.size,
-    near.size == update.weights.size
+    near.size == weighting.weights.size
   decreases count
   claim identical(
-    update.sum(at, near, count),
-    plain_sweep.float_sum(first, update.weights, near, count),
+    weighting.sum(at, near, count),
+    plain_sweep.float_sum(first, weighting.weights, near, count),
   )
 
-  if count > 0 { sums_alike(update, at, first, near, count - 1) }
+  if count > 0 { sums_alike(weighting, at, first, near, count - 1) }
 }

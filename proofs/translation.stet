@@ -10,7 +10,7 @@ internal spec fn Translation.is_right(self, offsets: Stencil) -> Bool {
     and are_zones(offsets.z, grid.height * grid.strips_in_row(), @z_zones)
     and are_strides(grid, @cycle_size, @strides)
     and @spans.size == lanes
-    and (every lane, pieces in @spans { are_spans(offsets, @cycle_size, lane, pieces) })
+    and (every lane, in_lane in @spans { are_spans(offsets, @cycle_size, lane, in_lane) })
     and if @has_one_stride {
       every lane in 0..lanes {
         stride_of(grid, lane, @cycle_size) == stride_of(grid, 0, @cycle_size)
@@ -46,33 +46,33 @@ spec fn are_strides(grid: Tiling, cycle_size: Int, strides: [Size]) -> Bool {
 }
 
 // Whether the zones are the inner coordinates, in order.
-internal spec fn are_zones(reach: Reach, scale: Int, zones: [Zone]) -> Bool {
+internal spec fn are_zones(along: AxisSteps, scale: Int, zones: [Zone]) -> Bool {
   opaque
 
-  (every zone in zones { is_zone(reach, scale, zone) })
+  (every zone in zones { is_zone(along, scale, zone) })
     and (every b in 0..zones.size {
       every a in 0..b { zones[a].end <= zones[b].start }
     })
-    and every from in 0..reach.axis.size {
-      if reach.is_inner(from) {
+    and every from in 0..along.axis.size {
+      if along.is_inner(from) {
         any zone in zones { zone.start <= from < zone.end }
       }
     }
 }
 
-internal spec fn is_zone(reach: Reach, scale: Int, zone: Zone) -> Bool {
-  zone.start < zone.end <= reach.axis.size
-    and reach.is_stretch(zone.start, zone.end, zone.is_reversed)
-    and has_steps(reach, scale, zone)
+internal spec fn is_zone(along: AxisSteps, scale: Int, zone: Zone) -> Bool {
+  zone.start < zone.end <= along.axis.size
+    and along.is_stretch(zone.start, zone.end, zone.is_reversed)
+    and has_steps(along, scale, zone)
 }
 
-internal spec fn has_steps(reach: Reach, scale: Int, zone: Zone) -> Bool {
+internal spec fn has_steps(along: AxisSteps, scale: Int, zone: Zone) -> Bool {
   opaque
 
-  claim if result { zone.steps.size <= reach.steps.size }
+  claim if result { zone.steps.size <= along.steps.size }
 
-  zone.steps.size <= reach.steps.size
-    and every k, step in zone.steps { step == (reach.to(zone.start, k) - zone.start) * scale }
+  zone.steps.size <= along.steps.size
+    and every k, step in zone.steps { step == (along.to(zone.start, k) - zone.start) * scale }
 }
 
 // Whether the spans are the inner cells of a lane, in order.

@@ -1,14 +1,14 @@
-// What a sample sweep does to the planes.
-part proofs/update
+// The weights of a sample sweep, and what they make of the planes.
+part proofs/weighting
 
 import ./layout { Layout }
 import ./rule { Inputs, Rule, added, finished }
 
-// How a sweep works out a cell from the values of its neighbors.
-internal data Update<T: Plain, F: Float, R: Plain> { rule: R, weights: [F], source_terms: [F]? }
+// How a sample sweep works out a cell from the values of its neighbors.
+internal data Weighting<T: Plain, F: Float, R: Plain> { rule: R, weights: [F], source_terms: [F]? }
 
 // Returns all that the vector loops read, for the cells from own_start on.
-internal inline fn Update.inputs(
+internal inline fn Weighting.inputs(
   self,
   plan: Layout,
   before: [T],
@@ -28,7 +28,7 @@ internal inline fn Update.inputs(
   }
 }
 
-internal spec fn Update.apply<T: Plain, F: Float, R: Rule<T, F> + Plain>(
+internal spec fn Weighting.apply<T: Plain, F: Float, R: Rule<T, F> + Plain>(
   self,
   at: Int,
   neighbors: [T],
@@ -36,7 +36,7 @@ internal spec fn Update.apply<T: Plain, F: Float, R: Rule<T, F> + Plain>(
   finished<T, F, R>(@rule, @sum(at, neighbors, @weights.size))
 }
 
-internal spec fn Update.sum<T: Plain, F: Float, R: Rule<T, F> + Plain>(
+internal spec fn Weighting.sum<T: Plain, F: Float, R: Rule<T, F> + Plain>(
   self,
   at: Int,
   neighbors: [T],
@@ -58,7 +58,7 @@ internal spec fn Update.sum<T: Plain, F: Float, R: Rule<T, F> + Plain>(
 }
 
 // The planes after their first few colors have been swept.
-internal spec fn Update.swept<T: Plain, F: Float, R: Rule<T, F> + Plain>(
+internal spec fn Weighting.swept<T: Plain, F: Float, R: Rule<T, F> + Plain>(
   self,
   plan: Layout,
   planes: [T],
@@ -73,7 +73,7 @@ internal spec fn Update.swept<T: Plain, F: Float, R: Rule<T, F> + Plain>(
 }
 
 // The planes after all the inner cells of one color have been updated at once.
-internal spec fn Update.step<T: Plain, F: Float, R: Rule<T, F> + Plain>(
+internal spec fn Weighting.step<T: Plain, F: Float, R: Rule<T, F> + Plain>(
   self,
   plan: Layout,
   planes: [T],
@@ -87,7 +87,7 @@ internal spec fn Update.step<T: Plain, F: Float, R: Rule<T, F> + Plain>(
   range_list(0, planes.size).map(at => @step_at(plan, planes, color, at))
 }
 
-internal spec fn Update.step_at<T: Plain, F: Float, R: Rule<T, F> + Plain>(
+internal spec fn Weighting.step_at<T: Plain, F: Float, R: Rule<T, F> + Plain>(
   self,
   plan: Layout,
   planes: [T],

@@ -1,5 +1,5 @@
-// Why the vector loops' sums make up a step of an update.
-part of update
+// Why the vector loops' sums make up a step of a sample sweep.
+part of weighting
 
 internal spec fn is_for<T: Plain, F: Float, R: Plain>(
   inputs: Inputs<T, F, R>,
@@ -34,7 +34,7 @@ internal spec fn is_next<T: Plain, F: Float, R: Rule<T, F> + Plain>(
 }
 
 // Whether these are the inputs for a color's step.
-spec fn Update.gives<T: Plain, F: Float, R: Plain>(
+spec fn Weighting.gives<T: Plain, F: Float, R: Plain>(
   self,
   inputs: Inputs<T, F, R>,
   plan: Layout,
@@ -51,7 +51,7 @@ spec fn Update.gives<T: Plain, F: Float, R: Plain>(
     and identical(inputs.source_terms, @source_terms)
 }
 
-proof fn Update.has_same_sum<T: Plain, F: Float, R: Rule<T, F> + Plain>(
+proof fn Weighting.has_same_sum<T: Plain, F: Float, R: Rule<T, F> + Plain>(
   self,
   inputs: Inputs<T, F, R>,
   plan: Layout,
@@ -74,7 +74,7 @@ proof fn Update.has_same_sum<T: Plain, F: Float, R: Rule<T, F> + Plain>(
   }
 }
 
-internal proof fn Update.takes_step<T: Plain, F: Float, R: Rule<T, F> + Plain>(
+internal proof fn Weighting.takes_step<T: Plain, F: Float, R: Rule<T, F> + Plain>(
   self,
   inputs: Inputs<T, F, R>,
   plan: Layout,
@@ -96,7 +96,7 @@ internal proof fn Update.takes_step<T: Plain, F: Float, R: Rule<T, F> + Plain>(
   }
 }
 
-internal proof fn Update.has_stepped<T: Plain, F: Float, R: Rule<T, F> + Plain>(
+internal proof fn Weighting.has_stepped<T: Plain, F: Float, R: Rule<T, F> + Plain>(
   self,
   plan: Layout,
   color: Int,
