@@ -9,7 +9,7 @@ import ./cycle { Cycle, Entry, Stack, Tower }
 import ./grid { Cell }
 import ./layout { Layout, Run }
 import ./parts { Part }
-import ./stencil { Stencil }
+import ./stencil { AxisSteps, Stencil }
 import ./strips
 import ./tiling
 import ./translation {
@@ -188,7 +188,7 @@ inline fn find_band(
 inline fn zone_from(
   zones: [Zone],
   from: Size,
-  along: ProofOnly<stencil.AxisSteps>,
+  along: ProofOnly<AxisSteps>,
   scale: ProofOnly<Int>,
 ) -> read Zone? {
   proved require translation.are_zones(along, scale, zones)

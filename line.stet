@@ -32,28 +32,28 @@ type Range { start: Size, end: Size }
 
 // Returns each color's line, or none at all if a wrap or a mirror rules them out, or they wouldn't
 // pay or fit.
-internal fn find(offsets: Stencil, plane_starts: [Size], spare_bytes: Int) -> List<Line> {
-  proved require offsets.tiling.colors_take_turns()
-  proved require strips.are_plane_starts(offsets.tiling, plane_starts)
-  claim every color, line in result { line.is_true(offsets, color) }
+internal fn find(stencil: Stencil, plane_starts: [Size], spare_bytes: Int) -> List<Line> {
+  proved require stencil.tiling.colors_take_turns()
+  proved require strips.are_plane_starts(stencil.tiling, plane_starts)
+  claim every color, line in result { line.is_true(stencil, color) }
 
-  (width, height, colors) = (offsets.tiling.width, offsets.tiling.height, plane_starts.size - 1)
-  x = only_range(offsets.x) else return []
-  y = only_range(offsets.y) else return []
-  z = only_range(offsets.z) else return []
+  (width, height, colors) = (stencil.tiling.width, stencil.tiling.height, plane_starts.size - 1)
+  x = only_range(stencil.x) else return []
+  y = only_range(stencil.y) else return []
+  z = only_range(stencil.z) else return []
   first = (z.start * height + y.start) * width + x.start
   end = ((z.end - 1) * height + y.end - 1) * width + x.end
   boundary_in_row = (end - first) / ((y.end - y.start) * (z.end - z.start)) - (x.end - x.start)
   if end - first < colors
       or width / colors > longest_strip
       or boundary_in_row / colors > most_boundary_in_strip
-      or min(end - first, colors * (period_of(offsets.tiling) + overlap)) > spare_bytes {
+      or min(end - first, colors * (period_of(stencil.tiling) + overlap)) > spare_bytes {
     return []
   }
 
   interior = Interior { x, y, z, first, end }
   var lines = List<Line>()
-  for color in 0..colors { lines.push(interior.line(offsets, plane_starts, color)) }
+  for color in 0..colors { lines.push(interior.line(stencil, plane_starts, color)) }
 
   lines
 }
@@ -68,29 +68,29 @@ fn only_range(along: AxisSteps) -> Range? {
   Range { start, end }
 }
 
-fn Interior.line(self, offsets: Stencil, plane_starts: [Size], color: Size) -> Line {
-  proved require offsets.tiling.colors_take_turns(), @is_true(offsets)
-  proved require strips.are_plane_starts(offsets.tiling, plane_starts)
-  proved require color < offsets.tiling.color_count() <= @end - @first
-  claim result.is_true(offsets, color)
+fn Interior.line(self, stencil: Stencil, plane_starts: [Size], color: Size) -> Line {
+  proved require stencil.tiling.colors_take_turns(), @is_true(stencil)
+  proved require strips.are_plane_starts(stencil.tiling, plane_starts)
+  proved require color < stencil.tiling.color_count() <= @end - @first
+  claim result.is_true(stencil, color)
 
-  (grid, colors) = (offsets.tiling, offsets.tiling.coloring.period_x)
+  (grid, colors) = (stencil.tiling, stencil.tiling.coloring.period_x)
   index = @first + (color - @first).floor_mod(colors)
   size = (@end - index).ceil_div(colors)
 
   period = period_of(grid)
   is_inner = @inner_cells(grid, index, min(size, period + overlap))
   var sources = List<Size>()
-  for k in 0..offsets.x.steps.size {
+  for k in 0..stencil.x.steps.size {
     invariant sources.size == k
 
-    row = offsets.z.after(@z.start, k) * grid.height + offsets.y.after(@y.start, k)
-    distance = row * grid.width + offsets.x.after(@x.start, k) - @first
+    row = stencil.z.after(@z.start, k) * grid.height + stencil.y.after(@y.start, k)
+    distance = row * grid.width + stencil.x.after(@x.start, k) - @first
     sources.push(position_of(index + distance, plane_starts, grid))
   }
 
   line = Line { start: position_of(index, plane_starts, grid), size, sources, period, is_inner }
-  proof @makes_line(offsets, color, index, line)
+  proof @makes_line(stencil, color, index, line)
   line
 }
 
@@ -150,18 +150,18 @@ pub fn Line.next_mask(self, start: Size, end: Size, least: Size, most: Size) -> 
 
 // Whether the line has every cell of its color that an update changes, `is_inner` is true of just
 // those, and their neighbors are where it says.
-internal spec fn Line.is_true(self, offsets: Stencil, color: Int) -> Bool {
+internal spec fn Line.is_true(self, stencil: Stencil, color: Int) -> Bool {
   opaque
 
-  grid = offsets.tiling
+  grid = stencil.tiling
   grid.plane_start(color) <= @start
     and @start + @size <= grid.plane_start(color + 1)
     and (every at in grid.plane_start(color)..grid.plane_start(color + 1) {
-      if offsets.updates(at) { @start <= at < @start + @size }
+      if stencil.updates(at) { @start <= at < @start + @size }
     })
     and @period >= 1
-    and (every n, is_inner in @is_inner { is_inner == offsets.updates(@start + n) })
-    and (every at in @start..@start + @size { @repeats_at(offsets, at) })
-    and @sources.size == offsets.offset_count()
-    and every k, source in @sources { @leads_to(offsets, k, source) }
+    and (every n, is_inner in @is_inner { is_inner == stencil.updates(@start + n) })
+    and (every at in @start..@start + @size { @repeats_at(stencil, at) })
+    and @sources.size == stencil.offset_count()
+    and every k, source in @sources { @leads_to(stencil, k, source) }
 }

@@ -100,7 +100,7 @@ internal inline fn sweep_line<T: Plain, F: Float, R: Rule<T, F> + Plain, n>(
   end: Size,
   color: ProofOnly<Size>,
 ) {
-  proved require inputs.fits(own.size), line.is_true(inputs.offsets, color), has_line(inputs, line)
+  proved require inputs.fits(own.size), line.is_true(inputs.stencil, color), has_line(inputs, line)
   proved require line.start <= start <= end <= line.start + line.size
   claim inputs.has_swept_between(old own, own, start, end)
 
@@ -134,7 +134,7 @@ internal inline fn sweep_line<T: Plain, F: Float, R: Rule<T, F> + Plain, n>(
       is_inner,
     }
 
-    proof line.marks_inner_cells(inputs.offsets, color, at, is_inner)
+    proof line.marks_inner_cells(inputs.stencil, color, at, is_inner)
     proof area.is_in_line(inputs, line)
     all_passes<T, F, R, n>(edit own, inputs, area, edit scratch)
     at += size

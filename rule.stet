@@ -23,7 +23,7 @@ internal data Inputs<T: Plain, F: Float, R: Plain> {
   // If there are any, a sum starts from the cell's one, in place of the rule's start.
   source_terms: [F]?,
   // Only proofs look at this.
-  offsets: read Stencil,
+  stencil: read Stencil,
 }
 
 // Returns the cells from a position on. If it's in their own plane, `own` finds them.
@@ -92,7 +92,7 @@ internal spec fn Inputs.sum<T: Plain, F: Float, R: Rule<T, F> + Plain>(
     @rule,
     @sum(at, own, count - 1),
     @weights[count - 1],
-    @value_at(@offsets.source(at, count - 1), own),
+    @value_at(@stencil.source(at, count - 1), own),
   )
 }
 
@@ -117,7 +117,7 @@ internal spec fn Inputs.reads_from(
   at: Int,
   k: Int,
 ) -> Bool {
-  @offsets.source(at, k) == source + at - start
+  @stencil.source(at, k) == source + at - start
     and (source == start or source + size <= @before.size or source >= @after_start)
 }
 
@@ -146,7 +146,7 @@ internal spec fn Inputs.has_stack(self, stack: Stack) -> Bool {
 
 internal spec fn Inputs.has_source(self, stack: Stack, at: Int, k: Int) -> Bool {
   (source, first) = (stack.source(at, k), stack.sources.get(k) else 0)
-  @offsets.source(at, k) == source
+  @stencil.source(at, k) == source
     and if first < @before.size {
       source < @before.size
     } else if first >= @after_start {
@@ -182,7 +182,7 @@ internal spec fn Inputs.has_swept_between<T: Plain, F: Float, R: Rule<T, F> + Pl
     at = @own_start + i
     identical(
       value,
-      if start <= at < end and @offsets.updates(at) { @next(at, before[i]) } else { before[i] },
+      if start <= at < end and @stencil.updates(at) { @next(at, before[i]) } else { before[i] },
     )
   }
 }

@@ -120,6 +120,8 @@ internal fn AxisSteps.cuts(self) -> List<Size> {
   found
 }
 
+// The offsets, taken apart along the axes of one tiling. It says which cells they let a sweep
+// update, and what each of those reads.
 internal data Stencil { tiling: Tiling, x: AxisSteps, y: AxisSteps, z: AxisSteps }
   where x.axis.size == tiling.width,
     y.axis.size == tiling.height,

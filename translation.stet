@@ -31,9 +31,9 @@ internal data Translation {
 internal type Room = Int where it >= 1
 
 // A table may have a number for each cell, up to a few million, and a few more for each offset.
-internal fn room_for(offsets: Stencil) -> Room {
-  cells = offsets.tiling.width * offsets.tiling.height * offsets.tiling.depth
-  4 + ((1 << 16) + min(cells, 1 << 22)) / max(offsets.x.steps.size, 1)
+internal fn room_for(stencil: Stencil) -> Room {
+  cells = stencil.tiling.width * stencil.tiling.height * stencil.tiling.depth
+  4 + ((1 << 16) + min(cells, 1 << 22)) / max(stencil.x.steps.size, 1)
 }
 
 // Returns how long a span or a zone has to be to keep its translation, if an axis has this many.
@@ -63,21 +63,21 @@ internal data Place { lane: Size, index: Size, stride: Size }
 internal data Zone { start: Size, end: Size, steps: List<Step>, is_reversed: Bool }
 type Step = Int where -(1 << 56) <= it <= 1 << 56
 
-internal fn Translation.new(offsets: Stencil, room: Room) -> Translation {
-  claim result.is_right(offsets)
+internal fn Translation.new(stencil: Stencil, room: Room) -> Translation {
+  claim result.is_right(stencil)
 
-  (grid, lanes) = (offsets.tiling, offsets.tiling.coloring.period_x)
+  (grid, lanes) = (stencil.tiling, stencil.tiling.coloring.period_x)
   gap = lanes.gcd(grid.coloring.course_slide_x)
   cycle_size = lanes / gap
   strides = strides_of(grid, cycle_size)
-  spans = cut_spans(offsets, strides, room, proof_only(cycle_size))
+  spans = cut_spans(stencil, strides, room, proof_only(cycle_size))
   lane_runs =
     spans.map(in_lane => in_lane.sum(span => if span.is_reversed { span.size } else { 1 }))
   Translation {
     most_runs: min(lane_runs.sum(), cycle_size * (lane_runs.max() else 0)),
     spans,
-    y_zones: cut_zones(offsets.y, grid.strips_in_row(), room),
-    z_zones: cut_zones(offsets.z, grid.height * grid.strips_in_row(), room),
+    y_zones: cut_zones(stencil.y, grid.strips_in_row(), room),
+    z_zones: cut_zones(stencil.z, grid.height * grid.strips_in_row(), room),
     cycle_size,
     has_one_stride: strides.all(stride => stride == strides[0]),
     strides,
@@ -86,14 +86,14 @@ internal fn Translation.new(offsets: Stencil, room: Room) -> Translation {
 }
 
 // Translates a span that wasn't kept, or one cell of a reversed span.
-internal fn Translation.span(self, offsets: Stencil, lane: Size, first: Size, size: Size) -> Span {
-  proved require @is_right(offsets), lane < offsets.tiling.coloring.period_x
-  proved require size > 0, is_stretch_in_lane(offsets, lane, first, size, false)
+internal fn Translation.span(self, stencil: Stencil, lane: Size, first: Size, size: Size) -> Span {
+  proved require @is_right(stencil), lane < stencil.tiling.coloring.period_x
+  proved require size > 0, is_stretch_in_lane(stencil, lane, first, size, false)
   claim result.first == first and result.size == size and not result.is_reversed
-  claim is_span(offsets, @cycle_size, lane, result)
-  claim result.sources.size == offsets.offset_count()
+  claim is_span(stencil, @cycle_size, lane, result)
+  claim result.sources.size == stencil.offset_count()
 
-  span_at(offsets, @strides, lane, first, size, false, true, proof_only(@cycle_size))
+  span_at(stencil, @strides, lane, first, size, false, true, proof_only(@cycle_size))
 }
 
 // Returns each lane's stride, which is the cells of all the lanes that a cycle visits from it.
@@ -152,42 +152,42 @@ internal fn zone_between(along: AxisSteps, scale: Size, start: Size, end: Size) 
 }
 
 fn cut_spans(
-  offsets: Stencil,
+  stencil: Stencil,
   strides: [Size],
   room: Room,
   cycle_size: ProofOnly<Size>,
 ) -> List<List<Span>> {
-  proved require are_strides(offsets.tiling, cycle_size, strides)
-  claim result.size == offsets.tiling.coloring.period_x
-  claim every lane, in_lane in result { are_spans(offsets, cycle_size, lane, in_lane) }
+  proved require are_strides(stencil.tiling, cycle_size, strides)
+  claim result.size == stencil.tiling.coloring.period_x
+  claim every lane, in_lane in result { are_spans(stencil, cycle_size, lane, in_lane) }
 
-  (lanes, ends) = (offsets.tiling.coloring.period_x, offsets.x.cuts())
+  (lanes, ends) = (stencil.tiling.coloring.period_x, stencil.x.cuts())
   var count: Size = 0
   for at in 1..ends.size { count += min(ends[at] - ends[at - 1], lanes) }
 
-  shortest = shortest_kept(count, offsets.tiling.width, room)
+  shortest = shortest_kept(count, stencil.tiling.width, room)
   var spans = List<List<Span>>()
   for lane in 0..lanes {
     invariant spans.size == lane
 
     var in_lane = List<Span>()
     for at in 1..ends.size {
-      invariant every span in in_lane { is_span(offsets, cycle_size, lane, span) }
+      invariant every span in in_lane { is_span(stencil, cycle_size, lane, span) }
       invariant are_in_line(in_lane, below(ends[0], lane, lanes), below(ends[at - 1], lane, lanes))
 
       first = count_below(ends[at - 1], lane, lanes)
       size = count_below(ends[at], lane, lanes) - first
       proof cuts_lane(
-        offsets,
+        stencil,
         lane,
         ends[at - 1],
         ends[at],
-        offsets.x.is_reversed(ends[at - 1], ends[at]),
+        stencil.x.is_reversed(ends[at - 1], ends[at]),
       )
       if size > 0 {
-        is_reversed = size > 1 and offsets.x.is_reversed(ends[at - 1], ends[at])
+        is_reversed = size > 1 and stencil.x.is_reversed(ends[at - 1], ends[at])
         is_kept = size >= shortest
-        in_lane.push(span_at(offsets, strides, lane, first, size, is_reversed, is_kept, cycle_size))
+        in_lane.push(span_at(stencil, strides, lane, first, size, is_reversed, is_kept, cycle_size))
       }
     }
 
@@ -198,7 +198,7 @@ fn cut_spans(
 }
 
 fn span_at(
-  offsets: Stencil,
+  stencil: Stencil,
   strides: [Size],
   lane: Size,
   first: Size,
@@ -207,15 +207,15 @@ fn span_at(
   has_sources: Bool,
   cycle_size: ProofOnly<Size>,
 ) -> Span {
-  proved require are_strides(offsets.tiling, cycle_size, strides), lane < strides.size
-  proved require size > 0, is_stretch_in_lane(offsets, lane, first, size, is_reversed)
+  proved require are_strides(stencil.tiling, cycle_size, strides), lane < strides.size
+  proved require size > 0, is_stretch_in_lane(stencil, lane, first, size, is_reversed)
   claim result.first == first and result.size == size and result.is_reversed == is_reversed
-  claim is_span(offsets, cycle_size, lane, result)
-  claim if has_sources { result.sources.size == offsets.offset_count() }
+  claim is_span(stencil, cycle_size, lane, result)
+  claim if has_sources { result.sources.size == stencil.offset_count() }
 
-  lanes = offsets.tiling.coloring.period_x
-  sources = List.filled_by(if has_sources { offsets.x.steps.size } else { 0 }, k => {
-    x = offsets.x.after(first * lanes + lane, k)
+  lanes = stencil.tiling.coloring.period_x
+  sources = List.filled_by(if has_sources { stencil.x.steps.size } else { 0 }, k => {
+    x = stencil.x.after(first * lanes + lane, k)
     Place { lane: x % lanes, index: x / lanes, stride: strides[x % lanes] }
   })
 

@@ -24,7 +24,7 @@ internal inline fn Weighting.inputs(
     rule: @rule,
     weights: @weights,
     source_terms: @source_terms,
-    offsets: plan.stencil,
+    stencil: plan.stencil,
   }
 }
 

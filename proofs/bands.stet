@@ -2,25 +2,25 @@
 part of bands
 
 // Whether it's a cell of the part that an update changes.
-internal spec fn wants(offsets: Stencil, part: Part, at: Int) -> Bool {
-  part.start <= at < part.end and offsets.updates(at)
+internal spec fn wants(stencil: Stencil, part: Part, at: Int) -> Bool {
+  part.start <= at < part.end and stencil.updates(at)
 }
 
 // Whether the part has no such cell in these rows.
-spec fn has_none(offsets: Stencil, part: Part, first_row: Int, end_row: Int) -> Bool {
+spec fn has_none(stencil: Stencil, part: Part, first_row: Int, end_row: Int) -> Bool {
   every at in part.start..part.end {
-    not (offsets.updates(at) and first_row <= offsets.tiling.row_of(at) < end_row)
+    not (stencil.updates(at) and first_row <= stencil.tiling.row_of(at) < end_row)
   }
 }
 
-proof fn knows_cell(offsets: Stencil, part: Part, at: Int) {
-  spec grid = offsets.tiling
+proof fn knows_cell(stencil: Stencil, part: Part, at: Int) {
+  spec grid = stencil.tiling
   spec (x, y, z) = (grid.x_of(at), grid.y_of(at), grid.z_of(at))
 
-  require part.is_valid(grid), wants(offsets, part, at)
+  require part.is_valid(grid), wants(stencil, part, at)
 
   claim 0 <= at < grid.cell_count() and grid.has_cell(x, y, z) and grid.locate(x, y, z) == at
-  claim offsets.x.is_inner(x) and offsets.y.is_inner(y) and offsets.z.is_inner(z)
+  claim stencil.x.is_inner(x) and stencil.y.is_inner(y) and stencil.z.is_inner(z)
   claim grid.row_of(at) == z * grid.height + y
     and part.first_row <= grid.row_of(at) <= part.last_row
   claim grid.color_of(at) == part.color and grid.coloring.color_at(x, y, z) == part.color
@@ -31,32 +31,32 @@ proof fn knows_cell(offsets: Stencil, part: Part, at: Int) {
   grid.coloring.where_color_is(part.color, x, y, z)
 }
 
-proof fn skips_layers(offsets: Stencil, part: Part, from: Int, z: Int, y: Int, end_z: Int) {
-  spec grid = offsets.tiling
+proof fn skips_layers(stencil: Stencil, part: Part, from: Int, z: Int, y: Int, end_z: Int) {
+  spec grid = stencil.tiling
 
-  require part.is_valid(grid), y >= 0, has_none(offsets, part, from, z * grid.height + y)
+  require part.is_valid(grid), y >= 0, has_none(stencil, part, from, z * grid.height + y)
   require every layer in z..end_z {
-    not offsets.z.is_inner(layer) or not grid.coloring.has_layer(part.color, layer)
+    not stencil.z.is_inner(layer) or not grid.coloring.has_layer(part.color, layer)
   }
 
-  claim has_none(offsets, part, from, end_z * grid.height)
-  claim if end_z >= grid.depth { has_none(offsets, part, from, grid.row_count()) }
+  claim has_none(stencil, part, from, end_z * grid.height)
+  claim if end_z >= grid.depth { has_none(stencil, part, from, grid.row_count()) }
 
   prove every at in part.start..part.end {
-    if offsets.updates(at) and from <= grid.row_of(at) { grid.row_of(at) >= end_z * grid.height }
+    if stencil.updates(at) and from <= grid.row_of(at) { grid.row_of(at) >= end_z * grid.height }
   } by {
-    knows_cell(offsets, part, at)
+    knows_cell(stencil, part, at)
   }
 }
 
-proof fn skips_rows(offsets: Stencil, part: Part, from: Int, z: Int, y: Int, end_y: Int) {
-  spec grid = offsets.tiling
+proof fn skips_rows(stencil: Stencil, part: Part, from: Int, z: Int, y: Int, end_y: Int) {
+  spec grid = stencil.tiling
 
   require part.is_valid(grid), z >= 0, 0 <= y, end_y <= grid.height
-  require has_none(offsets, part, from, z * grid.height + y)
-  require every row in y..end_y { not offsets.y.is_inner(row) }
+  require has_none(stencil, part, from, z * grid.height + y)
+  require every row in y..end_y { not stencil.y.is_inner(row) }
 
-  claim has_none(offsets, part, from, z * grid.height + end_y)
+  claim has_none(stencil, part, from, z * grid.height + end_y)
 }
 
 proof fn same_row(z: Int, y: Int, other_z: Int, other_y: Int, height: Int) {
@@ -79,25 +79,25 @@ spec fn last_x(plan: Layout, tower: Tower) -> Int {
 spec fn is_translated(plan: Layout, z: Int, tower: Tower) -> Bool {
   opaque
 
-  (grid, offsets) = (plan.tiling, plan.stencil)
+  (grid, stencil) = (plan.tiling, plan.stencil)
   grid.has_cell(tower.x, tower.y, z)
     and tower.size >= 1
     and tower.rows == cycle_rows(plan)
     and tower.y < tower.end_y <= grid.height
-    and offsets.x.is_even(tower.x, last_x(plan, tower) + 1)
-    and offsets.y.is_even(tower.y, tower.end_y)
+    and stencil.x.is_even(tower.x, last_x(plan, tower) + 1)
+    and stencil.y.is_even(tower.y, tower.end_y)
     and tower.start == grid.locate(tower.x, tower.y, z)
     and tower.stride
       == stride_of(grid, tower.x % grid.coloring.period_x, plan.translation.cycle_size)
-    and tower.sources.size == offsets.offset_count()
-    and tower.strides.size == offsets.offset_count()
+    and tower.sources.size == stencil.offset_count()
+    and tower.strides.size == stencil.offset_count()
     and every k in 0..tower.sources.size { has_source(plan, z, tower, k) }
 }
 
 spec fn has_source(plan: Layout, z: Int, tower: Tower, k: Int) -> Bool {
-  (grid, offsets) = (plan.tiling, plan.stencil)
-  x = offsets.x.to(tower.x, k)
-  tower.sources.get(k) == grid.locate(x, offsets.y.to(tower.y, k), offsets.z.to(z, k))
+  (grid, stencil) = (plan.tiling, plan.stencil)
+  x = stencil.x.to(tower.x, k)
+  tower.sources.get(k) == grid.locate(x, stencil.y.to(tower.y, k), stencil.z.to(z, k))
     and tower.strides.get(k)
       == stride_of(grid, x % grid.coloring.period_x, plan.translation.cycle_size)
 }
@@ -156,21 +156,21 @@ proof fn tower_cell(plan: Layout, z: Int, tower: Tower, at: Int) {
 
 // and where its neighbor is.
 proof fn tower_source(plan: Layout, z: Int, tower: Tower, at: Int, k: Int) {
-  spec (grid, offsets, n, i) = (plan.tiling, plan.stencil, tower.turn_of(at), tower.place_of(at))
+  spec (grid, stencil, n, i) = (plan.tiling, plan.stencil, tower.turn_of(at), tower.place_of(at))
 
-  require is_translated(plan, z, tower), tower.has(at), 0 <= k < offsets.offset_count()
+  require is_translated(plan, z, tower), tower.has(at), 0 <= k < stencil.offset_count()
 
   claim k < tower.sources.size and k < tower.strides.size
-  claim offsets.source(at, k) == tower.sources[k] + n * tower.strides[k] + i
-  claim grid.color_of(offsets.source(at, k)) == grid.color_of(tower.sources[k])
+  claim stencil.source(at, k) == tower.sources[k] + n * tower.strides[k] + i
+  claim grid.color_of(stencil.source(at, k)) == grid.color_of(tower.sources[k])
 
   tower_cell(plan, z, tower, at)
-  offsets.x.moves_evenly(tower.x, last_x(plan, tower) + 1, tower.x, grid.x_of(at))
-  offsets.y.moves_evenly(tower.y, tower.end_y, tower.y, grid.y_of(at))
-  (x, y) = (offsets.x.to(tower.x, k), offsets.y.to(tower.y, k))
-  prove offsets.y.to(grid.y_of(at), k) == y + n * cycle_rows(plan)
+  stencil.x.moves_evenly(tower.x, last_x(plan, tower) + 1, tower.x, grid.x_of(at))
+  stencil.y.moves_evenly(tower.y, tower.end_y, tower.y, grid.y_of(at))
+  (x, y) = (stencil.x.to(tower.x, k), stencil.y.to(tower.y, k))
+  prove stencil.y.to(grid.y_of(at), k) == y + n * cycle_rows(plan)
   prove has_source(plan, z, tower, k)
-  moves(plan, x, y, offsets.z.to(z, k), n, i)
+  moves(plan, x, y, stencil.z.to(z, k), n, i)
 }
 
 proof fn tower_has(plan: Layout, z: Int, tower: Tower, n: Int, i: Int) {
@@ -467,9 +467,9 @@ proof fn Band.finds_source(
   i: Int,
   k: Int,
 ) {
-  spec (grid, offsets, lanes) = (plan.tiling, plan.stencil, plan.tiling.coloring.period_x)
+  spec (grid, stencil, lanes) = (plan.tiling, plan.stencil, plan.tiling.coloring.period_x)
   spec in_row = grid.strips_in_row()
-  spec x = offsets.x.to((span.first + i) * lanes + lane, k)
+  spec x = stencil.x.to((span.first + i) * lanes + lane, k)
 
   require @is_valid(plan), @has_span(plan, y, lane, span), @follows(plan, y_zone, z_zone)
   require not span.is_reversed, 0 <= i < span.size, 0 <= k < span.sources.size
@@ -479,13 +479,13 @@ proof fn Band.finds_source(
     and plan.strip_starts.get(
       (@z * grid.height + y) * in_row + y_zone.steps[k] + z_zone.steps[k] + place.lane
     ) is some(start)
-    and start + place.index + i == grid.locate(x, offsets.y.to(y, k), offsets.z.to(@z, k))
+    and start + place.index + i == grid.locate(x, stencil.y.to(y, k), stencil.z.to(@z, k))
 
   (first_x, end_x) = (span.first * lanes + lane, (span.first + span.size - 1) * lanes + lane + 1)
-  (to_x, to_y, to_z) = (offsets.x.to(first_x, k), offsets.y.to(y, k), offsets.z.to(@z, k))
-  offsets.x.moves_evenly(first_x, end_x, first_x, (span.first + i) * lanes + lane)
-  offsets.y.moves_evenly(y_zone.start, y_zone.end, y_zone.start, y)
-  offsets.z.moves_evenly(z_zone.start, z_zone.end, z_zone.start, @z)
+  (to_x, to_y, to_z) = (stencil.x.to(first_x, k), stencil.y.to(y, k), stencil.z.to(@z, k))
+  stencil.x.moves_evenly(first_x, end_x, first_x, (span.first + i) * lanes + lane)
+  stencil.y.moves_evenly(y_zone.start, y_zone.end, y_zone.start, y)
+  stencil.z.moves_evenly(z_zone.start, z_zone.end, z_zone.start, @z)
   prove y_zone.steps[k] == (to_y - y) * in_row
   prove z_zone.steps[k] == (to_z - @z) * (grid.height * in_row)
   prove (@z * grid.height + y) * in_row + y_zone.steps[k] + z_zone.steps[k]

@@ -1,23 +1,23 @@
 // Why a line has the right cells, and marks just the inner ones.
 part of line
 
-spec fn Line.repeats_at(self, offsets: Stencil, at: Int) -> Bool {
+spec fn Line.repeats_at(self, stencil: Stencil, at: Int) -> Bool {
   opaque
 
   every turns in 0..at - @start + 1 {
-    at - turns * @period < @start or offsets.updates(at - turns * @period) == offsets.updates(at)
+    at - turns * @period < @start or stencil.updates(at - turns * @period) == stencil.updates(at)
   }
 }
 
 // Whether the inner cells' neighbors at offset number k go on from `source`, all in one plane.
-internal spec fn Line.leads_to(self, offsets: Stencil, k: Int, source: Int) -> Bool {
+internal spec fn Line.leads_to(self, stencil: Stencil, k: Int, source: Int) -> Bool {
   opaque
 
-  grid = offsets.tiling
+  grid = stencil.tiling
   grid.plane_start(grid.color_of(source)) <= source
     and source + @size <= grid.plane_start(grid.color_of(source) + 1)
     and every at in @start..@start + @size {
-      if offsets.updates(at) { offsets.source(at, k) == source + at - @start }
+      if stencil.updates(at) { stencil.source(at, k) == source + at - @start }
     }
 }
 
@@ -29,18 +29,18 @@ internal spec fn Line.has_mask(self, start: Int, mask: [Bool]) -> Bool {
 // A mask marks just the cells that an update changes.
 internal proof fn Line.marks_inner_cells(
   self,
-  offsets: Stencil,
+  stencil: Stencil,
   color: Int,
   start: Int,
   mask: [Bool],
 ) {
-  require @is_true(offsets, color), @has_mask(start, mask)
+  require @is_true(stencil, color), @has_mask(start, mask)
   require @start <= start, start + mask.size <= @start + @size
-  claim every at in start..start + mask.size { mask[at - start] == offsets.updates(at) }
+  claim every at in start..start + mask.size { mask[at - start] == stencil.updates(at) }
 
-  prove every at in start..start + mask.size { mask[at - start] == offsets.updates(at) } by {
+  prove every at in start..start + mask.size { mask[at - start] == stencil.updates(at) } by {
     (turns, first) = ((start - @start) / @period, (start - @start) % @period)
-    prove offsets.updates(at - turns * @period) == offsets.updates(at)
+    prove stencil.updates(at - turns * @period) == stencil.updates(at)
   }
 }
 
@@ -50,13 +50,13 @@ spec fn Range.is_true(self, along: AxisSteps) -> Bool {
     and every from in 0..along.axis.size { along.is_inner(from) == (@start <= from < @end) }
 }
 
-spec fn Interior.is_true(self, offsets: Stencil) -> Bool {
+spec fn Interior.is_true(self, stencil: Stencil) -> Bool {
   opaque
 
-  grid = offsets.tiling
-  @x.is_true(offsets.x)
-    and @y.is_true(offsets.y)
-    and @z.is_true(offsets.z)
+  grid = stencil.tiling
+  @x.is_true(stencil.x)
+    and @y.is_true(stencil.y)
+    and @z.is_true(stencil.z)
     and @first == index_of(grid, @x.start, @y.start, @z.start)
     and @end == index_of(grid, @x.end - 1, @y.end - 1, @z.end - 1) + 1
 }
@@ -72,14 +72,14 @@ spec fn by_turns(grid: Tiling, index: Int) -> Int {
 }
 
 // How far on among the grid's values offset number k leads.
-spec fn Interior.distance(self, offsets: Stencil, k: Int) -> Int {
+spec fn Interior.distance(self, stencil: Stencil, k: Int) -> Int {
   opaque
 
   index_of(
-    offsets.tiling,
-    offsets.x.to(@x.start, k),
-    offsets.y.to(@y.start, k),
-    offsets.z.to(@z.start, k),
+    stencil.tiling,
+    stencil.x.to(@x.start, k),
+    stencil.y.to(@y.start, k),
+    stencil.z.to(@z.start, k),
   ) - @first
 }
 
@@ -111,19 +111,19 @@ proof fn indexes_in_order(grid: Tiling, x: Int, y: Int, z: Int, to_x: Int, to_y:
 }
 
 // The inner cells are those between the first and the last that the mask lets through.
-proof fn Interior.has_inner_cells(self, offsets: Stencil, index: Int) {
-  spec grid = offsets.tiling
+proof fn Interior.has_inner_cells(self, stencil: Stencil, index: Int) {
+  spec grid = stencil.tiling
 
-  require @is_true(offsets), 0 <= index < grid.cell_count()
+  require @is_true(stencil), 0 <= index < grid.cell_count()
 
-  claim offsets.updates(grid.position(index)) == (@first <= index < @end and @masks(grid, index))
+  claim stencil.updates(grid.position(index)) == (@first <= index < @end and @masks(grid, index))
 
   (x, y, z) =
     (index % grid.width, index / grid.width % grid.height, index / grid.width / grid.height)
   has_cell(grid, index)
-  prove @x.is_true(offsets.x) and @y.is_true(offsets.y) and @z.is_true(offsets.z)
+  prove @x.is_true(stencil.x) and @y.is_true(stencil.y) and @z.is_true(stencil.z)
   is_inside = @x.start <= x < @x.end and @y.start <= y < @y.end and @z.start <= z < @z.end
-  prove offsets.updates(grid.position(index)) == is_inside
+  prove stencil.updates(grid.position(index)) == is_inside
   if is_inside {
     indexes_in_order(grid, @x.start, @y.start, @z.start, x, y, z)
     indexes_in_order(grid, x, y, z, @x.end - 1, @y.end - 1, @z.end - 1)
@@ -134,19 +134,19 @@ proof fn Interior.has_inner_cells(self, offsets: Stencil, index: Int) {
   }
 }
 
-proof fn Interior.moves_by_distance(self, offsets: Stencil, x: Int, y: Int, z: Int, k: Int) {
-  spec (grid, to) = (offsets.tiling, index_of(offsets.tiling, x, y, z) + @distance(offsets, k))
+proof fn Interior.moves_by_distance(self, stencil: Stencil, x: Int, y: Int, z: Int, k: Int) {
+  spec (grid, to) = (stencil.tiling, index_of(stencil.tiling, x, y, z) + @distance(stencil, k))
 
-  require @is_true(offsets), 0 <= k < offsets.offset_count()
+  require @is_true(stencil), 0 <= k < stencil.offset_count()
   require @x.start <= x < @x.end, @y.start <= y < @y.end, @z.start <= z < @z.end
 
-  claim grid.position(to) == grid.locate(offsets.x.to(x, k), offsets.y.to(y, k), offsets.z.to(z, k))
+  claim grid.position(to) == grid.locate(stencil.x.to(x, k), stencil.y.to(y, k), stencil.z.to(z, k))
   claim 0 <= to < grid.cell_count()
 
-  (to_x, to_y, to_z) = (offsets.x.to(x, k), offsets.y.to(y, k), offsets.z.to(z, k))
-  offsets.x.moves_evenly(@x.start, @x.end, @x.start, x)
-  prove to_y == y + offsets.y.to(@y.start, k) - @y.start
-  prove to_z == z + offsets.z.to(@z.start, k) - @z.start
+  (to_x, to_y, to_z) = (stencil.x.to(x, k), stencil.y.to(y, k), stencil.z.to(z, k))
+  stencil.x.moves_evenly(@x.start, @x.end, @x.start, x)
+  prove to_y == y + stencil.y.to(@y.start, k) - @y.start
+  prove to_z == z + stencil.z.to(@z.start, k) - @z.start
   prove to == index_of(grid, to_x, to_y, to_z)
 }
 
@@ -179,32 +179,32 @@ proof fn Interior.mask_repeats(self, grid: Tiling, index: Int, times: Int) {
 }
 
 // Whether the line is a color's cells from this index up to the interior's end.
-spec fn Interior.spans(self, offsets: Stencil, index: Int, line: Line) -> Bool {
-  (grid, colors) = (offsets.tiling, offsets.tiling.coloring.period_x)
+spec fn Interior.spans(self, stencil: Stencil, index: Int, line: Line) -> Bool {
+  (grid, colors) = (stencil.tiling, stencil.tiling.coloring.period_x)
   grid.colors_take_turns()
-    and @is_true(offsets)
+    and @is_true(stencil)
     and @first <= index < min(@first + colors, @end)
     and line.start == by_turns(grid, index)
     and index + (line.size - 1) * colors < @end <= index + line.size * colors
 }
 
-proof fn Interior.line_cell(self, offsets: Stencil, index: Int, line: Line, n: Int) {
-  spec (grid, own) = (offsets.tiling, index + n * offsets.tiling.coloring.period_x)
+proof fn Interior.line_cell(self, stencil: Stencil, index: Int, line: Line, n: Int) {
+  spec (grid, own) = (stencil.tiling, index + n * stencil.tiling.coloring.period_x)
 
-  require @spans(offsets, index, line), 0 <= n < line.size
+  require @spans(stencil, index, line), 0 <= n < line.size
 
   claim index <= own < @end <= grid.cell_count() and grid.position(own) == line.start + n
-  claim offsets.updates(line.start + n) == @masks(grid, own)
+  claim stencil.updates(line.start + n) == @masks(grid, own)
 
-  prove @x.is_true(offsets.x) and @y.is_true(offsets.y) and @z.is_true(offsets.z)
+  prove @x.is_true(stencil.x) and @y.is_true(stencil.y) and @z.is_true(stencil.z)
   steps_by_turns(grid, index, n)
-  @has_inner_cells(offsets, own)
+  @has_inner_cells(stencil, own)
 }
 
-proof fn Interior.line_has(self, offsets: Stencil, index: Int, line: Line, at: Int) {
-  spec (grid, colors) = (offsets.tiling, offsets.tiling.coloring.period_x)
+proof fn Interior.line_has(self, stencil: Stencil, index: Int, line: Line, at: Int) {
+  spec (grid, colors) = (stencil.tiling, stencil.tiling.coloring.period_x)
 
-  require @spans(offsets, index, line), offsets.updates(at)
+  require @spans(stencil, index, line), stencil.updates(at)
   require grid.plane_start(index % colors) <= at < grid.plane_start(index % colors + 1)
 
   claim line.start <= at < line.start + line.size
@@ -212,84 +212,84 @@ proof fn Interior.line_has(self, offsets: Stencil, index: Int, line: Line, at: I
   own = grid.index_at(at)
   grid.in_plane(index % colors, at)
   grid.position_by_turns(own)
-  @has_inner_cells(offsets, own)
+  @has_inner_cells(stencil, own)
   n = at - line.start
   prove n == own / colors - index / colors
 }
 
-proof fn Interior.line_repeats(self, offsets: Stencil, index: Int, line: Line, at: Int) {
-  spec grid = offsets.tiling
+proof fn Interior.line_repeats(self, stencil: Stencil, index: Int, line: Line, at: Int) {
+  spec grid = stencil.tiling
 
-  require @spans(offsets, index, line), line.start <= at < line.start + line.size
+  require @spans(stencil, index, line), line.start <= at < line.start + line.size
   require line.period == if grid.depth == 1 { grid.width } else { grid.width * grid.height }
 
-  claim line.repeats_at(offsets, at)
+  claim line.repeats_at(stencil, at)
 
   prove every turns in 0..at - line.start + 1 {
     at - turns * line.period < line.start
-      or offsets.updates(at - turns * line.period) == offsets.updates(at)
+      or stencil.updates(at - turns * line.period) == stencil.updates(at)
   } by {
     (colors, n) = (grid.coloring.period_x, at - turns * line.period - line.start)
-    @line_cell(offsets, index, line, n)
-    @line_cell(offsets, index, line, at - line.start)
+    @line_cell(stencil, index, line, n)
+    @line_cell(stencil, index, line, at - line.start)
     @mask_repeats(grid, index + n * colors, turns * colors)
   }
 }
 
-proof fn Interior.line_leads(self, offsets: Stencil, index: Int, line: Line, k: Int) {
-  spec (grid, colors) = (offsets.tiling, offsets.tiling.coloring.period_x)
-  spec to = index + @distance(offsets, k)
+proof fn Interior.line_leads(self, stencil: Stencil, index: Int, line: Line, k: Int) {
+  spec (grid, colors) = (stencil.tiling, stencil.tiling.coloring.period_x)
+  spec to = index + @distance(stencil, k)
 
-  require @spans(offsets, index, line), 0 <= k < offsets.offset_count(), line.size >= 1
+  require @spans(stencil, index, line), 0 <= k < stencil.offset_count(), line.size >= 1
 
-  claim line.leads_to(offsets, k, by_turns(grid, to))
+  claim line.leads_to(stencil, k, by_turns(grid, to))
 
   // The first and last inner cells have neighbors in the grid, so all those between them have too.
-  prove @x.is_true(offsets.x) and @y.is_true(offsets.y) and @z.is_true(offsets.z)
-  @moves_by_distance(offsets, @x.end - 1, @y.end - 1, @z.end - 1, k)
+  prove @x.is_true(stencil.x) and @y.is_true(stencil.y) and @z.is_true(stencil.z)
+  @moves_by_distance(stencil, @x.end - 1, @y.end - 1, @z.end - 1, k)
   steps_by_turns(grid, to, 0)
   steps_by_turns(grid, to, line.size - 1)
   prove every at in line.start..line.start + line.size {
-    if offsets.updates(at) {
-      offsets.source(at, k) == by_turns(grid, to) + at - line.start
+    if stencil.updates(at) {
+      stencil.source(at, k) == by_turns(grid, to) + at - line.start
     }
   } by {
-    @line_cell(offsets, index, line, at - line.start)
+    @line_cell(stencil, index, line, at - line.start)
     has_cell(grid, index + (at - line.start) * colors)
-    @moves_by_distance(offsets, grid.x_of(at), grid.y_of(at), grid.z_of(at), k)
+    @moves_by_distance(stencil, grid.x_of(at), grid.y_of(at), grid.z_of(at), k)
     steps_by_turns(grid, to, at - line.start)
   }
 }
 
-proof fn Interior.makes_line(self, offsets: Stencil, color: Int, index: Int, line: Line) {
-  spec (grid, colors) = (offsets.tiling, offsets.tiling.coloring.period_x)
+proof fn Interior.makes_line(self, stencil: Stencil, color: Int, index: Int, line: Line) {
+  spec (grid, colors) = (stencil.tiling, stencil.tiling.coloring.period_x)
 
-  require @spans(offsets, index, line), index % colors == color, line.size >= 1
+  require @spans(stencil, index, line), index % colors == color, line.size >= 1
   require line.period == if grid.depth == 1 { grid.width } else { grid.width * grid.height }
-  require line.is_inner.size <= line.size, line.sources.size == offsets.offset_count()
+  require line.is_inner.size <= line.size, line.sources.size == stencil.offset_count()
   require every n, is_inner in line.is_inner { is_inner == @masks(grid, index + n * colors) }
   require every k, source in line.sources {
-    source == by_turns(grid, index + @distance(offsets, k))
+    source == by_turns(grid, index + @distance(stencil, k))
   }
 
-  claim line.is_true(offsets, color)
+  claim line.is_true(stencil, color)
 
   steps_by_turns(grid, index, line.size - 1)
   prove every at in grid.plane_start(color)..grid.plane_start(color + 1) {
-    if offsets.updates(at) { line.start <= at < line.start + line.size }
+    if stencil.updates(at) { line.start <= at < line.start + line.size }
   } by {
-    @line_has(offsets, index, line, at)
+    @line_has(stencil, index, line, at)
   }
 
-  prove every n, is_inner in line.is_inner { is_inner == offsets.updates(line.start + n) } by {
-    @line_cell(offsets, index, line, n)
+  prove every n, is_inner in line.is_inner { is_inner == stencil.updates(line.start + n) } by {
+    @line_cell(stencil, index, line, n)
   }
 
-  prove every at in line.start..line.start + line.size { line.repeats_at(offsets, at) } by {
-    @line_repeats(offsets, index, line, at)
+  prove every at in line.start..line.start + line.size { line.repeats_at(stencil, at) } by {
+    @line_repeats(stencil, index, line, at)
   }
 
-  prove every k, source in line.sources { line.leads_to(offsets, k, source) } by {
-    @line_leads(offsets, index, line, k)
+  prove every k, source in line.sources { line.leads_to(stencil, k, source) } by {
+    @line_leads(stencil, index, line, k)
   }
 }

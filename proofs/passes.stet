@@ -373,7 +373,7 @@ internal spec fn has_line<T: Plain, F: Float, R: Plain>(
 
   line.sources.size == inputs.weights.size and every at in line.start..line.start + line.size {
     every k, source in line.sources {
-      not inputs.offsets.updates(at) or inputs.reads_from(line.start, line.size, source, at, k)
+      not inputs.stencil.updates(at) or inputs.reads_from(line.start, line.size, source, at, k)
     }
   }
 }
@@ -386,7 +386,7 @@ proof fn Area.is_in_line<T: Plain, F: Float, R: Plain>(self, inputs: Inputs<T, F
   require @size >= 1, @stride == @size, @extent == @size, @at + @size <= line.size
   require @is_inner is some(mask)
     and mask.size == @size
-    and every at in @start..@start + @size { mask[at - @start] == inputs.offsets.updates(at) }
+    and every at in @start..@start + @size { mask[at - @start] == inputs.stencil.updates(at) }
   claim @is_true(inputs)
-  claim every at in @start..@start + @extent { inputs.offsets.updates(at) == @changes(at - @start) }
+  claim every at in @start..@start + @extent { inputs.stencil.updates(at) == @changes(at - @start) }
 }

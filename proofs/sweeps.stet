@@ -12,7 +12,7 @@ proof fn has_line<T: Plain, F: Float, R: Plain>(
 
   prove every at in line.start..line.start + line.size {
     every k, source in line.sources {
-      not inputs.offsets.updates(at) or inputs.reads_from(line.start, line.size, source, at, k)
+      not inputs.stencil.updates(at) or inputs.reads_from(line.start, line.size, source, at, k)
     }
   } by {
     plan.line_reads_truly(color, line, at, k)
@@ -98,7 +98,7 @@ proof fn sweeps_part<T: Plain, F: Float, R: Rule<T, F> + Plain>(
   require identical(inputs, Inputs { ..plane_inputs, own_start: inputs.own_start })
   require inputs.has_swept_between(before, after, start, end)
   require every at in first..first + before.size {
-    not inputs.offsets.updates(at) or start <= at < end
+    not inputs.stencil.updates(at) or start <= at < end
   }
 
   claim is_next(plane_inputs, first, before, after, after.size)

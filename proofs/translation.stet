@@ -1,16 +1,16 @@
 // What the translation's tables mean, and why a cycle moves each cell on by its stride.
 part of translation
 
-internal spec fn Translation.is_right(self, offsets: Stencil) -> Bool {
+internal spec fn Translation.is_right(self, stencil: Stencil) -> Bool {
   opaque
 
-  (grid, lanes) = (offsets.tiling, offsets.tiling.coloring.period_x)
+  (grid, lanes) = (stencil.tiling, stencil.tiling.coloring.period_x)
   is_cycle(grid, @cycle_size)
-    and are_zones(offsets.y, grid.strips_in_row(), @y_zones)
-    and are_zones(offsets.z, grid.height * grid.strips_in_row(), @z_zones)
+    and are_zones(stencil.y, grid.strips_in_row(), @y_zones)
+    and are_zones(stencil.z, grid.height * grid.strips_in_row(), @z_zones)
     and are_strides(grid, @cycle_size, @strides)
     and @spans.size == lanes
-    and (every lane, in_lane in @spans { are_spans(offsets, @cycle_size, lane, in_lane) })
+    and (every lane, in_lane in @spans { are_spans(stencil, @cycle_size, lane, in_lane) })
     and if @has_one_stride {
       every lane in 0..lanes {
         stride_of(grid, lane, @cycle_size) == stride_of(grid, 0, @cycle_size)
@@ -76,32 +76,32 @@ internal spec fn has_steps(along: AxisSteps, scale: Int, zone: Zone) -> Bool {
 }
 
 // Whether the spans are the inner cells of a lane, in order.
-internal spec fn are_spans(offsets: Stencil, cycle_size: Int, lane: Int, spans: [Span]) -> Bool {
+internal spec fn are_spans(stencil: Stencil, cycle_size: Int, lane: Int, spans: [Span]) -> Bool {
   opaque
 
-  lanes = offsets.tiling.coloring.period_x
-  (every span in spans { is_span(offsets, cycle_size, lane, span) })
+  lanes = stencil.tiling.coloring.period_x
+  (every span in spans { is_span(stencil, cycle_size, lane, span) })
     and (every at in 1..spans.size { spans[at].first == spans[at - 1].first + spans[at - 1].size })
-    and every x in 0..offsets.tiling.width {
-      if offsets.x.is_inner(x) and x % lanes == lane {
+    and every x in 0..stencil.tiling.width {
+      if stencil.x.is_inner(x) and x % lanes == lane {
         spans.size >= 1
           and spans[0].first <= x / lanes < spans[spans.size - 1].first + spans[spans.size - 1].size
       }
     }
 }
 
-internal spec fn is_span(offsets: Stencil, cycle_size: Int, lane: Int, span: Span) -> Bool {
+internal spec fn is_span(stencil: Stencil, cycle_size: Int, lane: Int, span: Span) -> Bool {
   opaque
 
-  claim if result { span.sources.size <= offsets.offset_count() }
+  claim if result { span.sources.size <= stencil.offset_count() }
 
-  (grid, lanes) = (offsets.tiling, offsets.tiling.coloring.period_x)
+  (grid, lanes) = (stencil.tiling, stencil.tiling.coloring.period_x)
   span.size >= 1
-    and is_stretch_in_lane(offsets, lane, span.first, span.size, span.is_reversed)
+    and is_stretch_in_lane(stencil, lane, span.first, span.size, span.is_reversed)
     and span.stride == stride_of(grid, lane, cycle_size)
-    and span.sources.size <= offsets.offset_count()
+    and span.sources.size <= stencil.offset_count()
     and every k, place in span.sources {
-      x = offsets.x.to(span.first * lanes + lane, k)
+      x = stencil.x.to(span.first * lanes + lane, k)
       place.lane == x % lanes
         and place.index == x / lanes
         and place.stride == stride_of(grid, place.lane, cycle_size)
@@ -109,14 +109,14 @@ internal spec fn is_span(offsets: Stencil, cycle_size: Int, lane: Int, span: Spa
 }
 
 internal spec fn is_stretch_in_lane(
-  offsets: Stencil,
+  stencil: Stencil,
   lane: Int,
   first: Int,
   size: Int,
   is_reversed: Bool,
 ) -> Bool {
-  lanes = offsets.tiling.coloring.period_x
-  offsets.x.is_stretch(first * lanes + lane, (first + size - 1) * lanes + lane + 1, is_reversed)
+  lanes = stencil.tiling.coloring.period_x
+  stencil.x.is_stretch(first * lanes + lane, (first + size - 1) * lanes + lane + 1, is_reversed)
 }
 
 // Whether the spans go from `first` to `end`, with no gaps.
@@ -127,14 +127,14 @@ spec fn are_in_line(spans: [Span], first: Int, end: Int) -> Bool {
     and every at in 1..spans.size { spans[at].first == spans[at - 1].first + spans[at - 1].size }
 }
 
-proof fn cuts_lane(offsets: Stencil, lane: Int, start: Int, end: Int, is_reversed: Bool) {
-  spec lanes = offsets.tiling.coloring.period_x
+proof fn cuts_lane(stencil: Stencil, lane: Int, start: Int, end: Int, is_reversed: Bool) {
+  spec lanes = stencil.tiling.coloring.period_x
   spec (first, last) = (below(start, lane, lanes), below(end, lane, lanes) - 1)
 
-  require 0 <= lane < lanes, 0 <= start <= end, offsets.x.is_stretch(start, end, is_reversed)
+  require 0 <= lane < lanes, 0 <= start <= end, stencil.x.is_stretch(start, end, is_reversed)
 
   claim first <= last + 1
-  claim is_stretch_in_lane(offsets, lane, first, last + 1 - first, last > first and is_reversed)
+  claim is_stretch_in_lane(stencil, lane, first, last + 1 - first, last > first and is_reversed)
 }
 
 // After n cycles, a cell has the same color and is n strides on.
@@ -203,13 +203,13 @@ proof fn counts_strips(grid: Tiling, color: Int, y: Int, z: Int, strips: Int) {
   }
 }
 
-internal proof fn Translation.has_tables(self, offsets: Stencil) {
-  spec (grid, lanes) = (offsets.tiling, offsets.tiling.coloring.period_x)
+internal proof fn Translation.has_tables(self, stencil: Stencil) {
+  spec (grid, lanes) = (stencil.tiling, stencil.tiling.coloring.period_x)
 
-  require @is_right(offsets)
+  require @is_right(stencil)
 
-  claim is_cycle(grid, @cycle_size) and are_zones(offsets.y, grid.strips_in_row(), @y_zones)
-  claim are_zones(offsets.z, grid.height * grid.strips_in_row(), @z_zones)
+  claim is_cycle(grid, @cycle_size) and are_zones(stencil.y, grid.strips_in_row(), @y_zones)
+  claim are_zones(stencil.z, grid.height * grid.strips_in_row(), @z_zones)
   claim if @has_one_stride {
     every lane in 0..lanes {
       stride_of(grid, lane, @cycle_size) == stride_of(grid, 0, @cycle_size)
@@ -217,10 +217,10 @@ internal proof fn Translation.has_tables(self, offsets: Stencil) {
   }
 }
 
-internal proof fn Translation.has_spans(self, offsets: Stencil, lane: Int) {
-  require @is_right(offsets), 0 <= lane < offsets.tiling.coloring.period_x
-  claim lane < @spans.size and are_spans(offsets, @cycle_size, lane, @spans[lane])
-  claim every span in @spans[lane] { is_span(offsets, @cycle_size, lane, span) }
+internal proof fn Translation.has_spans(self, stencil: Stencil, lane: Int) {
+  require @is_right(stencil), 0 <= lane < stencil.tiling.coloring.period_x
+  claim lane < @spans.size and are_spans(stencil, @cycle_size, lane, @spans[lane])
+  claim every span in @spans[lane] { is_span(stencil, @cycle_size, lane, span) }
   claim every at in 1..@spans[lane].size {
     @spans[lane][at].first == @spans[lane][at - 1].first + @spans[lane][at - 1].size
   }

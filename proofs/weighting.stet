@@ -6,7 +6,7 @@ internal spec fn is_for<T: Plain, F: Float, R: Plain>(
   plan: Layout,
   color: Int,
 ) -> Bool {
-  identical(inputs.offsets, plan.stencil)
+  identical(inputs.stencil, plan.stencil)
     and inputs.weights.size == plan.offsets.size
     and inputs.before.size == plan.tiling.plane_start(color)
     and inputs.after_start == plan.tiling.plane_start(color + 1)
@@ -24,7 +24,7 @@ internal spec fn is_next<T: Plain, F: Float, R: Rule<T, F> + Plain>(
   after.size == before.size and every j, value in after {
     identical(
       value,
-      if j < count and inputs.offsets.updates(start + j) {
+      if j < count and inputs.stencil.updates(start + j) {
         inputs.next(start + j, before[j])
       } else {
         before[j]
