@@ -177,8 +177,12 @@ internal proof fn keeps_color(grid: Tiling, cycle_size: Int, x: Int, y: Int, z: 
   (pattern, color) = (grid.coloring, grid.coloring.color_at(x, y, z))
   pattern.where_color_is(color, x, y, z)
   pattern.rows_repeat(color, y, z, n * cycle_size)
-  periods = n * (cycle_size * pattern.course_slide_x / pattern.period_x)
-  remainders.adds_periods(pattern.lane_of(color, y, z), periods, pattern.period_x)
+
+  // A cycle's slides add up to whole periods.
+  periods = cycle_size * pattern.course_slide_x / pattern.period_x
+  prove n * cycle_size * pattern.course_slide_x == n * periods * pattern.period_x
+  remainders.adds_periods(pattern.lane_of(color, y, z), n * periods, pattern.period_x)
+  pattern.where_color_is(color, x, y + n * rows, z)
 }
 
 proof fn counts_strips(grid: Tiling, color: Int, y: Int, z: Int, strips: Int) {
