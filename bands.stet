@@ -9,6 +9,7 @@ import ./cycle { Cycle, Entry, Stack, Tower }
 import ./grid { Cell }
 import ./layout { Layout, Run }
 import ./parts { Part }
+import ./pieces { Piece }
 import ./stencil { AxisSteps, Stencil }
 import ./strips
 import ./tiling
@@ -29,17 +30,20 @@ internal type Bands {
   runs: Cycle,
 }
 
-// It begins before the first stack. No cycle of the part may have more than `most_runs`.
-internal fn Bands.new(plan: Layout, part: Part, stack_extent: Size, most_runs: Size) -> Bands {
-  proved require part.is_valid(plan.tiling)
-  claim result.is_valid(plan) and result.part == part and result.stack_extent == stack_extent
-  claim every at: Int { result.is_pending(plan, at) == wants(plan.stencil, part, at) }
+// It begins before the first stack.
+internal fn Bands.new(plan: Layout, piece: Piece, stack_extent: Size) -> Bands {
+  proved require piece.part.is_valid(plan.tiling)
+  claim result.is_valid(plan) and result.part == piece.part and result.stack_extent == stack_extent
+  claim every at: Int {
+    result.is_pending(plan, at) == wants(plan.stencil, piece.part, at)
+  }
 
+  part = piece.part
   (height, rows_left) = (plan.shape.height, part.last_row + 1 - part.first_row)
   rows = plan.translation.cycle_size * plan.coloring.period_y
 
   // Each run has at least one of the part's cells.
-  runs = Cycle(rows, min(most_runs, part.end - part.start), plan.offsets.size)
+  runs = Cycle(rows, min(piece.most_runs, part.end - part.start), plan.offsets.size)
   bands = Bands {
     part,
     stack_extent,

@@ -6,17 +6,17 @@ pub module
 part kernels
 
 import ./axis
-import ./bands { Bands }
 import ./coloring
 import ./cycle { window }
 import ./grid
 import ./layout
 import ./mean
 import ./parts { Part }
-import ./pieces
+import ./pieces { Piece }
 import ./plain_sweep
 import ./refusal
 import ./sweeps
+import ./walk { Walk }
 
 pub type Period = coloring.Period
 

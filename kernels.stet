@@ -2,7 +2,7 @@
 part of checkerboard
 
 // Calls the kernel on a color's runs, in the grid's order.
-simd fn update_plane<T: Plain>(
+inline fn update_plane<T: Plain>(
   plan: Layout,
   color: Size,
   before: [T],
@@ -14,18 +14,7 @@ simd fn update_plane<T: Plain>(
   claim keeps_boundary(plan, before.size, old plane, plane)
 
   whole = plan.whole_plane(color)
-  all = pieces.of(plan, whole)
-  var done: ProofOnly<Size> = proof_only(whole.start)
-  for number, piece in all {
-    invariant done == pieces.reached(whole, all, number)
-    invariant keeps_boundary(plan, before.size, old plane, plane)
-
-    piece.check_next(edit done)
-    edit cells = plane[piece.part.start - before.size..piece.part.end - before.size]
-    update_part(plan, piece.part, piece.most_runs, before, edit cells, after, kernel)
-  }
-
-  pieces.check_last(whole, done)
+  update_part(plan, whole, pieces.of(plan, whole), before, edit plane, after, kernel)
 }
 
 // Calls the kernel on a color's batches, on several cores if there are many.
@@ -63,17 +52,17 @@ inline fn sweep_part<T: Plain>(
   proved require part.is_valid(plan.tiling), part_cells.size == part.end - part.start
   claim keeps_boundary(plan, part.start, old part_cells, part_cells)
 
-  most_runs = plan.translation.most_runs
-  update_part(plan, part, most_runs, before, edit part_cells, after, (edit cells, neighbors) => {
+  all = [pieces.uncut(plan, part)]
+  update_part(plan, part, all, before, edit part_cells, after, (edit cells, neighbors) => {
     kernel(edit cells, Batch { plan, neighbors })
   })
 }
 
-// Calls the kernel on a part's runs, in the grid's order.
+// Calls the kernel on a part's runs, in the grid's order. `all` is the part's pieces.
 simd fn update_part<T: Plain>(
   plan: Layout,
   part: Part,
-  most_runs: Size,
+  all: [Piece],
   before: [T],
   edit part_cells: [T],
   after: [T],
@@ -81,20 +70,18 @@ simd fn update_part<T: Plain>(
 ) {
   require before.size == plan.plane_bounds(part.color).0
   proved require part.is_valid(plan.tiling), part_cells.size == part.end - part.start
+  proved require all.size >= 1, pieces.are_in_line(plan, part, all, part.end)
   claim keeps_boundary(plan, part.start, old part_cells, part_cells)
 
   after_start = plan.plane_bounds(part.color).1
-  var bands = Bands(plan, part, 0, most_runs), own = List<T>()
-  var done: ProofOnly<Size> = proof_only(part.start)
-  while bands.next(plan) {
-    invariant bands.is_valid(plan) and bands.has_come_to(plan, part, done)
+  var walk = Walk(plan, part, all), own = List<T>()
+  while walk.next(plan) {
+    invariant walk.is_valid(plan) and walk.part == part
     invariant keeps_boundary(plan, part.start, old part_cells, part_cells)
       and (plan.reads_itself or own.size == 0)
-    decreases (bands.rows_left, bands.rounds_left(), bands.runs_left())
+    decreases walk.cells_left()
 
-    run = bands.run(plan)
-    plan.check_true_run(run)
-    plan.check_next_run(part, run, edit done)
+    run = walk.run(plan)
     at = run.start - part.start
     edit cells = part_cells[at..at + run.size]
     if plan.reads_itself {
@@ -108,7 +95,7 @@ simd fn update_part<T: Plain>(
     kernel(edit cells, neighbors)
   }
 
-  plan.check_last_run(part, done)
+  walk.check_finished()
 }
 
 // This does nothing as the program runs. Its callers have to prove that the kernel is only given

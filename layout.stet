@@ -5,20 +5,20 @@
 part proofs/layout
 
 import ./axis
-import ./bands { Bands }
 import ./coloring { Coloring, needs_more_colors }
 import ./cycle { Stack }
 import ./footprint
 import ./grid { Cell, Offset, Shape }
 import ./line { Line }
 import ./parts { Part, Parts }
-import ./pieces { Piece }
+import ./pieces
 import ./refusal { Clash, Refusal }
 import ./shuffle
 import ./stencil { Stencil }
 import ./strips
 import ./tiling { Tiling }
 import ./translation { Room, Translation }
+import ./walk { Walk }
 
 pub type Layout {
   pub readonly shape: Shape,
@@ -227,51 +227,15 @@ pub inline fn Layout.each_run(self, color: Int, visit: fn(Run)) {
 
   whole = @whole_plane(color)
   all = pieces.of(self, whole)
-  var done: ProofOnly<Size> = proof_only(whole.start)
-  for number, piece in all {
-    invariant done == pieces.reached(whole, all, number)
+  var walk = Walk(self, whole, all)
+  while walk.next(self) {
+    invariant walk.is_valid(self)
+    decreases walk.cells_left()
 
-    piece.check_next(edit done)
-    @each_run_in(piece, visit)
+    visit(walk.run(self))
   }
 
-  pieces.check_last(whole, done)
-}
-
-inline fn Layout.each_run_in(self, piece: Piece, visit: fn(Run)) {
-  proved require piece.part.is_valid(@tiling)
-
-  part = piece.part
-  var bands = Bands(self, part, 0, piece.most_runs), done: ProofOnly<Size> = proof_only(part.start)
-  while bands.next(self) {
-    invariant bands.is_valid(self) and bands.has_come_to(self, part, done)
-    decreases (bands.rows_left, bands.rounds_left(), bands.runs_left())
-
-    run = bands.run(self)
-    @check_true_run(run)
-    @check_next_run(part, run, edit done)
-    visit(run)
-  }
-
-  @check_last_run(part, done)
-}
-
-// These three do nothing as the program runs. Their callers have to prove that they give true runs,
-// and go through the inner cells of a part in order, with none left out and none repeated.
-internal inline fn Layout.check_true_run(self, _run: Run) {
-  proved require @is_true_run(_run)
-}
-
-internal inline fn Layout.check_next_run(self, _part: Part, _run: Run, edit done: ProofOnly<Size>) {
-  proved require done <= _run.start, _run.start + _run.size <= _part.end
-  proved require every at in done.._run.start { not @stencil.updates(at) }
-  claim done == _run.start + _run.size
-
-  done = proof_only(_run.start + _run.size)
-}
-
-internal inline fn Layout.check_last_run(self, _part: Part, _done: ProofOnly<Size>) {
-  proved require every at in _done.._part.end { not @stencil.updates(at) }
+  walk.check_finished()
 }
 
 // Whether each cell of the run is one that an update changes, and it and its neighbors are where

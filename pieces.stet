@@ -8,19 +8,26 @@ import ./strips { Strip }
 import ./tiling
 import ./translation { Span }
 
+// A part, and the most runs that any cycle of it has, which says how much room it needs.
 internal data Piece { part: Part, most_runs: Size }
 
 const runs_in_piece = 64
 
-// Returns a whole plane's pieces, in order. Usually there's just one.
+// Returns a part as one piece, however many runs it has.
+internal inline fn uncut(plan: Layout, part: Part) -> Piece {
+  Piece { part, most_runs: plan.translation.most_runs }
+}
+
+// Returns a whole plane's pieces, in order. Usually there's just one, and never none.
 internal fn of(plan: Layout, whole: Part) -> List<Piece> {
   proved require whole.is_whole(plan.tiling), whole.is_valid(plan.tiling)
-  claim are_in_line(plan, whole, result, whole.end)
+  claim result.size >= 1 and are_in_line(plan, whole, result, whole.end)
   claim terminates
 
-  (grid, color, tables) = (plan.tiling, whole.color, plan.translation)
-  if tables.most_runs <= tables.room { return [Piece { part: whole, most_runs: tables.most_runs }] }
+  if plan.translation.most_runs <= plan.translation.room { return [uncut(plan, whole)] }
+  if whole.start == whole.end { return [uncut(plan, Part { ..whole, last_row: 0 })] }
 
+  (grid, color) = (plan.tiling, whole.color)
   var all = List<Piece>(), start = whole.start, found = strips.first(grid, color, 0)
   proof grid.skips_rows(color, 0, strips.row_of(grid, found))
   while found is some(strip) {
@@ -38,6 +45,7 @@ internal fn of(plan: Layout, whole: Part) -> List<Piece> {
     (start, found) = (end, strips.after(grid, color, strip))
   }
 
+  proof grid.counts_all_rows(color)
   all
 }
 
@@ -86,25 +94,14 @@ fn next_cut(spans: [Span], first: Size, strip_size: Size) -> (Size, Size) {
   (strip_size, runs)
 }
 
-// These two do nothing as the program runs. Their callers have to prove that they go through all of
-// a plane's pieces, in order.
-internal inline fn Piece.check_next(self, edit done: ProofOnly<Size>) {
-  proved require done == @part.start
-  claim done == @part.end
-
-  done = proof_only(@part.end)
-}
-
-internal inline fn check_last(_whole: Part, _done: ProofOnly<Size>) {
-  proved require _done == _whole.end
-}
-
 // Whether the pieces go from the start of the plane to this position, with no gaps.
 internal spec fn are_in_line(plan: Layout, whole: Part, all: [Piece], end: Int) -> Bool {
   reached(whole, all, all.size) == end and every number, piece in all {
     piece.part.is_valid(plan.tiling)
       and piece.part.color == whole.color
       and piece.part.start == reached(whole, all, number)
+      and whole.start <= piece.part.start
+      and piece.part.end <= end
   }
 }
 

@@ -7,6 +7,7 @@ import ./cycle { Stack }
 import ./line { Line }
 import ./mean { Mean, TotalWeight }
 import ./passes { Scratch }
+import ./pieces
 import ./plain_sweep
 import ./rule { Inputs, Rule }
 import ./layout { Layout }
@@ -152,7 +153,7 @@ simd fn sweep_part<T: Plain, F: Float, R: Rule<T, F> + Plain, n>(
     }
   }
 
-  var bands = Bands(plan, part, passes.max_extent, plan.translation.most_runs)
+  var bands = Bands(plan, pieces.uncut(plan, part), passes.max_extent)
   var scratch = Scratch<T, F> {}
   spec var behind = bands
   while bands.next(plan) {

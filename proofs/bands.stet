@@ -716,13 +716,6 @@ internal spec fn Bands.is_pending(self, plan: Layout, at: Int) -> Bool {
     or (wants(plan.stencil, @part, at) and plan.tiling.row_of(at) >= @next_row(plan))
 }
 
-// Whether it's going through the part's runs in order, and those before `done` are behind it.
-internal spec fn Bands.has_come_to(self, plan: Layout, part: Part, done: Int) -> Bool {
-  @stack_extent == 0 and done >= part.start and every at: Int {
-    @is_pending(plan, at) == (at >= done and wants(plan.stencil, part, at))
-  }
-}
-
 internal spec fn Bands.rounds_left(self) -> Int { @runs.work_left().0 }
 internal spec fn Bands.runs_left(self) -> Int { @runs.work_left().1 }
 
