@@ -1,4 +1,5 @@
-// Takes a caller's kernel through the cells of a plane.
+// Takes a caller's kernel through the cells of a plane, for `Planes.update` and `Planes.sweep`. The
+// sample sweeps have their own loops, in sweeps.stet.
 part of checkerboard
 
 // Calls the kernel on a color's runs, in the grid's order.
@@ -14,7 +15,7 @@ inline fn update_plane<T: Plain>(
   claim keeps_boundary(plan, before.size, old plane, plane)
 
   whole = plan.whole_plane(color)
-  update_part(plan, whole, pieces.of(plan, whole), before, edit plane, after, kernel)
+  call_kernel(plan, whole, pieces.of(plan, whole), before, edit plane, after, kernel)
 }
 
 // Calls the kernel on a color's batches, on several cores if there are many.
@@ -53,13 +54,13 @@ inline fn sweep_part<T: Plain>(
   claim keeps_boundary(plan, part.start, old part_cells, part_cells)
 
   all = [pieces.uncut(plan, part)]
-  update_part(plan, part, all, before, edit part_cells, after, (edit cells, neighbors) => {
+  call_kernel(plan, part, all, before, edit part_cells, after, (edit cells, neighbors) => {
     kernel(edit cells, Batch { plan, neighbors })
   })
 }
 
 // Calls the kernel on a part's runs, in the grid's order. `all` is the part's pieces.
-simd fn update_part<T: Plain>(
+simd fn call_kernel<T: Plain>(
   plan: Layout,
   part: Part,
   all: [Piece],

@@ -74,7 +74,7 @@ fn sweep<T: Plain, F: Float, R: Rule<T, F> + Plain, n>(
 
     spec given = values
     (start, end) = plan.plane_bounds(color)
-    sweep_plane<T, F, R, n>(
+    apply_to_plane<T, F, R, n>(
       plan,
       color,
       values[..start],
@@ -93,8 +93,8 @@ fn sweep<T: Plain, F: Float, R: Rule<T, F> + Plain, n>(
   }
 }
 
-// Sweeps a whole plane, on several cores if it's large.
-inline fn sweep_plane<T: Plain, F: Float, R: Rule<T, F> + Plain, n>(
+// Applies the weighting to a whole plane, on several cores if it's large.
+inline fn apply_to_plane<T: Plain, F: Float, R: Rule<T, F> + Plain, n>(
   plan: Layout,
   color: Size,
   before: [T],
@@ -108,7 +108,7 @@ inline fn sweep_plane<T: Plain, F: Float, R: Rule<T, F> + Plain, n>(
 
   size = plan.sample_parts.size
   if not plan.sample_parts.shares(plane.size) {
-    return sweep_part<T, F, R, n>(
+    return apply_to_part<T, F, R, n>(
       plan,
       plan.whole_plane(color),
       before,
@@ -123,11 +123,11 @@ inline fn sweep_plane<T: Plain, F: Float, R: Rule<T, F> + Plain, n>(
     invariant is_next(inputs, before.size, old plane, plane, at)
 
     part = plan.sample_parts.part_at(plan.tiling, plan.whole_plane(color), at, own.size)
-    sweep_part<T, F, R, n>(plan, part, before, edit own, after, weighting)
+    apply_to_part<T, F, R, n>(plan, part, before, edit own, after, weighting)
   })
 }
 
-simd fn sweep_part<T: Plain, F: Float, R: Rule<T, F> + Plain, n>(
+simd fn apply_to_part<T: Plain, F: Float, R: Rule<T, F> + Plain, n>(
   plan: Layout,
   part: Part,
   before: [T],
