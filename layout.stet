@@ -134,6 +134,8 @@ fn with_places(
   stencil = Stencil(tiling, shape, offsets)
   takes_turns = tiling.takes_turns()
   room = translation.room_for(stencil)
+
+  // Each color's line keeps a translation of the offsets, so the lines need room as any table does.
   has_lines = takes_turns and tiling.coloring.color_count() <= room
   spare_bytes = footprint.spare(shape, offsets.size, tiling.coloring)
   lines = if has_lines { line.find(stencil, plane_starts, spare_bytes) } else { [] }

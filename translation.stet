@@ -30,10 +30,18 @@ internal data Translation {
 
 internal type Room = Int where it >= 1
 
-// A table may have a number for each cell, up to a few million, and a few more for each offset.
+// A table has a number for each offset in each of its translations. It may have a number for each
+// cell up to a limit, and some more in any grid, so that a small one keeps all of a usual stencil.
+const numbers_in_any_grid = 1 << 16
+const most_numbers_for_cells = 1 << 22
+
+// It may also have this many translations, however long the stencil is.
+const least_room = 4
+
 internal fn room_for(stencil: Stencil) -> Room {
   cells = stencil.tiling.width * stencil.tiling.height * stencil.tiling.depth
-  4 + ((1 << 16) + min(cells, 1 << 22)) / max(stencil.x.steps.size, 1)
+  numbers = numbers_in_any_grid + min(cells, most_numbers_for_cells)
+  least_room + numbers / max(stencil.x.steps.size, 1)
 }
 
 // Returns how long a span or a zone has to be to keep its translation, if an axis has this many.
