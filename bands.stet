@@ -14,7 +14,7 @@ import ./stencil { AxisSteps, Stencil }
 import ./strips
 import ./tiling
 import ./translation {
-  Span, Translation, Zone, is_cycle, is_span, is_zone, stride_of, zone_between,
+  Place, Span, Step, Zone, are_places, are_steps, is_span, is_stretch_in_lane, is_zone, stride_of,
 }
 
 // Goes through the cells of a part that an update changes, a stack of runs at a time. The band that
@@ -31,7 +31,7 @@ internal type Bands {
 }
 
 // It begins before the first stack.
-internal fn Bands.new(plan: Layout, piece: Piece, stack_extent: Size) -> Bands {
+internal inline fn Bands.new(plan: Layout, piece: Piece, stack_extent: Size) -> Bands {
   proved require piece.part.is_valid(plan.tiling)
   claim result.is_valid(plan) and result.part == piece.part and result.stack_extent == stack_extent
   claim every at: Int {
@@ -100,18 +100,18 @@ fn Bands.advance(edit self, plan: Layout) -> Bool {
   // The part's first and last rows may be cut short, so each is a band by itself. So is each row of
   // a reversed zone.
   row = z * plan.shape.height + start_y
-  is_cut = row == @part.first_row or row == @part.last_row or y_zone.is_reversed
+  is_cut = row == @part.first_row or row == @part.last_row or y_zone.steps is :reversed
   end_y = if is_cut { start_y + 1 } else { min(y_zone.end, start_y + @part.last_row - row) }
   rows_left = @part.last_row + 1 - (row + end_y - start_y)
   if rows_left >= @rows_left { panic("each band comes after the last") }
 
   band = Band { part: @part, z, start_y, end_y }
   proof band.is_valid_in(plan, y_zone, z_zone)
-  has_steps = y_zone.steps.size == plan.offsets.size and z_zone.steps.size == plan.offsets.size
-  if y_zone.is_reversed or z_zone.is_reversed or not has_steps {
-    translate_afresh(edit @runs, plan, band)
+  if y_zone.steps is :kept(y_steps) and z_zone.steps is :kept(z_steps) {
+    proof band.follows_zones(plan, y_zone, z_zone, y_steps, z_steps)
+    translate(edit @runs, plan, band, y_steps, z_steps)
   } else {
-    translate(edit @runs, plan, band, y_zone, z_zone)
+    translate_afresh(edit @runs, plan, band)
   }
 
   spec translated = @runs
@@ -207,8 +207,7 @@ inline fn zone_from(
   zones.get(zones.partition_point(zone => zone.end <= from))
 }
 
-// Gives the band steps of its own, since its zones kept none or are reversed. A reversed zone's
-// differ from row to row, or layer to layer.
+// Gives the band steps of its own, since one of its zones wasn't kept or is reversed.
 fn translate_afresh(edit runs: Cycle, plan: Layout, band: Band) {
   proved require fits(runs, plan), band.is_valid(plan)
   claim band.has_begun(plan, runs) and band.is_done(plan, runs, band.end_y, 0)
@@ -223,14 +222,14 @@ fn translate_afresh(edit runs: Cycle, plan: Layout, band: Band) {
   }
 
   lanes = plan.tiling.strips_in_row()
-  y_zone = zone_between(plan.stencil.y, lanes, band.start_y, band.end_y)
-  z_zone = zone_between(plan.stencil.z, plan.shape.height * lanes, band.z, band.z + 1)
-  translate(edit runs, plan, band, y_zone, z_zone)
+  y_steps = translation.steps_from(plan.stencil.y, lanes, band.start_y)
+  z_steps = translation.steps_from(plan.stencil.z, plan.shape.height * lanes, band.z)
+  translate(edit runs, plan, band, y_steps, z_steps)
 }
 
 // Finds a band's first cycle.
-inline fn translate(edit runs: Cycle, plan: Layout, band: Band, y_zone: Zone, z_zone: Zone) {
-  proved require fits(runs, plan), band.is_valid(plan), band.follows(plan, y_zone, z_zone)
+inline fn translate(edit runs: Cycle, plan: Layout, band: Band, y_steps: [Step], z_steps: [Step]) {
+  proved require fits(runs, plan), band.is_valid(plan), band.follows(plan, y_steps, z_steps)
   claim band.has_begun(plan, runs) and band.is_done(plan, runs, band.end_y, 0)
 
   runs.clear(band.start_y, band.end_y)
@@ -243,19 +242,14 @@ inline fn translate(edit runs: Cycle, plan: Layout, band: Band, y_zone: Zone, z_
     invariant lane == coloring.lane_of(band.part.color, y, band.z)
     decreases band.end_y - y
 
+    row = BandRow { band, y, lane, first_strip: plan.first_strip(y, band.z), y_steps, z_steps }
     spans = plan.translation.spans[lane][..]
     proof plan.translation.has_spans(plan.stencil, lane)
     proof band.begins_row(plan, runs, y, spans)
     for number, span in spans {
       invariant band.has_begun(plan, runs) and band.is_done(plan, runs, y, reached(spans, number))
 
-      if span.is_reversed {
-        add_cells(edit runs, plan, band, y, lane, span, y_zone, z_zone)
-      } else if span.sources.size < plan.offsets.size {
-        add_span_afresh(edit runs, plan, band, y, lane, span, y_zone, z_zone)
-      } else {
-        add_span(edit runs, plan, band, y, lane, span, y_zone, z_zone)
-      }
+      row.add_span(edit runs, plan, span)
     }
 
     proof band.ends_row(plan, runs, y, spans)
@@ -266,108 +260,105 @@ inline fn translate(edit runs: Cycle, plan: Layout, band: Band, y_zone: Zone, z_
   proof band.ends_cycle(plan, runs, y)
 }
 
-// Adds a run for each cell of a reversed span that the part has in row y.
-fn add_cells(
-  edit runs: Cycle,
-  plan: Layout,
+// A row of a band. Its methods count cells along the strip that has the band's color there.
+type BandRow {
   band: Band,
   y: Size,
   lane: Size,
-  span: Span,
-  y_zone: Zone,
-  z_zone: Zone,
-) {
-  proved require band.has_begun(plan, runs), band.is_done(plan, runs, y, span.first)
-  proved require band.follows(plan, y_zone, z_zone), band.has_span(plan, y, lane, span)
-  claim band.has_begun(plan, runs) and band.is_done(plan, runs, y, span.first + span.size)
-
-  strip_start = plan.strip_starts[plan.first_strip(y, band.z) + lane]
-  span_end = span.first + span.size
-  first = (band.part.start - strip_start).clamp(span.first, span_end)
-  end = (band.part.end - strip_start).clamp(first, span_end)
-  proof band.finds_span(plan, y, lane, span)
-  proof band.skips_cells(plan, runs, y, lane, span, span.first, first)
-  for index in first..end {
-    // The strip's cells before this one have been added, or aren't in the part.
-    invariant band.has_begun(plan, runs) and band.is_done(plan, runs, y, index)
-
-    proof band.span_cell(plan, y, lane, span, index - span.first)
-    cell = plan.translation.span(plan.stencil, lane, index, 1)
-    add_span(edit runs, plan, band, y, lane, cell, y_zone, z_zone)
-  }
-
-  proof band.skips_cells(plan, runs, y, lane, span, end, span_end)
+  // Where the row's strips begin in strip_starts, and how far on in that each offset leads.
+  first_strip: Int,
+  y_steps: [Step],
+  z_steps: [Step],
 }
 
-// Like add_span, for a span that didn't keep its sources. They're only worked out if they're
-// needed.
-fn add_span_afresh(
-  edit runs: Cycle,
-  plan: Layout,
-  band: Band,
-  y: Size,
-  lane: Size,
-  span: Span,
-  y_zone: Zone,
-  z_zone: Zone,
-) {
-  proved require band.has_begun(plan, runs), band.is_done(plan, runs, y, span.first)
-  proved require band.follows(plan, y_zone, z_zone), band.has_span(plan, y, lane, span)
-  proved require not span.is_reversed
-  claim band.has_begun(plan, runs) and band.is_done(plan, runs, y, span.first + span.size)
+// Adds the runs that the part has of a span.
+inline fn BandRow.add_span(self, edit runs: Cycle, plan: Layout, span: Span) {
+  proved require @is_valid(plan), @is_done(plan, runs, span.first)
+  proved require is_span(plan.stencil, plan.translation.cycle_size, @lane, span)
+  claim @is_done(plan, runs, span.first + span.size)
 
-  start = plan.strip_starts[plan.first_strip(y, band.z) + lane] + span.first
-  proof band.finds_span(plan, y, lane, span)
-  if max(start, band.part.start) >= min(start + span.size, band.part.end) {
-    proof band.skips_cells(plan, runs, y, lane, span, span.first, span.first + span.size)
+  proof @has_span(plan, span, span.first, span.first + 1)
+  proof @has_cell(plan, span.first)
+  strip_start = plan.strip_starts[@first_strip + @lane]
+  first = max(span.first, @band.part.start - strip_start)
+  end = min(span.first + span.size, @band.part.end - strip_start)
+  if first >= end {
+    proof @skips_cells(plan, runs, span.first, span.first + span.size)
     return
   }
 
-  translated = plan.translation.span(plan.stencil, lane, span.first, span.size)
-  add_span(edit runs, plan, band, y, lane, translated, y_zone, z_zone)
-}
-
-// Adds the run that a span has in row y, unless the part has none of it.
-inline fn add_span(
-  edit runs: Cycle,
-  plan: Layout,
-  band: Band,
-  y: Size,
-  lane: Size,
-  span: Span,
-  y_zone: Zone,
-  z_zone: Zone,
-) {
-  proved require band.has_begun(plan, runs), band.is_done(plan, runs, y, span.first)
-  proved require band.follows(plan, y_zone, z_zone), band.has_span(plan, y, lane, span)
-  proved require not span.is_reversed, span.sources.size == plan.offsets.size
-  claim band.has_begun(plan, runs) and band.is_done(plan, runs, y, span.first + span.size)
-
-  (count, starts, row) = (plan.offsets.size, plan.strip_starts[..], plan.first_strip(y, band.z))
-  whole_start = starts[row + lane] + span.first
-  proof band.finds_span(plan, y, lane, span)
-  (start, end) = (max(whole_start, band.part.start), min(whole_start + span.size, band.part.end))
-  if start >= end {
-    proof band.skips_cells(plan, runs, y, lane, span, span.first, span.first + span.size)
-    return
+  proof @skips_cells(plan, runs, span.first, first)
+  proof if span.sources is not :reversed {
+    @has_span(plan, span, first, end)
+    @has_span(plan, span, span.first, end)
   }
 
-  (y_steps, z_steps) = (y_zone.steps[..count], z_zone.steps[..count])
-  (places, skipped) = (span.sources[..count], start - whole_start)
-  x = (span.first + skipped) * plan.coloring.period_x + lane
-  runs.add(x, y, start, end - start, span.stride, k => {
-    place = places[k]
-    (starts[row + y_steps[k] + z_steps[k] + place.lane] + place.index + skipped, place.stride)
+  match span.sources {
+    :kept(places) => @add_run(edit runs, plan, first, end, places, span.first)
+    :not_kept => @add_run_afresh(edit runs, plan, first, end)
+    :reversed => {
+      for index in first..end {
+        invariant @is_done(plan, runs, index)
+
+        proof @has_span(plan, span, index, index + 1)
+        @add_run_afresh(edit runs, plan, index, index + 1)
+      }
+    }
+  }
+
+  proof @skips_cells(plan, runs, end, span.first + span.size)
+}
+
+// Translates the cells from `first` up to `end`, and adds them as one run.
+inline fn BandRow.add_run_afresh(self, edit runs: Cycle, plan: Layout, first: Size, end: Size) {
+  proved require @is_valid(plan), @is_done(plan, runs, first), @has_run(plan, first, end)
+  claim @is_done(plan, runs, end)
+
+  (tables, x) = (plan.translation, first * plan.coloring.period_x + @lane)
+  proof tables.has_tables(plan.stencil)
+  proof @is_even_within(plan, first, end, first, end)
+  places = translation.places_from(plan.stencil, tables.strides, x, proof_only(tables.cycle_size))
+  @add_run(edit runs, plan, first, end, places, first)
+}
+
+// Adds the cells from `first` up to `end` as one run. `places` is what the cell `from` reads, which
+// is either the first or an earlier one of its span.
+inline fn BandRow.add_run(
+  self,
+  edit runs: Cycle,
+  plan: Layout,
+  first: Size,
+  end: Size,
+  places: [Place],
+  from: Size,
+) {
+  proved require @is_valid(plan), @is_done(plan, runs, first), @has_run(plan, first, end)
+  proved require from <= first, @is_even(plan, from, end)
+  proved require are_places(plan.stencil, plan.translation.cycle_size, @x_of(plan, from), places)
+  claim @is_done(plan, runs, end)
+
+  (count, starts, row) = (plan.offsets.size, plan.strip_starts[..], @first_strip)
+  (y_steps, z_steps, sources) = (@y_steps[..count], @z_steps[..count], places[..count])
+  (x, stride) = (first * plan.coloring.period_x + @lane, plan.translation.strides[@lane])
+  proof plan.translation.has_tables(plan.stencil)
+  proof @is_even_within(plan, first, end, first, end)
+  proof @has_cell(plan, first)
+  runs.add(x, @y, starts[row + @lane] + first, end - first, stride, k => {
+    place = sources[k]
+    (
+      starts[row + y_steps[k] + z_steps[k] + place.lane] + place.index + (first - from),
+      place.stride,
+    )
   })
 
-  prove runs.y == band.start_y and runs.end_y == band.end_y and runs.rows == (old runs).rows
+  prove runs.y == @band.start_y and runs.end_y == @band.end_y and runs.rows == (old runs).rows
   prove fits(runs, plan)
   spec added = runs.towers[runs.towers.size - 1]
-  prove every k in 0..count { has_source(plan, band.z, added, k) } by {
-    band.finds_source(plan, y, lane, span, y_zone, z_zone, skipped, k)
+  prove every k in 0..count { has_source(plan, @band.z, added, k) } by {
+    @finds_source(plan, from, first, end, places, k)
   }
 
-  proof band.adds_span(plan, old runs, runs, y, lane, span)
+  proof @adds_run(plan, old runs, runs, first, end)
 }
 
 // Returns the current stack.

@@ -83,8 +83,8 @@ internal inline fn Cycle.add(
     and (added.sources.size, added.strides.size) == (@offset_count(), @offset_count())
     and every k in 0..added.sources.size { (added.sources[k], added.strides[k]) == source(k) }
 
-  edit now = @now[@used..][..@width]
-  edit strides = @strides[@used..][..@width]
+  edit now = window(edit @now, @used, @width)
+  edit strides = window(edit @strides, @used, @width)
   (now[0], now[1], now[2], now[3]) = (x, y, start, size)
   (strides[0], strides[1], strides[2], strides[3]) = (0, @rows, stride, 0)
   for k in 0..@width - header { (now[header + k], strides[header + k]) = source(k) }
@@ -186,7 +186,7 @@ internal inline fn Cycle.entry(self) -> Entry {
   proved require @is_valid(), @has_current()
   claim result.is_from(@current(), @turn)
 
-  now = @now[@next - @width..@next]
+  now = window(@now, @next - @width, @width)
   Entry { x: now[0], y: now[1], start: now[2], size: now[3], sources: now[header..] }
 }
 
@@ -195,7 +195,7 @@ internal inline fn Cycle.stack(self) -> Stack {
   proved require @is_valid(), @has_current()
   claim result.is_from(@current(), @turn, @repeats)
 
-  (now, strides) = (@now[@next - @width..@next], @strides[@next - @width..@next])
+  (now, strides) = (window(@now, @next - @width, @width), window(@strides, @next - @width, @width))
   left = @end_y - now[1]
   count: Repeat = if left > (@repeats - 1) * @rows { @repeats } else { (left - 1) / @rows + 1 }
   Stack {

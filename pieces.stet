@@ -86,7 +86,7 @@ fn next_cut(spans: [Span], first: Size, strip_size: Size) -> (Size, Size) {
   var runs: Size = 0
   for span in spans[spans.partition_point(span => span.first + span.size <= first)..] {
     from = max(span.first, first)
-    count = if span.is_reversed { span.first + span.size - from } else { 1 }
+    count = span.runs_in(span.first + span.size - from)
     if runs + count > runs_in_piece { return (from + runs_in_piece - runs, runs_in_piece) }
     runs += count
   }

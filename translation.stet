@@ -49,27 +49,32 @@ fn shortest_kept(count: Size, axis_size: Size, room: Room) -> Size {
   if count <= room { 0 } else { axis_size.ceil_div(room) }
 }
 
+// Where the offsets lead from a span or a zone, each of which is one of these three kinds.
+internal type Reads<T> =
+  // Each offset goes equally far from all of it, and this has a translation of each.
+  | kept(List<T>)
+  // They do, but there was no room to keep that. A sweep translates it whole when it comes to it.
+  | not_kept
+  // Some offset reads it backward in a mirror, so a sweep translates each of its cells, rows or
+  // layers by itself. Those are never kept, since a huge offset may reverse a whole axis.
+  | reversed
+
 // A stretch of a strip over which no offset meets an edge of the row. It's the same in every row.
-//
-// If it's reversed, some offset reads it backward in a mirror. Each of its cells is then a run by
-// itself, and is translated when a sweep comes to it, since a huge offset may reverse a whole row.
-internal data Span {
-  first: Size,
-  size: Size,
-  stride: Size,
-  // This is empty if there was no room for it.
-  sources: List<Place>,
-  is_reversed: Bool,
-}
+// `sources` has the places that its first cell reads.
+internal data Span { first: Size, size: Size, sources: Reads<Place> }
 
 // A cell of a row, by its strip and its index in that.
 internal data Place { lane: Size, index: Size, stride: Size }
 
 // A stretch of y or z over which no offset meets an edge. `steps` has how far on in strip_starts
-// each offset leads along that axis. If it's reversed, that's only true of its first row or layer.
-// It's empty if there was no room for it.
-internal data Zone { start: Size, end: Size, steps: List<Step>, is_reversed: Bool }
-type Step = Int where -(1 << 56) <= it <= 1 << 56
+// each offset leads along that axis.
+internal data Zone { start: Size, end: Size, steps: Reads<Step> }
+internal type Step = Int where -(1 << 56) <= it <= 1 << 56
+
+// Returns how many runs some of a span's cells make.
+internal inline fn Span.runs_in(self, cells: Size) -> Size {
+  if @sources is :reversed { cells } else { 1 }
+}
 
 internal fn Translation.new(stencil: Stencil, room: Room) -> Translation {
   claim result.is_right(stencil)
@@ -79,8 +84,7 @@ internal fn Translation.new(stencil: Stencil, room: Room) -> Translation {
   cycle_size = lanes / gap
   strides = strides_of(grid, cycle_size)
   spans = cut_spans(stencil, strides, room, proof_only(cycle_size))
-  lane_runs =
-    spans.map(in_lane => in_lane.sum(span => if span.is_reversed { span.size } else { 1 }))
+  lane_runs = spans.map(in_lane => in_lane.sum(span => span.runs_in(span.size)))
   Translation {
     most_runs: min(lane_runs.sum(), cycle_size * (lane_runs.max() else 0)),
     spans,
@@ -91,17 +95,6 @@ internal fn Translation.new(stencil: Stencil, room: Room) -> Translation {
     strides,
     room,
   }
-}
-
-// Translates a span that wasn't kept, or one cell of a reversed span.
-internal fn Translation.span(self, stencil: Stencil, lane: Size, first: Size, size: Size) -> Span {
-  proved require @is_right(stencil), lane < stencil.tiling.coloring.period_x
-  proved require size > 0, is_stretch_in_lane(stencil, lane, first, size, false)
-  claim result.first == first and result.size == size and not result.is_reversed
-  claim is_span(stencil, @cycle_size, lane, result)
-  claim result.sources.size == stencil.offset_count()
-
-  span_at(stencil, @strides, lane, first, size, false, true, proof_only(@cycle_size))
 }
 
 // Returns each lane's stride, which is the cells of all the lanes that a cycle visits from it.
@@ -137,8 +130,15 @@ fn cut_zones(along: AxisSteps, scale: Size, room: Room) -> List<Zone> {
   shortest = shortest_kept(ends.size - 1, along.axis.size, room)
   zones = List.filled_by(ends.size - 1, at => {
     (start, end) = (ends[at], ends[at + 1])
-    steps = if end - start >= shortest { zone_between(along, scale, start, end).steps } else { [] }
-    Zone { start, end, steps, is_reversed: along.is_reversed(start, end) }
+    steps: Reads<Step> = if along.is_reversed(start, end) {
+      :reversed
+    } else if end - start < shortest {
+      :not_kept
+    } else {
+      :kept(steps_from(along, scale, start))
+    }
+
+    Zone { start, end, steps }
   })
 
   prove every from in 0..along.axis.size {
@@ -150,13 +150,11 @@ fn cut_zones(along: AxisSteps, scale: Size, room: Room) -> List<Zone> {
   zones
 }
 
-internal fn zone_between(along: AxisSteps, scale: Size, start: Size, end: Size) -> Zone {
-  claim result.start == start and result.end == end and not result.is_reversed
-  claim result.steps.size == along.steps.size
-  claim if along.is_inner(start) { has_steps(along, scale, result) }
+// Translates the offsets for one row or layer.
+internal fn steps_from(along: AxisSteps, scale: Size, from: Size) -> List<Step> {
+  claim if along.is_inner(from) { are_steps(along, scale, from, result) }
 
-  steps = List<Step>.filled_by(along.steps.size, k => (along.after(start, k) - start) * scale)
-  Zone { start, end, steps, is_reversed: false }
+  List<Step>.filled_by(along.steps.size, k => (along.after(from, k) - from) * scale)
 }
 
 fn cut_spans(
@@ -193,9 +191,15 @@ fn cut_spans(
         stencil.x.is_reversed(ends[at - 1], ends[at]),
       )
       if size > 0 {
-        is_reversed = size > 1 and stencil.x.is_reversed(ends[at - 1], ends[at])
-        is_kept = size >= shortest
-        in_lane.push(span_at(stencil, strides, lane, first, size, is_reversed, is_kept, cycle_size))
+        sources: Reads<Place> = if size > 1 and stencil.x.is_reversed(ends[at - 1], ends[at]) {
+          :reversed
+        } else if size < shortest {
+          :not_kept
+        } else {
+          :kept(places_from(stencil, strides, first * lanes + lane, cycle_size))
+        }
+
+        in_lane.push(Span { first, size, sources })
       }
     }
 
@@ -205,27 +209,19 @@ fn cut_spans(
   spans
 }
 
-fn span_at(
+// Translates the offsets for the cells that are at this x.
+internal fn places_from(
   stencil: Stencil,
   strides: [Size],
-  lane: Size,
-  first: Size,
-  size: Size,
-  is_reversed: Bool,
-  has_sources: Bool,
+  x: Size,
   cycle_size: ProofOnly<Size>,
-) -> Span {
-  proved require are_strides(stencil.tiling, cycle_size, strides), lane < strides.size
-  proved require size > 0, is_stretch_in_lane(stencil, lane, first, size, is_reversed)
-  claim result.first == first and result.size == size and result.is_reversed == is_reversed
-  claim is_span(stencil, cycle_size, lane, result)
-  claim if has_sources { result.sources.size == stencil.offset_count() }
+) -> List<Place> {
+  proved require are_strides(stencil.tiling, cycle_size, strides), stencil.x.is_inner(x)
+  claim are_places(stencil, cycle_size, x, result)
 
   lanes = stencil.tiling.coloring.period_x
-  sources = List.filled_by(if has_sources { stencil.x.steps.size } else { 0 }, k => {
-    x = stencil.x.after(first * lanes + lane, k)
-    Place { lane: x % lanes, index: x / lanes, stride: strides[x % lanes] }
+  List.filled_by(stencil.x.steps.size, k => {
+    to = stencil.x.after(x, k)
+    Place { lane: to % lanes, index: to / lanes, stride: strides[to % lanes] }
   })
-
-  Span { first, size, stride: strides[lane], sources, is_reversed }
 }

@@ -217,13 +217,28 @@ spec fn Band.is_in(self, plan: Layout, y_zone: Zone, z_zone: Zone) -> Bool {
     and z_zone.start <= @z < z_zone.end
 }
 
-// Whether the zones' steps are true all through the band.
-spec fn Band.follows(self, plan: Layout, y_zone: Zone, z_zone: Zone) -> Bool {
-  @is_in(plan, y_zone, z_zone)
-    and not y_zone.is_reversed
-    and not z_zone.is_reversed
-    and y_zone.steps.size == plan.offsets.size
-    and z_zone.steps.size == plan.offsets.size
+// Whether these are the steps from its first row, and so from all of them.
+spec fn Band.follows(self, plan: Layout, y_steps: [Step], z_steps: [Step]) -> Bool {
+  lanes = plan.tiling.strips_in_row()
+  are_steps(plan.stencil.y, lanes, @start_y, y_steps)
+    and are_steps(plan.stencil.z, plan.tiling.height * lanes, @z, z_steps)
+}
+
+proof fn Band.follows_zones(
+  self,
+  plan: Layout,
+  y_zone: Zone,
+  z_zone: Zone,
+  y_steps: [Step],
+  z_steps: [Step],
+) {
+  require @is_in(plan, y_zone, z_zone)
+  require y_zone.steps is :kept(y_kept) and y_kept == y_steps
+  require z_zone.steps is :kept(z_kept) and z_kept == z_steps
+  claim @follows(plan, y_steps, z_steps)
+
+  plan.stencil.y.moves_evenly(y_zone.start, y_zone.end, y_zone.start, @start_y)
+  plan.stencil.z.moves_evenly(z_zone.start, z_zone.end, z_zone.start, @z)
 }
 
 proof fn Band.is_valid_in(self, plan: Layout, y_zone: Zone, z_zone: Zone) {
@@ -231,7 +246,7 @@ proof fn Band.is_valid_in(self, plan: Layout, y_zone: Zone, z_zone: Zone) {
 
   require @part.is_valid(plan.tiling), @is_in(plan, y_zone, z_zone)
   require plan.tiling.coloring.has_layer(@part.color, @z)
-  require @end_y == @start_y + 1 or not y_zone.is_reversed
+  require @end_y == @start_y + 1 or y_zone.steps is not :reversed
   require @end_y == @start_y + 1
     or (@part.first_row < first + @start_y and first + @end_y <= @part.last_row)
 
@@ -401,270 +416,251 @@ proof fn Band.ends_cycle(self, plan: Layout, runs: Cycle, y: Int) {
   prove every tower in runs.towers { is_translated(plan, @z, tower) }
 }
 
-// One span.
+// One row. Here `first`, `end` and `index` count cells along its strip.
 
-spec fn Band.has_span(self, plan: Layout, y: Int, lane: Int, span: Span) -> Bool {
-  @start_y <= y < min(@start_y + cycle_rows(plan), @end_y)
-    and plan.tiling.coloring.has_row(@part.color, y, @z)
-    and lane == plan.tiling.coloring.lane_of(@part.color, y, @z)
-    and is_span(plan.stencil, plan.translation.cycle_size, lane, span)
+spec fn BandRow.is_valid(self, plan: Layout) -> Bool {
+  @band.is_valid(plan)
+    and @band.follows(plan, @y_steps, @z_steps)
+    and @band.start_y <= @y < min(@band.start_y + cycle_rows(plan), @band.end_y)
+    and plan.tiling.coloring.has_row(@band.part.color, @y, @band.z)
+    and @lane == plan.tiling.coloring.lane_of(@band.part.color, @y, @band.z)
+    and @first_strip == (@band.z * plan.tiling.height + @y) * plan.tiling.strips_in_row()
 }
 
-// Where a span's first cell is stored.
-spec fn Band.start_of(self, plan: Layout, y: Int, lane: Int, span: Span) -> Int {
-  plan.tiling.locate(span.first * plan.tiling.coloring.period_x + lane, y, @z)
+// Whether the cells before this one have been added, or aren't in the part.
+spec fn BandRow.is_done(self, plan: Layout, runs: Cycle, index: Int) -> Bool {
+  @band.has_begun(plan, runs) and @band.is_done(plan, runs, @y, index)
 }
 
-spec fn Band.is_in_span(self, plan: Layout, y: Int, span: Span, at: Int) -> Bool {
-  @has(plan, at)
-    and @home(plan, at) == y
-    and span.first <= number_of(plan, at) < span.first + span.size
+// Where its strip is stored.
+spec fn BandRow.start(self, plan: Layout) -> Int {
+  plan.tiling.strip_start(@band.z * plan.tiling.height + @y, @lane)
 }
 
-// The cell that's i along a span.
-proof fn Band.span_cell(self, plan: Layout, y: Int, lane: Int, span: Span, i: Int) {
-  spec (grid, lanes) = (plan.tiling, plan.tiling.coloring.period_x)
-  spec (x, at) = ((span.first + i) * lanes + lane, @start_of(plan, y, lane, span) + i)
-  spec (first_x, end_x) =
-    (span.first * lanes + lane, (span.first + span.size - 1) * lanes + lane + 1)
-
-  require @is_valid(plan), @has_span(plan, y, lane, span), 0 <= i < span.size
-
-  claim first_x <= x < end_x and plan.stencil.x.is_stretch(first_x, end_x, span.is_reversed)
-  claim grid.has_cell(x, y, @z) and grid.has_cell(first_x, y, @z) and grid.locate(x, y, @z) == at
-  claim x % lanes == lane and x / lanes == span.first + i
-  claim grid.color_of(at) == @part.color
-  claim if @end_y > @start_y + 1 { @part.start <= at < @part.end }
-
-  mul_monotonic(i, span.size - 1, lanes)
-  prove plan.stencil.x.is_inner(first_x) and plan.stencil.x.is_inner(x)
-  grid.moves_along(first_x, y, @z, i)
-  grid.has_position(x, y, @z)
-  grid.coloring.where_color_is(@part.color, x, y, @z)
+spec fn BandRow.x_of(self, plan: Layout, index: Int) -> Int {
+  index * plan.tiling.coloring.period_x + @lane
 }
 
-proof fn Band.finds_span(self, plan: Layout, y: Int, lane: Int, span: Span) {
-  spec at = (@z * plan.tiling.height + y) * plan.tiling.strips_in_row() + lane
-
-  require @is_valid(plan), @has_span(plan, y, lane, span)
-
-  claim span.size >= 1 and 0 <= at < plan.strip_starts.size
-  claim plan.strip_starts[at] + span.first == @start_of(plan, y, lane, span)
-
-  @span_cell(plan, y, lane, span, 0)
-  plan.tiling.locates_in_row(span.first * plan.tiling.coloring.period_x + lane, y, @z)
-  strips.looks_up(plan.tiling, plan.strip_starts, @z * plan.tiling.height + y, lane)
+spec fn BandRow.is_even(self, plan: Layout, first: Int, end: Int) -> Bool {
+  0 <= first < end and plan.stencil.x.is_even(@x_of(plan, first), @x_of(plan, end - 1) + 1)
 }
 
-proof fn Band.finds_source(
-  self,
-  plan: Layout,
-  y: Int,
-  lane: Int,
-  span: Span,
-  y_zone: Zone,
-  z_zone: Zone,
-  i: Int,
-  k: Int,
-) {
-  spec (grid, stencil, lanes) = (plan.tiling, plan.stencil, plan.tiling.coloring.period_x)
-  spec in_row = grid.strips_in_row()
-  spec x = stencil.x.to((span.first + i) * lanes + lane, k)
-
-  require @is_valid(plan), @has_span(plan, y, lane, span), @follows(plan, y_zone, z_zone)
-  require not span.is_reversed, 0 <= i < span.size, 0 <= k < span.sources.size
-
-  claim span.sources.get(k) is some(place)
-    and place.stride == stride_of(grid, x % lanes, plan.translation.cycle_size)
-    and plan.strip_starts.get(
-      (@z * grid.height + y) * in_row + y_zone.steps[k] + z_zone.steps[k] + place.lane
-    ) is some(start)
-    and start + place.index + i == grid.locate(x, stencil.y.to(y, k), stencil.z.to(@z, k))
-
-  (first_x, end_x) = (span.first * lanes + lane, (span.first + span.size - 1) * lanes + lane + 1)
-  (to_x, to_y, to_z) = (stencil.x.to(first_x, k), stencil.y.to(y, k), stencil.z.to(@z, k))
-  stencil.x.moves_evenly(first_x, end_x, first_x, (span.first + i) * lanes + lane)
-  stencil.y.moves_evenly(y_zone.start, y_zone.end, y_zone.start, y)
-  stencil.z.moves_evenly(z_zone.start, z_zone.end, z_zone.start, @z)
-  prove y_zone.steps[k] == (to_y - y) * in_row
-  prove z_zone.steps[k] == (to_z - @z) * (grid.height * in_row)
-  prove (@z * grid.height + y) * in_row + y_zone.steps[k] + z_zone.steps[k]
-    == (to_z * grid.height + to_y) * in_row
-  grid.moves_along(to_x, to_y, to_z, i)
-  grid.locates_in_row(to_x, to_y, to_z)
-  strips.looks_up(grid, plan.strip_starts, to_z * grid.height + to_y, to_x % lanes)
-  prove span.sources[k].lane == to_x % lanes and span.sources[k].index == to_x / lanes
+// Whether the part has these cells, and they can be one run.
+spec fn BandRow.has_run(self, plan: Layout, first: Int, end: Int) -> Bool {
+  @is_even(plan, first, end)
+    and @band.part.start <= @start(plan) + first
+    and @start(plan) + end <= @band.part.end
 }
 
-// If the band has a cell of a span, the part has the cell of the first cycle that it repeats.
-proof fn Band.span_is_in_part(self, plan: Layout, y: Int, lane: Int, span: Span, at: Int) {
-  spec i = number_of(plan, at) - span.first
-
-  require @is_valid(plan), @has_span(plan, y, lane, span), @is_in_span(plan, y, span, at)
-
-  claim @part.start <= @start_of(plan, y, lane, span) + i < @part.end
-  claim plan.tiling.x_of(at) == (span.first + i) * plan.tiling.coloring.period_x + lane
-
-  @knows_home(plan, at)
-  knows_cell(plan.stencil, @part, at)
-  @span_cell(plan, y, lane, span, i)
+// Whether a position is one of these cells, or of their repeats in later cycles.
+spec fn BandRow.has(self, plan: Layout, first: Int, end: Int, at: Int) -> Bool {
+  @band.has(plan, at) and @band.home(plan, at) == @y and first <= number_of(plan, at) < end
 }
 
-// The part has none of a strip's cells from `first` up to `end`, which are in this span.
-proof fn Band.skips_cells(
-  self,
-  plan: Layout,
-  runs: Cycle,
-  y: Int,
-  lane: Int,
-  span: Span,
-  first: Int,
-  end: Int,
-) {
-  spec strip_start = @start_of(plan, y, lane, span) - span.first
+proof fn BandRow.has_cell(self, plan: Layout, index: Int) {
+  spec (grid, x, at) = (plan.tiling, @x_of(plan, index), @start(plan) + index)
+  spec (row, lanes) = (@band.z * grid.height + @y, grid.coloring.period_x)
 
-  require @is_valid(plan), @has_span(plan, y, lane, span), @is_done(plan, runs, y, first)
-  require span.first <= first <= end <= span.first + span.size
-  require max(strip_start + first, @part.start) >= min(strip_start + end, @part.end)
+  require @is_valid(plan), index >= 0, plan.stencil.x.is_inner(x)
 
-  claim @is_done(plan, runs, y, end)
+  claim grid.has_cell(x, @y, @band.z) and grid.locate(x, @y, @band.z) == at
+  claim x % lanes == @lane and x / lanes == index
+  claim plan.strip_starts.get(row * grid.strips_in_row() + @lane) == @start(plan)
+  claim grid.color_of(at) == @band.part.color
+  claim if @band.end_y > @band.start_y + 1 { @band.part.start <= at < @band.part.end }
 
-  prove every at: Int {
-    not (@is_in_span(plan, y, span, at) and first <= number_of(plan, at) < end)
-  } by {
-    @span_is_in_part(plan, y, lane, span, at)
+  index_splits(index, @lane, lanes)
+  grid.locates_in_row(x, @y, @band.z)
+  grid.has_position(x, @y, @band.z)
+  grid.coloring.where_color_is(@band.part.color, x, @y, @band.z)
+  strips.looks_up(grid, plan.strip_starts, row, @lane)
+}
+
+proof fn BandRow.is_even_within(self, plan: Layout, from: Int, to: Int, first: Int, end: Int) {
+  require @is_even(plan, from, to), from <= first < end <= to
+  claim @is_even(plan, first, end) and plan.stencil.x.is_inner(@x_of(plan, first))
+
+  lanes = plan.tiling.coloring.period_x
+  mul_monotonic(from, first, lanes)
+  mul_monotonic(first, end - 1, lanes)
+  mul_monotonic(end - 1, to - 1, lanes)
+  (start_x, end_x) = (@x_of(plan, from), @x_of(plan, to - 1) + 1)
+  plan.stencil.x.is_even_within(start_x, end_x, @x_of(plan, first), @x_of(plan, end - 1) + 1)
+  plan.stencil.x.moves_evenly(start_x, end_x, start_x, @x_of(plan, first))
+}
+
+// Any of a span's cells can be a run, unless it's reversed and they're several.
+proof fn BandRow.has_span(self, plan: Layout, span: Span, first: Int, end: Int) {
+  require is_span(plan.stencil, plan.translation.cycle_size, @lane, span)
+  require span.first <= first < end <= span.first + span.size
+  require span.sources is not :reversed or end == first + 1
+  claim @is_even(plan, first, end) and plan.stencil.x.is_inner(@x_of(plan, first))
+
+  if span.sources is :reversed {
+    mul_monotonic(span.first, first, plan.tiling.coloring.period_x)
+    mul_monotonic(first, span.first + span.size - 1, plan.tiling.coloring.period_x)
+  } else {
+    @is_even_within(plan, span.first, span.first + span.size, first, end)
   }
 }
 
-// Whether the tower is as much of the span as the part has.
-spec fn Band.is_cut_from(self, plan: Layout, y: Int, lane: Int, span: Span, tower: Tower) -> Bool {
-  whole = @start_of(plan, y, lane, span)
-  not span.is_reversed
-    and tower.start == max(whole, @part.start)
-    and tower.size == min(whole + span.size, @part.end) - tower.start
-    and tower.size >= 1
-    and tower.x == (span.first + tower.start - whole) * plan.tiling.coloring.period_x + lane
-    and (tower.y, tower.end_y, tower.rows, tower.stride)
-      == (y, @end_y, cycle_rows(plan), span.stride)
+proof fn BandRow.finds_source(
+  self,
+  plan: Layout,
+  from: Int,
+  first: Int,
+  end: Int,
+  places: [Place],
+  k: Int,
+) {
+  spec (grid, stencil, lanes) = (plan.tiling, plan.stencil, plan.tiling.coloring.period_x)
+  spec (in_row, z, x) = (grid.strips_in_row(), @band.z, stencil.x.to(@x_of(plan, first), k))
+
+  require @is_valid(plan), @is_even(plan, from, end), from <= first < end, 0 <= k < places.size
+  require are_places(stencil, plan.translation.cycle_size, @x_of(plan, from), places)
+
+  claim places[k].stride == stride_of(grid, x % lanes, plan.translation.cycle_size)
+  claim plan.strip_starts.get(
+    (z * grid.height + @y) * in_row + @y_steps[k] + @z_steps[k] + places[k].lane
+  ) is some(start)
+    and start + places[k].index + (first - from)
+      == grid.locate(x, stencil.y.to(@y, k), stencil.z.to(z, k))
+
+  (from_x, end_x) = (@x_of(plan, from), @x_of(plan, end - 1) + 1)
+  (to_x, to_y, to_z) = (stencil.x.to(from_x, k), stencil.y.to(@y, k), stencil.z.to(z, k))
+  mul_monotonic(from, first, lanes)
+  mul_monotonic(first, end - 1, lanes)
+  stencil.x.moves_evenly(from_x, end_x, from_x, @x_of(plan, first))
+  stencil.y.moves_evenly(@band.start_y, @band.end_y, @band.start_y, @y)
+  prove @y_steps[k] == (to_y - @y) * in_row
+  prove @z_steps[k] == (to_z - z) * (grid.height * in_row)
+  prove (z * grid.height + @y) * in_row + @y_steps[k] + @z_steps[k]
+    == (to_z * grid.height + to_y) * in_row
+  prove x == to_x + (first - from) * lanes
+  grid.moves_along(to_x, to_y, to_z, first - from)
+  grid.locates_in_row(to_x, to_y, to_z)
+  strips.looks_up(grid, plan.strip_starts, to_z * grid.height + to_y, to_x % lanes)
+  prove places[k].lane == to_x % lanes and places[k].index == to_x / lanes
+}
+
+// If the band has a cell that repeats one of this row, the part has that one too.
+proof fn BandRow.home_is_in_part(self, plan: Layout, at: Int) {
+  require @is_valid(plan), @band.has(plan, at), @band.home(plan, at) == @y
+  claim @band.part.start <= @start(plan) + number_of(plan, at) < @band.part.end
+  claim plan.tiling.x_of(at) == @x_of(plan, number_of(plan, at))
+
+  @band.knows_home(plan, at)
+  knows_cell(plan.stencil, @band.part, at)
+  @has_cell(plan, number_of(plan, at))
+}
+
+// The part has none of the cells from `first` up to `end`.
+proof fn BandRow.skips_cells(self, plan: Layout, runs: Cycle, first: Int, end: Int) {
+  require @is_valid(plan), @is_done(plan, runs, first), first <= end
+  require max(@start(plan) + first, @band.part.start) >= min(@start(plan) + end, @band.part.end)
+  claim @is_done(plan, runs, end)
+
+  prove every at: Int { not @has(plan, first, end, at) } by { @home_is_in_part(plan, at) }
+}
+
+// Whether the tower is the run of these cells.
+spec fn BandRow.makes(self, plan: Layout, first: Int, end: Int, tower: Tower) -> Bool {
+  @has_run(plan, first, end)
+    and (tower.x, tower.start, tower.size)
+      == (@x_of(plan, first), @start(plan) + first, end - first)
+    and (tower.y, tower.end_y, tower.rows) == (@y, @band.end_y, cycle_rows(plan))
+    and tower.stride == stride_of(plan.tiling, @lane, plan.translation.cycle_size)
     and tower.sources.size == plan.stencil.offset_count()
     and tower.strides.size == plan.stencil.offset_count()
-    and every k in 0..tower.sources.size { has_source(plan, @z, tower, k) }
+    and every k in 0..tower.sources.size { has_source(plan, @band.z, tower, k) }
 }
 
-proof fn Band.translates_span(self, plan: Layout, y: Int, lane: Int, span: Span, tower: Tower) {
-  spec (lanes, skipped) =
-    (plan.tiling.coloring.period_x, tower.start - @start_of(plan, y, lane, span))
+proof fn BandRow.translates(self, plan: Layout, first: Int, end: Int, tower: Tower) {
+  spec lanes = plan.tiling.coloring.period_x
 
-  require @is_valid(plan), @has_span(plan, y, lane, span), @is_cut_from(plan, y, lane, span, tower)
+  require @is_valid(plan), @makes(plan, first, end, tower)
 
-  claim is_translated(plan, @z, tower) and plan.tiling.color_of(tower.start) == @part.color
-  claim tower.x % lanes == lane and tower.x / lanes == span.first + skipped
+  claim is_translated(plan, @band.z, tower)
+    and plan.tiling.color_of(tower.start) == @band.part.color
+  claim tower.x % lanes == @lane and tower.x / lanes == first
 
-  @span_cell(plan, y, lane, span, skipped)
-  (first_x, end_x) = (span.first * lanes + lane, (span.first + span.size - 1) * lanes + lane + 1)
-  plan.stencil.x.is_even_within(first_x, end_x, tower.x, last_x(plan, tower) + 1)
+  @is_even_within(plan, first, end, first, end)
+  @has_cell(plan, first)
+  prove last_x(plan, tower) == @x_of(plan, end - 1)
+  plan.stencil.y.is_even_within(@band.start_y, @band.end_y, @y, @band.end_y)
 }
 
-proof fn Band.tower_is_in_span(
-  self,
-  plan: Layout,
-  y: Int,
-  lane: Int,
-  span: Span,
-  tower: Tower,
-  at: Int,
-) {
-  require @is_valid(plan), @has_span(plan, y, lane, span), @is_cut_from(plan, y, lane, span, tower)
-  require tower.has(at)
-  claim @is_in_span(plan, y, span, at)
+proof fn BandRow.has_all_of(self, plan: Layout, first: Int, end: Int, tower: Tower, at: Int) {
+  require @is_valid(plan), @makes(plan, first, end, tower), tower.has(at)
+  claim @has(plan, first, end, at)
 
   (grid, n, i) = (plan.tiling, tower.turn_of(at), tower.place_of(at))
-  @translates_span(plan, y, lane, span, tower)
-  tower_cell(plan, @z, tower, at)
-  grid.moves_along(tower.x, y, @z, i)
-  index_splits(n, y - @start_y, tower.rows)
+  @translates(plan, first, end, tower)
+  tower_cell(plan, @band.z, tower, at)
+  grid.moves_along(tower.x, @y, @band.z, i)
+  index_splits(n, @y - @band.start_y, tower.rows)
   plan.stencil.x.moves_evenly(tower.x, last_x(plan, tower) + 1, tower.x, grid.x_of(at))
-  plan.stencil.y.moves_evenly(@start_y, @end_y, y, grid.y_of(at))
+  plan.stencil.y.moves_evenly(@band.start_y, @band.end_y, @y, grid.y_of(at))
 }
 
-proof fn Band.span_is_in_tower(
-  self,
-  plan: Layout,
-  y: Int,
-  lane: Int,
-  span: Span,
-  tower: Tower,
-  at: Int,
-) {
-  require @is_valid(plan), @has_span(plan, y, lane, span), @is_cut_from(plan, y, lane, span, tower)
-  require @is_in_span(plan, y, span, at)
+proof fn BandRow.is_all_in(self, plan: Layout, first: Int, end: Int, tower: Tower, at: Int) {
+  require @is_valid(plan), @makes(plan, first, end, tower), @has(plan, first, end, at)
   claim tower.has(at)
 
-  @translates_span(plan, y, lane, span, tower)
-  @span_is_in_part(plan, y, lane, span, at)
-  @knows_home(plan, at)
-  knows_cell(plan.stencil, @part, at)
-  n = (plan.tiling.y_of(at) - @start_y) / cycle_rows(plan)
-  i = number_of(plan, at) - tower.x / plan.tiling.coloring.period_x
-  tower_has(plan, @z, tower, n, i)
-  moves(plan, tower.x, y, @z, n, i)
+  @translates(plan, first, end, tower)
+  @home_is_in_part(plan, at)
+  @band.knows_home(plan, at)
+  knows_cell(plan.stencil, @band.part, at)
+  (n, i) = ((plan.tiling.y_of(at) - @band.start_y) / cycle_rows(plan), number_of(plan, at) - first)
+  tower_has(plan, @band.z, tower, n, i)
+  moves(plan, tower.x, @y, @band.z, n, i)
 }
 
-proof fn Band.adds_span(
-  self,
-  plan: Layout,
-  before: Cycle,
-  runs: Cycle,
-  y: Int,
-  lane: Int,
-  span: Span,
-) {
+proof fn BandRow.adds_run(self, plan: Layout, before: Cycle, runs: Cycle, first: Int, end: Int) {
   spec count = before.towers.size
 
-  require @has_begun(plan, runs),
-    @has_span(plan, y, lane, span),
-    @is_done(plan, before, y, span.first)
+  require @is_valid(plan), @band.has_begun(plan, runs), @is_done(plan, before, first)
   require runs.towers.size == count + 1, runs.towers[..count] == before.towers
 
   spec tower = runs.towers[count]
 
-  require @is_cut_from(plan, y, lane, span, Tower { ..tower, rows: runs.rows, end_y: runs.end_y })
+  require @makes(plan, first, end, Tower { ..tower, rows: runs.rows, end_y: runs.end_y })
 
-  claim @is_done(plan, runs, y, span.first + span.size)
+  claim @is_done(plan, runs, end)
 
-  @adds_tower(plan, before.towers, y, lane, span, tower)
+  @adds_tower(plan, before.towers, first, end, tower)
 }
 
-proof fn Band.adds_tower(
+proof fn BandRow.adds_tower(
   self,
   plan: Layout,
   towers: [Tower],
-  y: Int,
-  lane: Int,
-  span: Span,
+  first: Int,
+  end: Int,
   tower: Tower,
 ) {
-  require @is_valid(plan), @has_span(plan, y, lane, span), @is_cut_from(plan, y, lane, span, tower)
-  require @has_towers(plan, towers, y, span.first)
-  claim @has_towers(plan, towers + [tower], y, span.first + span.size)
+  require @is_valid(plan),
+    @makes(plan, first, end, tower),
+    @band.has_towers(plan, towers, @y, first)
+  claim @band.has_towers(plan, towers + [tower], @y, end)
 
-  @translates_span(plan, y, lane, span, tower)
-  prove every at: Int { tower.has(at) == @is_in_span(plan, y, span, at) } by {
+  @translates(plan, first, end, tower)
+  prove every at: Int { tower.has(at) == @has(plan, first, end, at) } by {
     if tower.has(at) {
-      @tower_is_in_span(plan, y, lane, span, tower, at)
+      @has_all_of(plan, first, end, tower, at)
     } else {
-      @span_is_in_tower(plan, y, lane, span, tower, at)
+      @is_all_in(plan, first, end, tower, at)
     }
   }
 
   prove every other in towers { precedes(plan, other, tower) } by {
     lanes = plan.tiling.coloring.period_x
-    if other.y == y {
+    if other.y == @y {
       mul_monotonic(other.x / lanes + other.size, tower.x / lanes, lanes)
     }
   }
 
-  appends(plan, @z, towers, tower)
+  appends(plan, @band.z, towers, tower)
 }
 
 proof fn appends(plan: Layout, z: Int, towers: [Tower], tower: Tower) {

@@ -40,7 +40,7 @@ internal spec fn stride_of(grid: Tiling, lane: Int, strips: Int) -> Int {
   stride_of(grid, lane, strips - 1) + grid.strip_size(last)
 }
 
-spec fn are_strides(grid: Tiling, cycle_size: Int, strides: [Size]) -> Bool {
+internal spec fn are_strides(grid: Tiling, cycle_size: Int, strides: [Size]) -> Bool {
   strides.size == grid.coloring.period_x
     and every lane, stride in strides { stride == stride_of(grid, lane, cycle_size) }
 }
@@ -62,17 +62,18 @@ internal spec fn are_zones(along: AxisSteps, scale: Int, zones: [Zone]) -> Bool 
 
 internal spec fn is_zone(along: AxisSteps, scale: Int, zone: Zone) -> Bool {
   zone.start < zone.end <= along.axis.size
-    and along.is_stretch(zone.start, zone.end, zone.is_reversed)
-    and has_steps(along, scale, zone)
+    and along.is_stretch(zone.start, zone.end, zone.steps is :reversed)
+    and if zone.steps is :kept(steps) { are_steps(along, scale, zone.start, steps) }
 }
 
-internal spec fn has_steps(along: AxisSteps, scale: Int, zone: Zone) -> Bool {
+// Whether these are how far each offset leads from a row or a layer.
+internal spec fn are_steps(along: AxisSteps, scale: Int, from: Int, steps: [Step]) -> Bool {
   opaque
 
-  claim if result { zone.steps.size <= along.steps.size }
+  claim if result { steps.size == along.steps.size }
 
-  zone.steps.size <= along.steps.size
-    and every k, step in zone.steps { step == (along.to(zone.start, k) - zone.start) * scale }
+  steps.size == along.steps.size
+    and every k, step in steps { step == (along.to(from, k) - from) * scale }
 }
 
 // Whether the spans are the inner cells of a lane, in order.
@@ -93,19 +94,24 @@ internal spec fn are_spans(stencil: Stencil, cycle_size: Int, lane: Int, spans: 
 internal spec fn is_span(stencil: Stencil, cycle_size: Int, lane: Int, span: Span) -> Bool {
   opaque
 
-  claim if result { span.sources.size <= stencil.offset_count() }
-
-  (grid, lanes) = (stencil.tiling, stencil.tiling.coloring.period_x)
+  x = span.first * stencil.tiling.coloring.period_x + lane
   span.size >= 1
-    and is_stretch_in_lane(stencil, lane, span.first, span.size, span.is_reversed)
-    and span.stride == stride_of(grid, lane, cycle_size)
-    and span.sources.size <= stencil.offset_count()
-    and every k, place in span.sources {
-      x = stencil.x.to(span.first * lanes + lane, k)
-      place.lane == x % lanes
-        and place.index == x / lanes
-        and place.stride == stride_of(grid, place.lane, cycle_size)
-    }
+    and is_stretch_in_lane(stencil, lane, span.first, span.size, span.sources is :reversed)
+    and if span.sources is :kept(places) { are_places(stencil, cycle_size, x, places) }
+}
+
+// Whether these are where each offset leads from the cells that are at this x.
+internal spec fn are_places(stencil: Stencil, cycle_size: Int, x: Int, places: [Place]) -> Bool {
+  opaque
+
+  claim if result { places.size == stencil.offset_count() }
+
+  lanes = stencil.tiling.coloring.period_x
+  places.size == stencil.offset_count() and every k, place in places {
+    place.lane == stencil.x.to(x, k) % lanes
+      and place.index == stencil.x.to(x, k) / lanes
+      and place.stride == stride_of(stencil.tiling, place.lane, cycle_size)
+  }
 }
 
 internal spec fn is_stretch_in_lane(
@@ -214,6 +220,7 @@ internal proof fn Translation.has_tables(self, stencil: Stencil) {
 
   claim is_cycle(grid, @cycle_size) and are_zones(stencil.y, grid.strips_in_row(), @y_zones)
   claim are_zones(stencil.z, grid.height * grid.strips_in_row(), @z_zones)
+  claim are_strides(grid, @cycle_size, @strides)
   claim if @has_one_stride {
     every lane in 0..lanes {
       stride_of(grid, lane, @cycle_size) == stride_of(grid, 0, @cycle_size)
