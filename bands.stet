@@ -217,7 +217,6 @@ fn translate_afresh(edit runs: Cycle, plan: Layout, band: Band) {
   if y >= band.end_y {
     runs.clear(band.start_y, band.end_y)
     proof band.skips_to_first_row(plan, runs, y)
-    proof band.ends_cycle(plan, runs, y)
     return
   }
 
@@ -277,29 +276,23 @@ inline fn BandRow.add_span(self, edit runs: Cycle, plan: Layout, span: Span) {
   proved require is_span(plan.stencil, plan.translation.cycle_size, @lane, span)
   claim @is_done(plan, runs, span.first + span.size)
 
-  proof @has_span(plan, span, span.first, span.first + 1)
   proof @has_cell(plan, span.first)
   strip_start = plan.strip_starts[@first_strip + @lane]
   first = max(span.first, @band.part.start - strip_start)
   end = min(span.first + span.size, @band.part.end - strip_start)
-  if first >= end {
-    proof @skips_cells(plan, runs, span.first, span.first + span.size)
-    return
-  }
+  if first >= end { return }
 
   proof @skips_cells(plan, runs, span.first, first)
-  proof if span.sources is not :reversed {
-    @has_span(plan, span, first, end)
-    @has_span(plan, span, span.first, end)
-  }
-
+  proof if span.sources is not :reversed { @has_span(plan, span, first, end) }
   match span.sources {
     :kept(places) => @add_run(edit runs, plan, first, end, places, span.first)
     :not_kept => @add_run_afresh(edit runs, plan, first, end)
     :reversed => {
       for index in first..end {
+        // The strip's cells before this one have been added, or aren't in the part.
         invariant @is_done(plan, runs, index)
 
+        // One cell is always even, however it's read.
         proof @has_span(plan, span, index, index + 1)
         @add_run_afresh(edit runs, plan, index, index + 1)
       }
@@ -315,8 +308,6 @@ inline fn BandRow.add_run_afresh(self, edit runs: Cycle, plan: Layout, first: Si
   claim @is_done(plan, runs, end)
 
   (tables, x) = (plan.translation, first * plan.coloring.period_x + @lane)
-  proof tables.has_tables(plan.stencil)
-  proof @is_even_within(plan, first, end, first, end)
   places = translation.places_from(plan.stencil, tables.strides, x, proof_only(tables.cycle_size))
   @add_run(edit runs, plan, first, end, places, first)
 }
@@ -340,19 +331,12 @@ inline fn BandRow.add_run(
   (count, starts, row) = (plan.offsets.size, plan.strip_starts[..], @first_strip)
   (y_steps, z_steps, sources) = (@y_steps[..count], @z_steps[..count], places[..count])
   (x, stride) = (first * plan.coloring.period_x + @lane, plan.translation.strides[@lane])
-  proof plan.translation.has_tables(plan.stencil)
   proof @is_even_within(plan, first, end, first, end)
-  proof @has_cell(plan, first)
   runs.add(x, @y, starts[row + @lane] + first, end - first, stride, k => {
-    place = sources[k]
-    (
-      starts[row + y_steps[k] + z_steps[k] + place.lane] + place.index + (first - from),
-      place.stride,
-    )
+    (place, skipped) = (sources[k], first - from)
+    (starts[row + y_steps[k] + z_steps[k] + place.lane] + place.index + skipped, place.stride)
   })
 
-  prove runs.y == @band.start_y and runs.end_y == @band.end_y and runs.rows == (old runs).rows
-  prove fits(runs, plan)
   spec added = runs.towers[runs.towers.size - 1]
   prove every k in 0..count { has_source(plan, @band.z, added, k) } by {
     @finds_source(plan, from, first, end, places, k)

@@ -77,6 +77,7 @@ simd fn call_kernel<T: Plain>(
   after_start = plan.plane_bounds(part.color).1
   var walk = Walk(plan, part, all), own = List<T>()
   while walk.next(plan) {
+    // The prover could find these, but would have to search again for each caller's kernel.
     invariant walk.is_valid(plan) and walk.part == part
     invariant keeps_boundary(plan, part.start, old part_cells, part_cells)
       and (plan.reads_itself or own.size == 0)

@@ -130,9 +130,7 @@ proof fn tower_fits(plan: Layout, z: Int, tower: Tower) {
   claim tower.x <= last_x(plan, tower) < plan.tiling.width and 1 <= tower.size <= tower.stride
   claim tower.rows >= 1 and tower.start >= 0
 
-  plan.translation.has_tables(plan.stencil)
   plan.stencil.x.moves_evenly(tower.x, last_x(plan, tower) + 1, tower.x, last_x(plan, tower))
-  moves(plan, tower.x, tower.y, z, 0, tower.size - 1)
 }
 
 // Which cell a position of a tower is,
@@ -168,7 +166,6 @@ proof fn tower_source(plan: Layout, z: Int, tower: Tower, at: Int, k: Int) {
   stencil.x.moves_evenly(tower.x, last_x(plan, tower) + 1, tower.x, grid.x_of(at))
   stencil.y.moves_evenly(tower.y, tower.end_y, tower.y, grid.y_of(at))
   (x, y) = (stencil.x.to(tower.x, k), stencil.y.to(tower.y, k))
-  prove stencil.y.to(grid.y_of(at), k) == y + n * cycle_rows(plan)
   prove has_source(plan, z, tower, k)
   moves(plan, x, y, stencil.z.to(z, k), n, i)
 }
@@ -284,7 +281,6 @@ proof fn Band.knows_home(self, plan: Layout, at: Int) {
     and x % lanes == grid.coloring.lane_of(@part.color, y, @z)
   claim plan.stencil.x.is_inner(x) and number_of(plan, at) == x / lanes and x / lanes >= 0
 
-  plan.translation.has_tables(plan.stencil)
   knows_cell(plan.stencil, @part, at)
   translation.keeps_color(
     grid,
@@ -480,13 +476,8 @@ proof fn BandRow.is_even_within(self, plan: Layout, from: Int, to: Int, first: I
   require @is_even(plan, from, to), from <= first < end <= to
   claim @is_even(plan, first, end) and plan.stencil.x.is_inner(@x_of(plan, first))
 
-  lanes = plan.tiling.coloring.period_x
-  mul_monotonic(from, first, lanes)
-  mul_monotonic(first, end - 1, lanes)
-  mul_monotonic(end - 1, to - 1, lanes)
   (start_x, end_x) = (@x_of(plan, from), @x_of(plan, to - 1) + 1)
   plan.stencil.x.is_even_within(start_x, end_x, @x_of(plan, first), @x_of(plan, end - 1) + 1)
-  plan.stencil.x.moves_evenly(start_x, end_x, start_x, @x_of(plan, first))
 }
 
 // Any of a span's cells can be a run, unless it's reversed and they're several.
@@ -496,10 +487,7 @@ proof fn BandRow.has_span(self, plan: Layout, span: Span, first: Int, end: Int) 
   require span.sources is not :reversed or end == first + 1
   claim @is_even(plan, first, end) and plan.stencil.x.is_inner(@x_of(plan, first))
 
-  if span.sources is :reversed {
-    mul_monotonic(span.first, first, plan.tiling.coloring.period_x)
-    mul_monotonic(first, span.first + span.size - 1, plan.tiling.coloring.period_x)
-  } else {
+  if span.sources is not :reversed {
     @is_even_within(plan, span.first, span.first + span.size, first, end)
   }
 }
@@ -528,15 +516,10 @@ proof fn BandRow.finds_source(
 
   (from_x, end_x) = (@x_of(plan, from), @x_of(plan, end - 1) + 1)
   (to_x, to_y, to_z) = (stencil.x.to(from_x, k), stencil.y.to(@y, k), stencil.z.to(z, k))
-  mul_monotonic(from, first, lanes)
-  mul_monotonic(first, end - 1, lanes)
   stencil.x.moves_evenly(from_x, end_x, from_x, @x_of(plan, first))
   stencil.y.moves_evenly(@band.start_y, @band.end_y, @band.start_y, @y)
   prove @y_steps[k] == (to_y - @y) * in_row
   prove @z_steps[k] == (to_z - z) * (grid.height * in_row)
-  prove (z * grid.height + @y) * in_row + @y_steps[k] + @z_steps[k]
-    == (to_z * grid.height + to_y) * in_row
-  prove x == to_x + (first - from) * lanes
   grid.moves_along(to_x, to_y, to_z, first - from)
   grid.locates_in_row(to_x, to_y, to_z)
   strips.looks_up(grid, plan.strip_starts, to_z * grid.height + to_y, to_x % lanes)
@@ -584,9 +567,7 @@ proof fn BandRow.translates(self, plan: Layout, first: Int, end: Int, tower: Tow
     and plan.tiling.color_of(tower.start) == @band.part.color
   claim tower.x % lanes == @lane and tower.x / lanes == first
 
-  @is_even_within(plan, first, end, first, end)
   @has_cell(plan, first)
-  prove last_x(plan, tower) == @x_of(plan, end - 1)
   plan.stencil.y.is_even_within(@band.start_y, @band.end_y, @y, @band.end_y)
 }
 
@@ -610,7 +591,6 @@ proof fn BandRow.is_all_in(self, plan: Layout, first: Int, end: Int, tower: Towe
   @translates(plan, first, end, tower)
   @home_is_in_part(plan, at)
   @band.knows_home(plan, at)
-  knows_cell(plan.stencil, @band.part, at)
   (n, i) = ((plan.tiling.y_of(at) - @band.start_y) / cycle_rows(plan), number_of(plan, at) - first)
   tower_has(plan, @band.z, tower, n, i)
   moves(plan, tower.x, @y, @band.z, n, i)
@@ -650,13 +630,6 @@ proof fn BandRow.adds_tower(
       @has_all_of(plan, first, end, tower, at)
     } else {
       @is_all_in(plan, first, end, tower, at)
-    }
-  }
-
-  prove every other in towers { precedes(plan, other, tower) } by {
-    lanes = plan.tiling.coloring.period_x
-    if other.y == @y {
-      mul_monotonic(other.x / lanes + other.size, tower.x / lanes, lanes)
     }
   }
 

@@ -181,7 +181,6 @@ internal proof fn keeps_color(grid: Tiling, cycle_size: Int, x: Int, y: Int, z: 
   claim grid.coloring.color_at(x, y + n * rows, z) == grid.coloring.color_at(x, y, z)
 
   (pattern, color) = (grid.coloring, grid.coloring.color_at(x, y, z))
-  pattern.where_color_is(color, x, y, z)
   pattern.rows_repeat(color, y, z, n * cycle_size)
 
   // A cycle's slides add up to whole periods.
