@@ -1,7 +1,7 @@
 // Where each cell is stored once a grid has been split.
 //
 // The planes lie back to back in one list, and a *position* is an index into it. tiling.stet says
-// which cell each has.
+// which cell each has. DESIGN.md shows how a sweep gets from there to its runs.
 part proofs/layout
 
 import ./axis

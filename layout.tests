@@ -134,3 +134,12 @@ test "a row with more runs than a piece holds is only cut between them" {
   layout = Layout(shape, offsets, 700)
   expect runs_of(layout.with_room(each(1, 5))) == runs_of(layout.with_room(1000))
 }
+
+test "the runs are the ones that DESIGN.md shows" {
+  plan = Layout(Shape { width: 8, height: 10, wraps_x: true }, cross(2))
+  var runs = List<(Size, Size)>()
+  plan.each_run(0, run => runs.push((run.start, run.size)))
+  expect runs[..8] == [(4, 3), (7, 1), (8, 1), (9, 3), (12, 3), (15, 1), (16, 1), (17, 3)]
+  expect plan.plane_bounds(0) == (0, 40)
+  expect plan.translation.cycle_size == 2 and plan.translation.strides == [8, 8]
+}
