@@ -20,9 +20,3 @@
 - If a layout is too large even with one color, the refusal is `bad_shape` and not `too_many_colors`. So it is if the layout needs more colors than could ever fit, which is 1,333,333, and the caller's limit is higher.
 - A float sweep starts from the source term, or 0, and adds the neighbors in the order of the offsets, with no fused multiply-add. So its results are the same on every processor.
 - On planes whose sides or coloring differ, `Batch.along` always panics, and `Planes.along` does unless they store the whole run at the same positions.
-- A cell may read itself, by a zero offset, round a wrapped axis or through a mirror. It gets its value from before its own update.
-- If an offset reaches past a fixed end from every cell, the grid is all boundary, and a sweep changes nothing.
-- A request is refused as `bad_shape` if a side is less than 1.
-- The integer sweep rounds halves up, toward positive infinity.
-- `sweep` promises nothing about its batches' sizes or order.
-- A source has to have the same sides, wraps, ends and coloring as the grid that it's for, or the sweep is refused.
